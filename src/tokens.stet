@@ -1,0 +1,134 @@
+// Splits SQL into tokens. Names are put in lower case here, so nothing later has to think of case.
+import scan
+import unicode
+
+pub type Placeholder =
+  | positional     // ? or %s
+  | numbered(Int)  // $1, :1 or ?1
+  | named(Text)    // :zona or %(zona)s
+
+pub type Kind =
+  | word(Text)    // a keyword or a name
+  | quoted(Text)  // a name in quotes, which is never a keyword
+  | symbol(Text)
+  | placeholder(Placeholder)
+  | string
+  | number
+
+pub data Token { kind: Kind, offset: Size }
+
+const digits = ascii_set("0123456789")
+const tag_letters = ascii_set_where(c => c is 'a'..='z' | 'A'..='Z' | '_')
+
+// A symbol comes before any other that it starts with.
+const long_symbols: List<Text> = [
+  "->>", "<->", "!~*", "->", "::", "<=", ">=", "<>", "!=", "||", "&&", "@>", "<@", "!~", "~*", "%%",
+]
+
+pub fn split(sql: Str) -> List<Token> {
+  var input = scan.new(sql, scan.Comments { line: "--", open: "/*", close: "*/" })
+  var tokens = List<Token>()
+  while input.skip_to_token() is not none {
+    offset = input.offset()
+    tokens.push(Token { kind: read_token(edit input), offset })
+  }
+
+  tokens
+}
+
+fn read_token(edit input: scan.Scanner) -> Kind {
+  if input.rest.starts_with("/*") { fail input.error("a comment is never closed") }
+  if eat_placeholder(edit input) is some(placeholder) { return :placeholder(placeholder) }
+  if eat_string(edit input) { return :string }
+  if eat_number(edit input) { return :number }
+  for quote in ["\"", "`"] {
+    if input.eat(quote) {
+      return :quoted(unicode.lower(read_quoted(edit input, quote)))
+    }
+  }
+
+  word = input.eat_chars_while(is_name_char)
+  if not word.is_empty() { return :word(unicode.lower(word)) }
+  for symbol in long_symbols {
+    if input.eat(symbol) { return :symbol(symbol) }
+  }
+
+  char = input.next() else panic("the caller saw a token here")
+  :symbol("{char}")
+}
+
+fn is_name_char(char: Char) -> Bool { unicode.is_letter(char) or char.is_digit() or char == '_' }
+
+fn eat_placeholder(edit input: scan.Scanner) -> Placeholder? {
+  var ahead = input
+  placeholder = try read_placeholder(edit ahead)
+  input = ahead
+  placeholder
+}
+
+fn read_placeholder(edit input: scan.Scanner) -> Placeholder? {
+  if input.eat("%(") {
+    key = input.eat_until(')')
+    return if input.eat(")s") { :named(key) } else { none }
+  }
+
+  mark = try input.next()
+  if mark is not '%' | '?' | ':' | '$' { return none }
+
+  name = input.eat_chars_while(is_name_char)
+  if mark == '%' {
+    return if name == "s" { :positional } else { none }
+  }
+
+  if name.to_int() is some(number) {
+    return if number >= 1 { :numbered(number) } else { none }
+  }
+
+  if mark == '?' and name.is_empty() { return :positional }
+  if mark == ':' and not name.is_empty() { :named(name) } else { none }
+}
+
+fn eat_number(edit input: scan.Scanner) -> Bool {
+  var ahead = input
+  whole = ahead.eat_while(digits)
+  fraction = if ahead.eat(".") { ahead.eat_while(digits) } else { "" }
+  if whole.is_empty() and fraction.is_empty() { return false }
+
+  input = ahead
+  if ahead.eat("e") or ahead.eat("E") {
+    _ = ahead.eat("-") or ahead.eat("+")
+    if not ahead.eat_while(digits).is_empty() { input = ahead }
+  }
+
+  true
+}
+
+fn eat_string(edit input: scan.Scanner) -> Bool {
+  if input.eat("'") {
+    _ = read_quoted(edit input, "'")
+    return true
+  }
+
+  // PostgreSQL's $tag$ … $tag$, which a schema dump puts around a function's body.
+  var ahead = input
+  if not ahead.eat("$") { return false }
+  tag = "${ahead.eat_while(tag_letters)}$"
+  if not ahead.eat("$") { return false }
+  _ = ahead.eat_until_text(tag)
+  if not ahead.eat(tag) { fail input.error("a quote is never closed") }
+
+  input = ahead
+  true
+}
+
+// Reads what follows an opening quote. A doubled quote stands for itself.
+fn read_quoted(edit input: scan.Scanner, quote: Str) -> Text {
+  start = input.offset()
+  var text = ""
+  loop {
+    text.add(input.eat_until_text(quote))
+    if not input.eat(quote) { fail input.error_at(start, "a quote is never closed") }
+    if not input.eat(quote) { return text }
+    text.add(quote)
+  }
+}
