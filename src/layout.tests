@@ -1,0 +1,51 @@
+fn columns_in(sql: Str) -> Text { parse(sql).columns().map(column => "{column}").join(" ") }
+
+fn refusal(sql: Str) -> Text {
+  _ = parse(sql) catch e { return "{e.line}: {e.message}" }
+  "accepted"
+}
+
+test "columns are read in order, without their types and constraints" {
+  sql = """
+    CREATE TABLE IF NOT EXISTS catastro.Parcelas (
+      id integer PRIMARY KEY,
+      "Área" numeric(12, 2) CHECK ("Área" > 0),
+      usos text[] DEFAULT ARRAY['a', 'b'],
+      key varchar(20),
+      CONSTRAINT una UNIQUE (id, key),
+      KEY por_uso (usos)
+    );
+    create table zonas (id, nombre)
+    """
+  expect columns_in(sql)
+    == "parcelas.id parcelas.área parcelas.usos parcelas.key zonas.id zonas.nombre"
+}
+
+test "the rest of a schema dump is passed over" {
+  sql = """
+    SET client_encoding = 'UTF8';
+    CREATE FUNCTION f() RETURNS void AS $$ CREATE TABLE no (x int); $$ LANGUAGE sql;
+    \\connect registro
+    CREATE TABLE t (a int);
+    ALTER TABLE t OWNER TO registro;
+    ALTER TABLE ONLY t ADD CONSTRAINT k PRIMARY KEY (a);
+    ALTER TABLE t ALTER COLUMN a DROP DEFAULT;
+    CREATE VIEW v AS SELECT a FROM t;
+    """
+  expect columns_in(sql) == "t.a"
+}
+
+test "a layout that would be misread is refused, with its line" {
+  expect refusal("") == "1: there's no CREATE TABLE statement"
+  expect refusal("create table t (a);\ncreate table s.T (b)") == "2: there are two tables named t"
+  expect refusal("create table t (a, A)") == "1: t has two columns named a"
+  expect refusal("create table t (a int") == `1: expected ")", but found the end`
+  expect refusal("create table t as select 1") == `1: expected "(", but found "as"`
+  expect refusal("create table t (like u)") == "1: list the columns of t in place of LIKE"
+  expect refusal("create table t (a) inherits (u)")
+    == "1: list the columns of t in place of INHERITS"
+
+  change = each("add b int", "add column b int", "drop column a", "rename a to b")
+  expect refusal("create table t (a);\nalter table t {change};")
+    == "2: make this change in the CREATE TABLE statement"
+}
