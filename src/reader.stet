@@ -2,7 +2,7 @@
 import scan
 import ./tokens { Kind, Token }
 
-pub type Reader { sql: Str, tokens: List<Token>, position: Size = 0 }
+pub type Reader { sql: Str, tokens: List<Token>, pub readonly position: Size = 0 }
 
 pub fn Reader.new(sql: Str) -> Reader { Reader { sql, tokens: tokens.split(sql) } }
 

@@ -1,0 +1,169 @@
+// Parses the subset of SQL that README.md describes, and refuses the rest.
+import ./expressions
+import ./reader { Reader }
+import ./syntax { FromItem, Item, Join, Mention, Name, Relation, Select, Statement }
+
+// This keeps the parser inside its stack. A query that nests deeper is reported as unchecked.
+pub const max_nesting = 500
+
+pub fn parse(sql: Str) -> List<Statement> {
+  var input = Reader(sql), statements = List<Statement>()
+  loop {
+    while input.eat(";") {}
+    if input.is_at_end() { return statements }
+
+    statement = read_statement(edit input) catch TooDeep(_) {
+      fail input.error("it's nested too deeply")
+    }
+
+    statements.push(statement)
+    if not input.is_at_end() and not input.sees(";") { fail input.unexpected("the end") }
+  }
+}
+
+pub fn sees_query(input: Reader) -> Bool { input.sees("select") }
+
+pub fn read_statement(edit input: Reader) -> Statement {
+  max_depth max_nesting
+
+  read_query(edit input)
+}
+
+fn read_query(edit input: Reader) -> Statement {
+  is_parenthesized = input.sees("(")
+  first = read_branch(edit input)
+  var others = List<Statement>()
+  while input.eat_any(["union", "intersect", "except"]) {
+    _ = input.eat_any(["all", "distinct"])
+    others.push(read_branch(edit input))
+  }
+
+  var clauses = List<Mention>()
+  sort_names = read_order(edit input, edit clauses)
+  read_limits(edit input, edit clauses)
+  if others.is_empty() and not is_parenthesized and first is :select(select) {
+    return :select(Select { ..select, clauses: select.clauses + clauses, sort_names })
+  }
+
+  for column in sort_names { clauses.push(:column(Name { qualifier: none, column })) }
+  :compound(first, others, clauses)
+}
+
+fn read_branch(edit input: Reader) -> Statement {
+  if input.sees("(") { return read_subquery(edit input) }
+  if not input.eat("select") { fail input.unexpected("a query") }
+
+  var clauses = List<Mention>()
+  if input.eat("distinct on (") {
+    expressions.read_list(edit input, edit clauses)
+    input.need(")")
+  }
+
+  _ = input.eat_any(["distinct", "all"])
+  items = read_items(edit input)
+  from: List<FromItem> = if input.eat("from") { read_from(edit input) } else { [] }
+  for clause in ["where", "group by", "having"] {
+    if input.eat(clause) { expressions.read_list(edit input, edit clauses) }
+  }
+
+  :select(Select { items, from, clauses })
+}
+
+fn read_subquery(edit input: Reader) -> Statement {
+  input.need("(")
+  statement = read_statement(edit input)
+  input.need(")")
+  statement
+}
+
+// Returns the keys that are bare names, and adds what the others mention to `clauses`.
+fn read_order(edit input: Reader, edit clauses: List<Mention>) -> List<Text> {
+  var names = List<Text>()
+  if not input.eat("order by") { return names }
+  loop {
+    var mentions = List<Mention>()
+    if expressions.read_named(edit input, edit mentions) is some(name) and name.qualifier is none {
+      names.push(name.column)
+    } else {
+      clauses.append(mentions)
+    }
+
+    expressions.skip_sort_direction(edit input)
+    if not input.eat(",") { return names }
+  }
+}
+
+fn read_limits(edit input: Reader, edit clauses: List<Mention>) {
+  while input.eat_any(["limit", "offset", "fetch first", "fetch next"]) {
+    expressions.read_list(edit input, edit clauses)
+    _ = input.eat_any(["rows only", "row only", "rows", "row"])
+  }
+
+  if input.eat_any(["for update", "for share"]) { _ = input.eat_any(["nowait", "skip locked"]) }
+}
+
+fn read_items(edit input: Reader) -> List<Item> {
+  var items: List<Item> = [read_item(edit input)]
+  while input.eat(",") { items.push(read_item(edit input)) }
+  items
+}
+
+fn read_item(edit input: Reader) -> Item {
+  if input.eat("*") { return :star(none) }
+  if input.peek(1) == :symbol(".") and input.peek(2) == :symbol("*") {
+    qualifier = input.name()
+    input.need(". *")
+    return :star(qualifier)
+  }
+
+  var mentions = List<Mention>()
+  name = expressions.read_named(edit input, edit mentions)
+  :value(read_alias(edit input) else name?.column, mentions)
+}
+
+fn read_alias(edit input: Reader) -> Text? {
+  if input.eat("as") or expressions.sees_name(input) { input.name() } else { none }
+}
+
+fn read_from(edit input: Reader) -> List<FromItem> {
+  var from = List<FromItem>(), is_natural = false
+  loop {
+    relation: Relation = if input.sees("(") {
+      :subquery(read_subquery(edit input))
+    } else {
+      :table(read_table_name(edit input))
+    }
+
+    alias = read_alias(edit input) else if relation is :table(name) { name } else { "(subquery)" }
+    join: Join = if is_natural { :natural } else { read_join_condition(edit input) }
+    from.push(FromItem { relation, alias, join })
+
+    is_natural = input.eat("natural")
+    if input.eat_any(["inner", "cross", "left", "right", "full"]) or is_natural {
+      _ = input.eat("outer")
+      input.need("join")
+    } else if not input.eat_any([",", "join"]) {
+      return from
+    }
+  }
+}
+
+fn read_table_name(edit input: Reader) -> Text {
+  if not expressions.sees_name(input) { fail input.unexpected("a table") }
+  input.table_name()
+}
+
+fn read_join_condition(edit input: Reader) -> Join {
+  if input.eat("using") { return :using(read_names(edit input)) }
+  var mentions = List<Mention>()
+  if input.eat("on") { expressions.read(edit input, edit mentions) }
+  :on(mentions)
+}
+
+fn read_names(edit input: Reader) -> List<Text> {
+  input.need("(")
+  var names: List<Text> = [input.name()]
+  while input.eat(",") { names.push(input.name()) }
+  input.need(")")
+  names
+}

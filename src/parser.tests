@@ -1,0 +1,70 @@
+fn names_in(expression: Str) -> Text {
+  [:select(select)] = parse("select 1 where {expression}") else panic("it's one SELECT")
+  select.clauses
+    .filter_map(mention => if mention is :column(name) { "{name}" } else { none })
+    .join(" ")
+}
+
+fn refusal(sql: Str) -> Text {
+  _ = parse(sql) catch e { return e.message }
+  "accepted"
+}
+
+test "an expression gives its columns, and none of its other words" {
+  expression = each(
+    "a + -t.b * 2 > c",
+    "not a between t.b and c",
+    "a is not null and t.b not in (1, ?, c)",
+    "a is distinct from t.b or c not like 'x%' escape '!'",
+    "case a when 1 then t.b else c end",
+    "cast(a as numeric(10, 2)) = t.b::double precision + c",
+    "extract(year from a) = substring(t.b from 1 for c)",
+    "a > date '2020-01-01' - interval 3 day and left(t.b, 2) = c collate nocase",
+    "count(*) filter (where a) > sum(distinct t.b order by c desc)",
+    "sum(a) over (partition by t.b order by c rows between 1 preceding and current row)",
+    "a = any(array[catastro.t.b]) and public.st_area(c) > current_date",
+  )
+  expect names_in(expression) == "a t.b c"
+}
+
+test "an item is named by its alias or its column" {
+  [:select(select)] =
+    parse("select a, t.b, c as d, e f, g + 1, (h), -(i), t.*, *") else panic("it's one SELECT")
+  names = select.items.map(item => match item {
+    :value(name, _) => name else "-"
+    :star(_) => "*"
+  })
+
+  expect names.join(" ") == "a b d f - - - * *"
+}
+
+test "tables keep their aliases and how they're joined" {
+  [:select(select)] = parse(
+    "select 1 from s.a, b x left outer join c as y using (id) natural join d"
+  ) else panic("it's one SELECT")
+  expect select.from == [
+    FromItem { relation: :table("a"), alias: "a", join: :on([]) },
+    FromItem { relation: :table("b"), alias: "x", join: :on([]) },
+    FromItem { relation: :table("c"), alias: "y", join: :using(["id"]) },
+    FromItem { relation: :table("d"), alias: "d", join: :natural },
+  ]
+}
+
+test "a script has several statements" {
+  expect parse("select 1; select 2 union select 3;").size == 2
+}
+
+test "what's outside the subset is refused, and not half read" {
+  expect refusal("call inscribir(1)") == `expected a query, but found "call"`
+  expect refusal("select a from t connect by b") == `expected the end, but found "by"`
+  expect refusal("select a into u from t") == `expected the end, but found "into"`
+  expect refusal("select * from vecinas(1)") == `expected the end, but found "("`
+  expect refusal("select a, from t") == `expected an expression, but found "from"`
+  expect refusal("select a from where b") == `expected a table, but found "where"`
+}
+
+test "deep nesting is refused, and a long condition isn't" {
+  expect refusal(each("select ", "", "select * from ") + "(".repeat(100_000))
+    == "it's nested too deeply"
+  expect refusal("select 1 where a" + " or a".repeat(5000)) == "accepted"
+}

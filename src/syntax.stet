@@ -1,0 +1,35 @@
+// What's kept of a parsed statement. Operators and constants are dropped, since only the names in
+// an expression matter here.
+
+pub data Name { qualifier: Text?, column: Text }
+
+Name is Shown {
+  fn text(self) -> Text {
+    if @qualifier is some(table) { "{table}.{@column}" } else { @column }
+  }
+}
+
+pub type Mention = column(Name) | star(qualifier: Text?) | subquery(Statement)
+
+// An entry in a select list. `name` is what the result calls it, if it has a name.
+pub type Item = star(qualifier: Text?) | value(name: Text?, mentions: List<Mention>)
+
+pub type Relation = table(Text) | subquery(Statement)
+
+pub type Join =
+  | on(List<Mention>)  // This is empty if there's no condition.
+  | using(List<Text>)
+  | natural
+
+pub data FromItem { relation: Relation, alias: Text, join: Join }
+
+pub data Select {
+  items: List<Item>,
+  from: List<FromItem>,
+  clauses: List<Mention>,       // from WHERE, GROUP BY and the rest
+  sort_names: List<Text> = [],  // bare names in ORDER BY, where an item's name beats a column's
+}
+
+pub type Statement =
+  | select(Select)
+  | compound(first: Statement, others: List<Statement>, clauses: List<Mention>)
