@@ -1,0 +1,121 @@
+// Works out which of the layout's columns each name in a query means.
+import ./layout { Column, Layout }
+import ./parser
+import ./scope { Field, Scope }
+import ./syntax { FromItem, Item, Mention, Name, Select, Statement }
+import ./usage { Usage }
+
+type Resolver { layout: read Layout, usage: Usage }
+
+// Adds what `sql` uses to `usage`, since one call may run any of several queries.
+pub fn resolve(sql: Str, layout: Layout, take usage: Usage = Usage {}) -> Usage {
+  statements = parser.parse(sql) catch e {
+    usage.mark_unchecked("can't be parsed: {e.message}")
+    return usage
+  }
+
+  var resolver = Resolver { layout, usage }
+  for statement in statements { _ = resolver.visit(statement, Scope {}) }
+  resolver.usage
+}
+
+// Returns the fields of the statement's result.
+fn Resolver.visit(edit self, statement: Statement, outer: Scope) -> List<Field> {
+  match statement {
+    :select(select) => @visit_select(select, outer)
+    :compound(first, others, clauses) => {
+      outputs = @visit(first, outer)
+      for other in others { _ = @visit(other, outer) }
+      var scope = outer.nested()
+      scope.fields.append(aliased(outputs, "(result)", scope))
+      @visit_mentions(clauses, scope)
+      outputs
+    }
+  }
+}
+
+fn Resolver.visit_select(edit self, select: Select, outer: Scope) -> List<Field> {
+  var scope = outer.nested()
+  for item in select.from { @join(item, edit scope) }
+  outputs = @visit_items(select.items, scope)
+
+  scope.item_names = outputs.map(output => output.name)
+  @visit_mentions(select.clauses, scope)
+  for column in select.sort_names {
+    if outputs.count(output => output.name == column) != 1 {
+      @usage.add_name(scope, Name { qualifier: none, column }, :reads)
+    }
+  }
+
+  outputs
+}
+
+fn Resolver.visit_items(edit self, items: [Item], scope: Scope) -> List<Field> {
+  var outputs = List<Field>()
+  for item in items {
+    match item {
+      :star(qualifier) => {
+        @usage.add_star(scope, qualifier)
+        outputs.append(
+          scope.starred(qualifier).filter(field => qualifier is not none or not field.is_merged)
+        )
+      }
+      :value(name, mentions) => {
+        @visit_mentions(mentions, scope)
+        outputs.push(Field { alias: "", name: name else "", column: none, depth: scope.depth })
+      }
+    }
+  }
+
+  outputs
+}
+
+fn Resolver.visit_mentions(edit self, mentions: [Mention], scope: Scope) {
+  for mention in mentions {
+    match mention {
+      :column(name) => @usage.add_name(scope, name, :reads)
+      :star(qualifier) => @usage.add_star(scope, qualifier)
+      :subquery(statement) => _ = @visit(statement, scope)
+    }
+  }
+}
+
+// Brings a table or a subquery into the scope, and reads what it's joined on.
+fn Resolver.join(edit self, item: FromItem, edit scope: Scope) {
+  var fields = match item.relation {
+    :table(table) => @table_fields(table, item.alias, scope)
+    :subquery(statement) => aliased(@visit(statement, scope), item.alias, scope)
+  }
+
+  left = Scope { fields: scope.starred(none) }
+  shared_names: List<Text> = match item.join {
+    :on(_) => []
+    :using(names) => names
+    :natural =>
+      fields.map(field => field.name).filter(name => left.fields.any(field => field.name == name))
+  }
+
+  for column in shared_names {
+    name = Name { qualifier: none, column }
+    @usage.add_name(left, name, :reads)
+    @usage.add_name(Scope { fields }, name, :reads)
+  }
+
+  for edit field in fields { field.is_merged = shared_names.has(field.name) }
+  scope.fields.append(fields)
+  if item.join is :on(mentions) { @visit_mentions(mentions, scope) }
+}
+
+fn Resolver.table_fields(edit self, table: Str, alias: Str, scope: Scope) -> List<Field> {
+  names = @layout.tables.get(table) else {
+    @usage.mark_unchecked("the layout has no table {table}")
+    return []
+  }
+
+  @usage.tables.push_unique(table)
+  names.map(name => Field { alias, name, column: Column { table, name }, depth: scope.depth })
+}
+
+fn aliased(outputs: [Field], alias: Str, scope: Scope) -> List<Field> {
+  outputs.map(output => Field { ..output, alias, depth: scope.depth, is_merged: false })
+}

@@ -1,0 +1,112 @@
+import ./samples { registry }
+import ./usage { Access }
+
+// The columns in alphabetical order, with a ? after any that's only a candidate.
+fn listed(usage: Usage, access: Access) -> Text {
+  usage.uses
+    .filter(use => use.access == access)
+    .map(use => if use.is_certain { "{use.column}" } else { "{use.column}?" })
+    .sorted()
+    .join(" ")
+}
+
+fn settled(sql: Str) -> Usage {
+  usage = resolve(sql, registry())
+  expect usage.unchecked == none
+  expect usage.ambiguities == []
+  usage
+}
+
+fn reads(sql: Str) -> Text { listed(settled(sql), :reads) }
+
+fn ambiguities(sql: Str) -> List<Text> {
+  resolve(sql, registry()).ambiguities.map(found => {
+    "{found.name}: {found.candidates.map(field => "{field}").join(", ")}"
+  })
+}
+
+test "aliases lead to their tables" {
+  expect reads("SELECT P.Area, nombre FROM parcelas p JOIN titulares AS t ON t.parcela_id = p.id")
+    == "parcelas.area parcelas.id titulares.nombre titulares.parcela_id"
+  expect reads("select parcelas.id from titulares parcelas, parcelas titulares") == "titulares.id"
+}
+
+test "a star reads each column that it stands for" {
+  expect reads("select * from parcelas, zonas")
+    == "parcelas.area parcelas.id parcelas.zona_id zonas.nombre zonas.zona_id"
+  expect reads("select {each("z.*", "to_json(z.*)")} from parcelas, zonas z")
+    == "zonas.nombre zonas.zona_id"
+  expect reads("select 1 from parcelas where exists (select * from zonas)")
+    == "zonas.nombre zonas.zona_id"
+}
+
+test "counting rows uses the table, but none of its columns" {
+  expect settled("select count(*) from zonas") == Usage { tables: ["zonas"] }
+}
+
+test "a subquery looks at its own tables first, and then outward" {
+  expect reads("select 1 from parcelas where 1 in (select id from titulares where area > 0)")
+    == "parcelas.area titulares.id"
+  expect reads("select x.id from (select area as id from parcelas) x") == "parcelas.area"
+}
+
+test "later clauses can use the names in the select list" {
+  expect reads("select area as id from parcelas order by id") == "parcelas.area"
+  expect reads("select area as id from parcelas order by id + 1") == "parcelas.area parcelas.id"
+  expect reads("select sum(area) total from parcelas group by zona_id having total > 1")
+    == "parcelas.area parcelas.zona_id"
+  expect reads("select nombre from zonas union all (select nombre from titulares) order by nombre")
+    == "titulares.nombre zonas.nombre"
+}
+
+test "a column that a join shares is read on both sides, and isn't ambiguous" {
+  join = each("join zonas using (zona_id)", "natural left join zonas")
+  expect reads("select zona_id from parcelas {join}") == "parcelas.zona_id zonas.zona_id"
+  expect ambiguities("select zona_id from (select * from parcelas {join}) x") == []
+}
+
+test "an ambiguous name has all its candidates" {
+  sql = "select id from parcelas, zonas, titulares t, parcelas vecina"
+  expect ambiguities(sql) == ["id: parcelas.id, titulares.id (as t), parcelas.id (as vecina)"]
+  expect listed(resolve(sql, registry()), :reads) == "parcelas.id? titulares.id?"
+  expect ambiguities("select area from parcelas, (select 1 as area) x")
+    == ["area: parcelas.area, x.area (of a subquery)"]
+  expect ambiguities("select * from parcelas, titulares order by id")
+    == ["id: parcelas.id, titulares.id"]
+}
+
+test "what isn't understood leaves the query unchecked, and the rest is kept" {
+  (sql, reason) = each(
+    ("select area, x from parcelas, vista", "the layout has no table vista"),
+    ("select area, x from parcelas", "its tables have no column x"),
+    ("select area, parcelas.id from parcelas p", "its tables have no column parcelas.id"),
+    ("select area, z.* from parcelas", "z.* stands for no columns"),
+  )
+  usage = resolve(sql, registry())
+  expect usage.unchecked == reason and listed(usage, :reads) == "parcelas.area"
+}
+
+expect resolve("vacuum", registry()).unchecked
+  == `can't be parsed: expected a query, but found "vacuum"`
+
+type SampleTable = parcelas | titulares | zonas
+type SampleColumn = id | area | zona_id | nombre | parcela_id
+
+test "a bare name means each joined table that has it" (
+  first: SampleTable,
+  others: List<SampleTable>,
+  column: SampleColumn,
+) {
+  var from = List<Text>(), owners = List<Text>()
+  for at, table in others + [first] {
+    from.push("{table.name} t{at}")
+    if registry().tables[table.name].has(column.name) {
+      owners.push("{table.name}.{column.name} (as t{at})")
+    }
+  }
+
+  sql = "select {column.name} from {from.join(", ")}"
+  expected: List<Text> = if owners.size > 1 { ["{column.name}: {owners.join(", ")}"] } else { [] }
+  expect ambiguities(sql) == expected
+  expect (resolve(sql, registry()).unchecked is not none) == owners.is_empty()
+}
