@@ -2,6 +2,7 @@
 import ./expressions
 import ./reader { Reader }
 import ./syntax { FromItem, Item, Join, Mention, Name, Relation, Select, Statement }
+import ./writes
 
 // This keeps the parser inside its stack. A query that nests deeper is reported as unchecked.
 pub const max_nesting = 500
@@ -26,7 +27,7 @@ pub fn sees_query(input: Reader) -> Bool { input.sees("select") }
 pub fn read_statement(edit input: Reader) -> Statement {
   max_depth max_nesting
 
-  read_query(edit input)
+  if writes.read(edit input) is some(write) { :write(write) } else { read_query(edit input) }
 }
 
 fn read_query(edit input: Reader) -> Statement {
@@ -51,9 +52,14 @@ fn read_query(edit input: Reader) -> Statement {
 
 fn read_branch(edit input: Reader) -> Statement {
   if input.sees("(") { return read_subquery(edit input) }
-  if not input.eat("select") { fail input.unexpected("a query") }
 
   var clauses = List<Mention>()
+  if input.eat("values") {
+    expressions.read_list(edit input, edit clauses)
+    return :values(clauses)
+  }
+
+  if not input.eat("select") { fail input.unexpected("a query") }
   if input.eat("distinct on (") {
     expressions.read_list(edit input, edit clauses)
     input.need(")")
@@ -102,7 +108,7 @@ fn read_limits(edit input: Reader, edit clauses: List<Mention>) {
   if input.eat_any(["for update", "for share"]) { _ = input.eat_any(["nowait", "skip locked"]) }
 }
 
-fn read_items(edit input: Reader) -> List<Item> {
+pub fn read_items(edit input: Reader) -> List<Item> {
   var items: List<Item> = [read_item(edit input)]
   while input.eat(",") { items.push(read_item(edit input)) }
   items
@@ -125,7 +131,7 @@ fn read_alias(edit input: Reader) -> Text? {
   if input.eat("as") or expressions.sees_name(input) { input.name() } else { none }
 }
 
-fn read_from(edit input: Reader) -> List<FromItem> {
+pub fn read_from(edit input: Reader) -> List<FromItem> {
   var from = List<FromItem>(), is_natural = false
   loop {
     relation: Relation = if input.sees("(") {
@@ -135,7 +141,14 @@ fn read_from(edit input: Reader) -> List<FromItem> {
     }
 
     alias = read_alias(edit input) else if relation is :table(name) { name } else { "(subquery)" }
-    join: Join = if is_natural { :natural } else { read_join_condition(edit input) }
+    join: Join = if from.is_empty() {
+      :on([])
+    } else if is_natural {
+      :natural
+    } else {
+      read_join_condition(edit input)
+    }
+
     from.push(FromItem { relation, alias, join })
 
     is_natural = input.eat("natural")
@@ -148,7 +161,7 @@ fn read_from(edit input: Reader) -> List<FromItem> {
   }
 }
 
-fn read_table_name(edit input: Reader) -> Text {
+pub fn read_table_name(edit input: Reader) -> Text {
   if not expressions.sees_name(input) { fail input.unexpected("a table") }
   input.table_name()
 }
@@ -160,7 +173,7 @@ fn read_join_condition(edit input: Reader) -> Join {
   :on(mentions)
 }
 
-fn read_names(edit input: Reader) -> List<Text> {
+pub fn read_names(edit input: Reader) -> List<Text> {
   input.need("(")
   var names: List<Text> = [input.name()]
   while input.eat(",") { names.push(input.name()) }

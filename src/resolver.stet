@@ -2,7 +2,7 @@
 import ./layout { Column, Layout }
 import ./parser
 import ./scope { Field, Scope }
-import ./syntax { FromItem, Item, Mention, Name, Select, Statement }
+import ./syntax { FromItem, Item, Mention, Name, Select, Statement, Write }
 import ./usage { Usage }
 
 type Resolver { layout: read Layout, usage: Usage }
@@ -23,6 +23,11 @@ pub fn resolve(sql: Str, layout: Layout, take usage: Usage = Usage {}) -> Usage 
 fn Resolver.visit(edit self, statement: Statement, outer: Scope) -> List<Field> {
   match statement {
     :select(select) => @visit_select(select, outer)
+    :write(write) => @visit_write(write, outer)
+    :values(mentions) => {
+      @visit_mentions(mentions, outer)
+      []
+    }
     :compound(first, others, clauses) => {
       outputs = @visit(first, outer)
       for other in others { _ = @visit(other, outer) }
@@ -48,6 +53,27 @@ fn Resolver.visit_select(edit self, select: Select, outer: Scope) -> List<Field>
   }
 
   outputs
+}
+
+fn Resolver.visit_write(edit self, write: Write, outer: Scope) -> List<Field> {
+  var scope = outer.nested()
+  for item in write.targets { @join(item, edit scope) }
+  targets = scope.starred(none)
+  if write.is_whole_row { @usage.add_fields(targets, :writes) }
+  for name in write.assigned { @usage.add_name(Scope { fields: targets }, name, :writes) }
+
+  if write.new_rows is some(rows) {
+    _ = @visit(rows, outer)
+
+    // ON CONFLICT calls the new row `excluded`. Using that reads nothing that's stored.
+    for field in targets {
+      scope.fields.push(Field { ..field, alias: "excluded", column: none, is_merged: true })
+    }
+  }
+
+  for item in write.from { @join(item, edit scope) }
+  @visit_mentions(write.clauses, scope)
+  @visit_items(write.returning, scope)
 }
 
 fn Resolver.visit_items(edit self, items: [Item], scope: Scope) -> List<Field> {

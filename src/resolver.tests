@@ -19,6 +19,8 @@ fn settled(sql: Str) -> Usage {
 
 fn reads(sql: Str) -> Text { listed(settled(sql), :reads) }
 
+fn writes(sql: Str) -> Text { listed(settled(sql), :writes) }
+
 fn ambiguities(sql: Str) -> List<Text> {
   resolve(sql, registry()).ambiguities.map(found => {
     "{found.name}: {found.candidates.map(field => "{field}").join(", ")}"
@@ -88,6 +90,53 @@ test "what isn't understood leaves the query unchecked, and the rest is kept" {
 
 expect resolve("vacuum", registry()).unchecked
   == `can't be parsed: expected a query, but found "vacuum"`
+
+test "an UPDATE writes what it sets, and reads the rest" {
+  sql = each(
+    "update parcelas p set zona_id = 1, area = area * 2 from zonas where nombre = ? returning p.id",
+    "update parcelas p join zonas on nombre = ? set p.zona_id = 1, area = area * 2 where id = 1",
+    "update parcelas set (zona_id, area) = (select id, area from zonas where nombre = ?)",
+  )
+  expect writes(sql) == "parcelas.area parcelas.zona_id"
+  expect reads(sql) == "parcelas.area parcelas.id zonas.nombre"
+}
+
+test "an ambiguous name in SET may write each candidate" {
+  usage = resolve("update parcelas, titulares set id = 1", registry())
+  expect listed(usage, :writes) == "parcelas.id? titulares.id?"
+}
+
+test "an INSERT writes the columns that it lists" {
+  sql = "insert into zonas (nombre) select nombre from titulares"
+  expect writes(sql) == "zonas.nombre" and reads(sql) == "titulares.nombre"
+}
+
+test "an upsert also writes what it sets" {
+  conflict = each(
+    "on conflict (id) do update set area = excluded.zona_id",
+    "on duplicate key update area = id",
+  )
+  sql = "insert into parcelas (id) values (?), (default) {conflict}"
+  expect writes(sql) == "parcelas.area parcelas.id" and reads(sql) == "parcelas.id"
+}
+
+test "adding or removing whole rows writes every column" {
+  sql = each(
+    "insert into zonas values (1, 'Lima') on conflict do nothing",
+    "insert into zonas default values",
+    "insert into zonas (select 1, 'Lima')",
+    "insert or replace into zonas (zona_id) values (1)",
+    "delete from zonas",
+    "truncate table zonas",
+  )
+  expect writes(sql) == "zonas.nombre zonas.zona_id" and reads(sql) == ""
+}
+
+test "a DELETE only reads the tables after USING" {
+  sql = "delete from zonas z using parcelas p where p.zona_id = z.zona_id"
+  expect writes(sql) == "zonas.nombre zonas.zona_id"
+  expect reads(sql) == "parcelas.zona_id zonas.zona_id"
+}
 
 type SampleTable = parcelas | titulares | zonas
 type SampleColumn = id | area | zona_id | nombre | parcela_id

@@ -30,6 +30,19 @@ pub data Select {
   sort_names: List<Text> = [],  // bare names in ORDER BY, where an item's name beats a column's
 }
 
+// An INSERT, an UPDATE, a DELETE or a TRUNCATE.
+pub data Write {
+  targets: List<FromItem>,
+  is_whole_row: Bool = false,  // whether it writes every column of its targets
+  assigned: List<Name> = [],
+  new_rows: Statement? = none,  // what an INSERT adds
+  from: List<FromItem> = [],    // tables that are only read
+  clauses: List<Mention> = [],
+  returning: List<Item> = [],
+}
+
 pub type Statement =
   | select(Select)
   | compound(first: Statement, others: List<Statement>, clauses: List<Mention>)
+  | values(List<Mention>)
+  | write(Write)
