@@ -1,7 +1,7 @@
 // Parses the subset of SQL that README.md describes, and refuses the rest.
 import ./expressions
 import ./reader { Reader }
-import ./syntax { FromItem, Item, Join, Mention, Name, Relation, Select, Statement }
+import ./syntax { CommonTable, FromItem, Item, Join, Mention, Name, Relation, Select, Statement }
 import ./writes
 
 // This keeps the parser inside its stack. A query that nests deeper is reported as unchecked.
@@ -22,12 +22,29 @@ pub fn parse(sql: Str) -> List<Statement> {
   }
 }
 
-pub fn sees_query(input: Reader) -> Bool { input.sees("select") }
+pub fn sees_query(input: Reader) -> Bool { input.sees_any(["select", "with"]) }
 
 pub fn read_statement(edit input: Reader) -> Statement {
   max_depth max_nesting
 
+  if input.eat("with") {
+    tables = read_common_tables(edit input)
+    return :with_tables(tables, read_statement(edit input))
+  }
+
   if writes.read(edit input) is some(write) { :write(write) } else { read_query(edit input) }
+}
+
+fn read_common_tables(edit input: Reader) -> List<CommonTable> {
+  is_recursive = input.eat("recursive")
+  var tables = List<CommonTable>()
+  loop {
+    name = input.name()
+    columns: List<Text> = if input.sees("(") { read_names(edit input) } else { [] }
+    input.need("as")
+    tables.push(CommonTable { name, columns, statement: read_subquery(edit input), is_recursive })
+    if not input.eat(",") { return tables }
+  }
 }
 
 fn read_query(edit input: Reader) -> Statement {
@@ -137,10 +154,13 @@ pub fn read_from(edit input: Reader) -> List<FromItem> {
     relation: Relation = if input.sees("(") {
       :subquery(read_subquery(edit input))
     } else {
-      :table(read_table_name(edit input))
+      has_schema = input.peek(1) == :symbol(".")
+      name = read_table_name(edit input)
+      if has_schema { :table(name) } else { :named(name) }
     }
 
-    alias = read_alias(edit input) else if relation is :table(name) { name } else { "(subquery)" }
+    alias = read_alias(edit input)
+      else if relation is :table(name) | :named(name) { name } else { "(subquery)" }
     join: Join = if from.is_empty() {
       :on([])
     } else if is_natural {

@@ -44,9 +44,9 @@ test "tables keep their aliases and how they're joined" {
   ) else panic("it's one SELECT")
   expect select.from == [
     FromItem { relation: :table("a"), alias: "a", join: :on([]) },
-    FromItem { relation: :table("b"), alias: "x", join: :on([]) },
-    FromItem { relation: :table("c"), alias: "y", join: :using(["id"]) },
-    FromItem { relation: :table("d"), alias: "d", join: :natural },
+    FromItem { relation: :named("b"), alias: "x", join: :on([]) },
+    FromItem { relation: :named("c"), alias: "y", join: :using(["id"]) },
+    FromItem { relation: :named("d"), alias: "d", join: :natural },
   ]
 }
 

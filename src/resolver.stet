@@ -2,7 +2,7 @@
 import ./layout { Column, Layout }
 import ./parser
 import ./scope { Field, Scope }
-import ./syntax { FromItem, Item, Mention, Name, Select, Statement, Write }
+import ./syntax { CommonTable, FromItem, Item, Mention, Name, Select, Statement, Write }
 import ./usage { Usage }
 
 type Resolver { layout: read Layout, usage: Usage }
@@ -30,13 +30,46 @@ fn Resolver.visit(edit self, statement: Statement, outer: Scope) -> List<Field> 
     }
     :compound(first, others, clauses) => {
       outputs = @visit(first, outer)
-      for other in others { _ = @visit(other, outer) }
-      var scope = outer.nested()
-      scope.fields.append(aliased(outputs, "(result)", scope))
-      @visit_mentions(clauses, scope)
+      @finish_compound(outputs, others, clauses, outer)
       outputs
     }
+    :with_tables(tables, body) => {
+      var scope = copy outer
+      for table in tables { @define(table, edit scope) }
+      @visit(body, scope)
+    }
   }
+}
+
+// Visits what follows the first query of a UNION, which gave `outputs`.
+fn Resolver.finish_compound(
+  edit self,
+  outputs: [Field],
+  others: [Statement],
+  clauses: [Mention],
+  outer: Scope,
+) {
+  for other in others { _ = @visit(other, outer) }
+  var scope = outer.nested()
+  scope.fields.append(aliased(outputs, "(result)", scope))
+  @visit_mentions(clauses, scope)
+}
+
+fn Resolver.define(edit self, table: CommonTable, edit scope: Scope) {
+  if table.is_recursive and table.statement is :compound(first, others, clauses) {
+    outputs = @visit(first, scope)
+    scope.common_tables[table.name] = renamed(outputs, table.columns)
+    @finish_compound(outputs, others, clauses, scope)
+  } else {
+    scope.common_tables[table.name] = renamed(@visit(table.statement, scope), table.columns)
+  }
+}
+
+// Gives the first outputs these names.
+fn renamed(outputs: [Field], names: [Text]) -> List<Field> {
+  var fields = names.map(name => Field.computed(name))
+  if outputs.size > names.size { fields.extend(outputs[names.size..]) }
+  fields
 }
 
 fn Resolver.visit_select(edit self, select: Select, outer: Scope) -> List<Field> {
@@ -88,7 +121,7 @@ fn Resolver.visit_items(edit self, items: [Item], scope: Scope) -> List<Field> {
       }
       :value(name, mentions) => {
         @visit_mentions(mentions, scope)
-        outputs.push(Field { alias: "", name: name else "", column: none, depth: scope.depth })
+        outputs.push(Field.computed(name else ""))
       }
     }
   }
@@ -109,8 +142,10 @@ fn Resolver.visit_mentions(edit self, mentions: [Mention], scope: Scope) {
 // Brings a table or a subquery into the scope, and reads what it's joined on.
 fn Resolver.join(edit self, item: FromItem, edit scope: Scope) {
   var fields = match item.relation {
-    :table(table) => @table_fields(table, item.alias, scope)
-    :subquery(statement) => aliased(@visit(statement, scope), item.alias, scope)
+    :named(name) if scope.common_tables.has(name) =>
+      aliased(scope.common_tables[name], item.alias, scope)
+    :table(table) | :named(table) => @table_fields(table, item.alias, scope)
+    :subquery(statement) => aliased(@visit(statement, scope.enclosing()), item.alias, scope)
   }
 
   left = Scope { fields: scope.starred(none) }
@@ -119,6 +154,11 @@ fn Resolver.join(edit self, item: FromItem, edit scope: Scope) {
     :using(names) => names
     :natural =>
       fields.map(field => field.name).filter(name => left.fields.any(field => field.name == name))
+  }
+
+  // Each database has its own way to name an expression that has no alias.
+  if item.join is :natural and (left.fields + fields).any(field => field.name.is_empty()) {
+    @usage.mark_unchecked("a NATURAL JOIN has a column with no name")
   }
 
   for column in shared_names {

@@ -83,6 +83,10 @@ test "what isn't understood leaves the query unchecked, and the rest is kept" {
     ("select area, x from parcelas", "its tables have no column x"),
     ("select area, parcelas.id from parcelas p", "its tables have no column parcelas.id"),
     ("select area, z.* from parcelas", "z.* stands for no columns"),
+    (
+      "select 1 from zonas natural join (select area::int from parcelas) x",
+      "a NATURAL JOIN has a column with no name",
+    ),
   )
   usage = resolve(sql, registry())
   expect usage.unchecked == reason and listed(usage, :reads) == "parcelas.area"
@@ -136,6 +140,28 @@ test "a DELETE only reads the tables after USING" {
   sql = "delete from zonas z using parcelas p where p.zona_id = z.zona_id"
   expect writes(sql) == "zonas.nombre zonas.zona_id"
   expect reads(sql) == "parcelas.zona_id zonas.zona_id"
+}
+
+test "WITH names a subquery, which hides a table" {
+  hiding = "with zonas as (select area as nombre from parcelas)"
+  expect reads("{hiding} select * from zonas") == "parcelas.area"
+  expect reads("{hiding} select nombre from public.zonas") == "parcelas.area zonas.nombre"
+  expect writes("{hiding} update zonas set nombre = ''") == "zonas.nombre"
+  expect reads("with zonas as (select nombre from zonas) select * from zonas") == "zonas.nombre"
+}
+
+test "a recursive WITH sees itself" {
+  sql = """
+    with recursive cadena (n) as (
+      select id from parcelas union select parcela_id from titulares, cadena where n = 1
+    ) select n from cadena
+    """
+  expect reads(sql) == "parcelas.id titulares.parcela_id"
+}
+
+test "a subquery in FROM doesn't see the tables beside it" {
+  expect reads("select (select 1 from titulares, (select id as n) x) from parcelas")
+    == "parcelas.id"
 }
 
 type SampleTable = parcelas | titulares | zonas

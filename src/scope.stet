@@ -11,6 +11,9 @@ pub data Field {
   is_merged: Bool = false,  // whether USING or NATURAL made it one with an earlier field
 }
 
+// A value in a query's result. It gets an alias and a depth if another query selects from that.
+pub fn Field.computed(name: Str) -> Field { Field { alias: "", name, column: none, depth: 0 } }
+
 Field is Shown {
   fn text(self) -> Text {
     column = @column else return "{@alias}.{@name} (of a subquery)"
@@ -22,9 +25,15 @@ pub data Scope {
   fields: List<Field> = [],
   depth: Int = 0,
   item_names: List<Text> = [],  // names from the select list, which later clauses may use
+  common_tables: Map<Text, List<Field>> = Map(),  // the results that WITH has named
 }
 
 pub fn Scope.nested(self) -> Scope { Scope { ..self, depth: @depth + 1 } }
+
+// Leaves out this query's own tables, which a subquery in its FROM clause can't see.
+pub fn Scope.enclosing(self) -> Scope {
+  Scope { ..self, fields: @fields.filter(field => field.depth < @depth) }
+}
 
 fn Field.answers_to(self, name: Name) -> Bool {
   @name == name.column

@@ -14,7 +14,10 @@ pub type Mention = column(Name) | star(qualifier: Text?) | subquery(Statement)
 // An entry in a select list. `name` is what the result calls it, if it has a name.
 pub type Item = star(qualifier: Text?) | value(name: Text?, mentions: List<Mention>)
 
-pub type Relation = table(Text) | subquery(Statement)
+pub type Relation =
+  | table(Text)
+  | named(Text)  // a table, unless a WITH has taken its name
+  | subquery(Statement)
 
 pub type Join =
   | on(List<Mention>)  // This is empty if there's no condition.
@@ -41,8 +44,12 @@ pub data Write {
   returning: List<Item> = [],
 }
 
+// A subquery that WITH names. If `columns` is empty, they keep the names in its select list.
+pub data CommonTable { name: Text, columns: List<Text>, statement: Statement, is_recursive: Bool }
+
 pub type Statement =
   | select(Select)
   | compound(first: Statement, others: List<Statement>, clauses: List<Mention>)
   | values(List<Mention>)
   | write(Write)
+  | with_tables(List<CommonTable>, body: Statement)

@@ -31,6 +31,14 @@ fn read_target(edit input: Reader) -> FromItem {
   FromItem { relation: :table(table), alias, join: :on([]) }
 }
 
+fn read_joined_targets(edit input: Reader) -> List<FromItem> {
+  var targets = parser.read_from(edit input)
+
+  // What's written is a stored table, even if a WITH has the same name.
+  if targets[0].relation is :named(table) { targets[0].relation = :table(table) }
+  targets
+}
+
 fn read_insert(edit input: Reader) -> Write {
   var write = Write { targets: [read_target(edit input)] }
   if input.sees("(") and not input.sees("( select") {
@@ -53,7 +61,7 @@ fn read_insert(edit input: Reader) -> Write {
 }
 
 fn read_update(edit input: Reader) -> Write {
-  var write = Write { targets: parser.read_from(edit input) }
+  var write = Write { targets: read_joined_targets(edit input) }
   input.need("set")
   read_assignments(edit input, edit write)
   if input.eat("from") { write.from = parser.read_from(edit input) }
@@ -61,7 +69,7 @@ fn read_update(edit input: Reader) -> Write {
 }
 
 fn read_delete(edit input: Reader) -> Write {
-  var write = Write { targets: parser.read_from(edit input), is_whole_row: true }
+  var write = Write { targets: read_joined_targets(edit input), is_whole_row: true }
   if input.eat("using") { write.from = parser.read_from(edit input) }
   write
 }
