@@ -1,0 +1,77 @@
+// Checks a query's placeholders against the arguments that its call passes.
+import ./tokens { Placeholder }
+
+pub type Arguments =
+  | sequence(Size)       // A call with no arguments passes an empty one.
+  | mapping(List<Text>)  // its keys
+  | unknown
+
+// What a query's placeholders ask for.
+type Needs = count(Int) | names(List<Text>) | mixed_styles
+
+pub type Verdict =
+  | fits
+  | uncounted
+  | wrong_count(needed: Int, passed: Int)
+  | missing_names(List<Text>)
+  | needs_sequence
+  | mixed_styles
+
+Verdict is Shown {
+  fn text(self) -> Text {
+    match self {
+      :fits => "the arguments fit"
+      :uncounted => "the arguments can't be counted"
+      :wrong_count(needed, passed) => "{needed.with_noun("placeholder", "placeholders")}, but {passed.with_noun("argument", "arguments")}"
+      :missing_names(names) => "no argument for {names.join(", ")}"
+      :needs_sequence => "the arguments have names, but the placeholders don't"
+      :mixed_styles => "the placeholders mix styles"
+    }
+  }
+}
+
+pub fn find(sql: Str) -> List<Placeholder> {
+  tokens.split(sql)
+    .filter_map(token => if token.kind is :placeholder(found) { found } else { none })
+}
+
+pub fn check(placeholders: [Placeholder], arguments: Arguments) -> Verdict {
+  match (needs(placeholders), arguments) {
+    (:mixed_styles, _) => :mixed_styles
+    (_, :unknown) => :uncounted
+    (:count(needed), :sequence(passed)) => compare_counts(needed, passed)
+    (:count(needed), :mapping(_)) => if needed == 0 { :fits } else { :needs_sequence }
+    (:names(names), :sequence(passed)) => compare_counts(names.size, passed)
+    (:names(names), :mapping(keys)) => {
+      missing = names.filter(name => not keys.has(name))
+      if missing.is_empty() { :fits } else { :missing_names(missing) }
+    }
+  }
+}
+
+fn compare_counts(needed: Int, passed: Int) -> Verdict {
+  if needed == passed { :fits } else { :wrong_count(needed, passed) }
+}
+
+fn needs(placeholders: [Placeholder]) -> Needs {
+  if placeholders.all(placeholder => placeholder is :positional) {
+    return :count(placeholders.size)
+  }
+
+  var highest = 0, names = List<Text>()
+  for placeholder in placeholders {
+    match placeholder {
+      :positional => return :mixed_styles
+      :numbered(number) => highest = max(highest, number)
+      :named(name) => names.push_unique(name)
+    }
+  }
+
+  if names.is_empty() {
+    :count(highest)
+  } else if highest == 0 {
+    :names(names)
+  } else {
+    :mixed_styles
+  }
+}

@@ -1,0 +1,32 @@
+fn verdict(sql: Str, arguments: Arguments) -> Text { "{check(find(sql), arguments)}" }
+
+test "each ? or %s takes one argument" {
+  sql = each("a = ? and b = '?' and c = ?", "a = %s and b like 'x%%' and c = %s")
+  expect verdict(sql, :sequence(2)) == "the arguments fit"
+  expect verdict(sql, :sequence(1)) == "2 placeholders, but 1 argument"
+  expect verdict(sql, :sequence(3)) == "2 placeholders, but 3 arguments"
+  expect verdict(sql, :mapping(["a", "c"]))
+    == "the arguments have names, but the placeholders don't"
+  expect verdict(sql, :unknown) == "the arguments can't be counted"
+}
+
+test "a query with no placeholders takes no arguments" {
+  expect verdict("select 1", :sequence(0)) == "the arguments fit"
+  expect verdict("select 1", :sequence(1)) == "0 placeholders, but 1 argument"
+}
+
+test "numbered placeholders take as many as the highest" {
+  expect verdict("$2, $1, $2", :sequence(2)) == "the arguments fit"
+  expect verdict("$2, $1, $2", :sequence(3)) == "2 placeholders, but 3 arguments"
+}
+
+test "each name needs a key, and spare keys do no harm" {
+  sql = each(":a, :b, :a", "%(a)s, %(b)s, %(a)s")
+  expect verdict(sql, :mapping(["b", "a", "c"])) == "the arguments fit"
+  expect verdict(sql, :mapping(["A", "c"])) == "no argument for a, b"
+  expect verdict(sql, :sequence(0)) == "2 placeholders, but 0 arguments"
+}
+
+test "styles can't be mixed" {
+  expect verdict(each("?, :a", "$1, ?", "$1, :a"), :sequence(2)) == "the placeholders mix styles"
+}
