@@ -1,0 +1,24 @@
+// Asks Python for the database calls in an application. finder.py answers the port.
+import ./placeholders { Arguments }
+
+// The contents are bytes, since a Python file declares its own encoding.
+pub data Source { name: Text, contents: List<u8> }
+
+pub data Site { file: Text, line: Int, function: Text }
+
+Site is Shown {
+  fn text(self) -> Text { "{@file}:{@line} {@function}" }
+}
+
+// One query that a call may run. A call has several if its text is built under conditions.
+pub data Variant { sql: Text, arguments: Arguments }
+
+pub data Call {
+  site: Site,
+  variants: List<Variant>,
+  unchecked: Text?,  // why it may run queries other than those
+}
+
+pub port Finder {
+  find_calls(sources: [Source]) readonly -> List<Call>
+}

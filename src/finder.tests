@@ -1,0 +1,79 @@
+fn calls_in(code: [u8]) -> List<Call> {
+  Finder.find_calls([Source { name: "app.py", contents: code }]).sorted_by(call => call.site.line)
+}
+
+// Each query that the calls may run, and a ? for each call that may also run others.
+fn summary(calls: [Call]) -> Text {
+  var parts = List<Text>()
+  for call in calls {
+    parts.append(call.variants.map(variant => variant.sql).sorted())
+    if call.unchecked is not none { parts.push("?") }
+  }
+
+  parts.join(" | ")
+}
+
+fn queries(code: Str) -> Text { summary(calls_in(code)) }
+
+fn arguments(code: Str) -> List<Arguments> {
+  calls_in(code)[0].variants.sorted_by(variant => variant.sql[..]).map(variant => variant.arguments)
+}
+
+test "a call belongs to the function that it's written in" {
+  code = """
+    db.execute("a")
+    class Parcelas:
+        async def buscar(self, inicial=db.execute("b")):
+            await self.cursor.execute("c")
+            def luego():
+                return lambda: [pandas.read_sql("d", con) for _ in range(2)]
+    """
+  expect calls_in(code).map(call => "{call.site}") == [
+    "app.py:1 <module>",
+    "app.py:3 Parcelas",
+    "app.py:4 Parcelas.buscar",
+    "app.py:6 Parcelas.buscar.luego",
+  ]
+}
+
+test "arguments are counted where they're written out" {
+  expect arguments(each("c.execute('q')", "c.execute('q', None)", "read_sql('q', con)"))
+    == [:sequence(0)]
+  expect arguments(
+    each(
+      "c.execute('q', (a, f(b)))",
+      "c.execute(query='q', vars=[a, *(b,)])",
+      "read_sql('q', con, params=[a, b])",
+      "c.executemany('q', [(1, 2), (a, b)])",
+    )
+  ) == [:sequence(2)]
+  expect arguments(`c.execute('q', {'b': 1, **{'a': x}})`) == [:mapping(["a", "b"])]
+}
+
+test "other arguments aren't guessed at" {
+  rest = each("row", "*row", "(a, *row)", "a, b", "zona=1", "**row", `{key: 1}`, `{**row}`)
+  expect arguments("c.execute('q', {rest})") == [:unknown]
+}
+
+test "a conditional expression gives each of its queries" {
+  expect queries("c.execute('a' if x else 'b' if y else other)") == "a | b | ?"
+}
+
+test "a call whose SQL can't be seen is unchecked" {
+  expect calls_in("c.execute(armar(1))")[0].unchecked
+    == "can't be reconstructed: it depends on `armar(1)`"
+  expect queries(each("q.execute()", "c.execute(*a)", "c.execute(b'q')", "c.callproc('p')")) == "?"
+}
+
+test "a file that Python can't parse is unchecked" {
+  [call] = calls_in("x = 1\nprint 'hola'") else panic("there's one entry for the file")
+  expect "{call.site}" == "app.py:2 <file>"
+  expect queries(
+    each("print 'hola'", "\0", "# coding: runas", "(".repeat(1000), "x" + "+x".repeat(50_000))
+  ) == "?"
+}
+
+test "a file is read in the encoding that it declares" {
+  expect summary(calls_in(concat(["# coding: latin-1\nc.execute('a", [0xf1], "o')"]))) == "año"
+  expect queries(`c.execute('\ud800')`) == `\ud800`
+}

@@ -1,0 +1,33 @@
+"""What's known about a value. An expression has a list of these, one for each way it may turn out."""
+import ast
+from dataclasses import dataclass, field
+
+# Each condition can double the alternatives. Past this many they become Unknown, which is reported.
+MAX_ALTERNATIVES = 1024
+
+
+@dataclass(frozen=True)
+class Constant:
+    value: object
+
+
+@dataclass(frozen=True)
+class Items:
+    """A tuple or a list whose length is known, though its items may not be."""
+    items: tuple
+    is_list: bool
+
+
+@dataclass(frozen=True)
+class Mapping:
+    """A dict whose keys are known strings."""
+    pairs: tuple
+
+
+@dataclass(frozen=True)
+class Unknown:
+    source: ast.AST | None = field(default=None, compare=False)  # the code to blame in a report
+
+
+def distinct(values):
+    return list(dict.fromkeys(values))
