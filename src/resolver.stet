@@ -91,15 +91,15 @@ fn Resolver.visit_select(edit self, select: Select, outer: Scope) -> List<Field>
 fn Resolver.visit_write(edit self, write: Write, outer: Scope) -> List<Field> {
   var scope = outer.nested()
   for item in write.targets { @join(item, edit scope) }
-  targets = scope.starred(none)
-  if write.is_whole_row { @usage.add_fields(targets, :writes) }
-  for name in write.assigned { @usage.add_name(Scope { fields: targets }, name, :writes) }
+  targets = Scope { fields: scope.starred(none) }
+  if write.is_whole_row { @usage.add_fields(targets.fields, :writes) }
+  for name in write.assigned { @usage.add_name(targets, name, :writes) }
 
   if write.new_rows is some(rows) {
     _ = @visit(rows, outer)
 
     // ON CONFLICT calls the new row `excluded`. Using that reads nothing that's stored.
-    for field in targets {
+    for field in targets.fields {
       scope.fields.push(Field { ..field, alias: "excluded", column: none, is_merged: true })
     }
   }
@@ -149,6 +149,7 @@ fn Resolver.join(edit self, item: FromItem, edit scope: Scope) {
   }
 
   left = Scope { fields: scope.starred(none) }
+  right = Scope { fields }
   shared_names: List<Text> = match item.join {
     :on(_) => []
     :using(names) => names
@@ -164,7 +165,7 @@ fn Resolver.join(edit self, item: FromItem, edit scope: Scope) {
   for column in shared_names {
     name = Name { qualifier: none, column }
     @usage.add_name(left, name, :reads)
-    @usage.add_name(Scope { fields }, name, :reads)
+    @usage.add_name(right, name, :reads)
   }
 
   for edit field in fields { field.is_merged = shared_names.has(field.name) }

@@ -43,3 +43,8 @@ pub fn Usage.add_fields(edit self, fields: [Field], access: Access, is_certain: 
     if field.column is some(column) { @uses.push_unique(Use { column, access, is_certain }) }
   }
 }
+
+// There's no need to say that a query may read a column, if it also certainly does.
+pub fn Usage.is_redundant(self, use: Use) -> Bool {
+  not use.is_certain and @uses.has(Use { ..use, is_certain: true })
+}

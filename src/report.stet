@@ -1,0 +1,59 @@
+// The text that each command prints.
+import printf
+import ./layout { Column, Layout }
+import ./survey { Query }
+import ./usage { Access }
+
+pub fn column_map(layout: Layout, queries: [Query]) -> Text {
+  var users = Map<Column, List<Text>>()
+  for query in queries {
+    for use in query.usage.uses {
+      if query.usage.is_redundant(use) { continue }
+      users.get_or_insert(use.column, [])
+        .push("{verb(use.access, use.is_certain).pad_end(9)} {query.site}")
+    }
+  }
+
+  columns = layout.columns().map(column => {
+    if users.get(column) is some(lines) {
+      section("{column}", lines)
+    } else {
+      section("{column}", ["no known use"])
+    }
+  })
+
+  paragraphs([columns.join(""), ambiguous_section(queries), unchecked_section(queries)])
+}
+
+table verb(access: Access, is_certain: Bool) -> Str {
+  :reads  | true  => "reads"
+  :reads  | false => "may read"
+  :writes | true  => "writes"
+  :writes | false => "may write"
+}
+
+fn ambiguous_section(queries: [Query]) -> Text {
+  var lines = List<Text>()
+  for query in queries {
+    for ambiguity in query.usage.ambiguities {
+      candidates = ambiguity.candidates.map(field => "{field}").join(" or ")
+      lines.push("{query.site}: {ambiguity.name} may be {candidates}")
+    }
+  }
+
+  section("Ambiguous names", lines)
+}
+
+fn unchecked_section(queries: [Query]) -> Text {
+  section("Unchecked", queries.filter_map(query => "{query.site}: {try query.usage.unchecked}"))
+}
+
+// A section with no lines is left out. Names come from the input, so they're made safe to print.
+fn section(title: Str, lines: [Text]) -> Text {
+  if lines.is_empty() { return "" }
+  var text = "{printf.replace_control_chars(title)}\n"
+  for line in lines { text.add("  {printf.replace_control_chars(line)}\n") }
+  text
+}
+
+fn paragraphs(sections: [Text]) -> Text { sections.filter(text => not text.is_empty()).join("\n") }
