@@ -59,7 +59,7 @@ def reconstruct_call(scope, call, position):
                     unchecked = unchecked or blame(source)
                 case _:
                     unchecked = unchecked or blame(sql_node)
-    except (RecursionError, MemoryError):
+    except (RecursionError, MemoryError, OverflowError):
         unchecked = "can't be reconstructed: it's too large or nested too deeply"
 
     variants = [Variant(encodable(sql), agreed(shapes)) for sql, shapes in shapes_by_sql.items()]

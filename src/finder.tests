@@ -77,3 +77,29 @@ test "a file is read in the encoding that it declares" {
   expect summary(calls_in(concat(["# coding: latin-1\nc.execute('a", [0xf1], "o')"]))) == "año"
   expect queries(`c.execute('\ud800')`) == `\ud800`
 }
+
+test "a string is rebuilt however it's put together" {
+  expression = each(
+    `'in ' '(?,' + '?)'`,
+    `'in (%s,%s)' % ('?', '?')`,
+    `'in (%(a)s,?)' % {'a': '?'}`,
+    `'{} ({a},?)'.format('in', a='?')`,
+    `f'{"in":3}(?,?)'`,
+    `'in (' + ','.join(['?'] * 2) + ')'`,
+    `'in (%s)' % ','.join('?' * 2)`,
+    `sqlalchemy.text(textwrap.dedent('  IN (x,x) ').strip().lower().replace('x', '?'))`,
+  )
+  expect queries("c.execute({expression})") == "in (?,?)"
+}
+
+test "a string with an unknown part is unchecked" {
+  expression = each(`'a' + t`, `'a%s' % t`, `f'a{t}'`, `'a{}'.format(t)`, `'a'.join(['b', t])`)
+  [call] = calls_in("c.execute({expression})") else panic("there's one call")
+  expect call.variants == [] and call.unchecked == "can't be reconstructed: it depends on `t`"
+}
+
+test "a string that Python couldn't build is unchecked" {
+  expression =
+    each(`'a' + 1`, `'%s %s' % 'a'`, `'{b}'.format()`, `'a'.join(['b'] * 99999999999999999999)`)
+  expect queries("c.execute({expression})") == "?"
+}

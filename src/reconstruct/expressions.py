@@ -2,8 +2,16 @@
 import ast
 import itertools
 import math
+import operator
+import textwrap
 
+from .drivers import last_name
 from .values import MAX_ALTERNATIVES, Constant, Items, Mapping, Unknown, distinct
+
+# Only these are ever called, and only on constants. `text` is SQLAlchemy's wrapper for a string.
+STRING_METHODS = {"format", "join", "lower", "lstrip", "replace", "rstrip", "strip", "upper"}
+STRING_FUNCTIONS = {"dedent": textwrap.dedent, "str": str, "text": str}
+CONVERSIONS = {-1: lambda value: value, ord("s"): str, ord("r"): repr, ord("a"): ascii}
 
 
 class NotKnown(Exception):
@@ -16,6 +24,9 @@ def evaluate(node):
     def combine(operation, *operands):
         return apply(node, operation, [evaluate(operand) for operand in operands])
 
+    def compute(function, *operands):
+        return combine(lambda *values: computed(function, *values), *operands)
+
     match node:
         case ast.Constant(value):
             return [Constant(value)]
@@ -27,6 +38,23 @@ def evaluate(node):
         case ast.Dict(keys, values):
             operands = [key or ast.Constant(SPREAD) for key in keys] + values
             return combine(lambda *parts: build_mapping(parts[: len(keys)], parts[len(keys) :]), *operands)
+        case ast.BinOp(left, ast.Add(), right):
+            return combine(add, left, right)
+        case ast.BinOp(left, ast.Mult(), right):
+            return combine(repeat, left, right)
+        case ast.BinOp(left, ast.Mod(), right):
+            return compute(operator.mod, left, right)
+        case ast.JoinedStr(parts):
+            return compute(lambda *texts: "".join(texts), *parts)
+        case ast.FormattedValue(value, conversion, spec):
+            convert = CONVERSIONS[conversion]
+            return compute(lambda shown, how: format(convert(shown), how), value, spec or ast.Constant(""))
+        case ast.Call(ast.Attribute(text, method), args, keywords) if method in STRING_METHODS:
+            names = ast.Dict([each.arg and ast.Constant(each.arg) for each in keywords], [each.value for each in keywords])
+            function = getattr(str, method)
+            return compute(lambda first, rest, named: function(first, *rest, **named), text, ast.Tuple(args), names)
+        case ast.Call(function, [operand], []) if last_name(function) in STRING_FUNCTIONS:
+            return compute(STRING_FUNCTIONS[last_name(function)], operand)
     return [Unknown(node)]
 
 
@@ -49,6 +77,37 @@ def need(kind, value):
     if not isinstance(value, kind):
         raise NotKnown(value)
     return value
+
+
+def computed(function, *values):
+    """Calls one of Python's own functions on values that are fully known."""
+    operands = [concrete(value) for value in values]
+    try:
+        return Constant(function(*operands))
+    except (ArithmeticError, AttributeError, LookupError, TypeError, ValueError):
+        raise NotKnown(None) from None
+
+
+def concrete(value):
+    match value:
+        case Items(items, is_list):
+            return (list if is_list else tuple)(concrete(item) for item in items)
+        case Mapping(pairs):
+            return {key: concrete(item) for key, item in pairs}
+    return need(Constant, value).value
+
+
+def add(left, right):
+    if isinstance(left, Items):
+        return Items(left.items + need(Items, right).items, left.is_list)
+    return computed(operator.add, need(Constant, left), need(Constant, right))
+
+
+def repeat(left, right):
+    count = need(int, need(Constant, right).value)
+    if isinstance(left, Items):
+        return Items(left.items * count, left.is_list)
+    return computed(operator.mul, need(Constant, left), right)
 
 
 def build_items(node, values):
