@@ -3,7 +3,7 @@ import ast
 import warnings
 
 from reconstruct import drivers
-from reconstruct.expressions import evaluate
+from reconstruct.application import Application
 from reconstruct.scopes import parse_module
 from reconstruct.values import Constant, Items, Mapping, Unknown
 from stet import Arguments, Call, Site, Variant
@@ -19,9 +19,10 @@ def find_calls(sources):
         except (SyntaxError, ValueError, RecursionError, MemoryError) as error:
             calls.append(unparsed_file(source.name, error))
 
+    application = Application()
     for module in modules:
         for scope in module.with_descendants():
-            calls += calls_in(scope)
+            calls += calls_in(application, scope)
     return calls
 
 
@@ -31,12 +32,12 @@ def unparsed_file(name, error):
     return Call(site, [], encodable(f"can't be parsed as Python 3: {reason}"))
 
 
-def calls_in(scope):
+def calls_in(application, scope):
     for node in reversed(scope.nodes):
         if isinstance(node, ast.Call):
             name = drivers.last_name(node.func)
             if name in drivers.ARGUMENT_POSITIONS:
-                yield reconstruct_call(scope, node, drivers.ARGUMENT_POSITIONS[name])
+                yield reconstruct_call(application, scope, node, drivers.ARGUMENT_POSITIONS[name])
             elif name in drivers.OPAQUE_CALLS:
                 yield Call(site_of(scope, node), [], f"can't be reconstructed: {name} hides what it runs")
 
@@ -45,20 +46,20 @@ def site_of(scope, node):
     return Site(scope.file, node.lineno, scope.function)
 
 
-def reconstruct_call(scope, call, position):
+def reconstruct_call(application, scope, call, position):
     sql_node, arguments_node = drivers.sql_of(call), drivers.arguments_of(call, position)
     shape_of = rows_shape if drivers.last_name(call.func) == "executemany" else row_shape
     shapes_by_sql, unchecked = {}, None
     try:
-        shapes = [shape_of(value) for value in evaluate(arguments_node)]
-        for value in evaluate(sql_node):
-            match value:
-                case Constant(str(sql)):
-                    shapes_by_sql.setdefault(sql, []).extend(shapes)
-                case Unknown(source):
-                    unchecked = unchecked or blame(source)
-                case _:
-                    unchecked = unchecked or blame(sql_node)
+        for texts, arguments in application.evaluate_together(scope, call, [sql_node, arguments_node]):
+            for value in texts:
+                match value:
+                    case Constant(str(sql)):
+                        shapes_by_sql.setdefault(sql, []).extend(map(shape_of, arguments))
+                    case Unknown(source):
+                        unchecked = unchecked or blame(source)
+                    case _:
+                        unchecked = unchecked or blame(sql_node)
     except (RecursionError, MemoryError, OverflowError):
         unchecked = "can't be reconstructed: it's too large or nested too deeply"
 

@@ -103,3 +103,54 @@ test "a string that Python couldn't build is unchecked" {
     each(`'a' + 1`, `'%s %s' % 'a'`, `'{b}'.format()`, `'a'.join(['b'] * 99999999999999999999)`)
   expect queries("c.execute({expression})") == "?"
 }
+
+// Puts these lines in a function, which then runs `sql`.
+fn in_function(lines: Str) -> Text {
+  "def f(c, x, y):\n  {lines.replace("\n", "\n  ")}\n  c.execute(sql)"
+}
+
+test "a variable is followed along each path" {
+  (lines, expected) = each(
+    ("sql = 'a'\nsql = 'b'\nsql += 'c'", "bc"),
+    ("sql, t = 'a', 'b'\nsql, t = t, sql\nsql += t", "ba"),
+    ("sql = 'a'\nif x: sql += 'b'\nif y: sql += 'c'", "a | ab | abc | ac"),
+    ("sql = 'a'\nif x:\n  sql = 'b'\n  return", "a"),
+    ("if x: sql = 'a'", "a | ?"),
+    ("sql = 'a'\ntry: sql += 'b'\nexcept E: sql = 'c'", "ab | c"),
+    ("sql = 'a'\nfor t in ['b', 'c']: c.execute(sql + t)", "ab | ac | a"),
+    ("sql = 'a'\n[sql for sql in c.execute(sql)]\nsql = 'b'", "a | b"),
+    ("sql = ('a', 'b')[x]", "a | b"),
+  )
+  expect queries(in_function(lines)) == expected
+}
+
+test "a change that isn't followed leaves the query unchecked" {
+  change = each(
+    "for t in x: sql += 'b'",
+    "while x:\n  sql = 'b'\n  break",
+    "for sql, t in x: pass",
+    "t = sql = x",
+    "with x as sql: pass",
+    "with x:\n  sql = 'b'\n  y()\n  sql = 'a'",
+    "try:\n  sql = 'b'\n  y()\n  sql = 'a'\nexcept E: pass",
+    "match x:\n  case [sql]: pass",
+    "[sql := t for t in x]",
+    "def g():\n  nonlocal sql\n  sql = 'b'",
+    "from elsewhere import sql",
+    "if x: sql += 'b'\nif y: sql += 'c'\n".repeat(30),
+  )
+  expect queries(in_function("sql = 'a'\n{change}")).ends_with("?")
+}
+
+test "a function sees every value that an outer variable has" {
+  (code, expected) = each(
+    ("def f(): c.execute(Q)\nT = 'a'\nQ = T + 'b'", "ab"),
+    ("Q = 'a'\ndef f(): c.execute(Q)\nf()\nQ = 'b'", "a | b"),
+    ("Q = 'a'\nclass C:\n  Q = 'b'\n  def f(self): c.execute(Q)", "a"),
+    ("Q = 'a'\ndef f(Q='b'): c.execute(Q)", "?"),
+    ("Q = 'a'\n[c.execute(Q) for Q in x]", "?"),
+    ("Q = 'a'\ndef f(): c.execute(Q)\ndef g():\n  global Q\n  Q = 'b'", "?"),
+    ("Q = 'a'\nfrom local import *\ndef f(): c.execute(Q)", "a | ?"),
+  )
+  expect queries(code) == expected
+}

@@ -18,11 +18,11 @@ class NotKnown(Exception):
     """An operation needed more than is known about the value in args[0]."""
 
 
-def evaluate(node):
-    """Returns every value that the expression may have."""
+def evaluate(node, look_up):
+    """Returns every value that the expression may have. `look_up` does the same for a name's node."""
 
     def combine(operation, *operands):
-        return apply(node, operation, [evaluate(operand) for operand in operands])
+        return apply(node, operation, [evaluate(operand, look_up) for operand in operands])
 
     def compute(function, *operands):
         return combine(lambda *values: computed(function, *values), *operands)
@@ -31,7 +31,12 @@ def evaluate(node):
         case ast.Constant(value):
             return [Constant(value)]
         case ast.IfExp(_, first, second):
-            return distinct(evaluate(first) + evaluate(second))
+            return distinct(evaluate(first, look_up) + evaluate(second, look_up))
+        case ast.Name():
+            return look_up(node)
+        case ast.Subscript(container, key) if not isinstance(key, ast.Slice):
+            pairs = itertools.product(evaluate(container, look_up), evaluate(key, look_up))
+            return distinct(item for pair in pairs for item in items_at(*pair) or [Unknown(container)])
         case ast.Tuple(elements) | ast.List(elements):
             operands = [each.value if isinstance(each, ast.Starred) else each for each in elements]
             return combine(lambda *values: build_items(node, values), *operands)
@@ -108,6 +113,22 @@ def repeat(left, right):
     if isinstance(left, Items):
         return Items(left.items * count, left.is_list)
     return computed(operator.mul, need(Constant, left), right)
+
+
+def items_at(container, key):
+    """Returns what `container[key]` may be, or nothing if that isn't known."""
+    match container, key:
+        case Unknown(), _:
+            return [container]
+        case Items(items), Unknown():
+            return items
+        case Items(items), Constant(int(index)):
+            return items[index : index + 1]
+        case Mapping(pairs), Unknown():
+            return [item for _, item in pairs]
+        case Mapping(pairs), Constant(wanted):
+            return [item for name, item in pairs if name == wanted]
+    return []
 
 
 def build_items(node, values):

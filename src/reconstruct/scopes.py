@@ -1,5 +1,10 @@
 """Divides a file's syntax tree into Python's scopes."""
 import ast
+from collections import defaultdict
+from functools import cached_property
+
+from .bindings import assigned_pairs, bound_name, loop_pairs
+from .values import is_mutable
 
 DEFINITIONS = (ast.FunctionDef, ast.AsyncFunctionDef, ast.ClassDef)
 COMPREHENSIONS = (ast.ListComp, ast.SetComp, ast.DictComp, ast.GeneratorExp)
@@ -12,6 +17,7 @@ class Scope:
     def __init__(self, node, file, parent=None):
         self.node, self.file, self.parent = node, file, parent
         self.nodes, self.children = [], []
+        self.body = node.body if isinstance(node, (ast.Module, *DEFINITIONS)) else []
         self.path = parent.path if parent else ()
         if isinstance(node, DEFINITIONS):
             self.path += (node.name,)
@@ -27,6 +33,109 @@ class Scope:
         for scope in scopes:
             scopes.extend(scope.children)
         return scopes
+
+    def statement_of(self, node):
+        while not isinstance(node, ast.stmt):
+            node = node.parent
+        return node
+
+    def position_of(self, node):
+        """The index in `body` of the statement that holds the node."""
+        while node not in self.positions:
+            node = node.parent
+        return self.positions[node]
+
+    @cached_property
+    def positions(self):
+        return {statement: position for position, statement in enumerate(self.body)}
+
+    @cached_property
+    def parameters(self):
+        if not hasattr(self.node, "args"):
+            return set()
+        return {child.arg for child in ast.iter_child_nodes(self.node.args) if isinstance(child, ast.arg)}
+
+    @cached_property
+    def variables(self):
+        """The names that this scope binds. A `:=` in a comprehension binds its name out here."""
+        names = self.parameters | {name for node in self.nodes if (name := bound_name(node))}
+        return names.union(*(child.volatile for child in self.children if isinstance(child.node, COMPREHENSIONS)))
+
+    def owner_of(self, name):
+        """The scope whose variable a name here means. A class's variables are hidden from its methods."""
+        scope = self
+        while scope and not (name in scope.variables and (scope is self or not isinstance(scope.node, ast.ClassDef))):
+            scope = scope.parent
+        return scope
+
+    @cached_property
+    def assignments(self):
+        return {node: pairs for node in self.nodes if (pairs := assigned_pairs(node))}
+
+    @cached_property
+    def loop_assignments(self):
+        return {node: pairs for node in self.nodes if (pairs := loop_pairs(node))}
+
+    @cached_property
+    def inputs(self):
+        """For each variable, the names that its values are made from."""
+        inputs = defaultdict(set)
+        for pairs in [*self.assignments.values(), *self.loop_assignments.values()]:
+            for name, value in pairs:
+                inputs[name] |= names_in(value)
+        return inputs
+
+    def dependencies(self, nodes):
+        """The variables of this scope that the expressions depend on, directly or not."""
+        found, pending = set(), [name for node in nodes for name in names_in(node)]
+        for name in pending:
+            if name in self.variables and name not in found:
+                found.add(name)
+                pending.extend(self.inputs[name])
+        return frozenset(found)
+
+    @cached_property
+    def changes(self):
+        """For each node, the variables that it or anything inside it changes."""
+        changes = defaultdict(set)
+        for node in self.nodes:
+            if node is not self.node and (name := bound_name(node)):
+                names = self.variables if name == "*" else {name}
+                while node is not self.node:
+                    changes[node] |= names
+                    node = node.parent
+        return changes
+
+    def changed_by(self, node):
+        return self.changes.get(node, ())
+
+    @cached_property
+    def changing_positions(self):
+        """For each variable, the indexes in `body` of the statements that change it."""
+        positions = defaultdict(list)
+        for position, statement in enumerate(self.body):
+            for name in self.changed_by(statement):
+                positions[name].append(position)
+        return positions
+
+    @cached_property
+    def volatile(self):
+        """The names that may change in the middle of a statement, by `:=` or from another scope."""
+        names = set().union(*(child.volatile for child in self.children))
+        for node in self.nodes:
+            if isinstance(node, (ast.Global, ast.Nonlocal)):
+                names.update(node.names)
+            elif isinstance(node, ast.NamedExpr):
+                names.add(node.target.id)
+        return names
+
+    def can_follow(self, name, value):
+        """Whether the variable keeps this value until one of the scope's own statements changes it."""
+        return name not in self.volatile and not is_mutable(value)
+
+
+def names_in(node):
+    return {each.id for each in ast.walk(node) if isinstance(each, ast.Name)}
 
 
 def parse_module(file, contents):

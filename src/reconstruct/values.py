@@ -31,3 +31,25 @@ class Unknown:
 
 def distinct(values):
     return list(dict.fromkeys(values))
+
+
+def truth(value):
+    """Returns what `if` makes of the value, or None if that isn't known."""
+    match value:
+        case Constant(content) | Items(content) | Mapping(content):
+            return bool(content)
+    return None
+
+
+def parts_of(value):
+    match value:
+        case Items(items):
+            return items
+        case Mapping(pairs):
+            return [item for _, item in pairs]
+    return []
+
+
+def is_mutable(value):
+    is_list = isinstance(value, Items) and value.is_list
+    return is_list or isinstance(value, Mapping) or any(map(is_mutable, parts_of(value)))
