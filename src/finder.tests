@@ -154,3 +154,50 @@ test "a function sees every value that an outer variable has" {
   )
   expect queries(code) == expected
 }
+
+test "each variant of a query keeps the arguments that were collected with it" {
+  code = """
+    def buscar(c, zona, area):
+        sql, filtros, valores = 'q', [], []
+        if zona:
+            filtros.append('a')
+            valores.append(zona)
+        if area:
+            filtros += ['b']
+            valores.extend([area.min, area.max])
+        if filtros:
+            sql += ' where ' + ' and '.join(filtros)
+        c.execute(sql, tuple(valores))
+    """
+  expect queries(code) == "q | q where a | q where a and b | q where b"
+  expect arguments(code) == [:sequence(0), :sequence(1), :sequence(3), :sequence(2)]
+}
+
+test "arguments that vary for one query aren't counted" {
+  expect arguments("p = [1]\nif x: p.append(2)\nc.execute('q', p)") == [:unknown]
+}
+
+test "a dict is followed as keys are set" {
+  expect arguments("p = \{'a': 1}\np['b'] = x\nc.execute('q', p)") == [:mapping(["a", "b"])]
+  expect queries("Q = \{'x': 'a', 'y': 'b'}\ndef f(): c.execute(Q['y'])") == "b"
+  expect queries("Q = \{'x': 'a', 'y': 'b'}\ndef f(k): c.execute(Q[k])") == "a | b"
+}
+
+test "a list that other code could change is unknown" {
+  change = each(
+    "ampliar(parts)",
+    "other = parts\nother.append('b')",
+    "other = parts if x else y\nother.append('b')",
+    "add = parts.append\nadd('b')",
+    "y.append(parts.pop())",
+    "x and parts.append('b')",
+    "parts.insert(0, 'b')",
+    "parts[0] = 'b'",
+    "parts[0] += 'b'",
+    "for t in x: parts.append('b')",
+    "[parts.append(t) for t in x]",
+    "def g(): parts.append('b')",
+    "rows = [['a']]\nrows[0].append('b')\nparts = rows[0]",
+  )
+  expect queries(in_function("parts = ['a']\n{change}\nsql = ''.join(parts)")) == "?"
+}

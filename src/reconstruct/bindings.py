@@ -1,6 +1,11 @@
 """Recognizes the code that changes a variable."""
 import ast
 
+from .drivers import ARGUMENT_POSITIONS, last_name
+
+# Calls that neither change nor keep a list or a dict that they're given.
+READING_CALLS = {*ARGUMENT_POSITIONS, "format", "join", "len", "list", "print", "repr", "str", "tuple"}
+
 
 def bound_name(node):
     """Returns the name that this very node binds or deletes, if any. `from x import *` gives "*"."""
@@ -18,8 +23,52 @@ def bound_name(node):
     return None
 
 
+def mutation(statement):
+    """If the statement adds to a list or a dict, returns its name and an expression for the result."""
+    match statement:
+        case ast.Expr(ast.Call(ast.Attribute(ast.Name(name) as target, "append"), [item], [])):
+            return name, ast.List([ast.Starred(target), item])
+        case ast.Expr(ast.Call(ast.Attribute(ast.Name(name) as target, "extend"), [items], [])):
+            return name, ast.List([ast.Starred(target), ast.Starred(items)])
+        case ast.Assign([ast.Subscript(ast.Name(name) as target, key)], value):
+            return name, ast.Dict([None, key], [target, value])
+    return None
+
+
+def is_mutation_target(node):
+    """Whether this name is what a statement that `mutation` knows adds to."""
+    if not isinstance(node.parent, (ast.Attribute, ast.Subscript)) or node.parent.value is not node:
+        return False
+    outer = node.parent.parent
+    if isinstance(outer, ast.Call):
+        return outer.func is node.parent and mutation(outer.parent) is not None
+    return isinstance(node.parent.ctx, ast.Store) and mutation(outer) is not None
+
+
+def only_reads(node):
+    """Whether this use of a name can't change the list or dict that it holds, now or later."""
+    match node.parent:
+        case ast.Call(function):
+            return last_name(function) in READING_CALLS
+        case ast.keyword(name) as keyword:
+            return name is None or last_name(getattr(keyword.parent, "func", None)) in READING_CALLS
+        case ast.Attribute(_, method):
+            return method in ("get", "items", "keys", "values")
+        case ast.Dict(keys, values):
+            return (None, node) in zip(keys, values)
+        case ast.IfExp(test):
+            return node is test
+        case ast.Subscript(ctx=ast.Load()) | ast.Starred() | ast.FormattedValue() | ast.AugAssign():
+            return True
+        case ast.BinOp() | ast.UnaryOp() | ast.Compare() | ast.If() | ast.For() | ast.comprehension():
+            return True
+    return False
+
+
 def assigned_pairs(statement):
     """Returns each name that a simple assignment sets, with its expression, or None for other code."""
+    if pair := mutation(statement):
+        return [pair]
     match statement:
         case ast.Assign([ast.Name(name)], value) | ast.AnnAssign(ast.Name(name), _, ast.expr() as value):
             return [(name, value)]

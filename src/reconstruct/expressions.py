@@ -58,6 +58,10 @@ def evaluate(node, look_up):
             names = ast.Dict([each.arg and ast.Constant(each.arg) for each in keywords], [each.value for each in keywords])
             function = getattr(str, method)
             return compute(lambda first, rest, named: function(first, *rest, **named), text, ast.Tuple(args), names)
+        case ast.Call(ast.Name("tuple" | "list" as kind), [operand], []):
+            return combine(lambda value: Items(need(Items, value).items, kind == "list"), operand)
+        case ast.Call(ast.Name("len"), [operand], []):
+            return combine(lambda value: Constant(len(need(Items, value).items)), operand)
         case ast.Call(function, [operand], []) if last_name(function) in STRING_FUNCTIONS:
             return compute(STRING_FUNCTIONS[last_name(function)], operand)
     return [Unknown(node)]

@@ -3,8 +3,8 @@ import ast
 from collections import defaultdict
 from functools import cached_property
 
-from .bindings import assigned_pairs, bound_name, loop_pairs
-from .values import is_mutable
+from .bindings import assigned_pairs, bound_name, is_mutation_target, loop_pairs, only_reads
+from .values import is_mutable, parts_of
 
 DEFINITIONS = (ast.FunctionDef, ast.AsyncFunctionDef, ast.ClassDef)
 COMPREHENSIONS = (ast.ListComp, ast.SetComp, ast.DictComp, ast.GeneratorExp)
@@ -99,11 +99,12 @@ class Scope:
         """For each node, the variables that it or anything inside it changes."""
         changes = defaultdict(set)
         for node in self.nodes:
-            if node is not self.node and (name := bound_name(node)):
+            names = {name for name, _ in self.assignments.get(node, [])}
+            if name := bound_name(node):
                 names = self.variables if name == "*" else {name}
-                while node is not self.node:
-                    changes[node] |= names
-                    node = node.parent
+            while names and node is not self.node:
+                changes[node] |= names
+                node = node.parent
         return changes
 
     def changed_by(self, node):
@@ -129,9 +130,23 @@ class Scope:
                 names.add(node.target.id)
         return names
 
+    @cached_property
+    def risky_uses(self):
+        """The uses of names, here and in nested scopes, that may change a list or a dict."""
+        loads = [node for node in self.nodes if isinstance(node, ast.Name) and isinstance(node.ctx, ast.Load)]
+        own = [(self, node) for node in loads if not only_reads(node)]
+        return own + [use for child in self.children for use in child.risky_uses]
+
+    @cached_property
+    def escaping(self):
+        """The names whose list or dict may change in a way that isn't followed."""
+        return {node.id for scope, node in self.risky_uses if scope is not self or not is_mutation_target(node)}
+
     def can_follow(self, name, value):
         """Whether the variable keeps this value until one of the scope's own statements changes it."""
-        return name not in self.volatile and not is_mutable(value)
+        if name in self.volatile or any(map(is_mutable, parts_of(value))):
+            return False
+        return not (is_mutable(value) and name in self.escaping)
 
 
 def names_in(node):
