@@ -5,6 +5,7 @@ import cli
 import io
 import system
 import ./finder { Finder }
+import ./impact { Target }
 import ./layout { Layout }
 import ./report
 import ./sources { Sources }
@@ -17,11 +18,18 @@ data Options {
 }
 
 type Command =
-  | map(paths: Paths)  // list who reads and writes each column
+  | map(paths: Paths)             // list who reads and writes each column
+  | impact(paths: Paths, Change)  // list the functions that a change affects
+
+data Change {
+  names: Names,  // a TABLE.COLUMN or a whole TABLE that's going to change
+}
 
 type Paths = List<cli.File> where it.size > 0
+type Names = List<Text> where it.size > 0
 
 Options is cli.Cli { layout as "-l --layout FILE", command as "COMMAND" }
+Change is cli.Cli { names as "-c --change NAME" }
 
 type Failure { message: Text }
 
@@ -58,6 +66,14 @@ fn run(options: Options) -> u8 {
   tables = read_layout(options.layout)
   match options.command {
     :map(paths) => print(report.column_map(tables, read_queries(paths, tables)))
+    :impact(paths, change) => {
+      targets = change.names.map(name => {
+        Target.find(name, tables)
+          else fail Failure { message: "the layout has no table or column {name}" }
+      })
+
+      print(report.impact_list(targets, read_queries(paths, tables)))
+    }
   }
 
   0

@@ -81,6 +81,48 @@ test "the map lists who reads and writes each column" with scenarios {
   })
 }
 
+test "an impact list has the functions that use what changes" with scenarios {
+  affected = """
+    Changing parcelas.area, zonas.nombre affects 3 functions, with 2 queries unchecked.
+
+    Affected
+      app/parcelas.py:2 buscar: reads parcelas.area
+      app/parcelas.py:5 medir: writes parcelas.area
+      app/viejo/informes.py:2 listar: may read zonas.nombre
+
+    """
+  with_registry(() => {
+    expect run_command("impact -l tablas.sql --change Parcelas.AREA -c zonas.nombre app")
+      == CommandResult { stdout: "{affected}\n{ambiguous}\n{unchecked}" }
+  })
+}
+
+test "unchecked queries are on every impact list" with scenarios {
+  with_registry(() => {
+    for column in samples.registry().columns() {
+      expect run_command("impact -l tablas.sql -c {column} app").stdout.ends_with(unchecked)
+    }
+  })
+}
+
+test "a change to a table affects queries that use none of its columns" with scenarios {
+  expected = """
+    Changing zonas affects 1 function, with 0 queries unchecked.
+
+    Affected
+      z.py:2 f: uses zonas
+      z.py:3 f: writes zonas.zona_id, writes zonas.nombre
+
+    """
+  with_registry(() => {
+    write_file(
+      "z.py",
+      "def f():\n c.execute('select count(*) from zonas')\n c.execute('delete from zonas')",
+    )
+    expect run_command("impact -l tablas.sql -c zonas z.py") == CommandResult { stdout: expected }
+  })
+}
+
 test "input that can't be used is refused" with scenarios {
   with_registry(() => {
     write_file("mal.sql", "create table t (a, a)")
@@ -88,6 +130,9 @@ test "input that can't be used is refused" with scenarios {
     expect run_command("map -l x app") == refusal("\"x\": no such file or folder")
     expect run_command("map -l tablas.sql app x") == refusal("\"x\": no such file or folder")
     expect run_command("map -l tablas.sql app/docs") == refusal("there are no Python files to read")
+    expect run_command("impact -l tablas.sql -c parcelas.aria app")
+      == refusal("the layout has no table or column parcelas.aria")
+    expect run_command("impact -l tablas.sql app").exit_code == 2
     expect run_command("map -l tablas.sql").exit_code == 2
   })
 }

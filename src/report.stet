@@ -1,5 +1,6 @@
 // The text that each command prints.
 import printf
+import ./impact { Target }
 import ./layout { Column, Layout }
 import ./survey { Query }
 import ./usage { Access }
@@ -23,6 +24,40 @@ pub fn column_map(layout: Layout, queries: [Query]) -> Text {
   })
 
   paragraphs([columns.join(""), ambiguous_section(queries), unchecked_section(queries)])
+}
+
+pub fn impact_list(targets: [Target], queries: [Query]) -> Text {
+  found = impact.of(targets, queries)
+  functions = Set.of(found.affected.map(query => (query.site.file, query.site.function)))
+  names = targets.map(target => "{target}").join(", ")
+  summary = "Changing {names} affects {functions.size.with_noun("function", "functions")}, "
+    + "with {found.unchecked.size.with_noun("query", "queries")} unchecked."
+
+  paragraphs([
+    "{printf.replace_control_chars(summary)}\n",
+    section("Affected", found.affected.map(query => "{query.site}: {effects(query, targets)}")),
+    ambiguous_section(found.affected),
+    unchecked_section(found.unchecked),
+  ])
+}
+
+// What a query does to the targets, such as "reads parcelas.id, writes parcelas.area".
+fn effects(query: Query, targets: [Target]) -> Text {
+  var phrases = List<Text>()
+  for target in targets {
+    uses = query.usage.uses.filter(
+      use => target.covers(use.column) and not query.usage.is_redundant(use)
+    )
+    for use in uses {
+      phrases.push_unique("{verb(use.access, use.is_certain)} {use.column}")
+    }
+
+    if uses.is_empty() and target is :table(table) and query.usage.tables.has(table) {
+      phrases.push_unique("uses {table}")
+    }
+  }
+
+  phrases.join(", ")
 }
 
 table verb(access: Access, is_certain: Bool) -> Str {

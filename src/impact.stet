@@ -1,0 +1,46 @@
+// Decides which queries a proposed change affects.
+import unicode
+import ./layout { Column, Layout }
+import ./survey { Query }
+
+// Something that's going to change.
+pub type Target = column(Column) | table(Text)
+
+Target is Shown {
+  fn text(self) -> Text {
+    match self {
+      :column(column) => "{column}"
+      :table(table) => table
+    }
+  }
+}
+
+// Reads TABLE.COLUMN or TABLE. It's none if the layout has no such thing, so that a misspelled
+// name can't look like a change that affects nothing.
+pub fn Target.find(written: Str, layout: Layout) -> Target? {
+  name = unicode.lower(written)
+  if layout.tables.has(name) { return :table(name) }
+  :column(try layout.columns().first_where(column => "{column}" == name))
+}
+
+pub fn Target.covers(self, column: Column) -> Bool {
+  match self {
+    :column(changed) => changed == column
+    :table(table) => table == column.table
+  }
+}
+
+fn Target.affects(self, query: Query) -> Bool {
+  query.usage.uses.any(use => @covers(use.column))
+    or (self is :table(table) and query.usage.tables.has(table))
+}
+
+// A query that's only partly understood may be in both lists.
+pub data Impact { affected: List<Query>, unchecked: List<Query> }
+
+pub fn of(targets: [Target], queries: [Query]) -> Impact {
+  Impact {
+    affected: queries.filter(query => targets.any(target => target.affects(query))),
+    unchecked: queries.filter(query => query.usage.unchecked is not none),
+  }
+}
