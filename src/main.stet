@@ -20,6 +20,7 @@ data Options {
 type Command =
   | map(paths: Paths)             // list who reads and writes each column
   | impact(paths: Paths, Change)  // list the functions that a change affects
+  | check(paths: Paths)           // list wrong arguments, ambiguous names and unchecked queries
 
 data Change {
   names: Names,  // a TABLE.COLUMN or a whole TABLE that's going to change
@@ -73,6 +74,11 @@ fn run(options: Options) -> u8 {
       })
 
       print(report.impact_list(targets, read_queries(paths, tables)))
+    }
+    :check(paths) => {
+      queries = read_queries(paths, tables)
+      print(report.problem_list(queries))
+      if queries.any(query => query.has_problem()) { return 1 }
     }
   }
 

@@ -123,6 +123,27 @@ test "a change to a table affects queries that use none of its columns" with sce
   })
 }
 
+test "check lists each kind of problem" with scenarios {
+  arguments = """
+    Found 5 queries, 4 with problems.
+
+    Placeholders that don't match
+      app/parcelas.py:5 medir: 2 placeholders, but 1 argument
+
+    Arguments that can't be counted
+      app/viejo/informes.py:2 listar
+
+    """
+  with_registry(() => {
+    expect run_command("check -l tablas.sql app")
+      == CommandResult { exit_code: 1, stdout: "{arguments}\n{ambiguous}\n{unchecked}" }
+
+    write_file("bien.py", "c.execute('select id from parcelas where area > ?', [1])")
+    expect run_command("check -l tablas.sql bien.py")
+      == CommandResult { stdout: "Found 1 query, 0 with problems.\n" }
+  })
+}
+
 test "input that can't be used is refused" with scenarios {
   with_registry(() => {
     write_file("mal.sql", "create table t (a, a)")

@@ -30,6 +30,8 @@ Verdict is Shown {
   }
 }
 
+pub fn Verdict.is_mismatch(self) -> Bool { self is not :fits | :uncounted }
+
 pub fn find(sql: Str) -> List<Placeholder> {
   tokens.split(sql)
     .filter_map(token => if token.kind is :placeholder(found) { found } else { none })

@@ -60,6 +60,24 @@ fn effects(query: Query, targets: [Target]) -> Text {
   phrases.join(", ")
 }
 
+pub fn problem_list(queries: [Query]) -> Text {
+  mismatches = queries.flat_map(query => {
+    query.verdicts
+      .filter(verdict => verdict.is_mismatch())
+      .map(verdict => "{query.site}: {verdict}")
+  })
+
+  uncounted = queries.filter(query => query.verdicts.has(:uncounted)).map(query => "{query.site}")
+  problems = queries.count(query => query.has_problem())
+  paragraphs([
+    "Found {queries.size.with_noun("query", "queries")}, {problems} with problems.\n",
+    section("Placeholders that don't match", mismatches),
+    section("Arguments that can't be counted", uncounted),
+    ambiguous_section(queries),
+    unchecked_section(queries),
+  ])
+}
+
 table verb(access: Access, is_certain: Bool) -> Str {
   :reads  | true  => "reads"
   :reads  | false => "may read"

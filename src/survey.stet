@@ -8,6 +8,12 @@ import ./usage { Usage }
 // What's known of one call, over all the variants of its SQL.
 pub data Query { site: Site, usage: Usage, verdicts: List<Verdict> }
 
+pub fn Query.has_problem(self) -> Bool {
+  @usage.unchecked is not none
+    or not @usage.ambiguities.is_empty()
+    or @verdicts.any(verdict => verdict.is_mismatch())
+}
+
 pub fn examine_all(calls: [Call], layout: Layout) -> List<Query> {
   calls.map(call => examine(call, layout))
 }
