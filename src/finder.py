@@ -19,10 +19,9 @@ def find_calls(sources):
         except (SyntaxError, ValueError, RecursionError, MemoryError) as error:
             calls.append(unparsed_file(source.name, error))
 
-    application = Application()
-    for module in modules:
-        for scope in module.with_descendants():
-            calls += calls_in(application, scope)
+    application = Application(modules)
+    for scope in application.scopes:
+        calls += calls_in(application, scope)
     return calls
 
 

@@ -201,3 +201,46 @@ test "a list that other code could change is unknown" {
   )
   expect queries(in_function("parts = ['a']\n{change}\nsql = ''.join(parts)")) == "?"
 }
+
+fn queries_in_files(files: [(Str, Str)]) -> Text {
+  summary(Finder.find_calls(files.map(((name, code)) => Source { name, contents: code.bytes })))
+}
+
+test "a constant is followed into the module that it's imported from" {
+  code = each(
+    "from datos.consultas import Q as SQL\ndef f(): c.execute(SQL)",
+    "from ..datos import consultas\nc.execute(consultas.Q)",
+    "import datos.consultas\nc.execute(datos.consultas.Q)",
+    "import datos.consultas as q\nc.execute(q.Q)",
+    "from datos import Q\nc.execute(Q)",
+  )
+  expect queries_in_files([
+    ("app/datos/__init__.py", "from .consultas import Q"),
+    ("app/datos/consultas.py", "Q = 'a'"),
+    ("app/otros/consultas.py", "Q = 'b'"),
+    ("app/web/vistas.py", code),
+  ]) == "a"
+}
+
+test "an import that could mean something else is unchecked" {
+  other =
+    each(("viejo/consultas.py", "Q = 'b'"), ("parche.py", "import consultas\nconsultas.Q = 'b'"))
+  expect queries_in_files([
+    ("consultas.py", "Q = 'a'"),
+    ("f.py", "from consultas import Q\nc.execute(Q)"),
+    other,
+  ]) == "?"
+  expect queries_in_files([("a.py", "from b import Q\nc.execute(Q)"), ("b.py", "from a import Q")])
+    == "?"
+  expect queries_in_files([
+    ("a.py", "Q = ['a']\ndef f(): c.execute(Q[0])"),
+    ("b.py", "from a import Q\nQ[0] = 'b'"),
+  ]) == "?"
+}
+
+test "a class's constant is followed unless something may replace it" {
+  dao = "class Dao:\n  T = 'a'\n  def f(self): c.execute(self.T)\n"
+  expect queries("{dao}c.execute(Dao.T + 'b')") == "a | ab"
+  expect queries(dao + each("class Otro(Dao): T = 'b'", "  def g(self): self.T = 'b'")) == "?"
+  expect queries("@dataclass\n{dao}") == "?"
+}

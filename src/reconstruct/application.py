@@ -1,15 +1,49 @@
 """Evaluates an expression where it stands in the application, by looking up the names in it."""
 import ast
+import posixpath
+from collections import defaultdict
 from functools import partial
 
+from .bindings import ClassObject, Imported
+from .drivers import last_name
 from .expressions import evaluate
 from .flow import Flow
-from .values import Unknown, distinct
+from .values import Class, Module, Unknown, distinct
+
+RECEIVERS = ("self", "cls")
 
 
 class Application:
-    def __init__(self):
-        self.flows = {}
+    def __init__(self, modules):
+        self.scopes = [scope for module in modules for scope in module.with_descendants()]
+        self.classes = {scope.node: scope for scope in self.scopes if isinstance(scope.node, ast.ClassDef)}
+        self.flows, self.being_found = {}, set()
+        self.modules = defaultdict(list)  # by each ending of their paths, since we don't know sys.path
+        for module in modules:
+            path = path_of(posixpath.splitext(module.file)[0].removesuffix("__init__"))
+            for start in range(len(path)):
+                self.modules[path[start:]].append(module)
+        self.base_names = self.find_base_names()
+        self.mark_shared_names(modules)
+
+    def nodes(self, kind):
+        return (node for scope in self.scopes for node in scope.nodes if isinstance(node, kind))
+
+    def find_base_names(self):
+        """The names of classes that may have a subclass."""
+        names = {last_name(part) for node in self.classes for base in node.bases for part in ast.walk(base)}
+        return names | {node.name for node in self.nodes(ast.alias) if node.asname in names}
+
+    def mark_shared_names(self, modules):
+        """We don't know what `x` is in `x.name`, so that counts for every module and class."""
+        attributes = list(self.nodes(ast.Attribute))
+        of_modules = [node for node in attributes if last_name(node.value) not in RECEIVERS]
+        imported = {node.name for node in self.nodes(ast.alias)}
+        for scopes, nodes in [(modules, of_modules), (self.classes.values(), attributes)]:
+            assigned = {node.attr for node in nodes if not isinstance(node.ctx, ast.Load)}
+            used = imported | {node.attr for node in nodes}
+            for scope in scopes:
+                scope.assigned_outside, scope.used_outside = assigned, used
 
     def evaluate_together(self, scope, site, nodes):
         """For each path that reaches the node `site`, yields the values of each expression."""
@@ -25,19 +59,63 @@ class Application:
     def evaluate(self, scope, state, node):
         def look_up(reference):
             values = self.look_up(scope, state, reference)
+            if not hasattr(reference, "lineno"):  # We made this node up, so a report can't point to it.
+                return values
             return [Unknown(value.source or reference) if isinstance(value, Unknown) else value for value in values]
 
         return evaluate(node, look_up)
 
     def look_up(self, scope, state, node):
         match node:
+            case ast.Name(name) if name in RECEIVERS:
+                return [self.receiver(scope.owner_of(name), name)]
             case ast.Name(name) if name in state:
                 return [state[name]]
             case ast.Name(name) if owner := scope.owner_of(name):
                 return self.values_held(owner, name)
+            case ast.Attribute(holder, name):
+                holders = self.look_up(scope, state, holder)
+                return distinct(value for each in holders for value in self.attribute(each, name))
+            case ClassObject():
+                return [Class(self.classes[node.statement])]
+            case Imported(0, parts):
+                return [Module(tuple(parts))]
+            case Imported(level, parts):
+                return [Module(path_of(posixpath.join(scope.file, *[".."] * level, *parts)))]
+        return [Unknown()]
+
+    def receiver(self, method, name):
+        """What `self` is, if no subclass or decorator can change its class's constants."""
+        if method and name in method.parameters and not method.changing_positions[name]:
+            match method.parent.node:
+                case ast.ClassDef(class_name, decorator_list=[]) if class_name not in self.base_names:
+                    return Class(method.parent)
+        return Unknown()
+
+    def attribute(self, holder, name):
+        match holder:
+            case Class(scope) if name in scope.variables:
+                return self.values_held(scope, name)
+            case Module(path):
+                found = self.modules.get(path, [])
+                if not any(name in module.variables for module in found):
+                    return [Module((*path, name))]
+                if len(found) == 1:
+                    return self.values_held(found[0], name)
         return [Unknown()]
 
     def values_held(self, scope, name):
         """Every value that a variable ever has, since code in another scope may run at any time."""
-        flow = self.flow(scope, scope.dependencies([ast.Name(name)]))
+        if (scope, name) in self.being_found:  # Modules may import each other.
+            return [Unknown()]
+        self.being_found.add((scope, name))
+        try:
+            flow = self.flow(scope, scope.dependencies([ast.Name(name)]))
+        finally:
+            self.being_found.remove((scope, name))
         return distinct(flow.held[name]) or [Unknown()]
+
+
+def path_of(name):
+    """Splits a path into its parts. The first marks its start, so that only the whole path matches it."""
+    return ("/", *(part for part in posixpath.normpath(name).split("/") if part != "."))

@@ -7,6 +7,18 @@ from .drivers import ARGUMENT_POSITIONS, last_name
 READING_CALLS = {*ARGUMENT_POSITIONS, "format", "join", "len", "list", "print", "repr", "str", "tuple"}
 
 
+class Imported(ast.expr):
+    """Stands for a module in the expression that an import assigns. `level` counts its leading dots."""
+    _fields = __match_args__ = ("level", "parts")
+
+
+class ClassObject(ast.expr):
+    """Stands for the class that a `class` statement assigns."""
+
+    def __init__(self, statement):
+        self.statement = statement
+
+
 def bound_name(node):
     """Returns the name that this very node binds or deletes, if any. `from x import *` gives "*"."""
     match node:
@@ -74,6 +86,13 @@ def assigned_pairs(statement):
             return [(name, value)]
         case ast.AugAssign(ast.Name(name) as target, operator, value):
             return [(name, ast.BinOp(target, operator, value))]
+        case ast.ClassDef(name, decorator_list=[]):
+            return [(name, ClassObject(statement))]
+        case ast.Import(aliases):
+            return [(bound_name(each), Imported(0, each.name.split(".")[: None if each.asname else 1])) for each in aliases]
+        case ast.ImportFrom(module, aliases, level) if aliases[0].name != "*":
+            source = Imported(level, module.split(".") if module else [])
+            return [(bound_name(each), ast.Attribute(source, each.name)) for each in aliases]
         case ast.Assign([ast.Tuple(targets)], ast.Tuple(values)) if len(targets) == len(values):
             pairs = list(zip(targets, values))
             if all(isinstance(target, ast.Name) and not isinstance(value, ast.Starred) for target, value in pairs):

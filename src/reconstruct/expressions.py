@@ -5,6 +5,7 @@ import math
 import operator
 import textwrap
 
+from .bindings import ClassObject, Imported
 from .drivers import last_name
 from .values import MAX_ALTERNATIVES, Constant, Items, Mapping, Unknown, distinct
 
@@ -19,7 +20,7 @@ class NotKnown(Exception):
 
 
 def evaluate(node, look_up):
-    """Returns every value that the expression may have. `look_up` does the same for a name's node."""
+    """Returns every value that the expression may have. `look_up` does the same for a reference."""
 
     def combine(operation, *operands):
         return apply(node, operation, [evaluate(operand, look_up) for operand in operands])
@@ -32,7 +33,7 @@ def evaluate(node, look_up):
             return [Constant(value)]
         case ast.IfExp(_, first, second):
             return distinct(evaluate(first, look_up) + evaluate(second, look_up))
-        case ast.Name():
+        case ast.Name() | ast.Attribute() | Imported() | ClassObject():
             return look_up(node)
         case ast.Subscript(container, key) if not isinstance(key, ast.Slice):
             pairs = itertools.product(evaluate(container, look_up), evaluate(key, look_up))

@@ -17,6 +17,7 @@ class Scope:
     def __init__(self, node, file, parent=None):
         self.node, self.file, self.parent = node, file, parent
         self.nodes, self.children = [], []
+        self.assigned_outside = self.used_outside = frozenset()  # names that other code reaches by a dot or an import
         self.body = node.body if isinstance(node, (ast.Module, *DEFINITIONS)) else []
         self.path = parent.path if parent else ()
         if isinstance(node, DEFINITIONS):
@@ -144,9 +145,9 @@ class Scope:
 
     def can_follow(self, name, value):
         """Whether the variable keeps this value until one of the scope's own statements changes it."""
-        if name in self.volatile or any(map(is_mutable, parts_of(value))):
+        if name in self.volatile or name in self.assigned_outside or any(map(is_mutable, parts_of(value))):
             return False
-        return not (is_mutable(value) and name in self.escaping)
+        return not (is_mutable(value) and (name in self.escaping or name in self.used_outside))
 
 
 def names_in(node):

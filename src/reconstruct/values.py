@@ -25,6 +25,18 @@ class Mapping:
 
 
 @dataclass(frozen=True)
+class Module:
+    """A module or a package, by the end of its path."""
+    path: tuple
+
+
+@dataclass(frozen=True)
+class Class:
+    """One of the application's classes, or an instance of exactly that class."""
+    scope: object
+
+
+@dataclass(frozen=True)
 class Unknown:
     source: ast.AST | None = field(default=None, compare=False)  # the code to blame in a report
 
