@@ -11,7 +11,7 @@ from stet import Arguments, Call, Site, Variant
 warnings.simplefilter("ignore")  # Parsing old code would warn about its escape sequences.
 
 
-def find_calls(sources):
+def find_calls(sources, helpers):
     modules, calls = [], []
     for source in sources:
         try:
@@ -20,8 +20,9 @@ def find_calls(sources):
             calls.append(unparsed_file(source.name, error))
 
     application = Application(modules)
+    positions = dict.fromkeys(helpers, 1) | drivers.ARGUMENT_POSITIONS
     for scope in application.scopes:
-        calls += calls_in(application, scope)
+        calls += calls_in(application, scope, positions)
     return calls
 
 
@@ -31,12 +32,12 @@ def unparsed_file(name, error):
     return Call(site, [], encodable(f"can't be parsed as Python 3: {reason}"))
 
 
-def calls_in(application, scope):
+def calls_in(application, scope, positions):
     for node in reversed(scope.nodes):
         if isinstance(node, ast.Call):
             name = drivers.last_name(node.func)
-            if name in drivers.ARGUMENT_POSITIONS:
-                yield reconstruct_call(application, scope, node, drivers.ARGUMENT_POSITIONS[name])
+            if name in positions:
+                yield reconstruct_call(application, scope, node, positions[name])
             elif name in drivers.OPAQUE_CALLS:
                 yield Call(site_of(scope, node), [], f"can't be reconstructed: {name} hides what it runs")
 

@@ -20,5 +20,6 @@ pub data Call {
 }
 
 pub port Finder {
-  find_calls(sources: [Source]) readonly -> List<Call>
+  // `helpers` names the application's own functions that are called like `execute`.
+  find_calls(sources: [Source], helpers: [Text]) readonly -> List<Call>
 }

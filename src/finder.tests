@@ -1,5 +1,6 @@
 fn calls_in(code: [u8]) -> List<Call> {
-  Finder.find_calls([Source { name: "app.py", contents: code }]).sorted_by(call => call.site.line)
+  Finder.find_calls([Source { name: "app.py", contents: code }], [])
+    .sorted_by(call => call.site.line)
 }
 
 // Each query that the calls may run, and a ? for each call that may also run others.
@@ -203,7 +204,7 @@ test "a list that other code could change is unknown" {
 }
 
 fn queries_in_files(files: [(Str, Str)]) -> Text {
-  summary(Finder.find_calls(files.map(((name, code)) => Source { name, contents: code.bytes })))
+  summary(Finder.find_calls(files.map(((name, code)) => Source { name, contents: code.bytes }), []))
 }
 
 test "a constant is followed into the module that it's imported from" {

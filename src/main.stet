@@ -13,7 +13,8 @@ import ./survey { Query }
 
 // Shows which functions of a Python application use each database column.
 data Options {
-  layout: cli.File,  // the database's CREATE TABLE statements
+  layout: cli.File,     // the database's CREATE TABLE statements
+  helpers: List<Text>,  // a function of yours that takes SQL and its arguments, as execute does
   command: Command,
 }
 
@@ -29,7 +30,10 @@ data Change {
 type Paths = List<cli.File> where it.size > 0
 type Names = List<Text> where it.size > 0
 
-Options is cli.Cli { layout as "-l --layout FILE", command as "COMMAND" }
+Options is cli.Cli {
+  layout as "-l --layout FILE", helpers as "--helper NAME", command as "COMMAND"
+}
+
 Change is cli.Cli { names as "-c --change NAME" }
 
 type Failure { message: Text }
@@ -41,7 +45,7 @@ fn read_layout(file: cli.File) -> Layout {
   }
 }
 
-fn read_queries(paths: [cli.File], tables: Layout) -> List<Query> {
+fn read_queries(paths: [cli.File], helpers: [Text], tables: Layout) -> List<Query> {
   var found = Sources()
   for path in paths {
     found.add(path.path(), path.text()) catch e { fail Failure { message: "{e}" } }
@@ -52,7 +56,7 @@ fn read_queries(paths: [cli.File], tables: Layout) -> List<Query> {
     fail Failure { message: "there are no Python files to read" }
   }
 
-  var calls = Finder.find_calls(found.files) + found.unread
+  var calls = Finder.find_calls(found.files, helpers) + found.unread
   calls.sort_by(call => (call.site.file[..], call.site.line))
   survey.examine_all(calls, tables)
 }
@@ -66,17 +70,17 @@ fn print(text: Str) {
 fn run(options: Options) -> u8 {
   tables = read_layout(options.layout)
   match options.command {
-    :map(paths) => print(report.column_map(tables, read_queries(paths, tables)))
+    :map(paths) => print(report.column_map(tables, read_queries(paths, options.helpers, tables)))
     :impact(paths, change) => {
       targets = change.names.map(name => {
         Target.find(name, tables)
           else fail Failure { message: "the layout has no table or column {name}" }
       })
 
-      print(report.impact_list(targets, read_queries(paths, tables)))
+      print(report.impact_list(targets, read_queries(paths, options.helpers, tables)))
     }
     :check(paths) => {
-      queries = read_queries(paths, tables)
+      queries = read_queries(paths, options.helpers, tables)
       print(report.problem_list(queries))
       if queries.any(query => query.has_problem()) { return 1 }
     }

@@ -144,6 +144,16 @@ test "check lists each kind of problem" with scenarios {
   })
 }
 
+test "a helper's callers are treated as running its SQL" with scenarios {
+  with_registry(() => {
+    write_file("h.py", "def f(): db.consultar('select area from parcelas where id = ?', (1, 2))")
+    expect run_command("impact -l tablas.sql --helper consultar -c parcelas.area h.py").stdout
+      .contains("h.py:1 f: reads parcelas.area")
+    expect run_command("check -l tablas.sql --helper consultar h.py").stdout
+      .contains("h.py:1 f: 1 placeholder, but 2 arguments")
+  })
+}
+
 test "input that can't be used is refused" with scenarios {
   with_registry(() => {
     write_file("mal.sql", "create table t (a, a)")
