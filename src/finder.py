@@ -8,6 +8,8 @@ from reconstruct.scopes import parse_module
 from reconstruct.values import Constant, Items, Mapping, Unknown
 from stet import Arguments, Call, Site, Variant
 
+TOO_LARGE = "can't be reconstructed: it's too large or too complex"
+
 warnings.simplefilter("ignore")  # Parsing old code would warn about its escape sequences.
 
 
@@ -19,11 +21,7 @@ def find_calls(sources, helpers):
         except (SyntaxError, ValueError, RecursionError, MemoryError) as error:
             calls.append(unparsed_file(source.name, error))
 
-    application = Application(modules)
-    positions = dict.fromkeys(helpers, 1) | drivers.ARGUMENT_POSITIONS
-    for scope in application.scopes:
-        calls += calls_in(application, scope, positions)
-    return calls
+    return calls + Search(Application(modules), helpers).run()
 
 
 def unparsed_file(name, error):
@@ -32,43 +30,72 @@ def unparsed_file(name, error):
     return Call(site, [], encodable(f"can't be parsed as Python 3: {reason}"))
 
 
-def calls_in(application, scope, positions):
-    for node in reversed(scope.nodes):
-        if isinstance(node, ast.Call):
-            name = drivers.last_name(node.func)
-            if name in positions:
-                yield reconstruct_call(application, scope, node, positions[name])
-            elif name in drivers.OPAQUE_CALLS:
-                yield Call(site_of(scope, node), [], f"can't be reconstructed: {name} hides what it runs")
+class Search:
+    def __init__(self, application, helpers):
+        self.application = application
+        self.argument_positions = dict.fromkeys(helpers, 1) | drivers.ARGUMENT_POSITIONS
+        self.traced = set()  # the literals that have turned up in some call's SQL
+
+    def run(self):
+        calls = [call for scope in self.application.scopes for call in self.calls_in(scope)]
+
+        # A function that's already unchecked needn't be listed again for the pieces of its query.
+        listed = {(call.site.file, call.site.function) for call in calls if call.unchecked}
+        for scope in self.application.scopes:
+            if (scope.file, scope.function) not in listed:
+                calls += self.untraced_sql_in(scope)
+        return calls
+
+    def calls_in(self, scope):
+        for node in reversed(scope.nodes):
+            if isinstance(node, ast.Call):
+                name = drivers.last_name(node.func)
+                if name in self.argument_positions:
+                    yield self.reconstruct(scope, node, name)
+                elif name in drivers.OPAQUE_CALLS:
+                    yield Call(site_of(scope, node), [], f"can't be reconstructed: {name} hides what it runs")
+
+    def untraced_sql_in(self, scope):
+        """SQL may reach the database by a call that we don't know. A docstring can't."""
+        for node in scope.nodes:
+            if isinstance(node, ast.Constant) and drivers.looks_like_sql(node.value):
+                if node not in self.traced and not isinstance(node.parent, ast.Expr):
+                    yield Call(site_of(scope, node), [], "looks like SQL, but wasn't traced to a database call")
+
+    def reconstruct(self, scope, call, name):
+        sql_node = drivers.sql_of(call)
+        arguments_node = drivers.arguments_of(call, self.argument_positions[name])
+        shape_of = rows_shape if name == "executemany" else row_shape
+        try:
+            paths = list(self.application.evaluate_together(scope, call, [sql_node, arguments_node]))
+        except (RecursionError, MemoryError, OverflowError):
+            return Call(site_of(scope, call), [], TOO_LARGE)
+
+        shapes_by_sql, unchecked = {}, None
+        for texts, arguments in paths:
+            for value in texts:
+                match value:
+                    case Constant(str(sql), origins):
+                        shapes_by_sql.setdefault(sql, []).extend(map(shape_of, arguments))
+                        self.traced |= origins
+                    case Unknown(source):
+                        unchecked = unchecked or blame(source or sql_node)
+                    case _:
+                        unchecked = unchecked or blame(sql_node)
+
+        variants = [Variant(encodable(sql), agreed(shapes)) for sql, shapes in shapes_by_sql.items()]
+        return Call(site_of(scope, call), variants, unchecked)
 
 
 def site_of(scope, node):
     return Site(scope.file, node.lineno, scope.function)
 
 
-def reconstruct_call(application, scope, call, position):
-    sql_node, arguments_node = drivers.sql_of(call), drivers.arguments_of(call, position)
-    shape_of = rows_shape if drivers.last_name(call.func) == "executemany" else row_shape
-    shapes_by_sql, unchecked = {}, None
-    try:
-        for texts, arguments in application.evaluate_together(scope, call, [sql_node, arguments_node]):
-            for value in texts:
-                match value:
-                    case Constant(str(sql)):
-                        shapes_by_sql.setdefault(sql, []).extend(map(shape_of, arguments))
-                    case Unknown(source):
-                        unchecked = unchecked or blame(source)
-                    case _:
-                        unchecked = unchecked or blame(sql_node)
-    except (RecursionError, MemoryError, OverflowError):
-        unchecked = "can't be reconstructed: it's too large or nested too deeply"
-
-    variants = [Variant(encodable(sql), agreed(shapes)) for sql, shapes in shapes_by_sql.items()]
-    return Call(site_of(scope, call), variants, unchecked)
-
-
 def blame(node):
-    code = ast.unparse(node)
+    try:
+        code = ast.unparse(node)
+    except (RecursionError, ValueError):
+        return TOO_LARGE
     return encodable(f"can't be reconstructed: it depends on `{code if len(code) <= 60 else code[:59] + '…'}`")
 
 

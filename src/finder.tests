@@ -245,3 +245,16 @@ test "a class's constant is followed unless something may replace it" {
   expect queries(dao + each("class Otro(Dao): T = 'b'", "  def g(self): self.T = 'b'")) == "?"
   expect queries("@dataclass\n{dao}") == "?"
 }
+
+test "SQL that reaches no known call is unchecked" {
+  code = each(
+    "consultar('select a from t')",
+    "run = c.execute\nrun('-- borra\\nDELETE FROM ' + t)",
+    `def armar(): return f'UPDATE {t} SET a = 1'`,
+    `c.execute(f'SELECT a FROM {t}')`,
+  )
+  expect queries(code) == "?"
+  expect queries("q = 'SELECT a'\nconsultar(q)\nq = 'SELECT %s'\nc.execute(q % 'b')")
+    == "? | SELECT b"
+  expect queries("def f():\n  'SELECT a FROM t'\n  print('Select a parcel')") == ""
+}

@@ -1,5 +1,6 @@
 """Which calls reach the database, and where they take their SQL and its arguments."""
 import ast
+import re
 
 # The position of each call's arguments. The SQL always comes first.
 ARGUMENT_POSITIONS = {
@@ -16,6 +17,19 @@ OPAQUE_CALLS = {"callproc", "copy_expert", "copy_from", "copy_to", "read_sql_tab
 
 SQL_KEYWORDS = {"sql", "query", "operation", "statement"}
 ARGUMENT_KEYWORDS = {"params", "parameters", "args", "vars", "vars_list", "seq_of_parameters"}
+
+# In lower case, "select" and "update" also start English sentences, so those need a second keyword.
+SQL_START = re.compile(
+    r"""(?: \s | \( | --[^\n]*\n | /\*.*?\*/ )*+
+    (?: (?:SELECT|UPDATE|TRUNCATE)\s
+      | (?i: select\s.*\bfrom\b | update\s.*\sset\b | with\s.*\bas\s*\(
+           | (?:insert|replace|merge)\s+(?:\w+\s+){0,2}into\b | delete\s+from\b ))""",
+    re.VERBOSE | re.DOTALL,
+)
+
+
+def looks_like_sql(value):
+    return isinstance(value, str) and SQL_START.match(value) is not None
 
 
 def last_name(node):

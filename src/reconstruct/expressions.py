@@ -6,8 +6,8 @@ import operator
 import textwrap
 
 from .bindings import ClassObject, Imported
-from .drivers import last_name
-from .values import MAX_ALTERNATIVES, Constant, Items, Mapping, Unknown, distinct
+from .drivers import last_name, looks_like_sql
+from .values import MAX_ALTERNATIVES, Constant, Items, Mapping, Unknown, distinct, parts_of
 
 # Only these are ever called, and only on constants. `text` is SQLAlchemy's wrapper for a string.
 STRING_METHODS = {"format", "join", "lower", "lstrip", "replace", "rstrip", "strip", "upper"}
@@ -30,7 +30,7 @@ def evaluate(node, look_up):
 
     match node:
         case ast.Constant(value):
-            return [Constant(value)]
+            return [Constant(value, frozenset([node] if looks_like_sql(value) else []))]
         case ast.IfExp(_, first, second):
             return distinct(evaluate(first, look_up) + evaluate(second, look_up))
         case ast.Name() | ast.Attribute() | Imported() | ClassObject():
@@ -93,9 +93,14 @@ def computed(function, *values):
     """Calls one of Python's own functions on values that are fully known."""
     operands = [concrete(value) for value in values]
     try:
-        return Constant(function(*operands))
+        return Constant(function(*operands), origins_of(values))
     except (ArithmeticError, AttributeError, LookupError, TypeError, ValueError):
         raise NotKnown(None) from None
+
+
+def origins_of(values):
+    each = (value.origins if isinstance(value, Constant) else origins_of(parts_of(value)) for value in values)
+    return frozenset().union(*each)
 
 
 def concrete(value):

@@ -9,6 +9,7 @@ MAX_ALTERNATIVES = 1024
 @dataclass(frozen=True)
 class Constant:
     value: object
+    origins: frozenset = frozenset()  # the literals that it was made from, if they look like SQL
 
 
 @dataclass(frozen=True)
