@@ -15,6 +15,7 @@ pub type Verdict =
   | wrong_count(needed: Int, passed: Int)
   | missing_names(List<Text>)
   | needs_sequence
+  | needs_mapping
   | mixed_styles
 
 Verdict is Shown {
@@ -25,6 +26,7 @@ Verdict is Shown {
       :wrong_count(needed, passed) => "{needed.with_noun("placeholder", "placeholders")}, but {passed.with_noun("argument", "arguments")}"
       :missing_names(names) => "no argument for {names.join(", ")}"
       :needs_sequence => "the arguments have names, but the placeholders don't"
+      :needs_mapping => "the placeholders have names, but the arguments don't"
       :mixed_styles => "the placeholders mix styles"
     }
   }
@@ -41,18 +43,22 @@ pub fn check(placeholders: [Placeholder], arguments: Arguments) -> Verdict {
   match (needs(placeholders), arguments) {
     (:mixed_styles, _) => :mixed_styles
     (_, :unknown) => :uncounted
-    (:count(needed), :sequence(passed)) => compare_counts(needed, passed)
+    (:count(needed), :sequence(passed)) => if passed == needed {
+      :fits
+    } else {
+      :wrong_count(needed, passed)
+    }
     (:count(needed), :mapping(_)) => if needed == 0 { :fits } else { :needs_sequence }
-    (:names(names), :sequence(passed)) => compare_counts(names.size, passed)
+    (:names(names), :sequence(passed)) => if passed == names.size {
+      :needs_mapping
+    } else {
+      :wrong_count(names.size, passed)
+    }
     (:names(names), :mapping(keys)) => {
       missing = names.filter(name => not keys.has(name))
       if missing.is_empty() { :fits } else { :missing_names(missing) }
     }
   }
-}
-
-fn compare_counts(needed: Int, passed: Int) -> Verdict {
-  if needed == passed { :fits } else { :wrong_count(needed, passed) }
 }
 
 fn needs(placeholders: [Placeholder]) -> Needs {

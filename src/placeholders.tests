@@ -25,6 +25,7 @@ test "each name needs a key, and spare keys do no harm" {
   expect verdict(sql, :mapping(["b", "a", "c"])) == "the arguments fit"
   expect verdict(sql, :mapping(["A", "c"])) == "no argument for a, b"
   expect verdict(sql, :sequence(0)) == "2 placeholders, but 0 arguments"
+  expect verdict(sql, :sequence(2)) == "the placeholders have names, but the arguments don't"
 }
 
 test "styles can't be mixed" {
