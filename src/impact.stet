@@ -39,6 +39,31 @@ fn Target.affects(self, query: Query) -> Bool {
 pub data Impact { affected: List<Query>, unchecked: List<Query> }
 
 pub fn of(targets: [Target], queries: [Query]) -> Impact {
+  // No query that uses a changing column is left out, whether it reads, writes or only may.
+  claim every query in queries {
+    every use in query.usage.uses {
+      if targets.has(:column(use.column)) or targets.has(:table(use.column.table)) {
+        result.affected.has(query)
+      }
+    }
+  }
+
+  // No query is listed without a reason.
+  claim every query in result.affected {
+    queries.has(query) and any target in targets {
+      match target {
+        :column(column) => query.usage.uses.any(use => use.column == column)
+        :table(table) =>
+          query.usage.tables.has(table) or query.usage.uses.any(use => use.column.table == table)
+      }
+    }
+  }
+
+  // Whatever changes, every unchecked query is listed.
+  claim every query in queries {
+    result.unchecked.has(query) == (query.usage.unchecked is not none)
+  }
+
   Impact {
     affected: queries.filter(query => targets.any(target => target.affects(query))),
     unchecked: queries.filter(query => query.usage.unchecked is not none),

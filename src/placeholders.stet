@@ -40,6 +40,25 @@ pub fn find(sql: Str) -> List<Placeholder> {
 }
 
 pub fn check(placeholders: [Placeholder], arguments: Arguments) -> Verdict {
+  // With ? or %s, the arguments fit exactly when there's one for each placeholder.
+  claim if placeholders.all(each => each is :positional) and arguments is :sequence(passed) {
+    (result is :fits) == (passed == placeholders.size)
+  }
+
+  // In any style, a call that's passed as correct leaves no placeholder without a value.
+  claim if result is :fits {
+    every placeholder in placeholders {
+      match (placeholder, arguments) {
+        (:positional, :sequence(passed)) => passed == placeholders.size
+        (:numbered(number), :sequence(passed)) => number <= passed
+        (:named(name), :mapping(keys)) => keys.has(name)
+        else => false
+      }
+    }
+  }
+
+  claim if arguments is :unknown { result is not :fits }
+
   match (needs(placeholders), arguments) {
     (:mixed_styles, _) => :mixed_styles
     (_, :unknown) => :uncounted
@@ -67,7 +86,15 @@ fn needs(placeholders: [Placeholder]) -> Needs {
   }
 
   var highest = 0, names = List<Text>()
-  for placeholder in placeholders {
+  for at, placeholder in placeholders {
+    invariant every earlier in placeholders[..at] {
+      match earlier {
+        :positional => false
+        :numbered(number) => number <= highest
+        :named(name) => names.has(name)
+      }
+    }
+
     match placeholder {
       :positional => return :mixed_styles
       :numbered(number) => highest = max(highest, number)

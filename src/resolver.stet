@@ -7,14 +7,14 @@ import ./usage { Usage }
 
 type Resolver { layout: read Layout, usage: Usage }
 
-// Adds what `sql` uses to `usage`, since one call may run any of several queries.
-pub fn resolve(sql: Str, layout: Layout, take usage: Usage = Usage {}) -> Usage {
+pub fn resolve(sql: Str, layout: Layout) -> Usage {
+  claim if parser.parse(sql) fails { result.unchecked is not none }
+
   statements = parser.parse(sql) catch e {
-    usage.mark_unchecked("can't be parsed: {e.message}")
-    return usage
+    return Usage { unchecked: "can't be parsed: {e.message}" }
   }
 
-  var resolver = Resolver { layout, usage }
+  var resolver = Resolver { layout, usage: Usage {} }
   for statement in statements { _ = resolver.visit(statement, Scope {}) }
   resolver.usage
 }

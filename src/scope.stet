@@ -36,12 +36,26 @@ pub fn Scope.enclosing(self) -> Scope {
 }
 
 fn Field.answers_to(self, name: Name) -> Bool {
+  claim if result { @name == name.column }
+  claim if @name == name.column and name.qualifier is none and not @is_merged { result }
+
   @name == name.column
     and if name.qualifier is some(alias) { @alias == alias } else { not @is_merged }
 }
 
 // Everything that a name could mean. An inner query's fields hide those of the queries around it.
 pub fn Scope.candidates(self, name: Name) -> List<Field> {
+  claim every field in result { @fields.has(field) and field.answers_to(name) }
+
+  // A field that answers to the name is only left out for one in a deeper query.
+  claim every field in @fields {
+    if field.answers_to(name) {
+      result.has(field) == every other in @fields {
+        if other.answers_to(name) { other.depth <= field.depth }
+      }
+    }
+  }
+
   innermost(@fields.filter(field => field.answers_to(name)))
 }
 

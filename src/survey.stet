@@ -1,6 +1,7 @@
 // Checks each database call that was found against the layout.
 import ./finder { Call, Site }
 import ./layout { Layout }
+import ./parser
 import ./placeholders { Verdict }
 import ./resolver
 import ./usage { Usage }
@@ -15,13 +16,32 @@ pub fn Query.has_problem(self) -> Bool {
 }
 
 pub fn examine_all(calls: [Call], layout: Layout) -> List<Query> {
+  // No call is dropped, and one that couldn't be reconstructed or parsed comes out as unchecked.
+  claim result.size == calls.size
+  claim every at, call in calls { result[at].site == call.site }
+  claim every at, call in calls {
+    if call.unchecked is not none { result[at].usage.unchecked is not none }
+  }
+
+  claim every at, call in calls {
+    every variant in call.variants {
+      if parser.parse(variant.sql) fails { result[at].usage.unchecked is not none }
+    }
+  }
+
   calls.map(call => examine(call, layout))
 }
 
 fn examine(call: Call, layout: Layout) -> Query {
+  claim result.site == call.site
+  claim if call.unchecked is not none { result.usage.unchecked is not none }
+  claim every variant in call.variants {
+    if parser.parse(variant.sql) fails { result.usage.unchecked is not none }
+  }
+
   var usage = Usage { unchecked: call.unchecked }, verdicts = List<Verdict>()
   for variant in call.variants {
-    usage = resolver.resolve(variant.sql, layout, usage)
+    usage.absorb(resolver.resolve(variant.sql, layout))
 
     // SQL that can't be split into tokens has just been marked as unchecked.
     found = placeholders.find(variant.sql) catch _ { continue }

@@ -2,10 +2,12 @@
 import scan
 import unicode
 
+pub type Ordinal = Int where it >= 1
+
 pub type Placeholder =
-  | positional     // ? or %s
-  | numbered(Int)  // $1, :1 or ?1
-  | named(Text)    // :zona or %(zona)s
+  | positional         // ? or %s
+  | numbered(Ordinal)  // $1, :1 or ?1
+  | named(Text)        // :zona or %(zona)s
 
 pub type Kind =
   | word(Text)    // a keyword or a name
@@ -80,9 +82,7 @@ fn read_placeholder(edit input: scan.Scanner) -> Placeholder? {
     return if name == "s" { :positional } else { none }
   }
 
-  if name.to_int() is some(number) {
-    return if number >= 1 { :numbered(number) } else { none }
-  }
+  if name.to_int() is some(number) { return :numbered(try Ordinal.of(number)) }
 
   if mark == '?' and name.is_empty() { return :positional }
   if mark == ':' and not name.is_empty() { :named(name) } else { none }

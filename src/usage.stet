@@ -21,7 +21,28 @@ pub fn Usage.mark_unchecked(edit self, reason: Str) {
   if @unchecked is none { @unchecked = reason }
 }
 
+// Adds what another query does, since one call may run any of several.
+pub fn Usage.absorb(edit self, other: Usage) {
+  claim (@unchecked is none) == (old @unchecked is none and other.unchecked is none)
+
+  for use in other.uses { @uses.push_unique(use) }
+  for table in other.tables { @tables.push_unique(table) }
+  for ambiguity in other.ambiguities { @ambiguities.push_unique(ambiguity) }
+  if other.unchecked is some(reason) { @mark_unchecked(reason) }
+}
+
 pub fn Usage.add_name(edit self, scope: Scope, name: Name, access: Access) {
+  // Each candidate counts as used, and none is picked as the certain one.
+  claim every field in scope.candidates(name) {
+    if field.column is some(column) {
+      @uses.has(Use { column, access, is_certain: scope.candidates(name).size == 1 })
+    }
+  }
+
+  claim if scope.candidates(name).size > 1 {
+    @ambiguities.has(Ambiguity { name, candidates: scope.candidates(name) })
+  }
+
   candidates = scope.candidates(name)
   @add_fields(candidates, access, is_certain: candidates.size == 1)
   if candidates.size > 1 { @ambiguities.push_unique(Ambiguity { name, candidates }) }
@@ -31,6 +52,13 @@ pub fn Usage.add_name(edit self, scope: Scope, name: Name, access: Access) {
 }
 
 pub fn Usage.add_star(edit self, scope: Scope, qualifier: Text?) {
+  // A bare star reads each column of each of the query's own tables.
+  claim every field in scope.fields {
+    if qualifier is none and field.depth == scope.depth and field.column is some(column) {
+      @uses.has(Use { column, access: :reads, is_certain: true })
+    }
+  }
+
   fields = scope.starred(qualifier)
   @add_fields(fields, :reads)
   if fields.is_empty() {
@@ -39,6 +67,10 @@ pub fn Usage.add_star(edit self, scope: Scope, qualifier: Text?) {
 }
 
 pub fn Usage.add_fields(edit self, fields: [Field], access: Access, is_certain: Bool = true) {
+  claim every field in fields {
+    if field.column is some(column) { @uses.has(Use { column, access, is_certain }) }
+  }
+
   for field in fields {
     if field.column is some(column) { @uses.push_unique(Use { column, access, is_certain }) }
   }
