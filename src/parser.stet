@@ -141,7 +141,8 @@ fn read_item(edit input: Reader) -> Item {
 
   var mentions = List<Mention>()
   name = expressions.read_named(edit input, edit mentions)
-  :value(read_alias(edit input) else name?.column, mentions)
+  alias = read_alias(edit input)
+  :value(alias else name?.column, alias is not none, mentions)
 }
 
 fn read_alias(edit input: Reader) -> Text? {

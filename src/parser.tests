@@ -31,7 +31,7 @@ test "an item is named by its alias or its column" {
   [:select(select)] =
     parse("select a, t.b, c as d, e f, g + 1, (h), -(i), t.*, *") else panic("it's one SELECT")
   names = select.items.map(item => match item {
-    :value(name, _) => name else "-"
+    :value(name, _, _) => name else "-"
     :star(_) => "*"
   })
 

@@ -80,8 +80,13 @@ fn Resolver.visit_select(edit self, select: Select, outer: Scope) -> List<Field>
   scope.item_names = outputs.map(output => output.name)
   @visit_mentions(select.clauses, scope)
   for column in select.sort_names {
-    if outputs.count(output => output.name == column) != 1 {
-      @usage.add_name(scope, Name { qualifier: none, column }, :reads)
+    name = Name { qualifier: none, column }
+    is_output = outputs.count(output => output.name == column) == 1
+    is_alias = select.items.any(item => item is :value(some(alias), true, _) and alias == column)
+
+    // SQLite prefers a table's column to an output that has no alias, so that counts as read too.
+    if not is_output or (not is_alias and scope.candidates(name).size == 1) {
+      @usage.add_name(scope, name, :reads)
     }
   }
 
@@ -119,7 +124,7 @@ fn Resolver.visit_items(edit self, items: [Item], scope: Scope) -> List<Field> {
           scope.starred(qualifier).filter(field => qualifier is not none or not field.is_merged)
         )
       }
-      :value(name, mentions) => {
+      :value(name, _, mentions) => {
         @visit_mentions(mentions, scope)
         outputs.push(Field.computed(name else ""))
       }

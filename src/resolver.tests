@@ -61,6 +61,12 @@ test "later clauses can use the names in the select list" {
     == "titulares.nombre zonas.nombre"
 }
 
+test "ORDER BY may mean a table's column, though an output has its name" {
+  expect reads("select (select z.nombre from titulares order by nombre) from zonas z")
+    == "titulares.nombre zonas.nombre"
+  expect reads("select z.nombre from zonas z, titulares order by nombre") == "zonas.nombre"
+}
+
 test "a column that a join shares is read on both sides, and isn't ambiguous" {
   join = each("join zonas using (zona_id)", "natural left join zonas")
   expect reads("select zona_id from parcelas {join}") == "parcelas.zona_id zonas.zona_id"

@@ -12,7 +12,7 @@ Name is Shown {
 pub type Mention = column(Name) | star(qualifier: Text?) | subquery(Statement)
 
 // An entry in a select list. `name` is what the result calls it, if it has a name.
-pub type Item = star(qualifier: Text?) | value(name: Text?, mentions: List<Mention>)
+pub type Item = star(qualifier: Text?) | value(name: Text?, is_alias: Bool, mentions: List<Mention>)
 
 pub type Relation =
   | table(Text)
