@@ -1,0 +1,161 @@
+#!/usr/bin/env python3
+"""Compares the built program's map with what really happens when an application is run.
+
+It makes up functions that build queries, runs each along every path, and asks SQLite's authorizer
+which columns were read and written.
+"""
+import ast
+import itertools
+import os
+import random
+import sqlite3
+import subprocess
+from collections import defaultdict
+from pathlib import Path
+from textwrap import indent
+
+TABLES = {
+    "parcelas": ["id", "area", "zona_id"],
+    "titulares": ["id", "nombre", "parcela_id"],
+    "zonas": ["zona_id", "nombre"],
+}
+LAYOUT = "".join(f"CREATE TABLE {table} ({', '.join(columns)});\n" for table, columns in TABLES.items())
+FUNCTIONS = 3000
+UNFOLLOWED = (ast.For, ast.Try, ast.With)
+
+rng = random.Random(1)
+
+
+def column(sources):
+    table, alias = rng.choice(sources)
+    return rng.choice(["", f"{alias}.", f"{alias}."]) + rng.choice(TABLES[table])
+
+
+def sort_key(sources):
+    """SQLite and PostgreSQL disagree on when a bare key that two tables have is ambiguous, so
+    SQLite can't judge those. src/resolver.tests has them."""
+    key = column(sources)
+    return key if sum(key in TABLES[table] for table, _ in sources) < 2 else sort_key(sources)
+
+
+def condition(sources, depth):
+    if depth < 2 and rng.random() < 0.4:
+        return f"{column(sources)} IN ({select(sources, depth + 1)})"
+    return f"coalesce({column(sources)}, 1) > {column(sources)}"
+
+
+def select(outer=(), depth=0):
+    own = [(rng.choice(list(TABLES)), alias) for alias in rng.sample("abc", rng.randint(1, 2))]
+    sources = [*own, *outer]
+    item = column(sources) if depth else rng.choice([column(own), f"{column(own)} AS id", "*", f"{own[0][1]}.*"])
+    tables = " JOIN ".join(f"{table} {alias}" for table, alias in own)
+    order = rng.choice(["", f" ORDER BY {sort_key(own)}", f" GROUP BY {column(own)}"])
+    return f"SELECT {item} FROM {tables} WHERE {condition(sources, depth)}{order}"
+
+
+def update():
+    table = rng.choice(list(TABLES))
+    sources = [(table, table)]
+    return f"UPDATE {table} SET {rng.choice(TABLES[table])} = {column(sources)} WHERE {condition(sources, 0)}"
+
+
+def block(depth):
+    return "".join(statement(depth) for _ in range(rng.randint(1, 3)))
+
+
+def statement(depth):
+    """Python that changes or runs a query. Each BLOCK stands for more of the same."""
+    name, flag = rng.choice(TABLES["parcelas"]), rng.choice("xyz")
+    simple = [
+        f"item = '{name}'",
+        f"item += ' + {name}'",
+        f"items.append('{name}')",
+        "items = [item]",
+        "item = items[0]",
+        "c.execute(f'SELECT {item} FROM parcelas')",
+        "c.execute('SELECT %s FROM parcelas' % ', '.join(items))",
+        f"if {flag}: return",
+        f"1 / {flag}",
+    ]
+    compound = [
+        f"if {flag}:\nBLOCK",
+        f"if {flag}:\nBLOCKelse:\nBLOCK",
+        f"for _ in range(2 * {flag}):\nBLOCK",
+        f"for item in ('1', '{name}'):\nBLOCK    if {flag}: break\nelse:\nBLOCK",
+        "try:\nBLOCKexcept ZeroDivisionError:\nBLOCK",
+        "try:\nBLOCKfinally:\nBLOCK",
+        "with suppress(ZeroDivisionError):\nBLOCK",
+    ]
+    code = rng.choice(compound if depth < 2 and rng.random() < 0.4 else simple)
+    while "BLOCK" in code:
+        code = code.replace("BLOCK", indent(block(depth + 1), "    "), 1)
+    return code + "\n"
+
+
+def observe(function):
+    """Returns what the function used over all its paths, and SQLite's complaint if it had one."""
+    used = set()
+
+    def authorize(action, table, name, *_):
+        verb = {sqlite3.SQLITE_READ: "reads", sqlite3.SQLITE_UPDATE: "writes"}.get(action)
+        if verb and name:
+            used.add((verb, f"{table}.{name}"))
+        return sqlite3.SQLITE_OK
+
+    database = sqlite3.connect(":memory:")
+    database.executescript(LAYOUT)
+    database.set_authorizer(authorize)
+    for flags in itertools.product([0, 1], repeat=3):
+        try:
+            function(database, *flags)
+        except ZeroDivisionError:
+            pass
+        except sqlite3.OperationalError as error:
+            return used, str(error)
+    return used, None
+
+
+def changes_variable(block):
+    return any(word in ast.unparse(block) for word in ["item =", "item +=", "items =", "items.append", "for item"])
+
+
+def read_map():
+    """Returns each function's uses, and the functions under each of the map's other headings."""
+    output = subprocess.check_output([os.environ["PROGRAM"], "map", "-l", "tablas.sql", "app.py"], text=True)
+    uses, listed = defaultdict(set), defaultdict(set)
+    for line in output.splitlines():
+        words = line.split()
+        if not line.startswith(" "):
+            heading = line
+        elif "." in heading:
+            uses[words[-1]].add((words[0], heading))
+        else:
+            listed[heading].add(words[1].rstrip(":"))
+    return uses, listed
+
+
+bodies = {}
+for number in range(FUNCTIONS):
+    bodies[f"plain{number}"] = f"c.execute({rng.choice([select, select, update])()!r})\n"
+    bodies[f"built{number}"] = f"item, items = '1', ['1']\n{block(0)}{block(0)}"
+
+code = "from contextlib import suppress\n"
+code += "".join(f"def {name}(c, x, y, z):\n{indent(body, '    ')}" for name, body in bodies.items())
+Path("app.py").write_text(code)
+Path("tablas.sql").write_text(LAYOUT)
+exec(code, functions := {})
+
+uses, listed = read_map()
+for name, body in bodies.items():
+    used, complaint = observe(functions[name])
+    context = f"{name}:\n{body}SQLite: {complaint or sorted(used)}\nthe map: {sorted(uses[name])}"
+    if complaint:
+        assert complaint.startswith("ambiguous") and name in listed["Ambiguous names"], context
+    elif name.startswith("plain"):
+        assert uses[name] == used, context
+        assert name not in listed["Unchecked"] and name not in listed["Ambiguous names"], context
+    elif name in listed["Unchecked"]:
+        # Only a variable that changes in a loop, a try or a with is ever given up on.
+        assert any(changes_variable(node) for node in ast.walk(ast.parse(body)) if isinstance(node, UNFOLLOWED)), context
+    else:
+        assert used <= uses[name], context
