@@ -1,5 +1,6 @@
 """The Python side of finder.stet."""
 import ast
+import gc
 import warnings
 
 from reconstruct import drivers
@@ -11,6 +12,7 @@ from stet import Arguments, Call, Site, Variant
 TOO_LARGE = "can't be reconstructed: it's too large or too complex"
 
 warnings.simplefilter("ignore")  # Parsing old code would warn about its escape sequences.
+gc.disable()  # The syntax trees live to the end, and searching them for garbage took most of the time.
 
 
 def find_calls(sources, helpers):
@@ -21,7 +23,9 @@ def find_calls(sources, helpers):
         except (SyntaxError, ValueError, RecursionError, MemoryError) as error:
             calls.append(unparsed_file(source.name, error))
 
-    return calls + Search(Application(modules), helpers).run()
+    calls += Search(Application(modules), helpers).run()
+    gc.freeze()  # Otherwise Python would search the trees as it exits.
+    return calls
 
 
 def unparsed_file(name, error):

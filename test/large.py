@@ -1,0 +1,37 @@
+#!/usr/bin/env python3
+"""Runs each command on the shapes of code that could make the analysis slow."""
+import os
+import subprocess
+from pathlib import Path
+
+COLUMNS = ", ".join(f"c{number} int" for number in range(100))
+Path("tablas.sql").write_text("".join(f"CREATE TABLE t{number} ({COLUMNS});\n" for number in range(300)))
+
+
+def filtered(name, count):
+    filters = "".join(f"  if f[{n}]:\n    sql += ' AND c{n} = ?'\n    values.append(f[{n}])\n" for n in range(count))
+    return f"def {name}(c, f):\n  sql, values = 'SELECT * FROM t0 WHERE 1', []\n{filters}  c.execute(sql, values)\n"
+
+
+files = {
+    "consultas": "T = 't0'\n" + "".join(f"Q{n} = f'SELECT * FROM {{T}} WHERE c0 = {n}'\n" for n in range(3000)),
+    "guion": "".join(f"sql = 'DELETE FROM t1 WHERE c0 = {n}'\nc.execute(sql)\n" for n in range(3000)),
+    "filtros": filtered("followed", 10) + filtered("given_up", 60),
+}
+for n in range(3000):
+    files[f"vista{n}"] = f"from consultas import Q{n}\ndef f(c): c.execute(Q{n})\n"
+
+Path("app").mkdir()
+for name, code in files.items():
+    Path(f"app/{name}.py").write_text(code)
+
+
+def run(exit_code, *arguments):
+    result = subprocess.run([os.environ["PROGRAM"], *arguments, "-l", "tablas.sql", "app"], capture_output=True, text=True)
+    assert (result.returncode, result.stderr) == (exit_code, ""), result.stderr
+    return result.stdout
+
+
+assert run(0, "map").count("\n  reads ") == 3001 * 100 + 3000
+assert run(0, "impact", "-c", "t0.c99").startswith("Changing t0.c99 affects 3,001 functions, with 1 query unchecked.")
+assert run(1, "check").startswith("Found 6,002 queries, 1 with problems.")
