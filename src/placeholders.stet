@@ -35,8 +35,19 @@ Verdict is Shown {
 pub fn Verdict.is_mismatch(self) -> Bool { self is not :fits | :uncounted }
 
 pub fn find(sql: Str) -> List<Placeholder> {
-  tokens.split(sql)
-    .filter_map(token => if token.kind is :placeholder(found) { found } else { none })
+  var found = List<Placeholder>(), percent_signs = 0
+  for token in tokens.split(sql) {
+    :placeholder(placeholder) = token.kind else continue
+    found.push(placeholder)
+    if sql[token.offset..].starts_with("%s") { percent_signs += 1 }
+  }
+
+  // A driver that takes %s doesn't know SQL, so it also fills the one in LIKE '%sur'.
+  if percent_signs > 0 {
+    for _ in percent_signs..sql.replace("%%", " ").count("%s") { found.push(:positional) }
+  }
+
+  found
 }
 
 pub fn check(placeholders: [Placeholder], arguments: Arguments) -> Verdict {

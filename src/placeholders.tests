@@ -31,3 +31,9 @@ test "each name needs a key, and spare keys do no harm" {
 test "styles can't be mixed" {
   expect verdict(each("?, :a", "$1, ?", "$1, :a"), :sequence(2)) == "the placeholders mix styles"
 }
+
+test "%s counts inside quotes, but only in a query of that style" {
+  expect verdict("a = %s and b like '%sur'", :sequence(1)) == "2 placeholders, but 1 argument"
+  expect verdict("a = %s and b like '%%sur'", :sequence(1)) == "the arguments fit"
+  expect verdict("a = ? and b < strftime('%s')", :sequence(1)) == "the arguments fit"
+}
