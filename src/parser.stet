@@ -13,11 +13,14 @@ pub fn parse(sql: Str) -> List<Statement> {
     while input.eat(";") {}
     if input.is_at_end() { return statements }
 
-    statement = read_statement(edit input) catch TooDeep(_) {
-      fail input.error("it's nested too deeply")
+    if input.eat_any(["begin", "start transaction", "commit", "rollback"]) {
+      _ = input.eat_any(["transaction", "work"])
+    } else {
+      statements.push(read_statement(edit input)) catch TooDeep(_) {
+        fail input.error("it's nested too deeply")
+      }
     }
 
-    statements.push(statement)
     if not input.is_at_end() and not input.sees(";") { fail input.unexpected("the end") }
   }
 }

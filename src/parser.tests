@@ -68,3 +68,8 @@ test "deep nesting is refused, and a long condition isn't" {
     == "it's nested too deeply"
   expect refusal("select 1 where a" + " or a".repeat(5000)) == "accepted"
 }
+
+test "a transaction's bounds are passed over, but a procedural block isn't" {
+  expect parse("begin transaction; select 1; commit").size == 1
+  expect refusal("begin inscribir(1); end") == `expected the end, but found "inscribir"`
+}
