@@ -9,6 +9,10 @@ pub const max_nesting = 500
 
 pub fn parse(sql: Str) -> List<Statement> {
   var input = Reader(sql), statements = List<Statement>()
+  if disputed_mark(sql) is some(mark) {
+    fail input.error("databases disagree on what {mark} means")
+  }
+
   loop {
     while input.eat(";") {}
     if input.is_at_end() { return statements }
@@ -23,6 +27,14 @@ pub fn parse(sql: Str) -> List<Statement> {
 
     if not input.is_at_end() and not input.sees(";") { fail input.unexpected("the end") }
   }
+}
+
+// MySQL runs what's in /*! … */, and doesn't end a string at \'. Either could hide a column from
+// us.
+fn disputed_mark(sql: Str) -> Str? {
+  if sql.contains("/*!") { return "/*!" }
+  (_, after) = sql.cut_text(`\'`)
+  if (try after).contains("'") { `\'` } else { none }
 }
 
 pub fn sees_query(input: Reader) -> Bool { input.sees_any(["select", "with"]) }

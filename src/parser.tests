@@ -73,3 +73,9 @@ test "a transaction's bounds are passed over, but a procedural block isn't" {
   expect parse("begin transaction; select 1; commit").size == 1
   expect refusal("begin inscribir(1); end") == `expected the end, but found "inscribir"`
 }
+
+test "text that one database runs and another skips is refused" {
+  expect refusal("select a /*! , b */ from t") == "databases disagree on what /*! means"
+  expect refusal(`select 1 where a = '\'' or b -- '`) == `databases disagree on what \' means`
+  expect refusal(`select 1 where a like ? escape '\'`) == "accepted"
+}
