@@ -13,3 +13,26 @@
 4. An ambiguous column name is reported with all its candidates, and is never settled by a guess.
 5. A call that passes more or fewer arguments than its query has placeholders is never passed as correct.
 6. The application is only read. None of it is run or changed.
+
+## Other rules
+### Columns
+- Names are compared and printed in lower case, even quoted ones. A schema, as in `catastro.parcelas`, is ignored, so a layout with two tables of one name is refused.
+- A layout is refused if it gets columns from `LIKE`, `INHERITS`, `AS SELECT` or `ALTER TABLE`. Its other statements, including views, are passed over.
+- `COUNT(*)` reads no column, but a change to its whole table affects it.
+- `DELETE`, `TRUNCATE`, `REPLACE` and an `INSERT` with no list of columns write every column. Any other `INSERT` writes those that it lists.
+- `USING` and `NATURAL JOIN` read the shared column on both sides, and its name isn't ambiguous afterward.
+- A query "may read" or "may write" each candidate of an ambiguous name, and is on the impact list of each.
+- A query that's partly understood keeps the uses that were found, and is unchecked too. Only its first reason is printed.
+- A `--change` that isn't in the layout is refused, and so are paths with no Python files, since an empty list would look safe.
+
+### Placeholders
+- Numbered ones take as many arguments as the highest number. Named ones take a dict, which may have spare keys. Styles can't be mixed.
+- One inside quotes or a comment doesn't count, except for `%s` in a query that uses `%s` elsewhere.
+- Arguments that can't be counted, or whose number varies for one query, are listed by `check` but don't make it exit with 1.
+
+### Python
+- A call counts as one query, which does all that any of its variants does. Both sides of a condition are taken to be possible, unless it just tests a variable that the query is built from.
+- A query is unchecked if it depends on a parameter, on an unknown function's result, on a list that other code could change, or on a variable that a loop, a `try` or a `with` may have left half changed. The same goes for one with over 1,024 variants, or SQL nested over 500 deep.
+- An import is followed if just one of the given files fits its name. `self.NAME` is followed if its class has no subclass or decorator, and nothing assigns to `.NAME`.
+- In a folder, the `.py` and `.pyw` files are read, apart from names that start with a dot. A link to a folder, or one that can't be followed, is unchecked. A file that's reached twice is read once.
+- Code outside any function is listed as `<module>` or under its class, and a whole file as `<file>`.
