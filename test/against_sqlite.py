@@ -156,6 +156,7 @@ for name, body in bodies.items():
         assert name not in listed["Unchecked"] and name not in listed["Ambiguous names"], context
     elif name in listed["Unchecked"]:
         # Only a variable that changes in a loop, a try or a with is ever given up on.
-        assert any(changes_variable(node) for node in ast.walk(ast.parse(body)) if isinstance(node, UNFOLLOWED)), context
+        blocks = [node for node in ast.walk(ast.parse(body)) if isinstance(node, UNFOLLOWED)]
+        assert any(map(changes_variable, blocks)), context
     else:
         assert used <= uses[name], context

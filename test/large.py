@@ -27,7 +27,8 @@ for name, code in files.items():
 
 
 def run(exit_code, *arguments):
-    result = subprocess.run([os.environ["PROGRAM"], *arguments, "-l", "tablas.sql", "app"], capture_output=True, text=True)
+    command = [os.environ["PROGRAM"], *arguments, "-l", "tablas.sql", "app"]
+    result = subprocess.run(command, capture_output=True, text=True)
     assert (result.returncode, result.stderr) == (exit_code, ""), result.stderr
     return result.stdout
 

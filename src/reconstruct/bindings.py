@@ -89,7 +89,7 @@ def assigned_pairs(statement):
         case ast.ClassDef(name, decorator_list=[]):
             return [(name, ClassObject(statement))]
         case ast.Import(aliases):
-            return [(bound_name(each), Imported(0, each.name.split(".")[: None if each.asname else 1])) for each in aliases]
+            return [(bound_name(each), imported_by(each)) for each in aliases]
         case ast.ImportFrom(module, aliases, level) if aliases[0].name != "*":
             source = Imported(level, module.split(".") if module else [])
             return [(bound_name(each), ast.Attribute(source, each.name)) for each in aliases]
@@ -98,6 +98,12 @@ def assigned_pairs(statement):
             if all(isinstance(target, ast.Name) and not isinstance(value, ast.Starred) for target, value in pairs):
                 return [(target.id, value) for target, value in pairs]
     return None
+
+
+def imported_by(alias):
+    """`import a.b` binds the package a, while `import a.b as c` binds a.b itself."""
+    parts = alias.name.split(".")
+    return Imported(0, parts if alias.asname else parts[:1])
 
 
 def loop_pairs(statement):

@@ -56,7 +56,8 @@ def evaluate(node, look_up):
             convert = CONVERSIONS[conversion]
             return compute(lambda shown, how: format(convert(shown), how), value, spec or ast.Constant(""))
         case ast.Call(ast.Attribute(text, method), args, keywords) if method in STRING_METHODS:
-            names = ast.Dict([each.arg and ast.Constant(each.arg) for each in keywords], [each.value for each in keywords])
+            keys = [each.arg and ast.Constant(each.arg) for each in keywords]
+            names = ast.Dict(keys, [each.value for each in keywords])
             function = getattr(str, method)
             return compute(lambda first, rest, named: function(first, *rest, **named), text, ast.Tuple(args), names)
         case ast.Call(ast.Name("tuple" | "list" as kind), [operand], []):

@@ -47,7 +47,8 @@ class Flow:
 
         match statement:
             case ast.If(test, body, orelse):
-                return self.run(body, self.where(test, True, states)) + self.run(orelse, self.where(test, False, states))
+                taken = self.run(body, self.where(test, True, states))
+                return taken + self.run(orelse, self.where(test, False, states))
             case ast.For() | ast.AsyncFor() | ast.While():
                 return self.run_loop(statement, states)
             case ast.Try() | ast.TryStar():
