@@ -57,6 +57,6 @@ Any other query is listed as **unchecked**, for a person to look at. So is a fil
 - A name's candidates are all the matching columns of the innermost query that has any. If there are several, each is recorded as a possible use, and the ambiguity is recorded with them all.
 - With `?` or `%s`, a tuple or a list is passed as correct exactly when it has one argument for each placeholder that was found. In any style, a call that's passed as correct leaves none of those without a value.
 
-The rest is only tested: finding and reconstructing calls, finding placeholders, parsing, putting a query's tables and aliases in scope, `alias.*`, gathering the uses of a whole query, and printing. One test runs thousands of generated functions, and compares the map with the columns that SQLite says they used.
+The rest is only tested: finding and reconstructing calls, finding placeholders, parsing, putting a query's tables in scope, matching `alias.name` and `alias.*`, gathering the uses of a whole query, and printing. One test runs thousands of generated functions, and compares the map with the columns that SQLite says they used.
 
 The application is only parsed. The runtime lets the program read just the paths that it's given and write no file, and the Python half runs in a sandbox.
