@@ -1,11 +1,5 @@
 # Notes
 
-## Open questions
-- **What form does the table layout take?** SPEC.md doesn't say. It's a file of `CREATE TABLE` statements, since a database can print one.
-- **Which database and driver does the registry use?** Unknown, so the SQL is what PostgreSQL, MySQL and SQLite mostly share, with every DB-API style of placeholder.
-- **What is a proposed change?** Some columns or whole tables. Dropping, renaming and retyping a column all give the same list.
-- **Is a query that names something outside the layout unchecked?** Yes, since that may be a view over the column that changes.
-
 ## Rules that must always hold
 1. A function that reads or writes a column is on that column's impact list, and one that has nothing to do with it isn't listed as affected.
 2. A query that can't be reconstructed or parsed is on every impact list, as unchecked.
@@ -16,6 +10,10 @@
 
 ## Other rules
 ### Columns
+- The table layout is a file of `CREATE TABLE` statements.
+- The SQL is what PostgreSQL, MySQL and SQLite mostly share, with every DB-API style of placeholder.
+- A proposed change is some columns or whole tables. Dropping, renaming and retyping a column all give the same list.
+- A query that names something outside the layout is unchecked, since that may be a view over the column that changes.
 - Names are compared and printed in lower case, even quoted ones. A schema, as in `catastro.parcelas`, is ignored, so a layout with two tables of one name is refused.
 - A layout is refused if it gets columns from `LIKE`, `INHERITS`, `AS SELECT` or `ALTER TABLE`. Its other statements, including views, are passed over.
 - `COUNT(*)` reads no column, but a change to its whole table affects it.
