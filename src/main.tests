@@ -167,3 +167,66 @@ test "input that can't be used is refused" with scenarios {
     expect run_command("map -l tablas.sql").exit_code == 2
   })
 }
+
+const untraced = "looks like SQL, but wasn't traced to a database call"
+
+fn expect_impact_on_area(code: Str, expected: Str) {
+  with_registry(() => {
+    write_file("a.py", code)
+    expect run_command("impact -l tablas.sql -c parcelas.area a.py")
+      == CommandResult { stdout: "{expected}\n" }
+  })
+}
+
+test "an unknown call is listed though another function runs the same SQL" with scenarios {
+  code = """
+    MEDIR = "UPDATE parcelas SET area = %s WHERE id = %s"
+    def una(cur, a, i):
+        cur.execute(MEDIR, (a, i))
+    def lote(cur, filas):
+        enviar(cur, MEDIR, filas)
+    """
+  expected = """
+    Changing parcelas.area affects 1 function, with 1 query unchecked.
+
+    Affected
+      a.py:3 una: writes parcelas.area
+
+    Unchecked
+      a.py:5 lote: {untraced}
+    """
+  expect_impact_on_area(code, expected)
+}
+
+test "an unknown call is listed though its function has another unchecked query" with scenarios {
+  code = """
+    def cerrar(cur, tabla, filas):
+        cur.execute("SELECT id FROM " + tabla)
+        enviar(cur, "UPDATE parcelas SET area = %s", filas)
+    """
+  expected = """
+    Changing parcelas.area affects 0 functions, with 2 queries unchecked.
+
+    Unchecked
+      a.py:2 cerrar: can't be reconstructed: it depends on `tabla`
+      a.py:3 cerrar: {untraced}
+    """
+  expect_impact_on_area(code, expected)
+}
+
+const informe_py = """
+  def informe(cx):
+      q = "select area "
+      q += "from parcelas"
+      return cx.traer(q)
+  """
+
+test "an unknown call is listed though no piece of its SQL looks like SQL" with scenarios {
+  expected = """
+    Changing parcelas.area affects 0 functions, with 1 query unchecked.
+
+    Unchecked
+      a.py:4 informe: {untraced}
+    """
+  expect_impact_on_area(informe_py, expected)
+}
