@@ -1,0 +1,116 @@
+#!/usr/bin/env python3
+"""Compares the unknown calls that are listed with those that get SQL when an application is run.
+
+It makes up functions that share some constants, build texts and hand them to known and unknown
+calls. Then it runs each along every path, and notes what each call was given.
+"""
+import os
+import random
+import re
+import subprocess
+import sys
+from contextlib import suppress
+from pathlib import Path
+from textwrap import indent
+
+FUNCTIONS = 3000
+CONSTANTS = "LEER = 'select area from parcelas'\nMEDIR = 'UPDATE parcelas SET area = 1'\n"
+
+# Each # becomes a number of its own, so two statements never build the same text by chance.
+TEXTS = ["LEER", "MEDIR", "'select area# ' + 'from parcelas'", "f'SELECT area# FROM {t}'", "'aviso#'", "t"]
+EXTENDED = [
+    "q + ' a#'",
+    "q + ' a#' + t",
+    "f'{q} a# {n:d}'",
+    "'%s a# %d' % (q, n)",
+    "'{} a# {b}'.format(q, b=t)",
+    "' '.join([q, 'a#', *t])",
+    "(q + ' a# @').replace('@', t).strip()",
+]
+CHANGES = ["q = TEXT", "q = EXTENDED", "q += ' a#'", "q += t + ' a#'"]
+CALLS = [
+    "execute(q)",
+    "execute(TEXT)",
+    "enviar(t, q)",
+    "enviar(t, TEXT, q)",
+    "enviar(consulta=EXTENDED)",
+    "anotar(q)\nexecute(q)",
+]
+COMPOUND = [
+    "if choose(2):\nBLOCK",
+    "if choose(2):\nBLOCKelse:\nBLOCK",
+    "match choose(2):\n  case 1:\nBLOCK",
+    "for _ in range(choose(3)):\nBLOCK",
+    "for _ in range(choose(3)):\nBLOCK    if choose(2): break\nBLOCK",
+    "try:\nBLOCK    1 / choose(2)\nBLOCKexcept ZeroDivisionError:\nBLOCK",
+    "with suppress(ZeroDivisionError):\nBLOCK    1 / choose(2)\nBLOCK",
+]
+
+rng = random.Random(1)
+
+
+def block(depth):
+    return "".join(statement(depth) for _ in range(rng.randint(1, 2)))
+
+
+def statement(depth):
+    code = rng.choice(COMPOUND if depth < 2 and rng.random() < 0.25 else rng.choice([CHANGES, CALLS]))
+    code = code.replace("EXTENDED", rng.choice(EXTENDED)).replace("TEXT", rng.choice(TEXTS))
+    code = code.replace("#", str(rng.getrandbits(32)))
+    while "BLOCK" in code:
+        code = code.replace("BLOCK", indent(block(depth + 1), "    "), 1)
+    return code + "\n"
+
+
+def observe(application, name):
+    """Returns the texts that `execute` got over all paths, and each line and SQL of another call."""
+    executed, handed, pending = set(), set(), [[]]
+
+    def unknown_call(*positional, **named):
+        texts = [*positional, *named.values()]
+        line = sys._getframe(1).f_lineno
+        handed.update((line, text) for text in texts if text.upper().startswith(("SELECT", "UPDATE")))
+
+    def choose(count):
+        if not planned:
+            pending.extend([*chosen, other] for other in range(1, count))
+        chosen.append(planned.pop(0) if planned else 0)
+        return chosen[-1]
+
+    application.update(execute=executed.add, enviar=unknown_call, anotar=unknown_call, choose=choose)
+    while pending:
+        planned, chosen = pending.pop(), []
+        application[name]("t", 1)
+    return executed, handed
+
+
+def listed_lines():
+    command = [os.environ["PROGRAM"], "impact", "-l", "tablas.sql", "-c", "parcelas.area", "app.py"]
+    output = subprocess.check_output(command, text=True)
+    return [int(line) for line in re.findall(r"app\.py:(\d+) \w+: looks like SQL", output)]
+
+
+code, functions = CONSTANTS.splitlines(), {}
+for number in range(FUNCTIONS):
+    body = indent(f"q = {rng.choice(TEXTS)}\n{block(0)}{block(0)}", "    ").splitlines()
+    functions[f"f{number}"] = dict(enumerate(body, start=len(code) + 2))
+    code += [f"def f{number}(t, n):", *body]
+
+Path("app.py").write_text("\n".join(code))
+Path("tablas.sql").write_text("CREATE TABLE parcelas (area int);")
+exec("\n".join(code), application := {"suppress": suppress})
+
+all_listed = listed_lines()
+for name, lines in functions.items():
+    executed, handed = observe(application, name)
+    expected = {line for line, sql in handed if sql not in executed}
+    listed = [line for line in all_listed if line in lines and re.search("enviar|anotar", lines[line])]
+    body = "".join(f"{line} {text}\n" for line, text in lines.items())
+    context = f"{name}:\n{body}when run: {sorted(expected)}\nlisted: {listed}"
+
+    assert expected <= set(listed), context
+    assert not any("anotar" in lines[line] for line in listed), context
+
+    # Only the divisions fail here, but the program has to allow that other statements may.
+    if "ZeroDivisionError" not in body:
+        assert listed == sorted(expected), context
