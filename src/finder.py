@@ -6,10 +6,12 @@ import warnings
 from reconstruct import drivers
 from reconstruct.application import Application
 from reconstruct.scopes import parse_module
+from reconstruct.unknown_calls import unknown_calls_with_sql
 from reconstruct.values import Constant, Items, Mapping, Unknown
 from stet import Arguments, Call, Site, Variant
 
 TOO_LARGE = "can't be reconstructed: it's too large or too complex"
+UNTRACED = "looks like SQL, but wasn't traced to a database call"
 
 warnings.simplefilter("ignore")  # Parsing old code would warn about its escape sequences.
 gc.disable()  # The syntax trees live to the end, and searching them for garbage took most of the time.
@@ -43,8 +45,9 @@ class Search:
     def run(self):
         calls = [call for scope in self.application.scopes for call in self.calls_in(scope)]
 
-        # A function that's already unchecked needn't be listed again for the pieces of its query.
+        # A function with an unchecked known call needn't be listed again for the pieces of its query.
         listed = {(call.site.file, call.site.function) for call in calls if call.unchecked}
+        calls += self.unknown_calls()
         for scope in self.application.scopes:
             if (scope.file, scope.function) not in listed:
                 calls += self.untraced_sql_in(scope)
@@ -59,12 +62,18 @@ class Search:
                 elif name in drivers.OPAQUE_CALLS:
                     yield Call(site_of(scope, node), [], f"can't be reconstructed: {name} hides what it runs")
 
+    def unknown_calls(self):
+        known_names = {*self.argument_positions, *drivers.OPAQUE_CALLS}
+        for scope, call, origins in unknown_calls_with_sql(self.application, known_names):
+            self.traced |= origins
+            yield Call(site_of(scope, call), [], UNTRACED)
+
     def untraced_sql_in(self, scope):
-        """SQL may reach the database by a call that we don't know. A docstring can't."""
+        """SQL may reach the database by a way that we can't follow. A docstring can't."""
         for node in scope.nodes:
             if isinstance(node, ast.Constant) and drivers.looks_like_sql(node.value):
                 if node not in self.traced and not isinstance(node.parent, ast.Expr):
-                    yield Call(site_of(scope, node), [], "looks like SQL, but wasn't traced to a database call")
+                    yield Call(site_of(scope, node), [], UNTRACED)
 
     def reconstruct(self, scope, call, name):
         sql_node = drivers.sql_of(call)

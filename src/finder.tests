@@ -258,3 +258,74 @@ test "SQL that reaches no known call is unchecked" {
     == "? | SELECT b"
   expect queries("def f():\n  'SELECT a FROM t'\n  print('Select a parcel')") == ""
 }
+
+// The lines that are listed as SQL that wasn't traced to a database call.
+fn untraced_lines(code: Str) -> List<Int> {
+  calls_in(code)
+    .filter(call => call.unchecked is some(reason) and reason.starts_with("looks like SQL"))
+    .map(call => call.site.line)
+}
+
+// Puts these lines in a function, from line 4 on. Q is SQL that other code runs.
+fn sharing_sql(lines: Str) -> Text {
+  "Q = 'SELECT a FROM t'\nc.execute(Q)\ndef f(c, x, y):\n  {lines.replace("\n", "\n  ")}"
+}
+
+test "an unknown call is listed once, whichever of its arguments have SQL" {
+  line = each(
+    "enviar(c, Q)",
+    "x.enviar(c, consulta=Q)",
+    "enviar(Q, 'DELETE FROM t')",
+    "enviar(*(c, Q))",
+    `enviar(**{'consulta': Q})`,
+    "enviar(Q if x else y)",
+    "x[0](Q.lower())",
+    "x['a'] = enviar(Q)",
+    "x.append(enviar(Q))",
+    "x.cola.append(Q)",
+    "mostrar(enviar(Q))",
+    "[enviar(Q) for _ in x]",
+    "c.execute('q', enviar(Q))",
+    "preparar(Q).execute()",
+  )
+  expect untraced_lines(sharing_sql(line)) == [4]
+}
+
+test "a call isn't listed if it only builds a query, or a known call accounts for it" {
+  lines = each(
+    "log(Q)\nc.execute(text('SELECT a ' + 'FROM t'))",
+    "log(Q)\n[c.execute(Q) for _ in x]",
+    "log(Q)\nc.copy_expert(Q, x)",
+    "q = Q\nif x: q += ' b'\nlog(q)\nc.execute(q)",
+    "c.execute(sql=paginar(ordenar(Q)) + ' b')",
+    "c.execute(' '.join(paginar(Q, n) for n in x))",
+    "p = []\np.append(Q)\nx = '\{}'.format(Q) + str(Q) + x.replace('a', Q) * len(Q)",
+    "print('select a parcel', 'ran ' + Q)",
+  )
+  expect untraced_lines(sharing_sql(lines)) == []
+}
+
+test "a known call only accounts for the same SQL in the same function" {
+  lines = each(
+    "enviar(Q)\nc.execute(Q + ' b')",
+    "enviar(Q, Q + ' b')\nc.execute(Q)",
+    "enviar(Q if x else Q + ' b')\nc.execute(Q)",
+    "enviar(Q)\nc.execute('q', Q)",
+    "enviar(Q)\ndef g(): c.execute(Q)",
+    "def g(): enviar(Q)\ndef g(): c.execute(Q)",
+  )
+  expect untraced_lines(sharing_sql(lines)) == [4]
+}
+
+test "a string is listed at its calls, or where it's written if it reaches none" {
+  code = """
+    AREAS = "SELECT area FROM parcelas"
+    VIEJA = "SELECT id FROM parcelas"
+    def uno(cx):
+        return cx.traer(AREAS)
+    def dos(cx):
+        return cx.traer(AREAS)
+    """
+  expect untraced_lines(code) == [2, 4, 6]
+  expect untraced_lines(sharing_sql("enviar(Q)\nreturn 'SELECT b'")) == [4, 5]
+}

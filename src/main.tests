@@ -230,3 +230,47 @@ test "an unknown call is listed though no piece of its SQL looks like SQL" with 
     """
   expect_impact_on_area(informe_py, expected)
 }
+
+test "a helper isn't an unknown call" with scenarios {
+  expected = """
+    Changing parcelas.area affects 1 function, with 0 queries unchecked.
+
+    Affected
+      a.py:4 informe: reads parcelas.area
+
+    """
+  with_registry(() => {
+    write_file("a.py", informe_py)
+    expect run_command("impact -l tablas.sql -c parcelas.area --helper traer a.py")
+      == CommandResult { stdout: expected }
+  })
+}
+
+test "a query that's built, logged and run is listed once" with scenarios {
+  code = """
+    def medir(cur):
+        partes = []
+        partes.append("SELECT area FROM parcelas")
+        q = " ".join(partes)
+        log.debug(q)
+        print("select a parcel")
+        cur.execute(q)
+    def exportar(cur, tabla):
+        q = "SELECT * FROM " + tabla
+        log.debug(q)
+        cur.execute(q)
+    def pagina(cur):
+        cur.execute(paginar("SELECT id FROM parcelas"))
+    """
+  expected = """
+    Changing parcelas.area affects 1 function, with 2 queries unchecked.
+
+    Affected
+      a.py:7 medir: reads parcelas.area
+
+    Unchecked
+      a.py:11 exportar: can't be reconstructed: it depends on `tabla`
+      a.py:13 pagina: can't be reconstructed: it depends on `paginar('SELECT id FROM parcelas')`
+    """
+  expect_impact_on_area(code, expected)
+}

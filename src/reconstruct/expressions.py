@@ -5,7 +5,7 @@ import math
 import operator
 import textwrap
 
-from .bindings import ClassObject, Imported
+from .bindings import ClassObject, Imported, mutation
 from .drivers import last_name, looks_like_sql
 from .values import MAX_ALTERNATIVES, Constant, Items, Mapping, Unknown, distinct, parts_of
 
@@ -67,6 +67,18 @@ def evaluate(node, look_up):
         case ast.Call(function, [operand], []) if last_name(function) in STRING_FUNCTIONS:
             return compute(STRING_FUNCTIONS[last_name(function)], operand)
     return [Unknown(node)]
+
+
+def is_followed(call):
+    """Whether this is one of the calls that build a query, in `evaluate` or by adding to a list."""
+    match call:
+        case ast.Call(ast.Attribute(_, method)) if method in STRING_METHODS:
+            return True
+        case ast.Call(ast.Name("tuple" | "list" | "len"), [_], []):
+            return True
+        case ast.Call(function, [_], []) if last_name(function) in STRING_FUNCTIONS:
+            return True
+    return isinstance(call.parent, ast.Expr) and mutation(call.parent) is not None
 
 
 def apply(node, operation, alternatives):

@@ -29,6 +29,11 @@ class Scope:
     def function(self):
         return ".".join(self.path) or "<module>"
 
+    @property
+    def definition(self):
+        """The scope that `function` names. A lambda or a comprehension is part of the one around it."""
+        return self if isinstance(self.node, (ast.Module, *DEFINITIONS)) else self.parent.definition
+
     def with_descendants(self):
         scopes = [self]
         for scope in scopes:
