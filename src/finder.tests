@@ -329,3 +329,59 @@ test "a string is listed at its calls, or where it's written if it reaches none"
   expect untraced_lines(code) == [2, 4, 6]
   expect untraced_lines(sharing_sql("enviar(Q)\nreturn 'SELECT b'")) == [4, 5]
 }
+
+test "an unknown call is listed if its argument only starts with SQL" {
+  expression = each(
+    "Q + x",
+    "'select a ' + ('from t' + x)",
+    `f'{Q} {x:d}'`,
+    "Q % x",
+    "'%s b %d' % (Q, x)",
+    "'select %d %% 2 from %s' % (5, x)",
+    `'%(q)s %(x)s' % {'x': x, 'q': Q}`,
+    "Q.format(*x, **y)",
+    `'{1} {0.a}'.format(x, Q)`,
+    `'select {{a}} {f} {}'.format(x, f='from')`,
+    "' '.join(['select a', 'from', x])",
+    "' '.join([Q] + x)",
+    "Q.replace('a', x).replace(x, y)",
+    "text(dedent('select ' + x).upper().rstrip(', '))",
+    `{'a': Q}['b' + x]`,
+    "Q + 'x' * 1024 * 1024 * 1024 * 1024",
+  )
+  expect untraced_lines(sharing_sql("enviar({expression})")) == [4]
+  expect untraced_lines(sharing_sql("log({expression})\nc.execute({expression})")) == []
+  expect untraced_lines(sharing_sql("q = {expression}\nlog(q)\nc.execute(text(q))")) == []
+}
+
+test "an argument doesn't look like SQL unless its known start does" {
+  expression = each(
+    "x + Q",
+    `f'select {x} from t'`,
+    `f'{Q + x!r}'`,
+    "'%s %s' % (x, Q)",
+    "Q.join(x)",
+    "' '.join([*x, Q])",
+    "(Q + x)[0]",
+    "len(Q + x)",
+  )
+  expect untraced_lines(sharing_sql("enviar({expression})")) == []
+}
+
+test "SQL isn't the same just because it starts the same" {
+  lines = each(
+    "enviar(Q + x)\nc.execute(Q)",
+    "enviar(Q)\nc.execute(Q + x)",
+    "enviar(Q + x)\nc.execute(Q + y)",
+    "enviar(Q + x + 'a')\nc.execute(Q + x + 'b')",
+    "enviar(Q + x)\nx = y\nc.execute(Q + x)",
+    "if y: x = y; enviar(Q + x)\nelse: c.execute(Q + x)",
+    "enviar(Q + next(x))\nc.execute(Q + next(x))",
+    "[enviar(Q + t) for t in x]\n[c.execute(Q + t) for t in y]",
+  )
+  expect untraced_lines(sharing_sql(lines)) == [4]
+}
+
+test "no piece of partly known SQL is listed apart from its call" {
+  expect untraced_lines("A = 'SELECT a'\nB = 'SELECT b'\nenviar(A + (x + B))") == [3]
+}

@@ -274,3 +274,22 @@ test "a query that's built, logged and run is listed once" with scenarios {
     """
   expect_impact_on_area(code, expected)
 }
+
+test "every command lists an unknown call" with scenarios {
+  fichas = """
+    from consultas import BASE
+    def todas(cur):
+        cur.execute(BASE)
+    def algunas(cx, filtro):
+        return cx.traer(consulta=BASE + " WHERE " + filtro)
+    """
+  listed = "\nUnchecked\n  web/fichas.py:5 algunas: {untraced}\n"
+  with_registry(() => {
+    write_file("web/consultas.py", "BASE = 'SELECT area FROM parcelas'")
+    write_file("web/fichas.py", fichas)
+    expect run_command("check -l tablas.sql web")
+      == CommandResult { exit_code: 1, stdout: "Found 2 queries, 1 with problems.\n{listed}" }
+    expect run_command("map -l tablas.sql web").stdout.ends_with(listed)
+    expect run_command("impact -l tablas.sql -c zonas web").stdout.ends_with(listed)
+  })
+}

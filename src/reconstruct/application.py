@@ -1,12 +1,13 @@
 """Evaluates an expression where it stands in the application, by looking up the names in it."""
 import ast
+import copy
 import posixpath
 from collections import defaultdict
 from functools import partial
 
+from . import expressions, starts
 from .bindings import ClassObject, Imported
 from .drivers import last_name
-from .expressions import evaluate
 from .flow import Flow
 from .values import Class, Module, Unknown, distinct
 
@@ -18,6 +19,7 @@ class Application:
         self.scopes = [scope for module in modules for scope in module.with_descendants()]
         self.classes = {scope.node: scope for scope in self.scopes if isinstance(scope.node, ast.ClassDef)}
         self.flows, self.being_found = {}, set()
+        self.keeps_starts = False
         self.modules = defaultdict(list)  # by each ending of their paths, since we don't know sys.path
         for module in modules:
             path = path_of(posixpath.splitext(module.file)[0].removesuffix("__init__"))
@@ -25,6 +27,15 @@ class Application:
                 self.modules[path[start:]].append(module)
         self.base_names = self.find_base_names()
         self.mark_shared_names(modules)
+
+    def keeping_starts(self):
+        """Returns a view in which a text with an unknown part is a Partial.
+
+        Known calls don't use it, since Partials would count toward their MAX_ALTERNATIVES.
+        """
+        view = copy.copy(self)
+        view.flows, view.keeps_starts = {}, True
+        return view
 
     def nodes(self, kind):
         return (node for scope in self.scopes for node in scope.nodes if isinstance(node, kind))
@@ -63,7 +74,8 @@ class Application:
                 return values
             return [Unknown(value.source or reference) if isinstance(value, Unknown) else value for value in values]
 
-        return evaluate(node, look_up)
+        apply = partial(starts.apply, scope) if self.keeps_starts else expressions.apply
+        return expressions.evaluate(node, look_up, apply)
 
     def look_up(self, scope, state, node):
         match node:

@@ -7,7 +7,7 @@ import textwrap
 
 from .bindings import ClassObject, Imported, mutation
 from .drivers import last_name, looks_like_sql
-from .values import MAX_ALTERNATIVES, Constant, Items, Mapping, Unknown, distinct, parts_of
+from .values import MAX_ALTERNATIVES, Constant, Items, Mapping, Partial, Unknown, distinct, parts_of
 
 # Only these are ever called, and only on constants. `text` is SQLAlchemy's wrapper for a string.
 STRING_METHODS = {"format", "join", "lower", "lstrip", "replace", "rstrip", "strip", "upper"}
@@ -19,11 +19,14 @@ class NotKnown(Exception):
     """An operation needed more than is known about the value in args[0]."""
 
 
-def evaluate(node, look_up):
-    """Returns every value that the expression may have. `look_up` does the same for a reference."""
+def evaluate(node, look_up, apply):
+    """Returns every value that the expression may have. `look_up` does the same for a reference.
+
+    `apply` is the one below, or the one in `starts`.
+    """
 
     def combine(operation, *operands):
-        return apply(node, operation, [evaluate(operand, look_up) for operand in operands])
+        return apply(node, operation, [evaluate(operand, look_up, apply) for operand in operands])
 
     def compute(function, *operands):
         return combine(lambda *values: computed(function, *values), *operands)
@@ -32,11 +35,11 @@ def evaluate(node, look_up):
         case ast.Constant(value):
             return [Constant(value, frozenset([node] if looks_like_sql(value) else []))]
         case ast.IfExp(_, first, second):
-            return distinct(evaluate(first, look_up) + evaluate(second, look_up))
+            return distinct(evaluate(first, look_up, apply) + evaluate(second, look_up, apply))
         case ast.Name() | ast.Attribute() | Imported() | ClassObject():
             return look_up(node)
         case ast.Subscript(container, key) if not isinstance(key, ast.Slice):
-            pairs = itertools.product(evaluate(container, look_up), evaluate(key, look_up))
+            pairs = itertools.product(evaluate(container, look_up, apply), evaluate(key, look_up, apply))
             return distinct(item for pair in pairs for item in items_at(*pair) or [Unknown(container)])
         case ast.Tuple(elements) | ast.List(elements):
             operands = [each.value if isinstance(each, ast.Starred) else each for each in elements]
@@ -112,7 +115,7 @@ def computed(function, *values):
 
 
 def origins_of(values):
-    each = (value.origins if isinstance(value, Constant) else origins_of(parts_of(value)) for value in values)
+    each = (value.origins if hasattr(value, "origins") else origins_of(parts_of(value)) for value in values)
     return frozenset().union(*each)
 
 
@@ -143,11 +146,11 @@ def items_at(container, key):
     match container, key:
         case Unknown(), _:
             return [container]
-        case Items(items), Unknown():
+        case Items(items), Unknown() | Partial():
             return items
         case Items(items), Constant(int(index)):
             return items[index : index + 1]
-        case Mapping(pairs), Unknown():
+        case Mapping(pairs), Unknown() | Partial():
             return [item for _, item in pairs]
         case Mapping(pairs), Constant(wanted):
             return [item for name, item in pairs if name == wanted]

@@ -116,6 +116,19 @@ class Scope:
     def changed_by(self, node):
         return self.changes.get(node, ())
 
+    def last_change(self, name, node):
+        """The nearest statement before or around the node that changes the variable, if any."""
+        while node is not self.node:
+            if name in self.changed_by(node):
+                return node
+            for _, block in ast.iter_fields(node.parent):
+                if isinstance(block, list) and node in block:
+                    for earlier in reversed(block[: block.index(node)]):
+                        if name in self.changed_by(earlier):
+                            return earlier
+            node = node.parent
+        return None
+
     @cached_property
     def changing_positions(self):
         """For each variable, the indexes in `body` of the statements that change it."""

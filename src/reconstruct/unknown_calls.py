@@ -4,11 +4,12 @@ from collections import defaultdict
 
 from .drivers import last_name, looks_like_sql, sql_of
 from .expressions import is_followed
-from .values import Constant, parts_of
+from .values import Constant, Partial, parts_of, start_of
 
 
 def unknown_calls_with_sql(application, known_names):
     """Yields each such call's scope and node, and the literals that its SQL was made from."""
+    application = application.keeping_starts()
     known, unknown = defaultdict(list), defaultdict(list)
     for scope in application.scopes:
         for node in reversed(scope.nodes):
@@ -48,7 +49,7 @@ def sql_in(application, scope, call, argument):
             values = [part for whole in values_of(application, scope, call, node) for part in parts_of(whole)]
         case ast.keyword(_, node) | node:
             values = values_of(application, scope, call, node)
-    return [value for value in values if isinstance(value, Constant) and looks_like_sql(value.value)]
+    return [value for value in values if looks_like_sql(start_of(value))]
 
 
 def values_of(application, scope, call, node):
@@ -60,4 +61,18 @@ def values_of(application, scope, call, node):
 
 def identity(sql):
     """Two values are the same SQL if this is equal, whichever literals they were made from."""
-    return sql.value
+    match sql:
+        case Constant(text):
+            return text
+        case Partial(start, _, (scope, node)):
+            return start, expression_identity(scope, node)
+    return sql
+
+
+def expression_identity(scope, node):
+    """Expressions that are written alike give one text, unless they call something or a variable has changed."""
+    parts = list(ast.walk(node))
+    if any(isinstance(part, ast.Call) and not is_followed(part) for part in parts):
+        return node
+    variables = [(scope.owner_of(part.id), part) for part in parts if isinstance(part, ast.Name)]
+    return ast.dump(node), *((owner, owner.last_change(name.id, name)) for owner, name in variables if owner)

@@ -13,6 +13,14 @@ class Constant:
 
 
 @dataclass(frozen=True)
+class Partial:
+    """A text whose start is known. Only the search for unknown calls uses these."""
+    start: str
+    origins: frozenset
+    made_by: object  # its scope and expression, or the set of values that it stands for
+
+
+@dataclass(frozen=True)
 class Items:
     """A tuple or a list whose length is known, though its items may not be."""
     items: tuple
@@ -44,6 +52,14 @@ class Unknown:
 
 def distinct(values):
     return list(dict.fromkeys(values))
+
+
+def start_of(value):
+    """Returns as much as is known of a text, and "" for any other value."""
+    match value:
+        case Constant(str(start)) | Partial(start):
+            return start
+    return ""
 
 
 def truth(value):

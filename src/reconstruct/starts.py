@@ -1,0 +1,126 @@
+"""Works out how a text starts, where `expressions` can't work out all of it."""
+import ast
+import itertools
+import math
+import re
+
+from .drivers import last_name, looks_like_sql
+from .expressions import STRING_FUNCTIONS, NotKnown, items_at, origins_of
+from .values import MAX_ALTERNATIVES, Constant, Items, Partial, Unknown, distinct, start_of
+
+PERCENT_FIELD = re.compile(r"%(?P<escaped>%)|%(?:\((?P<name>.*?)\))?[^a-zA-Z]*.")
+BRACE_FIELD = re.compile(r"(?P<escaped>[{}])(?P=escaped)|\{(?P<name>[^!:{}]*+)[^{}]*\}")
+
+# Any call's argument may be a buffer such as `"x" * 1024 * 1024 * 1024`, of which the start is enough.
+LONG_REPETITION = 1000
+
+
+def apply(scope, node, operation, alternatives):
+    """Does what `expressions.apply` does, but keeps what's known of a result that it would give up on."""
+    if math.prod(map(len, alternatives)) > MAX_ALTERNATIVES:
+        alternatives = [[standing_for(values)] for values in alternatives]
+
+    results = []
+    for operands in itertools.product(*alternatives):
+        try:
+            if is_long_repetition(node, operands):
+                raise NotKnown(None)
+            results.append(operation(*operands))
+        except NotKnown:
+            results.append(known_part(scope, node, operands))
+    return distinct(results)
+
+
+def standing_for(values):
+    """Returns one value in place of too many. It starts with SQL if any of them does."""
+    best = max(values, key=lambda value: (looks_like_sql(start_of(value)), not isinstance(value, Unknown)))
+    if len(values) == 1 or not start_of(best):
+        return best
+    return Partial(start_of(best), origins_of(values), frozenset(values))
+
+
+def is_long_repetition(node, operands):
+    match node, operands:
+        case ast.BinOp(op=ast.Mult()), (Constant(str(unit) | bytes(unit)) | Items(unit), Constant(int(count))):
+            return len(unit) * count > LONG_REPETITION
+    return False
+
+
+def known_part(scope, node, operands):
+    match node, operands:
+        case ast.Tuple(elements) | ast.List(elements), _:
+            pairs = zip(elements, operands)
+            return chained([value if isinstance(each, ast.Starred) else Items((value,), False) for each, value in pairs])
+        case ast.BinOp(op=ast.Add()), (Items(), _) | (_, Items()):
+            return chained(operands)
+        case _, (Partial() as text, *_) if leaves_sql_alone(node):
+            return text
+
+    start, origins = "", origins_of(operands)
+    for piece in pieces(node, operands):
+        start += start_of(piece)
+        if not (isinstance(piece, Constant) and isinstance(piece.value, str)):
+            break
+    return Partial(start, origins, (scope, node)) if start or origins else Unknown(node)
+
+
+def chained(sequences):
+    """Joins lists. One Unknown stands for all the items of a list that isn't known."""
+    if not any(isinstance(each, Items) and each.items for each in sequences):
+        return Unknown()
+    items = [item for each in sequences for item in (each.items if isinstance(each, Items) else [Unknown()])]
+    return Items(tuple(items), is_list=False)
+
+
+def leaves_sql_alone(node):
+    match node:
+        case ast.Call(ast.Attribute(_, "strip" | "lstrip" | "rstrip"), []):
+            return True
+        case ast.Call(function):
+            return last_name(function) in STRING_FUNCTIONS
+        case ast.JoinedStr([_]) | ast.FormattedValue(_, -1, None):
+            return True
+    return False
+
+
+def pieces(node, operands):
+    """Returns the values that the expression's text starts with, in order."""
+    first, text = operands[0], start_of(operands[0])
+    match node, operands:
+        case ast.BinOp(op=ast.Add()) | ast.JoinedStr(), _:
+            return operands
+        case ast.BinOp(op=ast.Mod()), (_, values):
+            return filled(text, PERCENT_FIELD, values if isinstance(values, Items) else Items((values,), False), values)
+        case ast.FormattedValue(_, conversion), _ if conversion in (-1, ord("s")):
+            return [first]
+        case ast.Call(ast.Attribute(_, "format")), (_, positional, named):
+            return filled(text, BRACE_FIELD, positional, named)
+        case ast.Call(ast.Attribute(_, "join")), (_, Items([Items(items)]), _):
+            return [piece for item in items for piece in (first, item)][1:]
+        case ast.Call(ast.Attribute(_, "replace")), (_, Items([Constant(str(old)), new]), _) if old:
+            return [piece for part in text.split(old) for piece in (new, Constant(part))][1:]
+        case ast.Call(ast.Attribute(_, "lower" | "upper" as method)), _:
+            return [Constant(getattr(text, method)())]
+        case ast.Call(ast.Attribute(_, "replace" | "strip" | "lstrip" | "rstrip")) | ast.BinOp(op=ast.Mult()), _:
+            return [first]
+    return []
+
+
+def filled(template, pattern, positional, named):
+    """Yields a template's plain texts and the values of its fields, in turn."""
+    end, positions = 0, itertools.count()
+    for field in pattern.finditer(template):
+        yield Constant(template[end : field.start()])
+        end, name = field.end(), field["name"]
+        if field["escaped"]:
+            yield Constant(field["escaped"])
+        elif name and not name.isdecimal():
+            yield shown(named, name)
+        else:
+            yield shown(positional, int(name) if name else next(positions))
+    yield Constant(template[end:])
+
+
+def shown(values, key):
+    [value] = items_at(values, Constant(key)) or [Unknown()]
+    return Constant(str(value.value)) if isinstance(value, Constant) else value
