@@ -385,3 +385,43 @@ test "SQL isn't the same just because it starts the same" {
 test "no piece of partly known SQL is listed apart from its call" {
   expect untraced_lines("A = 'SELECT a'\nB = 'SELECT b'\nenviar(A + (x + B))") == [3]
 }
+
+test "an unknown call is listed though its variable can't be followed exactly" {
+  lines = each(
+    "q = Q\nfor t in x: q += t",
+    "q = ''\nwhile x: q += Q",
+    "for t in x:\n  q = Q\n  if t: break\n  q = ''",
+    "p = [Q]\nfor t in x: p.append(t)\nq = ' '.join(p)",
+    "p = [Q]\np.extend(x)\nq = ' '.join(p)",
+    "q = Q\ntry: q = x()\nexcept E: pass",
+    "q = Q\ntry: q = x.sql\nexcept E: pass",
+    "q = Q\nwith x: q = y[0]",
+    "match x:\n  case 1: q = Q",
+    "q = Q\n" + "if x: q += ' b'\nif y: q += ' c'\n".repeat(15),
+    "p = []\n" + "if x: p.append(Q)\nif y: p.append('c')\n".repeat(15) + "q = ' '.join(p)",
+  )
+  code = sharing_sql("{lines}\nenviar(q)")
+  expect untraced_lines(code) == [code.lines().size]
+  expect untraced_lines(sharing_sql("{lines}\nlog(q)\nc.execute(q)")) == []
+}
+
+test "an unknown call is listed inside a statement that changes its variable" {
+  lines = each(
+    "q = Q\npass\nwhile enviar(q): q = x",
+    "q = ''\npass\nwhile enviar(q): q = Q",
+    "q = Q\nc.execute(q)\nfor t in x: enviar(q); q += t",
+    "try: q = Q; return x()\nexcept E: raise\nfinally: enviar(q)",
+  )
+  expect untraced_lines(sharing_sql(lines)) == [6]
+}
+
+test "a variable isn't taken to hold SQL that was replaced or finished" {
+  lines = each(
+    "q = Q\nfor q, t in x: log(q)",
+    "q = Q\nq, t = x\nlog(q)",
+    "q = Q\nwith x as q: pass\nlog(q)",
+    "q = Q\ntry:\n  q += ' b'\n  c.execute(q)\nexcept E: log(q)",
+    "q = Q\nwith x:\n  q += y\n  c.execute(q)\nlog(q)",
+  )
+  expect untraced_lines(sharing_sql(lines)) == []
+}

@@ -2,7 +2,7 @@
 """Compares the unknown calls that are listed with those that get SQL when an application is run.
 
 It makes up functions that share some constants, build texts and hand them to known and unknown
-calls. Then it runs each along every path, and notes what each call was given.
+calls. Then it runs each along every path, where any call may fail, and notes what each call was given.
 """
 import os
 import random
@@ -42,8 +42,8 @@ COMPOUND = [
     "match choose(2):\n  case 1:\nBLOCK",
     "for _ in range(choose(3)):\nBLOCK",
     "for _ in range(choose(3)):\nBLOCK    if choose(2): break\nBLOCK",
-    "try:\nBLOCK    1 / choose(2)\nBLOCKexcept ZeroDivisionError:\nBLOCK",
-    "with suppress(ZeroDivisionError):\nBLOCK    1 / choose(2)\nBLOCK",
+    "try:\nBLOCK    choose(1)\nBLOCKexcept caught():\nBLOCK",
+    "with suppress(caught()):\nBLOCKBLOCK",
 ]
 
 rng = random.Random(1)
@@ -54,7 +54,11 @@ def block(depth):
 
 
 def statement(depth):
-    code = rng.choice(COMPOUND if depth < 2 and rng.random() < 0.25 else rng.choice([CHANGES, CALLS]))
+    kinds = COMPOUND if depth < 2 and rng.random() < 0.25 else rng.choice([CHANGES, CALLS])
+    return filled(rng.choice(kinds), depth)
+
+
+def filled(code, depth):
     code = code.replace("EXTENDED", rng.choice(EXTENDED)).replace("TEXT", rng.choice(TEXTS))
     code = code.replace("#", str(rng.getrandbits(32)))
     while "BLOCK" in code:
@@ -66,21 +70,35 @@ def observe(application, name):
     """Returns the texts that `execute` got over all paths, and each line and SQL of another call."""
     executed, handed, pending = set(), set(), [[]]
 
-    def unknown_call(*positional, **named):
+    def choose(count):
+        """Returns a number below `count`, or fails. Each outcome is tried in a run of its own."""
+        if not planned:
+            pending.extend([*chosen, other] for other in range(count))
+        chosen.append(planned.pop(0) if planned else count)
+        if chosen[-1] == count:
+            raise OSError
+        return chosen[-1]
+
+    def execute(text):
+        executed.add(text)
+        choose(1)
+
+    def enviar(*positional, **named):
         texts = [*positional, *named.values()]
         line = sys._getframe(1).f_lineno
         handed.update((line, text) for text in texts if text.upper().startswith(("SELECT", "UPDATE")))
+        choose(1)
 
-    def choose(count):
-        if not planned:
-            pending.extend([*chosen, other] for other in range(1, count))
-        chosen.append(planned.pop(0) if planned else 0)
-        return chosen[-1]
+    def caught():
+        """This may fail too, as if a handler had met another kind of exception."""
+        choose(1)
+        return OSError
 
-    application.update(execute=executed.add, enviar=unknown_call, anotar=unknown_call, choose=choose)
+    application.update(choose=choose, execute=execute, enviar=enviar, anotar=enviar, caught=caught)
     while pending:
         planned, chosen = pending.pop(), []
-        application[name]("t", 1)
+        with suppress(OSError):
+            application[name]("t", 1)
     return executed, handed
 
 
@@ -92,7 +110,7 @@ def listed_lines():
 
 code, functions = CONSTANTS.splitlines(), {}
 for number in range(FUNCTIONS):
-    body = indent(f"q = {rng.choice(TEXTS)}\n{block(0)}{block(0)}", "    ").splitlines()
+    body = indent(filled("q = TEXT", 0) + block(0) + block(0), "    ").splitlines()
     functions[f"f{number}"] = dict(enumerate(body, start=len(code) + 2))
     code += [f"def f{number}(t, n):", *body]
 
@@ -103,14 +121,7 @@ exec("\n".join(code), application := {"suppress": suppress})
 all_listed = listed_lines()
 for name, lines in functions.items():
     executed, handed = observe(application, name)
-    expected = {line for line, sql in handed if sql not in executed}
+    expected = sorted({line for line, sql in handed if sql not in executed})
     listed = [line for line in all_listed if line in lines and re.search("enviar|anotar", lines[line])]
     body = "".join(f"{line} {text}\n" for line, text in lines.items())
-    context = f"{name}:\n{body}when run: {sorted(expected)}\nlisted: {listed}"
-
-    assert expected <= set(listed), context
-    assert not any("anotar" in lines[line] for line in listed), context
-
-    # Only the divisions fail here, but the program has to allow that other statements may.
-    if "ZeroDivisionError" not in body:
-        assert listed == sorted(expected), context
+    assert listed == expected, f"{name}:\n{body}when run: {expected}\nlisted: {listed}"

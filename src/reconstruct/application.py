@@ -8,7 +8,7 @@ from functools import partial
 from . import expressions, starts
 from .bindings import ClassObject, Imported
 from .drivers import last_name
-from .flow import Flow
+from .flow import Flow, FlowKeepingStarts
 from .values import Class, Module, Unknown, distinct
 
 RECEIVERS = ("self", "cls")
@@ -64,7 +64,8 @@ class Application:
 
     def flow(self, scope, names):
         if (scope, names) not in self.flows:
-            self.flows[scope, names] = Flow(scope, names, partial(self.evaluate, scope))
+            kind = FlowKeepingStarts if self.keeps_starts else Flow
+            self.flows[scope, names] = kind(scope, names, partial(self.evaluate, scope))
         return self.flows[scope, names]
 
     def evaluate(self, scope, state, node):

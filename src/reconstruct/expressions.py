@@ -72,16 +72,16 @@ def evaluate(node, look_up, apply):
     return [Unknown(node)]
 
 
-def is_followed(call):
-    """Whether this is one of the calls that build a query, in `evaluate` or by adding to a list."""
-    match call:
+def is_unfollowed_call(node):
+    """Whether this is a call, other than those that build a query in `evaluate` or by adding to a list."""
+    match node:
         case ast.Call(ast.Attribute(_, method)) if method in STRING_METHODS:
-            return True
+            return False
         case ast.Call(ast.Name("tuple" | "list" | "len"), [_], []):
-            return True
+            return False
         case ast.Call(function, [_], []) if last_name(function) in STRING_FUNCTIONS:
-            return True
-    return isinstance(call.parent, ast.Expr) and mutation(call.parent) is not None
+            return False
+    return isinstance(node, ast.Call) and not (isinstance(node.parent, ast.Expr) and mutation(node.parent))
 
 
 def apply(node, operation, alternatives):

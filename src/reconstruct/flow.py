@@ -8,7 +8,9 @@ import ast
 import bisect
 from collections import defaultdict
 
-from .values import MAX_ALTERNATIVES, Items, Unknown, truth
+from .expressions import is_unfollowed_call
+from .starts import standing_for
+from .values import MAX_ALTERNATIVES, Items, Unknown, distinct, truth
 
 
 class Flow:
@@ -35,11 +37,18 @@ class Flow:
     def run(self, statements, states):
         for statement in statements:
             if isinstance(statement, (ast.While, ast.Match)):
-                # A loop's condition and a case's guard may be tested after the statement has begun.
-                states = self.forget(states, statement)
+                states = self.begun(states, statement)
             self.recorded[statement] += states
             states = self.merged(self.step(statement, states))
         return states
+
+    def begun(self, states, statement):
+        """A loop's condition and a case's guard may be tested after the statement has begun."""
+        return self.forget(states, statement)
+
+    def interrupted(self, states, statements):
+        """The states in which statements that were just run may have stopped partway."""
+        return self.forget(states, *statements)
 
     def step(self, statement, states):
         if statement in self.scope.assignments:
@@ -55,7 +64,8 @@ class Flow:
                 return self.run_try(statement, states)
             case ast.With(items, body) | ast.AsyncWith(items, body):
                 # A context manager may swallow an exception from anywhere in its body.
-                return self.run(body, self.forget(states, *items)) + self.forget(states, statement)
+                states = self.forget(states, *items)
+                return self.run(body, states) + self.interrupted(states, body)
             case ast.Match(_, cases):
                 return states + [state for case in cases for state in self.run(case.body, states)]
             case ast.Return() | ast.Raise() | ast.Break() | ast.Continue():
@@ -70,14 +80,14 @@ class Flow:
 
     def run_try(self, statement, states):
         finished = self.run(statement.body + statement.orelse, states)
-        interrupted = self.forget(states, *statement.body)
+        interrupted = self.interrupted(states, statement.body)
         for handler in statement.handlers:
             caught = [self.updated(state, {handler.name: Unknown()}) for state in interrupted]
             finished = finished + self.run(handler.body, caught)
             if isinstance(statement, ast.TryStar):  # Several of its handlers may run in turn.
                 interrupted = self.forget(interrupted, handler)
 
-        self.run(statement.finalbody, self.forget(states, statement))
+        self.run(statement.finalbody, self.interrupted(states, list(ast.iter_child_nodes(statement))))
         return self.run(statement.finalbody, finished)
 
     def where(self, test, outcome, states):
@@ -116,4 +126,58 @@ class Flow:
         if len(states) <= MAX_ALTERNATIVES:
             return states
         varying = [name for name in self.names if any(state[name] != states[0][name] for state in states)]
-        return [self.updated(states[0], dict.fromkeys(varying, Unknown()))]
+        return [self.updated(states[0], self.collapsed(states, varying))]
+
+    def collapsed(self, states, names):
+        """One value for each of these variables, in place of those that it has in too many states."""
+        return dict.fromkeys(names, Unknown())
+
+
+class FlowKeepingStarts(Flow):
+    """Where Flow gives up on a variable, this also keeps values that it's seen to have there."""
+
+    def begun(self, states, statement):
+        return states  # `run_loop` records the later ones.
+
+    def interrupted(self, states, statements):
+        nodes = [node for statement in statements for node in ast.walk(statement) if node in self.recorded]
+        seen = [state for node in nodes if self.may_stop(node) for state in self.recorded[node]]
+        return seen + super().interrupted(states, statements)
+
+    def may_stop(self, statement):
+        """Building a query isn't taken to fail, or a handler that logs it would be listed for each half of it."""
+        if statement in self.scope.assignments or isinstance(statement, ast.If):
+            return any(map(may_fail, ast.walk(statement.test if isinstance(statement, ast.If) else statement)))
+        return not isinstance(statement, (ast.Try, ast.TryStar))
+
+    def run_loop(self, loop, states):
+        # The second pass shows the body what the first has left.
+        targets = [] if isinstance(loop, ast.While) else [loop.target]
+        states = states + self.forget(states, loop)
+        for _ in range(2):
+            entered = self.assign(self.scope.loop_assignments.get(loop, []), self.forget(states, *targets))
+            states = self.merged(states + self.run(loop.body, entered) + self.jumping(loop, ast.Continue))
+        if isinstance(loop, ast.While):
+            self.recorded[loop] += states  # Its condition is tested after each pass.
+        return self.jumping(loop, ast.Break) + self.run(loop.orelse, states)
+
+    def jumping(self, loop, kind):
+        jumps = [node for node in ast.walk(loop) if isinstance(node, kind) and loop_around(node) is loop]
+        return [state for node in jumps for state in self.recorded.get(node, [])]
+
+    def collapsed(self, states, names):
+        return {name: standing_for(distinct(state[name] for state in states)) for name in names}
+
+
+def may_fail(node):
+    if isinstance(node, ast.Attribute):
+        return node is not getattr(node.parent, "func", None)
+    return isinstance(node, ast.Subscript) or is_unfollowed_call(node)
+
+
+def loop_around(node):
+    while outer := getattr(node, "parent", None):
+        if isinstance(outer, (ast.For, ast.AsyncFor, ast.While)) and node not in outer.orelse:
+            return outer
+        node = outer
+    return None

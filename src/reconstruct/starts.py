@@ -6,7 +6,7 @@ import re
 
 from .drivers import last_name, looks_like_sql
 from .expressions import STRING_FUNCTIONS, NotKnown, items_at, origins_of
-from .values import MAX_ALTERNATIVES, Constant, Items, Partial, Unknown, distinct, start_of
+from .values import MAX_ALTERNATIVES, Constant, Items, Partial, Unknown, distinct, parts_of, start_of
 
 PERCENT_FIELD = re.compile(r"%(?P<escaped>%)|%(?:\((?P<name>.*?)\))?[^a-zA-Z]*.")
 BRACE_FIELD = re.compile(r"(?P<escaped>[{}])(?P=escaped)|\{(?P<name>[^!:{}]*+)[^{}]*\}")
@@ -56,12 +56,23 @@ def known_part(scope, node, operands):
         case _, (Partial() as text, *_) if leaves_sql_alone(node):
             return text
 
-    start, origins = "", origins_of(operands)
+    start = ""
     for piece in pieces(node, operands):
         start += start_of(piece)
         if not (isinstance(piece, Constant) and isinstance(piece.value, str)):
             break
-    return Partial(start, origins, (scope, node)) if start or origins else Unknown(node)
+    return Partial(start, origins_of(operands), (scope, node), ingredients_of(operands))
+
+
+def ingredients_of(values):
+    texts = []
+    for value in values:
+        match value:
+            case Constant(str(text)) | Partial(ingredients=text):
+                texts.append(text)
+            case _:
+                texts.append(f"<{ingredients_of(parts_of(value))}>")
+    return "".join(texts)
 
 
 def chained(sequences):

@@ -3,7 +3,7 @@ import ast
 from collections import defaultdict
 
 from .drivers import last_name, looks_like_sql, sql_of
-from .expressions import is_followed
+from .expressions import is_unfollowed_call
 from .values import Constant, Partial, parts_of, start_of
 
 
@@ -16,7 +16,7 @@ def unknown_calls_with_sql(application, known_names):
             if isinstance(node, ast.Call):
                 if last_name(node.func) in known_names:
                     known[scope.definition].append((scope, node))
-                elif not is_followed(node):
+                elif is_unfollowed_call(node):
                     unknown[scope.definition].append((scope, node))
 
     for function, calls in unknown.items():
@@ -64,15 +64,15 @@ def identity(sql):
     match sql:
         case Constant(text):
             return text
-        case Partial(start, _, (scope, node)):
-            return start, expression_identity(scope, node)
+        case Partial(start, _, (scope, node), ingredients):
+            return start, ingredients, expression_identity(scope, node)
     return sql
 
 
 def expression_identity(scope, node):
     """Expressions that are written alike give one text, unless they call something or a variable has changed."""
     parts = list(ast.walk(node))
-    if any(isinstance(part, ast.Call) and not is_followed(part) for part in parts):
+    if any(map(is_unfollowed_call, parts)):
         return node
     variables = [(scope.owner_of(part.id), part) for part in parts if isinstance(part, ast.Name)]
     return ast.dump(node), *((owner, owner.last_change(name.id, name)) for owner, name in variables if owner)

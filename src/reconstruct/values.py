@@ -18,6 +18,7 @@ class Partial:
     start: str
     origins: frozenset
     made_by: object  # its scope and expression, or the set of values that it stands for
+    ingredients: str = ""  # what went into that expression, which tells its results apart
 
 
 @dataclass(frozen=True)
