@@ -5,6 +5,7 @@ import warnings
 
 from reconstruct import drivers
 from reconstruct.application import Application
+from reconstruct.expressions import TOO_COMPLEX
 from reconstruct.scopes import parse_module
 from reconstruct.unknown_calls import unknown_calls_with_sql
 from reconstruct.values import Constant, Items, Mapping, Unknown
@@ -81,7 +82,7 @@ class Search:
         shape_of = rows_shape if name == "executemany" else row_shape
         try:
             paths = list(self.application.evaluate_together(scope, call, [sql_node, arguments_node]))
-        except (RecursionError, MemoryError, OverflowError):
+        except TOO_COMPLEX:
             return Call(site_of(scope, call), [], TOO_LARGE)
 
         shapes_by_sql, unchecked = {}, None

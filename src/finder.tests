@@ -425,3 +425,29 @@ test "a variable isn't taken to hold SQL that was replaced or finished" {
   )
   expect untraced_lines(sharing_sql(lines)) == []
 }
+
+test "every kind of SQL is found at an unknown call, wherever it's split" {
+  sql = each(
+    "select a from t",
+    "(UPDATE t",
+    "/* a */TRUNCATE t",
+    "with a as (",
+    "Insert into t",
+    "replace into t",
+    "merge into t",
+    "delete from t",
+  )
+  at = each(1..sql.size)
+  expect untraced_lines("q = '{sql[..at]}'\nenviar(q + '{sql[at..]}')") == [2]
+}
+
+test "SQL is found at an unknown call by way of any variable that's followed" {
+  lines = each(
+    "a, b = x, Q\nq = b\nenviar(q)",
+    "d = \{}\nd['a'] = Q\nenviar(d[x])",
+    "p = (Q, x)\nfor q in p:\n  enviar(q)",
+    "q = Q\ndef g():\n  enviar(q)",
+    "class Dao:\n  T = Q\n  def g(self): enviar(self.T)",
+  )
+  expect untraced_lines(sharing_sql(lines)) == [6]
+}

@@ -8,15 +8,17 @@ COLUMNS = ", ".join(f"c{number} int" for number in range(100))
 Path("tablas.sql").write_text("".join(f"CREATE TABLE t{number} ({COLUMNS});\n" for number in range(300)))
 
 
-def filtered(name, count):
+def filtered(name, count, call="c.execute"):
     filters = "".join(f"  if f[{n}]:\n    sql += ' AND c{n} = ?'\n    values.append(f[{n}])\n" for n in range(count))
-    return f"def {name}(c, f):\n  sql, values = 'SELECT * FROM t0 WHERE 1', []\n{filters}  c.execute(sql, values)\n"
+    return f"def {name}(c, f):\n  sql, values = 'SELECT * FROM t0 WHERE 1', []\n{filters}  {call}(sql, values)\n"
 
 
 files = {
     "consultas": "T = 't0'\n" + "".join(f"Q{n} = f'SELECT * FROM {{T}} WHERE c0 = {n}'\n" for n in range(3000)),
     "guion": "".join(f"sql = 'DELETE FROM t1 WHERE c0 = {n}'\nc.execute(sql)\n" for n in range(3000)),
     "filtros": filtered("followed", 10) + filtered("given_up", 60),
+    "envios": "".join(f"sql = 'DELETE FROM t{n} ' + x\nenviar(sql)\n" for n in range(3000)),
+    "lotes": filtered("sent", 60, "enviar"),
 }
 for n in range(3000):
     files[f"vista{n}"] = f"from consultas import Q{n}\ndef f(c): c.execute(Q{n})\n"
@@ -34,5 +36,6 @@ def run(exit_code, *arguments):
 
 
 assert run(0, "map").count("\n  reads ") == 3001 * 100 + 3000
-assert run(0, "impact", "-c", "t0.c99").startswith("Changing t0.c99 affects 3,001 functions, with 1 query unchecked.")
-assert run(1, "check").startswith("Found 6,002 queries, 1 with problems.")
+impact = run(0, "impact", "-c", "t0.c99")
+assert impact.startswith("Changing t0.c99 affects 3,001 functions, with 3,002 queries unchecked.")
+assert run(1, "check").startswith("Found 9,003 queries, 3002 with problems.")

@@ -27,6 +27,9 @@ SQL_START = re.compile(
     re.VERBOSE | re.DOTALL,
 )
 
+# Every word that SQL_START can begin with.
+FIRST_WORDS = ["select", "update", "truncate", "with", "insert", "replace", "merge", "delete"]
+
 
 def looks_like_sql(value):
     return isinstance(value, str) and SQL_START.match(value) is not None

@@ -14,6 +14,9 @@ STRING_METHODS = {"format", "join", "lower", "lstrip", "replace", "rstrip", "str
 STRING_FUNCTIONS = {"dedent": textwrap.dedent, "str": str, "text": str}
 CONVERSIONS = {-1: lambda value: value, ord("s"): str, ord("r"): repr, ord("a"): ascii}
 
+# What evaluating raises if an expression is too deep, or its value too large.
+TOO_COMPLEX = (RecursionError, MemoryError, OverflowError)
+
 
 class NotKnown(Exception):
     """An operation needed more than is known about the value in args[0]."""

@@ -56,12 +56,15 @@ def known_part(scope, node, operands):
         case _, (Partial() as text, *_) if leaves_sql_alone(node):
             return text
 
-    start = ""
+    start, ingredients = "", ingredients_of(operands)
+    if not ingredients.strip("<>"):  # No text went into it, so it may well be a number.
+        return Unknown(node)
+
     for piece in pieces(node, operands):
         start += start_of(piece)
         if not (isinstance(piece, Constant) and isinstance(piece.value, str)):
             break
-    return Partial(start, origins_of(operands), (scope, node), ingredients_of(operands))
+    return Partial(start, origins_of(operands), (scope, node), ingredients)
 
 
 def ingredients_of(values):

@@ -2,21 +2,23 @@
 import ast
 from collections import defaultdict
 
+from .candidates import calls_near_sql
 from .drivers import last_name, looks_like_sql, sql_of
-from .expressions import is_unfollowed_call
+from .expressions import TOO_COMPLEX, is_unfollowed_call
 from .values import Constant, Partial, parts_of, start_of
 
 
 def unknown_calls_with_sql(application, known_names):
     """Yields each such call's scope and node, and the literals that its SQL was made from."""
     application = application.keeping_starts()
+    candidates = calls_near_sql(application)
     known, unknown = defaultdict(list), defaultdict(list)
     for scope in application.scopes:
         for node in reversed(scope.nodes):
             if isinstance(node, ast.Call):
                 if last_name(node.func) in known_names:
                     known[scope.definition].append((scope, node))
-                elif is_unfollowed_call(node):
+                elif node in candidates:
                     unknown[scope.definition].append((scope, node))
 
     for function, calls in unknown.items():
@@ -55,7 +57,7 @@ def sql_in(application, scope, call, argument):
 def values_of(application, scope, call, node):
     try:
         return [value for [values] in application.evaluate_together(scope, call, [node]) for value in values]
-    except (RecursionError, MemoryError, OverflowError):
+    except TOO_COMPLEX:
         return []
 
 

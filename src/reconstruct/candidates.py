@@ -1,0 +1,84 @@
+"""Picks out the few calls that SQL could reach, since evaluating every call's arguments is slow."""
+import ast
+import re
+from collections import defaultdict
+from functools import cache
+
+from .bindings import assigned_pairs, loop_pairs
+from .drivers import FIRST_WORDS
+from .expressions import TOO_COMPLEX, is_unfollowed_call
+from .values import parts_of, start_of
+
+WORD = "|".join(FIRST_WORDS)
+BEGINNING = "|".join(word[:size] for word in FIRST_WORDS for size in range(3, len(word) + 1))
+ENDING = "|".join(word[start:] for word in FIRST_WORDS for start in range(3))
+
+# A literal that may give a query its first word, or the telling half of one that's split in two.
+# Words that are common in English only count where nothing but a comment or a field comes before them.
+FIRST_PIECE = re.compile(
+    rf"""(?: {WORD.upper()} | select ) \s
+       | (?: ^ | \n | \*/ | [%)]s | \}} ) [ \t\r(]*+ (?i: (?:{ENDING}) \s | (?:{BEGINNING}|{ENDING}) (?: $ | [%{{] ) )""",
+    re.VERBOSE,
+)
+
+
+def calls_near_sql(application):
+    """Follows each such literal by name alone, through every assignment, to the calls that it's in."""
+    pending, shared_uses = [], defaultdict(list)
+    for scope in application.scopes:
+        for node in scope.nodes:
+            if isinstance(node, ast.Attribute):
+                shared_uses[node.attr].append((scope, node))
+            elif isinstance(node, ast.alias):
+                shared_uses[node.name].append((scope, node))
+            elif isinstance(node, ast.Constant) and isinstance(node.value, str):
+                if not isinstance(node.parent, ast.Expr) and FIRST_PIECE.search(node.value):
+                    pending.append((scope, node))
+
+    calls, own_uses, shares = set(), cache(uses_by_name), cache(shares_first_piece)
+    for scope, node in pending:
+        node = taker_of(node)
+        if isinstance(node, ast.Call):
+            calls.add(node)
+
+        # A name's uses are taken out as they're followed, so each is followed once.
+        for name, _ in assigned_pairs(node) or loop_pairs(node) or []:
+            pending += own_uses(scope).pop(name, [])
+            if name in shared_uses and shares(application, scope, name):
+                pending += shared_uses.pop(name)
+    return calls
+
+
+def shares_first_piece(application, scope, name):
+    """Many things have the same name, so one is only followed to other scopes if it really holds a piece."""
+    try:
+        is_shared = isinstance(scope.node, (ast.Module, ast.ClassDef))
+        return is_shared and any(map(has_first_piece, application.values_held(scope, name)))
+    except TOO_COMPLEX:
+        return True
+
+
+def has_first_piece(value):
+    return FIRST_PIECE.search(start_of(value)) or any(map(has_first_piece, parts_of(value)))
+
+
+def taker_of(node):
+    """Returns the statement or the unknown call that gets whatever is built from this node, if any."""
+    while True:
+        match outer := node.parent:
+            case ast.Subscript(_, unused) | ast.IfExp(unused) | ast.For(unused) if unused is node:
+                return None
+            case ast.Call(function) if is_unfollowed_call(outer):
+                return None if function is node else outer
+            case ast.stmt():
+                return outer
+        node = outer
+
+
+def uses_by_name(owner):
+    uses = defaultdict(list)
+    for scope in owner.with_descendants():
+        for node in scope.nodes:
+            if isinstance(node, ast.Name):
+                uses[node.id].append((scope, node))
+    return uses
