@@ -19,6 +19,10 @@ files = {
     "filtros": filtered("followed", 10) + filtered("given_up", 60),
     "envios": "".join(f"sql = 'DELETE FROM t{n} ' + x\nenviar(sql)\n" for n in range(3000)),
     "lotes": filtered("sent", 60, "enviar"),
+    "migrar": f"for q in {[f'UPDATE t{n} SET c0 = 0' for n in range(900)]}:\n  sql = q.strip()\n  enviar(sql)\n",
+    "anidado": "sql = 'SELECT 1'\n"
+    + "".join(f"{' ' * n}for t in x:\n" for n in range(6))
+    + "      sql = f'{sql} UNION {sql}'\nenviar(sql)\n",
 }
 for n in range(3000):
     files[f"vista{n}"] = f"from consultas import Q{n}\ndef f(c): c.execute(Q{n})\n"
@@ -37,5 +41,5 @@ def run(exit_code, *arguments):
 
 assert run(0, "map").count("\n  reads ") == 3001 * 100 + 3000
 impact = run(0, "impact", "-c", "t0.c99")
-assert impact.startswith("Changing t0.c99 affects 3,001 functions, with 3,002 queries unchecked.")
-assert run(1, "check").startswith("Found 9,003 queries, 3002 with problems.")
+assert impact.startswith("Changing t0.c99 affects 3,001 functions, with 3,004 queries unchecked.")
+assert run(1, "check").startswith("Found 9,005 queries, 3004 with problems.")

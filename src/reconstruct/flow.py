@@ -12,6 +12,9 @@ from .expressions import is_unfollowed_call
 from .starts import standing_for
 from .values import MAX_ALTERNATIVES, Items, Unknown, distinct, truth
 
+# If a loop's first pass leaves more states than this, its second starts from one that stands for them all.
+MAX_REPEATED_STATES = 100
+
 
 class Flow:
     def __init__(self, scope, names, evaluate_in):
@@ -121,9 +124,9 @@ class Flow:
                 self.held[name].append(state[name])
         return state
 
-    def merged(self, states):
+    def merged(self, states, limit=MAX_ALTERNATIVES):
         states = list({tuple(state.values()): state for state in states}.values())
-        if len(states) <= MAX_ALTERNATIVES:
+        if len(states) <= limit:
             return states
         varying = [name for name in self.names if any(state[name] != states[0][name] for state in states)]
         return [self.updated(states[0], self.collapsed(states, varying))]
@@ -135,6 +138,8 @@ class Flow:
 
 class FlowKeepingStarts(Flow):
     """Where Flow gives up on a variable, this also keeps values that it's seen to have there."""
+
+    is_repeating = False  # whether some loop is on its second pass
 
     def begun(self, states, statement):
         return states  # `run_loop` records the later ones.
@@ -151,15 +156,23 @@ class FlowKeepingStarts(Flow):
         return not isinstance(statement, (ast.Try, ast.TryStar))
 
     def run_loop(self, loop, states):
-        # The second pass shows the body what the first has left.
-        targets = [] if isinstance(loop, ast.While) else [loop.target]
         states = states + self.forget(states, loop)
-        for _ in range(2):
-            entered = self.assign(self.scope.loop_assignments.get(loop, []), self.forget(states, *targets))
-            states = self.merged(states + self.run(loop.body, entered) + self.jumping(loop, ast.Continue))
+        states = self.merged(states + self.run_pass(loop, states))
+
+        # A second pass shows the body what the first has left. It's kept from multiplying the work.
+        if not self.is_repeating:
+            self.is_repeating = True
+            states = self.merged(states + self.run_pass(loop, self.merged(states, MAX_REPEATED_STATES)))
+            self.is_repeating = False
+
         if isinstance(loop, ast.While):
             self.recorded[loop] += states  # Its condition is tested after each pass.
         return self.jumping(loop, ast.Break) + self.run(loop.orelse, states)
+
+    def run_pass(self, loop, states):
+        if not isinstance(loop, ast.While):
+            states = self.assign(self.scope.loop_assignments.get(loop, []), self.forget(states, loop.target))
+        return self.run(loop.body, states) + self.jumping(loop, ast.Continue)
 
     def jumping(self, loop, kind):
         jumps = [node for node in ast.walk(loop) if isinstance(node, kind) and loop_around(node) is loop]
