@@ -451,3 +451,8 @@ test "SQL is found at an unknown call by way of any variable that's followed" {
   )
   expect untraced_lines(sharing_sql(lines)) == [6]
 }
+
+test "SQL that's too deep to put together is still listed at its unknown call" {
+  start = each("Q", "'SELECT b'")
+  expect untraced_lines(sharing_sql("enviar({start}{" + ' a'".repeat(600)})")) == [4]
+}

@@ -23,7 +23,7 @@ FIRST_PIECE = re.compile(
 
 
 def calls_near_sql(application):
-    """Follows each such literal by name alone, through every assignment, to the calls that it's in."""
+    """Follows each such literal through assignments, by name alone. Returns each call that it gets to, with its scope."""
     pending, shared_uses = [], defaultdict(list)
     for scope in application.scopes:
         for node in scope.nodes:
@@ -35,11 +35,11 @@ def calls_near_sql(application):
                 if not isinstance(node.parent, ast.Expr) and FIRST_PIECE.search(node.value):
                     pending.append((scope, node))
 
-    calls, own_uses, shares = set(), cache(uses_by_name), cache(shares_first_piece)
+    calls, own_uses, shares = {}, cache(uses_by_name), cache(shares_first_piece)
     for scope, node in pending:
         node = taker_of(node)
         if isinstance(node, ast.Call):
-            calls.add(node)
+            calls[node] = scope
 
         # A name's uses are taken out as they're followed, so each is followed once.
         for name, _ in assigned_pairs(node) or loop_pairs(node) or []:

@@ -1,42 +1,32 @@
 """Finds the calls that we don't know, and that are given something that looks like SQL."""
 import ast
-from collections import defaultdict
+from functools import cache, partial
 
 from .candidates import calls_near_sql
 from .drivers import last_name, looks_like_sql, sql_of
-from .expressions import TOO_COMPLEX, is_unfollowed_call
+from .expressions import TOO_COMPLEX, is_unfollowed_call, origins_of
 from .values import Constant, Partial, parts_of, start_of
 
 
 def unknown_calls_with_sql(application, known_names):
     """Yields each such call's scope and node, and the literals that its SQL was made from."""
     application = application.keeping_starts()
-    candidates = calls_near_sql(application)
-    known, unknown = defaultdict(list), defaultdict(list)
-    for scope in application.scopes:
-        for node in reversed(scope.nodes):
-            if isinstance(node, ast.Call):
-                if last_name(node.func) in known_names:
-                    known[scope.definition].append((scope, node))
-                elif node in candidates:
-                    unknown[scope.definition].append((scope, node))
-
-    for function, calls in unknown.items():
-        found = [(scope, call, sql) for scope, call in calls if (sql := sql_given(application, scope, call))]
-        if found:
-            reported_sql, reported_nodes = already_reported(application, known[function])
-            for scope, call, sql in found:
-                if call not in reported_nodes and any(identity(value) not in reported_sql for value in sql):
-                    yield scope, call, frozenset().union(*(value.origins for value in sql))
+    reported_in = cache(partial(already_reported, application, known_names))
+    for call, scope in calls_near_sql(application).items():
+        if last_name(call.func) not in known_names and (sql := sql_given(application, scope, call)):
+            reported_sql, reported_nodes = reported_in(scope.definition)
+            if call not in reported_nodes and any(identity(value) not in reported_sql for value in sql):
+                yield scope, call, origins_of(sql)
 
 
-def already_reported(application, known_calls):
-    """Returns the SQL that the known calls are given, and the code that's inside their SQL arguments."""
+def already_reported(application, known_names, function):
+    """Returns the SQL that a function gives to known calls, and the code inside their SQL arguments."""
     sql, nodes = set(), set()
-    for scope, call in known_calls:
-        if (argument := sql_of(call)) is not call:
-            sql.update(map(identity, sql_in(application, scope, call, argument)))
-            nodes.update(ast.walk(argument))
+    for scope in function.with_descendants():
+        for call in scope.nodes if scope.definition is function else []:
+            if isinstance(call, ast.Call) and last_name(call.func) in known_names and sql_of(call) is not call:
+                sql.update(map(identity, sql_in(application, scope, call, sql_of(call))))
+                nodes.update(ast.walk(sql_of(call)))
     return sql, nodes
 
 
@@ -46,19 +36,17 @@ def sql_given(application, scope, call):
 
 def sql_in(application, scope, call, argument):
     """Returns the values that look like SQL, of all that one argument may pass."""
-    match argument:
-        case ast.Starred(node) | ast.keyword(None, node):
-            values = [part for whole in values_of(application, scope, call, node) for part in parts_of(whole)]
-        case ast.keyword(_, node) | node:
-            values = values_of(application, scope, call, node)
-    return [value for value in values if looks_like_sql(start_of(value))]
-
-
-def values_of(application, scope, call, node):
+    node = argument.value if isinstance(argument, (ast.Starred, ast.keyword)) else argument
     try:
-        return [value for [values] in application.evaluate_together(scope, call, [node]) for value in values]
+        values = [value for [values] in application.evaluate_together(scope, call, [node]) for value in values]
     except TOO_COMPLEX:
-        return []
+        # It may be SQL, made from any of the literals in it.
+        return [Partial("", frozenset(ast.walk(node)), frozenset([node]))]
+
+    match argument:
+        case ast.Starred() | ast.keyword(arg=None):
+            values = [part for whole in values for part in parts_of(whole)]
+    return [value for value in values if looks_like_sql(start_of(value))]
 
 
 def identity(sql):

@@ -17,7 +17,7 @@ class Partial:
     """A text whose start is known. Only the search for unknown calls uses these."""
     start: str
     origins: frozenset
-    made_by: object  # its scope and expression, or the set of values that it stands for
+    made_by: object  # its scope and expression, or else the set of what it stands for
     ingredients: str = ""  # what went into that expression, which tells its results apart
 
 
