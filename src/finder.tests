@@ -419,6 +419,7 @@ test "a variable isn't taken to hold SQL that was replaced or finished" {
   lines = each(
     "q = Q\nfor q, t in x: log(q)",
     "q = Q\nq, t = x\nlog(q)",
+    "q = Q\nq = x\nlog(q, lambda: q)",
     "q = Q\nwith x as q: pass\nlog(q)",
     "q = Q\ntry:\n  q += ' b'\n  c.execute(q)\nexcept E: log(q)",
     "q = Q\nwith x:\n  q += y\n  c.execute(q)\nlog(q)",

@@ -7,6 +7,7 @@ from functools import cache
 from .bindings import assigned_pairs, loop_pairs
 from .drivers import FIRST_WORDS
 from .expressions import TOO_COMPLEX, is_unfollowed_call
+from .scopes import SCOPES
 from .values import parts_of, start_of
 
 WORD = "|".join(FIRST_WORDS)
@@ -17,13 +18,14 @@ ENDING = "|".join(word[start:] for word in FIRST_WORDS for start in range(3))
 # Words that are common in English only count where nothing but a comment or a field comes before them.
 FIRST_PIECE = re.compile(
     rf"""(?: {WORD.upper()} | select ) \s
-       | (?: ^ | \n | \*/ | [%)]s | \}} ) [ \t\r(]*+ (?i: (?:{ENDING}) \s | (?:{BEGINNING}|{ENDING}) (?: $ | [%{{] ) )""",
+       | (?: ^ | \n | \*/ | [%)]s | \}} ) [ \t\r(]*+
+         (?i: (?:{ENDING}) \s | (?:{BEGINNING}|{ENDING}) (?: $ | [%{{] ) )""",
     re.VERBOSE,
 )
 
 
 def calls_near_sql(application):
-    """Follows each such literal through assignments, by name alone. Returns each call that it gets to, with its scope."""
+    """Follows each such literal through assignments, by name alone. Returns the calls it gets to, and their scopes."""
     pending, shared_uses = [], defaultdict(list)
     for scope in application.scopes:
         for node in scope.nodes:
@@ -72,6 +74,8 @@ def taker_of(node):
                 return None if function is node else outer
             case ast.stmt():
                 return outer
+            case _ if isinstance(outer, SCOPES):
+                return None
         node = outer
 
 

@@ -49,8 +49,8 @@ def is_long_repetition(node, operands):
 def known_part(scope, node, operands):
     match node, operands:
         case ast.Tuple(elements) | ast.List(elements), _:
-            pairs = zip(elements, operands)
-            return chained([value if isinstance(each, ast.Starred) else Items((value,), False) for each, value in pairs])
+            pairs = zip(operands, [isinstance(each, ast.Starred) for each in elements])
+            return chained([value if is_spread else Items((value,), is_list=False) for value, is_spread in pairs])
         case ast.BinOp(op=ast.Add()), (Items(), _) | (_, Items()):
             return chained(operands)
         case _, (Partial() as text, *_) if leaves_sql_alone(node):
