@@ -90,9 +90,8 @@ def observe(application, name):
         choose(1)
 
     def caught():
-        """This may fail too, as if a handler had met another kind of exception."""
-        choose(1)
-        return OSError
+        """A handler or a context manager may let a failure pass."""
+        return OSError if choose(2) else ()
 
     application.update(choose=choose, execute=execute, enviar=enviar, anotar=enviar, caught=caught)
     while pending:
