@@ -410,6 +410,7 @@ test "an unknown call is listed inside a statement that changes its variable" {
     "q = Q\npass\nwhile enviar(q): q = x",
     "q = ''\npass\nwhile enviar(q): q = Q",
     "q = Q\nc.execute(q)\nfor t in x: enviar(q); q += t",
+    "q = ''\nwhile c.execute(Q):\n  for t in x: enviar(q); q += t\n  q = Q",
     "try: q = Q; return x()\nexcept E: raise\nfinally: enviar(q)",
   )
   expect untraced_lines(sharing_sql(lines)) == [6]

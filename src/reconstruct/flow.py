@@ -12,6 +12,8 @@ from .expressions import is_unfollowed_call
 from .starts import standing_for
 from .values import MAX_ALTERNATIVES, Items, Unknown, distinct, truth
 
+LOOPS = (ast.For, ast.AsyncFor, ast.While)
+
 # If a loop's first pass leaves more states than this, its second starts from one that stands for them all.
 MAX_REPEATED_STATES = 100
 
@@ -159,11 +161,12 @@ class FlowKeepingStarts(Flow):
         states = states + self.forget(states, loop)
         states = self.merged(states + self.run_pass(loop, states))
 
-        # A second pass shows the body what the first has left. It's kept from multiplying the work.
-        if not self.is_repeating:
-            self.is_repeating = True
+        # A second pass shows the body what the first has left.
+        # During one, only the innermost loops repeat, or each level of nesting would double the work.
+        if not self.is_repeating or not any(isinstance(node, LOOPS) for node in ast.walk(loop) if node is not loop):
+            was_repeating, self.is_repeating = self.is_repeating, True
             states = self.merged(states + self.run_pass(loop, self.merged(states, MAX_REPEATED_STATES)))
-            self.is_repeating = False
+            self.is_repeating = was_repeating
 
         if isinstance(loop, ast.While):
             self.recorded[loop] += states  # Its condition is tested after each pass.
@@ -190,7 +193,7 @@ def may_fail(node):
 
 def loop_around(node):
     while outer := getattr(node, "parent", None):
-        if isinstance(outer, (ast.For, ast.AsyncFor, ast.While)) and node not in outer.orelse:
+        if isinstance(outer, LOOPS) and node not in outer.orelse:
             return outer
         node = outer
     return None
