@@ -7,6 +7,8 @@
 4. An ambiguous column name is reported with all its candidates, and is never settled by a guess.
 5. A call that passes more or fewer arguments than its query has placeholders is never passed as correct.
 6. The application is only read. None of it is run or changed.
+7. A function that hands SQL to an unknown call is listed for it, whatever other functions do with the same SQL.
+8. Looking for unknown calls never changes what's reported for a known call.
 
 ## Other rules
 ### Columns
@@ -34,3 +36,11 @@
 - An import is followed if just one of the given files fits its name. `self.NAME` is followed if its class has no subclass or decorator, and nothing assigns to `.NAME`.
 - In a folder, the `.py` and `.pyw` files are read, apart from names that start with a dot. A link to a folder, or one that can't be followed, is unchecked. A file that's reached twice is read once.
 - Code outside any function is listed as `<module>` or under its class, and a whole file as `<file>`.
+
+### Unknown calls
+- One is listed unless every SQL text that it may be given also goes to a known call in its function. A lambda or a comprehension is part of the function around it, and a nested `def` isn't.
+- Two texts with an unknown part are the same SQL only if one expression made both, or two that are written alike, with no unknown call in them and no variable changed in between. Starting alike isn't enough.
+- What `*` or `**` spreads counts as arguments.
+- `callproc`, `copy_expert` and the others that are always unchecked count as known calls.
+- `append` and `extend` only build a query when they're a statement on a plain variable, so `self.cola.append(MEDIR)` is an unknown call.
+- One is listed even if a loop, a `try`, a `with` or too many variants would leave a known call's query unreconstructed. So is one whose argument has a piece of SQL, but is too deep to put together.
