@@ -68,6 +68,26 @@ pub fn check(placeholders: [Placeholder], arguments: Arguments) -> Verdict {
     }
   }
 
+  // Nor does it pass a spare argument after the last one that's used.
+  claim if result is :fits and arguments is :sequence(passed) {
+    passed == placeholders.size and placeholders.all(each => each is :positional)
+      or placeholders.any(each => each is :numbered(number) and number == passed)
+  }
+
+  // The right arguments aren't refused, whether the placeholders have numbers or names.
+  claim if arguments is :sequence(passed)
+      and placeholders.all(each => each is :numbered(number) and number <= passed)
+      and placeholders.any(each => each is :numbered(number) and number == passed) {
+    result is :fits
+  }
+
+  claim if arguments is :mapping(keys)
+      and placeholders.all(each => each is :named(name) and keys.has(name)) {
+    result is :fits
+  }
+
+  // Arguments that were counted either fit or are a mismatch. Others are never passed as correct.
+  claim if arguments is not :unknown { result is :fits or result.is_mismatch() }
   claim if arguments is :unknown { result is not :fits }
 
   match (needs(placeholders), arguments) {
@@ -105,6 +125,9 @@ fn needs(placeholders: [Placeholder]) -> Needs {
         :named(name) => names.has(name)
       }
     }
+
+    invariant highest == 0 or placeholders[..at].any(each => each is :numbered(n) and n == highest)
+    invariant every name in names { placeholders[..at].has(:named(name)) }
 
     match placeholder {
       :positional => return :mixed_styles

@@ -37,3 +37,13 @@ test "%s counts inside quotes, but only in a query of that style" {
   expect verdict("a = %s and b like '%%sur'", :sequence(1)) == "the arguments fit"
   expect verdict("a = ? and b < strftime('%s')", :sequence(1)) == "the arguments fit"
 }
+
+test "a number that's skipped still takes an argument" {
+  expect verdict("$1, $3", :sequence(3)) == "the arguments fit"
+  expect verdict("$1, $3", :sequence(2)) == "3 placeholders, but 2 arguments"
+  expect verdict("$1, $3", :sequence(4)) == "3 placeholders, but 4 arguments"
+}
+
+test "every key is spare if there are no placeholders" {
+  expect verdict("select 1", :mapping(["a"])) == "the arguments fit"
+}
