@@ -191,3 +191,14 @@ test "a bare name means each joined table that has it" (
   expect ambiguities(sql) == expected
   expect (resolve(sql, registry()).unchecked is not none) == owners.is_empty()
 }
+
+test "an alias means the innermost table that has it" {
+  expect reads("select 1 from parcelas a where exists (select a.* from zonas a)")
+    == "zonas.nombre zonas.zona_id"
+  expect reads("select 1 from zonas a where exists (select a.* from parcelas b)")
+    == "zonas.nombre zonas.zona_id"
+  expect reads("select 1 from parcelas a where exists (select a.id from titulares a)")
+    == "titulares.id"
+  expect reads("select zonas.zona_id from parcelas join zonas using (zona_id)")
+    == "parcelas.zona_id zonas.zona_id"
+}

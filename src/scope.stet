@@ -37,7 +37,8 @@ pub fn Scope.enclosing(self) -> Scope {
 
 fn Field.answers_to(self, name: Name) -> Bool {
   claim if result { @name == name.column }
-  claim if @name == name.column and name.qualifier is none and not @is_merged { result }
+  claim if @name == name.column and name.qualifier is none { result == not @is_merged }
+  claim if @name == name.column and name.qualifier is some(alias) { result == (@alias == alias) }
 
   @name == name.column
     and if name.qualifier is some(alias) { @alias == alias } else { not @is_merged }
@@ -56,11 +57,38 @@ pub fn Scope.candidates(self, name: Name) -> List<Field> {
     }
   }
 
+  // `alias.name` is never taken for a column of some other table, and is found if it's there.
+  claim if name.qualifier is some(alias) {
+    result.all(field => field.alias == alias and field.name == name.column)
+      and result.is_empty()
+        == not @fields.any(field => field.alias == alias and field.name == name.column)
+  }
+
+  // A name that two fields answer to is ambiguous even if they're alike, as in `FROM t, t`.
+  claim every field in result { result.count_of(field) == @fields.count_of(field) }
+
   innermost(@fields.filter(field => field.answers_to(name)))
 }
 
 // What `*` or `alias.*` stands for.
 pub fn Scope.starred(self, qualifier: Text?) -> List<Field> {
+  claim every field in result { @fields.has(field) }
+
+  // `*` is each field of this query's own tables, and none of an outer query's.
+  claim if qualifier is none {
+    every field in @fields { result.has(field) == (field.depth == @depth) }
+  }
+
+  // `alias.*` is each field with that alias, in the innermost query that has the alias.
+  claim if qualifier is some(alias) {
+    every field in @fields {
+      result.has(field)
+        == (field.alias == alias and every other in @fields {
+          if other.alias == alias { other.depth <= field.depth }
+        })
+    }
+  }
+
   alias = qualifier else return @fields.filter(field => field.depth == @depth)
   innermost(@fields.filter(field => field.alias == alias))
 }

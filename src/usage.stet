@@ -43,6 +43,12 @@ pub fn Usage.add_name(edit self, scope: Scope, name: Name, access: Access) {
     @ambiguities.has(Ambiguity { name, candidates: scope.candidates(name) })
   }
 
+  // A name that means nothing we know may be a column that we don't know of.
+  claim if scope.candidates(name).is_empty()
+      and (name.qualifier is not none or not scope.item_names.has(name.column)) {
+    @unchecked is not none
+  }
+
   candidates = scope.candidates(name)
   @add_fields(candidates, access, is_certain: candidates.size == 1)
   if candidates.size > 1 { @ambiguities.push_unique(Ambiguity { name, candidates }) }
@@ -58,6 +64,13 @@ pub fn Usage.add_star(edit self, scope: Scope, qualifier: Text?) {
       @uses.has(Use { column, access: :reads, is_certain: true })
     }
   }
+
+  // So does `alias.*`, for each column that it stands for.
+  claim every field in scope.starred(qualifier) {
+    if field.column is some(column) { @uses.has(Use { column, access: :reads, is_certain: true }) }
+  }
+
+  claim if scope.starred(qualifier).is_empty() { @unchecked is not none }
 
   fields = scope.starred(qualifier)
   @add_fields(fields, :reads)
