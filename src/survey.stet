@@ -29,6 +29,9 @@ pub fn examine_all(calls: [Call], layout: Layout) -> List<Query> {
     }
   }
 
+  // Each query is what `examine` makes of its call, so that function's claims hold of it.
+  claim every at, call in calls { result[at] == examine(call, layout) }
+
   calls.map(call => examine(call, layout))
 }
 
@@ -37,6 +40,46 @@ fn examine(call: Call, layout: Layout) -> Query {
   claim if call.unchecked is not none { result.usage.unchecked is not none }
   claim every variant in call.variants {
     if parser.parse(variant.sql) fails { result.usage.unchecked is not none }
+  }
+
+  // A call does all that any of its variants does.
+  claim every variant in call.variants {
+    result.usage.includes(resolver.resolve(variant.sql, layout))
+  }
+
+  // It does nothing else, and isn't unchecked without a reason.
+  claim every use in result.usage.uses {
+    any variant in call.variants { resolver.resolve(variant.sql, layout).uses.has(use) }
+  }
+
+  claim every table in result.usage.tables {
+    any variant in call.variants { resolver.resolve(variant.sql, layout).tables.has(table) }
+  }
+
+  claim every ambiguity in result.usage.ambiguities {
+    any variant in call.variants {
+      resolver.resolve(variant.sql, layout).ambiguities.has(ambiguity)
+    }
+  }
+
+  claim if result.usage.unchecked is not none and call.unchecked is none {
+    any variant in call.variants { resolver.resolve(variant.sql, layout).unchecked is not none }
+  }
+
+  // Each variant is judged by its own arguments. If it can't be, the call is unchecked.
+  claim every variant in call.variants {
+    if placeholders.find(variant.sql) returns found {
+      result.verdicts.has(placeholders.check(found, variant.arguments))
+    } else {
+      result.usage.unchecked is not none
+    }
+  }
+
+  claim every verdict in result.verdicts {
+    any variant in call.variants {
+      placeholders.find(variant.sql) returns found
+        and placeholders.check(found, variant.arguments) == verdict
+    }
   }
 
   var usage = Usage { unchecked: call.unchecked }, verdicts = List<Verdict>()

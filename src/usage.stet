@@ -17,12 +17,28 @@ pub data Usage {
   unchecked: Text? = none,  // the first reason why the query may use more than is listed here
 }
 
+// Whether all that `other` records is recorded here too, apart from why it's unchecked.
+pub spec fn Usage.includes(self, other: Usage) -> Bool {
+  (every use in other.uses { @uses.has(use) })
+    and (every table in other.tables { @tables.has(table) })
+    and (every ambiguity in other.ambiguities { @ambiguities.has(ambiguity) })
+    and (other.unchecked is none or @unchecked is not none)
+}
+
 pub fn Usage.mark_unchecked(edit self, reason: Str) {
   if @unchecked is none { @unchecked = reason }
 }
 
 // Adds what another query does, since one call may run any of several.
 pub fn Usage.absorb(edit self, other: Usage) {
+  // Nothing is lost, and nothing is made up.
+  claim @includes(old self) and @includes(other)
+  claim every use in @uses { (old @uses).has(use) or other.uses.has(use) }
+  claim every table in @tables { (old @tables).has(table) or other.tables.has(table) }
+  claim every ambiguity in @ambiguities {
+    (old @ambiguities).has(ambiguity) or other.ambiguities.has(ambiguity)
+  }
+
   claim (@unchecked is none) == (old @unchecked is none and other.unchecked is none)
 
   for use in other.uses { @uses.push_unique(use) }
