@@ -7,6 +7,11 @@ import ./usage { Usage }
 
 type Resolver { layout: read Layout, usage: Usage }
 
+// Whether all that `earlier` had found is still there.
+spec fn Resolver.keeps(self, earlier: Resolver) -> Bool {
+  identical(@layout, earlier.layout) and @usage.includes(earlier.usage)
+}
+
 pub fn resolve(sql: Str, layout: Layout) -> Usage {
   claim if parser.parse(sql) fails { result.unchecked is not none }
 
@@ -21,6 +26,8 @@ pub fn resolve(sql: Str, layout: Layout) -> Usage {
 
 // Returns the fields of the statement's result.
 fn Resolver.visit(edit self, statement: Statement, outer: Scope) -> List<Field> {
+  claim @keeps(old self)
+
   match statement {
     :select(select) => @visit_select(select, outer)
     :write(write) => @visit_write(write, outer)
@@ -49,6 +56,8 @@ fn Resolver.finish_compound(
   clauses: [Mention],
   outer: Scope,
 ) {
+  claim @keeps(old self)
+
   for other in others { _ = @visit(other, outer) }
   var scope = outer.nested()
   scope.fields.append(aliased(outputs, "(result)", scope))
@@ -56,6 +65,8 @@ fn Resolver.finish_compound(
 }
 
 fn Resolver.define(edit self, table: CommonTable, edit scope: Scope) {
+  claim @keeps(old self)
+
   if table.is_recursive and table.statement is :compound(first, others, clauses) {
     outputs = @visit(first, scope)
     scope.common_tables[table.name] = renamed(outputs, table.columns)
@@ -73,6 +84,8 @@ fn renamed(outputs: [Field], names: [Text]) -> List<Field> {
 }
 
 fn Resolver.visit_select(edit self, select: Select, outer: Scope) -> List<Field> {
+  claim @keeps(old self)
+
   var scope = outer.nested()
   for item in select.from { @join(item, edit scope) }
   outputs = @visit_items(select.items, scope)
@@ -94,6 +107,8 @@ fn Resolver.visit_select(edit self, select: Select, outer: Scope) -> List<Field>
 }
 
 fn Resolver.visit_write(edit self, write: Write, outer: Scope) -> List<Field> {
+  claim @keeps(old self)
+
   var scope = outer.nested()
   for item in write.targets { @join(item, edit scope) }
   targets = Scope { fields: scope.starred(none) }
@@ -115,6 +130,8 @@ fn Resolver.visit_write(edit self, write: Write, outer: Scope) -> List<Field> {
 }
 
 fn Resolver.visit_items(edit self, items: [Item], scope: Scope) -> List<Field> {
+  claim @keeps(old self)
+
   var outputs = List<Field>()
   for item in items {
     match item {
@@ -135,6 +152,8 @@ fn Resolver.visit_items(edit self, items: [Item], scope: Scope) -> List<Field> {
 }
 
 fn Resolver.visit_mentions(edit self, mentions: [Mention], scope: Scope) {
+  claim @keeps(old self)
+
   for mention in mentions {
     match mention {
       :column(name) => @usage.add_name(scope, name, :reads)
@@ -146,6 +165,8 @@ fn Resolver.visit_mentions(edit self, mentions: [Mention], scope: Scope) {
 
 // Brings a table or a subquery into the scope, and reads what it's joined on.
 fn Resolver.join(edit self, item: FromItem, edit scope: Scope) {
+  claim @keeps(old self)
+
   var fields = match item.relation {
     :named(name) if scope.common_tables.has(name) =>
       aliased(scope.common_tables[name], item.alias, scope)
