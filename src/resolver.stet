@@ -1,8 +1,9 @@
 // Works out which of the layout's columns each name in a query means.
 import ./layout { Column, Layout }
+import ./naming
 import ./parser
 import ./scope { Field, Scope }
-import ./syntax { CommonTable, FromItem, Item, Mention, Name, Select, Statement, Write }
+import ./syntax { CommonTable, FromItem, Item, Join, Mention, Name, Select, Statement, Write }
 import ./usage { Usage }
 
 type Resolver { layout: read Layout, usage: Usage }
@@ -12,8 +13,36 @@ spec fn Resolver.keeps(self, earlier: Resolver) -> Bool {
   identical(@layout, earlier.layout) and @usage.includes(earlier.usage)
 }
 
+spec fn is_own(field: Field, scope: Scope) -> Bool {
+  field.depth == scope.depth and not field.is_merged
+}
+
+// Whether each of a stored table's columns is in scope. One that USING has merged is already read.
+spec fn Resolver.has_joined(self, source: FromItem, scope: Scope) -> Bool {
+  if naming.stored_table(source, scope.common_tables) is some(table) {
+    if @layout.tables.get(table) is some(columns) {
+      @usage.tables.has(table) and every name in columns {
+        column = Column { table, name }
+        scope.fields.has(Field { alias: source.alias, name, column, depth: scope.depth })
+          or source.join is not :on(_) and @usage.may_use(column, :reads)
+      }
+    } else {
+      @usage.unchecked is not none
+    }
+  } else {
+    true
+  }
+}
+
 pub fn resolve(sql: Str, layout: Layout) -> Usage {
   claim if parser.parse(sql) fails { result.unchecked is not none }
+  claim if parser.parse(sql) returns statements {
+    every statement in statements {
+      if statement is :select(select) {
+        naming.has_reads(result, select.from, select.items, select.clauses, layout, Map())
+      }
+    }
+  }
 
   statements = parser.parse(sql) catch e {
     return Usage { unchecked: "can't be parsed: {e.message}" }
@@ -26,7 +55,13 @@ pub fn resolve(sql: Str, layout: Layout) -> Usage {
 
 // Returns the fields of the statement's result.
 fn Resolver.visit(edit self, statement: Statement, outer: Scope) -> List<Field> {
+  proved require outer.is_innermost()
   claim @keeps(old self)
+  claim if statement is :select(select) {
+    naming.has_reads(
+      @usage, select.from, select.items, select.clauses, @layout, outer.common_tables,
+    )
+  }
 
   match statement {
     :select(select) => @visit_select(select, outer)
@@ -56,6 +91,7 @@ fn Resolver.finish_compound(
   clauses: [Mention],
   outer: Scope,
 ) {
+  proved require outer.is_innermost()
   claim @keeps(old self)
 
   for other in others { _ = @visit(other, outer) }
@@ -65,7 +101,9 @@ fn Resolver.finish_compound(
 }
 
 fn Resolver.define(edit self, table: CommonTable, edit scope: Scope) {
+  proved require scope.is_innermost()
   claim @keeps(old self)
+  claim scope.is_innermost()
 
   if table.is_recursive and table.statement is :compound(first, others, clauses) {
     outputs = @visit(first, scope)
@@ -84,15 +122,22 @@ fn renamed(outputs: [Field], names: [Text]) -> List<Field> {
 }
 
 fn Resolver.visit_select(edit self, select: Select, outer: Scope) -> List<Field> {
+  proved require outer.is_innermost()
   claim @keeps(old self)
+  claim naming.has_reads(
+    @usage, select.from, select.items, select.clauses, @layout, outer.common_tables,
+  )
 
   var scope = outer.nested()
-  for item in select.from { @join(item, edit scope) }
+  @join_all(select.from, edit scope)
   outputs = @visit_items(select.items, scope)
 
   scope.item_names = outputs.map(output => output.name)
   @visit_mentions(select.clauses, scope)
+  spec unsorted = self
   for column in select.sort_names {
+    invariant @keeps(unsorted)
+
     name = Name { qualifier: none, column }
     is_output = outputs.count(output => output.name == column) == 1
     is_alias = select.items.any(item => item is :value(some(alias), true, _) and alias == column)
@@ -107,10 +152,11 @@ fn Resolver.visit_select(edit self, select: Select, outer: Scope) -> List<Field>
 }
 
 fn Resolver.visit_write(edit self, write: Write, outer: Scope) -> List<Field> {
+  proved require outer.is_innermost()
   claim @keeps(old self)
 
   var scope = outer.nested()
-  for item in write.targets { @join(item, edit scope) }
+  @join_all(write.targets, edit scope)
   targets = Scope { fields: scope.starred(none) }
   if write.is_whole_row { @usage.add_fields(targets.fields, :writes) }
   for name in write.assigned { @usage.add_name(targets, name, :writes) }
@@ -124,13 +170,21 @@ fn Resolver.visit_write(edit self, write: Write, outer: Scope) -> List<Field> {
     }
   }
 
-  for item in write.from { @join(item, edit scope) }
+  @join_all(write.from, edit scope)
   @visit_mentions(write.clauses, scope)
   @visit_items(write.returning, scope)
 }
 
 fn Resolver.visit_items(edit self, items: [Item], scope: Scope) -> List<Field> {
+  proved require scope.is_innermost()
   claim @keeps(old self)
+  claim every field in scope.fields {
+    if is_own(field, scope)
+        and naming.is_selected(items, field.alias, field.name)
+        and field.column is some(column) {
+      @usage.may_use(column, :reads)
+    }
+  }
 
   var outputs = List<Field>()
   for item in items {
@@ -152,7 +206,15 @@ fn Resolver.visit_items(edit self, items: [Item], scope: Scope) -> List<Field> {
 }
 
 fn Resolver.visit_mentions(edit self, mentions: [Mention], scope: Scope) {
+  proved require scope.is_innermost()
   claim @keeps(old self)
+  claim every field in scope.fields {
+    if is_own(field, scope)
+        and naming.is_mentioned(mentions, field.alias, field.name)
+        and field.column is some(column) {
+      @usage.may_use(column, :reads)
+    }
+  }
 
   for mention in mentions {
     match mention {
@@ -163,9 +225,24 @@ fn Resolver.visit_mentions(edit self, mentions: [Mention], scope: Scope) {
   }
 }
 
+fn Resolver.join_all(edit self, items: [FromItem], edit scope: Scope) {
+  proved require scope.is_innermost()
+  claim @keeps(old self) and scope.extends(old scope)
+  claim every item in items { @has_joined(item, scope) }
+
+  for at, item in items {
+    invariant @keeps(old self) and scope.extends(old scope)
+    invariant every earlier in items[..at] { @has_joined(earlier, scope) }
+
+    @join(item, edit scope)
+  }
+}
+
 // Brings a table or a subquery into the scope, and reads what it's joined on.
 fn Resolver.join(edit self, item: FromItem, edit scope: Scope) {
-  claim @keeps(old self)
+  proved require scope.is_innermost()
+  claim @keeps(old self) and scope.extends(old scope)
+  claim @has_joined(item, scope)
 
   var fields = match item.relation {
     :named(name) if scope.common_tables.has(name) =>
@@ -174,9 +251,25 @@ fn Resolver.join(edit self, item: FromItem, edit scope: Scope) {
     :subquery(statement) => aliased(@visit(statement, scope.enclosing()), item.alias, scope)
   }
 
-  left = Scope { fields: scope.starred(none) }
+  @merge(item.join, scope.starred(none), edit fields)
+  scope.fields.append(fields)
+  if item.join is :on(mentions) { @visit_mentions(mentions, scope) }
+}
+
+// Reads the columns that USING or NATURAL shares between the earlier tables and the new `fields`.
+fn Resolver.merge(edit self, join: Join, earlier: [Field], edit fields: List<Field>) {
+  proved require every field in fields { not field.is_merged and field.depth == fields[0].depth }
+  claim @keeps(old self)
+  claim every field in fields { field.depth == (old fields)[0].depth }
+  claim every field in old fields {
+    fields.has(field)
+      or join is not :on(_)
+        and if field.column is some(column) { @usage.may_use(column, :reads) } else { true }
+  }
+
+  left = Scope { fields: earlier }
   right = Scope { fields }
-  shared_names: List<Text> = match item.join {
+  shared_names: List<Text> = match join {
     :on(_) => []
     :using(names) => names
     :natural =>
@@ -184,19 +277,24 @@ fn Resolver.join(edit self, item: FromItem, edit scope: Scope) {
   }
 
   // Each database has its own way to name an expression that has no alias.
-  if item.join is :natural and (left.fields + fields).any(field => field.name.is_empty()) {
+  if join is :natural and (left.fields + fields).any(field => field.name.is_empty()) {
     @usage.mark_unchecked("a NATURAL JOIN has a column with no name")
   }
 
-  for column in shared_names {
+  for at, column in shared_names {
+    invariant @keeps(old self)
+    invariant every field in fields {
+      if shared_names[..at].has(field.name) and field.column is some(stored) {
+        @usage.may_use(stored, :reads)
+      }
+    }
+
     name = Name { qualifier: none, column }
     @usage.add_name(left, name, :reads)
     @usage.add_name(right, name, :reads)
   }
 
   for edit field in fields { field.is_merged = shared_names.has(field.name) }
-  scope.fields.append(fields)
-  if item.join is :on(mentions) { @visit_mentions(mentions, scope) }
 }
 
 fn Resolver.table_fields(edit self, table: Str, alias: Str, scope: Scope) -> List<Field> {

@@ -28,6 +28,19 @@ pub data Scope {
   common_tables: Map<Text, List<Field>> = Map(),  // the results that WITH has named
 }
 
+// Whether no field is left over from a query inside this one, which would hide this one's own.
+pub spec fn Scope.is_innermost(self) -> Bool {
+  every field in @fields { field.depth <= @depth }
+}
+
+// Whether this is `earlier` with more tables joined to it.
+pub spec fn Scope.extends(self, earlier: Scope) -> Bool {
+  @is_innermost()
+    and @depth == earlier.depth
+    and identical(@common_tables, earlier.common_tables)
+    and every field in earlier.fields { @fields.has(field) }
+}
+
 pub fn Scope.nested(self) -> Scope { Scope { ..self, depth: @depth + 1 } }
 
 // Leaves out this query's own tables, which a subquery in its FROM clause can't see.

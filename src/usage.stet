@@ -25,6 +25,11 @@ pub spec fn Usage.includes(self, other: Usage) -> Bool {
     and (other.unchecked is none or @unchecked is not none)
 }
 
+// Whether the column is used in this way, for certain or as a candidate.
+pub spec fn Usage.may_use(self, column: Column, access: Access) -> Bool {
+  any use in @uses { use.column == column and use.access == access }
+}
+
 pub fn Usage.mark_unchecked(edit self, reason: Str) {
   if @unchecked is none { @unchecked = reason }
 }
