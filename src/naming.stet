@@ -2,7 +2,7 @@
 // syntax and the layout, and knows nothing of scopes, so it doesn't share the resolver's mistakes.
 import ./layout { Column, Layout }
 import ./scope { Field }
-import ./syntax { FromItem, Item, Mention, Name, Select, Write }
+import ./syntax { FromItem, Item, Mention, Name, Statement, Write }
 import ./usage { Usage }
 
 // The results that WITH has named. Only their names matter here.
@@ -44,7 +44,7 @@ pub spec fn is_selected(items: [Item], alias: Text, column: Text) -> Bool {
 
 // Whether each column of these tables that the items or the clauses name is recorded as read.
 // A table that the layout lacks may have any column, so it has to leave the query unchecked.
-pub spec fn has_reads(
+spec fn has_reads(
   usage: Usage,
   sources: [FromItem],
   items: [Item],
@@ -64,5 +64,37 @@ pub spec fn has_reads(
         usage.unchecked is not none
       }
     }
+  }
+}
+
+// Whether each column that the statement assigns is recorded as written, and all of them if it adds
+// or removes whole rows. This leaves out a target that's joined by USING or NATURAL.
+spec fn has_writes(usage: Usage, write: Write, layout: Layout, hidden: CommonTables) -> Bool {
+  every target in write.targets {
+    if target.join is :on(_)
+        and stored_table(target, hidden) is some(table)
+        and layout.tables.get(table) is some(columns) {
+      every name in columns {
+        if write.is_whole_row or write.assigned.any(each => is_name_of(each, target.alias, name)) {
+          usage.may_use(Column { table, name }, :writes)
+        }
+      }
+    }
+  }
+}
+
+// Whether the usage has all that a SELECT or a write names of its own tables.
+pub spec fn has_uses(
+  usage: Usage,
+  statement: Statement,
+  layout: Layout,
+  hidden: CommonTables,
+) -> Bool {
+  match statement {
+    :select(select) => has_reads(usage, select.from, select.items, select.clauses, layout, hidden)
+    :write(write) => has_writes(usage, write, layout, hidden)
+      and has_reads(usage, write.targets, write.returning, write.clauses, layout, hidden)
+      and has_reads(usage, write.from, write.returning, write.clauses, layout, hidden)
+    :compound(_, _, _) | :values(_) | :with_tables(_, _) => true
   }
 }

@@ -8,40 +8,13 @@ import ./usage { Usage }
 
 type Resolver { layout: read Layout, usage: Usage }
 
-// Whether all that `earlier` had found is still there.
-spec fn Resolver.keeps(self, earlier: Resolver) -> Bool {
-  identical(@layout, earlier.layout) and @usage.includes(earlier.usage)
-}
-
-spec fn is_own(field: Field, scope: Scope) -> Bool {
-  field.depth == scope.depth and not field.is_merged
-}
-
-// Whether each of a stored table's columns is in scope. One that USING has merged is already read.
-spec fn Resolver.has_joined(self, source: FromItem, scope: Scope) -> Bool {
-  if naming.stored_table(source, scope.common_tables) is some(table) {
-    if @layout.tables.get(table) is some(columns) {
-      @usage.tables.has(table) and every name in columns {
-        column = Column { table, name }
-        scope.fields.has(Field { alias: source.alias, name, column, depth: scope.depth })
-          or source.join is not :on(_) and @usage.may_use(column, :reads)
-      }
-    } else {
-      @usage.unchecked is not none
-    }
-  } else {
-    true
-  }
-}
-
 pub fn resolve(sql: Str, layout: Layout) -> Usage {
   claim if parser.parse(sql) fails { result.unchecked is not none }
+
+  // No column that a statement names is missed. `visit` claims the same of each subquery it's
+  // given.
   claim if parser.parse(sql) returns statements {
-    every statement in statements {
-      if statement is :select(select) {
-        naming.has_reads(result, select.from, select.items, select.clauses, layout, Map())
-      }
-    }
+    every statement in statements { naming.has_uses(result, statement, layout, Map()) }
   }
 
   statements = parser.parse(sql) catch e {
@@ -49,7 +22,15 @@ pub fn resolve(sql: Str, layout: Layout) -> Usage {
   }
 
   var resolver = Resolver { layout, usage: Usage {} }
-  for statement in statements { _ = resolver.visit(statement, Scope {}) }
+  for at, statement in statements {
+    invariant identical(resolver.layout, layout)
+    invariant every done in statements[..at] {
+      naming.has_uses(resolver.usage, done, layout, Map())
+    }
+
+    _ = resolver.visit(statement, Scope {})
+  }
+
   resolver.usage
 }
 
@@ -57,11 +38,7 @@ pub fn resolve(sql: Str, layout: Layout) -> Usage {
 fn Resolver.visit(edit self, statement: Statement, outer: Scope) -> List<Field> {
   proved require outer.is_innermost()
   claim @keeps(old self)
-  claim if statement is :select(select) {
-    naming.has_reads(
-      @usage, select.from, select.items, select.clauses, @layout, outer.common_tables,
-    )
-  }
+  claim naming.has_uses(@usage, statement, @layout, outer.common_tables)
 
   match statement {
     :select(select) => @visit_select(select, outer)
@@ -124,9 +101,7 @@ fn renamed(outputs: [Field], names: [Text]) -> List<Field> {
 fn Resolver.visit_select(edit self, select: Select, outer: Scope) -> List<Field> {
   proved require outer.is_innermost()
   claim @keeps(old self)
-  claim naming.has_reads(
-    @usage, select.from, select.items, select.clauses, @layout, outer.common_tables,
-  )
+  claim naming.has_uses(@usage, :select(select), @layout, outer.common_tables)
 
   var scope = outer.nested()
   @join_all(select.from, edit scope)
@@ -154,12 +129,12 @@ fn Resolver.visit_select(edit self, select: Select, outer: Scope) -> List<Field>
 fn Resolver.visit_write(edit self, write: Write, outer: Scope) -> List<Field> {
   proved require outer.is_innermost()
   claim @keeps(old self)
+  claim naming.has_uses(@usage, :write(write), @layout, outer.common_tables)
 
   var scope = outer.nested()
   @join_all(write.targets, edit scope)
   targets = Scope { fields: scope.starred(none) }
-  if write.is_whole_row { @usage.add_fields(targets.fields, :writes) }
-  for name in write.assigned { @usage.add_name(targets, name, :writes) }
+  @assign(write, targets)
 
   if write.new_rows is some(rows) {
     _ = @visit(rows, outer)
@@ -173,6 +148,22 @@ fn Resolver.visit_write(edit self, write: Write, outer: Scope) -> List<Field> {
   @join_all(write.from, edit scope)
   @visit_mentions(write.clauses, scope)
   @visit_items(write.returning, scope)
+}
+
+fn Resolver.assign(edit self, write: Write, targets: Scope) {
+  proved require every field in targets.fields { field.depth == targets.fields[0].depth }
+  claim @keeps(old self)
+  claim every field in targets.fields {
+    if not field.is_merged
+        and field.column is some(column)
+        and (write.is_whole_row
+          or write.assigned.any(name => naming.is_name_of(name, field.alias, field.name))) {
+      @usage.may_use(column, :writes)
+    }
+  }
+
+  if write.is_whole_row { @usage.add_fields(targets.fields, :writes) }
+  for name in write.assigned { @usage.add_name(targets, name, :writes) }
 }
 
 fn Resolver.visit_items(edit self, items: [Item], scope: Scope) -> List<Field> {
@@ -309,4 +300,31 @@ fn Resolver.table_fields(edit self, table: Str, alias: Str, scope: Scope) -> Lis
 
 fn aliased(outputs: [Field], alias: Str, scope: Scope) -> List<Field> {
   outputs.map(output => Field { ..output, alias, depth: scope.depth, is_merged: false })
+}
+
+// Whether all that `earlier` had found is still there.
+spec fn Resolver.keeps(self, earlier: Resolver) -> Bool {
+  identical(@layout, earlier.layout) and @usage.includes(earlier.usage)
+}
+
+// Whether a name in this query itself is sure to reach the field.
+spec fn is_own(field: Field, scope: Scope) -> Bool {
+  field.depth == scope.depth and not field.is_merged
+}
+
+// Whether each of a stored table's columns is in scope. One that USING has merged is already read.
+spec fn Resolver.has_joined(self, source: FromItem, scope: Scope) -> Bool {
+  if naming.stored_table(source, scope.common_tables) is some(table) {
+    if @layout.tables.get(table) is some(columns) {
+      @usage.tables.has(table) and every name in columns {
+        column = Column { table, name }
+        scope.fields.has(Field { alias: source.alias, name, column, depth: scope.depth })
+          or source.join is not :on(_) and @usage.may_use(column, :reads)
+      }
+    } else {
+      @usage.unchecked is not none
+    }
+  } else {
+    true
+  }
 }
