@@ -1,9 +1,9 @@
 // The text that each command prints.
 import printf
-import ./impact { Target }
+import ./impact { Impact, Target }
 import ./layout { Column, Layout }
 import ./survey { Query }
-import ./usage { Access }
+import ./usage { Access, Ambiguity }
 
 pub fn column_map(layout: Layout, queries: [Query]) -> Text {
   var users = Map<Column, List<Text>>()
@@ -27,18 +27,56 @@ pub fn column_map(layout: Layout, queries: [Query]) -> Text {
 }
 
 pub fn impact_list(targets: [Target], queries: [Query]) -> Text {
+  // It lists just the queries that `impact.of` chose, each under the right heading.
+  claim if impact.of(targets, queries) returns found {
+    result
+      == impact_summary(targets, found)
+        + after_gap(section("Affected", affected_lines(found.affected, targets)))
+        + after_gap(section("Ambiguous names", ambiguous_lines(found.affected)))
+        + after_gap(section("Unchecked", unchecked_lines(found.unchecked)))
+  }
+
+  // Whatever `impact.of` does, nobody is told that a change is safe for a query that it could
+  // break.
+  claim every query in queries {
+    if query.usage.uses.any(
+      use => targets.has(:column(use.column)) or targets.has(:table(use.column.table))
+    ) {
+      result.contains(entry(affected_line(query, targets)))
+    }
+  }
+
+  claim lists_unchecked(result, queries)
+
   found = impact.of(targets, queries)
+  paragraphs([
+    impact_summary(targets, found),
+    section("Affected", affected_lines(found.affected, targets)),
+    ambiguous_section(found.affected),
+    unchecked_section(found.unchecked),
+  ])
+}
+
+fn impact_summary(targets: [Target], found: Impact) -> Text {
   functions = Set.of(found.affected.map(query => (query.site.file, query.site.function)))
   names = targets.map(target => "{target}").join(", ")
   summary = "Changing {names} affects {functions.size.with_noun("function", "functions")}, "
     + "with {found.unchecked.size.with_noun("query", "queries")} unchecked."
 
-  paragraphs([
-    "{printf.replace_control_chars(summary)}\n",
-    section("Affected", found.affected.map(query => "{query.site}: {effects(query, targets)}")),
-    ambiguous_section(found.affected),
-    unchecked_section(found.unchecked),
-  ])
+  "{printf.replace_control_chars(summary)}\n"
+}
+
+fn affected_lines(queries: [Query], targets: [Target]) -> List<Text> {
+  claim result.size == queries.size
+  claim every at, query in queries { result[at] == affected_line(query, targets) }
+
+  queries.map(query => affected_line(query, targets))
+}
+
+fn affected_line(query: Query, targets: [Target]) -> Text {
+  claim result.starts_with(about(query, ""))
+
+  about(query, effects(query, targets))
 }
 
 // What a query does to the targets, such as "reads parcelas.id, writes parcelas.area".
@@ -86,27 +124,104 @@ table verb(access: Access, is_certain: Bool) -> Str {
 }
 
 fn ambiguous_section(queries: [Query]) -> Text {
-  var lines = List<Text>()
-  for query in queries {
-    for ambiguity in query.usage.ambiguities {
-      candidates = ambiguity.candidates.map(field => "{field}").join(" or ")
-      lines.push("{query.site}: {ambiguity.name} may be {candidates}")
-    }
+  section("Ambiguous names", ambiguous_lines(queries))
+}
+
+fn ambiguous_lines(queries: [Query]) -> List<Text> {
+  claim every query in queries {
+    every ambiguity in query.usage.ambiguities { result.has(ambiguous_line(query, ambiguity)) }
   }
 
-  section("Ambiguous names", lines)
+  var lines = List<Text>()
+  for query in queries {
+    for ambiguity in query.usage.ambiguities { lines.push(ambiguous_line(query, ambiguity)) }
+  }
+
+  lines
+}
+
+fn ambiguous_line(query: Query, ambiguity: Ambiguity) -> Text {
+  claim result.starts_with(about(query, "{ambiguity.name} may be "))
+  claim every field in ambiguity.candidates { result.contains("{field}") }
+
+  candidates = ambiguity.candidates.map(field => "{field}").join(" or ")
+  about(query, "{ambiguity.name} may be {candidates}")
+}
+
+spec fn lists_unchecked(text: [u8], queries: [Query]) -> Bool {
+  every query in queries {
+    if query.usage.unchecked is some(reason) { text.contains(entry(about(query, reason))) }
+  }
 }
 
 fn unchecked_section(queries: [Query]) -> Text {
-  section("Unchecked", queries.filter_map(query => "{query.site}: {try query.usage.unchecked}"))
+  claim lists_unchecked(result, queries)
+
+  section("Unchecked", unchecked_lines(queries))
 }
 
-// A section with no lines is left out. Names come from the input, so they're made safe to print.
+fn unchecked_lines(queries: [Query]) -> List<Text> {
+  claim every query in queries {
+    if query.usage.unchecked is some(reason) { result.has(about(query, reason)) }
+  }
+
+  claim result.size == queries.count(query => query.usage.unchecked is not none)
+
+  queries.filter_map(query => about(query, try query.usage.unchecked))
+}
+
+fn about(query: Query, remark: Str) -> Text {
+  claim result == "{query.site.file}:{query.site.line} {query.site.function}: {remark}"
+
+  "{query.site}: {remark}"
+}
+
+// A line of a section. Names come from the input, so they're made safe to print.
+fn entry(line: Str) -> Text {
+  claim result == "  {line}\n" or line.chars.remaining().any(char => char.is_unsafe_to_print())
+
+  "  {printf.replace_control_chars(line)}\n"
+}
+
+// A section with no lines is left out.
 fn section(title: Str, lines: [Text]) -> Text {
+  claim result
+    == if lines.is_empty() {
+      ""
+    } else {
+      printf.replace_control_chars(title) + "\n" + lines.flat_map(line => entry(line).bytes)
+    }
+
+  claim every line in lines { result.contains(entry(line)) }
+
   if lines.is_empty() { return "" }
   var text = "{printf.replace_control_chars(title)}\n"
-  for line in lines { text.add("  {printf.replace_control_chars(line)}\n") }
+  for line in lines { text.add(entry(line)) }
   text
 }
 
-fn paragraphs(sections: [Text]) -> Text { sections.filter(text => not text.is_empty()).join("\n") }
+spec fn after_gap(section: [u8]) -> [u8] {
+  if section.is_empty() { "" } else { "\n" + section }
+}
+
+fn paragraphs(sections: [Text]) -> Text {
+  claim if sections is [first, ..] and not first.is_empty() {
+    result == first + sections[1..].flat_map(each => after_gap(each))
+  }
+
+  claim every section in sections { result.contains(section) }
+
+  var text = ""
+  for at, section in sections {
+    invariant if at > 0 and not sections[0].is_empty() {
+      text == sections[0] + sections[1..at].flat_map(each => after_gap(each))
+    }
+
+    invariant if at == 0 { text.is_empty() }
+
+    if not text.is_empty() and not section.is_empty() { text.push('\n') }
+    text.add(section)
+  }
+
+  text
+}
