@@ -18,6 +18,13 @@ Target is Shown {
 // Reads TABLE.COLUMN or TABLE. It's none if the layout has no such thing, so that a misspelled
 // name can't look like a change that affects nothing.
 pub fn Target.find(written: Str, layout: Layout) -> Target? {
+  claim match result {
+    some(:table(table)) => table == unicode.lower(written) and layout.tables.has(table)
+    some(:column(column)) => "{column}" == unicode.lower(written) and layout.columns().has(column)
+    none => not layout.tables.has(unicode.lower(written))
+      and layout.columns().all(column => "{column}" != unicode.lower(written))
+  }
+
   name = unicode.lower(written)
   if layout.tables.has(name) { return :table(name) }
   :column(try layout.columns().first_where(column => "{column}" == name))
@@ -46,6 +53,11 @@ pub fn of(targets: [Target], queries: [Query]) -> Impact {
         result.affected.has(query)
       }
     }
+  }
+
+  // Nor is one that only uses a changing table, as COUNT(*) does.
+  claim every query in queries {
+    if query.usage.tables.any(table => targets.has(:table(table))) { result.affected.has(query) }
   }
 
   // No query is listed without a reason.

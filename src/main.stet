@@ -46,6 +46,24 @@ fn read_layout(file: cli.File) -> Layout {
 }
 
 fn read_queries(paths: [cli.File], helpers: [Text], tables: Layout) -> List<Query> {
+  // Each call that Python found is examined, and so is each file that couldn't be read.
+  claim if succeeds {
+    any read_sources(_) returned found {
+      any Finder.find_calls(files, _) returned calls {
+        files == found.files
+          and result.size == calls.size + found.unread.size
+          and every call in calls + found.unread { result.has(survey.examine(call, tables)) }
+      }
+    }
+  }
+
+  found = read_sources(paths)
+  var calls = Finder.find_calls(found.files, helpers) + found.unread
+  calls.sort_by(call => (call.site.file[..], call.site.line))
+  survey.examine_all(calls, tables)
+}
+
+fn read_sources(paths: [cli.File]) -> Sources {
   var found = Sources()
   for path in paths {
     found.add(path.path(), path.text()) catch e { fail Failure { message: "{e}" } }
@@ -56,27 +74,56 @@ fn read_queries(paths: [cli.File], helpers: [Text], tables: Layout) -> List<Quer
     fail Failure { message: "there are no Python files to read" }
   }
 
-  var calls = Finder.find_calls(found.files, helpers) + found.unread
-  calls.sort_by(call => (call.site.file[..], call.site.line))
-  survey.examine_all(calls, tables)
+  found
+}
+
+fn find_targets(names: [Text], tables: Layout) -> List<Target> {
+  claim if succeeds {
+    result.size == names.size
+      and every at, name in names { Target.find(name, tables) == result[at] }
+  }
+
+  names.map(name => {
+    Target.find(name, tables)
+      else fail Failure { message: "the layout has no table or column {name}" }
+  })
 }
 
 fn print(text: Str) {
+  claim if succeeds { io.printed() == text.bytes }
+
   io.with_stdout(add => add(text)) catch e {
     fail Failure { message: "the output is incomplete: {e}" }
   }
 }
 
+// What `check` promises by exiting with 0.
+spec fn is_clean(query: Query) -> Bool {
+  query.usage.unchecked is none
+    and query.usage.ambiguities.is_empty()
+    and every verdict in query.verdicts { verdict is :fits | :uncounted }
+}
+
 fn run(options: Options) -> u8 {
+  // Each command prints its report on the queries that were read, and nothing else.
+  claim if succeeds {
+    any read_queries(_, _, tables) returned queries {
+      match options.command {
+        :map(_) => io.printed() == report.column_map(tables, queries).bytes and result == 0
+        :impact(_, change) => result == 0 and any find_targets(names, _) returned targets {
+          names == change.names and io.printed() == report.impact_list(targets, queries).bytes
+        }
+        :check(_) => io.printed() == report.problem_list(queries).bytes
+          and result == if queries.all(query => is_clean(query)) { 0 } else { 1 }
+      }
+    }
+  }
+
   tables = read_layout(options.layout)
   match options.command {
     :map(paths) => print(report.column_map(tables, read_queries(paths, options.helpers, tables)))
     :impact(paths, change) => {
-      targets = change.names.map(name => {
-        Target.find(name, tables)
-          else fail Failure { message: "the layout has no table or column {name}" }
-      })
-
+      targets = find_targets(change.names, tables)
       print(report.impact_list(targets, read_queries(paths, options.helpers, tables)))
     }
     :check(paths) => {
@@ -90,6 +137,9 @@ fn run(options: Options) -> u8 {
 }
 
 fn main() -> u8 {
+  claim every run(_) returned code { result == code }
+  claim if run failed { result == 2 }
+
   options = cli.read<Options>("colmap") catch e { return cli.report(e) }
   run(options) catch failure {
     io.report(2, "colmap: {system.unquoted_line(failure.message)}")

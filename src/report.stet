@@ -2,10 +2,13 @@
 import printf
 import ./impact { Impact, Target }
 import ./layout { Column, Layout }
+import ./placeholders { Verdict }
 import ./survey { Query }
 import ./usage { Access, Ambiguity }
 
 pub fn column_map(layout: Layout, queries: [Query]) -> Text {
+  claim lists_ambiguities(result, queries) and lists_unchecked(result, queries)
+
   var users = Map<Column, List<Text>>()
   for query in queries {
     for use in query.usage.uses {
@@ -99,21 +102,69 @@ fn effects(query: Query, targets: [Target]) -> Text {
 }
 
 pub fn problem_list(queries: [Query]) -> Text {
-  mismatches = queries.flat_map(query => {
-    query.verdicts
-      .filter(verdict => verdict.is_mismatch())
-      .map(verdict => "{query.site}: {verdict}")
-  })
+  // Arguments that aren't known to fit are never passed over in silence.
+  claim every query in queries {
+    every verdict in query.verdicts {
+      match verdict {
+        :fits => true
+        :uncounted => result.contains(entry("{query.site}"))
+        else => result.contains(entry(mismatch_line(query, verdict)))
+      }
+    }
+  }
 
-  uncounted = queries.filter(query => query.verdicts.has(:uncounted)).map(query => "{query.site}")
+  claim lists_ambiguities(result, queries) and lists_unchecked(result, queries)
+
   problems = queries.count(query => query.has_problem())
   paragraphs([
     "Found {queries.size.with_noun("query", "queries")}, {problems} with problems.\n",
-    section("Placeholders that don't match", mismatches),
-    section("Arguments that can't be counted", uncounted),
+    mismatch_section(queries),
+    uncounted_section(queries),
     ambiguous_section(queries),
     unchecked_section(queries),
   ])
+}
+
+fn mismatch_section(queries: [Query]) -> Text {
+  claim every query in queries {
+    every verdict in query.verdicts {
+      if verdict.is_mismatch() { result.contains(entry(mismatch_line(query, verdict))) }
+    }
+  }
+
+  section("Placeholders that don't match", mismatch_lines(queries))
+}
+
+fn mismatch_lines(queries: [Query]) -> List<Text> {
+  claim every query in queries {
+    every verdict in query.verdicts {
+      if verdict.is_mismatch() { result.has(mismatch_line(query, verdict)) }
+    }
+  }
+
+  var lines = List<Text>()
+  for query in queries {
+    for verdict in query.verdicts {
+      if verdict.is_mismatch() { lines.push(mismatch_line(query, verdict)) }
+    }
+  }
+
+  lines
+}
+
+fn mismatch_line(query: Query, verdict: Verdict) -> Text {
+  claim result.starts_with(about(query, ""))
+
+  about(query, "{verdict}")
+}
+
+fn uncounted_section(queries: [Query]) -> Text {
+  claim every query in queries {
+    if query.verdicts.has(:uncounted) { result.contains(entry("{query.site}")) }
+  }
+
+  uncounted = queries.filter(query => query.verdicts.has(:uncounted))
+  section("Arguments that can't be counted", uncounted.map(query => "{query.site}"))
 }
 
 table verb(access: Access, is_certain: Bool) -> Str {
@@ -123,7 +174,17 @@ table verb(access: Access, is_certain: Bool) -> Str {
   :writes | false => "may write"
 }
 
+spec fn lists_ambiguities(text: [u8], queries: [Query]) -> Bool {
+  every query in queries {
+    every ambiguity in query.usage.ambiguities {
+      text.contains(entry(ambiguous_line(query, ambiguity)))
+    }
+  }
+}
+
 fn ambiguous_section(queries: [Query]) -> Text {
+  claim lists_ambiguities(result, queries)
+
   section("Ambiguous names", ambiguous_lines(queries))
 }
 

@@ -35,7 +35,7 @@ pub fn examine_all(calls: [Call], layout: Layout) -> List<Query> {
   calls.map(call => examine(call, layout))
 }
 
-fn examine(call: Call, layout: Layout) -> Query {
+pub fn examine(call: Call, layout: Layout) -> Query {
   claim result.site == call.site
   claim if call.unchecked is not none { result.usage.unchecked is not none }
   claim every variant in call.variants {
