@@ -293,3 +293,25 @@ test "every command lists an unknown call" with scenarios {
     expect run_command("impact -l tablas.sql -c zonas web").stdout.ends_with(listed)
   })
 }
+
+test "a candidate is only marked as one if the query doesn't use it for certain" with scenarios {
+  columns = """
+    parcelas.id
+      may write a.py:1 <module>
+      reads     a.py:1 <module>
+    parcelas.area
+      no known use
+    parcelas.zona_id
+      no known use
+    titulares.id
+      may write a.py:1 <module>
+      may read  a.py:1 <module>
+
+    """
+  with_registry(() => {
+    write_file("a.py", "c.execute('update parcelas p, titulares set id = id + p.id')")
+    expect run_command("map -l tablas.sql a.py").stdout.starts_with(columns)
+    expect run_command("impact -l tablas.sql -c parcelas.id a.py").stdout
+      .contains("\n  a.py:1 <module>: may write parcelas.id, reads parcelas.id\n")
+  })
+}

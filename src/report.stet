@@ -4,29 +4,53 @@ import ./impact { Impact, Target }
 import ./layout { Column, Layout }
 import ./placeholders { Verdict }
 import ./survey { Query }
-import ./usage { Access, Ambiguity }
+import ./usage { Access, Ambiguity, Use }
 
 pub fn column_map(layout: Layout, queries: [Query]) -> Text {
+  claim every column in layout.columns() {
+    result.contains(column_section(column, users_by_column(queries)))
+  }
+
   claim lists_ambiguities(result, queries) and lists_unchecked(result, queries)
+
+  users = users_by_column(queries)
+  columns = layout.columns().map(column => column_section(column, users))
+  paragraphs([columns.join(""), ambiguous_section(queries), unchecked_section(queries)])
+}
+
+fn column_section(column: Column, users: Map<Column, List<Text>>) -> Text {
+  claim if users.get(column) is some(lines) { result == section("{column}", lines) }
+
+  if users.get(column) is some(lines) {
+    section("{column}", lines)
+  } else {
+    section("{column}", ["no known use"])
+  }
+}
+
+fn users_by_column(queries: [Query]) -> Map<Column, List<Text>> {
+  // Each use is under its column, unless the query has the same one for certain.
+  claim every query in queries {
+    every use in query.usage.uses {
+      if use.is_certain or not query.usage.uses.has(Use { ..use, is_certain: true }) {
+        result.get(use.column) is some(lines) and lines.has(use_line(query, use))
+      }
+    }
+  }
 
   var users = Map<Column, List<Text>>()
   for query in queries {
     for use in query.usage.uses {
       if query.usage.is_redundant(use) { continue }
-      users.get_or_insert(use.column, [])
-        .push("{verb(use.access, use.is_certain).pad_end(9)} {query.site}")
+      users.get_or_insert(use.column, []).push(use_line(query, use))
     }
   }
 
-  columns = layout.columns().map(column => {
-    if users.get(column) is some(lines) {
-      section("{column}", lines)
-    } else {
-      section("{column}", ["no known use"])
-    }
-  })
+  users
+}
 
-  paragraphs([columns.join(""), ambiguous_section(queries), unchecked_section(queries)])
+fn use_line(query: Query, use: Use) -> Text {
+  "{verb(use.access, use.is_certain).pad_end(9)} {query.site}"
 }
 
 pub fn impact_list(targets: [Target], queries: [Query]) -> Text {
