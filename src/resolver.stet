@@ -248,7 +248,7 @@ fn Resolver.join(edit self, item: FromItem, edit scope: Scope) {
 }
 
 // Reads the columns that USING or NATURAL shares between the earlier tables and the new `fields`.
-fn Resolver.merge(edit self, join: Join, earlier: [Field], edit fields: List<Field>) {
+fn Resolver.merge(edit self, join: Join, take earlier: List<Field>, edit fields: List<Field>) {
   proved require every field in fields { not field.is_merged and field.depth == fields[0].depth }
   claim @keeps(old self)
   claim every field in fields { field.depth == (old fields)[0].depth }
