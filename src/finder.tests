@@ -443,6 +443,20 @@ test "every kind of SQL is found at an unknown call, wherever it's split" {
   expect untraced_lines("q = '{sql[..at]}'\nenviar(q + '{sql[at..]}')") == [2]
 }
 
+test "SQL is found at an unknown call, whatever stood before it in its literal" {
+  expression = each(
+    "';delete from t'.lstrip(';')",
+    "'<pista> update t set a = 1'.replace('<pista>', '/*+ a */')",
+    "'@insert into t'.replace('@', '')",
+    "';update t /* {"a".repeat(2000)} */ set a = 1'.strip(';')",
+    `'\f\xa0update t ' + 'set a = 1'`,
+    "'%2sdelete ' % '' + 'from t'",
+    "'%cpdate t set a = 1' % 'u'",
+    "'/* a *' + '/ delete ' + 'from t'",
+  )
+  expect untraced_lines("q = {expression}\nenviar(q)") == [2]
+}
+
 test "SQL is found at an unknown call by way of any variable that's followed" {
   lines = each(
     "a, b = x, Q\nq = b\nenviar(q)",

@@ -5,7 +5,7 @@ from collections import defaultdict
 from functools import cache
 
 from .bindings import assigned_pairs, loop_pairs
-from .drivers import FIRST_WORDS
+from .drivers import FIRST_WORDS, looks_like_sql
 from .expressions import TOO_COMPLEX, is_unfollowed_call
 from .scopes import SCOPES
 from .values import parts_of, start_of
@@ -18,10 +18,20 @@ ENDING = "|".join(word[start:] for word in FIRST_WORDS for start in range(3))
 # Words that are common in English only count where nothing but a comment or a field comes before them.
 FIRST_PIECE = re.compile(
     rf"""(?: {WORD.upper()} | select ) \s
-       | (?: ^ | \n | \*/ | [%)]s | \}} ) [ \t\r(]*+
+       | (?: ^/? | \n | \*/ | [%)][-.\d]*+[sc] | \}} ) (?: [^\S\n] | \( )*+
          (?i: (?:{ENDING}) \s | (?:{BEGINNING}|{ENDING}) (?: $ | [%{{] ) )""",
     re.VERBOSE,
 )
+FIRST_WORD = re.compile(WORD, re.IGNORECASE)
+
+# A word with more than this after it is taken to start SQL, since testing each would take quadratic time.
+MAX_TESTED_TEXT = 1000
+
+
+def is_first_piece(text):
+    """SQL in the middle of a text counts too, since `strip` or `replace` may take away what's before it."""
+    rests = (text[word.start() :] for word in FIRST_WORD.finditer(text))
+    return FIRST_PIECE.search(text) or any(len(rest) > MAX_TESTED_TEXT or looks_like_sql(rest) for rest in rests)
 
 
 def calls_near_sql(application):
@@ -34,7 +44,7 @@ def calls_near_sql(application):
             elif isinstance(node, ast.alias):
                 shared_uses[node.name].append((scope, node))
             elif isinstance(node, ast.Constant) and isinstance(node.value, str):
-                if not isinstance(node.parent, ast.Expr) and FIRST_PIECE.search(node.value):
+                if not isinstance(node.parent, ast.Expr) and is_first_piece(node.value):
                     pending.append((scope, node))
 
     calls, own_uses, shares = {}, cache(uses_by_name), cache(shares_first_piece)
@@ -61,7 +71,7 @@ def shares_first_piece(application, scope, name):
 
 
 def has_first_piece(value):
-    return FIRST_PIECE.search(start_of(value)) or any(map(has_first_piece, parts_of(value)))
+    return is_first_piece(start_of(value)) or any(map(has_first_piece, parts_of(value)))
 
 
 def taker_of(node):
