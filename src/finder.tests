@@ -472,3 +472,8 @@ test "SQL that's too deep to put together is still listed at its unknown call" {
   start = each("Q", "'SELECT b'")
   expect untraced_lines(sharing_sql("enviar({start}{" + ' a'".repeat(600)})")) == [4]
 }
+
+test "SQL that's added to another scope's list doesn't stop the search" {
+  adding = each("cola.append(Q)", "cola = []\nclass A: cola.append(Q)", "cola['a'] = Q")
+  expect queries("Q = 'SELECT a'\n{adding}\nc.execute(Q, x.cola)") == "SELECT a"
+}
