@@ -477,3 +477,11 @@ test "SQL that's added to another scope's list doesn't stop the search" {
   adding = each("cola.append(Q)", "cola = []\nclass A: cola.append(Q)", "cola['a'] = Q")
   expect queries("Q = 'SELECT a'\n{adding}\nc.execute(Q, x.cola)") == "SELECT a"
 }
+
+test "SQL is followed to an unknown call through a package that imports its own module" {
+  expect queries_in_files([
+    ("datos/__init__.py", "from . import consultas"),
+    ("datos/consultas.py", "Q = 'SELECT a'\nc.execute(Q)"),
+    ("vistas.py", "from datos import consultas\ndef f(): enviar(consultas.Q)"),
+  ]) == "SELECT a | ?"
+}

@@ -63,7 +63,9 @@ IMPORTS = [
     ("import PACKAGE.MODULE", "PACKAGE.MODULE.IN"),
     ("import PACKAGE.MODULE as OUT", "OUT.IN"),
     ("from . import MODULE", "MODULE.IN"),
+    ("from PACKAGE import MODULE as OUT", "OUT.IN"),
 ]
+PACKAGE_IMPORTS = ["", "from . import MODULE\n", "from PACKAGE import MODULE\n"]  # for its __init__.py
 CALLS = [
     "enviar(t, IN)",
     "OUT = enviar(consulta=IN)",
@@ -102,7 +104,8 @@ def filled(templates, **known):
 class Case:
     def __init__(self):
         self.package, self.module = next(names), next(names)
-        self.files, self.code = {}, HEADER
+        [init] = filled([rng.choice(PACKAGE_IMPORTS)], PACKAGE=self.package, MODULE=self.module)
+        self.files, self.code = {f"{self.package}/__init__.py": init}, HEADER
 
     def add(self, choices, text, **known):
         statements, text = filled(rng.choice(choices), IN=text, **known)

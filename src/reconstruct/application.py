@@ -113,6 +113,8 @@ class Application:
                 found = self.modules.get(path, [])
                 if not any(name in module.variables for module in found):
                     return [Module((*path, name))]
+                if self.keeps_starts and (*path, name) in self.modules and (found[0], name) in self.being_found:
+                    return [Module((*path, name))]  # The package's __init__.py has `from . import name`.
                 if len(found) == 1:
                     return self.values_held(found[0], name)
         return [Unknown()]
