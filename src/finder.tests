@@ -485,3 +485,11 @@ test "SQL is followed to an unknown call through a package that imports its own 
     ("vistas.py", "from datos import consultas\ndef f(): enviar(consultas.Q)"),
   ]) == "SELECT a | ?"
 }
+
+test "SQL is followed to an unknown call around a cycle of imports" {
+  sources = [
+    Source { name: "ajustes.py", contents: "Q = 'SELECT a'\nfrom local import Q\nenviar(Q)".bytes },
+    Source { name: "local.py", contents: "from ajustes import Q\nQ += ' b'".bytes },
+  ]
+  expect Finder.find_calls(sources, []).map(call => "{call.site}") == ["ajustes.py:3 <module>"]
+}

@@ -3,6 +3,7 @@ import ast
 import copy
 import posixpath
 from collections import defaultdict
+from contextlib import contextmanager
 from functools import partial
 
 from . import expressions, starts
@@ -19,7 +20,7 @@ class Application:
         self.scopes = [scope for module in modules for scope in module.with_descendants()]
         self.classes = {scope.node: scope for scope in self.scopes if isinstance(scope.node, ast.ClassDef)}
         self.flows, self.being_found = {}, set()
-        self.keeps_starts = False
+        self.keeps_starts = self.has_cut_cycle = False
         self.modules = defaultdict(list)  # by each ending of their paths, since we don't know sys.path
         for module in modules:
             path = path_of(posixpath.splitext(module.file)[0].removesuffix("__init__"))
@@ -36,6 +37,16 @@ class Application:
         view = copy.copy(self)
         view.flows, view.keeps_starts = {}, True
         return view
+
+    @contextmanager
+    def forgetting_cycles(self):
+        """What's found in a cycle of imports depends on where it's entered, so it isn't kept for later."""
+        count, self.has_cut_cycle = len(self.flows), False
+        try:
+            yield
+        finally:
+            while self.has_cut_cycle and len(self.flows) > count:
+                self.flows.popitem()
 
     def nodes(self, kind):
         return (node for scope in self.scopes for node in scope.nodes if isinstance(node, kind))
@@ -122,6 +133,7 @@ class Application:
     def values_held(self, scope, name):
         """Every value that a variable ever has, since code in another scope may run at any time."""
         if (scope, name) in self.being_found:  # Modules may import each other.
+            self.has_cut_cycle = True
             return [Unknown()]
         self.being_found.add((scope, name))
         try:

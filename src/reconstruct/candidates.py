@@ -65,7 +65,8 @@ def shares_first_piece(application, scope, name):
     """Many things have the same name, so one is only followed to other scopes if it really holds a piece."""
     try:
         is_shared = isinstance(scope.node, (ast.Module, ast.ClassDef)) and name in scope.variables
-        return is_shared and any(map(has_first_piece, application.values_held(scope, name)))
+        with application.forgetting_cycles():
+            return is_shared and any(map(has_first_piece, application.values_held(scope, name)))
     except TOO_COMPLEX:
         return True
 

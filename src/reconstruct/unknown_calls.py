@@ -38,7 +38,8 @@ def sql_in(application, scope, call, argument):
     """Returns the values that look like SQL, of all that one argument may pass."""
     node = argument.value if isinstance(argument, (ast.Starred, ast.keyword)) else argument
     try:
-        values = [value for [values] in application.evaluate_together(scope, call, [node]) for value in values]
+        with application.forgetting_cycles():
+            values = [value for [values] in application.evaluate_together(scope, call, [node]) for value in values]
     except TOO_COMPLEX:
         # It may be SQL, made from any of the literals in it.
         return [Partial("", frozenset(ast.walk(node)), frozenset([node]))]
