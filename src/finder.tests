@@ -493,3 +493,14 @@ test "SQL is followed to an unknown call around a cycle of imports" {
   ]
   expect Finder.find_calls(sources, []).map(call => "{call.site}") == ["ajustes.py:3 <module>"]
 }
+
+test "an argument that Python can't print doesn't stop the search" {
+  huge = "0x" + "f".repeat(5000)
+  expression = each(
+    "Q + (x{" - x".repeat(1500)})",
+    "Q + (x - {huge})",
+    "'SELECT %s %s' % ({huge}, x)",
+    "'SELECT \{{"1".repeat(5000)}}'.format(x)",
+  )
+  expect queries(sharing_sql("enviar({expression})")) == "SELECT a FROM t | ?"
+}

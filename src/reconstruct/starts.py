@@ -3,6 +3,7 @@ import ast
 import itertools
 import math
 import re
+from contextlib import suppress
 
 from .drivers import last_name, looks_like_sql
 from .expressions import STRING_FUNCTIONS, NotKnown, items_at, origins_of
@@ -60,10 +61,11 @@ def known_part(scope, node, operands):
     if not ingredients.strip("<>"):  # No text went into it, so it may well be a number.
         return Unknown(node)
 
-    for piece in pieces(node, operands):
-        start += start_of(piece)
-        if not (isinstance(piece, Constant) and isinstance(piece.value, str)):
-            break
+    with suppress(ValueError):  # A number in a field may have more digits than Python converts.
+        for piece in pieces(node, operands):
+            start += start_of(piece)
+            if not (isinstance(piece, Constant) and isinstance(piece.value, str)):
+                break
     return Partial(start, origins_of(operands), (scope, node), ingredients)
 
 

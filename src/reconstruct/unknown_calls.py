@@ -65,5 +65,9 @@ def expression_identity(scope, node):
     parts = list(ast.walk(node))
     if any(map(is_unfollowed_call, parts)):
         return node
+    try:
+        written = ast.dump(node)
+    except (RecursionError, ValueError):  # It's too deep, or has too long a number.
+        return node
     variables = [(scope.owner_of(part.id), part) for part in parts if isinstance(part, ast.Name)]
-    return ast.dump(node), *((owner, owner.last_change(name.id, name)) for owner, name in variables if owner)
+    return written, *((owner, owner.last_change(name.id, name)) for owner, name in variables if owner)
