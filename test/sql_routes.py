@@ -28,12 +28,14 @@ SQL = [
     "with p as (values (1)) table p",
     "TRUNCATE parcelas",
 ]
-PROSE = ["select a parcel", "update failed", "with no area", "can't delete from here"]
+
+# No piece of these is SQL, since a text's other piece may be left out on a path that isn't run.
+PROSE = ["select a parcel", "update failed", "with no area", "nobody is allowed to delete from here"]
 LEADS = ["", "", "", " ", "\n\t", "\f", "(", "/* a */", "-- a\n"]
 
 # In these, IN is an expression for the text, OUT is a new name and OTHER is one more.
 JOINS = ["IN + REST", "f'{IN}{REST}'", "'%s%s' % (IN, REST)", "'{}{b}'.format(IN, b=REST)", "''.join([IN, REST])"]
-EXPRESSIONS = ["IN", "str(IN)", "(IN if t else '')", "('', IN)[1]", "{'a': IN}['a']", "IN + ''"]
+EXPRESSIONS = ["IN", "str(IN)", "(IN if t else '')", "('' if not t else IN)", "('', IN)[1]", "{'a': IN}['a']"]
 FINISHES = ["IN", "IN.strip()", "IN.upper()", "IN + t", "f'{IN} {t}'", "IN.replace('@', t)", "' '.join([IN, *t])"]
 
 # Some statements, and the expression that has the text after them.
@@ -49,6 +51,7 @@ VARIABLES = [
 ]
 CLASSES = [
     ("class OTHER:\n    OUT = IN", "OTHER.OUT"),
+    ("class OTHER:\n    OUT = ('', IN)", "OTHER.OUT[1]"),
     ("class OTHER:\n    class OTHER_:\n        OUT = IN", "OTHER.OTHER_.OUT"),
     ("class OTHER:\n    OUT = IN\nOTHER_ = OTHER", "OTHER_.OUT"),
 ]
