@@ -59,6 +59,25 @@ def update():
     return f"UPDATE {table} SET {rng.choice(TABLES[table])} = {column(sources)} WHERE {condition(sources, 0)}"
 
 
+def nested():
+    """A query that's made of others. Each column of a subquery is used, or SQLite might not look at it."""
+    table, other = rng.sample(list(TABLES), 2)
+    own, inner = [(table, table)], [(other, "a")]
+    part = f"SELECT {column(inner)} AS n FROM {other} a WHERE {condition(inner, 1)}"
+    return rng.choice([
+        f"{part} {rng.choice(['UNION', 'UNION ALL', 'EXCEPT'])} SELECT {column(own)} FROM {table}",
+        f"SELECT x.n FROM ({part}) x LEFT JOIN {table} ON {condition(own, 1)}",
+        f"WITH x AS ({part}) SELECT * FROM x, {table} WHERE n > {column(own)}",
+        f"WITH {table} AS (SELECT {column(inner)} AS n FROM {other} a) SELECT * FROM {table}",
+        f"WITH RECURSIVE x (m) AS ({part} UNION SELECT {column(own)} FROM {table}, x WHERE m) SELECT m FROM x",
+        f"SELECT DISTINCT 1 FROM {table} GROUP BY {column(own)} HAVING max({column(own)}) LIMIT 1 + EXISTS ({part})",
+        f"SELECT CASE {column(own)} WHEN 1 THEN ({part}) END, sum(1) OVER (ORDER BY {column(own)}) FROM {table}",
+        f"INSERT INTO {table} VALUES (({part}){', 1' * (len(TABLES[table]) - 1)})",
+        f"DELETE FROM {table} WHERE {condition(own, 1)} RETURNING {rng.choice(['*', column(own)])}",
+        f"UPDATE {table} SET {rng.choice(TABLES[table])} = n FROM ({part}) x RETURNING {column(own)}",
+    ])
+
+
 def block(depth):
     return "".join(statement(depth) for _ in range(rng.randint(1, 3)))
 
@@ -100,6 +119,8 @@ def observe(function):
         verb = {sqlite3.SQLITE_READ: "reads", sqlite3.SQLITE_UPDATE: "writes"}.get(action)
         if verb and name:
             used.add((verb, f"{table}.{name}"))
+        elif action in (sqlite3.SQLITE_INSERT, sqlite3.SQLITE_DELETE):
+            used.update(("writes", f"{table}.{each}") for each in TABLES[table])
         return sqlite3.SQLITE_OK
 
     database = sqlite3.connect(":memory:")
@@ -134,10 +155,21 @@ def read_map():
     return uses, listed
 
 
+def read_impact(change):
+    """Returns the functions under each heading of an impact list."""
+    command = [os.environ["PROGRAM"], "impact", "-l", "tablas.sql", "-c", change, "app.py"]
+    listed = defaultdict(set)
+    for heading, *lines in map(str.splitlines, subprocess.check_output(command, text=True).split("\n\n")):
+        listed[heading] = {line.split()[1].rstrip(":") for line in lines}
+    return listed
+
+
 bodies = {}
 for number in range(FUNCTIONS):
     bodies[f"plain{number}"] = f"c.execute({rng.choice([select, select, update])()!r})\n"
     bodies[f"built{number}"] = f"item, items = '1', ['1']\n{block(0)}{block(0)}"
+for number in range(FUNCTIONS):
+    bodies[f"plain_nested{number}"] = f"c.execute({nested()!r})\n"
 
 code = "from contextlib import suppress\n"
 code += "".join(f"def {name}(c, x, y, z):\n{indent(body, '    ')}" for name, body in bodies.items())
@@ -160,3 +192,8 @@ for name, body in bodies.items():
         assert any(map(changes_variable, blocks)), context
     else:
         assert used <= uses[name], context
+
+# An impact list has just the functions that the map has for its column, and every unchecked one.
+impact = read_impact("titulares.id")
+assert impact["Affected"] == {name for name in uses if any(used == "titulares.id" for _, used in uses[name])}
+assert impact["Unchecked"] == listed["Unchecked"]
