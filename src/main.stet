@@ -137,6 +137,10 @@ fn run(options: Options) -> u8 {
 }
 
 fn main() -> u8 {
+  // The application is only read.
+  claim never uses files except [files.read]
+  claim never uses programs
+
   claim every run(_) returned code { result == code }
   claim if run failed { result == 2 }
 

@@ -31,6 +31,19 @@ expect_text out 'reads     app/viejo.py:3 <module>'
 expect_text out "app/linked:1 <file>: can't be read"
 expect_text out "app/broken.py:1 <file>: can't be read"
 
+# The application isn't run or changed, even from inside it, where its modules have names that the
+# tool's own Python imports. If one were imported, there would be no report.
+mkdir -p trap/reconstruct
+for name in ast textwrap finder sitecustomize reconstruct/__init__; do
+  printf 'import os\nos._exit(3)\nc.execute("SELECT id FROM parcelas")\n' > "trap/$name.py"
+done
+cp -R trap untouched
+cd trap
+"$PROGRAM" check --layout ../tablas.sql . > ../out
+cd ..
+expect_text out 'Found 5 queries, 0 with problems.'
+diff -r trap untouched
+
 expect_exit 2 "$PROGRAM" map --layout tablas.sql missing
 expect_text err 'no such file or folder'
 
