@@ -202,3 +202,20 @@ test "an alias means the innermost table that has it" {
   expect reads("select zonas.zona_id from parcelas join zonas using (zona_id)")
     == "parcelas.zona_id zonas.zona_id"
 }
+
+test "a column is read in clauses that SQLite's test can't try" {
+  sql = each(
+    "select distinct on (area) 1 from parcelas",
+    "select 1 offset (select area from parcelas) rows",
+    "select 1 from parcelas fetch first (area) rows only for update skip locked",
+    "select (array[1])[area] from parcelas",
+    "select \"Area\" from (select area from parcelas)",
+    "select percentile_cont(0.5) within group (order by area) from parcelas",
+    "insert into parcelas as p (id) values (1) on conflict do update set id = p.area",
+  )
+  expect reads(sql) == "parcelas.area"
+}
+
+test "a star reads each column in any function but COUNT" {
+  expect reads("select json_object(*) from zonas") == "zonas.nombre zonas.zona_id"
+}
