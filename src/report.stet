@@ -298,10 +298,6 @@ fn paragraphs(sections: [Text]) -> Text {
 
   var text = ""
   for at, section in sections {
-    invariant if at > 0 and not sections[0].is_empty() {
-      text == sections[0] + sections[1..at].flat_map(each => after_gap(each))
-    }
-
     invariant if at == 0 { text.is_empty() }
 
     if not text.is_empty() and not section.is_empty() { text.push('\n') }

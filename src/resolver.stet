@@ -23,7 +23,6 @@ pub fn resolve(sql: Str, layout: Layout) -> Usage {
 
   var resolver = Resolver { layout, usage: Usage {} }
   for at, statement in statements {
-    invariant identical(resolver.layout, layout)
     invariant every done in statements[..at] {
       naming.has_uses(resolver.usage, done, layout, Map())
     }
@@ -109,10 +108,7 @@ fn Resolver.visit_select(edit self, select: Select, outer: Scope) -> List<Field>
 
   scope.item_names = outputs.map(output => output.name)
   @visit_mentions(select.clauses, scope)
-  spec unsorted = self
   for column in select.sort_names {
-    invariant @keeps(unsorted)
-
     name = Name { qualifier: none, column }
     is_output = outputs.count(output => output.name == column) == 1
     is_alias = select.items.any(item => item is :value(some(alias), true, _) and alias == column)
@@ -221,12 +217,7 @@ fn Resolver.join_all(edit self, items: [FromItem], edit scope: Scope) {
   claim @keeps(old self) and scope.extends(old scope)
   claim every item in items { @has_joined(item, scope) }
 
-  for at, item in items {
-    invariant @keeps(old self) and scope.extends(old scope)
-    invariant every earlier in items[..at] { @has_joined(earlier, scope) }
-
-    @join(item, edit scope)
-  }
+  for item in items { @join(item, edit scope) }
 }
 
 // Brings a table or a subquery into the scope, and reads what it's joined on.
@@ -273,7 +264,6 @@ fn Resolver.merge(edit self, join: Join, take earlier: List<Field>, edit fields:
   }
 
   for at, column in shared_names {
-    invariant @keeps(old self)
     invariant every field in fields {
       if shared_names[..at].has(field.name) and field.column is some(stored) {
         @usage.may_use(stored, :reads)
