@@ -11,6 +11,14 @@ Column is Shown {
 pub data Layout { tables: Map<Text, List<Text>> }
 
 pub fn Layout.columns(self) -> List<Column> {
+  claim every table, names in @tables {
+    every name in names { result.has(Column { table, name }) }
+  }
+
+  claim every column in result {
+    @tables.get(column.table) is some(names) and names.has(column.name)
+  }
+
   var columns = List<Column>()
   for table, names in @tables {
     for name in names { columns.push(Column { table, name }) }

@@ -74,6 +74,11 @@ pub fn check(placeholders: [Placeholder], arguments: Arguments) -> Verdict {
       or placeholders.any(each => each is :numbered(number) and number == passed)
   }
 
+  // Nor does it mix ? with numbers. The claims above already keep names apart from both.
+  claim if result is :fits and placeholders.has(:positional) {
+    placeholders.all(each => each is :positional)
+  }
+
   // The right arguments aren't refused, whether the placeholders have numbers or names.
   claim if arguments is :sequence(passed)
       and placeholders.all(each => each is :numbered(number) and number <= passed)

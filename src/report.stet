@@ -50,6 +50,8 @@ fn users_by_column(queries: [Query]) -> Map<Column, List<Text>> {
 }
 
 fn use_line(query: Query, use: Use) -> Text {
+  claim result.ends_with(" {query.site}")
+
   "{verb(use.access, use.is_certain).pad_end(9)} {query.site}"
 }
 
