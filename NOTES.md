@@ -1,5 +1,8 @@
 # Notes
 
+## Open question
+- Should a skipped number be a mismatch? `$1, $3` with three arguments is passed as correct, since numbered placeholders take as many as the highest, though the second argument is never used. SQLite accepts that for `?1, ?3`, but PostgreSQL may refuse it, and a strict reading of rule 5 would too.
+
 ## Rules that must always hold
 1. A function that reads or writes a column is on that column's impact list, and one that has nothing to do with it isn't listed as affected.
 2. A query that can't be reconstructed or parsed is on every impact list, as unchecked.
@@ -40,6 +43,7 @@
 ### Unknown calls
 - One is listed unless every SQL text that it may be given also goes to a known call in its function. A lambda or a comprehension is part of the function around it, and a nested `def` isn't.
 - Two texts with an unknown part are the same SQL only if one expression made both, or two that are written alike, with no unknown call in them and no variable changed in between. Starting alike isn't enough.
+- An import of a package's module is followed even if its `__init__.py` imports that module too. A known call's query is unchecked there.
 - What `*` or `**` spreads counts as arguments.
 - `callproc`, `copy_expert` and the others that are always unchecked count as known calls.
 - `append` and `extend` only build a query when they're a statement on a plain variable, so `self.cola.append(MEDIR)` is an unknown call.

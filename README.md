@@ -57,8 +57,8 @@ A string that looks like SQL, and isn't traced to any call, is listed where it's
 
 - What an ORM, a trigger or a stored function does, and a variable that's changed by reflection, such as `setattr`.
 - An unknown call whose SQL doesn't look like SQL. It has to start with `SELECT`, `UPDATE` or `TRUNCATE` in capitals, or in any case with `select … from`, `update … set`, `delete from`, `with … as (`, or `insert`, `replace` or `merge` and `into`. So `CALL medir()` is missed, and so are bytes.
-- One where something unknown comes before that much is seen, as in `prefijo + MEDIR` or `f"select {campos} from parcelas"`, or whose first word is made by `replace` or from three or more pieces.
-- One whose SQL arrives by a way that isn't followed, such as a parameter, a function's result, a file, an object's attribute, `import *`, or a list or dict that other code could change.
+- One where something unknown comes before that much is seen, as in `prefijo + MEDIR` or `f"select {campos} from parcelas"`, or whose first word is made by `replace`, by cutting a longer word, or from three or more pieces. The same goes if `strip` or `replace` takes away what's before that word, and the rest of the literal doesn't look like SQL by itself.
+- One whose SQL arrives by a way that isn't followed, such as a parameter, a function's result, a file, an object's attribute, `import *`, an import that several files fit, or a list or dict that other code could change.
 - One that's given its SQL inside a list or a dict, as in `enviar([MEDIR])`.
 - A method of yours that looks like a call that builds a query, as `db.replace(MEDIR, filas)` and `cola.append(MEDIR)` do.
 
@@ -66,12 +66,40 @@ In those cases the string may be listed where it's written, but don't count on i
 
 ## What's proved
 
-- A call that couldn't be reconstructed, or whose SQL can't be parsed, is marked as unchecked, and every unchecked query is chosen for every impact list.
-- A query that was found to use a changing column is chosen for the impact list, and none is chosen unless it was found to use something that changes.
-- A bare `*` reads every column of the tables that were found in its query.
+The proofs start from the calls that Python found and the statements that the parser made of them, and end at standard output and the exit code.
+
+**Columns**
+- A `SELECT` is recorded as reading, or maybe reading, each column of its own tables that its select list, `WHERE`, `GROUP BY` or `HAVING` names, whether by `name`, `alias.name`, `*` or `alias.*`. So is a write, for its `WHERE`, its `RETURNING` and the values that it sets. A table that isn't in the layout leaves the query unchecked.
+- A write is recorded as writing, or maybe writing, each column that it assigns, and every column if it adds or removes whole rows. This leaves out a table that it joins by `USING` or `NATURAL`.
+- `*` stands for just the columns of the query's own tables, and `alias.*` for just those of the innermost table with that alias. `alias.name` never means a column under another alias.
 - A name's candidates are all the matching columns of the innermost query that has any. If there are several, each is recorded as a possible use, and the ambiguity is recorded with them all.
-- With `?` or `%s`, a tuple or a list is passed as correct exactly when it has one argument for each placeholder that was found. In any style, a call that's passed as correct leaves none of those without a value.
 
-The rest is only tested: finding and reconstructing calls, choosing the unknown calls to list, finding placeholders, parsing, putting a query's tables in scope, matching `alias.name` and `alias.*`, gathering the uses of a whole query, and printing. One test runs thousands of generated functions, and compares the map with the columns that SQLite says they used. Another compares the unknown calls that are listed with those that really got SQL.
+Those hold for each `SELECT` or write that's looked at, and nothing that's recorded is lost afterward. It's only tested that every subquery and each part of a `UNION` or a `WITH` is looked at, that the names in `ON`, `USING` and `ORDER BY` and those of an outer query are, and that no other column is recorded.
 
-The application is only parsed. The runtime lets the program read just the paths that it's given and write no file, and the Python half runs in a sandbox.
+**Arguments**
+- With `?` or `%s`, a tuple or a list is passed as correct exactly when it has one argument for each placeholder that was found. With numbers, it's exactly when it has as many as the highest. With names, a dict is passed as correct exactly when it has them all.
+- Mixed styles, and arguments that couldn't be counted, are never passed as correct.
+
+**Reports**
+- A call has all the uses, tables, ambiguous names and verdicts on arguments that any of its variants has, and no others. It's unchecked if it couldn't be reconstructed, or if any variant can't be parsed or is otherwise unchecked.
+- The printed impact list has a line under "Affected" for each query that was found to use a changing column or table, and for no other. A `--change` is taken for the table or column of that name, or is refused.
+- All three commands print a line for every unchecked query. `map` and `check` print every ambiguous name with its candidates, and `impact` prints those of the affected queries.
+- `map` prints each use under its column. `check` prints each call whose arguments don't fit or can't be counted.
+- Once it has printed its report, `check` exits with 1 if some query is unchecked, has an ambiguous name or has arguments that don't fit, and otherwise with 0.
+
+The counts in a report's first line, the words that describe a use or a problem, and that `map` and `check` print nothing more, are only tested.
+
+## What's only tested
+
+Reading the options, the layout and the files, finding placeholders and parsing SQL are only tested. So is the whole Python half: finding and reconstructing calls, counting their arguments, and choosing the unknown calls to list. Besides the examples in src/, these scripts in test/ each try thousands of generated cases.
+
+| Script | What it compares |
+|-|-|
+| against_sqlite.py | the map and an impact list, with the columns that SQLite says were used |
+| arguments.py | what `check` says of arguments, with what SQLite says |
+| unknown_calls.py | the unknown calls that are listed, with those that really got SQL, through conditions, loops and handlers |
+| sql_routes.py | the same, for every kind of SQL, split in two and passed through variables, classes and imports |
+| every_call.py | the unknown calls that are listed, with those that a slow search of every call finds |
+| known_calls.py | what's reported for known calls, with and without the search for unknown ones |
+
+The application is only parsed. The compiler checks that the Stet half writes no file and runs no program. At run time it may read just the paths that it's given, and the Python half runs in a sandbox. That the Python half runs none of the application is only tested.
