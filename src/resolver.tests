@@ -219,3 +219,12 @@ test "a column is read in clauses that SQLite's test can't try" {
 test "a star reads each column in any function but COUNT" {
   expect reads("select json_object(*) from zonas") == "zonas.nombre zonas.zona_id"
 }
+
+test "a column isn't missed for having a name that can be a keyword" {
+  hitos = layout.parse("create table hitos (x, date, localtime, leading)")
+  (item, column) =
+    each(("localtime", "localtime"), ("max(leading)", "leading"), ("date 'Fecha'", "date"))
+  expect listed(resolve("select {item} from hitos", hitos), :reads) == "hitos.{column}"
+  expect resolve("select x 'Este' from hitos", hitos).unchecked is not none
+  expect resolve("select x'ff', date '2020-01-01' from hitos", hitos) == Usage { tables: ["hitos"] }
+}
