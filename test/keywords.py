@@ -1,0 +1,51 @@
+#!/usr/bin/env python3
+"""Names a column after each word in the parser's source, and asks SQLite which queries read it.
+
+The words come from the source so that a keyword that's added later is tried too.
+"""
+import os
+import re
+import sqlite3
+import subprocess
+from contextlib import suppress
+from pathlib import Path
+
+SOURCE = Path(__file__).resolve().parent.parent / "src"
+PARSER = "".join((SOURCE / f"{name}.stet").read_text() for name in ["tokens", "expressions", "parser", "writes"])
+WORDS = sorted({*re.findall(r"[a-z][a-z_]*", PARSER), *"abcdefghijklmnopqrstuvwxyz"})
+
+# Each # is the word.
+EXPRESSIONS = ["#", "# 'Nombre'", "1 + # 'Nombre'", "# - 1", "max(#)", "trim(# - 1)", "max(DISTINCT #)", "(SELECT #)"]
+QUERIES = ["SELECT {} FROM t_#", "SELECT 1 FROM t_# GROUP BY {}", "SELECT 1 FROM t_# ORDER BY {}"]
+
+
+def is_read(database, sql):
+    columns = []
+
+    def authorize(action, _, column, *__):
+        columns.append(action == sqlite3.SQLITE_READ and column)
+        return sqlite3.SQLITE_OK
+
+    database.set_authorizer(authorize)
+    database.execute(sql)
+    return any(columns)
+
+
+layout, cases = [], []
+for word in WORDS:
+    layout.append(f'CREATE TABLE t_{word} ("{word}");\n')
+    database = sqlite3.connect(":memory:")
+    database.execute(layout[-1])
+    for sql in (query.format(each).replace("#", word) for query in QUERIES for each in EXPRESSIONS):
+        with suppress(sqlite3.OperationalError):  # SQLite reserves the word, or refuses the query.
+            cases.append((sql, is_read(database, sql)))
+
+Path("tablas.sql").write_text("".join(layout))
+Path("app.py").write_text("".join(f"c.execute({sql!r})\n" for sql, _ in cases))
+output = subprocess.check_output([os.environ["PROGRAM"], "map", "-l", "tablas.sql", "app.py"], text=True)
+reading = set(map(int, re.findall(r"(?m)^  reads +app.py:(\d+)", output)))
+unchecked = set(map(int, re.findall(r"(?m)^  app.py:(\d+)", output)))
+
+wrong = [sql for line, (sql, reads) in enumerate(cases, 1) if line not in unchecked and reads != (line in reading)]
+assert not wrong, f"the map is wrong for {len(wrong)} of {len(cases)} queries: {wrong}"
+assert len(reading) > len(cases) * 0.8, "too few queries were understood to show anything"
