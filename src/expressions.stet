@@ -11,10 +11,7 @@ const reserved = word_set("""
   on or order outer returning right select set then union using values when where window with
   """)
 
-const constants = word_set("""
-  null true false default current_date current_time current_timestamp current_user localtime
-  localtimestamp
-  """)
+const constants = word_set("null default current_date current_time current_timestamp")
 
 const operators = word_set("""
   + - * / % %% ^ & | = < > <= >= <> != || && @> <@ <-> -> ->> ~ ~* !~ !~*
@@ -88,7 +85,7 @@ fn read_operand(edit input: Reader, edit found: List<Mention>) {
     return input.need("]")
   }
 
-  if eat_constant(edit input) { return }
+  if eat_constant(edit input, edit found) { return }
   if input.eat_any(["left (", "right (", "all (", "values ("]) {
     return read_call(edit input, edit found)
   }
@@ -112,12 +109,34 @@ fn read_operand(edit input: Reader, edit found: List<Mention>) {
   read_call(edit input, edit found)
 }
 
-fn eat_constant(edit input: Reader) -> Bool {
+// Consumes one of these words, which SQLite doesn't reserve.
+fn eat_keyword(edit input: Reader, words: [Str], edit found: List<Mention>) -> Bool {
+  some(:word(word)) = input.peek() else return false
+  if not input.eat_any(words) { return false }
+  found.push(:keyword(word))
+  true
+}
+
+fn eat_constant(edit input: Reader, edit found: List<Mention>) -> Bool {
+  if eat_keyword(
+    edit input,
+    ["true", "false", "current_user", "localtime", "localtimestamp"],
+    edit found,
+  ) {
+    return true
+  }
+
   is_interval =
     input.sees("interval") and input.peek(1) is some(:string | :number | :placeholder(_))
-  has_prefix =
-    input.peek(1) == :string and input.sees_any(["date", "time", "timestamp", "e", "n", "x", "b"])
-  if is_interval or has_prefix { input.advance() }
+  is_date = input.peek(1) == :string and input.sees_any(["date", "time", "timestamp"])
+  if is_interval or is_date {
+    word = input.name()
+
+    // Unlike `date '2020-01-01'`, `date 'Fecha'` may be a column and its alias.
+    if input.rest().bytes is ['\'', first, ..] and not first.is_digit() {
+      found.push(:keyword(word))
+    }
+  }
 
   match input.peek() {
     some(:string | :number | :placeholder(_)) => input.advance()
@@ -158,7 +177,8 @@ fn read_case(edit input: Reader, edit found: List<Mention>) {
 fn read_call(edit input: Reader, edit found: List<Mention>) {
   if parser.sees_query(input) { return read_parenthesized(edit input, edit found) }
 
-  _ = input.eat_any(["distinct", "all", "both", "leading", "trailing"])
+  _ = input.eat_any(["distinct", "all"])
+    or eat_keyword(edit input, ["both", "leading", "trailing"], edit found)
   while not input.sees(")") {
     read(edit input, edit found)
     skip_sort_direction(edit input)
@@ -178,7 +198,7 @@ fn read_window(edit input: Reader, edit found: List<Mention>) {
   }
 
   if input.eat_any(["rows", "range"]) {
-    while eat_constant(edit input)
+    while eat_constant(edit input, edit found)
       or input.eat_any(["between", "and", "unbounded", "preceding", "following", "current row"]) {}
   }
 

@@ -10,6 +10,11 @@ pub fn Reader.is_at_end(self) -> Bool { @position >= @tokens.size }
 
 pub fn Reader.peek(self, ahead: Size = 0) -> Kind? { @tokens.get(@position + ahead)?.kind }
 
+// The SQL as it's written, from the next token on.
+pub fn Reader.rest(self) -> Str { @sql[@offset()..] }
+
+fn Reader.offset(self) -> Size { @tokens.get(@position)?.offset else @sql.size }
+
 pub fn Reader.advance(edit self) { @position += 1 }
 
 // Whether these keywords or symbols come next. Spaces separate them, as in "group by".
@@ -73,7 +78,7 @@ pub fn Reader.skip(edit self) {
 }
 
 pub fn Reader.error(self, message: Str) -> scan.ParseError {
-  scan.new(@sql).error_at(@tokens.get(@position)?.offset else @sql.size, message)
+  scan.new(@sql).error_at(@offset(), message)
 }
 
 pub fn Reader.unexpected(self, wanted: Str) -> scan.ParseError {

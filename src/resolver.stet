@@ -206,6 +206,10 @@ fn Resolver.visit_mentions(edit self, mentions: [Mention], scope: Scope) {
   for mention in mentions {
     match mention {
       :column(name) => @usage.add_name(scope, name, :reads)
+      :keyword(column) => {
+        name = Name { qualifier: none, column }
+        if not scope.candidates(name).is_empty() { @usage.add_name(scope, name, :reads) }
+      }
       :star(qualifier) => @usage.add_star(scope, qualifier)
       :subquery(statement) => _ = @visit(statement, scope)
     }

@@ -9,7 +9,11 @@ Name is Shown {
   }
 }
 
-pub type Mention = column(Name) | star(qualifier: Text?) | subquery(Statement)
+pub type Mention =
+  | column(Name)
+  | keyword(Text)  // a word that some database takes for a column, if a table has one of that name
+  | star(qualifier: Text?)
+  | subquery(Statement)
 
 // An entry in a select list. `name` is what the result calls it, if it has a name.
 pub type Item = star(qualifier: Text?) | value(name: Text?, is_alias: Bool, mentions: List<Mention>)

@@ -104,6 +104,10 @@ fn eat_number(edit input: scan.Scanner) -> Bool {
 }
 
 fn eat_string(edit input: scan.Scanner) -> Bool {
+  if input.rest.bytes is ['b' | 'B' | 'e' | 'E' | 'n' | 'N' | 'x' | 'X', '\'', ..] {
+    _ = input.next()
+  }
+
   if input.eat("'") {
     _ = read_quoted(edit input, "'")
     return true
