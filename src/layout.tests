@@ -49,3 +49,25 @@ test "a layout that would be misread is refused, with its line" {
   expect refusal("create table t (a);\nalter table t {change};")
     == "2: make this change in the CREATE TABLE statement"
 }
+
+test "no column is lost, cut short or made up" {
+  (definitions, expected) = each(
+    ("n° int, área_m² int, precio$m2 int", "t.n° t.área_m² t.precio$m2"),
+    ("a int, key geometry(Point, 4326)", "t.a t.key"),
+    ("a int, fulltext por_a (a), key k using btree (a)", "t.a"),
+    ("a int # uno, dos\n, b int", "t.a t.b"),
+  )
+  expect columns_in("create table t ({definitions})") == expected
+}
+
+test "a layout isn't accepted with some of its columns missing" {
+  expect refusal(`create table t (a int comment 'd\'agua', b int comment 'd\'agua')`)
+    == `1: write '' in place of \'`
+  expect refusal("create table t (a int) as select b from u")
+    == "1: list the columns of t in place of AS SELECT"
+}
+
+test "a column's name isn't taken for a change to its table" {
+  expect columns_in("create table t (change int); alter table t add check (change > 0)")
+    == "t.change"
+}
