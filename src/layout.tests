@@ -71,3 +71,55 @@ test "a column's name isn't taken for a change to its table" {
   expect columns_in("create table t (change int); alter table t add check (change > 0)")
     == "t.change"
 }
+
+test "a table has just the columns that it was written with, whatever is around them" {
+  name = each(
+    "b",
+    "n°",
+    "m²",
+    "a\u{301}rea",
+    "p$",
+    "key",
+    "index",
+    "fulltext",
+    "spatial",
+    "exclude",
+    "change",
+    "generated",
+  )
+  definition = each(
+    "",
+    "varchar(20)",
+    "geometry(Point, 4326)",
+    "int references u (a)",
+    "int comment 'd''agua, (x'",
+    `text default '\'::text`,
+    "int # d'agua, (x\n",
+    "int -- d'agua, (x\n",
+    "json check (a #> 'x' is null)",
+  )
+  constraint = each(
+    "primary key (a)",
+    "key (a)",
+    "key k (a(10))",
+    "index k ((a + 1))",
+    "key k using btree (a)",
+    "fulltext k (a)",
+    "spatial key k (a)",
+    "exclude (a with =)",
+    "exclude using gist (a with =)",
+  )
+  sql = "\u{feff}# create table vieja (a);\ncreate table t (a int, {name} {definition}, {constraint}, z int) engine = x;"
+  harmless = "alter table only t alter column {name} drop default, add {constraint}, drop key k;"
+  expect columns_in(sql + harmless) == "t.a t.{name} t.z"
+
+  for change in [
+    "add {name} {definition}",
+    "drop {name}",
+    "drop {name} cascade",
+    "change {name} c int",
+  ] {
+    expect refusal("{sql} alter table t add {constraint}, {change};")
+      .ends_with("make this change in the CREATE TABLE statement")
+  }
+}
