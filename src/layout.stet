@@ -30,12 +30,13 @@ pub fn Layout.columns(self) -> List<Column> {
 // Statements that don't define columns are passed over, so that a schema dump can be used as it is.
 // Those that define them in any other way are refused, or a `*` would stand for too few columns.
 pub fn parse(sql: Str) -> Layout {
-  var input = Reader(sql), layout = Layout { tables: Map() }
+  var input = Reader(sql, has_hash_comments: true), layout = Layout { tables: Map() }
+  refuse_escaped_quotes(input, sql)
   while not input.is_at_end() {
     if input.eat_any(["create table", "create unlogged table", "create foreign table"]) {
       read_table(edit input, edit layout)
     } else if input.eat("alter table") {
-      skip_alteration(edit input)
+      skip_alteration(edit input, layout)
     } else {
       input.advance()
     }
@@ -43,6 +44,21 @@ pub fn parse(sql: Str) -> Layout {
 
   if layout.tables.is_empty() { fail input.error("there's no CREATE TABLE statement") }
   layout
+}
+
+// MySQL doesn't end a string at \', so we could take columns for part of a string. Where others do
+// end one there, as in '\'::text, some punctuation follows.
+fn refuse_escaped_quotes(take input: Reader, sql: Str) {
+  while not input.is_at_end() {
+    is_quoted = input.peek() == :string and not input.rest().starts_with("$")
+    start = input.offset()
+    input.advance()
+    if is_quoted
+        and sql[start..input.offset()].contains(`\'`)
+        and not input.sees_any([",", ")", ";", "::", "||"]) {
+      fail input.error(`write '' in place of \'`)
+    }
+  }
 }
 
 fn read_table(edit input: Reader, edit layout: Layout) {
@@ -57,7 +73,7 @@ fn read_table(edit input: Reader, edit layout: Layout) {
       fail input.error("list the columns of {table} in place of LIKE")
     }
 
-    if not sees_constraint(input) {
+    if not sees_constraint(input, columns) {
       name = input.name()
       if columns.has(name) { fail input.error("{table} has two columns named {name}") }
       columns.push(name)
@@ -72,39 +88,54 @@ fn read_table(edit input: Reader, edit layout: Layout) {
     fail input.error("list the columns of {table} in place of INHERITS")
   }
 
+  while not sees_end(input) {
+    if input.sees_any(["as", "select"]) {
+      fail input.error("list the columns of {table} in place of AS SELECT")
+    }
+
+    input.advance()
+  }
+
   layout.tables[table] = columns
 }
 
-fn sees_constraint(input: Reader) -> Bool {
-  if input.sees_any(["key", "index"]) { return sees_index(input) }
-  input.sees_any([
-    "constraint", "primary key", "foreign key", "unique", "check", "exclude using", "fulltext key",
-    "fulltext index", "spatial key", "spatial index",
-  ])
+fn sees_constraint(input: Reader, columns: [Text]) -> Bool {
+  if input.sees_any(["constraint", "primary key", "foreign key", "unique", "check"]) { return true }
+  if not input.sees_any(["key", "index", "fulltext", "spatial", "exclude"]) { return false }
+
+  // Those words may start `KEY por_zona (zona)`, or a column such as `key geometry(Point)`.
+  match (input.peek(1), input.peek(2), input.peek(3)) {
+    (some(:symbol("(") | :word("key" | "index" | "using")), _, _) => true
+    (_, some(:word("using")), _) | (_, some(:symbol("(")), some(:symbol("("))) => true
+    (_, some(:symbol("(")), some(:word(name) | :quoted(name))) => columns.has(name)
+    else => false
+  }
 }
 
-// Tells MySQL's `KEY por_zona (zona)` from a column such as `key varchar(20)`.
-fn sees_index(input: Reader) -> Bool {
-  [1, 2].any(ahead => {
-    input.peek(ahead) == :symbol("(") and input.peek(ahead + 1) is some(:word(_) | :quoted(_))
-  })
-}
-
-fn skip_alteration(edit input: Reader) {
-  while not input.is_at_end() and not input.sees(";") {
+fn skip_alteration(edit input: Reader, layout: Layout) {
+  while input.eat_any(["if exists", "only"]) {}
+  columns = layout.tables.get(input.table_name()) else []
+  loop {
     changes_columns = if input.eat("add") {
-      not sees_constraint(input) and not input.sees("generated")
+      not sees_constraint(input, columns)
+    } else if input.eat_any(["drop key", "drop index"]) {
+      sees_end(input) or input.sees_any([",", "cascade", "restrict"])
     } else if input.eat("drop") {
-      not sees_constraint(input) and not input.sees_any(["default", "not null", "index", "key"])
-    } else if input.sees_any(["rename", "change"]) {
-      true
+      not sees_constraint(input, columns)
     } else {
-      input.advance()
-      false
+      input.sees_any(["rename", "change"])
     }
 
     if changes_columns {
       fail input.error("make this change in the CREATE TABLE statement")
     }
+
+    while not sees_end(input) and not input.sees(",") { input.skip() }
+    if not input.eat(",") { return }
   }
+}
+
+// A layout that's written by hand may have no semicolons.
+fn sees_end(input: Reader) -> Bool {
+  input.is_at_end() or input.sees_any([";", "create", "alter table"])
 }

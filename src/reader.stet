@@ -4,7 +4,9 @@ import ./tokens { Kind, Token }
 
 pub type Reader { sql: Str, tokens: List<Token>, pub readonly position: Size = 0 }
 
-pub fn Reader.new(sql: Str) -> Reader { Reader { sql, tokens: tokens.split(sql) } }
+pub fn Reader.new(sql: Str, has_hash_comments: Bool = false) -> Reader {
+  Reader { sql, tokens: tokens.split(sql, has_hash_comments) }
+}
 
 pub fn Reader.is_at_end(self) -> Bool { @position >= @tokens.size }
 
@@ -13,7 +15,7 @@ pub fn Reader.peek(self, ahead: Size = 0) -> Kind? { @tokens.get(@position + ahe
 // The SQL as it's written, from the next token on.
 pub fn Reader.rest(self) -> Str { @sql[@offset()..] }
 
-fn Reader.offset(self) -> Size { @tokens.get(@position)?.offset else @sql.size }
+pub fn Reader.offset(self) -> Size { @tokens.get(@position)?.offset else @sql.size }
 
 pub fn Reader.advance(edit self) { @position += 1 }
 

@@ -27,12 +27,16 @@ const long_symbols: List<Text> = [
   "->>", "<->", "!~*", "->", "::", "<=", ">=", "<>", "!=", "||", "&&", "@>", "<@", "!~", "~*", "%%",
 ]
 
-pub fn split(sql: Str) -> List<Token> {
+pub fn split(sql: Str, has_hash_comments: Bool = false) -> List<Token> {
   var input = scan.new(sql, scan.Comments { line: "--", open: "/*", close: "*/" })
   var tokens = List<Token>()
   while input.skip_to_token() is not none {
     offset = input.offset()
-    tokens.push(Token { kind: read_token(edit input), offset })
+    if has_hash_comments and input.rest.starts_with("#") and not input.rest.starts_with("#>") {
+      _ = input.eat_until('\n')
+    } else {
+      tokens.push(Token { kind: read_token(edit input), offset })
+    }
   }
 
   tokens
@@ -49,7 +53,7 @@ fn read_token(edit input: scan.Scanner) -> Kind {
     }
   }
 
-  word = input.eat_chars_while(is_name_char)
+  word = input.eat_chars_while(char => is_name_char(char) or char == '$')
   if not word.is_empty() { return :word(unicode.lower(word)) }
   for symbol in long_symbols {
     if input.eat(symbol) { return :symbol(symbol) }
@@ -59,7 +63,11 @@ fn read_token(edit input: scan.Scanner) -> Kind {
   :symbol("{char}")
 }
 
-fn is_name_char(char: Char) -> Bool { unicode.is_letter(char) or char.is_digit() or char == '_' }
+// Outside ASCII, a name isn't limited to letters, so n° is one. U+FEFF is a byte-order mark.
+fn is_name_char(char: Char) -> Bool {
+  char is 'a'..='z' | 'A'..='Z' | '0'..='9' | '_'
+    or Int(char) > 127 and not char.is_space() and char != '\u{feff}'
+}
 
 fn eat_placeholder(edit input: scan.Scanner) -> Placeholder? {
   var ahead = input
