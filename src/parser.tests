@@ -79,3 +79,10 @@ test "text that one database runs and another skips is refused" {
   expect refusal(`select 1 where a = '\'' or b -- '`) == `databases disagree on what \' means`
   expect refusal(`select 1 where a like ? escape '\'`) == "accepted"
 }
+
+test "a comment that some database ends elsewhere is refused" {
+  expect refusal("select a -- x\r, b\nfrom t") == "databases disagree on what a lone CR means"
+  expect refusal("select a /* x /* y */ -- */ , b\nfrom t")
+    == "databases disagree on what a nested /* means"
+  expect refusal("select a /*M! , b */ from t") == "databases disagree on what /*M! means"
+}
