@@ -86,3 +86,26 @@ test "a comment that some database ends elsewhere is refused" {
     == "databases disagree on what a nested /* means"
   expect refusal("select a /*M! , b */ from t") == "databases disagree on what /*M! means"
 }
+
+test "a query that's accepted has the names that PostgreSQL's comments leave" {
+  var expression = "a", expected = "a", depth = 0, is_line_comment = false
+  for _ in 0..5 {
+    mark = each("/*", "*/", "--", "\r", "\r\n")
+    match mark {
+      "/*" if not is_line_comment => depth += 1
+      "*/" if depth > 0 => depth -= 1
+      "--" if depth == 0 => is_line_comment = true
+      "\r" | "\r\n" => is_line_comment = false
+      else => {}
+    }
+
+    expression += " {mark} + b"
+    if depth == 0 and not is_line_comment { expected += " b" }
+  }
+
+  if refusal("select 1 where {expression}") == "accepted" {
+    expect names_in(expression) == expected
+  }
+}
+
+expect names_in("a /* x */ + b -- y\r\n + /* z */ c") == "a b c"
