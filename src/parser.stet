@@ -29,10 +29,18 @@ pub fn parse(sql: Str) -> List<Statement> {
   }
 }
 
-// MySQL runs what's in /*! … */, and doesn't end a string at \'. Either could hide a column from
-// us.
+// MySQL runs what's in /*! … */, and doesn't end a string at \'. PostgreSQL nests its comments, and
+// ends a line at a carriage return. Any of those could hide a column from us.
 fn disputed_mark(sql: Str) -> Str? {
   if sql.contains("/*!") { return "/*!" }
+  if sql.contains("/*M!") { return "/*M!" }
+  if sql.contains("--") and sql.count("\r") > sql.count("\r\n") { return "a lone CR" }
+
+  parts = sql.split_text("/*").list()
+  if parts.size > 2 and parts[1..parts.size - 1].any(part => not part.contains("*/")) {
+    return "a nested /*"
+  }
+
   (_, after) = sql.cut_text(`\'`)
   if (try after).contains("'") { `\'` } else { none }
 }
