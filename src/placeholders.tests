@@ -47,3 +47,12 @@ test "a number that's skipped still takes an argument" {
 test "every key is spare if there are no placeholders" {
   expect verdict("select 1", :mapping(["a"])) == "the arguments fit"
 }
+
+test "%(name)s needs its key even inside quotes or a comment" {
+  sql = each("a = %(a)s and b like '%(b)s'", "a = %(a)s -- and b = %(b)s", "b = '%(b)s'")
+  expect verdict(sql, :mapping(["a"])) == "no argument for b"
+  expect verdict("a = %(a)s and b like '%sur'", :mapping(["a"])) == "the placeholders mix styles"
+  expect verdict(each("a = :a and b = '%(b)s'", "b like '%sur'"), :mapping(["a"]))
+    == "the arguments fit"
+  expect verdict("a = 1 -- and b = %(b)s", :sequence(0)) == "the arguments fit"
+}
