@@ -1,4 +1,5 @@
 // Checks a query's placeholders against the arguments that its call passes.
+import scan
 import ./tokens { Placeholder }
 
 pub type Arguments =
@@ -34,17 +35,34 @@ Verdict is Shown {
 
 pub fn Verdict.is_mismatch(self) -> Bool { self is not :fits | :uncounted }
 
-pub fn find(sql: Str) -> List<Placeholder> {
-  var found = List<Placeholder>(), percent_signs = 0
+// A driver that takes %s or %(zona)s doesn't know SQL, so it also fills the one in LIKE '%sur'.
+pub fn find(sql: Str, arguments: Arguments) -> List<Placeholder> {
+  var others = List<Placeholder>(), is_percent_style = false
   for token in tokens.split(sql) {
     :placeholder(placeholder) = token.kind else continue
-    found.push(placeholder)
-    if sql[token.offset..].starts_with("%s") { percent_signs += 1 }
+    if sql[token.offset] == '%' { is_percent_style = true } else { others.push(placeholder) }
   }
 
-  // A driver that takes %s doesn't know SQL, so it also fills the one in LIKE '%sur'.
-  if percent_signs > 0 {
-    for _ in percent_signs..sql.replace("%%", " ").count("%s") { found.push(:positional) }
+  if is_percent_style {
+    others + percent_placeholders(sql)
+  } else if others.is_empty() and arguments is :mapping(_) {
+    percent_placeholders(sql).filter(placeholder => placeholder is :named(_))
+  } else {
+    others
+  }
+}
+
+fn percent_placeholders(sql: Str) -> List<Placeholder> {
+  var input = scan.new(sql), found = List<Placeholder>()
+  while not input.is_at_end() {
+    if input.eat("%s") {
+      found.push(:positional)
+    } else if input.eat("%(") {
+      key = input.eat_until(')')
+      if input.eat(")s") { found.push(:named(key)) }
+    } else if not input.eat("%%") {
+      _ = input.next()
+    }
   }
 
   found

@@ -1,4 +1,4 @@
-fn verdict(sql: Str, arguments: Arguments) -> Text { "{check(find(sql), arguments)}" }
+fn verdict(sql: Str, arguments: Arguments) -> Text { "{check(find(sql, arguments), arguments)}" }
 
 test "each ? or %s takes one argument" {
   sql = each("a = ? and b = '?' and c = ?", "a = %s and b like 'x%%' and c = %s")
