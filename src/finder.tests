@@ -504,3 +504,22 @@ test "an argument that Python can't print doesn't stop the search" {
   )
   expect queries(sharing_sql("enviar({expression})")) == "SELECT a FROM t | ?"
 }
+
+test "a query isn't taken as settled if other code replaces a piece of it" {
+  code = each(
+    "class C(NamedTuple):\n  q: str = 'a'\n  def f(self): c.execute(self.q)",
+    "class C:\n  q = 'a'\n  def f(self): c.execute(self.q)\nBase = C\nclass D(Base): q = 'b'",
+    "def text(q): return q + 'b'\nc.execute(text('a'))",
+    "P = ['a']\nclass C: P += ['b']\nc.execute(''.join(P))",
+    "q = 'a'\nwith x as q, c.execute(q): pass",
+  )
+  expect queries(code).ends_with("?")
+}
+
+test "an import that a Python 2 file fits isn't followed to another file" {
+  expect queries_in_files([
+    ("nuevo/consultas.py", "Q = 'a'"),
+    ("viejo/consultas.py", "Q = 'b'\nprint Q"),
+    ("viejo/f.py", "from consultas import Q\nc.execute(Q)"),
+  ]) == "? | ?"
+}
