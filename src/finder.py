@@ -25,6 +25,7 @@ def find_calls(sources, helpers):
             modules.append(parse_module(source.name, bytes(source.contents)))
         except (SyntaxError, ValueError, RecursionError, MemoryError) as error:
             calls.append(unparsed_file(source.name, error))
+            modules.append(parse_module(source.name, b""))  # An import may still mean this file.
 
     calls += Search(Application(modules), helpers).run()
     gc.freeze()  # Otherwise Python would search the trees as it exits.

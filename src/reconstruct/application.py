@@ -7,12 +7,10 @@ from contextlib import contextmanager
 from functools import partial
 
 from . import expressions, starts
-from .bindings import ClassObject, Imported
+from .bindings import RECEIVERS, ClassObject, FunctionObject, Imported
 from .drivers import last_name
 from .flow import Flow, FlowKeepingStarts
-from .values import Class, Module, Unknown, distinct
-
-RECEIVERS = ("self", "cls")
+from .values import Class, Function, Module, Unknown, distinct
 
 
 class Application:
@@ -52,9 +50,21 @@ class Application:
         return (node for scope in self.scopes for node in scope.nodes if isinstance(node, kind))
 
     def find_base_names(self):
-        """The names of classes that may have a subclass."""
-        names = {last_name(part) for node in self.classes for base in node.bases for part in ast.walk(base)}
-        return names | {node.name for node in self.nodes(ast.alias) if node.asname in names}
+        """The names of classes that may have a subclass, even under another name."""
+        origins = defaultdict(list)
+        for node in self.nodes((ast.alias, ast.Assign, ast.AnnAssign)):
+            if isinstance(node, ast.alias):
+                origins[node.asname].append(ast.Name(node.name))
+            elif node.value and not isinstance(node.value, ast.Call):  # A call gives an instance.
+                for target in node.targets if isinstance(node, ast.Assign) else [node.target]:
+                    origins[last_name(target)].append(node.value)
+
+        names, pending = set(), [base for node in self.classes for base in node.bases]
+        for expression in pending:
+            for name in filter(None, map(last_name, ast.walk(expression))):
+                names.add(name)
+                pending += origins.pop(name, [])
+        return names
 
     def mark_shared_names(self, modules):
         """We don't know what `x` is in `x.name`, so that counts for every module and class."""
@@ -102,6 +112,8 @@ class Application:
                 return distinct(value for each in holders for value in self.attribute(each, name))
             case ClassObject():
                 return [Class(self.classes[node.statement])]
+            case FunctionObject():
+                return [Function()]
             case Imported(0, parts):
                 return [Module(tuple(parts))]
             case Imported(level, parts):
@@ -119,7 +131,7 @@ class Application:
     def attribute(self, holder, name):
         match holder:
             case Class(scope) if name in scope.variables:
-                return self.values_held(scope, name)
+                return self.values_held(scope, name) + ([Unknown()] if name in scope.fields else [])
             case Module(path):
                 found = self.modules.get(path, [])
                 if not any(name in module.variables for module in found):
@@ -128,6 +140,9 @@ class Application:
                     return [Module((*path, name))]  # The package's __init__.py has `from . import name`.
                 if len(found) == 1:
                     return self.values_held(found[0], name)
+                if self.keeps_starts:
+                    held = [self.values_held(module, name) for module in found if name in module.variables]
+                    return distinct([value for values in held for value in values] + [Unknown()])
         return [Unknown()]
 
     def values_held(self, scope, name):

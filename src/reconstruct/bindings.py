@@ -6,6 +6,8 @@ from .drivers import ARGUMENT_POSITIONS, last_name
 # Calls that neither change nor keep a list or a dict that they're given.
 READING_CALLS = {*ARGUMENT_POSITIONS, "format", "join", "len", "list", "print", "repr", "str", "tuple"}
 
+RECEIVERS = ("self", "cls")
+
 
 class Imported(ast.expr):
     """Stands for a module in the expression that an import assigns. `level` counts its leading dots."""
@@ -17,6 +19,10 @@ class ClassObject(ast.expr):
 
     def __init__(self, statement):
         self.statement = statement
+
+
+class FunctionObject(ast.expr):
+    """Stands for the function that a `def` statement assigns."""
 
 
 def bound_name(node):
@@ -88,6 +94,8 @@ def assigned_pairs(statement):
             return [(name, ast.BinOp(target, operator, value))]
         case ast.ClassDef(name, decorator_list=[]):
             return [(name, ClassObject(statement))]
+        case ast.FunctionDef(name):
+            return [(name, FunctionObject())]
         case ast.Import(aliases):
             return [(bound_name(each), imported_by(each)) for each in aliases]
         case ast.ImportFrom(module, aliases, level) if aliases[0].name != "*":

@@ -5,9 +5,9 @@ import math
 import operator
 import textwrap
 
-from .bindings import ClassObject, Imported, mutation
+from .bindings import RECEIVERS, ClassObject, FunctionObject, Imported, mutation
 from .drivers import last_name, looks_like_sql
-from .values import MAX_ALTERNATIVES, Constant, Items, Mapping, Partial, Unknown, distinct, parts_of
+from .values import MAX_ALTERNATIVES, Constant, Function, Items, Mapping, Partial, Unknown, distinct, parts_of
 
 # Only these are ever called, and only on constants. `text` is SQLAlchemy's wrapper for a string.
 STRING_METHODS = {"format", "join", "lower", "lstrip", "replace", "rstrip", "strip", "upper"}
@@ -39,7 +39,7 @@ def evaluate(node, look_up, apply):
             return [Constant(value, frozenset([node] if looks_like_sql(value) else []))]
         case ast.IfExp(_, first, second):
             return distinct(evaluate(first, look_up, apply) + evaluate(second, look_up, apply))
-        case ast.Name() | ast.Attribute() | Imported() | ClassObject():
+        case ast.Name() | ast.Attribute() | Imported() | ClassObject() | FunctionObject():
             return look_up(node)
         case ast.Subscript(container, key) if not isinstance(key, ast.Slice):
             pairs = itertools.product(evaluate(container, look_up, apply), evaluate(key, look_up, apply))
@@ -71,7 +71,9 @@ def evaluate(node, look_up, apply):
         case ast.Call(ast.Name("len"), [operand], []):
             return combine(lambda value: Constant(len(need(Items, value).items)), operand)
         case ast.Call(function, [operand], []) if last_name(function) in STRING_FUNCTIONS:
-            return compute(STRING_FUNCTIONS[last_name(function)], operand)
+            # If the application has its own function of that name, it may do anything to the text.
+            is_own = last_name(getattr(function, "value", None)) in RECEIVERS or Function() in look_up(function)
+            return compute(STRING_FUNCTIONS[last_name(function)], operand) + ([Unknown(node)] if is_own else [])
     return [Unknown(node)]
 
 

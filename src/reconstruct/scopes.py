@@ -67,6 +67,12 @@ class Scope:
         names = self.parameters | {name for node in self.nodes if (name := bound_name(node))}
         return names.union(*(child.volatile for child in self.children if isinstance(child.node, COMPREHENSIONS)))
 
+    @cached_property
+    def fields(self):
+        """A class's variables that may only be defaults, since a base such as NamedTuple can set them."""
+        annotated = [node.target for node in self.nodes if isinstance(node, ast.AnnAssign)]
+        return set(map(bound_name, annotated)) if self.node.bases or self.node.keywords else set()
+
     def owner_of(self, name):
         """The scope whose variable a name here means. A class's variables are hidden from its methods."""
         scope = self
@@ -140,13 +146,16 @@ class Scope:
 
     @cached_property
     def volatile(self):
-        """The names that may change in the middle of a statement, by `:=` or from another scope."""
+        """The names that may change in the middle of a statement, by `:=`, by `as` or from another scope."""
         names = set().union(*(child.volatile for child in self.children))
         for node in self.nodes:
             if isinstance(node, (ast.Global, ast.Nonlocal)):
                 names.update(node.names)
             elif isinstance(node, ast.NamedExpr):
                 names.add(node.target.id)
+            elif isinstance(node, ast.withitem) and node.optional_vars:
+                for later in node.parent.items[node.parent.items.index(node) + 1 :]:
+                    names |= names_in(node.optional_vars) & names_in(later)
         return names
 
     @cached_property
@@ -159,7 +168,12 @@ class Scope:
     @cached_property
     def escaping(self):
         """The names whose list or dict may change in a way that isn't followed."""
-        return {node.id for scope, node in self.risky_uses if scope is not self or not is_mutation_target(node)}
+        names = {node.id for scope, node in self.risky_uses if scope is not self or not is_mutation_target(node)}
+
+        # In a class, `+=` may add to the module's list.
+        classes = [scope for scope in self.with_descendants()[1:] if isinstance(scope.node, ast.ClassDef)]
+        additions = [node for scope in classes for node in scope.nodes if isinstance(node, ast.AugAssign)]
+        return names | {bound_name(node.target) for node in additions}
 
     def can_follow(self, name, value):
         """Whether the variable keeps this value until one of the scope's own statements changes it."""

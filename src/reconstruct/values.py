@@ -47,6 +47,11 @@ class Class:
 
 
 @dataclass(frozen=True)
+class Function:
+    """Any of the application's own functions."""
+
+
+@dataclass(frozen=True)
 class Unknown:
     source: ast.AST | None = field(default=None, compare=False)  # the code to blame in a report
 
