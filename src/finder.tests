@@ -523,3 +523,8 @@ test "an import that a Python 2 file fits isn't followed to another file" {
     ("viejo/f.py", "from consultas import Q\nc.execute(Q)"),
   ]) == "? | ?"
 }
+
+test "a function that passes execute on is unchecked" {
+  expect queries("def f(c, sql):\n  run = c.execute\n  run(sql)") == "?"
+  expect queries(each("c.execute.assert_called()", "self.execute = f", "x = c.executed")) == ""
+}
