@@ -528,3 +528,18 @@ test "a function that passes execute on is unchecked" {
   expect queries("def f(c, sql):\n  run = c.execute\n  run(sql)") == "?"
   expect queries(each("c.execute.assert_called()", "self.execute = f", "x = c.executed")) == ""
 }
+
+test "a function is listed once, however it gets a known call to run its SQL" {
+  name = each("execute", "executemany", "executescript", "read_sql", "callproc")
+  way = each(
+    "c.#(SQL)",
+    "run = c.#\nrun(SQL)",
+    "list(map(c.#, [SQL]))",
+    "partial(c.#, SQL)()",
+    "to_thread(x.cursor().#, SQL)",
+    "(c.# if y else x.#)(SQL)",
+    "Thread(target=c.#, args=(SQL,))",
+  )
+  code = sharing_sql(way.replace("#", name).replace("SQL", each("Q", "x", "x + Q", "'CALL p()'")))
+  expect calls_in(code).map(call => call.site.function) == ["<module>", "f"]
+}
