@@ -42,18 +42,32 @@ class Search:
     def __init__(self, application, helpers):
         self.application = application
         self.argument_positions = dict.fromkeys(helpers, 1) | drivers.ARGUMENT_POSITIONS
+        self.known_names = {*self.argument_positions, *drivers.OPAQUE_CALLS}
         self.traced = set()  # the literals that have turned up in some call's SQL
 
     def run(self):
         calls = [call for scope in self.application.scopes for call in self.calls_in(scope)]
 
         # A function with an unchecked known call needn't be listed again for the pieces of its query.
-        listed = {(call.site.file, call.site.function) for call in calls if call.unchecked}
+        listed = unchecked_functions(calls)
         calls += self.unknown_calls()
         for scope in self.application.scopes:
             if (scope.file, scope.function) not in listed:
                 calls += self.untraced_sql_in(scope)
+
+        listed = unchecked_functions(calls)
+        for scope in self.application.scopes:
+            if (scope.file, scope.function) not in listed and (method := self.method_passed_on(scope)):
+                calls.append(Call(site_of(scope, method), [], f"can't be reconstructed: {method.attr} is passed on"))
         return calls
+
+    def method_passed_on(self, scope):
+        """Finds a use such as `partial(cursor.execute, sql)`, after which we can't tell what's run."""
+        for node in reversed(scope.nodes):
+            if isinstance(node, ast.Attribute) and node.attr in self.known_names and isinstance(node.ctx, ast.Load):
+                if not isinstance(node.parent, ast.Attribute) and getattr(node.parent, "func", None) is not node:
+                    return node
+        return None
 
     def calls_in(self, scope):
         for node in reversed(scope.nodes):
@@ -65,8 +79,7 @@ class Search:
                     yield Call(site_of(scope, node), [], f"can't be reconstructed: {name} hides what it runs")
 
     def unknown_calls(self):
-        known_names = {*self.argument_positions, *drivers.OPAQUE_CALLS}
-        for scope, call, origins in unknown_calls_with_sql(self.application, known_names):
+        for scope, call, origins in unknown_calls_with_sql(self.application, self.known_names):
             self.traced |= origins
             yield Call(site_of(scope, call), [], UNTRACED)
 
@@ -100,6 +113,10 @@ class Search:
 
         variants = [Variant(encodable(sql), agreed(shapes)) for sql, shapes in shapes_by_sql.items()]
         return Call(site_of(scope, call), variants, unchecked)
+
+
+def unchecked_functions(calls):
+    return {(call.site.file, call.site.function) for call in calls if call.unchecked}
 
 
 def site_of(scope, node):
