@@ -543,3 +543,5 @@ test "a function is listed once, however it gets a known call to run its SQL" {
   code = sharing_sql(way.replace("#", name).replace("SQL", each("Q", "x", "x + Q", "'CALL p()'")))
   expect calls_in(code).map(call => call.site.function) == ["<module>", "f"]
 }
+
+test "a negative index picks one query" { expect queries("c.execute(('a', 'b')[-1])") == "b" }
