@@ -545,3 +545,11 @@ test "a function is listed once, however it gets a known call to run its SQL" {
 }
 
 test "a negative index picks one query" { expect queries("c.execute(('a', 'b')[-1])") == "b" }
+
+test "an index picks what Python would, and one out of range is unchecked" {
+  picked = ["?", "?", "a", "b", "c", "a", "b", "c", "?"]
+  index = each(-5..=3)
+  code =
+    each("c.execute(('a', 'b', 'c')[{index}])", "Q, n = ['a', 'b', 'c'], {index}\nc.execute(Q[n])")
+  expect queries(code) == picked[index + 5]
+}
