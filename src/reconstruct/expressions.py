@@ -37,6 +37,8 @@ def evaluate(node, look_up, apply):
     match node:
         case ast.Constant(value):
             return [Constant(value, frozenset([node] if looks_like_sql(value) else []))]
+        case ast.UnaryOp(ast.USub(), ast.Constant(int(number))):
+            return [Constant(-number)]
         case ast.IfExp(_, first, second):
             return distinct(evaluate(first, look_up, apply) + evaluate(second, look_up, apply))
         case ast.Name() | ast.Attribute() | Imported() | ClassObject() | FunctionObject():
@@ -153,8 +155,8 @@ def items_at(container, key):
             return [container]
         case Items(items), Unknown() | Partial():
             return items
-        case Items(items), Constant(int(index)):
-            return items[index : index + 1]
+        case Items(items), Constant(int(index)) if -len(items) <= index < len(items):
+            return [items[index]]
         case Mapping(pairs), Unknown() | Partial():
             return [item for _, item in pairs]
         case Mapping(pairs), Constant(wanted):
