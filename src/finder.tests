@@ -553,3 +553,8 @@ test "an index picks what Python would, and one out of range is unchecked" {
     each("c.execute(('a', 'b', 'c')[{index}])", "Q, n = ['a', 'b', 'c'], {index}\nc.execute(Q[n])")
   expect queries(code) == picked[index + 5]
 }
+
+test "code that's very deep, or makes a huge value, doesn't lose the report" {
+  code = each("x = {"lambda: ".repeat(1200)}enviar(q)", "q += q\n".repeat(26) + "c.execute(q)")
+  expect calls_in("q = 'SELECT a'\nc.execute(q)\n{code}").map(call => call.variants.size) == [1, 0]
+}
