@@ -555,6 +555,9 @@ test "an index picks what Python would, and one out of range is unchecked" {
 }
 
 test "code that's very deep, or makes a huge value, doesn't lose the report" {
-  code = each("x = {"lambda: ".repeat(1200)}enviar(q)", "q += q\n".repeat(26) + "c.execute(q)")
-  expect calls_in("q = 'SELECT a'\nc.execute(q)\n{code}").map(call => call.variants.size) == [1, 0]
+  code = each(
+    "x = {"lambda: ".repeat(1200)}enviar('SELECT b')",
+    "q = 'SELECT b'\n{"q += q\n".repeat(26)}c.execute(q)",
+  )
+  expect queries_in_files([("a.py", "c.execute('a')"), ("b.py", code)]) == "a | ?"
 }

@@ -7,7 +7,9 @@ import textwrap
 
 from .bindings import RECEIVERS, ClassObject, FunctionObject, Imported, mutation
 from .drivers import last_name, looks_like_sql
-from .values import MAX_ALTERNATIVES, Constant, Function, Items, Mapping, Partial, Unknown, distinct, parts_of
+from .values import (
+    MAX_ALTERNATIVES, MAX_SIZE, Constant, Function, Items, Mapping, Partial, Unknown, distinct, parts_of, size_of
+)
 
 # Only these are ever called, and only on constants. `text` is SQLAlchemy's wrapper for a string.
 STRING_METHODS = {"format", "join", "lower", "lstrip", "replace", "rstrip", "strip", "upper"}
@@ -103,7 +105,7 @@ def apply(node, operation, alternatives):
         except NotKnown as error:
             [value] = error.args
             results.append(value if isinstance(value, Unknown) else Unknown(node))
-    return distinct(results)
+    return distinct(value if size_of(value) <= MAX_SIZE else Unknown(node) for value in results)
 
 
 def need(kind, value):
@@ -143,6 +145,8 @@ def add(left, right):
 
 def repeat(left, right):
     count = need(int, need(Constant, right).value)
+    if size_of(left) * abs(count) > MAX_SIZE:
+        raise NotKnown(left)
     if isinstance(left, Items):
         return Items(left.items * count, left.is_list)
     return computed(operator.mul, need(Constant, left), right)

@@ -25,14 +25,12 @@ class Scope:
         if parent:
             parent.children.append(self)
 
+        # The scope that `function` names. A lambda or a comprehension is part of the one around it.
+        self.definition = self if isinstance(node, (ast.Module, *DEFINITIONS)) else parent.definition
+
     @property
     def function(self):
         return ".".join(self.path) or "<module>"
-
-    @property
-    def definition(self):
-        """The scope that `function` names. A lambda or a comprehension is part of the one around it."""
-        return self if isinstance(self.node, (ast.Module, *DEFINITIONS)) else self.parent.definition
 
     def with_descendants(self):
         scopes = [self]

@@ -7,7 +7,7 @@ from contextlib import suppress
 
 from .drivers import last_name, looks_like_sql
 from .expressions import STRING_FUNCTIONS, NotKnown, items_at, origins_of
-from .values import MAX_ALTERNATIVES, Constant, Items, Partial, Unknown, distinct, parts_of, start_of
+from .values import MAX_ALTERNATIVES, MAX_SIZE, Constant, Items, Partial, Unknown, distinct, parts_of, size_of, start_of
 
 PERCENT_FIELD = re.compile(r"%(?P<escaped>%)|%(?:\((?P<name>.*?)\))?[^a-zA-Z]*.")
 BRACE_FIELD = re.compile(r"(?P<escaped>[{}])(?P=escaped)|\{(?P<name>[^!:{}]*+)[^{}]*\}")
@@ -29,6 +29,8 @@ def apply(scope, node, operation, alternatives):
             results.append(operation(*operands))
         except NotKnown:
             results.append(known_part(scope, node, operands))
+        if size_of(results[-1]) > MAX_SIZE:
+            raise OverflowError
     return distinct(results)
 
 

@@ -1,9 +1,14 @@
 """What's known about a value. An expression has a list of these, one for each way it may turn out."""
 import ast
 from dataclasses import dataclass, field
+from functools import cached_property
 
 # Each condition can double the alternatives. Past this many they become Unknown, which is reported.
 MAX_ALTERNATIVES = 1024
+
+# Each statement can double a value too. A size counts characters, and an item costs about this many.
+MAX_SIZE = 10_000_000
+ITEM_SIZE = 100
 
 
 @dataclass(frozen=True)
@@ -21,15 +26,21 @@ class Partial:
     ingredients: str = ""  # what went into that expression, which tells its results apart
 
 
+class Container:
+    @cached_property
+    def size(self):
+        return sum(ITEM_SIZE + size_of(part) for part in parts_of(self))
+
+
 @dataclass(frozen=True)
-class Items:
+class Items(Container):
     """A tuple or a list whose length is known, though its items may not be."""
     items: tuple
     is_list: bool
 
 
 @dataclass(frozen=True)
-class Mapping:
+class Mapping(Container):
     """A dict whose keys are known strings."""
     pairs: tuple
 
@@ -83,6 +94,17 @@ def parts_of(value):
         case Mapping(pairs):
             return [item for _, item in pairs]
     return []
+
+
+def size_of(value):
+    match value:
+        case Container():
+            return value.size
+        case Constant(str(text) | bytes(text)):
+            return len(text)
+        case Partial():
+            return len(value.start) + len(value.ingredients)
+    return 1
 
 
 def is_mutable(value):
