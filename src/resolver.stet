@@ -158,6 +158,8 @@ fn Resolver.assign(edit self, write: Write, targets: Scope) {
     }
   }
 
+  claim every name in write.assigned { @usage.has_doubts(targets, name) }
+
   if write.is_whole_row { @usage.add_fields(targets.fields, :writes) }
   for name in write.assigned { @usage.add_name(targets, name, :writes) }
 }
@@ -201,6 +203,10 @@ fn Resolver.visit_mentions(edit self, mentions: [Mention], scope: Scope) {
         and field.column is some(column) {
       @usage.may_use(column, :reads)
     }
+  }
+
+  claim every mention in mentions {
+    if mention is :column(name) { @usage.has_doubts(scope, name) }
   }
 
   for mention in mentions {

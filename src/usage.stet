@@ -30,6 +30,14 @@ pub spec fn Usage.may_use(self, column: Column, access: Access) -> Bool {
   any use in @uses { use.column == column and use.access == access }
 }
 
+// Whether a name that means several things is reported with them all, and one that means nothing
+// has left the query unchecked.
+pub spec fn Usage.has_doubts(self, scope: Scope, name: Name) -> Bool {
+  candidates = scope.candidates(name)
+  (candidates.size <= 1 or @ambiguities.has(Ambiguity { name, candidates }))
+    and (not candidates.is_empty() or scope.item_names.has(name.column) or @unchecked is not none)
+}
+
 pub fn Usage.mark_unchecked(edit self, reason: Str) {
   if @unchecked is none { @unchecked = reason }
 }
@@ -58,6 +66,13 @@ pub fn Usage.add_name(edit self, scope: Scope, name: Name, access: Access) {
     if field.column is some(column) {
       @uses.has(Use { column, access, is_certain: scope.candidates(name).size == 1 })
     }
+  }
+
+  claim every use in @uses {
+    (old @uses).has(use)
+      or use.access == access
+        and use.is_certain == (scope.candidates(name).size == 1)
+        and scope.candidates(name).any(field => field.column == use.column)
   }
 
   claim if scope.candidates(name).size > 1 {
@@ -103,6 +118,13 @@ pub fn Usage.add_star(edit self, scope: Scope, qualifier: Text?) {
 pub fn Usage.add_fields(edit self, fields: [Field], access: Access, is_certain: Bool = true) {
   claim every field in fields {
     if field.column is some(column) { @uses.has(Use { column, access, is_certain }) }
+  }
+
+  claim every use in @uses {
+    (old @uses).has(use)
+      or use.access == access
+        and use.is_certain == is_certain
+        and fields.any(field => field.column == use.column)
   }
 
   for field in fields {
