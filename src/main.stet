@@ -119,6 +119,11 @@ fn run(options: Options) -> u8 {
     }
   }
 
+  // The queries are read with the user's helpers, and checked against the layout that was read.
+  claim before read_queries(_, helpers, checked) {
+    helpers == options.helpers and any read_layout(_) returned found { found == checked }
+  }
+
   tables = read_layout(options.layout)
   match options.command {
     :map(paths) => print(report.column_map(tables, read_queries(paths, options.helpers, tables)))
@@ -141,6 +146,7 @@ fn main() -> u8 {
   claim never uses files except [files.read]
   claim never uses programs
 
+  claim after cli.read(_, _, _, _, _) returned _ { run called }
   claim every run(_) returned code { result == code }
   claim if run failed { result == 2 }
 
