@@ -228,3 +228,8 @@ test "a column isn't missed for having a name that can be a keyword" {
   expect resolve("select x 'Este' from hitos", hitos).unchecked is not none
   expect resolve("select x'ff', date '2020-01-01' from hitos", hitos) == Usage { tables: ["hitos"] }
 }
+
+test "GROUP BY means an alias before it means an outer query's column" {
+  expect reads("select 1 from parcelas where 1 in (select nombre as area from zonas group by area)")
+    == "zonas.nombre"
+}
