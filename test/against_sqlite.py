@@ -64,7 +64,9 @@ def nested():
     table, other = rng.sample(list(TABLES), 2)
     own, inner = [(table, table)], [(other, "a")]
     part = f"SELECT {column(inner)} AS n FROM {other} a WHERE {condition(inner, 1)}"
+    alias = rng.choice(TABLES[table])
     return rng.choice([
+        f"SELECT 1 FROM {table} WHERE 1 IN (SELECT {column(inner)} AS {alias} FROM {other} a GROUP BY {alias})",
         f"{part} {rng.choice(['UNION', 'UNION ALL', 'EXCEPT'])} SELECT {column(own)} FROM {table}",
         f"SELECT x.n FROM ({part}) x LEFT JOIN {table} ON {condition(own, 1)}",
         f"WITH x AS ({part}) SELECT * FROM x, {table} WHERE n > {column(own)}",
