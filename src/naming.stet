@@ -27,7 +27,7 @@ pub spec fn is_mentioned(mentions: [Mention], alias: Text, column: Text) -> Bool
   any mention in mentions {
     match mention {
       :column(name) => is_name_of(name, alias, column)
-      :keyword(word) => word == column
+      :keyword(word) | :group_key(word) => word == column
       :star(qualifier) => qualifier is none or qualifier == alias
       :subquery(_) => false
     }

@@ -108,11 +108,23 @@ fn read_branch(edit input: Reader) -> Statement {
   _ = input.eat_any(["distinct", "all"])
   items = read_items(edit input)
   from: List<FromItem> = if input.eat("from") { read_from(edit input) } else { [] }
-  for clause in ["where", "group by", "having"] {
-    if input.eat(clause) { expressions.read_list(edit input, edit clauses) }
-  }
-
+  if input.eat("where") { expressions.read_list(edit input, edit clauses) }
+  if input.eat("group by") { read_group_keys(edit input, edit clauses) }
+  if input.eat("having") { expressions.read_list(edit input, edit clauses) }
   :select(Select { items, from, clauses })
+}
+
+fn read_group_keys(edit input: Reader, edit clauses: List<Mention>) {
+  loop {
+    var mentions = List<Mention>()
+    if expressions.read_named(edit input, edit mentions) is some(name) and name.qualifier is none {
+      clauses.push(:group_key(name.column))
+    } else {
+      clauses.append(mentions)
+    }
+
+    if not input.eat(",") { return }
+  }
 }
 
 fn read_subquery(edit input: Reader) -> Statement {

@@ -206,7 +206,12 @@ fn Resolver.visit_mentions(edit self, mentions: [Mention], scope: Scope) {
   }
 
   claim every mention in mentions {
-    if mention is :column(name) { @usage.has_doubts(scope, name) }
+    match mention {
+      :column(name) => @usage.has_doubts(scope, name)
+      :group_key(column) if not scope.item_names.has(column) =>
+        @usage.has_doubts(scope, Name { qualifier: none, column })
+      else => true
+    }
   }
 
   for mention in mentions {
@@ -216,6 +221,7 @@ fn Resolver.visit_mentions(edit self, mentions: [Mention], scope: Scope) {
         name = Name { qualifier: none, column }
         if not scope.candidates(name).is_empty() { @usage.add_name(scope, name, :reads) }
       }
+      :group_key(column) => @usage.add_group_key(scope, Name { qualifier: none, column })
       :star(qualifier) => @usage.add_star(scope, qualifier)
       :subquery(statement) => _ = @visit(statement, scope)
     }

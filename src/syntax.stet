@@ -12,6 +12,7 @@ Name is Shown {
 pub type Mention =
   | column(Name)
   | keyword(Text)  // a word that some database takes for a column, if a table has one of that name
+  | group_key(Text)  // a bare name in GROUP BY, where an item's name beats an outer query's column
   | star(qualifier: Text?)
   | subquery(Statement)
 

@@ -93,6 +93,18 @@ pub fn Usage.add_name(edit self, scope: Scope, name: Name, access: Access) {
   if candidates.is_empty() and not is_item { @mark_unchecked("its tables have no column {name}") }
 }
 
+// In GROUP BY, a name from the select list hides the columns of outer queries.
+pub fn Usage.add_group_key(edit self, scope: Scope, name: Name) {
+  claim @includes(old self)
+  claim scope.item_names.has(name.column) or @has_doubts(scope, name)
+  claim every field in scope.candidates(name) {
+    if field.depth == scope.depth and field.column is some(column) { @may_use(column, :reads) }
+  }
+
+  is_own = scope.candidates(name).any(field => field.depth == scope.depth)
+  if is_own or not scope.item_names.has(name.column) { @add_name(scope, name, :reads) }
+}
+
 pub fn Usage.add_star(edit self, scope: Scope, qualifier: Text?) {
   // A bare star reads each column of each of the query's own tables.
   claim every field in scope.fields {
