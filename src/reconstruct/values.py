@@ -31,6 +31,10 @@ class Container:
     def size(self):
         return sum(ITEM_SIZE + size_of(part) for part in parts_of(self))
 
+    @cached_property
+    def is_mutable(self):
+        return isinstance(self, Mapping) or self.is_list or any(map(is_mutable, self.items))
+
 
 @dataclass(frozen=True)
 class Items(Container):
@@ -108,5 +112,4 @@ def size_of(value):
 
 
 def is_mutable(value):
-    is_list = isinstance(value, Items) and value.is_list
-    return is_list or isinstance(value, Mapping) or any(map(is_mutable, parts_of(value)))
+    return isinstance(value, Container) and value.is_mutable
