@@ -1,6 +1,15 @@
 # Notes
 
-## Open question
+## Open questions
+- Should a function be unchecked whenever it mentions SQL that it doesn't run? `enviar([MEDIR])`, `enviar(prefijo + MEDIR)`, `db.replace(MEDIR, filas)`, `self.q = MEDIR` and `return MEDIR` are on no list if another function runs `MEDIR`. That follows the rule on unknown calls, but falls short of rule 7. Listing them would make every impact list longer.
+- Should more text look like SQL? An unknown call that's given `f"select {campos} from parcelas"`, `SELECT*FROM parcelas` or `CALL medir()` is on no list.
+- Is a search of every call worth about 25 times the time? It would also find SQL whose first word is made by `replace`, by cutting a longer word or from three pieces.
+- Should a change spread through the layout? A query that only reads a partition of `parcelas`, or a column that's generated from `area`, isn't on the list for `parcelas.area`.
+- Which database and driver does the registry use? These cases depend on it.
+  - A read is missed in MySQL's `id--area`, in SQLite's `ON` that names a later table's column which an outer query has too, and in PostgreSQL's `to_json(p)` if `p` also names an item of the select list. So is a column that a layout defines inside `/*! … */`.
+  - MySQL's `VALUES(area)` counts as a read, its `DELETE FROM t USING t JOIN …` has ambiguous names, and an alias in `HAVING` also reads an outer column of that name.
+  - `id = %s AND nombre LIKE 'a%'` passes `check`, though some drivers need `%%` there.
+- Should `check` exit with 1 when arguments that it doesn't count are plainly wrong? Rows of different lengths for `executemany`, and `(1)` for `(1,)`, are only listed as uncounted.
 - Should a skipped number be a mismatch? `$1, $3` with three arguments is passed as correct, since numbered placeholders take as many as the highest, though the second argument is never used. SQLite accepts that for `?1, ?3`, but PostgreSQL may refuse it, and a strict reading of rule 5 would too.
 
 ## Rules that must always hold
@@ -21,6 +30,9 @@
 - A query that names something outside the layout is unchecked, since that may be a view over the column that changes.
 - Names are compared and printed in lower case, even quoted ones. A schema, as in `catastro.parcelas`, is ignored, so a layout with two tables of one name is refused.
 - A layout is refused if it gets columns from `LIKE`, `INHERITS`, `AS SELECT` or `ALTER TABLE`. Its other statements, including views, are passed over.
+- In a layout, `#` starts a comment, apart from `#>`. A string with `\'` is refused unless `,`, `)`, `;`, `::` or `||` follows it.
+- A word that only some databases reserve, such as `localtime` or `leading`, reads the column of that name if there is one. So does `date 'Fecha'`, but not `date '2020-01-01'`.
+- A query is unchecked if databases disagree on its comments or strings: with `/*!`, `/*M!`, a nested `/*`, `--` and a lone carriage return, or `\'` before another quote.
 - `COUNT(*)` reads no column, but a change to its whole table affects it.
 - `DELETE`, `TRUNCATE`, `REPLACE` and an `INSERT` with no list of columns write every column. Any other `INSERT` writes those that it lists.
 - `USING` and `NATURAL JOIN` read the shared column on both sides, and its name isn't ambiguous afterward.
@@ -30,20 +42,23 @@
 
 ### Placeholders
 - Numbered ones take as many arguments as the highest number. Named ones take a dict, which may have spare keys. Styles can't be mixed.
-- One inside quotes or a comment doesn't count, except for `%s` in a query that uses `%s` elsewhere.
+- One inside quotes or a comment doesn't count, except for `%s` and `%(name)s` in a query that uses either elsewhere, and `%(name)s` in one that's given a dict and has no others.
 - Arguments that can't be counted, or whose number varies for one query, are listed by `check` but don't make it exit with 1.
 
 ### Python
 - A call counts as one query, which does all that any of its variants does. Both sides of a condition are taken to be possible, unless it just tests a variable that the query is built from.
 - A query is unchecked if it depends on a parameter, on an unknown function's result, on a list that other code could change, or on a variable that a loop, a `try` or a `with` may have left half changed. The same goes for one with over 1,024 variants, or SQL nested over 500 deep.
-- An import is followed if just one of the given files fits its name. `self.NAME` is followed if its class has no subclass or decorator, and nothing assigns to `.NAME`.
+- A value isn't followed past 10 million characters, or about 100,000 items.
+- A query that goes through the application's own `text`, `dedent` or `str` keeps its uses, and is unchecked too. So does one that uses an annotated variable of a class with a base, since that may only be a field's default.
+- A function that passes `execute` on is only listed for that if it has no other unchecked query.
+- An import is followed if just one of the given files fits its name, counting those that can't be read or parsed. `self.NAME` is followed if its class has no subclass or decorator, and nothing assigns to `.NAME`.
 - In a folder, the `.py` and `.pyw` files are read, apart from names that start with a dot. A link to a folder, or one that can't be followed, is unchecked. A file that's reached twice is read once.
 - Code outside any function is listed as `<module>` or under its class, and a whole file as `<file>`.
 
 ### Unknown calls
 - One is listed unless every SQL text that it may be given also goes to a known call in its function. A lambda or a comprehension is part of the function around it, and a nested `def` isn't.
 - Two texts with an unknown part are the same SQL only if one expression made both, or two that are written alike, with no unknown call in them and no variable changed in between. Starting alike isn't enough.
-- An import of a package's module is followed even if its `__init__.py` imports that module too. A known call's query is unchecked there.
+- An import is followed into every file that fits it, and into a package's module even if its `__init__.py` imports that module too. A known call's query is unchecked there.
 - What `*` or `**` spreads counts as arguments.
 - `callproc`, `copy_expert` and the others that are always unchecked count as known calls.
 - `append` and `extend` only build a query when they're a statement on a plain variable, so `self.cola.append(MEDIR)` is an unknown call.

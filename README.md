@@ -47,7 +47,7 @@ The exit code is 1 if `check` finds a problem, 2 if the options, the layout or a
 - **SQL:** `SELECT`, `INSERT`, `UPDATE`, `DELETE` and `TRUNCATE`, with aliases, joins, subqueries, `UNION`, `WITH`, upserts and `RETURNING`.
 - **Placeholders:** `?`, `%s`, `$1`, `:1`, `:name` and `%(name)s`.
 
-Any other query is listed as **unchecked**, for a person to look at. So is a file that can't be read or isn't Python 3.
+Any other query is listed as **unchecked**, for a person to look at. So is a file that can't be read or isn't Python 3, and a function that passes one of those calls on, as in `partial(cur.execute, sql)`.
 
 An **unknown call**, such as `enviar(cur, MEDIR, filas)`, is one unchecked query if any argument looks like SQL once it's put together, or starts with such text and goes on with something unknown. It isn't listed if the same function gives the same SQL to a known call, or if it's inside a known call's SQL argument. Calls that build a query, such as `join`, `format` and `append`, aren't unknown calls, and nor is a `--helper`.
 
@@ -56,9 +56,12 @@ A string that looks like SQL, and isn't traced to any call, is listed where it's
 ## What can still go unseen
 
 - What an ORM, a trigger or a stored function does, and a variable that's changed by reflection, such as `setattr`.
+- A column that's only reached through a generated column, a partition or a cascading foreign key.
+- What only one database takes for a column, as MySQL does in `id--area`. NOTES.md lists these.
+- A subclass of a class that a function was given or returns, a change to a list by your own `join` or `format`, and what a file's relative imports mean in a second folder that links to it.
 - An unknown call whose SQL doesn't look like SQL. It has to start with `SELECT`, `UPDATE` or `TRUNCATE` in capitals, or in any case with `select … from`, `update … set`, `delete from`, `with … as (`, or `insert`, `replace` or `merge` and `into`. So `CALL medir()` is missed, and so are bytes.
 - One where something unknown comes before that much is seen, as in `prefijo + MEDIR` or `f"select {campos} from parcelas"`, or whose first word is made by `replace`, by cutting a longer word, or from three or more pieces. The same goes if `strip` or `replace` takes away what's before that word, and the rest of the literal doesn't look like SQL by itself.
-- One whose SQL arrives by a way that isn't followed, such as a parameter, a function's result, a file, an object's attribute, `import *`, an import that several files fit, or a list or dict that other code could change.
+- One whose SQL arrives by a way that isn't followed, such as a parameter, a function's result, a file, an object's attribute, `import *`, or a list or dict that other code could change.
 - One that's given its SQL inside a list or a dict, as in `enviar([MEDIR])`.
 - A method of yours that looks like a call that builds a query, as `db.replace(MEDIR, filas)` and `cola.append(MEDIR)` do.
 
@@ -74,7 +77,7 @@ The proofs start from the calls that Python found and the statements that the pa
 - `*` stands for just the columns of the query's own tables, and `alias.*` for just those of the innermost table with that alias. `alias.name` never means a column under another alias.
 - A name's candidates are all the matching columns of the innermost query that has any. If there are several, each is recorded as a possible use, and the ambiguity is recorded with them all.
 
-Those hold for each `SELECT` or write that's looked at, and nothing that's recorded is lost afterward. It's only tested that every subquery and each part of a `UNION` or a `WITH` is looked at, that the names in `ON`, `USING` and `ORDER BY` and those of an outer query are, and that no other column is recorded.
+Those hold for each `SELECT` or write that's looked at, and nothing that's recorded is lost afterward. It's only tested that every subquery and each part of a `UNION` or a `WITH` is looked at, that the names in `ON`, `USING` and `ORDER BY` and those of an outer query are, that an ambiguous name in a select list or `RETURNING`, or a `GROUP BY` key that the select list names, is reported, and that no other column is recorded. The claims on other ambiguous names stop at the code that goes through a clause's names.
 
 **Arguments**
 - With `?` or `%s`, a tuple or a list is passed as correct exactly when it has one argument for each placeholder that was found. With numbers, it's exactly when it has as many as the highest. With names, a dict is passed as correct exactly when it has them all.
@@ -91,12 +94,16 @@ The counts in a report's first line, the words that describe a use or a problem,
 
 ## What's only tested
 
-Reading the options, the layout and the files, finding placeholders and parsing SQL are only tested. So is the whole Python half: finding and reconstructing calls, counting their arguments, and choosing the unknown calls to list. Besides the examples in src/, these scripts in test/ each try thousands of generated cases.
+Reading the options, the layout and the files, finding placeholders and parsing SQL are only tested. So is the whole Python half: finding and reconstructing calls, counting their arguments, and choosing the unknown calls to list. Besides the examples in src/, these scripts in test/ each try over a hundred generated cases, and most try thousands.
 
 | Script | What it compares |
 |-|-|
 | against_sqlite.py | the map and an impact list, with the columns that SQLite says were used |
 | arguments.py | what `check` says of arguments, with what SQLite says |
+| percent.py | the same for `%s` and `%(name)s`, with what Python's `%` says |
+| keywords.py | the map, with SQLite, for a column that's named after each of the parser's words |
+| overrides.py | an impact list, with what a package really selects when other code replaces a piece of its query |
+| extremes.py | the files in the report, with those that were given, for very deep code and huge values |
 | unknown_calls.py | the unknown calls that are listed, with those that really got SQL, through conditions, loops and handlers |
 | sql_routes.py | the same, for every kind of SQL, split in two and passed through variables, classes and imports |
 | every_call.py | the unknown calls that are listed, with those that a slow search of every call finds |
