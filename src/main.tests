@@ -315,3 +315,55 @@ test "a candidate is only marked as one if the query doesn't use it for certain"
       .contains("\n  a.py:1 <module>: may write parcelas.id, reads parcelas.id\n")
   })
 }
+
+fn expect_map_of_every_column(layout_sql: Str, expected: CommandResult) {
+  with_registry(() => {
+    write_file("t.sql", layout_sql)
+    write_file("a.py", "def todo(cur):\n    cur.execute('SELECT * FROM parcelas')")
+    expect run_command("map --layout t.sql a.py") == expected
+  })
+}
+
+fn all_read(columns: [Str]) -> CommandResult {
+  sections = columns.map(column => "parcelas.{column}\n  reads     a.py:2 todo\n")
+  CommandResult { stdout: sections.join("") }
+}
+
+test "# is an operator in the parentheses of a layout's expression" with scenarios {
+  sql = """
+    CREATE TABLE parcelas (
+        id integer,
+        marcas integer DEFAULT (1 # 2),
+        zona text,
+        clave integer GENERATED ALWAYS AS ((id # marcas)) STORED,
+        area numeric,
+        CONSTRAINT uno CHECK (((id # marcas) = 1))
+    );
+    """
+  expect_map_of_every_column(sql, all_read(["id", "marcas", "zona", "clave", "area"]))
+}
+
+test "# starts a comment elsewhere in a layout" with scenarios {
+  sql = """
+    # CREATE TABLE vieja (a int);
+    CREATE TABLE parcelas ( # urbanas, rurales
+        id int DEFAULT 0, # uno, dos
+        zona text # norte, sur
+        , area numeric DEFAULT 0 # en metros
+    );
+    """
+  expect_map_of_every_column(sql, all_read(["id", "zona", "area"]))
+}
+
+test "a layout is refused if its # could be either" with scenarios {
+  sql = """
+    CREATE TABLE parcelas (
+        id integer,
+        marcas integer DEFAULT 1 # 2,
+        zona text,
+        area numeric
+    );
+    """
+  message = "# may be an operator or a comment here, so use parentheses or --"
+  expect_map_of_every_column(sql, refusal("t.sql:3: {message}"))
+}
