@@ -123,3 +123,82 @@ test "a table has just the columns that it was written with, whatever is around 
       .ends_with("make this change in the CREATE TABLE statement")
   }
 }
+
+const doubtful_hash = "# may be an operator or a comment here, so use parentheses or --"
+
+// Nothing here has any bearing on a # in the next statement.
+fn each_preamble() -> Str {
+  each("", "copy u from stdin; default :-( check (", "create domain d int default 0", "1) as")
+}
+
+test "no # in an expression's parentheses hides a column" {
+  expression = each("a # 2", "(a # 2) # f(1, a#2)", "j #- array['a', 'b']", "a\n# 2", "a # ')'")
+  clause = each(
+    "check (@)",
+    "default 0 not null check (@)",
+    "default (@)",
+    "default 1 + abs(@)",
+    "default array[1, (@)]",
+    "default case when true then (@) end",
+    "references u (a) on delete set default default abs(@)",
+    "generated always as (@) stored",
+    "as (@)",
+  ).replace("@", expression)
+  gap = each(" ", "\n", " # d'agua, (x\n")
+  columns = "a int,{gap}b int {clause},{gap}check ({expression}),{gap}z int"
+  sql = "{each_preamble()}\ncreate table t ({columns}){gap}create table u (y int)"
+  expect columns_in(sql) == "t.a t.b t.z u.y"
+}
+
+test "no # in an expression's parentheses hides a statement or a change" {
+  sql = "create table t (a int); alter table t "
+    + each("add constraint c check (a # 2 = 1)", "alter a set default abs(1 # 2)")
+  expect columns_in("{sql}; create table u (y int)") == "t.a u.y"
+  expect refusal("{sql}, add b int") == "1: make this change in the CREATE TABLE statement"
+
+  domain = "create domain d int {each("check (value # 2 = 1)", "default (1 # 2)")}"
+  expect columns_in("{domain}; create table u (y d)") == "u.y"
+}
+
+test "any other # starts a comment, unless it's between a column's DEFAULT and a comma" {
+  // A comment goes at each mark in turn. A ! comes after a DEFAULT in its column.
+  marked = """
+    ~ create ~ unlogged table t ~ ( ~ a ~ numeric( ~ 9, ~ 2) ~ default ! 1 ! not null ! , ~
+      "default" int ~ check ~ (a > 0) ~ , b int default (1) ! references u ( ! a) ! , ~
+      c int[] default array[1 ! , 2 ! ] ! , d int generated always as ~ (a) ~ stored ~ ,
+      e int generated by default ! as identity ( ! start with 1) ! ,
+      foreign key ( ~ a) references u ( ~ a) on delete set default ~ , z int default 0 !
+    ) ~ default charset = utf8 ~ partition by hash ( ~ a) ~ ; ~
+    alter table t ~ alter a set default 1 ! , ~ alter b drop default ~ , default charset = utf8 ~ ,
+      add foreign key (a) references u on delete set default ~ , alter c set default 1 !
+    create ~ view v as ( ~ select a ~ from t); ~ insert into t values (default ~ , 1) ~
+    """
+  marks = marked.bytes.count(byte => byte is '~' | '!')
+  chosen = each(0..marks)
+  comment = each("# d'agua (x", "# 2,", "# d'agua, (x")
+
+  var sql = "{each_preamble()}\n", seen = 0, expected = "accepted"
+  for char in marked.chars {
+    if char is not '~' | '!' {
+      sql.push_char(char)
+      continue
+    }
+
+    if seen == chosen {
+      sql.add("{comment}\n")
+      if char == '!' and comment.has(',') { expected = "{sql.count("\n")}: {doubtful_hash}" }
+    }
+
+    seen += 1
+  }
+
+  expect refusal(sql) == expected
+  if expected == "accepted" {
+    expect columns_in(sql) == "t.a t.default t.b t.c t.d t.e t.z"
+  }
+}
+
+test "a table isn't cut short by a # that was meant the other way" {
+  definition = each("check (a > 0 # 1) positivo\n)", "default 1 # (2\n+ 3)")
+  expect refusal("create table t (\na int {definition},\nz int)") == "2: {doubtful_hash}"
+}
