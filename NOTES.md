@@ -21,6 +21,7 @@
 6. The application is only read. None of it is run or changed.
 7. A function that hands SQL to an unknown call is listed for it, whatever other functions do with the same SQL.
 8. Looking for unknown calls never changes what's reported for a known call.
+9. A layout that's accepted gives each table just the columns that it was written with, within the limits that README.md gives.
 
 ## Other rules
 ### Columns
@@ -30,7 +31,9 @@
 - A query that names something outside the layout is unchecked, since that may be a view over the column that changes.
 - Names are compared and printed in lower case, even quoted ones. A schema, as in `catastro.parcelas`, is ignored, so a layout with two tables of one name is refused.
 - A layout is refused if it gets columns from `LIKE`, `INHERITS`, `AS SELECT` or `ALTER TABLE`. Its other statements, including views, are passed over.
-- In a layout, `#` starts a comment, apart from `#>`. A string with `\'` is refused unless `,`, `)`, `;`, `::` or `||` follows it.
+- In a layout, `#` is an operator in `#>`, and inside the parentheses of a `CHECK`, a `DEFAULT` or a generated column's expression, as in `DEFAULT abs(1 # 2)`. Elsewhere it starts a comment.
+- A layout is refused if such a comment comes after `DEFAULT` in the same column's definition, or after `ALTER TABLE`'s `SET DEFAULT`, and there's a comma later on its line. So is one whose statement has a `)` too many after a `#` that's in an expression or follows `DEFAULT`.
+- In a layout, a string with `\'` is refused unless `,`, `)`, `;`, `::` or `||` follows it.
 - A word that only some databases reserve, such as `localtime` or `leading`, reads the column of that name if there is one. So does `date 'Fecha'`, but not `date '2020-01-01'`.
 - A query is unchecked if databases disagree on its comments or strings: with `/*!`, `/*M!`, a nested `/*`, `--` and a lone carriage return, or `\'` before another quote.
 - `COUNT(*)` reads no column, but a change to its whole table affects it.

@@ -58,6 +58,7 @@ A string that looks like SQL, and isn't traced to any call, is listed where it's
 - What an ORM, a trigger or a stored function does, and a variable that's changed by reflection, such as `setattr`.
 - A column that's only reached through a generated column, a partition or a cascading foreign key.
 - What only one database takes for a column, as MySQL does in `id--area`. NOTES.md lists these.
+- A layout's column that's hidden by a `#` that was meant the other way, as by apostrophes in two MySQL comments inside the parentheses of `CHECK`s, where `#` is an operator. NOTES.md says how `#` is read.
 - A subclass of a class that a function was given or returns, a change to a list by your own `join` or `format`, and what a file's relative imports mean in a second folder that links to it.
 - An unknown call whose SQL doesn't look like SQL. It has to start with `SELECT`, `UPDATE` or `TRUNCATE` in capitals, or in any case with `select … from`, `update … set`, `delete from`, `with … as (`, or `insert`, `replace` or `merge` and `into`. So `CALL medir()` is missed, and so are bytes.
 - One where something unknown comes before that much is seen, as in `prefijo + MEDIR` or `f"select {campos} from parcelas"`, or whose first word is made by `replace`, by cutting a longer word, or from three or more pieces. The same goes if `strip` or `replace` takes away what's before that word, and the rest of the literal doesn't look like SQL by itself.

@@ -163,7 +163,8 @@ test "no # in an expression's parentheses hides a statement or a change" {
 test "any other # starts a comment, unless it's between a column's DEFAULT and a comma" {
   // A comment goes at each mark in turn. A ! comes after a DEFAULT in its column.
   marked = """
-    ~ create ~ unlogged table t ~ ( ~ a ~ numeric( ~ 9, ~ 2) ~ default ! 1 ! not null ! , ~
+    ~ {each_preamble()}
+    create ~ unlogged table t ~ ( ~ a ~ numeric( ~ 9, ~ 2) ~ default ! 1 ! not null ! , ~
       "default" int ~ check ~ (a > 0) ~ , b int default (1) ! references u ( ! a) ! , ~
       c int[] default array[1 ! , 2 ! ] ! , d int generated always as ~ (a) ~ stored ~ ,
       e int generated by default ! as identity ( ! start with 1) ! ,
@@ -177,7 +178,7 @@ test "any other # starts a comment, unless it's between a column's DEFAULT and a
   chosen = each(0..marks)
   comment = each("# d'agua (x", "# 2,", "# d'agua, (x")
 
-  var sql = "{each_preamble()}\n", seen = 0, expected = "accepted"
+  var sql = "", seen = 0, expected = "accepted"
   for char in marked.chars {
     if char is not '~' | '!' {
       sql.push_char(char)

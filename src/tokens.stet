@@ -1,6 +1,7 @@
 // Splits SQL into tokens. Names are put in lower case here, so nothing later has to think of case.
 import scan
 import unicode
+import ./hashes
 
 pub type Ordinal = Int where it >= 1
 
@@ -29,14 +30,20 @@ const long_symbols: List<Text> = [
 
 pub fn split(sql: Str, has_hash_comments: Bool = false) -> List<Token> {
   var input = scan.new(sql, scan.Comments { line: "--", open: "/*", close: "*/" })
-  var tokens = List<Token>()
+  var tokens = List<Token>(), context = hashes.Context()
   while input.skip_to_token() is not none {
     offset = input.offset()
-    if has_hash_comments and input.rest.starts_with("#") and not input.rest.starts_with("#>") {
+    if has_hash_comments and input.rest.starts_with("#") and context.starts_comment(input) {
       _ = input.eat_until('\n')
-    } else {
-      tokens.push(Token { kind: read_token(edit input), offset })
+      continue
     }
+
+    kind = read_token(edit input)
+    if has_hash_comments {
+      context.advance(if kind is :word(text) | :symbol(text) { text } else { "" }, input)
+    }
+
+    tokens.push(Token { kind, offset })
   }
 
   tokens
