@@ -367,3 +367,33 @@ test "a layout is refused if its # could be either" with scenarios {
   message = "# may be an operator or a comment here, so use parentheses or --"
   expect_map_of_every_column(sql, refusal("t.sql:3: {message}"))
 }
+
+fn expect_check(code: Str, exit_code: u8, expected: Str) {
+  with_registry(() => {
+    write_file("a.py", code)
+    expect run_command("check -l tablas.sql a.py")
+      == CommandResult { exit_code, stdout: "{expected}\n" }
+  })
+}
+
+test "a skipped number is a mismatch" with scenarios {
+  code = """
+    def medir(cur, a, z, i):
+        cur.execute("UPDATE parcelas SET area = $1 WHERE id = $3", (a, z, i))
+    def buscar(cur, a, z, i):
+        cur.execute("SELECT area FROM parcelas WHERE id = :3", (a, z, i))
+    def corta(cur, a, i):
+        cur.execute("UPDATE parcelas SET area = $1 WHERE id = $3", (a, i))
+    def buena(cur, a, i):
+        cur.execute("UPDATE parcelas SET area = $2 WHERE id = $1 AND area <> $2", (i, a))
+    """
+  expected = """
+    Found 4 queries, 3 with problems.
+
+    Placeholders that don't match
+      a.py:2 medir: no placeholder for argument 2
+      a.py:4 buscar: no placeholder for argument 1
+      a.py:6 corta: 3 placeholders, but 2 arguments
+    """
+  expect_check(code, 1, expected)
+}
