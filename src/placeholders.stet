@@ -68,6 +68,14 @@ fn percent_placeholders(sql: Str) -> List<Placeholder> {
   found
 }
 
+spec fn has_every_number(placeholders: [Placeholder], count: Int) -> Bool {
+  every number in 1..=count { has_number(placeholders, number) }
+}
+
+spec fn has_number(placeholders: [Placeholder], wanted: Int) -> Bool {
+  any placeholder in placeholders { placeholder is :numbered(number) and number == wanted }
+}
+
 pub fn check(placeholders: [Placeholder], arguments: Arguments) -> Verdict {
   // With ? or %s, the arguments fit exactly when there's one for each placeholder.
   claim if placeholders.all(each => each is :positional) and arguments is :sequence(passed) {
@@ -86,10 +94,10 @@ pub fn check(placeholders: [Placeholder], arguments: Arguments) -> Verdict {
     }
   }
 
-  // Nor does it pass a spare argument after the last one that's used.
+  // Nor does it pass an argument that no placeholder takes.
   claim if result is :fits and arguments is :sequence(passed) {
     passed == placeholders.size and placeholders.all(each => each is :positional)
-      or placeholders.any(each => each is :numbered(number) and number == passed)
+      or has_every_number(placeholders, passed)
   }
 
   // Nor does it mix ? with numbers. The claims above already keep names apart from both.
