@@ -10,14 +10,13 @@
   - MySQL's `VALUES(area)` counts as a read, its `DELETE FROM t USING t JOIN …` has ambiguous names, and an alias in `HAVING` also reads an outer column of that name.
   - `id = %s AND nombre LIKE 'a%'` passes `check`, though some drivers need `%%` there.
 - Should `check` exit with 1 when arguments that it doesn't count are plainly wrong? Rows of different lengths for `executemany`, and `(1)` for `(1,)`, are only listed as uncounted.
-- Should a skipped number be a mismatch? `$1, $3` with three arguments is passed as correct, since numbered placeholders take as many as the highest, though the second argument is never used. SQLite accepts that for `?1, ?3`, but PostgreSQL may refuse it, and a strict reading of rule 5 would too.
 
 ## Rules that must always hold
 1. A function that reads or writes a column is on that column's impact list, and one that has nothing to do with it isn't listed as affected.
 2. A query that can't be reconstructed or parsed is on every impact list, as unchecked.
 3. A query that selects every column counts as reading each one.
 4. An ambiguous column name is reported with all its candidates, and is never settled by a guess.
-5. A call that passes more or fewer arguments than its query has placeholders is never passed as correct.
+5. A call that passes more or fewer arguments than its query has placeholders is never passed as correct. Nor is one with a positional argument that has no placeholder.
 6. The application is only read. None of it is run or changed.
 7. A function that hands SQL to an unknown call is listed for it, whatever other functions do with the same SQL.
 8. Looking for unknown calls never changes what's reported for a known call.
@@ -44,7 +43,8 @@
 - A `--change` that isn't in the layout is refused, and so are paths with no Python files, since an empty list would look safe.
 
 ### Placeholders
-- Numbered ones take as many arguments as the highest number. Named ones take a dict, which may have spare keys. Styles can't be mixed.
+- Numbered ones take as many arguments as the highest number, and may be repeated or out of order. If that count is right but a number is skipped, the mismatch names the lowest unused argument.
+- Named ones take a dict, which may have spare keys. Styles can't be mixed.
 - One inside quotes or a comment doesn't count, except for `%s` and `%(name)s` in a query that uses either elsewhere, and `%(name)s` in one that's given a dict and has no others.
 - Arguments that can't be counted, or whose number varies for one query, are listed by `check` but don't make it exit with 1.
 

@@ -81,7 +81,7 @@ The proofs start from the calls that Python found and the statements that the pa
 Those hold for each `SELECT` or write that's looked at, and nothing that's recorded is lost afterward. It's only tested that every subquery and each part of a `UNION` or a `WITH` is looked at, that the names in `ON`, `USING` and `ORDER BY` and those of an outer query are, that an ambiguous name in a select list or `RETURNING`, or a `GROUP BY` key that the select list names, is reported, and that no other column is recorded. The claims on other ambiguous names stop at the code that goes through a clause's names.
 
 **Arguments**
-- With `?` or `%s`, a tuple or a list is passed as correct exactly when it has one argument for each placeholder that was found. With numbers, it's exactly when it has as many as the highest. With names, a dict is passed as correct exactly when it has them all.
+- With `?` or `%s`, a tuple or a list is passed as correct exactly when it has one argument for each placeholder that was found. With numbers, it's exactly when they're all those from 1 to its length, and an argument that's reported as unused is the lowest that is. With names, a dict is passed as correct exactly when it has them all.
 - Mixed styles, and arguments that couldn't be counted, are never passed as correct.
 
 **Reports**

@@ -14,6 +14,7 @@ pub type Verdict =
   | fits
   | uncounted
   | wrong_count(needed: Int, passed: Int)
+  | unused_argument(Int)
   | missing_names(List<Text>)
   | needs_sequence
   | needs_mapping
@@ -25,6 +26,7 @@ Verdict is Shown {
       :fits => "the arguments fit"
       :uncounted => "the arguments can't be counted"
       :wrong_count(needed, passed) => "{needed.with_noun("placeholder", "placeholders")}, but {passed.with_noun("argument", "arguments")}"
+      :unused_argument(number) => "no placeholder for argument {number}"
       :missing_names(names) => "no argument for {names.join(", ")}"
       :needs_sequence => "the arguments have names, but the placeholders don't"
       :needs_mapping => "the placeholders have names, but the arguments don't"
@@ -108,13 +110,21 @@ pub fn check(placeholders: [Placeholder], arguments: Arguments) -> Verdict {
   // The right arguments aren't refused, whether the placeholders have numbers or names.
   claim if arguments is :sequence(passed)
       and placeholders.all(each => each is :numbered(number) and number <= passed)
-      and placeholders.any(each => each is :numbered(number) and number == passed) {
+      and has_every_number(placeholders, passed) {
     result is :fits
   }
 
   claim if arguments is :mapping(keys)
       and placeholders.all(each => each is :named(name) and keys.has(name)) {
     result is :fits
+  }
+
+  // An argument that's reported as unused is the lowest that is.
+  claim if result is :unused_argument(number) {
+    arguments is :sequence(passed)
+      and 1 <= number <= passed
+      and not has_number(placeholders, number)
+      and has_every_number(placeholders, number - 1)
   }
 
   // Arguments that were counted either fit or are a mismatch. Others are never passed as correct.
@@ -124,10 +134,12 @@ pub fn check(placeholders: [Placeholder], arguments: Arguments) -> Verdict {
   match (needs(placeholders), arguments) {
     (:mixed_styles, _) => :mixed_styles
     (_, :unknown) => :uncounted
-    (:count(needed), :sequence(passed)) => if passed == needed {
-      :fits
-    } else {
+    (:count(needed), :sequence(passed)) => if passed != needed {
       :wrong_count(needed, passed)
+    } else if first_unused(placeholders, passed) is some(number) {
+      :unused_argument(number)
+    } else {
+      :fits
     }
     (:count(needed), :mapping(_)) => if needed == 0 { :fits } else { :needs_sequence }
     (:names(names), :sequence(passed)) => if passed == names.size {
@@ -140,6 +152,17 @@ pub fn check(placeholders: [Placeholder], arguments: Arguments) -> Verdict {
       if missing.is_empty() { :fits } else { :missing_names(missing) }
     }
   }
+}
+
+fn first_unused(placeholders: [Placeholder], passed: Size) -> Int? {
+  if placeholders.has(:positional) { return none }
+
+  used = Set.of(placeholders)
+  for number in 1..=passed {
+    if not used.has(:numbered(number)) { return number }
+  }
+
+  none
 }
 
 fn needs(placeholders: [Placeholder]) -> Needs {

@@ -38,8 +38,11 @@ test "%s counts inside quotes, but only in a query of that style" {
   expect verdict("a = ? and b < strftime('%s')", :sequence(1)) == "the arguments fit"
 }
 
-test "a number that's skipped still takes an argument" {
-  expect verdict("$1, $3", :sequence(3)) == "the arguments fit"
+test "the lowest number that's skipped is named, unless the count is wrong" {
+  mark = each("$", ":", "?")
+  expect verdict("{mark}1, {mark}3", :sequence(3)) == "no placeholder for argument 2"
+  expect verdict("$5, $2, $1, $5, $5", :sequence(5)) == "no placeholder for argument 3"
+  expect verdict("$1, $3", :unknown) == "the arguments can't be counted"
   expect verdict("$1, $3", :sequence(2)) == "3 placeholders, but 2 arguments"
   expect verdict("$1, $3", :sequence(4)) == "3 placeholders, but 4 arguments"
 }

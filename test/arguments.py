@@ -6,6 +6,7 @@ It makes up functions that collect placeholders and arguments under conditions, 
 import itertools
 import os
 import random
+import re
 import sqlite3
 import subprocess
 from collections import defaultdict
@@ -63,6 +64,11 @@ class Cursor:
             database.execute(sql, values)
         except sqlite3.ProgrammingError as error:
             self.complaints[sql] = str(error)
+
+        # SQLite accepts a number that's skipped, but we don't. ?9 is only ever in quotes.
+        numbers = set(re.findall(r"\?[1-3]", sql))
+        if numbers and len(numbers) < len(values):
+            self.complaints.setdefault(sql, "an argument isn't used")
 
 
 def read_check():
