@@ -397,3 +397,39 @@ test "a skipped number is a mismatch" with scenarios {
     """
   expect_check(code, 1, expected)
 }
+
+test "the first row that doesn't fit gives the mismatch" with scenarios {
+  code = """
+    def lote(cur):
+        cur.executemany("UPDATE parcelas SET area = ? WHERE id = ?", [(1, 2), (3,), (4, 5, 6)])
+    def nombres(cur):
+        cur.executemany("UPDATE parcelas SET area = :a WHERE id = :i", [\{"a": 1, "i": 2}, \{"a": 3}])
+    """
+  expected = """
+    Found 2 queries, 2 with problems.
+
+    Placeholders that don't match
+      a.py:2 lote: 2 placeholders, but 1 argument
+      a.py:4 nombres: no argument for i
+    """
+  expect_check(code, 1, expected)
+}
+
+test "rows are correct if they all fit, and uncounted if one can't be counted" with scenarios {
+  code = """
+    def sobra(cur):
+        cur.executemany("UPDATE parcelas SET area = :a", [\{"a": 1}, \{"a": 2, "nota": 3}])
+    def mezcla(cur, fila):
+        cur.executemany("UPDATE parcelas SET area = ? WHERE id = ?", [(1, 2), fila])
+    def suelto(cur):
+        cur.execute("SELECT area FROM parcelas WHERE id = %s", (1))
+    """
+  expected = """
+    Found 3 queries, 0 with problems.
+
+    Arguments that can't be counted
+      a.py:4 mezcla
+      a.py:6 suelto
+    """
+  expect_check(code, 0, expected)
+}
