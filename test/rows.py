@@ -1,0 +1,59 @@
+#!/usr/bin/env python3
+"""Gives `executemany` every short list of rows. `check` has to blame the first one that SQLite refuses."""
+import itertools
+import os
+import re
+import sqlite3
+import subprocess
+from pathlib import Path
+
+LAYOUT = "CREATE TABLE parcelas (id int, area int);"
+UNCOUNTABLE = ["fila", "(1)"]
+ROWS = {
+    "UPDATE parcelas SET area = ? WHERE id = ?": ["(1, 2)", "[1, 2]", "()", "(1,)", "(1, 2, 3)", "{'a': 1}"],
+    "UPDATE parcelas SET area = ?2 WHERE id = ?1": ["(1, 2)", "(1,)", "[1, 2, 3]"],
+    "UPDATE parcelas SET area = :a WHERE id = :i": [
+        "{'a': 1, 'i': 2}", "{'i': 1, 'nota': 2, 'a': 3}", "{'a': 1}", "{}", "(1,)"
+    ],
+}
+CORRECT, UNCOUNTED = None, ""
+
+Path("tablas.sql").write_text(LAYOUT)
+database = sqlite3.connect(":memory:")
+database.execute(LAYOUT)
+
+
+def remarks(calls):
+    """Returns what `check` says of each call."""
+    Path("app.py").write_text("\n".join(calls))
+    command = [os.environ["PROGRAM"], "check", "-l", "tablas.sql", "app.py"]
+    result = subprocess.run(command, capture_output=True, text=True)
+    by_line = dict(re.findall(r"app.py:(\d+) <module>(?:: )?(.*)", result.stdout))
+    assert result.returncode == any(by_line.values()), result.stderr
+    assert len(by_line) == result.stdout.count("app.py"), "a call is listed twice"
+    return [by_line.get(str(line)) for line, _ in enumerate(calls, 1)]
+
+
+def is_refused(sql, row):
+    try:
+        database.executemany(sql, [eval(row)])
+    except sqlite3.ProgrammingError:
+        return True
+    return False
+
+
+for sql, choices in ROWS.items():
+    alone = dict(zip(choices, remarks([f"c.execute({sql!r}, {row})" for row in choices])))
+    assert all(bool(alone[row]) == is_refused(sql, row) for row in choices), alone
+
+    expected = {}
+    for size in range(5):
+        for rows in itertools.product(choices + UNCOUNTABLE, repeat=size):
+            call = f"c.executemany({sql!r}, [{', '.join(rows)}])"
+            if not rows or any(row in UNCOUNTABLE for row in rows):
+                expected[call] = UNCOUNTED
+            else:
+                expected[call] = next((alone[row] for row in rows if is_refused(sql, row)), CORRECT)
+
+    for call, remark in zip(expected, remarks(expected)):
+        assert remark == expected[call], f"{call}: expected {expected[call]!r}, but got {remark!r}"
