@@ -9,14 +9,13 @@
   - A read is missed in MySQL's `id--area`, in SQLite's `ON` that names a later table's column which an outer query has too, and in PostgreSQL's `to_json(p)` if `p` also names an item of the select list. So is a column that a layout defines inside `/*! … */`.
   - MySQL's `VALUES(area)` counts as a read, its `DELETE FROM t USING t JOIN …` has ambiguous names, and an alias in `HAVING` also reads an outer column of that name.
   - `id = %s AND nombre LIKE 'a%'` passes `check`, though some drivers need `%%` there.
-- Should `check` exit with 1 when arguments that it doesn't count are plainly wrong? Rows of different lengths for `executemany`, and `(1)` for `(1,)`, are only listed as uncounted.
 
 ## Rules that must always hold
 1. A function that reads or writes a column is on that column's impact list, and one that has nothing to do with it isn't listed as affected.
 2. A query that can't be reconstructed or parsed is on every impact list, as unchecked.
 3. A query that selects every column counts as reading each one.
 4. An ambiguous column name is reported with all its candidates, and is never settled by a guess.
-5. A call that passes more or fewer arguments than its query has placeholders is never passed as correct. Nor is one with a positional argument that has no placeholder.
+5. A call that passes more or fewer arguments than its query has placeholders is never passed as correct. Nor is one with a positional argument that has no placeholder, or with a row that doesn't fit.
 6. The application is only read. None of it is run or changed.
 7. A function that hands SQL to an unknown call is listed for it, whatever other functions do with the same SQL.
 8. Looking for unknown calls never changes what's reported for a known call.
@@ -46,7 +45,8 @@
 - Numbered ones take as many arguments as the highest number, and may be repeated or out of order. If that count is right but a number is skipped, the mismatch names the lowest unused argument.
 - Named ones take a dict, which may have spare keys. Styles can't be mixed.
 - One inside quotes or a comment doesn't count, except for `%s` and `%(name)s` in a query that uses either elsewhere, and `%(name)s` in one that's given a dict and has no others.
-- Arguments that can't be counted, or whose number varies for one query, are listed by `check` but don't make it exit with 1.
+- Arguments that can't be counted, or whose number varies for one query, are listed by `check` but don't make it exit with 1. That includes `(1)` for `(1,)`, which some drivers accept.
+- Each row of an `executemany` is checked, whether it's a tuple, a list or a dict, and the first that doesn't fit gives the mismatch. The call is uncounted if it has no rows, if one can't be counted, or if they aren't all alike and their number or shapes depend on a condition, for one query.
 
 ### Python
 - A call counts as one query, which does all that any of its variants does. Both sides of a condition are taken to be possible, unless it just tests a variable that the query is built from.

@@ -82,6 +82,7 @@ Those hold for each `SELECT` or write that's looked at, and nothing that's recor
 
 **Arguments**
 - With `?` or `%s`, a tuple or a list is passed as correct exactly when it has one argument for each placeholder that was found. With numbers, it's exactly when they're all those from 1 to its length, and an argument that's reported as unused is the lowest that is. With names, a dict is passed as correct exactly when it has them all.
+- An `executemany` is passed as correct exactly when each row that Python reports fits, and otherwise gets the verdict of the first that doesn't. That Python leaves out only rows that are like the one before is only tested.
 - Mixed styles, and arguments that couldn't be counted, are never passed as correct.
 
 **Reports**
@@ -102,6 +103,7 @@ Reading the options, the layout and the files, finding placeholders and parsing 
 | against_sqlite.py | the map and an impact list, with the columns that SQLite says were used |
 | arguments.py | what `check` says of arguments, with what SQLite says |
 | percent.py | the same for `%s` and `%(name)s`, with what Python's `%` says |
+| rows.py | the row that `check` blames in an `executemany`, with the first that SQLite refuses |
 | keywords.py | the map, with SQLite, for a column that's named after each of the parser's words |
 | overrides.py | an impact list, with what a package really selects when other code replaces a piece of its query |
 | extremes.py | the files in the report, with those that were given, for very deep code and huge values |

@@ -1,6 +1,7 @@
 """The Python side of finder.stet."""
 import ast
 import gc
+import itertools
 import warnings
 
 from reconstruct import drivers
@@ -93,25 +94,25 @@ class Search:
     def reconstruct(self, scope, call, name):
         sql_node = drivers.sql_of(call)
         arguments_node = drivers.arguments_of(call, self.argument_positions[name])
-        shape_of = rows_shape if name == "executemany" else row_shape
+        rows_of = many_rows if name == "executemany" else lambda value: [value]
         try:
             paths = list(self.application.evaluate_together(scope, call, [sql_node, arguments_node]))
         except TOO_COMPLEX:
             return Call(site_of(scope, call), [], TOO_LARGE)
 
-        shapes_by_sql, unchecked = {}, None
+        batches_by_sql, unchecked = {}, None
         for texts, arguments in paths:
             for value in texts:
                 match value:
                     case Constant(str(sql), origins):
-                        shapes_by_sql.setdefault(sql, []).extend(map(shape_of, arguments))
+                        batches_by_sql.setdefault(sql, []).extend(map(rows_of, arguments))
                         self.traced |= origins
                     case Unknown(source):
                         unchecked = unchecked or blame(source or sql_node)
                     case _:
                         unchecked = unchecked or blame(sql_node)
 
-        variants = [Variant(encodable(sql), agreed(shapes)) for sql, shapes in shapes_by_sql.items()]
+        variants = [Variant(encodable(sql), agreed_shapes(batches)) for sql, batches in batches_by_sql.items()]
         return Call(site_of(scope, call), variants, unchecked)
 
 
@@ -142,13 +143,18 @@ def row_shape(value):
     return Arguments.unknown
 
 
-def rows_shape(value):
-    return agreed([row_shape(row) for row in value.items]) if isinstance(value, Items) else Arguments.unknown
+def many_rows(value):
+    return value.items if isinstance(value, Items) and value.items else [Unknown()]
 
 
-def agreed(shapes):
-    """Arguments are only counted if they have the same shape whenever this query is run."""
-    return shapes[0] if shapes and all(shape == shapes[0] for shape in shapes) else Arguments.unknown
+def agreed_shapes(batches):
+    """Rows are only counted if they're all alike, or have the same shapes whenever this query is run."""
+    shapes = [[row_shape(row) for row in batch] for batch in batches]
+    first = shapes[0]
+    is_agreed = all(each == first for each in shapes) or all(shape == first[0] for each in shapes for shape in each)
+    if not is_agreed or Arguments.unknown in first:
+        return [Arguments.unknown]
+    return [shape for shape, _ in itertools.groupby(first)]  # A row that's like the last needn't be checked.
 
 
 def encodable(text):

@@ -1,5 +1,5 @@
 // Asks Python for the database calls in an application. finder.py answers the port.
-import ./placeholders { Arguments }
+import ./placeholders { Rows }
 
 // The contents are bytes, since a Python file declares its own encoding.
 pub data Source { name: Text, contents: List<u8> }
@@ -11,7 +11,7 @@ Site is Shown {
 }
 
 // One query that a call may run. A call has several if its text is built under conditions.
-pub data Variant { sql: Text, arguments: Arguments }
+pub data Variant { sql: Text, rows: Rows }
 
 pub data Call {
   site: Site,

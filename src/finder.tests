@@ -1,3 +1,5 @@
+import ./placeholders { Arguments }
+
 fn calls_in(code: [u8]) -> List<Call> {
   Finder.find_calls([Source { name: "app.py", contents: code }], [])
     .sorted_by(call => call.site.line)
@@ -17,7 +19,7 @@ fn summary(calls: [Call]) -> Text {
 fn queries(code: Str) -> Text { summary(calls_in(code)) }
 
 fn arguments(code: Str) -> List<Arguments> {
-  calls_in(code)[0].variants.sorted_by(variant => variant.sql[..]).map(variant => variant.arguments)
+  calls_in(code)[0].variants.sorted_by(variant => variant.sql[..]).flat_map(variant => variant.rows)
 }
 
 test "a call belongs to the function that it's written in" {
@@ -176,6 +178,23 @@ test "each variant of a query keeps the arguments that were collected with it" {
 
 test "arguments that vary for one query aren't counted" {
   expect arguments("p = [1]\nif x: p.append(2)\nc.execute('q', p)") == [:unknown]
+}
+
+fn rows_after(lines: Str) -> List<Arguments> {
+  arguments("p = [(1, 2)]\n{lines}\nc.executemany('q', p)")
+}
+
+test "rows that depend on a condition are only counted if they're all alike" {
+  expect rows_after("p.append((3,))") == [:sequence(2), :sequence(1)]
+  expect rows_after("if x: p.append((3, 4))") == [:sequence(2)]
+
+  lines = each("if x: p.append((3,))", "p.append((3,))\nif x: p.append((4,))", "if x: p = []")
+  expect rows_after(lines) == [:unknown]
+}
+
+test "each variant of a query keeps its own rows" {
+  code = "q, p = 'a', [(1, 2), (3,)]\nif x: q, p = 'b', [()]\nc.executemany(q, p)"
+  expect arguments(code) == [:sequence(2), :sequence(1), :sequence(0)]
 }
 
 test "a dict is followed as keys are set" {

@@ -7,6 +7,9 @@ pub type Arguments =
   | mapping(List<Text>)  // its keys
   | unknown
 
+// The arguments for each time that one call runs its query. Only `executemany` has several.
+pub type Rows = List<Arguments> where it.size > 0
+
 // What a query's placeholders ask for.
 type Needs = count(Int) | names(List<Text>) | mixed_styles
 
@@ -37,8 +40,35 @@ Verdict is Shown {
 
 pub fn Verdict.is_mismatch(self) -> Bool { self is not :fits | :uncounted }
 
+pub fn check_rows(sql: Str, rows: [Arguments]) -> Verdict {
+  // A call is passed as correct exactly when each of its rows fits.
+  claim if succeeds {
+    (result is :fits) == every row in rows { row_gets(sql, row, :fits) }
+  }
+
+  // Otherwise it gets the verdict of the first row that doesn't.
+  claim if succeeds and result is not :fits {
+    any at, row in rows {
+      row_gets(sql, row, result) and every earlier in rows[..at] { row_gets(sql, earlier, :fits) }
+    }
+  }
+
+  claim if fails { tokens.split(sql) fails }
+
+  for row in rows {
+    verdict = check(find(sql, row), row)
+    if verdict is not :fits { return verdict }
+  }
+
+  :fits
+}
+
+spec fn row_gets(sql: Str, row: Arguments, verdict: Verdict) -> Bool {
+  find(sql, row) returns found and check(found, row) == verdict
+}
+
 // A driver that takes %s or %(zona)s doesn't know SQL, so it also fills the one in LIKE '%sur'.
-pub fn find(sql: Str, arguments: Arguments) -> List<Placeholder> {
+fn find(sql: Str, arguments: Arguments) -> List<Placeholder> {
   var others = List<Placeholder>(), is_percent_style = false
   for token in tokens.split(sql) {
     :placeholder(placeholder) = token.kind else continue
@@ -78,7 +108,7 @@ spec fn has_number(placeholders: [Placeholder], wanted: Int) -> Bool {
   any placeholder in placeholders { placeholder is :numbered(number) and number == wanted }
 }
 
-pub fn check(placeholders: [Placeholder], arguments: Arguments) -> Verdict {
+fn check(placeholders: [Placeholder], arguments: Arguments) -> Verdict {
   // With ? or %s, the arguments fit exactly when there's one for each placeholder.
   claim if placeholders.all(each => each is :positional) and arguments is :sequence(passed) {
     (result is :fits) == (passed == placeholders.size)

@@ -68,8 +68,8 @@ pub fn examine(call: Call, layout: Layout) -> Query {
 
   // Each variant is judged by its own arguments. If it can't be, the call is unchecked.
   claim every variant in call.variants {
-    if placeholders.find(variant.sql, variant.arguments) returns found {
-      result.verdicts.has(placeholders.check(found, variant.arguments))
+    if placeholders.check_rows(variant.sql, variant.rows) returns verdict {
+      result.verdicts.has(verdict)
     } else {
       result.usage.unchecked is not none
     }
@@ -77,8 +77,7 @@ pub fn examine(call: Call, layout: Layout) -> Query {
 
   claim every verdict in result.verdicts {
     any variant in call.variants {
-      placeholders.find(variant.sql, variant.arguments) returns found
-        and placeholders.check(found, variant.arguments) == verdict
+      placeholders.check_rows(variant.sql, variant.rows) returns found and found == verdict
     }
   }
 
@@ -87,8 +86,8 @@ pub fn examine(call: Call, layout: Layout) -> Query {
     usage.absorb(resolver.resolve(variant.sql, layout))
 
     // SQL that can't be split into tokens has just been marked as unchecked.
-    found = placeholders.find(variant.sql, variant.arguments) catch _ { continue }
-    verdicts.push_unique(placeholders.check(found, variant.arguments))
+    verdict = placeholders.check_rows(variant.sql, variant.rows) catch _ { continue }
+    verdicts.push_unique(verdict)
   }
 
   Query { site: call.site, usage, verdicts }

@@ -8,10 +8,10 @@ fn examined(variants: [Variant]) -> Query {
 
 test "a call does all that any of its variants does" {
   query = examined([
-    Variant { sql: "select area from parcelas where id = ?", arguments: :sequence(1) },
-    Variant { sql: "select nombre from titulares, zonas", arguments: :sequence(1) },
-    Variant { sql: "select 'never closed", arguments: :sequence(0) },
-    Variant { sql: "update parcelas set area = ?", arguments: :unknown },
+    Variant { sql: "select area from parcelas where id = ?", rows: [:sequence(1)] },
+    Variant { sql: "select nombre from titulares, zonas", rows: [:sequence(1)] },
+    Variant { sql: "select 'never closed", rows: [:sequence(0)] },
+    Variant { sql: "update parcelas set area = ?", rows: [:unknown] },
   ])
   expect query.usage.uses.map(use => "{use.access} {use.column}") == [
     "reads parcelas.area",
