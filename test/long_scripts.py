@@ -1,0 +1,33 @@
+#!/usr/bin/env python3
+"""Times `check` on long functions. The limit grows with the time for a plain one, since machines differ."""
+import os
+import subprocess
+import time
+from pathlib import Path
+from textwrap import indent
+
+Path("tablas.sql").write_text("CREATE TABLE parcelas (id int, area numeric, zona text);")
+
+
+def seconds_to_check(body, expected):
+    Path("a.py").write_text(f"def migrar(cur):\n{indent(body, '    ')}")
+    start = time.monotonic()
+    output = subprocess.check_output([os.environ["PROGRAM"], "check", "--layout", "tablas.sql", "a.py"], text=True)
+    assert output == f"Found {expected}, 0 with problems.\n", output
+    return time.monotonic() - start
+
+
+def queries(variable):
+    step = f"sql = 'UPDATE parcelas SET area = ? WHERE id = #'\n{variable} = (#,)\ncur.execute(sql, {variable})\n"
+    return "".join(step.replace("#", str(number)) for number in range(1000)), "1,000 queries"
+
+
+def appends():
+    sql = f"SELECT area FROM parcelas WHERE id IN ({', '.join('?' * 3000)})"
+    steps = "".join(f"ids.append({number})\n" for number in range(3000))
+    return f"ids = []\n{steps}cur.execute({sql!r}, ids)\n", "1 query"
+
+
+limit = 2 + 5 * seconds_to_check(*queries("v"))
+times = {"own variables": seconds_to_check(*queries("v#")), "appends": seconds_to_check(*appends())}
+assert max(times.values()) < limit, f"the limit is {limit:.1f} s, but they took {times}"
