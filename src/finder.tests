@@ -203,6 +203,16 @@ test "a dict is followed as keys are set" {
   expect queries("Q = \{'x': 'a', 'y': 'b'}\ndef f(k): c.execute(Q[k])") == "a | b"
 }
 
+test "a list or a dict that grows keeps what's known of its earlier parts" {
+  expect arguments("p = \{'a': 1}\np['a'] = []\nc.execute('q', p)") == [:unknown]
+  expect arguments("p = ([],) + (1,)\nc.execute('q', p)") == [:unknown]
+
+  big = "t = 'a' * 6_000_000\n"
+  expect arguments("{big}p = [t]\np.append(t)\nc.execute('q', p)") == [:unknown]
+  expect arguments("{big}p = \{'a': t}\np['a'] = 1\np['b'] = t\nc.execute('q', p)")
+    == [:mapping(["a", "b"])]
+}
+
 test "a list that other code could change is unknown" {
   change = each(
     "ampliar(parts)",

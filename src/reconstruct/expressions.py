@@ -139,7 +139,7 @@ def concrete(value):
 
 def add(left, right):
     if isinstance(left, Items):
-        return Items(left.items + need(Items, right).items, left.is_list)
+        return Items(left.items + need(Items, right).items, left.is_list).grown_from(left)
     return computed(operator.add, need(Constant, left), need(Constant, right))
 
 
@@ -172,7 +172,8 @@ def build_items(node, values):
     items = []
     for element, value in zip(node.elts, values):
         items += need(Items, value).items if isinstance(element, ast.Starred) else [value]
-    return Items(tuple(items), is_list=isinstance(node, ast.List))
+    result = Items(tuple(items), is_list=isinstance(node, ast.List))
+    return result.grown_from(values[0]) if values and isinstance(node.elts[0], ast.Starred) else result
 
 
 SPREAD = object()  # stands for the key that `**other` doesn't have
@@ -187,4 +188,5 @@ def build_mapping(keys, values):
             pairs[key.value] = value
         else:
             raise NotKnown(key)
-    return Mapping(tuple(pairs.items()))
+    result = Mapping(tuple(pairs.items()))
+    return result.grown_from(values[0]) if values and keys[0].value is SPREAD else result

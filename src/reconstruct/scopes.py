@@ -4,7 +4,7 @@ from collections import defaultdict
 from functools import cached_property
 
 from .bindings import assigned_pairs, bound_name, is_mutation_target, loop_pairs, only_reads
-from .values import is_mutable, parts_of
+from .values import has_mutable_part, is_mutable
 
 DEFINITIONS = (ast.FunctionDef, ast.AsyncFunctionDef, ast.ClassDef)
 COMPREHENSIONS = (ast.ListComp, ast.SetComp, ast.DictComp, ast.GeneratorExp)
@@ -175,7 +175,7 @@ class Scope:
 
     def can_follow(self, name, value):
         """Whether the variable keeps this value until one of the scope's own statements changes it."""
-        if name in self.volatile or name in self.assigned_outside or any(map(is_mutable, parts_of(value))):
+        if name in self.volatile or name in self.assigned_outside or has_mutable_part(value):
             return False
         return not (is_mutable(value) and (name in self.escaping or name in self.used_outside))
 

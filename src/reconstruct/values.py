@@ -2,6 +2,7 @@
 import ast
 from dataclasses import dataclass, field
 from functools import cached_property
+from typing import NamedTuple
 
 # Each condition can double the alternatives. Past this many they become Unknown, which is reported.
 MAX_ALTERNATIVES = 1024
@@ -26,14 +27,33 @@ class Partial:
     ingredients: str = ""  # what went into that expression, which tells its results apart
 
 
+class Summary(NamedTuple):
+    """What would otherwise take a pass over a container's entries, each time that it's needed."""
+    size: int = 0
+    digest: int = 0
+    has_mutable_part: bool = False
+
+
 class Container:
     @cached_property
-    def size(self):
-        return sum(ITEM_SIZE + size_of(part) for part in parts_of(self))
+    def summary(self):
+        return self.summarized(Summary(), self.entries)
 
-    @cached_property
-    def is_mutable(self):
-        return isinstance(self, Mapping) or self.is_list or any(map(is_mutable, self.items))
+    def summarized(self, start, entries):
+        size, digest, has_mutable_part = start
+        for entry in entries:
+            part = entry[1] if isinstance(self, Mapping) else entry
+            size += ITEM_SIZE + size_of(part)
+            digest = hash((digest, entry))
+            has_mutable_part = has_mutable_part or is_mutable(part)
+        return Summary(size, digest, has_mutable_part)
+
+    def grown_from(self, earlier):
+        """Returns self. If it starts with the earlier one's entries, only the rest have to be summarized."""
+        count = len(earlier.entries)
+        if self.entries[:count] == earlier.entries:
+            vars(self)["summary"] = self.summarized(earlier.summary, self.entries[count:])
+        return self
 
 
 @dataclass(frozen=True)
@@ -42,11 +62,25 @@ class Items(Container):
     items: tuple
     is_list: bool
 
+    @property
+    def entries(self):
+        return self.items
+
+    def __hash__(self):
+        return self.summary.digest
+
 
 @dataclass(frozen=True)
 class Mapping(Container):
     """A dict whose keys are known strings."""
     pairs: tuple
+
+    @property
+    def entries(self):
+        return self.pairs
+
+    def __hash__(self):
+        return self.summary.digest
 
 
 @dataclass(frozen=True)
@@ -103,7 +137,7 @@ def parts_of(value):
 def size_of(value):
     match value:
         case Container():
-            return value.size
+            return value.summary.size
         case Constant(str(text) | bytes(text)):
             return len(text)
         case Partial():
@@ -112,4 +146,8 @@ def size_of(value):
 
 
 def is_mutable(value):
-    return isinstance(value, Container) and value.is_mutable
+    return isinstance(value, Mapping) or isinstance(value, Items) and (value.is_list or has_mutable_part(value))
+
+
+def has_mutable_part(value):
+    return isinstance(value, Container) and value.summary.has_mutable_part
