@@ -96,7 +96,7 @@ The counts in a report's first line, the words that describe a use or a problem,
 
 ## What's only tested
 
-Reading the options, the layout and the files, finding placeholders and parsing SQL are only tested. So is the whole Python half: finding and reconstructing calls, counting their arguments, and choosing the unknown calls to list. Besides the examples in src/, these scripts in test/ each try over a hundred generated cases, and most try thousands.
+Reading the options, the layout and the files, finding placeholders and parsing SQL are only tested. So is the whole Python half: finding and reconstructing calls, counting their arguments, and choosing the unknown calls to list. Besides the examples in src/, these scripts in test/ each try dozens of generated cases, and most try thousands.
 
 | Script | What it compares |
 |-|-|
@@ -111,5 +111,7 @@ Reading the options, the layout and the files, finding placeholders and parsing 
 | sql_routes.py | the same, for every kind of SQL, split in two and passed through variables, classes and imports |
 | every_call.py | the unknown calls that are listed, with those that a slow search of every call finds |
 | known_calls.py | what's reported for known calls, with and without the search for unknown ones |
+| guides.py | the same, with and without the shortcut for long scopes |
+| growth.py | the work for a long scope, with the work for one of half its length |
 
 The application is only parsed. The compiler checks that the Stet half writes no file and runs no program. At run time it may read just the paths that it's given, and the Python half runs in a sandbox. That the Python half runs none of the application is only tested.

@@ -10,6 +10,7 @@ from . import expressions, starts
 from .bindings import RECEIVERS, ClassObject, FunctionObject, Imported
 from .drivers import last_name
 from .flow import Flow, FlowKeepingStarts
+from .guided import Guide, GuidedFlow, shared_names
 from .values import Class, Function, Module, Unknown, distinct
 
 
@@ -17,7 +18,7 @@ class Application:
     def __init__(self, modules):
         self.scopes = [scope for module in modules for scope in module.with_descendants()]
         self.classes = {scope.node: scope for scope in self.scopes if isinstance(scope.node, ast.ClassDef)}
-        self.flows, self.being_found = {}, set()
+        self.flows, self.guides, self.guided_flows, self.being_found = {}, {}, {}, set()
         self.keeps_starts = self.has_cut_cycle = False
         self.modules = defaultdict(list)  # by each ending of their paths, since we don't know sys.path
         for module in modules:
@@ -79,9 +80,22 @@ class Application:
 
     def evaluate_together(self, scope, site, nodes):
         """For each path that reaches the node `site`, yields the values of each expression."""
-        flow = self.flow(scope, scope.dependencies(nodes))
+        names = scope.dependencies(nodes)
+        flow = self.guided_flow(scope, names) or self.flow(scope, names)
         for state in flow.states_before(scope.statement_of(site)) if scope.body else [{}]:
             yield [self.evaluate(scope, state, node) for node in nodes]
+
+    def guided_flow(self, scope, names):
+        """Returns a quicker flow for a known call in a long scope, or None if a plain one is needed."""
+        if self.keeps_starts or not names or (scope, names) in self.flows:
+            return None
+        if (scope, names) not in self.guided_flows and (shared := shared_names(scope, names)) != names:
+            with self.forgetting_cycles():
+                guide = self.guides.get((scope, shared)) or Guide(scope, shared, partial(self.evaluate, scope))
+                flow = GuidedFlow(names, guide)
+            if not self.has_cut_cycle:  # A plain flow might enter the cycle somewhere else.
+                self.guides[scope, shared], self.guided_flows[scope, names] = guide, flow
+        return self.guided_flows.get((scope, names))
 
     def flow(self, scope, names):
         if (scope, names) not in self.flows:

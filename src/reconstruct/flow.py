@@ -24,28 +24,43 @@ class Flow:
         self.scope, self.names, self.evaluate_in = scope, names, evaluate_in
         self.recorded = defaultdict(list)  # the states before each statement that was run
         self.held = {name: [Unknown()] if name in scope.parameters else [] for name in names}
+        self.start = [dict.fromkeys(names, Unknown())]
+        self.run_scope()
 
+    def run_scope(self):
         # Only the statements that change these names are run, so a long module is cheap to ask about.
-        self.positions = sorted({position for name in names for position in scope.changing_positions[name]})
-        self.timeline = [[dict.fromkeys(names, Unknown())]]
+        self.positions = sorted({position for name in self.names for position in self.scope.changing_positions[name]})
+        self.timeline = [self.start]
         for position in self.positions:
-            self.timeline.append(self.run([scope.body[position]], self.timeline[-1]))
+            self.timeline.append(self.run([self.scope.body[position]], self.timeline[-1]))
+
+    def states_at(self, position):
+        return self.timeline[bisect.bisect_left(self.positions, position)]
 
     def states_before(self, statement):
         states = self.recorded.get(statement)
         if states is None:
-            states = self.timeline[bisect.bisect_left(self.positions, self.scope.position_of(statement))]
+            states = self.states_at(self.scope.position_of(statement))
 
         # A query in code that can't be reached is still reported.
-        return self.merged(states) or self.timeline[0]
+        return self.merged(states) or self.start
 
     def run(self, statements, states):
-        for statement in statements:
+        index, states = self.skip(statements, 0, states)
+        while index < len(statements):
+            statement = statements[index]
             if isinstance(statement, (ast.While, ast.Match)):
                 states = self.begun(states, statement)
-            self.recorded[statement] += states
-            states = self.merged(self.step(statement, states))
+            self.record(statement, states)
+            index, states = self.skip(statements, index + 1, self.merged(self.step(statement, states)))
         return states
+
+    def skip(self, statements, index, states):
+        """Returns the first index from this one on whose statement has to be run, and the states before it."""
+        return index, states
+
+    def record(self, statement, states):
+        self.recorded[statement] += states
 
     def begun(self, states, statement):
         """A loop's condition and a case's guard may be tested after the statement has begun."""
@@ -92,7 +107,8 @@ class Flow:
             if isinstance(statement, ast.TryStar):  # Several of its handlers may run in turn.
                 interrupted = self.forget(interrupted, handler)
 
-        self.run(statement.finalbody, self.interrupted(states, list(ast.iter_child_nodes(statement))))
+        parts = statement.body + statement.handlers + statement.orelse + statement.finalbody
+        self.run(statement.finalbody, self.interrupted(states, parts))
         return self.run(statement.finalbody, finished)
 
     def where(self, test, outcome, states):
@@ -114,8 +130,7 @@ class Flow:
         return results
 
     def forget(self, states, *nodes):
-        changed = set().union(*(self.scope.changed_by(node) for node in nodes))
-        unknowns = dict.fromkeys(self.names & changed, Unknown())
+        unknowns = dict.fromkeys(self.names & self.scope.changed_by_any(nodes), Unknown())
         return self.merged([self.updated(state, unknowns) for state in states])
 
     def updated(self, state, changes):

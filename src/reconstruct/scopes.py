@@ -17,6 +17,7 @@ class Scope:
     def __init__(self, node, file, parent=None):
         self.node, self.file, self.parent = node, file, parent
         self.nodes, self.children = [], []
+        self.block_changes = {}  # what `changed_by_any` has found, since every flow through a block asks
         self.assigned_outside = self.used_outside = frozenset()  # names that other code reaches by a dot or an import
         self.body = node.body if isinstance(node, (ast.Module, *DEFINITIONS)) else []
         self.path = parent.path if parent else ()
@@ -120,6 +121,11 @@ class Scope:
     def changed_by(self, node):
         return self.changes.get(node, ())
 
+    def changed_by_any(self, nodes):
+        if nodes not in self.block_changes:
+            self.block_changes[nodes] = set().union(*map(self.changed_by, nodes))
+        return self.block_changes[nodes]
+
     def last_change(self, name, node):
         """The nearest statement before or around the node that changes the variable, if any."""
         while node is not self.node:
@@ -141,6 +147,16 @@ class Scope:
             for name in self.changed_by(statement):
                 positions[name].append(position)
         return positions
+
+    @cached_property
+    def mentions(self):
+        """For each name, the innermost statements that use or bind it, here or in a nested scope."""
+        mentions = defaultdict(set)
+        for scope in self.with_descendants():
+            for node in scope.nodes:
+                if name := node.id if isinstance(node, ast.Name) else bound_name(node):
+                    mentions[name].add(self.statement_of(node))
+        return mentions
 
     @cached_property
     def volatile(self):

@@ -109,6 +109,20 @@ def distinct(values):
     return list(dict.fromkeys(values))
 
 
+def are_identical(first, second):
+    """Unlike ==, this tells 1 from True, and Unknowns apart by the code that they blame."""
+    match first:
+        case _ if first is second:
+            return True
+        case _ if first != second:
+            return False
+        case Unknown(source):
+            return source is second.source
+        case Constant(value):
+            return type(value) is type(second.value)
+    return all(map(are_identical, parts_of(first), parts_of(second)))
+
+
 def start_of(value):
     """Returns as much as is known of a text, and "" for any other value."""
     match value:
