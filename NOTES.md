@@ -1,14 +1,7 @@
 # Notes
 
 ## Open questions
-- Should a function be unchecked whenever it mentions SQL that it doesn't run? `enviar([MEDIR])`, `enviar(prefijo + MEDIR)`, `db.replace(MEDIR, filas)`, `self.q = MEDIR` and `return MEDIR` are on no list if another function runs `MEDIR`. That follows the rule on unknown calls, but falls short of rule 7. Listing them would make every impact list longer.
-- Should more text look like SQL? An unknown call that's given `f"select {campos} from parcelas"`, `SELECT*FROM parcelas` or `CALL medir()` is on no list.
-- Is a search of every call worth about 25 times the time? It would also find SQL whose first word is made by `replace`, by cutting a longer word or from three pieces.
-- Should a change spread through the layout? A query that only reads a partition of `parcelas`, or a column that's generated from `area`, isn't on the list for `parcelas.area`.
-- Which database and driver does the registry use? These cases depend on it.
-  - A read is missed in MySQL's `id--area`, in SQLite's `ON` that names a later table's column which an outer query has too, and in PostgreSQL's `to_json(p)` if `p` also names an item of the select list. So is a column that a layout defines inside `/*! … */`.
-  - MySQL's `VALUES(area)` counts as a read, its `DELETE FROM t USING t JOIN …` has ambiguous names, and an alias in `HAVING` also reads an outer column of that name.
-  - `id = %s AND nombre LIKE 'a%'` passes `check`, though some drivers need `%%` there.
+None.
 
 ## Rules that must always hold
 1. A function that reads or writes a column is on that column's impact list, and one that has nothing to do with it isn't listed as affected.
@@ -17,15 +10,23 @@
 4. An ambiguous column name is reported with all its candidates, and is never settled by a guess.
 5. A call that passes more or fewer arguments than its query has placeholders is never passed as correct. Nor is one with a positional argument that has no placeholder, or with a row that doesn't fit.
 6. The application is only read. None of it is run or changed.
-7. A function that hands SQL to an unknown call is listed for it, whatever other functions do with the same SQL.
+7. A function that hands SQL to an unknown call is listed for it, whatever other functions do with the same SQL. This holds within the limits that README.md gives.
 8. Looking for unknown calls never changes what's reported for a known call.
 9. A layout that's accepted gives each table just the columns that it was written with, within the limits that README.md gives.
 
 ## Other rules
+### Databases
+No one database or driver is assumed. These cases depend on one.
+- A read is missed in MySQL's `id--area`, in SQLite's `ON` that names a later table's column which an outer query has too, and in PostgreSQL's `to_json(p)` if `p` also names an item of the select list. So is a column that a layout defines inside `/*! … */`.
+- MySQL's `VALUES(area)` counts as a read, its `DELETE FROM t USING t JOIN …` has ambiguous names, and an alias in `HAVING` also reads an outer column of that name.
+- `id = %s AND nombre LIKE 'a%'` passes `check`, though some drivers need `%%` there.
+- Only `executemany` is taken to have rows. For any other call, each tuple in `[(1, 2), (3,)]` is one argument, though SQLAlchemy takes it for a row.
+
 ### Columns
 - The table layout is a file of `CREATE TABLE` statements.
 - The SQL is what PostgreSQL, MySQL and SQLite mostly share, with every DB-API style of placeholder.
 - A proposed change is some columns or whole tables. Dropping, renaming and retyping a column all give the same list.
+- A change doesn't spread to partitions or generated columns. A query that only reads a partition of `parcelas`, or a column that's generated from `area`, isn't on the list for `parcelas.area`.
 - A query that names something outside the layout is unchecked, since that may be a view over the column that changes.
 - Names are compared and printed in lower case, even quoted ones. A schema, as in `catastro.parcelas`, is ignored, so a layout with two tables of one name is refused.
 - A layout is refused if it gets columns from `LIKE`, `INHERITS`, `AS SELECT` or `ALTER TABLE`. Its other statements, including views, are passed over.
@@ -59,6 +60,7 @@
 - Code outside any function is listed as `<module>` or under its class, and a whole file as `<file>`.
 
 ### Unknown calls
+- A function isn't listed just for mentioning SQL that another function runs, as in `self.q = MEDIR` or `return MEDIR`.
 - One is listed unless every SQL text that it may be given also goes to a known call in its function. A lambda or a comprehension is part of the function around it, and a nested `def` isn't.
 - Two texts with an unknown part are the same SQL only if one expression made both, or two that are written alike, with no unknown call in them and no variable changed in between. Starting alike isn't enough.
 - An import is followed into every file that fits it, and into a package's module even if its `__init__.py` imports that module too. A known call's query is unchecked there.

@@ -64,9 +64,17 @@ A string that looks like SQL, and isn't traced to any call, is listed where it's
 - One where something unknown comes before that much is seen, as in `prefijo + MEDIR` or `f"select {campos} from parcelas"`, or whose first word is made by `replace`, by cutting a longer word, or from three or more pieces. The same goes if `strip` or `replace` takes away what's before that word, and the rest of the literal doesn't look like SQL by itself.
 - One whose SQL arrives by a way that isn't followed, such as a parameter, a function's result, a file, an object's attribute, `import *`, or a list or dict that other code could change.
 - One that's given its SQL inside a list or a dict, as in `enviar([MEDIR])`.
+- One that SQL first reaches on a loop's third pass, or later.
 - A method of yours that looks like a call that builds a query, as `db.replace(MEDIR, filas)` and `cola.append(MEDIR)` do.
 
 In those cases the string may be listed where it's written, but don't count on it. It isn't if it was traced to some other call, or if the function that it's written in has an unchecked known call.
+
+## Time and memory
+
+A function with a thousand queries, or a few thousand appends to one list, takes about a second.
+
+- One huge operation on a text, such as a `replace` or a format with a vast width, can use much memory.
+- A thousand queries that each have their own variable can still take from ten seconds to minutes, if each sets `sql` under its own `if`, or if they're all in one block, such as a `with`, and each also gives its SQL and that variable to an unknown call.
 
 ## What's proved
 
