@@ -13,6 +13,9 @@ None.
 7. A function that hands SQL to an unknown call is listed for it, whatever other functions do with the same SQL. This holds within the limits that README.md gives.
 8. Looking for unknown calls never changes what's reported for a known call.
 9. A layout that's accepted gives each table just the columns that it was written with, within the limits that README.md gives.
+10. A query whose gaps are all values has just the uses and ambiguous names that it would have with those values written out.
+11. A query with any other gap is on every impact list as unchecked, and `check` never passes a value that was taken on trust in silence.
+12. Looking for gaps changes nothing for an application that has none.
 
 ## Other rules
 ### Databases
@@ -51,13 +54,20 @@ No one database or driver is assumed. These cases depend on one.
 
 ### Python
 - A call counts as one query, which does all that any of its variants does. Both sides of a condition are taken to be possible, unless it just tests a variable that the query is built from.
-- A query is unchecked if it depends on a parameter, on an unknown function's result, on a list that other code could change, or on a variable that a loop, a `try` or a `with` may have left half changed. The same goes for one with over 1,024 variants, or SQL nested over 500 deep.
+- A query has a gap where it depends on a parameter, on an unknown function's result, on a list that other code could change, or on a variable that a loop, a `try` or a `with` may have left half changed. So does one where it has over 1,024 variants. SQL nested over 500 deep is unchecked.
 - A value isn't followed past 10 million characters, or about 100,000 items.
 - A query that goes through the application's own `text`, `dedent` or `str` keeps its uses, and is unchecked too. So does one that uses an annotated variable of a class with a base, since that may only be a field's default.
 - A function that passes `execute` on is only listed for that if it has no other unchecked query.
 - An import is followed if just one of the given files fits its name, counting those that can't be read or parsed. `self.NAME` is followed if its class has no subclass or decorator, and nothing assigns to `.NAME`.
 - In a folder, the `.py` and `.pyw` files are read, apart from names that start with a dot. A link to a folder, or one that can't be followed, is unchecked. A file that's reached twice is read once.
 - Code outside any function is listed as `<module>` or under its class, and a whole file as `<file>`.
+
+### Gaps
+- A gap is a value if it's inside single quotes that are both known, is the whole operand of `LIMIT` or `OFFSET`, is a number, or is a list of placeholders. One in a comment or a quoted name isn't, and nor is one that runs into a name or a placeholder.
+- A query whose gaps are all values is checked like any other. With a list of placeholders, its arguments can't be counted.
+- `check` lists its quoted texts and page bounds as pasted, unless they're numbers, and exits with 1.
+- Any other gap leaves a query unchecked, and its arguments aren't judged. It may use what it would with one value for each gap or, if that can't be parsed, without a gap at its very end.
+- A function's untraced SQL, and its passing on of `execute`, are listed if its queries' gaps are all values.
 
 ### Unknown calls
 - A function isn't listed just for mentioning SQL that another function runs, as in `self.q = MEDIR` or `return MEDIR`.
