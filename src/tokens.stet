@@ -20,6 +20,9 @@ pub type Kind =
 
 pub data Token { kind: Kind, offset: Size }
 
+// Where a token is. It has no kind if it's a quote or a comment that's never closed.
+pub data Span { kind: Kind?, start: Size, end: Size }
+
 const digits = ascii_set("0123456789")
 const tag_letters = ascii_set_where(c => c is 'a'..='z' | 'A'..='Z' | '_')
 
@@ -28,8 +31,12 @@ const long_symbols: List<Text> = [
   "->>", "<->", "!~*", "->", "::", "<=", ">=", "<>", "!=", "||", "&&", "@>", "<@", "!~", "~*", "%%",
 ]
 
+fn scanner(sql: Str) -> scan.Scanner {
+  scan.new(sql, scan.Comments { line: "--", open: "/*", close: "*/" })
+}
+
 pub fn split(sql: Str, has_hash_comments: Bool = false) -> List<Token> {
-  var input = scan.new(sql, scan.Comments { line: "--", open: "/*", close: "*/" })
+  var input = scanner(sql)
   var tokens = List<Token>(), context = hashes.Context()
   while input.skip_to_token() is not none {
     offset = input.offset()
@@ -47,6 +54,21 @@ pub fn split(sql: Str, has_hash_comments: Bool = false) -> List<Token> {
   }
 
   tokens
+}
+
+// Unlike `split`, this takes SQL that's unfinished.
+pub fn spans(sql: Str) -> List<Span> {
+  var input = scanner(sql), found = List<Span>()
+  while input.skip_to_token() is not none {
+    start = input.offset()
+    kind = read_token(edit input) catch _ {
+      return found + [Span { kind: none, start, end: sql.size }]
+    }
+
+    found.push(Span { kind, start, end: input.offset() })
+  }
+
+  found
 }
 
 fn read_token(edit input: scan.Scanner) -> Kind {
