@@ -10,7 +10,7 @@ from reconstruct.expressions import TOO_COMPLEX
 from reconstruct.scopes import parse_module
 from reconstruct.unknown_calls import unknown_calls_with_sql
 from reconstruct.values import Constant, Items, Mapping, Unknown
-from stet import Arguments, Call, Site, Variant
+from stet import Arguments, Call, Site, Template, Variant
 
 TOO_LARGE = "can't be reconstructed: it's too large or too complex"
 UNTRACED = "looks like SQL, but wasn't traced to a database call"
@@ -112,7 +112,7 @@ class Search:
                     case _:
                         unchecked = unchecked or blame(sql_node)
 
-        variants = [Variant(encodable(sql), agreed_shapes(batches)) for sql, batches in batches_by_sql.items()]
+        variants = [Variant(Template(encodable(sql), []), agreed_shapes(rows)) for sql, rows in batches_by_sql.items()]
         return Call(site_of(scope, call), variants, unchecked)
 
 

@@ -1,4 +1,5 @@
 // Asks Python for the database calls in an application. finder.py answers the port.
+import ./gaps { Template }
 import ./placeholders { Rows }
 
 // The contents are bytes, since a Python file declares its own encoding.
@@ -11,7 +12,7 @@ Site is Shown {
 }
 
 // One query that a call may run. A call has several if its text is built under conditions.
-pub data Variant { sql: Text, rows: Rows }
+pub data Variant { sql: Template, rows: Rows }
 
 pub data Call {
   site: Site,

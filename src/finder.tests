@@ -9,7 +9,7 @@ fn calls_in(code: [u8]) -> List<Call> {
 fn summary(calls: [Call]) -> Text {
   var parts = List<Text>()
   for call in calls {
-    parts.append(call.variants.map(variant => variant.sql).sorted())
+    parts.append(call.variants.map(variant => variant.sql.start).sorted())
     if call.unchecked is not none { parts.push("?") }
   }
 
@@ -19,7 +19,9 @@ fn summary(calls: [Call]) -> Text {
 fn queries(code: Str) -> Text { summary(calls_in(code)) }
 
 fn arguments(code: Str) -> List<Arguments> {
-  calls_in(code)[0].variants.sorted_by(variant => variant.sql[..]).flat_map(variant => variant.rows)
+  calls_in(code)[0].variants
+    .sorted_by(variant => variant.sql.start[..])
+    .flat_map(variant => variant.rows)
 }
 
 test "a call belongs to the function that it's written in" {

@@ -1,10 +1,11 @@
 // Checks each database call that was found against the layout.
 import ./finder { Call, Site }
+import ./gaps { Filled }
 import ./layout { Layout }
 import ./parser
-import ./placeholders { Verdict }
+import ./placeholders { Arguments, Verdict }
 import ./resolver
-import ./usage { Usage }
+import ./usage { Usage, Use }
 
 // What's known of one call, over all the variants of its SQL.
 pub data Query { site: Site, usage: Usage, verdicts: List<Verdict> }
@@ -25,7 +26,7 @@ pub fn examine_all(calls: [Call], layout: Layout) -> List<Query> {
 
   claim every at, call in calls {
     every variant in call.variants {
-      if parser.parse(variant.sql) fails { result[at].usage.unchecked is not none }
+      if parser.parse(variant.sql.fill().sql) fails { result[at].usage.unchecked is not none }
     }
   }
 
@@ -39,36 +40,36 @@ pub fn examine(call: Call, layout: Layout) -> Query {
   claim result.site == call.site
   claim if call.unchecked is not none { result.usage.unchecked is not none }
   claim every variant in call.variants {
-    if parser.parse(variant.sql) fails { result.usage.unchecked is not none }
+    if parser.parse(variant.sql.fill().sql) fails { result.usage.unchecked is not none }
   }
 
   // A call does all that any of its variants does.
   claim every variant in call.variants {
-    result.usage.includes(resolver.resolve(variant.sql, layout))
+    result.usage.includes(usage_of(variant.sql.fill(), layout))
   }
 
   // It does nothing else, and isn't unchecked without a reason.
   claim every use in result.usage.uses {
-    any variant in call.variants { resolver.resolve(variant.sql, layout).uses.has(use) }
+    any variant in call.variants { usage_of(variant.sql.fill(), layout).uses.has(use) }
   }
 
   claim every table in result.usage.tables {
-    any variant in call.variants { resolver.resolve(variant.sql, layout).tables.has(table) }
+    any variant in call.variants { usage_of(variant.sql.fill(), layout).tables.has(table) }
   }
 
   claim every ambiguity in result.usage.ambiguities {
     any variant in call.variants {
-      resolver.resolve(variant.sql, layout).ambiguities.has(ambiguity)
+      usage_of(variant.sql.fill(), layout).ambiguities.has(ambiguity)
     }
   }
 
   claim if result.usage.unchecked is not none and call.unchecked is none {
-    any variant in call.variants { resolver.resolve(variant.sql, layout).unchecked is not none }
+    any variant in call.variants { usage_of(variant.sql.fill(), layout).unchecked is not none }
   }
 
   // Each variant is judged by its own arguments. If it can't be, the call is unchecked.
   claim every variant in call.variants {
-    if placeholders.check_rows(variant.sql, variant.rows) returns verdict {
+    if judge(variant.sql.fill(), variant.rows) is some(verdict) {
       result.verdicts.has(verdict)
     } else {
       result.usage.unchecked is not none
@@ -76,19 +77,71 @@ pub fn examine(call: Call, layout: Layout) -> Query {
   }
 
   claim every verdict in result.verdicts {
-    any variant in call.variants {
-      placeholders.check_rows(variant.sql, variant.rows) returns found and found == verdict
+    any variant in call.variants { judge(variant.sql.fill(), variant.rows) == verdict }
+  }
+
+  // A gap that isn't a value leaves the call unchecked, whatever its other variants are.
+  claim every variant in call.variants {
+    if variant.sql.fill().blamed is not none { result.usage.unchecked is not none }
+  }
+
+  var usage = Usage {}, verdicts = List<Verdict>(), unreconstructed = copy call.unchecked
+  for variant in call.variants {
+    filled = variant.sql.fill()
+    found = usage_of(filled, layout)
+    usage.absorb(found)
+    if unreconstructed is none and filled.blamed is not none { unreconstructed = found.unchecked }
+    if judge(filled, variant.rows) is some(verdict) { verdicts.push_unique(verdict) }
+  }
+
+  // This reason comes before whatever is wrong with the variants that could be reconstructed.
+  if unreconstructed is not none { usage.unchecked = unreconstructed }
+  Query { site: call.site, usage, verdicts }
+}
+
+fn usage_of(filled: Filled, layout: Layout) -> Usage {
+  spec plain = resolver.resolve(filled.sql, layout)
+
+  // SQL whose gaps are all values is treated like any other.
+  claim if filled.blamed is none { result == plain }
+
+  // With any other gap it's unchecked. It keeps what was found, but no use is certain.
+  claim result.tables == plain.tables and result.ambiguities == plain.ambiguities
+  claim if filled.blamed is not none {
+    result.unchecked is not none
+      and (every use in plain.uses { result.may_use(use.column, use.access) })
+      and every use in result.uses { not use.is_certain and plain.may_use(use.column, use.access) }
+  }
+
+  found = resolver.resolve(filled.sql, layout)
+  name = filled.blamed else return found
+  Usage {
+    ..found,
+    uses: found.uses.map(use => Use { ..use, is_certain: false }),
+    unchecked: "can't be reconstructed: it depends on `{name}`",
+  }
+}
+
+fn judge(filled: Filled, rows: [Arguments]) -> Verdict? {
+  // Unless there's a list of placeholders, values make no difference to the verdict.
+  claim if filled.blamed is none and not filled.has_list {
+    if placeholders.check_rows(filled.sql, rows) returns verdict {
+      result == verdict
+    } else {
+      result is none
     }
   }
 
-  var usage = Usage { unchecked: call.unchecked }, verdicts = List<Verdict>()
-  for variant in call.variants {
-    usage.absorb(resolver.resolve(variant.sql, layout))
+  // Arguments are never passed as correct, or said to be miscounted, for placeholders we can't see.
+  claim if filled.blamed is not none { result is none }
+  claim if filled.has_list { result is none | some(:uncounted | :mixed_styles) }
 
-    // SQL that can't be split into tokens has just been marked as unchecked.
-    verdict = placeholders.check_rows(variant.sql, variant.rows) catch _ { continue }
-    verdicts.push_unique(verdict)
+  if filled.blamed is not none { return none }
+
+  // SQL that can't be split into tokens is unchecked.
+  if filled.has_list {
+    return placeholders.check_rows(filled.sql, [:unknown]) catch _ { none }
   }
 
-  Query { site: call.site, usage, verdicts }
+  placeholders.check_rows(filled.sql, rows) catch _ { none }
 }

@@ -1,5 +1,5 @@
 import ./finder { Variant }
-import ./samples { registry }
+import ./samples { registry, template }
 
 fn examined(variants: [Variant]) -> Query {
   site = Site { file: "a.py", line: 1, function: "f" }
@@ -8,10 +8,10 @@ fn examined(variants: [Variant]) -> Query {
 
 test "a call does all that any of its variants does" {
   query = examined([
-    Variant { sql: "select area from parcelas where id = ?", rows: [:sequence(1)] },
-    Variant { sql: "select nombre from titulares, zonas", rows: [:sequence(1)] },
-    Variant { sql: "select 'never closed", rows: [:sequence(0)] },
-    Variant { sql: "update parcelas set area = ?", rows: [:unknown] },
+    Variant { sql: template("select area from parcelas where id = ?"), rows: [:sequence(1)] },
+    Variant { sql: template("select nombre from titulares, zonas"), rows: [:sequence(1)] },
+    Variant { sql: template("select 'never closed"), rows: [:sequence(0)] },
+    Variant { sql: template("update parcelas set area = ?"), rows: [:unknown] },
   ])
   expect query.usage.uses.map(use => "{use.access} {use.column}") == [
     "reads parcelas.area",
@@ -24,4 +24,33 @@ test "a call does all that any of its variants does" {
   expect query.usage.ambiguities.map(ambiguity => "{ambiguity.name}") == ["nombre"]
   expect query.usage.unchecked == "can't be parsed: a quote is never closed"
   expect query.verdicts == [:fits, :wrong_count(0, 1), :uncounted]
+}
+
+// Each variant is given one argument.
+fn examined_sql(variants: [Str]) -> Query {
+  examined(variants.map(sql => Variant { sql: template(sql), rows: [:sequence(1)] }))
+}
+
+test "values are checked as if they were written out" {
+  query = examined_sql(["select id from parcelas, zonas where nombre like '%«x»s' limit «n»"])
+  written = examined_sql(["select id from parcelas, zonas where nombre like '%as' limit 20"])
+  expect query.usage == written.usage and query.verdicts == [:wrong_count(0, 1)]
+}
+
+test "a list of placeholders can't be counted, but has a style" {
+  expect examined_sql(["select ? in («?»)"]).verdicts == [:uncounted]
+  expect examined_sql(["select :a in («?»)"]).verdicts == [:mixed_styles]
+}
+
+test "another gap leaves only possible uses, and no verdict" {
+  query = examined_sql(["select area, id, otra from parcelas, titulares where «x»"])
+  expect query.usage.uses.map(use => "{use.column} {use.is_certain}")
+    == ["parcelas.area false", "parcelas.id false", "titulares.id false"]
+  expect query.usage.ambiguities.size == 1 and query.verdicts == []
+  expect examined_sql(["select area from parcelas «x» where id = 1"]).usage.uses == []
+}
+
+test "the first gap that isn't a value comes before any other reason" {
+  expect examined_sql(["copy", "select otra from parcelas «x»", "«y»"]).usage.unchecked
+    == "can't be reconstructed: it depends on `x`"
 }

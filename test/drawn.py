@@ -12,6 +12,7 @@ from types import SimpleNamespace
 # In place of the module that the build makes from src/finder.stet.
 sys.modules["stet"] = SimpleNamespace(
     Site=namedtuple("Site", "file line function"),
+    Template=namedtuple("Template", "start gaps"),
     Variant=namedtuple("Variant", "sql rows"),
     Call=namedtuple("Call", "site variants unchecked"),
     Arguments=SimpleNamespace(
