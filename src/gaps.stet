@@ -61,7 +61,7 @@ pub fn Template.fill(self) -> Filled {
   for at, gap in @gaps {
     match role(found[at], gap.content) {
       :not_a_value => return Filled { sql: @guess(found), blamed: gap.name }
-      :trusted => filled.pasted.push(gap.name)
+      :trusted => filled.pasted.push_unique(gap.name)
       :safe => {}
     }
 

@@ -21,7 +21,7 @@ data Options {
 type Command =
   | map(paths: Paths)             // list who reads and writes each column
   | impact(paths: Paths, Change)  // list the functions that a change affects
-  | check(paths: Paths)           // list wrong arguments, ambiguous names and unchecked queries
+  | check(paths: Paths)           // list wrong or pasted values, ambiguous names, unchecked queries
 
 data Change {
   names: Names,  // a TABLE.COLUMN or a whole TABLE that's going to change
@@ -101,6 +101,7 @@ fn print(text: Str) {
 spec fn is_clean(query: Query) -> Bool {
   query.usage.unchecked is none
     and query.usage.ambiguities.is_empty()
+    and query.pasted.is_empty()
     and every verdict in query.verdicts { verdict is :fits | :uncounted }
 }
 

@@ -140,12 +140,14 @@ pub fn problem_list(queries: [Query]) -> Text {
   }
 
   claim lists_ambiguities(result, queries) and lists_unchecked(result, queries)
+  claim lists_pasted(result, queries)
 
   problems = queries.count(query => query.has_problem())
   paragraphs([
     "Found {queries.size.with_noun("query", "queries")}, {problems} with problems.\n",
     mismatch_section(queries),
     uncounted_section(queries),
+    pasted_section(queries),
     ambiguous_section(queries),
     unchecked_section(queries),
   ])
@@ -192,6 +194,28 @@ fn uncounted_section(queries: [Query]) -> Text {
   uncounted = queries.filter(query => query.verdicts.has(:uncounted))
   section("Arguments that can't be counted", uncounted.map(query => "{query.site}"))
 }
+
+spec fn lists_pasted(text: [u8], queries: [Query]) -> Bool {
+  every query in queries {
+    if not query.pasted.is_empty() { text.contains(entry(pasted_line(query))) }
+  }
+}
+
+fn pasted_section(queries: [Query]) -> Text {
+  claim lists_pasted(result, queries)
+
+  trusting = queries.filter(query => not query.pasted.is_empty())
+  section("Values pasted into SQL", trusting.map(query => pasted_line(query)))
+}
+
+fn pasted_line(query: Query) -> Text {
+  claim result.starts_with(about(query, ""))
+  claim every name in query.pasted { result.contains(as_code(name)) }
+
+  about(query, query.pasted.map(name => as_code(name)).join(", "))
+}
+
+fn as_code(name: Str) -> Text { "`{name}`" }
 
 table verb(access: Access, is_certain: Bool) -> Str {
   :reads  | true  => "reads"

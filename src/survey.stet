@@ -2,17 +2,24 @@
 import ./finder { Call, Site }
 import ./gaps { Filled }
 import ./layout { Layout }
+import ./orders
 import ./parser
 import ./placeholders { Arguments, Verdict }
 import ./resolver
 import ./usage { Usage, Use }
 
 // What's known of one call, over all the variants of its SQL.
-pub data Query { site: Site, usage: Usage, verdicts: List<Verdict> }
+pub data Query {
+  site: Site,
+  usage: Usage,
+  verdicts: List<Verdict>,
+  pasted: List<Text>,  // the values that were taken on trust
+}
 
 pub fn Query.has_problem(self) -> Bool {
   @usage.unchecked is not none
     or not @usage.ambiguities.is_empty()
+    or not @pasted.is_empty()
     or @verdicts.any(verdict => verdict.is_mismatch())
 }
 
@@ -85,18 +92,38 @@ pub fn examine(call: Call, layout: Layout) -> Query {
     if variant.sql.fill().blamed is not none { result.usage.unchecked is not none }
   }
 
-  var usage = Usage {}, verdicts = List<Verdict>(), unreconstructed = copy call.unchecked
+  // It has just the pasted values that its variants have.
+  claim every variant in call.variants {
+    every name in variant.sql.fill().pasted { result.pasted.has(name) }
+  }
+
+  claim every name in result.pasted {
+    any variant in call.variants { variant.sql.fill().pasted.has(name) }
+  }
+
+  // Whatever is taken for a value, a gap that could carry SQL is never passed in silence.
+  claim every variant in call.variants {
+    every gap in variant.sql.gaps {
+      if gap.content is :anything {
+        result.usage.unchecked is not none or result.pasted.has(gap.name)
+      }
+    }
+  }
+
+  var usage = Usage {}, unreconstructed = copy call.unchecked
+  var verdicts = List<Verdict>(), pasted = List<List<Text>>()
   for variant in call.variants {
     filled = variant.sql.fill()
     found = usage_of(filled, layout)
     usage.absorb(found)
     if unreconstructed is none and filled.blamed is not none { unreconstructed = found.unchecked }
     if judge(filled, variant.rows) is some(verdict) { verdicts.push_unique(verdict) }
+    pasted.push(filled.pasted)
   }
 
   // This reason comes before whatever is wrong with the variants that could be reconstructed.
   if unreconstructed is not none { usage.unchecked = unreconstructed }
-  Query { site: call.site, usage, verdicts }
+  Query { site: call.site, usage, verdicts, pasted: orders.merge(pasted) }
 }
 
 fn usage_of(filled: Filled, layout: Layout) -> Usage {

@@ -54,3 +54,17 @@ test "the first gap that isn't a value comes before any other reason" {
   expect examined_sql(["copy", "select otra from parcelas «x»", "«y»"]).usage.unchecked
     == "can't be reconstructed: it depends on `x`"
 }
+
+test "a call has the pasted values of its reconstructed variants, once each and in order" {
+  query = examined_sql([
+    "select ?, '«a»', '«c»', '«a»'",
+    "select ?, '«b»', '«n»' limit «c»",
+    "select ?, '«d»', «e»",
+  ])
+  expect query.pasted == ["a", "b", "c"]
+}
+
+test "a pasted value is a problem, unless it's a number" {
+  expect examined_sql(["select ?, '«x»'"]).has_problem()
+  expect not examined_sql(["select ?, '«n»'"]).has_problem()
+}
