@@ -3,14 +3,17 @@ import ast
 import gc
 import itertools
 import warnings
+from contextlib import suppress
+from functools import cache, partial
 
-from reconstruct import drivers
+from reconstruct import drivers, values
 from reconstruct.application import Application
 from reconstruct.expressions import TOO_COMPLEX
+from reconstruct.gaps import source_of, text_parts
 from reconstruct.scopes import parse_module
 from reconstruct.unknown_calls import unknown_calls_with_sql
-from reconstruct.values import Constant, Items, Mapping, Unknown
-from stet import Arguments, Call, Site, Template, Variant
+from reconstruct.values import Constant, Gapped, Items, Mapping, Unknown, is_known
+from stet import Arguments, Call, Content, Gap, Site, Template, Variant
 
 TOO_LARGE = "can't be reconstructed: it's too large or too complex"
 UNTRACED = "looks like SQL, but wasn't traced to a database call"
@@ -19,7 +22,7 @@ warnings.simplefilter("ignore")  # Parsing old code would warn about its escape 
 gc.disable()  # The syntax trees live to the end, and searching them for garbage took most of the time.
 
 
-def find_calls(sources, helpers):
+def find_calls(sources, helpers, are_values):
     modules, calls = [], []
     for source in sources:
         try:
@@ -28,7 +31,7 @@ def find_calls(sources, helpers):
             calls.append(unparsed_file(source.name, error))
             modules.append(parse_module(source.name, b""))  # An import may still mean this file.
 
-    calls += Search(Application(modules), helpers).run()
+    calls += Search(Application(modules), helpers, are_values).run()
     gc.freeze()  # Otherwise Python would search the trees as it exits.
     return calls
 
@@ -40,23 +43,26 @@ def unparsed_file(name, error):
 
 
 class Search:
-    def __init__(self, application, helpers):
-        self.application = application
+    def __init__(self, application, helpers, are_values):
+        self.application, self.with_gaps = application, application.keeping_gaps()
+        self.template_of = cache(partial(template_of, name_of=cache(name_of)))
+        self.are_values = cache(lambda parts: self.template_of(parts) and are_values(self.template_of(parts)))
         self.argument_positions = dict.fromkeys(helpers, 1) | drivers.ARGUMENT_POSITIONS
         self.known_names = {*self.argument_positions, *drivers.OPAQUE_CALLS}
         self.traced = set()  # the literals that have turned up in some call's SQL
+        self.unreconstructed = set()  # the functions that have a gap that isn't a value
 
     def run(self):
         calls = [call for scope in self.application.scopes for call in self.calls_in(scope)]
 
         # A function with an unchecked known call needn't be listed again for the pieces of its query.
-        listed = unchecked_functions(calls)
+        listed = self.unchecked_functions(calls)
         calls += self.unknown_calls()
         for scope in self.application.scopes:
             if (scope.file, scope.function) not in listed:
                 calls += self.untraced_sql_in(scope)
 
-        listed = unchecked_functions(calls)
+        listed = self.unchecked_functions(calls)
         for scope in self.application.scopes:
             if (scope.file, scope.function) not in listed and (method := self.method_passed_on(scope)):
                 calls.append(Call(site_of(scope, method), [], f"can't be reconstructed: {method.attr} is passed on"))
@@ -92,44 +98,74 @@ class Search:
                     yield Call(site_of(scope, node), [], UNTRACED)
 
     def reconstruct(self, scope, call, name):
-        sql_node = drivers.sql_of(call)
-        arguments_node = drivers.arguments_of(call, self.argument_positions[name])
-        rows_of = many_rows if name == "executemany" else lambda value: [value]
         try:
-            paths = list(self.application.evaluate_together(scope, call, [sql_node, arguments_node]))
+            runs = self.runs_of(self.application, scope, call, name)
         except TOO_COMPLEX:
             return Call(site_of(scope, call), [], TOO_LARGE)
+        if not all(is_known(sql) for sql, _ in runs):
+            with suppress(*TOO_COMPLEX):
+                runs = self.refined(runs, self.runs_of(self.with_gaps, scope, call, name))
 
-        batches_by_sql, unchecked = {}, None
-        for texts, arguments in paths:
-            for value in texts:
-                match value:
-                    case Constant(str(sql), origins):
-                        batches_by_sql.setdefault(sql, []).extend(map(rows_of, arguments))
-                        self.traced |= origins
-                    case Unknown(source):
-                        unchecked = unchecked or blame(source or sql_node)
-                    case _:
-                        unchecked = unchecked or blame(sql_node)
+        batches_by_parts = {}
+        for sql, batches in runs:
+            has_text = is_known(sql) or isinstance(sql, Gapped)
+            parts = text_parts(sql if has_text else values.Gap(source_of(sql, drivers.sql_of(call))))
+            batches_by_parts.setdefault(parts, []).extend(batches)
+            if self.is_reconstructed(sql):
+                self.traced |= sql.origins
+            else:
+                self.unreconstructed.add((scope.file, scope.function))
 
-        variants = [Variant(Template(encodable(sql), []), agreed_shapes(rows)) for sql, rows in batches_by_sql.items()]
+        variants, unchecked = [], None
+        for parts, batches in batches_by_parts.items():
+            if template := self.template_of(parts):
+                variants.append(Variant(template, agreed_shapes(batches)))
+            else:
+                unchecked = TOO_LARGE
         return Call(site_of(scope, call), variants, unchecked)
 
+    def runs_of(self, view, scope, call, name):
+        """Returns each value that the SQL may have, with each batch of rows that may go with it."""
+        nodes = [drivers.sql_of(call), drivers.arguments_of(call, self.argument_positions[name])]
+        rows_of = many_rows if name == "executemany" else lambda value: [value]
+        paths = view.evaluate_together(scope, call, nodes)
+        return [(sql, list(map(rows_of, arguments))) for texts, arguments in paths for sql in texts]
 
-def unchecked_functions(calls):
-    return {(call.site.file, call.site.function) for call in calls if call.unchecked}
+    def refined(self, plain_runs, runs):
+        if not any(isinstance(sql, Gapped) for sql, _ in runs):
+            return plain_runs
+        if all(self.is_reconstructed(sql) for sql, _ in runs):
+            return runs
+
+        # With their gaps there may have been too many variants, which mustn't lose those that have none.
+        return [run for run in plain_runs if is_known(run[0])] + runs
+
+    def is_reconstructed(self, sql):
+        return is_known(sql) or isinstance(sql, Gapped) and self.are_values(sql.parts)
+
+    def unchecked_functions(self, calls):
+        return self.unreconstructed | {(call.site.file, call.site.function) for call in calls if call.unchecked}
 
 
 def site_of(scope, node):
     return Site(scope.file, node.lineno, scope.function)
 
 
-def blame(node):
+def template_of(parts, name_of):
+    """Returns None if some gap's code can't be printed."""
+    texts = list(map(encodable, parts[::2]))
+    gaps = [(name_of(gap.source), Content.anything) for gap in parts[1::2]]
+    if not all(name for name, _ in gaps):
+        return None
+    return Template(texts[0], [Gap(*gap, after) for gap, after in zip(gaps, texts[1:])])
+
+
+def name_of(node):
     try:
         code = ast.unparse(node)
     except (RecursionError, ValueError):
-        return TOO_LARGE
-    return encodable(f"can't be reconstructed: it depends on `{code if len(code) <= 60 else code[:59] + '…'}`")
+        return None
+    return encodable(code if len(code) <= 60 else code[:59] + "…")
 
 
 def row_shape(value):

@@ -22,5 +22,16 @@ pub data Call {
 
 pub port Finder {
   // `helpers` names the application's own functions that are called like `execute`.
-  find_calls(sources: [Source], helpers: [Text]) readonly -> List<Call>
+  // `are_values` is asked about a query's gaps, since that decides what else has to be listed.
+  find_calls(
+    sources: [Source],
+    helpers: [Text],
+    are_values: nonblocking fn(Template) -> Bool,
+  ) readonly -> List<Call>
+}
+
+pub fn find_calls(sources: [Source], helpers: [Text]) -> List<Call> {
+  claim Finder.find_calls(sources, helpers) called
+
+  Finder.find_calls(sources, helpers, sql => sql.fill().blamed is none)
 }

@@ -1,22 +1,31 @@
 import ./placeholders { Arguments }
 
 fn calls_in(code: [u8]) -> List<Call> {
-  Finder.find_calls([Source { name: "app.py", contents: code }], [])
-    .sorted_by(call => call.site.line)
+  find_calls([Source { name: "app.py", contents: code }], []).sorted_by(call => call.site.line)
+}
+
+fn written(sql: Template) -> Text {
+  sql.start + sql.gaps.map(gap => "«{gap.name}»{gap.after}").join("")
 }
 
 // Each query that the calls may run, and a ? for each call that may also run others.
 fn summary(calls: [Call]) -> Text {
   var parts = List<Text>()
   for call in calls {
-    parts.append(call.variants.map(variant => variant.sql.start).sorted())
-    if call.unchecked is not none { parts.push("?") }
+    whole = call.variants.filter(variant => variant.sql.fill().blamed is none)
+    parts.append(whole.map(variant => written(variant.sql)).sorted())
+    if call.unchecked is not none or whole.size < call.variants.size { parts.push("?") }
   }
 
   parts.join(" | ")
 }
 
 fn queries(code: Str) -> Text { summary(calls_in(code)) }
+
+// Each variant, whether or not its gaps are values.
+fn templates(code: Str) -> Text {
+  calls_in(code).flat_map(call => call.variants.map(variant => written(variant.sql))).join(" | ")
+}
 
 fn arguments(code: Str) -> List<Arguments> {
   calls_in(code)[0].variants
@@ -65,8 +74,8 @@ test "a conditional expression gives each of its queries" {
 }
 
 test "a call whose SQL can't be seen is unchecked" {
-  expect calls_in("c.execute(armar(1))")[0].unchecked
-    == "can't be reconstructed: it depends on `armar(1)`"
+  expect calls_in("c.execute(armar(1))")[0].variants.map(each => each.sql.fill().blamed)
+    == ["armar(1)"]
   expect queries(each("q.execute()", "c.execute(*a)", "c.execute(b'q')", "c.callproc('p')")) == "?"
 }
 
@@ -100,7 +109,7 @@ test "a string is rebuilt however it's put together" {
 test "a string with an unknown part is unchecked" {
   expression = each(`'a' + t`, `'a%s' % t`, `f'a{t}'`, `'a{}'.format(t)`, `'a'.join(['b', t])`)
   [call] = calls_in("c.execute({expression})") else panic("there's one call")
-  expect call.variants == [] and call.unchecked == "can't be reconstructed: it depends on `t`"
+  expect call.variants.map(variant => variant.sql.fill().blamed) == ["t"]
 }
 
 test "a string that Python couldn't build is unchecked" {
@@ -235,7 +244,7 @@ test "a list that other code could change is unknown" {
 }
 
 fn queries_in_files(files: [(Str, Str)]) -> Text {
-  summary(Finder.find_calls(files.map(((name, code)) => Source { name, contents: code.bytes }), []))
+  summary(find_calls(files.map(((name, code)) => Source { name, contents: code.bytes }), []))
 }
 
 test "a constant is followed into the module that it's imported from" {
@@ -522,7 +531,7 @@ test "SQL is followed to an unknown call around a cycle of imports" {
     Source { name: "ajustes.py", contents: "Q = 'SELECT a'\nfrom local import Q\nenviar(Q)".bytes },
     Source { name: "local.py", contents: "from ajustes import Q\nQ += ' b'".bytes },
   ]
-  expect Finder.find_calls(sources, []).map(call => "{call.site}") == ["ajustes.py:3 <module>"]
+  expect find_calls(sources, []).map(call => "{call.site}") == ["ajustes.py:3 <module>"]
 }
 
 test "an argument that Python can't print doesn't stop the search" {
@@ -591,4 +600,65 @@ test "code that's very deep, or makes a huge value, doesn't lose the report" {
     "q = 'SELECT b'\n{"q += q\n".repeat(26)}c.execute(q)",
   )
   expect queries_in_files([("a.py", "c.execute('a')"), ("b.py", code)]) == "a | ?"
+}
+
+test "the text around a gap is kept, however it's put together" {
+  expression = each(
+    `'a' + x + '%b'`,
+    `'%s%5s%%b' % ('a', x)`,
+    `'a%(k)r%%%(j)s' % {'j': 'b', 'k': x}`,
+    `'a%(k)s%%b' % x`,
+    `'{1}{0.dni}%{k:{w}}'.format(x, 'a', k='b', w=1)`,
+    `'a{k}%b'.format(**x)`,
+    `'{0[0]}{1}%b'.format(['a'], x)`,
+    `f'a{x.strip()!s:>9}%b'`,
+    `'%s%%b' % f'a{x}'`,
+    `(f'a{x}' + '%{}').format('b')`,
+    `''.join(['a', str(x), '%b'])`,
+    `'a@%c'.replace('@', x).replace('c', 'b')`,
+    `text(dedent(f' A{x}%B,').lower().lstrip().strip(','))`,
+  )
+  expect templates("c.execute({expression})") == "a«x»%b"
+}
+
+test "nothing is kept of a text that's changed in an unknown way, or that Python couldn't build" {
+  expression = each(
+    `x + y`,
+    `x % 'a'`,
+    `x.join(['a', 'b'])`,
+    `f'a{x}'[0]`,
+    `f'a{x}'.replace(y, '')`,
+    `f'a{x}' * 2`,
+    `'%r' % ('a' + x)`,
+    `'%.1s' % ('a' + x)`,
+    `'a%s' % (x, 1)`,
+    `'a%s%s' % (x,)`,
+    `'a%s%' % x`,
+    `'a{1}'.format(x)`,
+    `'a{}{'.format(x)`,
+  )
+  expect templates("c.execute({expression})") == "«x»"
+}
+
+test "a text with a gap isn't empty if some of it is known" {
+  test_it = "\nsql = 'a'\nif t: sql += t"
+  expect queries(in_function("t = ' limit ' + x{test_it}")) == "a limit «x»"
+  expect templates(in_function("t = '%s' % x{test_it}")) == "a | a«x»"
+}
+
+test "too many variants with gaps don't lose one that has none" {
+  filters = "if x: sql += ' b' + x\nif y: sql += ' c' + y\n".repeat(6)
+  expect queries(in_function("sql = 'a'\n{filters}sql += ' d'")) == "a d | ?"
+}
+
+test "gaps outside the SQL change nothing" {
+  choices = "if x: p.append('b' + x)\nelse: p.append('c' + y)\n".repeat(12)
+  expect arguments("p = []\n{choices}c.execute('q', p)") == [:sequence(12)]
+  expect queries("c.execute('a'.format(x))") == "?"
+}
+
+test "a string is traced by a query whose gaps are all values" {
+  code = "Q = 'SELECT a FROM t '\ndef f(c, x): c.execute(Q + #)"
+  expect untraced_lines(code.replace("#", "'limit ' + x")) == []
+  expect untraced_lines(code.replace("#", "x")) == [1]
 }

@@ -4,7 +4,7 @@
 import cli
 import io
 import system
-import ./finder { Finder }
+import ./finder
 import ./impact { Target }
 import ./layout { Layout }
 import ./report
@@ -49,7 +49,7 @@ fn read_queries(paths: [cli.File], helpers: [Text], tables: Layout) -> List<Quer
   // Each call that Python found is examined, and so is each file that couldn't be read.
   claim if succeeds {
     any read_sources(_) returned found {
-      any Finder.find_calls(files, _) returned calls {
+      any finder.find_calls(files, _) returned calls {
         files == found.files
           and result.size == calls.size + found.unread.size
           and every call in calls + found.unread { result.has(survey.examine(call, tables)) }
@@ -58,7 +58,7 @@ fn read_queries(paths: [cli.File], helpers: [Text], tables: Layout) -> List<Quer
   }
 
   found = read_sources(paths)
-  var calls = Finder.find_calls(found.files, helpers) + found.unread
+  var calls = finder.find_calls(found.files, helpers) + found.unread
   calls.sort_by(call => (call.site.file[..], call.site.line))
   survey.examine_all(calls, tables)
 }

@@ -433,3 +433,45 @@ test "rows are correct if they all fit, and uncounted if one can't be counted" w
     """
   expect_check(code, 0, expected)
 }
+
+const one_table = "CREATE TABLE parcelas (id int, area numeric, zona text);"
+
+const two_tables =
+  "{one_table} CREATE TABLE titulares (id int, dni text, nombre text, parcela_id int);"
+
+fn expect_report(command: Str, tables: Str, code: Str, exit_code: u8, expected: Str) {
+  with_registry(() => {
+    write_file("t.sql", tables)
+    write_file("a.py", code)
+    expect run_command("{command} --layout t.sql a.py")
+      == CommandResult { exit_code, stdout: "{expected}\n" }
+  })
+}
+
+test "a query with quoted text pasted in is checked" with scenarios {
+  code = """
+    def viejo(cur, dni):
+        cur.execute("SELECT nombre FROM titulares WHERE dni = '%s'" % dni)
+    def buscar(cur, texto):
+        cur.execute(f"SELECT dni FROM titulares WHERE nombre LIKE '%\{texto}%'")
+    def corregir(nuevo, dni):
+        consultar("UPDATE titulares SET nombre = '" + nuevo + "' WHERE dni = '\{}'".format(dni))
+    def ajena(cur, nombre):
+        cur.execute(f"SELECT area FROM parcelas WHERE zona = 'D''\{nombre}'")
+    """
+  expected = """
+    Changing titulares.nombre affects 3 functions, with 0 queries unchecked.
+
+    Affected
+      a.py:2 viejo: reads titulares.nombre
+      a.py:4 buscar: reads titulares.nombre
+      a.py:6 corregir: writes titulares.nombre
+    """
+  expect_report(
+    "impact --change titulares.nombre --helper consultar",
+    two_tables,
+    code,
+    0,
+    expected,
+  )
+}

@@ -13,6 +13,8 @@ from types import SimpleNamespace
 sys.modules["stet"] = SimpleNamespace(
     Site=namedtuple("Site", "file line function"),
     Template=namedtuple("Template", "start gaps"),
+    Gap=namedtuple("Gap", "name content after"),
+    Content=SimpleNamespace(anything="anything"),
     Variant=namedtuple("Variant", "sql rows"),
     Call=namedtuple("Call", "site variants unchecked"),
     Arguments=SimpleNamespace(
@@ -126,8 +128,13 @@ def application(rng):
     return {f"{module}.py": statements(rng, rng.randint(2, 8), 0) for module in modules}
 
 
+def are_values(template):
+    """In place of Stet's rule. Any will do here, so long as both answers come up."""
+    return template.start != ""
+
+
 def find_calls(files):
-    calls = finder.find_calls([Source(name, code.encode()) for name, code in files.items()], ["consultar"])
+    calls = finder.find_calls([Source(name, code.encode()) for name, code in files.items()], ["consultar"], are_values)
     assert all(call.site.function != "<file>" for call in calls), f"it isn't Python:\n{listing(files)}"
     return calls
 

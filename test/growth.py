@@ -22,6 +22,9 @@ SCRIPTS = [
     ["t = 'a' if x else 'b'", "sql = f'SELECT #, ? FROM {t}'\nv# = (t,)\nc.execute(sql, v#)"],
     ["sql = 'SELECT ?'", "sql += ', #'\nv# = (#,)\nc.execute(sql, v#)"],
     ["v# = (#,)", "sql = 'SELECT #, ?'\nc.execute(sql, v#)"],
+    ["sql = f'SELECT #, ? LIMIT {pasted}'\nv# = (#,)\nc.execute(sql, v#)"],
+    ["sql = 'SELECT 1'", "sql += f', #, {pasted}'", "c.execute(sql)"],
+    ["v = ['SELECT 1']", "v.append(f', #, {pasted}')", "c.execute(''.join(v))"],
     ["v = []", "v.append(#)", "c.execute('SELECT 1', v)"],
     ["v = []", "v += [#]\nv.extend([x])\nv = [*v, #]", "c.execute('SELECT 1', v)"],
     ["v = []", "v.append((#, x))", "c.executemany('SELECT 1', v)"],
@@ -46,6 +49,7 @@ def work(script, place, length):
     with cProfile.Profile() as profile:
         calls = drawn.find_calls({"a.py": code})
     assert len(calls) == code.count("execute") and not any(call.unchecked for call in calls), code
+    assert all(gap.name == "pasted" for call in calls for each in call.variants for gap in each.sql.gaps), code
     return sum(entry.callcount for entry in profile.getstats())
 
 

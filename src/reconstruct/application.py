@@ -6,7 +6,7 @@ from collections import defaultdict
 from contextlib import contextmanager
 from functools import partial
 
-from . import expressions, starts
+from . import expressions, gaps, starts
 from .bindings import RECEIVERS, ClassObject, FunctionObject, Imported
 from .drivers import last_name
 from .flow import Flow, FlowKeepingStarts
@@ -19,7 +19,7 @@ class Application:
         self.scopes = [scope for module in modules for scope in module.with_descendants()]
         self.classes = {scope.node: scope for scope in self.scopes if isinstance(scope.node, ast.ClassDef)}
         self.flows, self.guides, self.guided_flows, self.being_found = {}, {}, {}, set()
-        self.keeps_starts = self.has_cut_cycle = False
+        self.keeps_starts = self.keeps_gaps = self.has_cut_cycle = False
         self.modules = defaultdict(list)  # by each ending of their paths, since we don't know sys.path
         for module in modules:
             path = path_of(posixpath.splitext(module.file)[0].removesuffix("__init__"))
@@ -35,6 +35,12 @@ class Application:
         """
         view = copy.copy(self)
         view.flows, view.keeps_starts = {}, True
+        return view
+
+    def keeping_gaps(self):
+        """Returns a view in which such a text is Gapped. For the same reason, it's only for SQL that has a gap."""
+        view = copy.copy(self)
+        view.flows, view.guides, view.guided_flows, view.keeps_gaps = {}, {}, {}, True
         return view
 
     @contextmanager
@@ -110,6 +116,8 @@ class Application:
                 return values
             return [Unknown(value.source or reference) if isinstance(value, Unknown) else value for value in values]
 
+        if self.keeps_gaps:
+            return expressions.evaluate(node, look_up, gaps.apply)
         apply = partial(starts.apply, scope) if self.keeps_starts else expressions.apply
         return expressions.evaluate(node, look_up, apply)
 

@@ -8,7 +8,8 @@ import textwrap
 from .bindings import RECEIVERS, ClassObject, FunctionObject, Imported, mutation
 from .drivers import last_name, looks_like_sql
 from .values import (
-    MAX_ALTERNATIVES, MAX_SIZE, Constant, Function, Items, Mapping, Partial, Unknown, distinct, parts_of, size_of
+    MAX_ALTERNATIVES, MAX_SIZE, Constant, Function, Items, Mapping, Partial, Sketch, Unknown, distinct, parts_of,
+    size_of,
 )
 
 # Only these are ever called, and only on constants. `text` is SQLAlchemy's wrapper for a string.
@@ -157,11 +158,13 @@ def items_at(container, key):
     match container, key:
         case Unknown(), _:
             return [container]
-        case Items(items), Unknown() | Partial():
+        case Sketch(source), _:
+            return [Unknown(source)]
+        case Items(items), Unknown() | Partial() | Sketch():
             return items
         case Items(items), Constant(int(index)) if -len(items) <= index < len(items):
             return [items[index]]
-        case Mapping(pairs), Unknown() | Partial():
+        case Mapping(pairs), Unknown() | Partial() | Sketch():
             return [item for _, item in pairs]
         case Mapping(pairs), Constant(wanted):
             return [item for name, item in pairs if name == wanted]

@@ -105,6 +105,32 @@ class Unknown:
     source: ast.AST | None = field(default=None, compare=False)  # the code to blame in a report
 
 
+@dataclass(frozen=True)
+class Sketch:
+    """What the search for gaps has in place of an Unknown, if it knows a little more."""
+    source: ast.AST  # the code that the Unknown would blame
+
+
+class Gap(NamedTuple):
+    """A part of a text that can't be worked out."""
+    source: ast.AST
+
+
+@dataclass(frozen=True)
+class Gapped(Sketch):
+    """A text with at least one gap."""
+    parts: tuple  # strings and gaps in turn, with a string at each end
+    origins: frozenset
+    size: int
+
+    @cached_property
+    def digest(self):
+        return hash(self.parts)
+
+    def __hash__(self):
+        return self.digest
+
+
 def distinct(values):
     return list(dict.fromkeys(values))
 
@@ -123,6 +149,10 @@ def are_identical(first, second):
     return all(map(are_identical, parts_of(first), parts_of(second)))
 
 
+def is_known(text):
+    return isinstance(text, Constant) and isinstance(text.value, str)
+
+
 def start_of(value):
     """Returns as much as is known of a text, and "" for any other value."""
     match value:
@@ -136,6 +166,8 @@ def truth(value):
     match value:
         case Constant(content) | Items(content) | Mapping(content):
             return bool(content)
+        case Gapped(parts=parts) if any(parts[::2]):
+            return True
     return None
 
 
@@ -152,10 +184,14 @@ def size_of(value):
     match value:
         case Container():
             return value.summary.size
-        case Constant(str(text) | bytes(text)):
+        case Constant(str(text) | bytes(text)) | str(text):
             return len(text)
         case Partial():
             return len(value.start) + len(value.ingredients)
+        case Gapped():
+            return value.size
+        case Gap():
+            return ITEM_SIZE
     return 1
 
 

@@ -1,0 +1,201 @@
+"""Works out a text around its gaps, where `expressions` can't work out all of it."""
+import ast
+import itertools
+import re
+import string
+from contextlib import suppress
+
+from . import expressions
+from .drivers import last_name
+from .expressions import CONVERSIONS, STRING_FUNCTIONS, NotKnown, computed, items_at, need
+from .values import MAX_SIZE, Constant, Gap, Gapped, Items, Mapping, Module, Unknown, is_known, size_of
+
+PERCENT_FIELD = re.compile(r"%(?:\(([^()]*)\))?([-+ #\d.]*[hlL]?)(.?)", re.DOTALL)
+PERCENT_TYPES = set("diouxXeEfFgGcrsa")
+
+# These may be anything. What's imported from a file that we weren't given is taken for a module.
+OPAQUE = (Unknown, Module)
+
+
+def apply(node, operation, alternatives):
+    """Does what `expressions.apply` does, but keeps the known parts of a text that it would give up on."""
+
+    def operate(*operands):
+        try:
+            return operation(*operands)
+        except NotKnown as error:
+            source = source_of(*error.args, node)
+        with suppress(NotKnown, ValueError):  # A format may be malformed.
+            return joined(pieces(node, operands), node, source)
+        return Unknown(source)
+
+    return expressions.apply(node, operate, alternatives)
+
+
+def source_of(value, node):
+    """The code to blame if the node needs more than is known of the value."""
+    return getattr(value, "source", None) or node
+
+
+def text_parts(text):
+    match text:
+        case str(known) | Constant(str(known)):
+            return (known,)
+        case Gap():
+            return "", text, ""
+    return need(Gapped, text).parts
+
+
+def joined(texts, node, source):
+    """Makes one text from strings, gaps and values."""
+    parts, strings, origins, size = [], [], frozenset(), 0
+    for text in texts:
+        if isinstance(text, OPAQUE):
+            text = Gap(source_of(text, node))
+        origins |= getattr(text, "origins", frozenset())
+        if (size := size + size_of(text)) > MAX_SIZE:
+            raise NotKnown(None)
+
+        first, *rest = text_parts(text)
+        strings.append(first)
+        if rest:
+            parts += ["".join(strings), *rest]
+            strings = [parts.pop()]
+    last = "".join(strings)
+    return Gapped(source, (*parts, last), origins, size) if parts else Constant(last, origins)
+
+
+def pieces(node, operands):
+    """Returns what the expression's text is made of, in order."""
+    match node, operands:
+        case ast.BinOp(op=ast.Add()), _ if not all(isinstance(each, OPAQUE) for each in operands):
+            return operands
+        case ast.JoinedStr(), _:
+            return operands
+        case ast.FormattedValue(_, conversion), (value, spec):
+            return [formatted(node, value, conversion, spec)]
+        case ast.Call(ast.Attribute(_, "join")), (Constant() | Gapped() as separator, Items([Items(items)]), _):
+            return [piece for item in items for piece in (separator, item)][1:]
+        case ast.Call(function), (Gapped(),) if last_name(function) in STRING_FUNCTIONS:
+            return operands  # The spaces that `dedent` would take away mean nothing.
+        case _, (Constant(str()) | Gapped() as text, *others):
+            return [Constant("", text.origins), *rewritten(node, text_parts(text), others)]
+    raise NotKnown(None)
+
+
+def rewritten(node, parts, operands):
+    """The same, for an operation on a text that has these parts."""
+    match node, operands:
+        case ast.BinOp(op=ast.Mod()), [values]:
+            return percent_pieces(node, parts, values)
+        case ast.Call(ast.Attribute(_, "format")), [positional, named]:
+            return brace_pieces(node, parts, positional, named, itertools.count())
+        case ast.Call(ast.Attribute(_, "replace")), [Items([Constant(str(old)), new]), Mapping([])]:
+            return [piece for part in parts for piece in replaced(part, old, new)]
+        case ast.Call(ast.Attribute(_, "lower" | "upper" as method)), [Items([]), Mapping([])]:
+            return [changed(part, getattr(str, method)) for part in parts]
+        case ast.Call(ast.Attribute(_, "strip" | "lstrip" | "rstrip" as method)), [Items([] | [Constant(str())]), _]:
+            return stripped(list(parts), method, *expressions.concrete(operands[0]))
+    raise NotKnown(None)
+
+
+def changed(part, change):
+    return change(part) if isinstance(part, str) else part
+
+
+def replaced(part, old, new):
+    if is_known(new):
+        return [changed(part, lambda text: text.replace(old, new.value))]
+    if isinstance(part, str):
+        return [piece for text in part.split(old) for piece in (new, text)][1:]
+    return [part]
+
+
+def stripped(parts, method, characters=None):
+    if method != "rstrip":
+        parts[0] = changed(parts[0], lambda text: text.lstrip(characters))
+    if method != "lstrip":
+        parts[-1] = changed(parts[-1], lambda text: text.rstrip(characters))
+    return parts
+
+
+def percent_pieces(node, parts, values):
+    is_tuple = isinstance(values, Items) and not values.is_list
+    positional = values if is_tuple or isinstance(values, OPAQUE) else Items((values,), is_list=False)
+    positions = itertools.count()
+    for part in parts:
+        if isinstance(part, Gap):
+            yield part
+            continue
+        end = 0
+        for field in PERCENT_FIELD.finditer(part):
+            yield part[end : field.start()]
+            end, (key, flags, kind) = field.end(), field.groups()
+            if field[0] == "%%":
+                yield "%"
+            else:
+                value = argument(positional, next(positions)) if key is None else argument(values, key)
+                yield percent_field(node, value, flags, kind)
+        yield part[end:]
+    if is_tuple and next(positions) != len(values.items):
+        raise NotKnown(None)
+
+
+def percent_field(node, value, flags, kind):
+    if kind not in PERCENT_TYPES:
+        raise NotKnown(None)
+    conversion, spec = (ord(kind), flags) if ord(kind) in CONVERSIONS else (-1, flags + kind)
+    return shown(node, value, conversion, Constant(spec), lambda known, _: f"%{flags}{kind}" % (known,))
+
+
+def brace_pieces(node, parts, positional, named, positions):
+    for part in parts:
+        if isinstance(part, Gap):
+            yield part
+            continue
+        for text, field, spec, conversion in string.Formatter().parse(part):
+            yield text
+            if field is None:
+                continue
+            key = re.match(r"[^.\[]*", field)[0]
+            if key and not key.isdecimal():
+                value = argument(named, key)
+            else:
+                value = argument(positional, int(key) if key else next(positions))
+            spec = joined(brace_pieces(node, [spec], positional, named, positions), node, node)
+            if key != field:
+                value = member(node, value, field.removeprefix(key))
+            yield formatted(node, value, ord(conversion) if conversion else -1, spec)
+
+
+def argument(values, key):
+    if isinstance(values, OPAQUE):
+        return values
+    for value in items_at(values, Constant(key)):
+        return value
+    raise NotKnown(None)
+
+
+def member(node, value, path):
+    """Follows a field's path, such as `.dni` or `[0]`."""
+    try:
+        return computed(lambda known: string.Formatter().get_field(f"0{path}", [known], {})[0], value)
+    except NotKnown as error:
+        return Unknown(source_of(*error.args, node))
+
+
+def formatted(node, value, conversion, spec):
+    return shown(node, value, conversion, spec, lambda known, how: format(CONVERSIONS[conversion](known), how))
+
+
+def shown(node, value, conversion, spec, show):
+    """What a field makes of a value. `show` does the job if the value and the spec are known."""
+    try:
+        return computed(show, value, spec)
+    except NotKnown as error:
+        [unknown] = error.args
+        if unknown is None:  # Python would fail too.
+            raise
+    if isinstance(value, Gapped) and conversion in (-1, ord("s")) and text_parts(spec) == ("",):
+        return value
+    return Gap(source_of(unknown, node))
