@@ -154,7 +154,7 @@ def site_of(scope, node):
 def template_of(parts, name_of):
     """Returns None if some gap's code can't be printed."""
     texts = list(map(encodable, parts[::2]))
-    gaps = [(name_of(gap.source), Content.anything) for gap in parts[1::2]]
+    gaps = [(name_of(gap.source), Content.number if gap.is_number else Content.anything) for gap in parts[1::2]]
     if not all(name for name, _ in gaps):
         return None
     return Template(texts[0], [Gap(*gap, after) for gap, after in zip(gaps, texts[1:])])

@@ -4,8 +4,13 @@ fn calls_in(code: [u8]) -> List<Call> {
   find_calls([Source { name: "app.py", contents: code }], []).sorted_by(call => call.site.line)
 }
 
+// A gap is written as «name», with a # before the name if it's a number.
 fn written(sql: Template) -> Text {
-  sql.start + sql.gaps.map(gap => "«{gap.name}»{gap.after}").join("")
+  sql.start + sql.gaps.map(gap => "«{sign(gap.content)}{gap.name}»{gap.after}").join("")
+}
+
+fn sign(content: gaps.Content) -> Str {
+  if content is :number { "#" } else { "" }
 }
 
 // Each query that the calls may run, and a ? for each call that may also run others.
@@ -661,4 +666,59 @@ test "a string is traced by a query whose gaps are all values" {
   code = "Q = 'SELECT a FROM t '\ndef f(c, x): c.execute(Q + #)"
   expect untraced_lines(code.replace("#", "'limit ' + x")) == []
   expect untraced_lines(code.replace("#", "x")) == [1]
+}
+
+test "a number is made by a format or a built-in" {
+  (lines, name) = each(
+    (`sql = '%d' % x`, "x"),
+    (`sql = '%(a)-8.2f' % {'a': x}`, "x"),
+    (`sql = '{:05d}'.format(x)`, "x"),
+    (`sql = f'{x:>8.{y}f}'`, "x"),
+    (`sql = f'{int(x, 16)!r:5}'`, "int(x, 16)"),
+    (`sql = '%s' % len(x)`, "x"),
+    ("n = float(x)\nt = str(n)\nsql = str(t).strip().replace('  ', ' ')", "float(x)"),
+  )
+  expect templates(in_function(lines)) == "«#{name}»"
+}
+
+test "nothing is a number if it could have other text in it" {
+  expression = each(
+    `'%x' % x`,
+    `'%c' % int(x)`,
+    `f'{int(x):c}'`,
+    `f'{x:a>5d}'`,
+    `f'{x:{y}d}'`,
+    `f'{x:%Y-%m-%d}'`,
+    `f'{x:.2}'`,
+    `'{0.__doc__}'.format(int(x))`,
+    `str(int(x) * y)`,
+    `str(y[int(x)])`,
+    `str(y.int(x))`,
+    `y.str(int(x))`,
+    `str(int(x)).replace('1', y)`,
+  )
+  expect not templates("c.execute({expression})").contains("#")
+  expect templates("c.execute('%s' % (int(x) if y else x))") == "«#int(x)» | «x»"
+}
+
+test "the application's own int, len or str makes no number" {
+  code = each(
+    "def f(@): RUN",
+    "def @(v): return v\ndef f(): RUN",
+    "from otro import @\nRUN",
+    "def g():\n  global @\n  @ = h\ndef f(): RUN",
+    "[RUN for @ in y]",
+  ).replace("@", each("int", "len", "str"))
+  run = "c.execute('a ' + str(int(x)) + ' ' + str(len(x)))"
+  expect queries(code.replace("RUN", run)).ends_with("?")
+}
+
+test "import * only hides a built-in if one of the files has that name" {
+  (other, expected) = each(("int = str", "?"), ("n = 1", "a «#int(x)»"))
+  code = "from b import *\nc.execute('a %s' % int(x))"
+  expect queries_in_files([("a.py", code), ("b.py", other)]) == expected
+}
+
+test "a number picks any item of a list" {
+  expect templates("c.execute(('a', 'b')[int(x)] + y)") == "a«y» | b«y»"
 }

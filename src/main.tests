@@ -475,3 +475,145 @@ test "a query with quoted text pasted in is checked" with scenarios {
     expected,
   )
 }
+
+test "check lists the values that it took on trust" with scenarios {
+  code = """
+    def buscar(cur, texto, dni, i):
+        cur.execute(f"SELECT id FROM titulares WHERE nombre = '\{texto}' AND dni IN ('\{dni}', '\{texto}') AND id > ?", (i,))
+    def sobra(cur, zona, a):
+        cur.execute(f"UPDATE parcelas SET area = ? WHERE zona = '\{zona}'", (a, zona))
+    def pagina(cur, n, desde, valores):
+        cur.execute(f"SELECT area FROM parcelas WHERE zona = ? LIMIT \{int(n)} OFFSET \{desde}", valores)
+    def cruce(cur, dni):
+        cur.execute("SELECT id FROM parcelas JOIN titulares ON parcela_id = parcelas.id WHERE dni = '%s'" % dni)
+    """
+  expected = """
+    Found 4 queries, 4 with problems.
+
+    Placeholders that don't match
+      a.py:4 sobra: 1 placeholder, but 2 arguments
+
+    Arguments that can't be counted
+      a.py:6 pagina
+
+    Values pasted into SQL
+      a.py:2 buscar: `texto`, `dni`
+      a.py:4 sobra: `zona`
+      a.py:6 pagina: `desde`
+      a.py:8 cruce: `dni`
+
+    Ambiguous names
+      a.py:8 cruce: id may be parcelas.id or titulares.id
+    """
+  expect_report("check", two_tables, code, 1, expected)
+}
+
+test "a query with another gap can be both affected and unchecked" with scenarios {
+  code = """
+    def ordenar(cur, zona, orden):
+        cur.execute(f"SELECT area FROM parcelas WHERE zona = '\{zona}' ORDER BY \{orden}")
+    def medir(cur, x):
+        cur.execute("UPDATE parcelas SET area = 0 WHERE id = %s" % x)
+    def filtrar(cur, resto):
+        cur.execute("SELECT * FROM parcelas WHERE 1 = 1 " + resto)
+    def contar(cur, filtro):
+        cur.execute(f"SELECT id FROM parcelas WHERE \{filtro}")
+    def exportar(cur, tabla):
+        cur.execute(f"SELECT area FROM \{tabla} WHERE id = 1")
+    """
+  expected = """
+    Changing parcelas.area affects 3 functions, with 5 queries unchecked.
+
+    Affected
+      a.py:2 ordenar: may read parcelas.area
+      a.py:4 medir: may write parcelas.area
+      a.py:6 filtrar: may read parcelas.area
+
+    Unchecked
+      a.py:2 ordenar: can't be reconstructed: it depends on `orden`
+      a.py:4 medir: can't be reconstructed: it depends on `x`
+      a.py:6 filtrar: can't be reconstructed: it depends on `resto`
+      a.py:8 contar: can't be reconstructed: it depends on `filtro`
+      a.py:10 exportar: can't be reconstructed: it depends on `tabla`
+    """
+  expect_report("impact --change parcelas.area", one_table, code, 0, expected)
+}
+
+test "a gap in a name, a comment or a placeholder isn't a value" with scenarios {
+  code = """
+    def archivo(cur, anio):
+        cur.execute("SELECT area FROM parcelas_%d" % anio)
+    def columna(cur, campo):
+        cur.execute(f'SELECT "\{campo}" FROM parcelas')
+    def anotada(cur, nota):
+        cur.execute(f"SELECT area /* '\{nota}' */ FROM parcelas")
+    def entre(cur, filtro):
+        cur.execute(f"SELECT id FROM parcelas WHERE zona = 'a' AND \{filtro} AND zona <> 'b'")
+    def numerada(cur, n):
+        cur.execute("SELECT area FROM parcelas WHERE id = $%d" % n, (1, 2))
+    def propia(cur, i, int):
+        cur.execute(f"SELECT area FROM parcelas WHERE id = \{int(i)}")
+    def abierta(cur, resto):
+        cur.execute("SELECT area FROM parcelas WHERE zona = '" + resto)
+    """
+  expected = """
+    Found 7 queries, 7 with problems.
+
+    Unchecked
+      a.py:2 archivo: can't be reconstructed: it depends on `anio`
+      a.py:4 columna: can't be reconstructed: it depends on `campo`
+      a.py:6 anotada: can't be reconstructed: it depends on `nota`
+      a.py:8 entre: can't be reconstructed: it depends on `filtro`
+      a.py:10 numerada: can't be reconstructed: it depends on `n`
+      a.py:12 propia: can't be reconstructed: it depends on `int(i)`
+      a.py:14 abierta: can't be reconstructed: it depends on `resto`
+    """
+  expect_report("check", one_table, code, 1, expected)
+}
+
+test "once a query is checked, its function's other SQL is listed" with scenarios {
+  code = """
+    def anotar(cur, dni):
+        q = "SELECT nombre FROM titulares WHERE dni = '%s'" % dni
+        log.debug(q)
+        cur.execute(q)
+    def aplazar(cur, dni, tarea):
+        cur.execute("SELECT id FROM titulares WHERE dni = '%s'" % dni)
+        tarea.sql = "UPDATE parcelas SET area = 0"
+    def pasar(cur, i, sql):
+        cur.execute("SELECT dni FROM titulares WHERE id = %d" % i)
+        return partial(cur.execute, sql)
+    """
+  expected = """
+    Changing parcelas.area affects 0 functions, with 2 queries unchecked.
+
+    Unchecked
+      a.py:7 aplazar: looks like SQL, but wasn't traced to a database call
+      a.py:10 pasar: can't be reconstructed: execute is passed on
+    """
+  expect_report("impact --change parcelas.area", two_tables, code, 0, expected)
+}
+
+test "each variant's gaps are judged by themselves" with scenarios {
+  code = """
+    def buscar(cur, zona, filtro, avanzada):
+        q = "SELECT id FROM parcelas"
+        if avanzada:
+            q += " WHERE area > 0 AND " + filtro
+        else:
+            q += " WHERE zona = '" + zona + "'"
+        cur.execute(q)
+    """
+  expected = """
+    parcelas.id
+      reads     a.py:7 buscar
+    parcelas.area
+      may read  a.py:7 buscar
+    parcelas.zona
+      reads     a.py:7 buscar
+
+    Unchecked
+      a.py:7 buscar: can't be reconstructed: it depends on `filtro`
+    """
+  expect_report("map", one_table, code, 0, expected)
+}

@@ -14,7 +14,7 @@ sys.modules["stet"] = SimpleNamespace(
     Site=namedtuple("Site", "file line function"),
     Template=namedtuple("Template", "start gaps"),
     Gap=namedtuple("Gap", "name content after"),
-    Content=SimpleNamespace(anything="anything"),
+    Content=SimpleNamespace(anything="anything", number="number"),
     Variant=namedtuple("Variant", "sql rows"),
     Call=namedtuple("Call", "site variants unchecked"),
     Arguments=SimpleNamespace(
@@ -54,6 +54,7 @@ GRAMMAR = {
         "(EXPR).strip('@')",
         "(EXPR).upper()",
         "text(EXPR)",
+        "str(int(EXPR))",
         "(EXPR if EXPR else EXPR)",
         "(EXPR or EXPR)",
         "[EXPR, EXPR]",

@@ -4,7 +4,7 @@ import copy
 import posixpath
 from collections import defaultdict
 from contextlib import contextmanager
-from functools import partial
+from functools import cached_property, partial
 
 from . import expressions, gaps, starts
 from .bindings import RECEIVERS, ClassObject, FunctionObject, Imported
@@ -117,9 +117,21 @@ class Application:
             return [Unknown(value.source or reference) if isinstance(value, Unknown) else value for value in values]
 
         if self.keeps_gaps:
-            return expressions.evaluate(node, look_up, gaps.apply)
+            builtin = partial(self.builtin_called, scope)
+            return expressions.evaluate(node, look_up, partial(gaps.apply, builtin), partial(gaps.sketch, builtin))
         apply = partial(starts.apply, scope) if self.keeps_starts else expressions.apply
         return expressions.evaluate(node, look_up, apply)
+
+    def builtin_called(self, scope, node):
+        """If the node calls a name that the application hasn't taken for itself, returns that name."""
+        match node:
+            case ast.Call(ast.Name(name)) if not scope.owner_of(name) and name not in scope.module.volatile:
+                return None if "*" in scope.module.variables and name in self.global_names else name
+        return None
+
+    @cached_property
+    def global_names(self):
+        return {name for scope in self.scopes if scope is scope.module for name in scope.variables}
 
     def look_up(self, scope, state, node):
         match node:

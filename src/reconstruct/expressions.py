@@ -25,14 +25,14 @@ class NotKnown(Exception):
     """An operation needed more than is known about the value in args[0]."""
 
 
-def evaluate(node, look_up, apply):
+def evaluate(node, look_up, apply, sketch=None):
     """Returns every value that the expression may have. `look_up` does the same for a reference.
 
-    `apply` is the one below, or the one in `starts`.
+    `apply` is the one below, or the one in `starts` or `gaps`. `sketch` may know more of what would be Unknown.
     """
 
     def combine(operation, *operands):
-        return apply(node, operation, [evaluate(operand, look_up, apply) for operand in operands])
+        return apply(node, operation, [evaluate(operand, look_up, apply, sketch) for operand in operands])
 
     def compute(function, *operands):
         return combine(lambda *values: computed(function, *values), *operands)
@@ -43,11 +43,12 @@ def evaluate(node, look_up, apply):
         case ast.UnaryOp(ast.USub(), ast.Constant(int(number))):
             return [Constant(-number)]
         case ast.IfExp(_, first, second):
-            return distinct(evaluate(first, look_up, apply) + evaluate(second, look_up, apply))
+            return distinct(evaluate(first, look_up, apply, sketch) + evaluate(second, look_up, apply, sketch))
         case ast.Name() | ast.Attribute() | Imported() | ClassObject() | FunctionObject():
             return look_up(node)
         case ast.Subscript(container, key) if not isinstance(key, ast.Slice):
-            pairs = itertools.product(evaluate(container, look_up, apply), evaluate(key, look_up, apply))
+            containers = evaluate(container, look_up, apply, sketch)
+            pairs = itertools.product(containers, evaluate(key, look_up, apply, sketch))
             return distinct(item for pair in pairs for item in items_at(*pair) or [Unknown(container)])
         case ast.Tuple(elements) | ast.List(elements):
             operands = [each.value if isinstance(each, ast.Starred) else each for each in elements]
@@ -79,7 +80,7 @@ def evaluate(node, look_up, apply):
             # If the application has its own function of that name, it may do anything to the text.
             is_own = last_name(getattr(function, "value", None)) in RECEIVERS or Function() in look_up(function)
             return compute(STRING_FUNCTIONS[last_name(function)], operand) + ([Unknown(node)] if is_own else [])
-    return [Unknown(node)]
+    return sketch(node, combine) if sketch else [Unknown(node)]
 
 
 def is_unfollowed_call(node):

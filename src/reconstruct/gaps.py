@@ -8,16 +8,24 @@ from contextlib import suppress
 from . import expressions
 from .drivers import last_name
 from .expressions import CONVERSIONS, STRING_FUNCTIONS, NotKnown, computed, items_at, need
-from .values import MAX_SIZE, Constant, Gap, Gapped, Items, Mapping, Module, Unknown, is_known, size_of
+from .values import MAX_SIZE, Constant, Gap, Gapped, Items, Mapping, Module, Number, Unknown, is_known, size_of
 
 PERCENT_FIELD = re.compile(r"%(?:\(([^()]*)\))?([-+ #\d.]*[hlL]?)(.?)", re.DOTALL)
 PERCENT_TYPES = set("diouxXeEfFgGcrsa")
+
+# A format that adds no letters or quotes to a number. If it has a type, it takes nothing but a number.
+NUMBER_FORMAT = re.compile(r"(?:[ 0]?[<>=^])?[-+ z#]*\d*,?(?:\.[\d\0]*)?[hlL]?(?P<type>[diuneEfFgG]?)")
 
 # These may be anything. What's imported from a file that we weren't given is taken for a module.
 OPAQUE = (Unknown, Module)
 
 
-def apply(node, operation, alternatives):
+def sketch(builtin, node, combine):
+    """Evaluates an expression that `expressions` doesn't follow. `builtin(node)` names the built-in that it calls."""
+    return [Number(node) if builtin(node) in ("int", "float") else Unknown(node)]
+
+
+def apply(builtin, node, operation, alternatives):
     """Does what `expressions.apply` does, but keeps the known parts of a text that it would give up on."""
 
     def operate(*operands):
@@ -25,6 +33,11 @@ def apply(node, operation, alternatives):
             return operation(*operands)
         except NotKnown as error:
             source = source_of(*error.args, node)
+        match builtin(node), operands:
+            case "len", _:
+                return Number(source)
+            case "str", [Number()]:
+                return joined([Gap(source, is_number=True)], node, source)
         with suppress(NotKnown, ValueError):  # A format may be malformed.
             return joined(pieces(node, operands), node, source)
         return Unknown(source)
@@ -104,6 +117,8 @@ def changed(part, change):
 
 
 def replaced(part, old, new):
+    if isinstance(part, Gap) and part.is_number and re.fullmatch(r"[-.\d]+", old):
+        return [Gap(part.source)]
     if is_known(new):
         return [changed(part, lambda text: text.replace(old, new.value))]
     if isinstance(part, str):
@@ -198,4 +213,9 @@ def shown(node, value, conversion, spec, show):
             raise
     if isinstance(value, Gapped) and conversion in (-1, ord("s")) and text_parts(spec) == ("",):
         return value
-    return Gap(source_of(unknown, node))
+    return Gap(source_of(unknown, node), shows_number(value, conversion, spec))
+
+
+def shows_number(value, conversion, spec):
+    how = NUMBER_FORMAT.fullmatch("\0".join(text_parts(spec)[::2]))  # Its precision may be a gap.
+    return how is not None and (isinstance(value, Number) or conversion == -1 and how["type"] != "")

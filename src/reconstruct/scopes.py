@@ -16,6 +16,7 @@ class Scope:
 
     def __init__(self, node, file, parent=None):
         self.node, self.file, self.parent = node, file, parent
+        self.module = parent.module if parent else self
         self.nodes, self.children = [], []
         self.block_changes = {}  # what `changed_by_any` has found, since every flow through a block asks
         self.assigned_outside = self.used_outside = frozenset()  # names that other code reaches by a dot or an import

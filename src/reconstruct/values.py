@@ -111,9 +111,15 @@ class Sketch:
     source: ast.AST  # the code that the Unknown would blame
 
 
+@dataclass(frozen=True)
+class Number(Sketch):
+    """What the built-in `int`, `float` or `len` returns."""
+
+
 class Gap(NamedTuple):
     """A part of a text that can't be worked out."""
     source: ast.AST
+    is_number: bool = False
 
 
 @dataclass(frozen=True)
@@ -166,7 +172,7 @@ def truth(value):
     match value:
         case Constant(content) | Items(content) | Mapping(content):
             return bool(content)
-        case Gapped(parts=parts) if any(parts[::2]):
+        case Gapped(parts=parts) if any(parts[::2]) or any(gap.is_number for gap in parts[1::2]):
             return True
     return None
 
