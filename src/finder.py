@@ -6,7 +6,7 @@ import warnings
 from contextlib import suppress
 from functools import cache, partial
 
-from reconstruct import drivers, values
+from reconstruct import drivers, marks, values
 from reconstruct.application import Application
 from reconstruct.expressions import TOO_COMPLEX
 from reconstruct.gaps import source_of, text_parts
@@ -153,8 +153,13 @@ def site_of(scope, node):
 
 def template_of(parts, name_of):
     """Returns None if some gap's code can't be printed."""
-    texts = list(map(encodable, parts[::2]))
-    gaps = [(name_of(gap.source), Content.number if gap.is_number else Content.anything) for gap in parts[1::2]]
+    texts, gaps = list(map(encodable, parts[::2])), []
+    for at, gap in enumerate(parts[1::2]):
+        content = Content.number if gap.is_number else Content.anything
+        if found := marks.as_list(texts[at], gap, texts[at + 1]):
+            content = Content.placeholders(found["mark"])
+            texts[at : at + 2] = texts[at] + found["before"], found["after"] + texts[at + 1]
+        gaps.append((name_of(gap.source), content))
     if not all(name for name, _ in gaps):
         return None
     return Template(texts[0], [Gap(*gap, after) for gap, after in zip(gaps, texts[1:])])

@@ -4,13 +4,17 @@ fn calls_in(code: [u8]) -> List<Call> {
   find_calls([Source { name: "app.py", contents: code }], []).sorted_by(call => call.site.line)
 }
 
-// A gap is written as «name», with a # before the name if it's a number.
+// A gap is written as «name», with a # before a number's name, and its mark before a list's.
 fn written(sql: Template) -> Text {
   sql.start + sql.gaps.map(gap => "«{sign(gap.content)}{gap.name}»{gap.after}").join("")
 }
 
 fn sign(content: gaps.Content) -> Str {
-  if content is :number { "#" } else { "" }
+  match content {
+    :anything => ""
+    :number => "#"
+    :placeholders(mark) => mark
+  }
 }
 
 // Each query that the calls may run, and a ? for each call that may also run others.
@@ -721,4 +725,54 @@ test "import * only hides a built-in if one of the files has that name" {
 
 test "a number picks any item of a list" {
   expect templates("c.execute(('a', 'b')[int(x)] + y)") == "a«y» | b«y»"
+}
+
+test "a list of placeholders is made from a repeated list, a repeated string or a comprehension" {
+  (lines, expected) = each(
+    ("sql = ', '.join(['%s'] * len(x))", "«%sx»"),
+    ("m = x * ('?', '?')\nsql = ','.join(m)", "«?x * ('?', '?')»"),
+    ("sql = ' , '.join(list('?' * x))", "«?x»"),
+    ("m = '?'\nsql = ','.join([m for t in x if t])", "«?[m for t in x if t]»"),
+    ("sql = ('(%s)' % ','.join('?' * x)).replace('?', '%s')", "(«%sx»)"),
+    ("sql = ('(' + '%s, ' * x).rstrip(', ') + ')'", "(«%sx»)"),
+    ("sql = ('?,' * x)[:-1]", "«?('?,' * x)[:-1]»"),
+    ("sql = '(' + '?, ' * x + '?)'", "(«?x», ?)"),
+    ("sql = '(?' + ',?' * x + ')'", "(?,«?x»)"),
+  )
+  expect queries(in_function(lines)) == expected
+}
+
+test "nothing else is a list of placeholders" {
+  lines = each(
+    "sql = '?' * x",
+    "sql = '?,?' * x",
+    "sql = '(' + '?,' * x + ')'",
+    "sql = '(' + ',?' * x + ')'",
+    "sql = ','.join('%s' * x)",
+    "sql = ' or '.join('?' * x)",
+    "sql = y.join('?' * x)",
+    "sql = ','.join(['?', '%s'] * x)",
+    "sql = ','.join(['?', y] * x)",
+    "sql = ','.join(['(?, ?)'] * x)",
+    "sql = ','.join(['?'] * x + ['area'])",
+    "sql = ','.join('?' if t else 'area' for t in x)",
+    "sql = ','.join(t + ' = ?' for t in x)",
+    "m = '?'\nsql = ','.join(m for m in x)",
+    "m = ['?'] * x\nm.append('area')\nsql = ','.join(m)",
+    "m = ['?'] * x\nm[0] = 'area'\nsql = ','.join(m)",
+    "m = (['?'] * x,)\nampliar(m[0])\nsql = ','.join(m[0])",
+    "sql = ','.join(['%s'] * x) % y",
+    "sql = ','.join(['%s'] * x).upper()",
+    "sql = ','.join('?' * x).replace('?', y)",
+    "sql = ','.join('?' * x).replace('?', 'area')",
+  )
+  expect calls_in(in_function(lines))[0].variants.any(each => each.sql.fill().blamed is not none)
+}
+
+test "a list of placeholders that other code could change is any gap" {
+  expect templates(in_function("m = ['?'] * x\nampliar(m)\nsql = ','.join(m)")) == "«x»"
+}
+
+test "a list of placeholders may be empty" {
+  expect queries(in_function("sql = ','.join('?' * x)\nif not sql: sql = 'a'")) == "a | «?x»"
 }

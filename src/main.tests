@@ -617,3 +617,54 @@ test "each variant's gaps are judged by themselves" with scenarios {
     """
   expect_report("map", one_table, code, 0, expected)
 }
+
+const numbers_py = """
+  def una(cur, i):
+      cur.execute("SELECT area FROM parcelas WHERE id = %d" % i)
+  def medir(cur, a, i):
+      cur.execute(f"UPDATE parcelas SET area = \{a:.2f} WHERE id = ?", (i,))
+  def sector(cur, z):
+      n = int(z)
+      cur.execute("SELECT id FROM parcelas WHERE zona = '" + str(n) + "'")
+  def varias(cur, ids):
+      marcas = ", ".join(["%s"] * len(ids))
+      cur.execute(f"SELECT * FROM parcelas WHERE id IN (\{marcas})", ids)
+  def zonas(cur, zs):
+      cur.execute("SELECT area FROM parcelas WHERE zona IN (%s)" % ",".join("?" for _ in zs), zs)
+  def alta(cur, n, i, z):
+      cur.execute("INSERT INTO parcelas (id, zona) VALUES (" + ",".join("?" * n) + ")", (i, z))
+  """
+
+test "numbers and lists of placeholders aren't problems" with scenarios {
+  expected = """
+    Found 6 queries, 0 with problems.
+
+    Arguments that can't be counted
+      a.py:10 varias
+      a.py:12 zonas
+      a.py:14 alta
+    """
+  expect_report("check", one_table, numbers_py, 0, expected)
+}
+
+test "a query with numbers or lists of placeholders is on the map" with scenarios {
+  expected = """
+    parcelas.id
+      reads     a.py:2 una
+      reads     a.py:4 medir
+      reads     a.py:7 sector
+      reads     a.py:10 varias
+      writes    a.py:14 alta
+    parcelas.area
+      reads     a.py:2 una
+      writes    a.py:4 medir
+      reads     a.py:10 varias
+      reads     a.py:12 zonas
+    parcelas.zona
+      reads     a.py:7 sector
+      reads     a.py:10 varias
+      reads     a.py:12 zonas
+      writes    a.py:14 alta
+    """
+  expect_report("map", one_table, numbers_py, 0, expected)
+}

@@ -14,7 +14,7 @@ sys.modules["stet"] = SimpleNamespace(
     Site=namedtuple("Site", "file line function"),
     Template=namedtuple("Template", "start gaps"),
     Gap=namedtuple("Gap", "name content after"),
-    Content=SimpleNamespace(anything="anything", number="number"),
+    Content=SimpleNamespace(anything="anything", number="number", placeholders=lambda mark: mark),
     Variant=namedtuple("Variant", "sql rows"),
     Call=namedtuple("Call", "site variants unchecked"),
     Arguments=SimpleNamespace(
@@ -55,6 +55,8 @@ GRAMMAR = {
         "(EXPR).upper()",
         "text(EXPR)",
         "str(int(EXPR))",
+        "','.join(['?'] * len(EXPR))",
+        "('?,' * NAME)[:-1]",
         "(EXPR if EXPR else EXPR)",
         "(EXPR or EXPR)",
         "[EXPR, EXPR]",

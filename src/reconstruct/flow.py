@@ -10,7 +10,7 @@ from collections import defaultdict
 
 from .expressions import is_unfollowed_call
 from .starts import standing_for
-from .values import MAX_ALTERNATIVES, Items, Unknown, distinct, truth
+from .values import MAX_ALTERNATIVES, Items, Repeated, Unknown, distinct, truth
 
 LOOPS = (ast.For, ast.AsyncFor, ast.While)
 
@@ -137,6 +137,8 @@ class Flow:
         state = dict(state)
         for name, value in changes.items():
             if name in self.names:
+                if isinstance(value, Repeated) and not self.scope.can_follow(name, value):
+                    value = Unknown(value.source)
                 state[name] = value if self.scope.can_follow(name, value) else Unknown()
                 self.held[name].append(state[name])
         return state

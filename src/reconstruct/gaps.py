@@ -4,10 +4,12 @@ import itertools
 import re
 import string
 from contextlib import suppress
+from functools import partial
 
-from . import expressions
+from . import expressions, marks
 from .drivers import last_name
 from .expressions import CONVERSIONS, STRING_FUNCTIONS, NotKnown, computed, items_at, need
+from .scopes import names_in
 from .values import MAX_SIZE, Constant, Gap, Gapped, Items, Mapping, Module, Number, Unknown, is_known, size_of
 
 PERCENT_FIELD = re.compile(r"%(?:\(([^()]*)\))?([-+ #\d.]*[hlL]?)(.?)", re.DOTALL)
@@ -22,7 +24,15 @@ OPAQUE = (Unknown, Module)
 
 def sketch(builtin, node, combine):
     """Evaluates an expression that `expressions` doesn't follow. `builtin(node)` names the built-in that it calls."""
-    return [Number(node) if builtin(node) in ("int", "float") else Unknown(node)]
+    match node:
+        case ast.Call() if builtin(node) in ("int", "float"):
+            return [Number(node)]
+        case ast.ListComp(item, loops) | ast.GeneratorExp(item, loops):
+            if all(names_in(item).isdisjoint(names_in(loop.target)) for loop in loops):
+                return combine(lambda value: marks.repeated(Items((value,), True), node) or Unknown(node), item)
+        case ast.Subscript(text, ast.Slice(lower, upper, None)):
+            return combine(partial(marks.sliced, node), text, lower or ast.Constant(None), upper or ast.Constant(None))
+    return [Unknown(node)]
 
 
 def apply(builtin, node, operation, alternatives):
@@ -39,7 +49,7 @@ def apply(builtin, node, operation, alternatives):
             case "str", [Number()]:
                 return joined([Gap(source, is_number=True)], node, source)
         with suppress(NotKnown, ValueError):  # A format may be malformed.
-            return joined(pieces(node, operands), node, source)
+            return marks.built(node, operands, source) or joined(pieces(node, operands), node, source)
         return Unknown(source)
 
     return expressions.apply(node, operate, alternatives)
@@ -107,13 +117,15 @@ def rewritten(node, parts, operands):
             return [piece for part in parts for piece in replaced(part, old, new)]
         case ast.Call(ast.Attribute(_, "lower" | "upper" as method)), [Items([]), Mapping([])]:
             return [changed(part, getattr(str, method)) for part in parts]
-        case ast.Call(ast.Attribute(_, "strip" | "lstrip" | "rstrip" as method)), [Items([] | [Constant(str())]), _]:
-            return stripped(list(parts), method, *expressions.concrete(operands[0]))
+        case ast.Call(ast.Attribute(_, "strip" | "lstrip" | "rstrip" as method)), [Items([]), Mapping([])]:
+            return stripped(list(parts), method, None)
+        case ast.Call(ast.Attribute(_, "strip" | "lstrip" | "rstrip" as method)), [Items([characters]), Mapping([])]:
+            return stripped(list(parts), method, need(str, need(Constant, characters).value))
     raise NotKnown(None)
 
 
 def changed(part, change):
-    return change(part) if isinstance(part, str) else part
+    return change(part) if isinstance(part, str) else part._replace(sample=part.sample and change(part.sample))
 
 
 def replaced(part, old, new):
@@ -123,14 +135,16 @@ def replaced(part, old, new):
         return [changed(part, lambda text: text.replace(old, new.value))]
     if isinstance(part, str):
         return [piece for text in part.split(old) for piece in (new, text)][1:]
-    return [part]
+    return [Gap(part.source) if old in part.sample else part]
 
 
-def stripped(parts, method, characters=None):
+def stripped(parts, method, characters):
     if method != "rstrip":
-        parts[0] = changed(parts[0], lambda text: text.lstrip(characters))
+        first = 0 if parts[0] else 1
+        parts[first] = changed(parts[first], lambda text: text.lstrip(characters))
     if method != "lstrip":
-        parts[-1] = changed(parts[-1], lambda text: text.rstrip(characters))
+        last = -1 if parts[-1] else -2
+        parts[last] = changed(parts[last], lambda text: text.rstrip(characters))
     return parts
 
 
@@ -140,7 +154,7 @@ def percent_pieces(node, parts, values):
     positions = itertools.count()
     for part in parts:
         if isinstance(part, Gap):
-            yield part
+            yield Gap(part.source) if "%" in part.sample else part  # This pastes values over a list of %s.
             continue
         end = 0
         for field in PERCENT_FIELD.finditer(part):

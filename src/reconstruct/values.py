@@ -116,10 +116,17 @@ class Number(Sketch):
     """What the built-in `int`, `float` or `len` returns."""
 
 
+@dataclass(frozen=True)
+class Repeated(Sketch):
+    """A list of placeholders whose length isn't known."""
+    sample: tuple
+
+
 class Gap(NamedTuple):
     """A part of a text that can't be worked out."""
     source: ast.AST
     is_number: bool = False
+    sample: str = ""  # see `marks`
 
 
 @dataclass(frozen=True)
@@ -197,12 +204,14 @@ def size_of(value):
         case Gapped():
             return value.size
         case Gap():
-            return ITEM_SIZE
+            return ITEM_SIZE + len(value.sample)
     return 1
 
 
 def is_mutable(value):
-    return isinstance(value, Mapping) or isinstance(value, Items) and (value.is_list or has_mutable_part(value))
+    if isinstance(value, Items):
+        return value.is_list or has_mutable_part(value)
+    return isinstance(value, (Mapping, Repeated))
 
 
 def has_mutable_part(value):
