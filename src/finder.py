@@ -51,6 +51,7 @@ class Search:
         self.known_names = {*self.argument_positions, *drivers.OPAQUE_CALLS}
         self.traced = set()  # the literals that have turned up in some call's SQL
         self.unreconstructed = set()  # the functions that have a gap that isn't a value
+        self.filled_calls = set()  # the calls that have gaps, all of them values
 
     def run(self):
         calls = [call for scope in self.application.scopes for call in self.calls_in(scope)]
@@ -86,9 +87,10 @@ class Search:
                     yield Call(site_of(scope, node), [], f"can't be reconstructed: {name} hides what it runs")
 
     def unknown_calls(self):
-        for scope, call, origins in unknown_calls_with_sql(self.application, self.known_names):
+        for scope, call, origins in unknown_calls_with_sql(self.application, self.known_names, self.filled_calls):
             self.traced |= origins
-            yield Call(site_of(scope, call), [], UNTRACED)
+            if call:
+                yield Call(site_of(scope, call), [], UNTRACED)
 
     def untraced_sql_in(self, scope):
         """SQL may reach the database by a way that we can't follow. A docstring can't."""
@@ -105,6 +107,8 @@ class Search:
         if not all(is_known(sql) for sql, _ in runs):
             with suppress(*TOO_COMPLEX):
                 runs = self.refined(runs, self.runs_of(self.with_gaps, scope, call, name))
+            if all(self.is_reconstructed(sql) for sql, _ in runs):
+                self.filled_calls.add(call)
 
         batches_by_parts = {}
         for sql, batches in runs:

@@ -776,3 +776,26 @@ test "a list of placeholders that other code could change is any gap" {
 test "a list of placeholders may be empty" {
   expect queries(in_function("sql = ','.join('?' * x)\nif not sql: sql = 'a'")) == "a | «?x»"
 }
+
+test "logging a query with values adds no line, even if it's written twice" {
+  sql = each(`"SELECT '%s'" % x`, `f'SELECT {x:d}'`, "Q + ' LIMIT ' + x")
+  expect untraced_lines(sharing_sql("log({sql})\nc.execute({sql})")) == []
+  expect untraced_lines(sharing_sql("q = {sql}\nlog(q)\nc.execute(q)")) == []
+}
+
+test "SQL that goes into a value is listed, since its query no longer is" {
+  value = each("traer(Q)", "int(traer(Q))", "traer('SELECT b')", "traer(['SELECT b'])")
+  expect untraced_lines(sharing_sql("c.execute('SELECT a LIMIT %s' % {value})")) == [4]
+  expect untraced_lines(sharing_sql("c.execute('SELECT a_%s' % {value})")) == []
+}
+
+test "a function's other SQL is listed exactly when all its gaps are values" {
+  other = each("y.sql = 'SELECT b'", "partial(c.execute, y)")
+  (sql, count) = each(
+    ("'SELECT %d' % x", 3),
+    ("'COPY %d' % x", 3),
+    ("'SELECT %s' % x", 2),
+    ("('SELECT %d' if y else 'SELECT %s') % x", 2),
+  )
+  expect calls_in(sharing_sql("c.execute({sql})\n{other}")).size == count
+}

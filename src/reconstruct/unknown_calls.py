@@ -8,26 +8,36 @@ from .expressions import TOO_COMPLEX, is_unfollowed_call, origins_of
 from .values import Constant, Partial, parts_of, start_of
 
 
-def unknown_calls_with_sql(application, known_names):
-    """Yields each such call's scope and node, and the literals that its SQL was made from."""
+def unknown_calls_with_sql(application, known_names, filled_calls):
+    """Yields each such call's scope and node, and the literals that its SQL was made from.
+
+    `filled_calls` are the known calls that have gaps, all of them values. If a call is only given
+    SQL that one of those runs, it isn't listed, and its literals are yielded with None for the node.
+    """
     application = application.keeping_starts()
-    reported_in = cache(partial(already_reported, application, known_names))
+    reported_in = cache(partial(already_reported, application, known_names, filled_calls))
     for call, scope in calls_near_sql(application).items():
         if last_name(call.func) not in known_names and (sql := sql_given(application, scope, call)):
-            reported_sql, reported_nodes = reported_in(scope.definition)
+            reported_sql, filled_sql, reported_nodes = reported_in(scope.definition)
             if call not in reported_nodes and any(identity(value) not in reported_sql for value in sql):
                 yield scope, call, origins_of(sql)
+            elif filled_sql:
+                yield scope, None, origins_of([value for value in sql if identity(value) in filled_sql])
 
 
-def already_reported(application, known_names, function):
-    """Returns the SQL that a function gives to known calls, and the code inside their SQL arguments."""
-    sql, nodes = set(), set()
+def already_reported(application, known_names, filled_calls, function):
+    """Returns the SQL that a function gives to known calls and to filled ones, and the code inside the others' SQL."""
+    sql, filled_sql, nodes = set(), set(), set()
     for scope in function.with_descendants():
         for call in scope.nodes if scope.definition is function else []:
             if isinstance(call, ast.Call) and last_name(call.func) in known_names and sql_of(call) is not call:
-                sql.update(map(identity, sql_in(application, scope, call, sql_of(call))))
-                nodes.update(ast.walk(sql_of(call)))
-    return sql, nodes
+                given = set(map(identity, sql_in(application, scope, call, sql_of(call))))
+                sql |= given
+                if call in filled_calls:
+                    filled_sql |= given
+                else:
+                    nodes.update(ast.walk(sql_of(call)))
+    return sql, filled_sql, nodes
 
 
 def sql_given(application, scope, call):
