@@ -21,7 +21,16 @@ DOUBLINGS = [
     "n = n * n",
 ]
 
+# These are for the text around a known call's gaps.
+GAP_DOUBLINGS = [
+    "q = f'{q}{x}'.replace('i', 'ii')",
+    "q = q.replace('i', q + x)",
+    "q = (q + q + ' {}').format(x)",
+    "q = (q + '?' * x).replace('?', '??')",
+]
+
 bodies = [f"{step}\n" * 50 + "CALL(q, (p, n))" for step in DOUBLINGS]
+bodies += [f"{step}\n" * 50 + "c.execute(q)" for step in GAP_DOUBLINGS]
 bodies.append("CALL(q, (b'0' * 1024 * 1024 * 1024 * 1024,))")
 for nesting, depth in itertools.product(NESTINGS, [400, 1200, 5000]):
     before, after = nesting.split("#")
