@@ -56,6 +56,19 @@ pub fn Template.fill(self) -> Filled {
     result.blamed is none and @gaps.any(gap => gap.name == name and gap.content is not :number)
   }
 
+  // Values are written out between the known texts, and a list outside quotes isn't overlooked.
+  claim if result.blamed is none {
+    result.sql == @start + @gaps.flat_map(gap => gap.stand_in().bytes + gap.after.bytes)
+  }
+
+  claim every at, gap in @gaps {
+    if gap.content is :placeholders(_) and @places()[at] is not :quoted_text {
+      result.has_list or result.blamed is not none
+    }
+  }
+
+  claim if result.has_list { @gaps.any(gap => gap.content is :placeholders(_)) }
+
   found = @places()
   var filled = Filled { sql: @start }
   for at, gap in @gaps {

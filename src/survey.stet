@@ -1,11 +1,12 @@
 // Checks each database call that was found against the layout.
-import ./finder { Call, Site }
+import ./finder { Call, Site, Variant }
 import ./gaps { Filled }
 import ./layout { Layout }
 import ./orders
 import ./parser
 import ./placeholders { Arguments, Verdict }
 import ./resolver
+import ./tokens
 import ./usage { Usage, Use }
 
 // What's known of one call, over all the variants of its SQL.
@@ -52,31 +53,31 @@ pub fn examine(call: Call, layout: Layout) -> Query {
 
   // A call does all that any of its variants does.
   claim every variant in call.variants {
-    result.usage.includes(usage_of(variant.sql.fill(), layout))
+    result.usage.includes(examine_variant(variant, layout).usage)
   }
 
   // It does nothing else, and isn't unchecked without a reason.
   claim every use in result.usage.uses {
-    any variant in call.variants { usage_of(variant.sql.fill(), layout).uses.has(use) }
+    any variant in call.variants { examine_variant(variant, layout).usage.uses.has(use) }
   }
 
   claim every table in result.usage.tables {
-    any variant in call.variants { usage_of(variant.sql.fill(), layout).tables.has(table) }
+    any variant in call.variants { examine_variant(variant, layout).usage.tables.has(table) }
   }
 
   claim every ambiguity in result.usage.ambiguities {
     any variant in call.variants {
-      usage_of(variant.sql.fill(), layout).ambiguities.has(ambiguity)
+      examine_variant(variant, layout).usage.ambiguities.has(ambiguity)
     }
   }
 
   claim if result.usage.unchecked is not none and call.unchecked is none {
-    any variant in call.variants { usage_of(variant.sql.fill(), layout).unchecked is not none }
+    any variant in call.variants { examine_variant(variant, layout).usage.unchecked is not none }
   }
 
   // Each variant is judged by its own arguments. If it can't be, the call is unchecked.
   claim every variant in call.variants {
-    if judge(variant.sql.fill(), variant.rows) is some(verdict) {
+    if examine_variant(variant, layout).verdict is some(verdict) {
       result.verdicts.has(verdict)
     } else {
       result.usage.unchecked is not none
@@ -84,7 +85,7 @@ pub fn examine(call: Call, layout: Layout) -> Query {
   }
 
   claim every verdict in result.verdicts {
-    any variant in call.variants { judge(variant.sql.fill(), variant.rows) == verdict }
+    any variant in call.variants { examine_variant(variant, layout).verdict == verdict }
   }
 
   // A gap that isn't a value leaves the call unchecked, whatever its other variants are.
@@ -94,11 +95,11 @@ pub fn examine(call: Call, layout: Layout) -> Query {
 
   // It has just the pasted values that its variants have.
   claim every variant in call.variants {
-    every name in variant.sql.fill().pasted { result.pasted.has(name) }
+    every name in examine_variant(variant, layout).filled.pasted { result.pasted.has(name) }
   }
 
   claim every name in result.pasted {
-    any variant in call.variants { variant.sql.fill().pasted.has(name) }
+    any variant in call.variants { examine_variant(variant, layout).filled.pasted.has(name) }
   }
 
   // Whatever is taken for a value, a gap that could carry SQL is never passed in silence.
@@ -110,20 +111,34 @@ pub fn examine(call: Call, layout: Layout) -> Query {
     }
   }
 
-  var usage = Usage {}, unreconstructed = copy call.unchecked
-  var verdicts = List<Verdict>(), pasted = List<List<Text>>()
-  for variant in call.variants {
-    filled = variant.sql.fill()
-    found = usage_of(filled, layout)
-    usage.absorb(found)
-    if unreconstructed is none and filled.blamed is not none { unreconstructed = found.unchecked }
-    if judge(filled, variant.rows) is some(verdict) { verdicts.push_unique(verdict) }
-    pasted.push(filled.pasted)
+  findings = call.variants.map(variant => examine_variant(variant, layout))
+
+  // A gap is blamed before whatever is wrong with the variants that could be reconstructed.
+  partial = findings.first_where(finding => finding.filled.blamed is not none)
+  var usage = Usage { unchecked: call.unchecked else partial?.usage.unchecked }
+  var verdicts = List<Verdict>()
+  for finding in findings {
+    usage.absorb(finding.usage)
+    if finding.verdict is some(verdict) { verdicts.push_unique(verdict) }
   }
 
-  // This reason comes before whatever is wrong with the variants that could be reconstructed.
-  if unreconstructed is not none { usage.unchecked = unreconstructed }
-  Query { site: call.site, usage, verdicts, pasted: orders.merge(pasted) }
+  pasted = orders.merge(findings.map(finding => finding.filled.pasted))
+  Query { site: call.site, usage, verdicts, pasted }
+}
+
+// What's known of one variant.
+data Finding { filled: Filled, usage: Usage, verdict: Verdict? }
+
+fn examine_variant(variant: Variant, layout: Layout) -> Finding {
+  claim result.filled == variant.sql.fill()
+  claim result.usage == usage_of(result.filled, layout)
+  claim result.verdict == judge(result.filled, variant.rows)
+  claim if result.verdict is none or parser.parse(result.filled.sql) fails {
+    result.usage.unchecked is not none
+  }
+
+  filled = variant.sql.fill()
+  Finding { filled, usage: usage_of(filled, layout), verdict: judge(filled, variant.rows) }
 }
 
 fn usage_of(filled: Filled, layout: Layout) -> Usage {
@@ -131,6 +146,7 @@ fn usage_of(filled: Filled, layout: Layout) -> Usage {
 
   // SQL whose gaps are all values is treated like any other.
   claim if filled.blamed is none { result == plain }
+  claim if tokens.split(filled.sql) fails { result.unchecked is not none }
 
   // With any other gap it's unchecked. It keeps what was found, but no use is certain.
   claim result.tables == plain.tables and result.ambiguities == plain.ambiguities
@@ -158,6 +174,8 @@ fn judge(filled: Filled, rows: [Arguments]) -> Verdict? {
       result is none
     }
   }
+
+  claim if result is none and filled.blamed is none { tokens.split(filled.sql) fails }
 
   // Arguments are never passed as correct, or said to be miscounted, for placeholders we can't see.
   claim if filled.blamed is not none { result is none }
