@@ -1,7 +1,7 @@
 # Notes
 
 ## Open questions
-None.
+- Should an unknown call inside a value be listed, as `traer` in `execute("… LIMIT %d" % traer(MEDIR))`? The search for unknown calls was to stay as it is, but then nothing would list this function once its query is checked. For now it's listed, by rule 7.
 
 ## Rules that must always hold
 1. A function that reads or writes a column is on that column's impact list, and one that has nothing to do with it isn't listed as affected.
@@ -63,11 +63,17 @@ No one database or driver is assumed. These cases depend on one.
 - Code outside any function is listed as `<module>` or under its class, and a whole file as `<file>`.
 
 ### Gaps
-- A gap is a value if it's inside single quotes that are both known, is the whole operand of `LIMIT` or `OFFSET`, is a number, or is a list of placeholders. One in a comment or a quoted name isn't, and nor is one that runs into a name or a placeholder.
-- A query whose gaps are all values is checked like any other. With a list of placeholders, its arguments can't be counted.
-- `check` lists its quoted texts and page bounds as pasted, unless they're numbers, and exits with 1.
-- Any other gap leaves a query unchecked, and its arguments aren't judged. It may use what it would with one value for each gap or, if that can't be parsed, without a gap at its very end.
-- A function's untraced SQL, and its passing on of `execute`, are listed if its queries' gaps are all values.
+README.md says which gaps are values.
+- Both operands of `LIMIT {desde}, {n}` are page bounds. A gap in `LIMIT ({n})`, `LIMIT {n} + 1` or `FETCH FIRST` isn't one.
+- A format that could add letters or quotes, such as `%x` or `{n:a>5d}`, makes no number. Nor does arithmetic, as in `int(p) * 20`, or the application's own `int`, `float`, `len` or `str`. `import *` only hides a built-in if one of the given files has that name.
+- `"?," * n` is a list if its last comma is cut off, or another `?` follows it. A list in quotes is quoted text, and with `%s` its arguments are uncounted too. A list beside placeholders of another style is a mismatch.
+- Pasted text after `date` is taken to be a date, and not a column's alias.
+- A gap is at the very end if only white space follows it, so not before a `;`. Just one is left out.
+- A gap that runs into a name is a value beside that name, so `parcelas_%d` never means the table `parcelas_1`.
+- A text that's changed in a way that isn't followed, as by a slice, `%r`, `%*d` or a loop, is one gap. So is `a + b` or `a if x else b` if neither is known, and it's named `a`.
+- A call's pasted values are in an order that suits all its variants, if there is one.
+- If its gaps give a query over 1,024 variants, it keeps those that have none.
+- Only a variant whose gaps are all values traces its strings. If every variant in a function is like that, the function's untraced SQL and its passing on of `execute` are listed as if it had no gaps.
 
 ### Unknown calls
 - A function isn't listed just for mentioning SQL that another function runs, as in `self.q = MEDIR` or `return MEDIR`.

@@ -12,7 +12,7 @@ Each command takes a layout, which is a UTF-8 file of `CREATE TABLE` statements 
 |-|-|
 | `map` | who reads and writes each column |
 | `impact --change NAME` | the functions that use a `TABLE.COLUMN` or a whole `TABLE`, and every unchecked query. Repeat `--change` for more |
-| `check` | placeholders that don't match their arguments, ambiguous names and unchecked queries |
+| `check` | placeholders that don't match their arguments, values pasted into SQL, ambiguous names and unchecked queries |
 
     $ tmp/main impact --layout example/tablas.sql --change parcelas.area example/app
     Changing parcelas.area affects 2 functions, with 1 query unchecked.
@@ -47,14 +47,28 @@ The exit code is 1 if `check` finds a problem, 2 if the options, the layout or a
 - **SQL:** `SELECT`, `INSERT`, `UPDATE`, `DELETE` and `TRUNCATE`, with aliases, joins, subqueries, `UNION`, `WITH`, upserts and `RETURNING`.
 - **Placeholders:** `?`, `%s`, `$1`, `:1`, `:name` and `%(name)s`.
 
+A **gap** is a part of a query that can't be worked out. If all its gaps are **values**, a query is checked like any other. There are four kinds:
+
+- **Quoted text,** between two known single quotes, as in `LIKE '%{nombre}%'`.
+- **A page bound,** which is the whole operand of `LIMIT` or `OFFSET`.
+- **A number,** made by `%d`, `%f`, a format such as `{x:.2f}`, or the built-in `int`, `float` or `len`.
+- **A list of placeholders,** such as `", ".join(["%s"] * len(ids))`. Its query's arguments can't be counted.
+
+A gap in a comment or a quoted name isn't a value, and nor is one that runs into a name or a placeholder, as in `parcelas_%d`.
+
+Quoted text and page bounds are **taken on trust**. They could carry SQL, and the columns in that wouldn't be seen. So unless they're numbers, `check` lists them under "Values pasted into SQL", and counts that as a problem.
+
+Any other gap, even in `id = {x}`, leaves its query unchecked. The query still "may read" or "may write" the columns in its known text, if that can be parsed with one value for each gap, or else without a gap at its very end.
+
 Any other query is listed as **unchecked**, for a person to look at. So is a file that can't be read or isn't Python 3, and a function that passes one of those calls on, as in `partial(cur.execute, sql)`.
 
-An **unknown call**, such as `enviar(cur, MEDIR, filas)`, is one unchecked query if any argument looks like SQL once it's put together, or starts with such text and goes on with something unknown. It isn't listed if the same function gives the same SQL to a known call, or if it's inside a known call's SQL argument. Calls that build a query, such as `join`, `format` and `append`, aren't unknown calls, and nor is a `--helper`.
+An **unknown call**, such as `enviar(cur, MEDIR, filas)`, is one unchecked query if any argument looks like SQL once it's put together, or starts with such text and goes on with something unknown. It isn't listed if the same function gives the same SQL to a known call, or if it's inside a known call's SQL argument, unless that has gaps and they're all values. Calls that build a query, such as `join`, `format` and `append`, aren't unknown calls, and nor is a `--helper`.
 
 A string that looks like SQL, and isn't traced to any call, is listed where it's written. NOTES.md has the finer rules.
 
 ## What can still go unseen
 
+- SQL that's carried in by pasted text or a page bound. Only `check` lists those queries, and `map` and `impact` take them as checked.
 - What an ORM, a trigger or a stored function does, and a variable that's changed by reflection, such as `setattr`.
 - A column that's only reached through a generated column, a partition or a cascading foreign key.
 - What only one database takes for a column, as MySQL does in `id--area`. NOTES.md lists these.
@@ -74,6 +88,7 @@ In those cases the string may be listed where it's written, but don't count on i
 A function with a thousand queries, or a few thousand appends to one list, takes about a second.
 
 - One huge operation on a text, such as a `replace` or a format with a vast width, can use much memory.
+- A partly known text that grows to megabytes, and is then given to an unknown call, can take about a minute.
 - A thousand queries that each have their own variable can still take from ten seconds to minutes, if each sets `sql` under its own `if`, or if they're all in one block, such as a `with`, and each also gives its SQL and that variable to an unknown call.
 
 ## What's proved
@@ -93,12 +108,19 @@ Those hold for each `SELECT` or write that's looked at, and nothing that's recor
 - An `executemany` is passed as correct exactly when each row that Python reports fits, and otherwise gets the verdict of the first that doesn't. That Python leaves out only rows that are like the one before is only tested.
 - Mixed styles, and arguments that couldn't be counted, are never passed as correct.
 
+**Gaps**
+- A query whose gaps are all values has just the uses and ambiguous names of its text with `1` for each value and one placeholder for each list. With no list, it has that text's verdict on arguments too. With a list outside quotes, its arguments are never passed as correct. SQL with no gaps is left as it is.
+- Any other gap leaves its call unchecked. That variant has no certain use, no verdict and no pasted values.
+- Unless Python takes it for a number or a list, each gap either leaves its call unchecked or is among its pasted values.
+
+Which gaps are values depends on where each one is in the SQL, and on what Python says it holds. Finding both is only tested. So are the text that's parsed when a gap isn't a value, the order of the pasted names, and that other values than `1` would give the same uses.
+
 **Reports**
-- A call has all the uses, tables, ambiguous names and verdicts on arguments that any of its variants has, and no others. It's unchecked if it couldn't be reconstructed, or if any variant can't be parsed or is otherwise unchecked.
+- A call has all the uses, tables, ambiguous names, pasted values and verdicts on arguments that any of its variants has, and no others. It's unchecked if it couldn't be reconstructed, or if any variant can't be parsed or is otherwise unchecked.
 - The printed impact list has a line under "Affected" for each query that was found to use a changing column or table, and for no other. A `--change` is taken for the table or column of that name, or is refused.
 - All three commands print a line for every unchecked query. `map` and `check` print every ambiguous name with its candidates, and `impact` prints those of the affected queries.
-- `map` prints each use under its column. `check` prints each call whose arguments don't fit or can't be counted.
-- Once it has printed its report, `check` exits with 1 if some query is unchecked, has an ambiguous name or has arguments that don't fit, and otherwise with 0.
+- `map` prints each use under its column. `check` prints each call whose arguments don't fit or can't be counted, and each that has pasted values, with them all.
+- Once it has printed its report, `check` exits with 1 if some query is unchecked, has an ambiguous name or a pasted value, or has arguments that don't fit, and otherwise with 0.
 
 The counts in a report's first line, the words that describe a use or a problem, and that `map` and `check` print nothing more, are only tested.
 
@@ -112,6 +134,7 @@ Reading the options, the layout and the files, finding placeholders and parsing 
 | arguments.py | what `check` says of arguments, with what SQLite says |
 | percent.py | the same for `%s` and `%(name)s`, with what Python's `%` says |
 | rows.py | the row that `check` blames in an `executemany`, with the first that SQLite refuses |
+| pasted.py | the reports on queries with gaps, with those on the SQL that they really run |
 | keywords.py | the map, with SQLite, for a column that's named after each of the parser's words |
 | overrides.py | an impact list, with what a package really selects when other code replaces a piece of its query |
 | extremes.py | the files in the report, with those that were given, for very deep code and huge values |
