@@ -1,7 +1,7 @@
 # Notes
 
 ## Open questions
-- Should an unknown call inside a value be listed, as `traer` in `execute("… LIMIT %d" % traer(MEDIR))`? The search for unknown calls was to stay as it is, but then nothing would list this function once its query is checked. For now it's listed, by rule 7.
+None.
 
 ## Rules that must always hold
 1. A function that reads or writes a column is on that column's impact list, and one that has nothing to do with it isn't listed as affected.
@@ -16,6 +16,8 @@
 10. A query whose gaps are all values has just the uses and ambiguous names that it would have with those values written out.
 11. A query with any other gap is on every impact list as unchecked, and `check` never passes a value that was taken on trust in silence.
 12. Looking for gaps changes nothing for an application that has none.
+13. A helper's own call is only left out if it repeats what's reported at its callers, within the limits that README.md gives. Rules 2 and 5 depend on that.
+14. Leaving it out changes nothing that's reported for any other known call, and nothing at all without `--helper`.
 
 ## Other rules
 ### Databases
@@ -75,7 +77,21 @@ README.md says which gaps are values.
 - If its gaps give a query over 1,024 variants, it keeps those that have none.
 - Only a variant whose gaps are all values traces its strings. If every variant in a function is like that, the function's untraced SQL and its passing on of `execute` are listed as if it had no gaps.
 
+### Helpers
+README.md says when a helper's own call is left out.
+- Each call is judged by itself, on every path that reaches it. It's left out even if the helper has no callers.
+- A call in a lambda or a comprehension is the helper's own, and one in a nested `def` isn't.
+- A method's first parameter is its receiver, whatever that's named, unless it's a `@staticmethod`.
+- The SQL is still the caller's after `strip()`, `dedent`, `str` or `text`, unless that's the application's own function. Anything else changes it, even adding `" LIMIT 1"`.
+- The arguments are the parameter after the SQL, or else `*args` if it's spread again, or else a keyword-only parameter. So `correr(sql, commit=False)` drops what its callers give, and its `execute(sql)` is reported.
+- Empty arguments are `None`, `()`, `[]` or `{}`, written in the helper. It may tell that the caller gave none by their truth or their `len`, or by comparing them with `None`.
+- `tuple(valores)` and `list(valores)` change the arguments, since they'd turn a dict into its keys. So may any call that's given them first, except a known call, a logger's method or a built-in such as `len` or `print`.
+- An `executemany` in a helper is reported, since its callers' rows aren't checked one by one.
+- All of a helper's calls are reported if it's imported under a name that `--helper` doesn't give, if its bare name is passed on, as in `map(consultar, lista)`, or if it has one of the application's own decorators. They are too if a caller's keyword, such as `params`, is taken for the SQL or the arguments but goes to another parameter.
+- Once its own calls are left out, a helper is listed for untraced SQL, or for passing `execute` on, like any other function.
+
 ### Unknown calls
+- One inside a value is listed, as `traer` is in `execute("… LIMIT %d" % traer(MEDIR))`.
 - A function isn't listed just for mentioning SQL that another function runs, as in `self.q = MEDIR` or `return MEDIR`.
 - One is listed unless every SQL text that it may be given also goes to a known call in its function. A lambda or a comprehension is part of the function around it, and a nested `def` isn't.
 - Two texts with an unknown part are the same SQL only if one expression made both, or two that are written alike, with no unknown call in them and no variable changed in between. Starting alike isn't enough.
