@@ -10,6 +10,7 @@ from reconstruct import drivers, marks, values
 from reconstruct.application import Application
 from reconstruct.expressions import TOO_COMPLEX
 from reconstruct.gaps import source_of, text_parts
+from reconstruct.helpers import Helpers
 from reconstruct.scopes import parse_module
 from reconstruct.unknown_calls import unknown_calls_with_sql
 from reconstruct.values import Constant, Gapped, Items, Mapping, Unknown, is_known
@@ -49,6 +50,7 @@ class Search:
         self.are_values = cache(lambda parts: self.template_of(parts) and are_values(self.template_of(parts)))
         self.argument_positions = dict.fromkeys(helpers, 1) | drivers.ARGUMENT_POSITIONS
         self.known_names = {*self.argument_positions, *drivers.OPAQUE_CALLS}
+        self.repeating_calls = Helpers(application, helpers, self.argument_positions).repeating_calls()
         self.traced = set()  # the literals that have turned up in some call's SQL
         self.unreconstructed = set()  # the functions that have a gap that isn't a value
         self.filled_calls = set()  # the calls that have gaps, all of them values
@@ -79,7 +81,7 @@ class Search:
 
     def calls_in(self, scope):
         for node in reversed(scope.nodes):
-            if isinstance(node, ast.Call):
+            if isinstance(node, ast.Call) and node not in self.repeating_calls:
                 name = drivers.last_name(node.func)
                 if name in self.argument_positions:
                     yield self.reconstruct(scope, node, name)

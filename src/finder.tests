@@ -799,3 +799,110 @@ test "a function's other SQL is listed exactly when all its gaps are values" {
   )
   expect calls_in(sharing_sql("c.execute({sql})\n{other}")).size == count
 }
+
+// The lines that are reported if `h` and `k` are helpers.
+fn lines_with_helpers(code: Str) -> List<Int> {
+  find_calls([Source { name: "app.py", contents: code.bytes }], ["h", "k"])
+    .map(call => call.site.line)
+    .sorted()
+}
+
+// The body starts on line 2.
+fn lines_in_helper(body: Str) -> List<Int> {
+  lines_with_helpers("def h(q, v=None, x=0):\n " + body.replace("\n", "\n "))
+}
+
+test "a helper's call is left out wherever it hands on what it was given" {
+  body = each(
+    "c.execute(q, v)\nd.execute(q, v)",
+    "c.execute(query=q, vars=v)",
+    "return pd.read_sql(q, con, params=v)",
+    "a = q\nb = v\nc.execute(a, b)",
+    "for n in range(3):\n try: return c.execute(q, v)\n except E: k(q, v)",
+    "log.debug('%s %r' % (q, v), v, extra=\{'v': v})\nanotar(q)\nc.execute(q, v)",
+    "try: c.execute(q, v)\nexcept E: raise Fallo(q, v)",
+    "c.execute(q, v)\nq = q[:80]\nv.clear()",
+  )
+  expect lines_in_helper(body) == []
+}
+
+test "a helper's call is reported if its SQL may not be the caller's" {
+  change = each(
+    "q += ' AND area > 0'",
+    "q = q % v",
+    "q = q.replace('a', 'b')",
+    "q = q.format()",
+    "q = Q[q]",
+    "q = x",
+    "q = q or x",
+    "if x: q = 'a'",
+    "if not q: q = 'a'",
+    "if (q := x): pass",
+    "for q in q: pass",
+    "with x as q: pass",
+    "def g(): nonlocal q; q = x",
+  )
+  expect lines_in_helper("{change}\nc.execute(q, v)") == [3]
+  expect lines_in_helper("while x:\n c.execute(q, v)\n {change}") == [3]
+}
+
+test "a helper's call is reported if its arguments may not be the caller's" {
+  arguments = each("", "()", "x", "*v", "(v,)", "v + (1,)", "v[1:]", "tuple(v)", "v, x")
+  expect lines_in_helper("c.execute(q, {arguments})") == [2]
+}
+
+test "a helper's call is reported if the arguments may have been changed first" {
+  change = each(
+    "v = ()",
+    "if x: v.append(1)",
+    "v.insert(0, 1)",
+    "v['a'] = 1",
+    "del v[0]",
+    "completar(v)",
+    "completar(v or [])",
+    "w = v; w.pop()",
+    "x = v; x += [1]",
+    "x['v'] = v; completar(x)",
+    "[v.pop() for _ in x]",
+  )
+  expect lines_in_helper("{change}\nc.execute(q, v)") == [3]
+  expect lines_in_helper("while y:\n c.execute(q, v)\n {change}") == [3]
+}
+
+test "a helper's executemany is reported, unless its callers' rows are checked" {
+  expect lines_in_helper("c.executemany(q, v)") == [2]
+
+  code = "def executemany(q, v):\n c.executemany(q, v)\n c.execute(q, v)"
+  calls = find_calls([Source { name: "app.py", contents: code.bytes }], ["executemany"])
+  expect calls.map(call => call.site.line) == [3]
+}
+
+test "a helper takes its SQL first, and then its arguments" {
+  (start, count) = each(
+    ("async def h(q, /, v=[]):", 0),
+    ("class A:\n def h(self, q, v):", 0),
+    ("class A:\n @classmethod\n def h(cls, q, v):", 0),
+    ("class A:\n @staticmethod\n def h(q, v):", 0),
+    ("class A:\n def h(q, v):", 1),
+    ("def h(c, q, v):", 1),
+    ("def h(q, x, v):", 1),
+    ("def h(q, v=(1,)):", 1),
+    ("def h():", 1),
+    ("def h(q, v):\n def g():", 1),
+    ("def execute(q, v):", 1),
+  )
+  expect lines_with_helpers("{start} c.execute(q, v)").size == count
+  expect lines_with_helpers("def h(q): c.executescript(q)") == []
+}
+
+test "whatever else a helper does with SQL is reported" {
+  other = each(
+    "c.execute('SELECT a')",
+    "c.execute('EXPLAIN ' + q, v)",
+    "c.copy_expert(q, x)",
+    "enviar('SELECT a')",
+    "x.sql = 'SELECT a'",
+    "partial(c.execute, x)",
+  )
+  expect lines_in_helper("c.execute(q, v)\n{other}") == [3]
+}

@@ -668,3 +668,71 @@ test "a query with numbers or lists of placeholders is on the map" with scenario
     """
   expect_report("map", one_table, numbers_py, 0, expected)
 }
+
+const consultar_py = """
+  def consultar(sql, valores=()):
+      cur = conexion.cursor()
+      cur.execute(sql, valores)
+      return cur.fetchall()
+  """
+
+const fichas_py = """
+  from db import consultar
+  def ficha(i):
+      return consultar("SELECT area FROM parcelas WHERE id = %s", (i,))
+  def zonas():
+      return consultar("SELECT DISTINCT zona FROM parcelas")
+  """
+
+fn expect_report_with_db(command: Str, db: Str, code: Str, exit_code: u8, expected: Str) {
+  with_registry(() => {
+    write_file("t.sql", one_table)
+    write_file("db.py", db)
+    write_file("a.py", code)
+    expect run_command("{command} --layout t.sql --helper consultar a.py db.py")
+      == CommandResult { exit_code, stdout: "{expected}\n" }
+  })
+}
+
+test "check doesn't count a helper's own call" with scenarios {
+  expect_report_with_db("check", consultar_py, fichas_py, 0, "Found 2 queries, 0 with problems.")
+}
+
+test "a helper's own call isn't on an impact list" with scenarios {
+  expected = """
+    Changing parcelas.area affects 1 function, with 0 queries unchecked.
+
+    Affected
+      a.py:3 ficha: reads parcelas.area
+    """
+  expect_report_with_db("impact --change parcelas.area", consultar_py, fichas_py, 0, expected)
+}
+
+test "one helper may hand its SQL to another" with scenarios {
+  db = """
+    {consultar_py}
+    def una(sql, valores=()):
+        return consultar(sql, valores)[0]
+    """
+  code = """
+    from db import una
+    def ficha(i):
+        return una("SELECT area FROM parcelas WHERE id = %s", (i,))
+    """
+  expect_report_with_db("check --helper una", db, code, 0, "Found 1 query, 0 with problems.")
+}
+
+test "a function that isn't named as a helper is still reported" with scenarios {
+  db = """
+    {consultar_py}
+    def ejecutar(orden):
+        conexion.execute(orden)
+    """
+  expected = """
+    Found 3 queries, 1 with problems.
+
+    Unchecked
+      db.py:6 ejecutar: can't be reconstructed: it depends on `orden`
+    """
+  expect_report_with_db("check", db, fichas_py, 1, expected)
+}

@@ -1,0 +1,76 @@
+"""Finds the calls in a `--helper` that only repeat what's reported where the helper is called."""
+import ast
+from contextlib import suppress
+from typing import NamedTuple
+
+from .drivers import arguments_of, last_name, sql_of
+from .expressions import TOO_COMPLEX
+from .handing import ARGUMENTS, EMPTY, NONE, SQL, HandingFlow, literal
+
+FUNCTIONS = (ast.FunctionDef, ast.AsyncFunctionDef)
+
+
+class Signature(NamedTuple):
+    """The parameters in which a helper takes its SQL and its arguments, if it has them."""
+    sql: str | None
+    arguments: str | None
+
+
+class Helpers:
+    def __init__(self, application, names, argument_positions):
+        self.application, self.argument_positions = application, argument_positions
+        functions = [scope for scope in application.scopes if isinstance(scope.node, FUNCTIONS)]
+        self.signatures = {scope: self.signature_of(scope) for scope in functions if scope.node.name in names}
+
+    def repeating_calls(self):
+        calls = set()
+        for helper, signature in self.signatures.items():
+            with suppress(*TOO_COMPLEX):  # Then its calls are reported.
+                calls.update(self.repeating_calls_in(helper, signature))
+        return calls
+
+    def repeating_calls_in(self, helper, signature):
+        operands = {call: self.operands_of(call) for call in self.calls_like(helper)}
+        operands = {call: pair for call, pair in operands.items() if signature.sql in helper.dependencies(pair[:1])}
+        names = helper.dependencies(node for pair in operands.values() for node in pair) | helper.parameters
+
+        reached, different = set(), set()
+        for given, expected in ways_to_call(helper.node.args, signature.arguments):
+            parameters = {signature.sql: SQL, signature.arguments: given}
+            flow = HandingFlow(helper, names, parameters, self.argument_positions)
+            for call, pair in operands.items():
+                sql, arguments = (flow.values_at(call, node) for node in pair)
+                if sql:
+                    reached.add(call)
+                if sql - {SQL} or arguments - expected or flow.may_change_before(call):
+                    different.add(call)
+        return reached - different
+
+    def calls_like(self, helper):
+        """Its known calls that are checked as its callers are. Only those of `executemany` are checked by rows."""
+        for node in helper.nodes:
+            if isinstance(node, ast.Call) and (name := last_name(node.func)) in self.argument_positions:
+                if (name == "executemany") == (helper.node.name == "executemany"):
+                    yield node
+
+    def operands_of(self, call):
+        return sql_of(call), arguments_of(call, self.argument_positions[last_name(call.func)])
+
+    def signature_of(self, helper):
+        function = helper.node
+        is_static = "staticmethod" in map(last_name, function.decorator_list)
+        start = 1 if isinstance(helper.parent.node, ast.ClassDef) and not is_static else 0
+        positional = dict(enumerate(each.arg for each in (function.args.posonlyargs + function.args.args)[start:]))
+        return Signature(positional.get(0), positional.get(self.argument_positions[function.name]))
+
+
+def ways_to_call(parameters, name):
+    """Each value that the parameter for the arguments may start with, and those that a call may then be given."""
+    if name is None:
+        return [(NONE, {NONE, EMPTY})]
+    defaults = [
+        *zip(reversed(parameters.posonlyargs + parameters.args), reversed(parameters.defaults)),
+        *zip(parameters.kwonlyargs, parameters.kw_defaults),
+    ]
+    absent = {NONE, EMPTY, *(literal(default) for each, default in defaults if default and each.arg == name)}
+    return [(ARGUMENTS, {ARGUMENTS}), *((value, {NONE, EMPTY}) for value in absent)]
