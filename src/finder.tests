@@ -906,3 +906,42 @@ test "whatever else a helper does with SQL is reported" {
   )
   expect lines_in_helper("c.execute(q, v)\n{other}") == [3]
 }
+
+test "a helper may supply empty arguments where its caller gave none" {
+  body = each(
+    "c.execute(q, v or \{})",
+    "c.execute(q, v or None)",
+    "c.execute(q, v if v is not None else tuple())",
+    "v = v or []\nc.execute(q, v)",
+    "if v == None: v = []\nc.execute(q, v)",
+    "if not v: return c.execute(q)\nc.execute(q, v)",
+    "if v and len(v) > 0: return c.execute(q, v)\nc.execute(q)",
+    "if v is None or len(v) == 0: c.execute(q)",
+    "try:\n v = v or ()\n c.execute(q, v)\nexcept E: c.execute(q, v)",
+  )
+  expect lines_in_helper(body) == []
+}
+
+test "a helper's call is reported if it may supply other arguments, or drop the caller's" {
+  body = each(
+    "\nc.execute(q, v or (1,))",
+    "\nc.execute(q, x or v)",
+    "\nc.execute(q, v and ())",
+    "\nc.execute(q, () if v else v)",
+    "\nc.execute(q, v if x else ())",
+    "if v is None: v = [1]\nc.execute(q, v)",
+    "if v is None or x: v = []\nc.execute(q, v)",
+    "if v is None: c.execute(q, v)\nelse: c.execute(q)",
+    "if v and x: c.execute(q, v)\nelse: c.execute(q)",
+    "if v: c.execute(q, v)\nc.execute(q)",
+    "if not v: v = []; completar(v)\nc.execute(q, v)",
+    "try: w = v; v = (); f(); v = w\nexcept E: c.execute(q, v)",
+  )
+  expect lines_in_helper(body) == [3]
+}
+
+test "a helper's calls may be the sides of a conditional expression" {
+  expect lines_in_helper("return (c.execute(q, v) if v else\nc.execute(q))") == []
+  expect lines_in_helper("return (c.execute(q, v) if x else\nc.execute(q))") == [3]
+  expect lines_in_helper("return (c.execute(q) if v else\nc.execute(q, v))") == [2]
+}

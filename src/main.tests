@@ -736,3 +736,55 @@ test "a function that isn't named as a helper is still reported" with scenarios 
     """
   expect_report_with_db("check", db, fichas_py, 1, expected)
 }
+
+test "a method may log its SQL, and run it in a try and a with" with scenarios {
+  code = """
+    import logging
+    class Base:
+        def correr(self, consulta, valores=None):
+            logging.debug(consulta)
+            try:
+                with self.conexion.cursor() as cur:
+                    cur.execute(consulta, valores or ())
+            except Exception:
+                self.conexion.rollback()
+                raise
+    def medir(base, i, area):
+        base.correr("UPDATE parcelas SET area = %s WHERE id = %s", (area,))
+    def vaciar(base):
+        base.correr("DELETE FROM parcelas")
+    """
+  expected = """
+    Found 2 queries, 1 with problems.
+
+    Placeholders that don't match
+      a.py:12 medir: 2 placeholders, but 1 argument
+    """
+  expect_report("check --helper correr", one_table, code, 1, expected)
+}
+
+test "a helper's calls with and without arguments aren't on the map" with scenarios {
+  db = """
+    def consultar(sql, valores=None):
+        cur = conexion.cursor()
+        if valores is None:
+            cur.execute(sql)
+        else:
+            cur.execute(sql, valores)
+        return cur.fetchall()
+    """
+  code = """
+    import db
+    def ficha(i):
+        return db.consultar("SELECT area FROM parcelas WHERE id = %s", (i,))
+    """
+  expected = """
+    parcelas.id
+      reads     a.py:3 ficha
+    parcelas.area
+      reads     a.py:3 ficha
+    parcelas.zona
+      no known use
+    """
+  expect_report_with_db("map", db, code, 0, expected)
+}

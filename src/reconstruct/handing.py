@@ -7,7 +7,7 @@ from .drivers import last_name
 from .expressions import apply
 from .flow import LOOPS, Flow
 from .guided import place_of
-from .values import Constant, Items, Unknown, distinct
+from .values import Constant, Items, Unknown, distinct, truth
 
 # Only these values are followed. Any other, even a literal, is Unknown.
 SQL = object()  # the caller's SQL
@@ -32,10 +32,27 @@ class HandingFlow(Flow):
         self.start = [self.updated(state, parameters) for state in self.start]
         self.run(self.scope.body, self.start)
 
+    def where(self, test, outcome, states):
+        return [state for state in states if self.outcome(state, test) in (outcome, None)]
+
+    def interrupted(self, states, statements):
+        """A variable can only be left with a value that it has held."""
+        for name in self.names & self.scope.changed_by_any(tuple(statements)):
+            self.held[name] = distinct(self.held[name])
+            states = self.merged([state | {name: value} for state in states for value in self.held[name]] + states)
+        return states
+
     def values_at(self, call, node):
         """Every value that one of a call's operands may have."""
-        states = self.recorded[self.scope.statement_of(call)]
-        return {value for state in states for value in self.values(state, node)}
+        return {value for state in self.states_reaching(call) for value in self.values(state, node)}
+
+    def states_reaching(self, node):
+        states = self.recorded[self.scope.statement_of(node)]
+        while not isinstance(outer := node.parent, ast.stmt):
+            if isinstance(outer, ast.IfExp) and node is not outer.test:
+                states = self.where(outer.test, node is outer.body, states)
+            node = outer
+        return states
 
     def rows(self, state, row):
         return apply(row, lambda *items: Items(items, is_list=False), [self.values(state, each) for each in row.elts])
@@ -44,9 +61,39 @@ class HandingFlow(Flow):
         match node:
             case ast.Name(name):
                 return [state.get(name, Unknown())]
-            case ast.IfExp(_, first, second):
-                return distinct(self.values(state, first) + self.values(state, second))
+            case ast.IfExp(test, first, second):
+                sides = {True: [first], False: [second], None: [first, second]}[self.outcome(state, test)]
+                return distinct(value for side in sides for value in self.values(state, side))
+            case ast.BoolOp(ast.Or(), [*earlier, last]):
+                found = []
+                for values in (self.values(state, each) for each in earlier):
+                    found += [value for value in values if truth(value) is not False]
+                    if all(map(truth, values)):
+                        return distinct(found)
+                return distinct(found + self.values(state, last))
         return [literal(node)]
+
+    def outcome(self, state, test):
+        """Returns what `if` makes of the test, or None if that depends on more than whether there are arguments."""
+        match test:
+            case ast.Name(name):
+                return truth(state.get(name))
+            case ast.UnaryOp(ast.Not(), operand):
+                return opposite(self.outcome(state, operand))
+            case ast.BoolOp(operator, operands):
+                outcomes, decisive = {self.outcome(state, each) for each in operands}, isinstance(operator, ast.Or)
+                return next(each for each in (decisive, None, not decisive) if each in outcomes)
+            case ast.Call(ast.Name("len"), [ast.Name() as operand]):
+                return self.outcome(state, operand)
+            case ast.Compare(ast.Call(ast.Name("len")) as size, [ast.Gt()], [ast.Constant(0)]):
+                return self.outcome(state, size)
+            case ast.Compare(ast.Call(ast.Name("len")) as size, [ast.Eq()], [ast.Constant(0)]):
+                return opposite(self.outcome(state, size))
+            case ast.Compare(ast.Name(name), [ast.Is() | ast.Eq()], [ast.Constant(None)]):
+                return None if truth(state.get(name)) is None else state[name] == NONE
+            case ast.Compare(left, [ast.IsNot() | ast.NotEq()], right):
+                return opposite(self.outcome(state, ast.Compare(left, [ast.Eq()], right)))
+        return None
 
     def may_change_before(self, call):
         """Whether the list or dict that holds the arguments may have been changed when the call is made."""
@@ -79,6 +126,10 @@ class HandingFlow(Flow):
         while (node := node.parent) is not self.scope.node:
             loop = node if isinstance(node, LOOPS) else loop
         return loop
+
+
+def opposite(outcome):
+    return None if outcome is None else not outcome
 
 
 def literal(node):
