@@ -945,3 +945,30 @@ test "a helper's calls may be the sides of a conditional expression" {
   expect lines_in_helper("return (c.execute(q, v) if x else\nc.execute(q))") == [3]
   expect lines_in_helper("return (c.execute(q) if v else\nc.execute(q, v))") == [2]
 }
+
+const plain_helper = "def h(q, v=()): c.execute(q, v)\n"
+
+test "a helper's call is reported if the helper may be called by another name" {
+  use = each("from app import h as j", "j = h", "map(h, x)", "def f(q): h.delay(q)")
+  expect lines_with_helpers("{plain_helper}{use}") == [1]
+}
+
+test "a helper's call is left out if its other uses are reported, or only share its name" {
+  use = each("from app import h as k", "def f(h): g(h)", "def f():\n h = 1\n return h")
+  expect lines_with_helpers("{plain_helper}{use}") == []
+  expect lines_with_helpers("{plain_helper}partial(app.h, x)") == [2]
+  expect lines_with_helpers("{plain_helper}def f(q, v): h(q, v)") == [2]
+}
+
+test "a helper's call is reported if a caller's keyword goes to another parameter" {
+  helper = "def h(q, params=(), args=(), query=0): c.execute(q, params)\n"
+  expect lines_with_helpers("{helper}h('a', params=(1,))") == [2]
+  expect lines_with_helpers("{helper}h('a', args=(1,))") == [1, 2]
+  expect lines_with_helpers("{helper}h(q=x, query='a')") == [1, 2]
+}
+
+test "the application's own decorator may change what a helper is given" {
+  decorator = each("@d", "@m.d(3)")
+  expect lines_with_helpers("{decorator}\n{plain_helper}") == []
+  expect lines_with_helpers("{decorator}\n{plain_helper}def d(f): pass") == [2]
+}

@@ -1,11 +1,15 @@
 """Finds the calls in a `--helper` that only repeat what's reported where the helper is called."""
 import ast
+from collections import defaultdict
 from contextlib import suppress
+from functools import cached_property
 from typing import NamedTuple
 
+from .bindings import bound_name
 from .drivers import arguments_of, last_name, sql_of
 from .expressions import TOO_COMPLEX
 from .handing import ARGUMENTS, EMPTY, NONE, SQL, HandingFlow, literal
+from .scopes import DEFINITIONS
 
 FUNCTIONS = (ast.FunctionDef, ast.AsyncFunctionDef)
 
@@ -18,16 +22,55 @@ class Signature(NamedTuple):
 
 class Helpers:
     def __init__(self, application, names, argument_positions):
-        self.application, self.argument_positions = application, argument_positions
+        self.application, self.names, self.argument_positions = application, set(names), argument_positions
         functions = [scope for scope in application.scopes if isinstance(scope.node, FUNCTIONS)]
         self.signatures = {scope: self.signature_of(scope) for scope in functions if scope.node.name in names}
 
     def repeating_calls(self):
         calls = set()
         for helper, signature in self.signatures.items():
-            with suppress(*TOO_COMPLEX):  # Then its calls are reported.
-                calls.update(self.repeating_calls_in(helper, signature))
+            if self.are_callers_reported(helper.node, signature):
+                with suppress(*TOO_COMPLEX):  # Then its calls are reported.
+                    calls.update(self.repeating_calls_in(helper, signature))
         return calls
+
+    def are_callers_reported(self, function, signature):
+        """Whether all that the helper is given has been seen at its calls. Otherwise only its own call shows it."""
+        decorators = [last_name(getattr(each, "func", each)) for each in function.decorator_list]
+        return (
+            function.name not in self.names_passed_on
+            and self.defined_names.isdisjoint(decorators)
+            and all(signature[role] == keyword for role, keyword in self.keywords_read[function.name])
+        )
+
+    @cached_property
+    def names_passed_on(self):
+        """The helpers that may be called by another name. One that's passed on as `db.name` is listed there."""
+        nodes = [(scope, node) for scope in self.application.scopes for node in scope.nodes]
+        bindings = {(scope, bound_name(node)) for scope, node in nodes if isinstance(node, (*FUNCTIONS, ast.alias))}
+        names = set()
+        for scope, node in nodes:
+            match node:
+                case ast.alias(name, str(other)) if other not in self.names:
+                    names.add(name)
+                case ast.Name(name, ast.Load()) if name in self.names and getattr(node.parent, "func", None) is not node:
+                    if not (owner := scope.owner_of(name)) or (owner, name) in bindings:
+                        names.add(name)
+        return names
+
+    @cached_property
+    def defined_names(self):
+        return {scope.node.name for scope in self.application.scopes if isinstance(scope.node, DEFINITIONS)}
+
+    @cached_property
+    def keywords_read(self):
+        """For each helper, the keywords that were taken for a part of its Signature, with that part's index."""
+        keywords = defaultdict(set)
+        for call in self.application.nodes(ast.Call):
+            if (name := last_name(call.func)) in self.names:
+                for role, node in enumerate(self.operands_of(call)):
+                    keywords[name].update((role, each.arg) for each in call.keywords if each.value is node)
+        return keywords
 
     def repeating_calls_in(self, helper, signature):
         operands = {call: self.operands_of(call) for call in self.calls_like(helper)}
