@@ -949,7 +949,7 @@ test "a helper's calls may be the sides of a conditional expression" {
 const plain_helper = "def h(q, v=()): c.execute(q, v)\n"
 
 test "a helper's call is reported if the helper may be called by another name" {
-  use = each("from app import h as j", "j = h", "map(h, x)", "def f(q): h.delay(q)")
+  use = each("from app import h as j", "j = h", "map(h, x)", "h.delay(x)", "app.h.delay(x)")
   expect lines_with_helpers("{plain_helper}{use}") == [1]
 }
 
@@ -957,6 +957,7 @@ test "a helper's call is left out if its other uses are reported, or only share 
   use = each("from app import h as k", "def f(h): g(h)", "def f():\n h = 1\n return h")
   expect lines_with_helpers("{plain_helper}{use}") == []
   expect lines_with_helpers("{plain_helper}partial(app.h, x)") == [2]
+  expect lines_with_helpers("{plain_helper}import h, h as j; h.h('a')") == [2]
   expect lines_with_helpers("{plain_helper}def f(q, v): h(q, v)") == [2]
 }
 

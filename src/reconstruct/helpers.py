@@ -51,12 +51,19 @@ class Helpers:
         names = set()
         for scope, node in nodes:
             match node:
-                case ast.alias(name, str(other)) if other not in self.names:
+                case ast.alias(name, str(other), parent=ast.ImportFrom()) if other not in self.names:
                     names.add(name)
-                case ast.Name(name, ast.Load()) if name in self.names and getattr(node.parent, "func", None) is not node:
+                case ast.Name(name, ast.Load()) if self.is_uncalled_helper(node):
                     if not (owner := scope.owner_of(name)) or (owner, name) in bindings:
                         names.add(name)
+                case ast.Attribute(_, name, parent=ast.Attribute()) if self.is_uncalled_helper(node):
+                    names.add(name)
         return names
+
+    def is_uncalled_helper(self, node):
+        """In `consultar.consultar(sql)`, the first is a module."""
+        is_called = getattr(node.parent, "func", None) is node
+        return last_name(node) in self.names and not is_called and last_name(node.parent) not in self.names
 
     @cached_property
     def defined_names(self):
