@@ -973,3 +973,32 @@ test "the application's own decorator may change what a helper is given" {
   expect lines_with_helpers("{decorator}\n{plain_helper}") == []
   expect lines_with_helpers("{decorator}\n{plain_helper}def d(f): pass") == [2]
 }
+
+test "one helper may call another by that one's own parameters" {
+  (call, count) = each(
+    ("k(q, w=v)", 0),
+    ("k(w=v, s=q)", 0),
+    ("k(q, v, True)", 0),
+    ("k(q, v, **x)", 0),
+    ("k(q, uno=v)", 1),
+    ("k(q, x, v)", 1),
+    ("k(w=q, s=v)", 1),
+    ("k(q, **v)", 1),
+  )
+  code = "def k(s, w=(), uno=False): c.execute(s, w)\ndef h(q, v, **x): {call}"
+  expect lines_with_helpers(code).size == count
+}
+
+test "a helper may take its arguments by * or by keyword" {
+  (code, count) = each(
+    ("def h(q, *v, **x): c.execute(q, *v, **x)", 0),
+    ("def h(q, *, x=0, v=None): c.execute(q, v or ())", 0),
+    ("def h(q, *, x=0): c.execute(q)", 0),
+    ("def h(q, *v): c.execute(q, v)", 1),
+    ("def h(q, *v): c.execute(q)", 1),
+    ("def h(q, *v): c.execute(q, *v, 1)", 1),
+    ("def h(q, *v): v[0].append(1); c.execute(q, *v)", 1),
+    ("def h(q, *, v=(1,)): c.execute(q, v)", 1),
+  )
+  expect lines_with_helpers(code).size == count
+}

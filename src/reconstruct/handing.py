@@ -12,6 +12,7 @@ from .values import Constant, Items, Unknown, distinct, truth
 # Only these values are followed. Any other, even a literal, is Unknown.
 SQL = object()  # the caller's SQL
 ARGUMENTS = Constant("arguments")  # the caller's arguments, if there's at least one
+SPREAD = Items((ARGUMENTS,), is_list=False)  # the same, as `*args` has them
 NONE = Constant(None)
 EMPTY = Items((), is_list=False)  # an empty tuple, list or dict
 
@@ -61,6 +62,8 @@ class HandingFlow(Flow):
         match node:
             case ast.Name(name):
                 return [state.get(name, Unknown())]
+            case ast.Starred(operand):
+                return [{SPREAD: ARGUMENTS, EMPTY: NONE}.get(each, Unknown()) for each in self.values(state, operand)]
             case ast.IfExp(test, first, second):
                 sides = {True: [first], False: [second], None: [first, second]}[self.outcome(state, test)]
                 return distinct(value for side in sides for value in self.values(state, side))
@@ -101,10 +104,12 @@ class HandingFlow(Flow):
 
     @cached_property
     def risky_places(self):
-        holders = {name for name, held in self.held.items() if ARGUMENTS in held or EMPTY in held}
+        holders = {name for name, held in self.held.items() if {ARGUMENTS, SPREAD, EMPTY}.intersection(held)}
         additions = [node.target for node in self.scope.nodes if isinstance(node, ast.AugAssign)]
         uses = [node for node in additions if isinstance(node, ast.Name) and node.id in holders]
         uses += [node for _, node in self.scope.risky_uses if node.id in holders and not self.is_harmless(node)]
+        items = [node.value for node in ast.walk(self.scope.node) if isinstance(node, ast.Subscript)]
+        uses += [node for node in items if isinstance(node, ast.Name) and self.parameters.get(node.id) == SPREAD]
         return [place_of(self.outermost_loop(node) or node) for node in uses]
 
     def is_harmless(self, use):

@@ -6,9 +6,9 @@ from functools import cached_property
 from typing import NamedTuple
 
 from .bindings import bound_name
-from .drivers import arguments_of, last_name, sql_of
+from .drivers import ARGUMENT_POSITIONS, arguments_of, last_name, operand, sql_of
 from .expressions import TOO_COMPLEX
-from .handing import ARGUMENTS, EMPTY, NONE, SQL, HandingFlow, literal
+from .handing import ARGUMENTS, EMPTY, NONE, SPREAD, SQL, HandingFlow, literal
 from .scopes import DEFINITIONS
 
 FUNCTIONS = (ast.FunctionDef, ast.AsyncFunctionDef)
@@ -25,6 +25,9 @@ class Helpers:
         self.application, self.names, self.argument_positions = application, set(names), argument_positions
         functions = [scope for scope in application.scopes if isinstance(scope.node, FUNCTIONS)]
         self.signatures = {scope: self.signature_of(scope) for scope in functions if scope.node.name in names}
+        self.signatures_by_name = defaultdict(set)
+        for helper, signature in self.signatures.items():
+            self.signatures_by_name[helper.node.name].add(signature)
 
     def repeating_calls(self):
         calls = set()
@@ -80,9 +83,9 @@ class Helpers:
         return keywords
 
     def repeating_calls_in(self, helper, signature):
-        operands = {call: self.operands_of(call) for call in self.calls_like(helper)}
+        operands = {call: self.operands_handed(call) for call in self.calls_like(helper)}
         operands = {call: pair for call, pair in operands.items() if signature.sql in helper.dependencies(pair[:1])}
-        names = helper.dependencies(node for pair in operands.values() for node in pair) | helper.parameters
+        names = helper.dependencies(node for pair in operands.values() for node in pair) | set(filter(None, signature))
 
         reached, different = set(), set()
         for given, expected in ways_to_call(helper.node.args, signature.arguments):
@@ -106,18 +109,36 @@ class Helpers:
     def operands_of(self, call):
         return sql_of(call), arguments_of(call, self.argument_positions[last_name(call.func)])
 
+    def operands_handed(self, call):
+        """Unlike `operands_of`, this sees `*args`, and uses the parameters of a helper that's called."""
+        name = last_name(call.func)
+        position = self.argument_positions[name]
+        if spread := [at for at, each in enumerate(call.args) if isinstance(each, ast.Starred)]:
+            return sql_of(call), call.args[-1] if spread[0] == position == len(call.args) - 1 else call
+        match list(self.signatures_by_name[name]):
+            case [Signature(str(sql), str(arguments))] if name not in ARGUMENT_POSITIONS:
+                absent = ast.Constant(None) if all(each.arg for each in call.keywords) else call
+                return operand(call, 0, {sql}) or call, operand(call, position, {arguments}) or absent
+        return self.operands_of(call)
+
     def signature_of(self, helper):
         function = helper.node
         is_static = "staticmethod" in map(last_name, function.decorator_list)
         start = 1 if isinstance(helper.parent.node, ast.ClassDef) and not is_static else 0
         positional = dict(enumerate(each.arg for each in (function.args.posonlyargs + function.args.args)[start:]))
-        return Signature(positional.get(0), positional.get(self.argument_positions[function.name]))
+
+        handed = helper.dependencies(self.operands_of(call)[1] for call in self.calls_like(helper))
+        others = [function.args.vararg, *(each for each in function.args.kwonlyargs if each.arg in handed)]
+        other = next((each.arg for each in others if each), None)
+        return Signature(positional.get(0), positional.get(self.argument_positions[function.name], other))
 
 
 def ways_to_call(parameters, name):
     """Each value that the parameter for the arguments may start with, and those that a call may then be given."""
     if name is None:
         return [(NONE, {NONE, EMPTY})]
+    if parameters.vararg and parameters.vararg.arg == name:
+        return [(SPREAD, {ARGUMENTS}), (EMPTY, {NONE, EMPTY})]
     defaults = [
         *zip(reversed(parameters.posonlyargs + parameters.args), reversed(parameters.defaults)),
         *zip(parameters.kwonlyargs, parameters.kw_defaults),
