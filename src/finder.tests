@@ -998,7 +998,27 @@ test "a helper may take its arguments by * or by keyword" {
     ("def h(q, *v): c.execute(q)", 1),
     ("def h(q, *v): c.execute(q, *v, 1)", 1),
     ("def h(q, *v): v[0].append(1); c.execute(q, *v)", 1),
+    ("def h(q, *v): completar(*v); c.execute(q, *v)", 1),
     ("def h(q, *, v=(1,)): c.execute(q, v)", 1),
   )
   expect lines_with_helpers(code).size == count
+}
+
+test "a helper may trim or wrap its SQL, but not by the application's own function" {
+  sql = each("q.strip()", "text(q)", "sqlalchemy.text(dedent(q).lstrip())")
+  expect lines_in_helper("c.execute({sql}, v)") == []
+  expect lines_in_helper("c.execute({sql}.strip('a'), v)") == [2]
+  expect lines_with_helpers("def text(q): pass\ndef h(q): c.execute(text({sql}))") == [2]
+}
+
+test "a call in a helper's lambda or comprehension is its own" {
+  (body, count) = each(
+    ("v = v or ()\nreintentar(lambda: c.execute(q, v))", 0),
+    ("[c.execute(q, v) for c in x]", 0),
+    ("[c.execute(q, v) for q in x]", 1),
+    ("f(lambda v: c.execute(q, v))", 1),
+    ("g = lambda: c.execute(q, v)\nq += 'a'\ng()", 1),
+    ("g = lambda: c.execute(q, v)\nv.pop()\ng()", 1),
+  )
+  expect lines_in_helper(body).size == count
 }

@@ -4,10 +4,10 @@ from functools import cached_property
 
 from .bindings import only_reads
 from .drivers import last_name
-from .expressions import apply
+from .expressions import STRING_FUNCTIONS, apply
 from .flow import LOOPS, Flow
 from .guided import place_of
-from .values import Constant, Items, Unknown, distinct, truth
+from .values import Constant, Items, Unknown, distinct, is_known, truth
 
 # Only these values are followed. Any other, even a literal, is Unknown.
 SQL = object()  # the caller's SQL
@@ -22,9 +22,10 @@ TESTING_CALLS = {"bool", "isinstance", "type"}
 
 
 class HandingFlow(Flow):
-    def __init__(self, scope, names, parameters, known_names):
+    def __init__(self, application, scope, names, parameters, known_names):
         """`parameters` has the values that the helper is called with."""
-        self.parameters, self.reading_calls = parameters, {*known_names, *LOGGING_CALLS, *TESTING_CALLS}
+        self.application, self.parameters = application, parameters
+        self.reading_calls = {*known_names, *LOGGING_CALLS, *TESTING_CALLS}
         super().__init__(scope, names, self.rows)
 
     def run_scope(self):
@@ -49,6 +50,9 @@ class HandingFlow(Flow):
 
     def states_reaching(self, node):
         states = self.recorded[self.scope.statement_of(node)]
+        if (scope := self.scope.scopes_by_node[node]) is not self.scope:  # A lambda or a generator may be run later.
+            hidden = {name: Unknown() for name in self.names if scope.owner_of(name) is not self.scope}
+            states = [state | hidden for state in self.interrupted(states, self.scope.body)]
         while not isinstance(outer := node.parent, ast.stmt):
             if isinstance(outer, ast.IfExp) and node is not outer.test:
                 states = self.where(outer.test, node is outer.body, states)
@@ -62,6 +66,10 @@ class HandingFlow(Flow):
         match node:
             case ast.Name(name):
                 return [state.get(name, Unknown())]
+            case ast.Call(ast.Attribute(text, "strip" | "lstrip" | "rstrip"), [], []):
+                return [SQL if self.values(state, text) == [SQL] else Unknown()]
+            case ast.Call(function, [text], []) if self.leaves_text_alone(function):
+                return [SQL if self.values(state, text) == [SQL] else Unknown()]
             case ast.Starred(operand):
                 return [{SPREAD: ARGUMENTS, EMPTY: NONE}.get(each, Unknown()) for each in self.values(state, operand)]
             case ast.IfExp(test, first, second):
@@ -75,6 +83,13 @@ class HandingFlow(Flow):
                         return distinct(found)
                 return distinct(found + self.values(state, last))
         return [literal(node)]
+
+    def leaves_text_alone(self, function):
+        if last_name(function) not in STRING_FUNCTIONS:
+            return False
+        trial = ast.Call(function, [ast.Constant("")], [])  # It may be the application's own function.
+        with self.application.forgetting_cycles():
+            return all(map(is_known, self.application.evaluate(self.scope, {}, trial)))
 
     def outcome(self, state, test):
         """Returns what `if` makes of the test, or None if that depends on more than whether there are arguments."""
@@ -100,7 +115,8 @@ class HandingFlow(Flow):
 
     def may_change_before(self, call):
         """Whether the list or dict that holds the arguments may have been changed when the call is made."""
-        return any(place < (call.end_lineno, call.end_col_offset) for place in self.risky_places)
+        may_run_later = self.scope.scopes_by_node[call] is not self.scope
+        return any(may_run_later or place < (call.end_lineno, call.end_col_offset) for place in self.risky_places)
 
     @cached_property
     def risky_places(self):
@@ -108,13 +124,15 @@ class HandingFlow(Flow):
         additions = [node.target for node in self.scope.nodes if isinstance(node, ast.AugAssign)]
         uses = [node for node in additions if isinstance(node, ast.Name) and node.id in holders]
         uses += [node for _, node in self.scope.risky_uses if node.id in holders and not self.is_harmless(node)]
-        items = [node.value for node in ast.walk(self.scope.node) if isinstance(node, ast.Subscript)]
-        uses += [node for node in items if isinstance(node, ast.Name) and self.parameters.get(node.id) == SPREAD]
+        for node in ast.walk(self.scope.node):
+            match node:
+                case ast.Subscript(ast.Name(name)) | ast.Starred(ast.Name(name)) if SPREAD in self.held.get(name, []):
+                    uses += [] if self.is_harmless(node) else [node]
         return [place_of(self.outermost_loop(node) or node) for node in uses]
 
     def is_harmless(self, use):
         match outer := use.parent:
-            case ast.Call(function) | ast.keyword(parent=ast.Call(function)) if last_name(function) in self.reading_calls:
+            case ast.Call(callee) | ast.keyword(parent=ast.Call(callee)) if last_name(callee) in self.reading_calls:
                 return True
             case ast.BoolOp() | ast.IfExp():
                 return only_reads(use) or self.is_harmless(outer)

@@ -90,7 +90,7 @@ class Helpers:
         reached, different = set(), set()
         for given, expected in ways_to_call(helper.node.args, signature.arguments):
             parameters = {signature.sql: SQL, signature.arguments: given}
-            flow = HandingFlow(helper, names, parameters, self.argument_positions)
+            flow = HandingFlow(self.application, helper, names, parameters, self.argument_positions)
             for call, pair in operands.items():
                 sql, arguments = (flow.values_at(call, node) for node in pair)
                 if sql:
@@ -101,7 +101,7 @@ class Helpers:
 
     def calls_like(self, helper):
         """Its known calls that are checked as its callers are. Only those of `executemany` are checked by rows."""
-        for node in helper.nodes:
+        for node in helper.scopes_by_node:
             if isinstance(node, ast.Call) and (name := last_name(node.func)) in self.argument_positions:
                 if (name == "executemany") == (helper.node.name == "executemany"):
                     yield node

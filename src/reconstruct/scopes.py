@@ -40,6 +40,11 @@ class Scope:
             scopes.extend(scope.children)
         return scopes
 
+    @cached_property
+    def scopes_by_node(self):
+        """The scope of each of a function's nodes, including those in its lambdas and comprehensions."""
+        return {node: scope for scope in self.with_descendants() if scope.definition is self for node in scope.nodes}
+
     def statement_of(self, node):
         while not isinstance(node, ast.stmt):
             node = node.parent
