@@ -9,10 +9,10 @@ from textwrap import indent
 Path("tablas.sql").write_text("CREATE TABLE parcelas (id int, area numeric, zona text);")
 
 
-def seconds_to_check(body, expected):
-    Path("a.py").write_text(f"def migrar(cur):\n{indent(body, '    ')}")
+def seconds_to_check(body, expected, *options):
+    Path("a.py").write_text(f"def migrar(q, v, cur):\n{indent(body, '    ')}")
     start = time.monotonic()
-    output = subprocess.check_output([os.environ["PROGRAM"], "check", "--layout", "tablas.sql", "a.py"], text=True)
+    output = subprocess.check_output([os.environ["PROGRAM"], "check", "-l", "tablas.sql", *options, "a.py"], text=True)
     assert output == f"Found {expected}, 0 with problems.\n", output
     return time.monotonic() - start
 
@@ -28,6 +28,12 @@ def appends():
     return f"ids = []\n{steps}cur.execute({sql!r}, ids)\n", "1 query"
 
 
+def helper():
+    steps = "".join(f"  v{number} = v or ()\n  cur.execute(q, v{number})\n" for number in range(300))
+    return f"with cur:\n{steps}", "0 queries", "--helper", "migrar"
+
+
 limit = 2 + 5 * seconds_to_check(*queries("v"))
 times = {"own variables": seconds_to_check(*queries("v#")), "appends": seconds_to_check(*appends())}
+times["helper"] = seconds_to_check(*helper())
 assert max(times.values()) < limit, f"the limit is {limit:.1f} s, but they took {times}"

@@ -1,20 +1,23 @@
-"""Follows what a helper's caller gave it, to see whether that's handed on unchanged."""
+"""Follows what a helper's caller gave it, to see whether that's handed on unchanged.
+
+A flow is run for a caller that gave arguments, and another for one that gave none. So paths needn't
+be kept apart, and a variable is Unknown wherever they disagree.
+"""
 import ast
 from functools import cached_property
 
 from .bindings import only_reads
 from .drivers import last_name
-from .expressions import STRING_FUNCTIONS, apply
+from .expressions import STRING_FUNCTIONS
 from .flow import LOOPS, Flow
 from .guided import place_of
-from .values import Constant, Items, Unknown, distinct, is_known, truth
+from .values import Constant, Items, Unknown, is_known, truth
 
 # Only these values are followed. Any other, even a literal, is Unknown.
 SQL = object()  # the caller's SQL
 ARGUMENTS = Constant("arguments")  # the caller's arguments, if there's at least one
 SPREAD = Items((ARGUMENTS,), is_list=False)  # the same, as `*args` has them
-NONE = Constant(None)
-EMPTY = Items((), is_list=False)  # an empty tuple, list or dict
+EMPTY = Constant(None)  # None, or an empty tuple, list or dict
 
 # Besides `READING_CALLS`, these are taken to leave the arguments as they are.
 LOGGING_CALLS = {"critical", "debug", "dumps", "error", "exception", "info", "log", "warn", "warning"}
@@ -37,16 +40,17 @@ class HandingFlow(Flow):
     def where(self, test, outcome, states):
         return [state for state in states if self.outcome(state, test) in (outcome, None)]
 
+    def merged(self, states):
+        return super().merged(states, limit=1) if len(states) > 1 else states
+
     def interrupted(self, states, statements):
         """A variable can only be left with a value that it has held."""
-        for name in self.names & self.scope.changed_by_any(tuple(statements)):
-            self.held[name] = distinct(self.held[name])
-            states = self.merged([state | {name: value} for state in states for value in self.held[name]] + states)
-        return states
+        names = self.names & self.scope.changed_by_any(tuple(statements))
+        return [state | {name: agreed(state[name], *self.held[name]) for name in names} for state in states]
 
-    def values_at(self, call, node):
-        """Every value that one of a call's operands may have."""
-        return {value for state in self.states_reaching(call) for value in self.values(state, node)}
+    def values_at(self, call, operands):
+        """The values that a call's operands may have together. There are none if it isn't reached."""
+        return {tuple(self.value(state, node) for node in operands) for state in self.states_reaching(call)}
 
     def states_reaching(self, node):
         states = self.recorded[self.scope.statement_of(node)]
@@ -60,29 +64,26 @@ class HandingFlow(Flow):
         return states
 
     def rows(self, state, row):
-        return apply(row, lambda *items: Items(items, is_list=False), [self.values(state, each) for each in row.elts])
+        return [Items(tuple(self.value(state, each) for each in row.elts), is_list=False)]
 
-    def values(self, state, node):
+    def value(self, state, node):
         match node:
             case ast.Name(name):
-                return [state.get(name, Unknown())]
+                return state.get(name, Unknown())
             case ast.Call(ast.Attribute(text, "strip" | "lstrip" | "rstrip"), [], []):
-                return [SQL if self.values(state, text) == [SQL] else Unknown()]
+                return agreed(SQL, self.value(state, text))
             case ast.Call(function, [text], []) if self.leaves_text_alone(function):
-                return [SQL if self.values(state, text) == [SQL] else Unknown()]
+                return agreed(SQL, self.value(state, text))
             case ast.Starred(operand):
-                return [{SPREAD: ARGUMENTS, EMPTY: NONE}.get(each, Unknown()) for each in self.values(state, operand)]
+                return {SPREAD: ARGUMENTS, EMPTY: EMPTY}.get(self.value(state, operand), Unknown())
             case ast.IfExp(test, first, second):
                 sides = {True: [first], False: [second], None: [first, second]}[self.outcome(state, test)]
-                return distinct(value for side in sides for value in self.values(state, side))
-            case ast.BoolOp(ast.Or(), [*earlier, last]):
-                found = []
-                for values in (self.values(state, each) for each in earlier):
-                    found += [value for value in values if truth(value) is not False]
-                    if all(map(truth, values)):
-                        return distinct(found)
-                return distinct(found + self.values(state, last))
-        return [literal(node)]
+                return agreed(*(self.value(state, side) for side in sides))
+            case ast.BoolOp(ast.Or(), operands):
+                values = (self.value(state, each) for each in operands)
+                first = next((value for value in values if value != EMPTY), EMPTY)
+                return Unknown() if truth(first) is None else first
+        return literal(node)
 
     def leaves_text_alone(self, function):
         if last_name(function) not in STRING_FUNCTIONS:
@@ -108,7 +109,7 @@ class HandingFlow(Flow):
             case ast.Compare(ast.Call(ast.Name("len")) as size, [ast.Eq()], [ast.Constant(0)]):
                 return opposite(self.outcome(state, size))
             case ast.Compare(ast.Name(name), [ast.Is() | ast.Eq()], [ast.Constant(None)]):
-                return None if truth(state.get(name)) is None else state[name] == NONE
+                return False if truth(state.get(name)) else None
             case ast.Compare(left, [ast.IsNot() | ast.NotEq()], right):
                 return opposite(self.outcome(state, ast.Compare(left, [ast.Eq()], right)))
         return None
@@ -151,14 +152,18 @@ class HandingFlow(Flow):
         return loop
 
 
+def agreed(first, *others):
+    return first if all(value == first for value in others) else Unknown()
+
+
 def opposite(outcome):
     return None if outcome is None else not outcome
 
 
 def literal(node):
     match node:
-        case ast.Constant(None):
-            return NONE
-        case ast.Tuple([]) | ast.List([]) | ast.Dict([]) | ast.Call(ast.Name("tuple" | "list" | "dict"), [], []):
+        case ast.Constant(None) | ast.Tuple([]) | ast.List([]) | ast.Dict([]):
+            return EMPTY
+        case ast.Call(ast.Name("tuple" | "list" | "dict"), [], []):
             return EMPTY
     return Unknown()

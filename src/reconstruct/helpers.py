@@ -8,7 +8,7 @@ from typing import NamedTuple
 from .bindings import bound_name
 from .drivers import ARGUMENT_POSITIONS, arguments_of, last_name, operand, sql_of
 from .expressions import TOO_COMPLEX
-from .handing import ARGUMENTS, EMPTY, NONE, SPREAD, SQL, HandingFlow, literal
+from .handing import ARGUMENTS, EMPTY, SPREAD, SQL, HandingFlow, literal
 from .scopes import DEFINITIONS
 
 FUNCTIONS = (ast.FunctionDef, ast.AsyncFunctionDef)
@@ -92,10 +92,9 @@ class Helpers:
             parameters = {signature.sql: SQL, signature.arguments: given}
             flow = HandingFlow(self.application, helper, names, parameters, self.argument_positions)
             for call, pair in operands.items():
-                sql, arguments = (flow.values_at(call, node) for node in pair)
-                if sql:
+                if values := flow.values_at(call, pair):
                     reached.add(call)
-                if sql - {SQL} or arguments - expected or flow.may_change_before(call):
+                if values - {(SQL, expected)} or flow.may_change_before(call):
                     different.add(call)
         return reached - different
 
@@ -134,14 +133,14 @@ class Helpers:
 
 
 def ways_to_call(parameters, name):
-    """Each value that the parameter for the arguments may start with, and those that a call may then be given."""
+    """Each value that the parameter for the arguments may start with, and the one that a call then has to be given."""
     if name is None:
-        return [(NONE, {NONE, EMPTY})]
+        return [(EMPTY, EMPTY)]
     if parameters.vararg and parameters.vararg.arg == name:
-        return [(SPREAD, {ARGUMENTS}), (EMPTY, {NONE, EMPTY})]
+        return [(SPREAD, ARGUMENTS), (EMPTY, EMPTY)]
     defaults = [
         *zip(reversed(parameters.posonlyargs + parameters.args), reversed(parameters.defaults)),
         *zip(parameters.kwonlyargs, parameters.kw_defaults),
     ]
-    absent = {NONE, EMPTY, *(literal(default) for each, default in defaults if default and each.arg == name)}
-    return [(ARGUMENTS, {ARGUMENTS}), *((value, {NONE, EMPTY}) for value in absent)]
+    absent = {EMPTY, *(literal(default) for each, default in defaults if default and each.arg == name)}
+    return [(ARGUMENTS, ARGUMENTS), *((value, EMPTY) for value in absent)]
