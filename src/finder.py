@@ -89,7 +89,8 @@ class Search:
                     yield Call(site_of(scope, node), [], f"can't be reconstructed: {name} hides what it runs")
 
     def unknown_calls(self):
-        for scope, call, origins in unknown_calls_with_sql(self.application, self.known_names, self.filled_calls):
+        filled_calls = self.filled_calls | self.repeating_calls  # Neither is listed for what's inside its SQL.
+        for scope, call, origins in unknown_calls_with_sql(self.application, self.known_names, filled_calls):
             self.traced |= origins
             if call:
                 yield Call(site_of(scope, call), [], UNTRACED)

@@ -901,6 +901,7 @@ test "whatever else a helper does with SQL is reported" {
     "c.execute('EXPLAIN ' + q, v)",
     "c.copy_expert(q, x)",
     "enviar('SELECT a')",
+    "c.execute(q if enviar('SELECT a') else text(q), v)",
     "x.sql = 'SELECT a'",
     "partial(c.execute, x)",
   )
