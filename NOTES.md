@@ -1,7 +1,7 @@
 # Notes
 
 ## Open questions
-None.
+- Should a helper that uses `executemany` have its callers' rows checked? Their reports were to stay as they are, and those take each row for one argument. So by rule 5 its own call is still reported, and `check` exits with 1.
 
 ## Rules that must always hold
 1. A function that reads or writes a column is on that column's impact list, and one that has nothing to do with it isn't listed as affected.
@@ -79,15 +79,15 @@ README.md says which gaps are values.
 
 ### Helpers
 README.md says when a helper's own call is left out.
-- Each call is judged by itself, on every path that reaches it. It's left out even if the helper has no callers.
+- Each call is judged by itself, on every path that reaches it. It's left out even if the helper has no callers, but not if no path reaches it, or if its SQL or arguments are in a variable that a loop may have changed.
 - A call in a lambda or a comprehension is the helper's own, and one in a nested `def` isn't.
 - A method's first parameter is its receiver, whatever that's named, unless it's a `@staticmethod`.
 - The SQL is still the caller's after `strip()`, `dedent`, `str` or `text`, unless that's the application's own function. Anything else changes it, even adding `" LIMIT 1"`.
 - The arguments are the parameter after the SQL, or else `*args` if it's spread again, or else a keyword-only parameter. So `correr(sql, commit=False)` drops what its callers give, and its `execute(sql)` is reported.
 - Empty arguments are `None`, `()`, `[]` or `{}`, written in the helper. It may tell that the caller gave none by their truth or their `len`, or by comparing them with `None`.
-- `tuple(valores)` and `list(valores)` change the arguments, since they'd turn a dict into its keys. So may any call that's given them first, except a known call, a logger's method or a built-in such as `len` or `print`.
+- `tuple(valores)` and `list(valores)` change the arguments, since they'd turn a dict into its keys. So may any call that's given them first, except a known call, a logger's method, `dumps` or a built-in such as `len` or `print`.
 - An `executemany` in a helper is reported, since its callers' rows aren't checked one by one.
-- All of a helper's calls are reported if it's imported under a name that `--helper` doesn't give, if its bare name is passed on, as in `map(consultar, lista)`, or if it has one of the application's own decorators. They are too if a caller's keyword, such as `params`, is taken for the SQL or the arguments but goes to another parameter.
+- All of a helper's calls are reported if it's imported under a name that `--helper` doesn't give, if its bare name is passed on, as in `map(consultar, lista)`, if it's used as in `db.consultar.delay(sql)`, or if it has one of the application's own decorators. They are too if a caller's keyword, such as `params`, is taken for the SQL or the arguments but goes to another parameter.
 - Once its own calls are left out, a helper is listed for untraced SQL, or for passing `execute` on, like any other function.
 
 ### Unknown calls

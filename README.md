@@ -36,7 +36,13 @@ Each command takes a layout, which is a UTF-8 file of `CREATE TABLE` statements 
     Unchecked
       example/app/registro.py:21 exportar: can't be reconstructed: it depends on `tabla`
 
-If the application has a function of its own that's called like `execute`, such as `consultar(sql, valores)`, add `--helper consultar`.
+If the application has a function of its own that's called like `execute`, such as `consultar(sql, valores)`, add `--helper consultar`. Each query is then checked where the helper is called. Repeat `--helper` for more.
+
+A helper's **own call**, such as the `cur.execute(sql, valores)` inside it, is left out if it only repeats what's reported at its callers. It then has no line, isn't counted, and has no effect on the exit code.
+
+- It has to hand on the SQL and the arguments that the helper was given. The SQL is the first parameter, whatever that's named, or a method's first after `self` or `cls`.
+- The helper may have several such calls, in a `with`, a `try` or an `if`. It may log the SQL, supply empty arguments where the caller gave none, or call another helper that `--helper` names.
+- A call is still reported if the helper may have changed the SQL, or changed or dropped the arguments, or if it's an `executemany`. So is one whose helper may have callers that aren't seen, as after `from db import consultar as q`. NOTES.md has the finer rules.
 
 The exit code is 1 if `check` finds a problem, 2 if the options, the layout or a named path can't be used, and otherwise 0.
 
@@ -62,13 +68,14 @@ Any other gap, even in `id = {x}`, leaves its query unchecked. The query still "
 
 Any other query is listed as **unchecked**, for a person to look at. So is a file that can't be read or isn't Python 3, and a function that passes one of those calls on, as in `partial(cur.execute, sql)`.
 
-An **unknown call**, such as `enviar(cur, MEDIR, filas)`, is one unchecked query if any argument looks like SQL once it's put together, or starts with such text and goes on with something unknown. It isn't listed if the same function gives the same SQL to a known call, or if it's inside a known call's SQL argument, unless that has gaps and they're all values. Calls that build a query, such as `join`, `format` and `append`, aren't unknown calls, and nor is a `--helper`.
+An **unknown call**, such as `enviar(cur, MEDIR, filas)`, is one unchecked query if any argument looks like SQL once it's put together, or starts with such text and goes on with something unknown. It isn't listed if the same function gives the same SQL to a known call, or if it's inside a known call's SQL argument, unless that has gaps and they're all values, or is a helper's own call that's left out. Calls that build a query, such as `join`, `format` and `append`, aren't unknown calls, and nor is a `--helper`.
 
 A string that looks like SQL, and isn't traced to any call, is listed where it's written. NOTES.md has the finer rules.
 
 ## What can still go unseen
 
 - SQL that's carried in by pasted text or a page bound. Only `check` lists those queries, and `map` and `impact` take them as checked.
+- A helper's callers that use `getattr` or are in files that weren't given, and what another library's decorator does to a helper's SQL.
 - What an ORM, a trigger or a stored function does, and a variable that's changed by reflection, such as `setattr`.
 - A column that's only reached through a generated column, a partition or a cascading foreign key.
 - What only one database takes for a column, as MySQL does in `id--area`. NOTES.md lists these.
@@ -126,7 +133,7 @@ The counts in a report's first line, the words that describe a use or a problem,
 
 ## What's only tested
 
-Reading the options, the layout and the files, finding placeholders and parsing SQL are only tested. So is the whole Python half: finding and reconstructing calls, counting their arguments, and choosing the unknown calls to list. Besides the examples in src/, these scripts in test/ each try dozens of generated cases, and most try thousands.
+Reading the options, the layout and the files, finding placeholders and parsing SQL are only tested. So is the whole Python half: finding and reconstructing calls, counting their arguments, and choosing the unknown calls to list and the helpers' own calls to leave out. Besides the examples in src/, these scripts in test/ each try dozens of generated cases, and most try thousands.
 
 | Script | What it compares |
 |-|-|
@@ -135,6 +142,7 @@ Reading the options, the layout and the files, finding placeholders and parsing 
 | percent.py | the same for `%s` and `%(name)s`, with what Python's `%` says |
 | rows.py | the row that `check` blames in an `executemany`, with the first that SQLite refuses |
 | pasted.py | the reports on queries with gaps, with those on the SQL that they really run |
+| helpers.py | the helpers' own calls that are left out, with those that really ran just what the caller gave |
 | keywords.py | the map, with SQLite, for a column that's named after each of the parser's words |
 | overrides.py | an impact list, with what a package really selects when other code replaces a piece of its query |
 | extremes.py | the files in the report, with those that were given, for very deep code and huge values |
