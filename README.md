@@ -100,20 +100,25 @@ A function with a thousand queries, or a few thousand appends to one list, takes
 
 ## What's proved
 
-The proofs start from the calls that Python found and the statements that the parser made of them, and end at standard output and the exit code.
+The proofs start from the calls that Python found and the statements that the parser made of them, and end at standard output and the exit code. A call's **variants** are the different texts that its SQL may have. A **verdict** says whether a variant's arguments fit, don't fit or can't be counted.
 
 **Columns**
 - A `SELECT` is recorded as reading, or maybe reading, each column of its own tables that its select list, `WHERE`, `GROUP BY` or `HAVING` names, whether by `name`, `alias.name`, `*` or `alias.*`. So is a write, for its `WHERE`, its `RETURNING` and the values that it sets. A table that isn't in the layout leaves the query unchecked.
 - A write is recorded as writing, or maybe writing, each column that it assigns, and every column if it adds or removes whole rows. This leaves out a table that it joins by `USING` or `NATURAL`.
 - `*` stands for just the columns of the query's own tables, and `alias.*` for just those of the innermost table with that alias. `alias.name` never means a column under another alias.
-- A name's candidates are all the matching columns of the innermost query that has any. If there are several, each is recorded as a possible use, and the ambiguity is recorded with them all.
+- When a name is looked up, its candidates are all the matching columns of the innermost query that has any. If there are several, each is recorded as a possible use, and the ambiguity is recorded with them all.
 
-Those hold for each `SELECT` or write that's looked at, and nothing that's recorded is lost afterward. It's only tested that every subquery and each part of a `UNION` or a `WITH` is looked at, that the names in `ON`, `USING` and `ORDER BY` and those of an outer query are, that an ambiguous name in a select list or `RETURNING`, or a `GROUP BY` key that the select list names, is reported, and that no other column is recorded. The claims on other ambiguous names stop at the code that goes through a clause's names.
+For a plain `SELECT` or write, the uses in the first two rules are proved to reach the reports. These are only tested:
+- that the uses in every subquery, and in each part of a `UNION` or a `WITH`, reach them too
+- that names in `ON`, `USING` and `ORDER BY`, and names from an outer query, are looked up
+- that every ambiguous name in a query is found, and kept for the reports
+- that no other column is recorded
 
 **Arguments**
 - With `?` or `%s`, a tuple or a list is passed as correct exactly when it has one argument for each placeholder that was found. With numbers, it's exactly when they're all those from 1 to its length, and an argument that's reported as unused is the lowest that is. With names, a dict is passed as correct exactly when it has them all.
 - An `executemany` is passed as correct exactly when each row that Python reports fits, and otherwise gets the verdict of the first that doesn't. That Python leaves out only rows that are like the one before is only tested.
-- Mixed styles, and arguments that couldn't be counted, are never passed as correct.
+- A query with more than one kind of placeholder (plain, numbered or named) is never passed as correct. No styles should be mixed, but two of the same kind aren't told apart, so `?` with `%s`, `$1` with `:2`, and `:a` with `%(b)s` do pass (see REVIEWS.md).
+- Arguments that couldn't be counted are never passed as correct. `check` lists them, but they don't make it exit with 1.
 
 **Gaps**
 - A query whose gaps are all values has just the uses and ambiguous names of its text with `1` for each value and one placeholder for each list. With no list, it has that text's verdict on arguments too. With a list outside quotes, its arguments are never passed as correct. SQL with no gaps is left as it is.
@@ -125,11 +130,11 @@ Which gaps are values depends on where each one is in the SQL, and on what Pytho
 **Reports**
 - A call has all the uses, tables, ambiguous names, pasted values and verdicts on arguments that any of its variants has, and no others. It's unchecked if it couldn't be reconstructed, or if any variant can't be parsed or is otherwise unchecked.
 - The printed impact list has a line under "Affected" for each query that was found to use a changing column or table, and for no other. A `--change` is taken for the table or column of that name, or is refused.
-- All three commands print a line for every unchecked query. `map` and `check` print every ambiguous name with its candidates, and `impact` prints those of the affected queries.
+- All three commands print a line for every unchecked query. `map` and `check` print every ambiguous name that was found, with its candidates, and `impact` prints those of the affected queries.
 - `map` prints each use under its column. `check` prints each call whose arguments don't fit or can't be counted, and each that has pasted values, with them all.
 - Once it has printed its report, `check` exits with 1 if some query is unchecked, has an ambiguous name or a pasted value, or has arguments that don't fit, and otherwise with 0.
 
-The counts in a report's first line, the words that describe a use or a problem, and that `map` and `check` print nothing more, are only tested.
+The counts in a report's first line, the words that describe a use or a problem, such as "reads" and "writes", and that `map` and `check` print nothing more, are only tested.
 
 ## What's only tested
 
