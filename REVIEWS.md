@@ -121,3 +121,133 @@ README.md or NOTES.md allows for each of these. I tried them, and each could hur
 - An unknown call with SQL that doesn't look like SQL: `conn.fetch(f"select {campos}, area from parcelas")`, `cur.copy("COPY parcelas (area) TO STDOUT")`, `conn.fetch("CALL medir()")` and `enviar(cur, "CREATE VIEW v AS SELECT area FROM parcelas")`.
 - A Python script in a given folder whose name has no `.py`, even with a `#!` line.
 - Whatever SQL is carried in by `f"… zona = '{z}'"`, an ORM's `query(Parcela.area)`, and MySQL's `id--area`.
+
+## 2027-01-08, a second review, of commit ff8f038
+The code is the same, so I looked where the review above didn't: schema dumps as tools write them, one project inside another, `self` and `cls`, calls that are imported by name, pandas, and other shapes of long code. For bugs 1, 2 and 3, I ran the queries on SQLite. I ran no other database. Unless it's given, the layout has the tables above, without the two `apellido` columns.
+
+These found nothing:
+- 3,313 valid queries made by mutating tokens, against the columns that SQLite says they use. 692 were unchecked, and no other lost a column.
+- 4,000 drawn functions that build SQL through loops, `try`, `with` and `match`, against what they really ran. 2,437 had an unchecked query, and no other lost a column. No wrong count of arguments went unlisted.
+- 88 installed Python packages (23 s at most, and no panic), an `INSERT` of 200,000 rows, 400 `elif`s, file names that aren't UTF-8, and a repeated `--change`.
+
+### Bugs, worst first
+In bugs 1 to 6, **a silent miss** means that `impact --change parcelas.area` says "affects 0 functions, with 0 queries unchecked", and `check` exits with 0.
+
+**1. A view is taken for a table if the layout first has a stand-in for it.** phpMyAdmin exports views in this shape:
+
+    CREATE TABLE parcelas (id int, area int);
+    CREATE TABLE grandes (id int, area int);
+    DROP TABLE IF EXISTS grandes;
+    CREATE VIEW grandes AS SELECT id, area FROM parcelas WHERE area > 100;
+
+    def f(cur): cur.execute("SELECT area FROM grandes")
+
+- Right: `f` reads `parcelas.area`, so it has to be at least unchecked (rule 1), as a query of any other view is. Refusing the layout would do too. NOTES.md says that other statements are passed over, but README.md doesn't list this as something that can go unseen.
+- Got: a silent miss. `map` has "no known use" under `parcelas.area`.
+
+**2. An import is followed into an old copy of the package, if the command is run from inside the package.**
+
+    # registro/consultas.py
+    CAMPOS = "id, area"
+
+    # registro/respaldo/registro/consultas.py
+    CAMPOS = "id"
+
+    # registro/informes.py
+    from registro.consultas import CAMPOS
+    def listar(cur): cur.execute(f"SELECT {CAMPOS} FROM parcelas")
+
+- Right: `listar` runs `SELECT id, area FROM parcelas`. Two of the given files are a `registro/consultas.py`, so NOTES.md makes it unchecked. It is, if the same folder is given from outside as `registro`.
+- Got: a silent miss, after `cd registro` with the path `.`.
+
+**3. `cls` and `self` are taken for the class that they're written in, when they're another.** Each of these two files shows it by itself.
+
+    class Parcela:
+        TABLA = "parcelas"
+    class Titular:
+        TABLA = "titulares"
+        def relacionados(self, cur, cls):
+            return cur.execute(f"SELECT * FROM {cls.TABLA}")
+
+    class A:
+        TABLA = "titulares"
+        def todos(self, cur): cur.execute(f"SELECT * FROM {self.TABLA}")
+    class B:
+        TABLA = "parcelas"
+        todos = A.todos
+
+- Right: `Titular().relacionados(cur, Parcela)` and `B().todos(cur)` both run `SELECT * FROM parcelas`, so both have to be at least unchecked (rules 1 and 2). The first one's `cls` is an ordinary parameter, which NOTES.md makes a gap.
+- Got: a silent miss. `map` says that both read `titulares`.
+
+**4. A known call vanishes if it's imported by name and then passed on or renamed.**
+
+    from functools import partial
+    from pandas import read_sql
+    from pandas import read_sql_query as leer2
+    def informe(con):
+        leer = partial(read_sql, con=con)
+        return leer(open("informe.sql").read())
+    def informe2(con):
+        return leer2(open("informe.sql").read(), con)
+
+- Right: both are unchecked (rule 2). README.md lists "a function that passes one of those calls on", and `partial(pd.read_sql, con=con)` does get "read_sql is passed on".
+- Got: a silent miss, with "Found 0 queries". The same goes for `from db import execute` and `map(execute, open("cambios.sql"))`.
+
+**5. The first column after `TOP (…)` is lost.**
+
+    def top(cur): cur.execute("SELECT TOP (?) area, zona FROM parcelas", (5,))
+
+- Right: SQL Server's `TOP` is outside the subset, so the query is unchecked (rule 2), as `SELECT TOP 5 area FROM parcelas` is.
+- Got: a silent miss. `map` says that it reads just `zona`.
+
+**6. With `--helper __call__`, the helper's own call is left out though none of its callers is seen.**
+
+    class Db:
+        def __call__(self, sql, valores=()): return cur.execute(sql, valores)
+    db = Db()
+    def f(): db(open("informe.sql").read())
+
+- Right: the own call stays unchecked, since its helper has "callers that aren't seen" (README.md, and rule 13).
+- Got: a silent miss, with "Found 0 queries".
+
+**7. MySQL's `DELIMITER $$` drops a table from the layout.**
+
+    CREATE TABLE parcelas (id int, area int);
+    DELIMITER $$
+    CREATE TRIGGER a BEFORE INSERT ON parcelas FOR EACH ROW BEGIN END $$
+    CREATE TRIGGER b BEFORE UPDATE ON parcelas FOR EACH ROW BEGIN END $$
+    DELIMITER ;
+    CREATE TABLE titulares (id int, nombre text);
+    DELIMITER $$
+    CREATE TRIGGER c BEFORE INSERT ON titulares FOR EACH ROW BEGIN END $$
+    CREATE TRIGGER d BEFORE UPDATE ON titulares FOR EACH ROW BEGIN END $$
+    DELIMITER ;
+
+- Right: two tables, with the triggers passed over (rule 9).
+- Got: the layout is accepted without `titulares`. `map` doesn't show it, its queries are unchecked, and `--change titulares.nombre` is refused. The first six lines alone are refused, with "a quote is never closed".
+
+**8. Constants that are chosen by one `if` take minutes.** The file has `if PG:` over 2,000 lines like `Q7 = 'SELECT area FROM parcelas WHERE id=7'`, an `else:` that sets the same names, and 2,000 lines like `def f7(cur): cur.execute(Q7)`.
+
+- Right: seconds. With no `if`, 4,000 such constants take 2 s. There's one `if` and no unknown call, so this isn't among README.md's slow cases.
+- Got: `check` gave the right answer after 3 min 5 s, and after about 50 s for 1,000.
+
+### Known gaps, for the owner to decide
+I tried each of these. They're documented or could be deliberate, and each could hurt a user.
+
+**These are silent misses too.** Should they be unchecked?
+- Schemas are ignored, so a view `publico.parcelas` is taken for the table `catastro.parcelas`. `SELECT zona FROM publico.parcelas` isn't listed, though the view filters by `area`.
+- `from config import CAMPOS` is followed into `app/tests/config.py`, if only `app` is given and the real `config.py` is beside it.
+
+**`check` exits with 0 for calls that would fail.** Should they stop a release?
+- `SELECT p.id FROM parcelas p JOIN titulares t ON t.id = titular_id ORDER BY id` has no ambiguous name. Standard SQL agrees, but SQLite refuses it as ambiguous, and NOTES.md doesn't list it under "Databases".
+- `INSERT INTO parcelas (id, area, zona) VALUES (?, ?)` with two arguments has no line.
+- These wrong arguments are only uncounted: `dict(z=z)` for `:z` and `:i`, a list of one or two items for three placeholders, and a tuple of eleven items like `r.a if r.a else None` for twelve.
+
+**`check` exits with 1 for correct code, and there's no way to accept a line.** Can it guard a release like that?
+- `print("Select a parcel from the list")` and `cur.execute("PRAGMA foreign_keys = ON")` are each unchecked.
+- If `if zona is not None:` adds a placeholder, and the same test then chooses between two calls of `execute`, both get a mismatch.
+- asyncpg's `conn.execute("DELETE FROM parcelas WHERE id = ANY($1)", [a, b])` is "1 placeholder, but 2 arguments".
+
+**Some schema dumps are refused.** Should they be read as they are?
+- SQLite's own `.schema`, if there's an FTS5 table: "expected a name, but found a string".
+- `CREATE TABLE lima PARTITION OF parcelas …`: `expected "(", but found "partition"`.
