@@ -788,3 +788,39 @@ test "a helper's calls with and without arguments aren't on the map" with scenar
     """
   expect_report_with_db("map", db, code, 0, expected)
 }
+
+test "a stand-in table that becomes a view isn't in the layout" with scenarios {
+  tables = """
+    DROP TABLE IF EXISTS `parcelas`;
+    CREATE TABLE `parcelas` (`id` int(11) NOT NULL, `area` int(11)) ENGINE=InnoDB;
+    -- Stand-in structure for view `grandes`
+    CREATE TABLE `grandes` (`id` int(11), `area` int(11));
+    CREATE TABLE chicas (id int);
+    DROP TABLE IF EXISTS `grandes`;
+    CREATE ALGORITHM=UNDEFINED DEFINER=`registro`@`%` SQL SECURITY DEFINER VIEW `grandes` AS SELECT id, area FROM parcelas WHERE area > 100;
+    DROP TABLE chicas;
+    CREATE OR REPLACE VIEW chicas AS SELECT id FROM parcelas WHERE area < 10;
+    """
+  code = """
+    def mayores(cur): cur.execute("SELECT area FROM grandes")
+    def menores(cur): cur.execute("SELECT id FROM chicas")
+    def todas(cur): cur.execute("SELECT area FROM parcelas")
+    """
+  expected = """
+    Changing parcelas.area affects 1 function, with 2 queries unchecked.
+
+    Affected
+      a.py:3 todas: reads parcelas.area
+
+    Unchecked
+      a.py:1 mayores: the layout has no table grandes
+      a.py:2 menores: the layout has no table chicas
+    """
+  expect_report("impact --change parcelas.area", tables, code, 0, expected)
+
+  with_registry(() => {
+    write_file("t.sql", tables)
+    expect run_command("impact --layout t.sql --change grandes.area app")
+      == refusal("the layout has no table or column grandes.area")
+  })
+}
