@@ -203,3 +203,60 @@ test "a table isn't cut short by a # that was meant the other way" {
   definition = each("check (a > 0 # 1) positivo\n)", "default 1 # (2\n+ 3)")
   expect refusal("create table t (\na int {definition},\nz int)") == "2: {doubtful_hash}"
 }
+
+test "a table that's dropped and then created as a view is left out, however that's written" {
+  drop = each(
+    "drop table v",
+    "DROP TABLE IF EXISTS `V`",
+    "drop table if exists x, s.v, y cascade",
+    "drop foreign table v",
+    "drop table v; drop view if exists v",
+  )
+  view = each(
+    "view v",
+    "or replace view s.\"V\" (b)",
+    "temp view if not exists v",
+    "materialized view v with (fillfactor = 70)",
+    "algorithm=undefined definer=`r`@`%` sql security definer view `v`",
+    "definer = 'r'@'h' view v",
+    "definer = view@h view v",
+    "definer = current_user() view v",
+  )
+  statements: List<Text> = [
+    "create table t (a)",
+    "create table v (b) engine = x",
+    each("", "alter table t owner to r"),
+    drop,
+    "create table u (c)",
+    "create table w (d)",
+    "create {view} as select a from t",
+  ]
+  expect columns_in(statements.join(each(";\n", "\n"))) == "t.a u.c w.d"
+}
+
+test "a table is only left out if it's created, dropped and made a view, in that order" {
+  created_at = each(0..4)
+  var sql = "create table t (a);", is_dropped = false, is_view = false
+  for at in 0..4 {
+    statement = if at == created_at {
+      "create table v (b)"
+    } else {
+      each(
+        "drop table v",
+        "create view v as select a from t",
+        "drop table x",
+        "drop view v",
+        "create view x as select view v from v",
+        "create index v on t (a)",
+        "drop table [x]",
+        "grant create view, select on t to r",
+      )
+    }
+
+    if statement == "drop table v" and at > created_at { is_dropped = true }
+    if statement.starts_with("create view v") and is_dropped { is_view = true }
+    sql.add("{statement};")
+  }
+
+  expect columns_in(sql) == if is_view { "t.a" } else { "t.a v.b" }
+}
