@@ -35,6 +35,7 @@ No one database or driver is assumed. These cases depend on one.
 - A query that names something outside the layout is unchecked, since that may be a view over the column that changes.
 - Names are compared and printed in lower case, even quoted ones. A schema, as in `catastro.parcelas`, is ignored, so a layout with two tables of one name is refused.
 - A layout is refused if it gets columns from `LIKE`, `INHERITS`, `AS SELECT` or `ALTER TABLE`. Its other statements, including views, are passed over.
+- A table that's dropped and then created as a view is a view, and isn't in the layout. One that's only dropped, or only shares a view's name, stays in it.
 - In a layout, `#` is an operator in `#>`, and inside the parentheses of a `CHECK`, a `DEFAULT` or a generated column's expression, as in `DEFAULT abs(1 # 2)`. Elsewhere it starts a comment.
 - A layout is refused if such a comment comes after `DEFAULT` in the same column's definition, or after `ALTER TABLE`'s `SET DEFAULT`, and there's a comma later on its line. So is one whose statement has a `)` too many after a `#` that's in an expression or follows `DEFAULT`.
 - In a layout, a string with `\'` is refused unless `,`, `)`, `;`, `::` or `||` follows it.

@@ -31,12 +31,21 @@ pub fn Layout.columns(self) -> List<Column> {
 // Those that define them in any other way are refused, or a `*` would stand for too few columns.
 pub fn parse(sql: Str) -> Layout {
   var input = Reader(sql, has_hash_comments: true), layout = Layout { tables: Map() }
+  var dropped = Set<Text>()
   refuse_escaped_quotes(input, sql)
   while not input.is_at_end() {
     if input.eat_any(["create table", "create unlogged table", "create foreign table"]) {
       read_table(edit input, edit layout)
     } else if input.eat("alter table") {
       skip_alteration(edit input, layout)
+    } else if input.eat_any(["drop table", "drop foreign table"]) {
+      dropped.extend(read_dropped(edit input).filter(table => layout.tables.has(table)))
+    } else if input.eat("create") {
+      // A dump may create a table to stand in for a view, until the view can be created.
+      if read_view_name(edit input) is some(view) and dropped.has(view) {
+        layout.tables.retain((table, _) => table != view)
+        _ = dropped.swap_remove(view)
+      }
     } else {
       input.advance()
     }
@@ -135,7 +144,41 @@ fn skip_alteration(edit input: Reader, layout: Layout) {
   }
 }
 
+fn read_dropped(edit input: Reader) -> List<Text> {
+  _ = input.eat("if exists")
+  var tables = List<Text>()
+  while eat_table_name(edit input) is some(table) {
+    tables.push(table)
+    if not input.eat(",") { break }
+  }
+
+  tables
+}
+
+// Reads what follows CREATE. Each database has its own options before VIEW, so any will do.
+fn read_view_name(edit input: Reader) -> Text? {
+  while not sees_end(input) and not input.sees("as") {
+    if not input.eat_any(["view if not exists", "view"]) {
+      input.advance()
+    } else if eat_table_name(edit input) is some(name) {
+      return name
+    }
+  }
+
+  none
+}
+
+// This is for statements that define no columns, so one that we can't read isn't refused.
+fn eat_table_name(edit input: Reader) -> Text? {
+  if sees_end(input) {
+    none
+  } else {
+    input.table_name() catch _ { none }
+  }
+}
+
 // A layout that's written by hand may have no semicolons.
 fn sees_end(input: Reader) -> Bool {
-  input.is_at_end() or input.sees_any([";", "create", "alter table"])
+  input.is_at_end()
+    or input.sees_any([";", "create", "alter table", "drop table", "drop foreign table"])
 }
