@@ -824,3 +824,27 @@ test "a stand-in table that becomes a view isn't in the layout" with scenarios {
       == refusal("the layout has no table or column grandes.area")
   })
 }
+
+test "a select list that starts with TOP and a parenthesis is unchecked" with scenarios {
+  tables = """
+    CREATE TABLE parcelas (id int, area int, zona text, top int);
+    """
+  code = """
+    def primeras(cur): cur.execute("SELECT TOP (?) area, zona FROM parcelas", (5,))
+    def distintas(cur): cur.execute("select distinct top(5) area from parcelas")
+    def dentro(cur): cur.execute("SELECT zona FROM parcelas WHERE id < (SELECT TOP (1) area FROM parcelas)")
+    def columna(cur): cur.execute("SELECT top, area FROM parcelas")
+    """
+  expected = """
+    Changing parcelas.area affects 1 function, with 3 queries unchecked.
+
+    Affected
+      a.py:4 columna: reads parcelas.area
+
+    Unchecked
+      a.py:1 primeras: can't be parsed: TOP isn't supported
+      a.py:2 distintas: can't be parsed: TOP isn't supported
+      a.py:3 dentro: can't be parsed: TOP isn't supported
+    """
+  expect_report("impact --change parcelas.area", tables, code, 0, expected)
+}
