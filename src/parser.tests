@@ -109,3 +109,26 @@ test "a query that's accepted has the names that PostgreSQL's comments leave" {
 }
 
 expect names_in("a /* x */ + b -- y\r\n + /* z */ c") == "a b c"
+
+test "TOP and a parenthesis are refused at the start of any select list" {
+  place = each(
+    "#",
+    "select (#)",
+    "select * from (#) s",
+    "select 1 where exists (#)",
+    "select 1 union all #",
+    "with w as (#) select 1",
+    "insert into u #",
+    "update u set c = (#)",
+    "select 1; #",
+  )
+  start = each("select", "select all", "select distinct", "select distinct on (b)")
+  top = each("TOP (?)", "top(5)", "Top /* n */\n(1 + 1)", "top (5) percent", "top (select 1)")
+  items = each("a", "a, b", "\"a\"", "t.a", "*", "-a", "max(a)")
+  expect refusal(place.replace("#", "{start} {top} {items} from t")) == "TOP isn't supported"
+}
+
+test "top is an ordinary name anywhere else" {
+  items = each("top", "top + (a)", "top, (a)", "top.a", "a top", "a, top(b)", "\"top\"(a)")
+  expect refusal("select {items} from top") == "accepted"
+}
