@@ -41,6 +41,7 @@ No one database or driver is assumed. These cases depend on one.
 - In a layout, a string with `\'` is refused unless `,`, `)`, `;`, `::` or `||` follows it.
 - A word that only some databases reserve, such as `localtime` or `leading`, reads the column of that name if there is one. So does `date 'Fecha'`, but not `date '2020-01-01'`.
 - A query is unchecked if databases disagree on its comments or strings: with `/*!`, `/*M!`, a nested `/*`, `--` and a lone carriage return, or `\'` before another quote.
+- A query is unchecked if a select list starts with `TOP` and a parenthesis. Elsewhere `top` is an ordinary name.
 - `COUNT(*)` reads no column, but a change to its whole table affects it.
 - `DELETE`, `TRUNCATE`, `REPLACE` and an `INSERT` with no list of columns write every column. Any other `INSERT` writes those that it lists.
 - `USING` and `NATURAL JOIN` read the shared column on both sides, and its name isn't ambiguous afterward.

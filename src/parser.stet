@@ -106,6 +106,10 @@ fn read_branch(edit input: Reader) -> Statement {
   }
 
   _ = input.eat_any(["distinct", "all"])
+
+  // SQL Server's `TOP (5) area` would be taken for a call and its alias.
+  if input.sees("top (") { fail input.error("TOP isn't supported") }
+
   items = read_items(edit input)
   from: List<FromItem> = if input.eat("from") { read_from(edit input) } else { [] }
   if input.eat("where") { expressions.read_list(edit input, edit clauses) }
