@@ -848,3 +848,29 @@ test "a select list that starts with TOP and a parenthesis is unchecked" with sc
     """
   expect_report("impact --change parcelas.area", tables, code, 0, expected)
 }
+
+test "a name may start with digits" with scenarios {
+  tables = """
+    CREATE TABLE titulares (nombre text, 1er_apellido text, `2do_apellido` text, cuota int);
+    """
+  code = """
+    def listar(cur): cur.execute("SELECT nombre, 1er_apellido, 2do_apellido FROM titulares")
+    def materno(cur): cur.execute("SELECT t.2do_apellido FROM titulares t")
+    def corregir(cur, a, b): cur.execute("UPDATE titulares SET 2do_apellido = ? WHERE 1er_apellido = ?", (a, b))
+    def numeros(cur): cur.execute("SELECT cuota * 1e3, 1.5E-2, .5, 0x1F, 1_000 FROM titulares")
+    """
+  expected = """
+    titulares.nombre
+      reads     a.py:1 listar
+    titulares.1er_apellido
+      reads     a.py:1 listar
+      reads     a.py:3 corregir
+    titulares.2do_apellido
+      reads     a.py:1 listar
+      reads     a.py:2 materno
+      writes    a.py:3 corregir
+    titulares.cuota
+      reads     a.py:4 numeros
+    """
+  expect_report("map", tables, code, 0, expected)
+}
