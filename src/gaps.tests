@@ -44,6 +44,8 @@ test "no gap is a value in a comment, a name or a placeholder" {
     "`#`",
     "parcelas_#",
     "#_parcelas",
+    "#do",
+    "2do#",
     "\"a\"#",
     "limit#",
     "$#",

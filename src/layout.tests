@@ -79,6 +79,7 @@ test "a table has just the columns that it was written with, whatever is around 
     "m²",
     "a\u{301}rea",
     "p$",
+    "2do",
     "key",
     "index",
     "fulltext",

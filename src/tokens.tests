@@ -23,6 +23,40 @@ test "strings and comments hide what's in them" {
 
 test "a number is one token" { expect kinds(each("1", "1.", ".5", "1.5e-3")) == [:number] }
 
+test "a number may have a base, or underscores between its digits" {
+  number = each("0x1F", "0Xff_ff", "0b101", "0o17", "1_000", "1_0.0_1e+1_0", "1.e3", ".5E2")
+  expect kinds(number) == [:number]
+}
+
+fn is_grouped(text: Str, radix: Int) -> Bool {
+  text.split('_').all(group => group.parse_digits(radix) is not none)
+}
+
+fn is_number(word: Str) -> Bool {
+  for (prefix, radix) in [("0x", 16), ("0o", 8), ("0b", 2)] {
+    if word.strip_prefix(prefix) is some(rest) { return is_grouped(rest, radix) }
+  }
+
+  (mantissa, exponent) = word.cut('e')
+  is_grouped(mantissa, 10) and is_grouped(exponent else "0", 10)
+}
+
+test "a word that starts with a digit is one number or one name, and is never split" {
+  var word: Text = each("0", "2")
+  for _ in 0..each(0..4) {
+    word.add(each("1", "9", "e", "E", "x", "b", "o", "_", "$", "°"))
+  }
+
+  name = word.lower_ascii()
+  kind: Kind = if is_number(name) { :number } else { :word(name) }
+  expect kinds("{word}-a,{word}") == [kind, :symbol("-"), :word("a"), :symbol(","), kind]
+  if kind is :word(_) { expect kinds("{word}.{word}") == [kind, :symbol("."), kind] }
+}
+
+test "a number with a point or a sign in it isn't the start of a name" {
+  expect kinds(each("1.5and", "1.and", "1e+3and")) == [:number, :word("and")]
+}
+
 test "what's left open is refused" {
   expect split(each("a 'b", "a \"b", "a /* b", "a $$ b")) fails scan.ParseError { .. }
 }
