@@ -34,6 +34,7 @@ No one database or driver is assumed. These cases depend on one.
 - A change doesn't spread to partitions or generated columns. A query that only reads a partition of `parcelas`, or a column that's generated from `area`, isn't on the list for `parcelas.area`.
 - A query that names something outside the layout is unchecked, since that may be a view over the column that changes.
 - Names are compared and printed in lower case, even quoted ones. A schema, as in `catastro.parcelas`, is ignored, so a layout with two tables of one name is refused.
+- An unquoted word that starts with digits is a name, as `2do_apellido` and `1AND` are, unless all of it is a number, such as `1e3`, `0x1F`, `0o17`, `0b101` or `1_000`.
 - A layout is refused if it gets columns from `LIKE`, `INHERITS`, `AS SELECT` or `ALTER TABLE`. Its other statements, including views, are passed over.
 - A table that's dropped and then created as a view is a view, and isn't in the layout. One that's only dropped, or only shares a view's name, stays in it.
 - In a layout, `#` is an operator in `#>`, and inside the parentheses of a `CHECK`, a `DEFAULT` or a generated column's expression, as in `DEFAULT abs(1 # 2)`. Elsewhere it starts a comment.

@@ -23,7 +23,6 @@ pub data Token { kind: Kind, offset: Size }
 // Where a token is. It has no kind if it's a quote or a comment that's never closed.
 pub data Span { kind: Kind?, start: Size, end: Size }
 
-const digits = ascii_set("0123456789")
 const tag_letters = ascii_set_where(c => c is 'a'..='z' | 'A'..='Z' | '_')
 
 // A symbol comes before any other that it starts with.
@@ -82,7 +81,7 @@ fn read_token(edit input: scan.Scanner) -> Kind {
     }
   }
 
-  word = input.eat_chars_while(char => is_name_char(char) or char == '$')
+  word = read_word(edit input)
   if not word.is_empty() { return :word(unicode.lower(word)) }
   for symbol in long_symbols {
     if input.eat(symbol) { return :symbol(symbol) }
@@ -90,6 +89,10 @@ fn read_token(edit input: scan.Scanner) -> Kind {
 
   char = input.next() else panic("the caller saw a token here")
   :symbol("{char}")
+}
+
+fn read_word(edit input: scan.Scanner) -> Str {
+  input.eat_chars_while(char => is_name_char(char) or char == '$')
 }
 
 // Outside ASCII, a name isn't limited to letters, so n° is one. U+FEFF is a byte-order mark.
@@ -126,18 +129,47 @@ fn read_placeholder(edit input: scan.Scanner) -> Placeholder? {
 }
 
 fn eat_number(edit input: scan.Scanner) -> Bool {
-  var ahead = input
-  whole = ahead.eat_while(digits)
-  fraction = if ahead.eat(".") { ahead.eat_while(digits) } else { "" }
-  if whole.is_empty() and fraction.is_empty() { return false }
+  var number = input, word = copy input
+  if not read_number(edit number) { return false }
 
-  input = ahead
-  if ahead.eat("e") or ahead.eat("E") {
-    _ = ahead.eat("-") or ahead.eat("+")
-    if not ahead.eat_while(digits).is_empty() { input = ahead }
+  // The 2 in 2do_apellido, and the .2 in t.2do_apellido, are only where a name starts.
+  _ = word.eat(".")
+  _ = read_word(edit word)
+  if word.offset() > number.offset() { return false }
+
+  input = number
+  true
+}
+
+fn read_number(edit input: scan.Scanner) -> Bool {
+  if input.peek_byte() is not some('0'..='9' | '.') { return false }
+
+  has_base = eat_digits(edit input, after: ["0x", "0X"], radix: 16)
+    or eat_digits(edit input, after: ["0o", "0O"], radix: 8)
+    or eat_digits(edit input, after: ["0b", "0B"], radix: 2)
+  if has_base { return true }
+
+  has_whole = eat_digits(edit input)
+  has_fraction = input.eat(".") and eat_digits(edit input)
+  _ = eat_digits(edit input, after: ["e", "e+", "e-", "E", "E+", "E-"])
+  has_whole or has_fraction
+}
+
+// Consumes one of the prefixes with its digits, as in 1_000, or else nothing.
+fn eat_digits(edit input: scan.Scanner, after: [Str] = [""], radix: Int = 10) -> Bool {
+  start = input.offset()
+  for prefix in after {
+    var ahead = input
+    if not ahead.eat(prefix) { continue }
+    while not ahead.eat_chars_while(char => char.to_digit(radix) is not none).is_empty() {
+      input = ahead
+      if not ahead.eat("_") { break }
+    }
+
+    if input.offset() > start { return true }
   }
 
-  true
+  false
 }
 
 fn eat_string(edit input: scan.Scanner) -> Bool {
