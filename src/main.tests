@@ -874,3 +874,24 @@ test "a name may start with digits" with scenarios {
     """
   expect_report("map", tables, code, 0, expected)
 }
+
+test "two forms of placeholder in one query are a mismatch" with scenarios {
+  code = """
+    def simples(cur): cur.execute("SELECT id FROM parcelas WHERE zona = ? AND area = %s", ("sur", 5))
+    def nombres(cur): cur.execute("SELECT id FROM parcelas WHERE zona = :z AND area = %(a)s", \{"z": "sur", "a": 5})
+    def numeros(cur): cur.execute("SELECT id FROM parcelas WHERE zona = $1 AND area = :2", ("sur", 5))
+    def lista(cur, z, ids): cur.execute("SELECT id FROM parcelas WHERE zona = %s AND id IN (" + ", ".join(["?"] * len(ids)) + ")", [z] + ids)
+    def fecha(cur): cur.execute("SELECT strftime('%s', zona) FROM parcelas WHERE id = ?", (1,))
+    def texto(cur): cur.execute("SELECT area::text FROM parcelas WHERE id = %(i)s AND zona <> ':z?'", \{"i": 1})
+    """
+  expected = """
+    Found 6 queries, 4 with problems.
+
+    Placeholders that don't match
+      a.py:1 simples: the placeholders mix styles
+      a.py:2 nombres: the placeholders mix styles
+      a.py:3 numeros: the placeholders mix styles
+      a.py:4 lista: the placeholders mix styles
+    """
+  expect_report("check", one_table, code, 1, expected)
+}
