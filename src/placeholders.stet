@@ -1,6 +1,6 @@
 // Checks a query's placeholders against the arguments that its call passes.
 import scan
-import ./tokens { Placeholder }
+import ./tokens { Placeholder, Token }
 
 pub type Arguments =
   | sequence(Size)       // A call with no arguments passes an empty one.
@@ -53,6 +53,11 @@ pub fn check_rows(sql: Str, rows: [Arguments]) -> Verdict {
     }
   }
 
+  // Whatever else it has in quotes, SQL that's written with two styles is a mismatch.
+  claim if succeeds and not rows.is_empty() and tokens.split(sql) returns found {
+    if is_written_in_two_styles(found) { result is :mixed_styles }
+  }
+
   claim if fails { tokens.split(sql) fails }
 
   for row in rows {
@@ -67,6 +72,14 @@ spec fn row_gets(sql: Str, row: Arguments, verdict: Verdict) -> Bool {
   find(sql, row) returns found and check(found, row) == verdict
 }
 
+spec fn is_written_in_two_styles(found: [Token]) -> Bool {
+  any first in found {
+    any second in found {
+      first.kind is :placeholder(a) and second.kind is :placeholder(b) and not are_alike(a, b)
+    }
+  }
+}
+
 // A driver that takes %s or %(zona)s doesn't know SQL, so it also fills the one in LIKE '%sur'.
 fn find(sql: Str, arguments: Arguments) -> List<Placeholder> {
   var others = List<Placeholder>(), is_percent_style = false
@@ -78,7 +91,7 @@ fn find(sql: Str, arguments: Arguments) -> List<Placeholder> {
   if is_percent_style {
     others + percent_placeholders(sql)
   } else if others.is_empty() and arguments is :mapping(_) {
-    percent_placeholders(sql).filter(placeholder => placeholder is :named(_))
+    percent_placeholders(sql).filter(placeholder => placeholder is :named(_, _))
   } else {
     others
   }
@@ -88,10 +101,10 @@ fn percent_placeholders(sql: Str) -> List<Placeholder> {
   var input = scan.new(sql), found = List<Placeholder>()
   while not input.is_at_end() {
     if input.eat("%s") {
-      found.push(:positional)
+      found.push(:positional('%'))
     } else if input.eat("%(") {
       key = input.eat_until(')')
-      if input.eat(")s") { found.push(:named(key)) }
+      if input.eat(")s") { found.push(:named('%', key)) }
     } else if not input.eat("%%") {
       _ = input.next()
     }
@@ -105,12 +118,30 @@ spec fn has_every_number(placeholders: [Placeholder], count: Int) -> Bool {
 }
 
 spec fn has_number(placeholders: [Placeholder], wanted: Int) -> Bool {
-  any placeholder in placeholders { placeholder is :numbered(number) and number == wanted }
+  any placeholder in placeholders { placeholder is :numbered(_, number) and number == wanted }
+}
+
+spec fn are_alike(first: Placeholder, second: Placeholder) -> Bool {
+  match (first, second) {
+    (:positional(a), :positional(b)) => a == b
+    (:numbered(a, _), :numbered(b, _)) => a == b
+    (:named(a, _), :named(b, _)) => a == b
+    else => false
+  }
+}
+
+spec fn has_one_style(placeholders: [Placeholder]) -> Bool {
+  every first in placeholders {
+    every second in placeholders { are_alike(first, second) }
+  }
 }
 
 fn check(placeholders: [Placeholder], arguments: Arguments) -> Verdict {
+  // Any two styles are a mismatch, whatever the arguments are, and one is never called a mix.
+  claim (result is :mixed_styles) == not has_one_style(placeholders)
+
   // With ? or %s, the arguments fit exactly when there's one for each placeholder.
-  claim if placeholders.all(each => each is :positional) and arguments is :sequence(passed) {
+  claim if placeholders.all(each => each is :positional(_)) and arguments is :sequence(passed) {
     (result is :fits) == (passed == placeholders.size)
   }
 
@@ -118,9 +149,9 @@ fn check(placeholders: [Placeholder], arguments: Arguments) -> Verdict {
   claim if result is :fits {
     every placeholder in placeholders {
       match (placeholder, arguments) {
-        (:positional, :sequence(passed)) => passed == placeholders.size
-        (:numbered(number), :sequence(passed)) => number <= passed
-        (:named(name), :mapping(keys)) => keys.has(name)
+        (:positional(_), :sequence(passed)) => passed == placeholders.size
+        (:numbered(_, number), :sequence(passed)) => number <= passed
+        (:named(_, name), :mapping(keys)) => keys.has(name)
         else => false
       }
     }
@@ -128,24 +159,24 @@ fn check(placeholders: [Placeholder], arguments: Arguments) -> Verdict {
 
   // Nor does it pass an argument that no placeholder takes.
   claim if result is :fits and arguments is :sequence(passed) {
-    passed == placeholders.size and placeholders.all(each => each is :positional)
+    passed == placeholders.size and placeholders.all(each => each is :positional(_))
       or has_every_number(placeholders, passed)
   }
 
   // Nor does it mix ? with numbers. The claims above already keep names apart from both.
-  claim if result is :fits and placeholders.has(:positional) {
-    placeholders.all(each => each is :positional)
+  claim if result is :fits and placeholders.any(each => each is :positional(_)) {
+    placeholders.all(each => each is :positional(_))
   }
 
   // The right arguments aren't refused, whether the placeholders have numbers or names.
   claim if arguments is :sequence(passed)
-      and placeholders.all(each => each is :numbered(number) and number <= passed)
+      and placeholders.all(each => each is :numbered(_, number) and number <= passed)
       and has_every_number(placeholders, passed) {
     result is :fits
   }
 
   claim if arguments is :mapping(keys)
-      and placeholders.all(each => each is :named(name) and keys.has(name)) {
+      and placeholders.all(each => each is :named(_, name) and keys.has(name)) {
     result is :fits
   }
 
@@ -185,18 +216,22 @@ fn check(placeholders: [Placeholder], arguments: Arguments) -> Verdict {
 }
 
 fn first_unused(placeholders: [Placeholder], passed: Size) -> Int? {
-  if placeholders.has(:positional) { return none }
+  if placeholders.any(each => each is :positional(_)) { return none }
 
-  used = Set.of(placeholders)
+  var used = Set<Int>()
+  for placeholder in placeholders {
+    if placeholder is :numbered(_, number) { used.add(number) }
+  }
+
   for number in 1..=passed {
-    if not used.has(:numbered(number)) { return number }
+    if not used.has(number) { return number }
   }
 
   none
 }
 
 fn needs(placeholders: [Placeholder]) -> Needs {
-  if placeholders.all(placeholder => placeholder is :positional) {
+  if placeholders.all(placeholder => placeholder is :positional(_)) {
     return :count(placeholders.size)
   }
 
@@ -204,19 +239,22 @@ fn needs(placeholders: [Placeholder]) -> Needs {
   for at, placeholder in placeholders {
     invariant every earlier in placeholders[..at] {
       match earlier {
-        :positional => false
-        :numbered(number) => number <= highest
-        :named(name) => names.has(name)
+        :positional(_) => false
+        :numbered(_, number) => number <= highest
+        :named(_, name) => names.has(name)
       }
     }
 
-    invariant highest == 0 or placeholders[..at].any(each => each is :numbered(n) and n == highest)
-    invariant every name in names { placeholders[..at].has(:named(name)) }
+    invariant highest == 0
+      or placeholders[..at].any(each => each is :numbered(_, n) and n == highest)
+    invariant every name in names {
+      placeholders[..at].any(each => each is :named(_, key) and key == name)
+    }
 
     match placeholder {
-      :positional => return :mixed_styles
-      :numbered(number) => highest = max(highest, number)
-      :named(name) => names.push_unique(name)
+      :positional(_) => return :mixed_styles
+      :numbered(_, number) => highest = max(highest, number)
+      :named(_, name) => names.push_unique(name)
     }
   }
 

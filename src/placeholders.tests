@@ -32,6 +32,16 @@ test "styles can't be mixed" {
   expect verdict(each("?, :a", "$1, ?", "$1, :a"), :sequence(2)) == "the placeholders mix styles"
 }
 
+test "each form of placeholder is a style of its own" {
+  forms = ["?", "%s", "$#", ":#", "?#", ":a#", "%(a#)s"]
+  first = each(forms)
+  second = each(forms)
+  noise = each("", "'%(', ", "/* %( */ ", "'? $1 :1 :a', ")
+  sql = noise + "{first.replace("#", "1")}, {first.replace("#", "2")}, {second.replace("#", "3")}"
+  arguments: Arguments = each(:sequence(3), :mapping(["a1", "a2", "a3"]), :unknown)
+  expect (verdict(sql, arguments) == "the placeholders mix styles") == (first != second)
+}
+
 test "%s counts inside quotes, but only in a query of that style" {
   expect verdict("a = %s and b like '%sur'", :sequence(1)) == "2 placeholders, but 1 argument"
   expect verdict("a = %s and b like '%%sur'", :sequence(1)) == "the arguments fit"

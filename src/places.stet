@@ -33,7 +33,7 @@ fn Surroundings.place_of(self, gap: Int) -> Place {
     none => if @sql[span.start] is '"' | '`' | '/' { :buried } else { :other_string }
     some(:string) if @is_in_key(gap) => :buried
     some(:string) => if @sql[span.start] == '$' { :other_string } else { :quoted_text }
-    some(:number | :placeholder(:positional))
+    some(:number | :placeholder(:positional(_)))
       if not @runs_together(at - 1) and not @runs_together(at) => if span.end - span.start == 1
           and @starts_bound(at)
           and @ends_bound(at, gap) {

@@ -38,8 +38,10 @@ test "values are checked as if they were written out" {
 }
 
 test "a list of placeholders can't be counted, but has a style" {
-  expect examined_sql(["select ? in («?»)"]).verdicts == [:uncounted]
-  expect examined_sql(["select :a in («?»)"]).verdicts == [:mixed_styles]
+  mark = each("?", "%s")
+  other = each("?", "%s", "«?»", "«%s»", "$1", ":1", "?1", ":a", "%(a)s")
+  expected: Verdict = if other == mark or other == "«{mark}»" { :uncounted } else { :mixed_styles }
+  expect examined_sql(["select {other} in («{mark}»)"]).verdicts == [expected]
 }
 
 test "another gap leaves only possible uses, and no verdict" {

@@ -5,10 +5,11 @@ import ./hashes
 
 pub type Ordinal = Int where it >= 1
 
+// Its mark is its first character.
 pub type Placeholder =
-  | positional         // ? or %s
-  | numbered(Ordinal)  // $1, :1 or ?1
-  | named(Text)        // :zona or %(zona)s
+  | positional(mark: Char)         // ? or %s
+  | numbered(mark: Char, Ordinal)  // $1, :1 or ?1
+  | named(mark: Char, Text)        // :zona or %(zona)s
 
 pub type Kind =
   | word(Text)    // a keyword or a name
@@ -111,7 +112,7 @@ fn eat_placeholder(edit input: scan.Scanner) -> Placeholder? {
 fn read_placeholder(edit input: scan.Scanner) -> Placeholder? {
   if input.eat("%(") {
     key = input.eat_until(')')
-    return if input.eat(")s") { :named(key) } else { none }
+    return if input.eat(")s") { :named('%', key) } else { none }
   }
 
   mark = try input.next()
@@ -119,13 +120,13 @@ fn read_placeholder(edit input: scan.Scanner) -> Placeholder? {
 
   name = input.eat_chars_while(is_name_char)
   if mark == '%' {
-    return if name == "s" { :positional } else { none }
+    return if name == "s" { :positional(mark) } else { none }
   }
 
-  if name.to_int() is some(number) { return :numbered(try Ordinal.of(number)) }
+  if name.to_int() is some(number) { return :numbered(mark, try Ordinal.of(number)) }
 
-  if mark == '?' and name.is_empty() { return :positional }
-  if mark == ':' and not name.is_empty() { :named(name) } else { none }
+  if mark == '?' and name.is_empty() { return :positional(mark) }
+  if mark == ':' and not name.is_empty() { :named(mark, name) } else { none }
 }
 
 fn eat_number(edit input: scan.Scanner) -> Bool {

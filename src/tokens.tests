@@ -6,9 +6,12 @@ test "names are put in lower case, with or without quotes" {
 }
 
 test "every style of placeholder is known" {
-  expect kinds("? %s") == [:placeholder(:positional), :placeholder(:positional)]
-  expect kinds(each("$2", ":2", "?2")) == [:placeholder(:numbered(2))]
-  expect kinds(each(":Zona", "%(Zona)s")) == [:placeholder(:named("Zona"))]
+  expect kinds("? %s") == [:placeholder(:positional('?')), :placeholder(:positional('%'))]
+  expect kinds(":Zona") == [:placeholder(:named(':', "Zona"))]
+  expect kinds("%(Zona)s") == [:placeholder(:named('%', "Zona"))]
+
+  mark: Char = each('$', ':', '?')
+  expect kinds("{mark}2") == [:placeholder(:numbered(mark, 2))]
 }
 
 test "a cast and a remainder aren't placeholders" {
