@@ -18,6 +18,7 @@
 12. Looking for gaps changes nothing for an application that has none.
 13. A helper's own call is only left out if it repeats what's reported at its callers, within the limits that README.md gives. Rules 2 and 5 depend on that.
 14. Leaving it out changes nothing that's reported for any other known call, and nothing at all without `--helper`.
+15. A query with two styles of placeholder is never passed as correct.
 
 ## Other rules
 ### Databases
@@ -52,7 +53,8 @@ No one database or driver is assumed. These cases depend on one.
 
 ### Placeholders
 - Numbered ones take as many arguments as the highest number, and may be repeated or out of order. If that count is right but a number is skipped, the mismatch names the lowest unused argument.
-- Named ones take a dict, which may have spare keys. Styles can't be mixed.
+- Named ones take a dict, which may have spare keys.
+- Each of `?`, `%s`, `$1`, `:1`, `:name` and `%(name)s` is a style, and so is SQLite's `?1`. Any two in one query give "the placeholders mix styles", even if its arguments can't be counted.
 - One inside quotes or a comment doesn't count, except for `%s` and `%(name)s` in a query that uses either elsewhere, and `%(name)s` in one that's given a dict and has no others.
 - Arguments that can't be counted, or whose number varies for one query, are listed by `check` but don't make it exit with 1. That includes `(1)` for `(1,)`, which some drivers accept.
 - Each row of an `executemany` is checked, whether it's a tuple, a list or a dict, and the first that doesn't fit gives the mismatch. The call is uncounted if it has no rows, if one can't be counted, or if they aren't all alike and their number or shapes depend on a condition, for one query.

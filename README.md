@@ -51,7 +51,7 @@ The exit code is 1 if `check` finds a problem, 2 if the options, the layout or a
 - **Calls:** `execute`, `executemany`, `executescript`, `exec_driver_sql`, `read_sql` and `read_sql_query`.
 - **Python:** literals, `+`, `%`, f-strings, `format`, `join` and the like; variables, lists and dicts that are built up under conditions; and the constants of modules and classes, even imported ones.
 - **SQL:** `SELECT`, `INSERT`, `UPDATE`, `DELETE` and `TRUNCATE`, with aliases, joins, subqueries, `UNION`, `WITH`, upserts and `RETURNING`.
-- **Placeholders:** `?`, `%s`, `$1`, `:1`, `:name` and `%(name)s`.
+- **Placeholders:** `?`, `%s`, `$1`, `:1`, `:name` and `%(name)s`. Each is a style, and a query can only have one.
 
 A **gap** is a part of a query that can't be worked out. If all its gaps are **values**, a query is checked like any other. There are four kinds:
 
@@ -115,9 +115,9 @@ For a plain `SELECT` or write, the uses in the first two rules are proved to rea
 - that no other column is recorded
 
 **Arguments**
-- With `?` or `%s`, a tuple or a list is passed as correct exactly when it has one argument for each placeholder that was found. With numbers, it's exactly when they're all those from 1 to its length, and an argument that's reported as unused is the lowest that is. With names, a dict is passed as correct exactly when it has them all.
+- For a query in one style: with `?` or `%s`, a tuple or a list is passed as correct exactly when it has one argument for each placeholder that was found. With numbers, it's exactly when they're all those from 1 to its length, and an argument that's reported as unused is the lowest that is. With names, a dict is passed as correct exactly when it has them all.
 - An `executemany` is passed as correct exactly when each row that Python reports fits, and otherwise gets the verdict of the first that doesn't. That Python leaves out only rows that are like the one before is only tested.
-- A query with more than one kind of placeholder (plain, numbered or named) is never passed as correct. No styles should be mixed, but two of the same kind aren't told apart, so `?` with `%s`, `$1` with `:2`, and `:a` with `%(b)s` do pass (see REVIEWS.md).
+- A query with two styles of placeholder outside its quotes and comments is never passed as correct, even if one is a list's. Its verdict is that they mix exactly when two of the placeholders that were found differ in their first character, or in being plain, numbered or named.
 - Arguments that couldn't be counted are never passed as correct. `check` lists them, but they don't make it exit with 1.
 
 **Gaps**

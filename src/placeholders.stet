@@ -72,7 +72,7 @@ spec fn row_gets(sql: Str, row: Arguments, verdict: Verdict) -> Bool {
   find(sql, row) returns found and check(found, row) == verdict
 }
 
-spec fn is_written_in_two_styles(found: [Token]) -> Bool {
+pub spec fn is_written_in_two_styles(found: [Token]) -> Bool {
   any first in found {
     any second in found {
       first.kind is :placeholder(a) and second.kind is :placeholder(b) and not are_alike(a, b)
@@ -82,18 +82,26 @@ spec fn is_written_in_two_styles(found: [Token]) -> Bool {
 
 // A driver that takes %s or %(zona)s doesn't know SQL, so it also fills the one in LIKE '%sur'.
 fn find(sql: Str, arguments: Arguments) -> List<Placeholder> {
-  var others = List<Placeholder>(), is_percent_style = false
-  for token in tokens.split(sql) {
-    :placeholder(placeholder) = token.kind else continue
-    if sql[token.offset] == '%' { is_percent_style = true } else { others.push(placeholder) }
+  claim if tokens.split(sql) returns found and is_written_in_two_styles(found) {
+    succeeds and not has_one_style(result)
   }
 
-  if is_percent_style {
-    others + percent_placeholders(sql)
-  } else if others.is_empty() and arguments is :mapping(_) {
+  all_tokens = tokens.split(sql)
+  var written = List<Placeholder>()
+  for at, token in all_tokens {
+    invariant every earlier in all_tokens[..at] {
+      if earlier.kind is :placeholder(placeholder) { written.has(placeholder) }
+    }
+
+    if token.kind is :placeholder(placeholder) { written.push(placeholder) }
+  }
+
+  if written is [:positional('%') | :named('%', _), ..] and not mixes_styles(written) {
+    percent_placeholders(sql)
+  } else if written.is_empty() and arguments is :mapping(_) {
     percent_placeholders(sql).filter(placeholder => placeholder is :named(_, _))
   } else {
-    others
+    written
   }
 }
 
@@ -140,9 +148,9 @@ fn check(placeholders: [Placeholder], arguments: Arguments) -> Verdict {
   // Any two styles are a mismatch, whatever the arguments are, and one is never called a mix.
   claim (result is :mixed_styles) == not has_one_style(placeholders)
 
-  // With ? or %s, the arguments fit exactly when there's one for each placeholder.
+  // With ? or %s, but not both, the arguments fit exactly when there's one for each placeholder.
   claim if placeholders.all(each => each is :positional(_)) and arguments is :sequence(passed) {
-    (result is :fits) == (passed == placeholders.size)
+    (result is :fits) == (passed == placeholders.size and has_one_style(placeholders))
   }
 
   // In any style, a call that's passed as correct leaves no placeholder without a value.
@@ -170,12 +178,14 @@ fn check(placeholders: [Placeholder], arguments: Arguments) -> Verdict {
 
   // The right arguments aren't refused, whether the placeholders have numbers or names.
   claim if arguments is :sequence(passed)
+      and has_one_style(placeholders)
       and placeholders.all(each => each is :numbered(_, number) and number <= passed)
       and has_every_number(placeholders, passed) {
     result is :fits
   }
 
   claim if arguments is :mapping(keys)
+      and has_one_style(placeholders)
       and placeholders.all(each => each is :named(_, name) and keys.has(name)) {
     result is :fits
   }
@@ -219,7 +229,9 @@ fn first_unused(placeholders: [Placeholder], passed: Size) -> Int? {
   if placeholders.any(each => each is :positional(_)) { return none }
 
   var used = Set<Int>()
-  for placeholder in placeholders {
+  for at, placeholder in placeholders {
+    invariant every number: Int { used.has(number) == has_number(placeholders[..at], number) }
+
     if placeholder is :numbered(_, number) { used.add(number) }
   }
 
@@ -231,9 +243,7 @@ fn first_unused(placeholders: [Placeholder], passed: Size) -> Int? {
 }
 
 fn needs(placeholders: [Placeholder]) -> Needs {
-  if placeholders.all(placeholder => placeholder is :positional(_)) {
-    return :count(placeholders.size)
-  }
+  if mixes_styles(placeholders) { return :mixed_styles }
 
   var highest = 0, names = List<Text>()
   for at, placeholder in placeholders {
@@ -252,17 +262,28 @@ fn needs(placeholders: [Placeholder]) -> Needs {
     }
 
     match placeholder {
-      :positional(_) => return :mixed_styles
+      :positional(_) => return :count(placeholders.size)
       :numbered(_, number) => highest = max(highest, number)
       :named(_, name) => names.push_unique(name)
     }
   }
 
-  if names.is_empty() {
-    :count(highest)
-  } else if highest == 0 {
-    :names(names)
-  } else {
-    :mixed_styles
+  if names.is_empty() { :count(highest) } else { :names(names) }
+}
+
+fn mixes_styles(placeholders: [Placeholder]) -> Bool {
+  claim result == not has_one_style(placeholders)
+
+  first = placeholders.first() else return false
+  placeholders.any(placeholder => style(placeholder) != style(first))
+}
+
+type Key = position | number | name
+
+fn style(placeholder: Placeholder) -> (Char, Key) {
+  match placeholder {
+    :positional(mark) => (mark, :position)
+    :numbered(mark, _) => (mark, :number)
+    :named(mark, _) => (mark, :name)
   }
 }

@@ -181,6 +181,13 @@ fn judge(filled: Filled, rows: [Arguments]) -> Verdict? {
   claim if filled.blamed is not none { result is none }
   claim if filled.has_list { result is none | some(:uncounted | :mixed_styles) }
 
+  // Two styles are a mismatch, even if one of them is a list's.
+  claim if result is some(verdict)
+      and not rows.is_empty()
+      and tokens.split(filled.sql) returns found {
+    if placeholders.is_written_in_two_styles(found) { verdict is :mixed_styles }
+  }
+
   if filled.blamed is not none { return none }
 
   // SQL that can't be split into tokens is unchecked.
