@@ -165,7 +165,7 @@ test "a change that isn't followed leaves the query unchecked" {
   expect queries(in_function("sql = 'a'\n{change}")).ends_with("?")
 }
 
-test "a function sees every value that an outer variable has" {
+test "a function sees every value that an outer variable has once the function is defined" {
   (code, expected) = each(
     ("def f(): c.execute(Q)\nT = 'a'\nQ = T + 'b'", "ab"),
     ("Q = 'a'\ndef f(): c.execute(Q)\nf()\nQ = 'b'", "a | b"),
@@ -176,6 +176,38 @@ test "a function sees every value that an outer variable has" {
     ("Q = 'a'\nfrom local import *\ndef f(): c.execute(Q)", "a | ?"),
   )
   expect queries(code) == expected
+}
+
+test "a nested scope doesn't see an unfinished text, even beside one that isn't known" {
+  call = each("[c.execute(q) for _ in y]", "def g(): c.execute(q)")
+  (lines, expected) = each(
+    ("q = 'a'\nq += x\n#", "a«x»"),
+    ("if x:\n  q = 'a'\n  q += 'b'\n#", "ab"),
+    ("q = x\nif x:\n  q = 'a'\n  q += 'b'\n#", "«x» | ab"),
+    ("q = 'a'\nq += 'b'\nfor t in x: q = 'c'\n#", "ab | «q» | c"),
+    ("with x:\n  q = 'a'\n  q += 'b'\n  #", "ab"),
+    ("try:\n  q = 'a'\n  q += 'b'\n  #\nexcept E: pass", "ab"),
+    ("from local import *\nq = 'a'\nq += 'b'\n#", "ab"),
+  )
+  expect templates(lines.replace("#", call)) == expected
+}
+
+test "a nested scope's query is unchecked after a change that isn't followed" {
+  code = each(
+    "q = 'a'\ndef g(): c.execute(q)\nq, t = x",
+    "q = 'a'\ndef g(): c.execute(q)\nwith x as q: g()",
+    "try:\n  q = 'a'\n  def g(): c.execute(q)\nexcept E as q: g()",
+    "q = 'a'\nwhile [c.execute(q) for _ in y]: q = x",
+  )
+  expect queries(code) == "a | ?"
+}
+
+test "a nested scope that can't be reached is still reported" {
+  expect queries("q = 'a'\nq = 'b'\nraise E\n[c.execute(q) for _ in y]") == "a | b"
+}
+
+test "an unknown call is listed if a comprehension only runs what replaced its SQL" {
+  expect untraced_lines(sharing_sql("q = Q\nenviar(q)\nq = 'b'\n[c.execute(q) for _ in x]")) == [5]
 }
 
 test "each variant of a query keeps the arguments that were collected with it" {
