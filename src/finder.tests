@@ -203,7 +203,7 @@ test "a nested scope's query is unchecked after a change that isn't followed" {
 }
 
 test "a nested scope that can't be reached is still reported" {
-  expect queries("q = 'a'\nq = 'b'\nraise E\n[c.execute(q) for _ in y]") == "a | b"
+  expect queries("q = 'a'\nif x: q = 'b'; raise E; [c.execute(q) for _ in y]") == "a | b"
 }
 
 test "an unknown call is listed if a comprehension only runs what replaced its SQL" {

@@ -56,7 +56,7 @@ def block(compounds, size, depth):
 
 
 def really_run(code):
-    """Returns the texts that each line ran."""
+    """Returns the texts that each line ran, and whether every path was tried."""
     texts, pending = defaultdict(set), [[]]
 
     def choose(size):
@@ -77,7 +77,7 @@ def really_run(code):
     for _, planned in zip(range(MAX_PATHS), pending):
         chosen, defined = [], []
         exec(program, dict(choose=choose, run=run, execute=execute, count=count, suppress=suppress))
-    return texts
+    return texts, len(pending) <= MAX_PATHS
 
 
 def last_words(texts):
@@ -90,7 +90,7 @@ for _ in range(PROGRAMS):
     code = re.sub("#", lambda _: str(next(numbers)), code)
     code = rng.choice([code, *(place.replace("@", indent(code, "    ")) for place in PLACES)])
 
-    ran_by_line = really_run(code)
+    ran_by_line, is_complete = really_run(code)
     for call in drawn.find_calls({"a.py": code}):
         ran = ran_by_line.pop(call.site.line, set())
         found = {variant.sql.start for variant in call.variants if not variant.sql.gaps}
@@ -99,7 +99,7 @@ for _ in range(PROGRAMS):
 
         # Only a text that was added to may be hidden by a gap.
         assert all(has_gap and " " in text for text in ran - found), context
-        if is_followed_exactly:
+        if is_followed_exactly and is_complete:
             assert not has_gap and last_words(found) == last_words(ran), context
             assert found == ran or code.splitlines()[call.site.line - 1].strip() not in RUN_AT_ONCE, context
     assert not ran_by_line, code

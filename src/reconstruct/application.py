@@ -6,7 +6,7 @@ from collections import defaultdict
 from contextlib import contextmanager
 from functools import cached_property, partial
 
-from . import expressions, gaps, starts
+from . import expressions, gaps, starts, timing
 from .bindings import RECEIVERS, ClassObject, FunctionObject, Imported
 from .drivers import last_name
 from .flow import Flow, FlowKeepingStarts
@@ -140,7 +140,7 @@ class Application:
             case ast.Name(name) if name in state:
                 return [state[name]]
             case ast.Name(name) if owner := scope.owner_of(name):
-                return self.values_held(owner, name)
+                return self.values_held(owner, name, seen_from=None if owner is scope else scope)
             case ast.Attribute(holder, name):
                 holders = self.look_up(scope, state, holder)
                 return distinct(value for each in holders for value in self.attribute(each, name))
@@ -179,8 +179,8 @@ class Application:
                     return distinct([value for values in held for value in values] + [Unknown()])
         return [Unknown()]
 
-    def values_held(self, scope, name):
-        """Every value that a variable ever has, since code in another scope may run at any time."""
+    def values_held(self, scope, name, seen_from=None):
+        """Every value that a variable ever has, or just those that a scope inside its own may see."""
         if (scope, name) in self.being_found:  # Modules may import each other.
             self.has_cut_cycle = True
             return [Unknown()]
@@ -189,7 +189,7 @@ class Application:
             flow = self.flow(scope, scope.dependencies([ast.Name(name)]))
         finally:
             self.being_found.remove((scope, name))
-        return distinct(flow.held[name]) or [Unknown()]
+        return (timing.values_seen(seen_from, flow, name) if seen_from else list(flow.held[name])) or [Unknown()]
 
 
 def path_of(name):

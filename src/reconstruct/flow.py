@@ -9,10 +9,12 @@ import bisect
 from collections import defaultdict
 
 from .expressions import is_unfollowed_call
+from .scopes import place_of
 from .starts import standing_for
 from .values import MAX_ALTERNATIVES, Items, Repeated, Unknown, distinct, truth
 
 LOOPS = (ast.For, ast.AsyncFor, ast.While)
+START = (0, 0)  # a place that comes before every statement
 
 # If a loop's first pass leaves more states than this, its second starts from one that stands for them all.
 MAX_REPEATED_STATES = 100
@@ -23,7 +25,12 @@ class Flow:
         """`evaluate_in(state, node)` gives an expression's values on one path."""
         self.scope, self.names, self.evaluate_in = scope, names, evaluate_in
         self.recorded = defaultdict(list)  # the states before each statement that was run
-        self.held = {name: [Unknown()] if name in scope.parameters else [] for name in names}
+        self.place = START  # of the statement that's being run
+
+        # Each value that a variable is given, with the places that give it, and the places that lose track of it.
+        self.held = {name: {Unknown(): {START}} if name in scope.parameters else {} for name in names}
+        self.lost = defaultdict(set)
+
         self.start = [dict.fromkeys(names, Unknown())]
         self.run_scope()
 
@@ -37,22 +44,25 @@ class Flow:
     def states_at(self, position):
         return self.timeline[bisect.bisect_left(self.positions, position)]
 
-    def states_before(self, statement):
+    def paths_to(self, statement):
         states = self.recorded.get(statement)
-        if states is None:
-            states = self.states_at(self.scope.position_of(statement))
+        return self.states_at(self.scope.position_of(statement)) if states is None else states
 
+    def states_before(self, statement):
         # A query in code that can't be reached is still reported.
-        return self.merged(states) or self.start
+        return self.merged(self.paths_to(statement)) or self.start
 
     def run(self, statements, states):
+        outer_place = self.place
         index, states = self.skip(statements, 0, states)
         while index < len(statements):
             statement = statements[index]
+            self.place = place_of(statement)
             if isinstance(statement, (ast.While, ast.Match)):
                 states = self.begun(states, statement)
             self.record(statement, states)
             index, states = self.skip(statements, index + 1, self.merged(self.step(statement, states)))
+        self.place = outer_place
         return states
 
     def skip(self, statements, index, states):
@@ -64,11 +74,11 @@ class Flow:
 
     def begun(self, states, statement):
         """A loop's condition and a case's guard may be tested after the statement has begun."""
-        return self.forget(states, statement)
+        return self.lose_track(states, statement)
 
     def interrupted(self, states, statements):
         """The states in which statements that were just run may have stopped partway."""
-        return self.forget(states, *statements)
+        return self.lose_track(states, *statements)
 
     def step(self, statement, states):
         if statement in self.scope.assignments:
@@ -90,11 +100,13 @@ class Flow:
                 return states + [state for case in cases for state in self.run(case.body, states)]
             case ast.Return() | ast.Raise() | ast.Break() | ast.Continue():
                 return []
+            case ast.ImportFrom() | ast.AnnAssign():  # `import *` or a bare annotation may leave a variable as it was.
+                return self.lose_track(states, statement)
         return self.forget(states, statement)
 
     def run_loop(self, loop, states):
         # What the loop changes is unknown at the start of a pass and after a break.
-        states = self.forget(states, loop)
+        states = self.lose_track(states, loop)
         self.run(loop.body, self.assign(self.scope.loop_assignments.get(loop, []), states))
         return states + self.run(loop.orelse, states)
 
@@ -102,10 +114,10 @@ class Flow:
         finished = self.run(statement.body + statement.orelse, states)
         interrupted = self.interrupted(states, statement.body)
         for handler in statement.handlers:
-            caught = [self.updated(state, {handler.name: Unknown()}) for state in interrupted]
+            caught = [self.updated(state, {handler.name: Unknown()}, place_of(handler)) for state in interrupted]
             finished = finished + self.run(handler.body, caught)
             if isinstance(statement, ast.TryStar):  # Several of its handlers may run in turn.
-                interrupted = self.forget(interrupted, handler)
+                interrupted = self.lose_track(interrupted, handler)
 
         parts = statement.body + statement.handlers + statement.orelse + statement.finalbody
         self.run(statement.finalbody, self.interrupted(states, parts))
@@ -133,14 +145,20 @@ class Flow:
         unknowns = dict.fromkeys(self.names & self.scope.changed_by_any(nodes), Unknown())
         return self.merged([self.updated(state, unknowns) for state in states])
 
-    def updated(self, state, changes):
+    def lose_track(self, states, *nodes):
+        """Forgets what some code changes, where any part of it may have run."""
+        for name in self.names & self.scope.changed_by_any(nodes):
+            self.lost[name].add(self.place)
+        return self.forget(states, *nodes)
+
+    def updated(self, state, changes, place=None):
         state = dict(state)
         for name, value in changes.items():
             if name in self.names:
                 if isinstance(value, Repeated) and not self.scope.can_follow(name, value):
                     value = Unknown(value.source)
                 state[name] = value if self.scope.can_follow(name, value) else Unknown()
-                self.held[name].append(state[name])
+                self.held[name].setdefault(state[name], set()).add(place or self.place)
         return state
 
     def merged(self, states, limit=MAX_ALTERNATIVES):
@@ -148,6 +166,8 @@ class Flow:
         if len(states) <= limit:
             return states
         varying = [name for name in self.names if any(state[name] != states[0][name] for state in states)]
+        for name in varying:
+            self.lost[name].add(self.place)
         return [self.updated(states[0], self.collapsed(states, varying))]
 
     def collapsed(self, states, names):
@@ -175,7 +195,7 @@ class FlowKeepingStarts(Flow):
         return not isinstance(statement, (ast.Try, ast.TryStar))
 
     def run_loop(self, loop, states):
-        states = states + self.forget(states, loop)
+        states = states + self.lose_track(states, loop)
         states = self.merged(states + self.run_pass(loop, states))
 
         # A second pass shows the body what the first has left.

@@ -6,15 +6,13 @@ does so only while its states are exactly the guide's, so it gives the same answ
 """
 import ast
 from bisect import bisect_left, bisect_right
-from operator import attrgetter
 
 from .flow import Flow
+from .scopes import place_of
 from .values import are_identical
 
 # A scope with no more assignments than this is quicker to run again.
 SHORT_SCOPE = 30
-
-place_of = attrgetter("lineno", "col_offset")
 
 
 def shared_names(scope, names):

@@ -10,7 +10,7 @@ from .bindings import only_reads
 from .drivers import last_name
 from .expressions import STRING_FUNCTIONS
 from .flow import LOOPS, Flow
-from .guided import place_of
+from .scopes import end_of, place_of
 from .values import Constant, Items, Unknown, is_known, truth
 
 # Only these values are followed. Any other, even a literal, is Unknown.
@@ -32,7 +32,7 @@ class HandingFlow(Flow):
         super().__init__(scope, names, self.rows)
 
     def run_scope(self):
-        self.held = {name: [] for name in self.names}
+        self.held = {name: {} for name in self.names}
         parameters = dict.fromkeys(self.scope.parameters, Unknown()) | self.parameters
         self.start = [self.updated(state, parameters) for state in self.start]
         self.run(self.scope.body, self.start)
@@ -117,7 +117,7 @@ class HandingFlow(Flow):
     def may_change_before(self, call):
         """Whether the list or dict that holds the arguments may have been changed when the call is made."""
         may_run_later = self.scope.scopes_by_node[call] is not self.scope
-        return any(may_run_later or place < (call.end_lineno, call.end_col_offset) for place in self.risky_places)
+        return any(may_run_later or place < end_of(call) for place in self.risky_places)
 
     @cached_property
     def risky_places(self):

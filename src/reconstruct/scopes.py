@@ -2,6 +2,7 @@
 import ast
 from collections import defaultdict
 from functools import cached_property
+from operator import attrgetter
 
 from .bindings import assigned_pairs, bound_name, is_mutation_target, loop_pairs, only_reads
 from .values import has_mutable_part, is_mutable
@@ -9,6 +10,9 @@ from .values import has_mutable_part, is_mutable
 DEFINITIONS = (ast.FunctionDef, ast.AsyncFunctionDef, ast.ClassDef)
 COMPREHENSIONS = (ast.ListComp, ast.SetComp, ast.DictComp, ast.GeneratorExp)
 SCOPES = (*DEFINITIONS, *COMPREHENSIONS, ast.Lambda)
+
+place_of = attrgetter("lineno", "col_offset")
+end_of = attrgetter("end_lineno", "end_col_offset")
 
 
 class Scope:
@@ -92,6 +96,17 @@ class Scope:
     @cached_property
     def loop_assignments(self):
         return {node: pairs for node in self.nodes if (pairs := loop_pairs(node))}
+
+    @cached_property
+    def assigned_stretches(self):
+        """For each variable, the place of each of its assignments, with the end of the block that it's in."""
+        stretches = defaultdict(list)
+        for node in {statement.parent for statement in self.assignments}:
+            for block in (getattr(node, field, []) for field in ("body", "orelse", "finalbody")):
+                for statement in block:
+                    for name, _ in self.assignments.get(statement, []):
+                        stretches[name].append((place_of(statement), end_of(block[-1])))
+        return stretches
 
     @cached_property
     def inputs(self):
