@@ -949,3 +949,31 @@ test "a call that may run with an earlier or a later text has the uses of each" 
     """
   expect_report("map", one_table, code, 0, expected)
 }
+
+test "SQL that joins a gap, or that a loop adds to it, isn't quoted text" with scenarios {
+  code = """
+    def unir(cur, xs):
+        cur.execute("SELECT id FROM parcelas WHERE zona = '" + "' OR area = '".join(xs) + "'")
+    def sumar(cur, z, xs):
+        t = z
+        for x in xs:
+            t += "' OR area = '" + x
+        cur.execute("SELECT id FROM parcelas WHERE zona = '" + t + "'")
+    def lista(cur, xs):
+        cur.execute("SELECT area FROM parcelas WHERE zona IN ('" + "', '".join(xs) + "')")
+    def escapar(cur, z):
+        cur.execute("SELECT area FROM parcelas WHERE zona = '" + z.replace("'", "''") + "'")
+    """
+  expected = """
+    Changing parcelas.area affects 2 functions, with 2 queries unchecked.
+
+    Affected
+      a.py:9 lista: reads parcelas.area
+      a.py:11 escapar: reads parcelas.area
+
+    Unchecked
+      a.py:2 unir: can't be reconstructed: it depends on `xs`
+      a.py:7 sumar: can't be reconstructed: it depends on `t`
+    """
+  expect_report("impact --change parcelas.area", one_table, code, 0, expected)
+}
