@@ -74,6 +74,8 @@ README.md says which gaps are values.
 - Both operands of `LIMIT {desde}, {n}` are page bounds. A gap in `LIMIT ({n})`, `LIMIT {n} + 1` or `FETCH FIRST` isn't one.
 - A format that could add letters or quotes, such as `%x` or `{n:a>5d}`, makes no number. Nor does arithmetic, as in `int(p) * 20`, or the application's own `int`, `float`, `len` or `str`. `import *` only hides a built-in if one of the given files has that name.
 - `"?," * n` is a list if its last comma is cut off, or another `?` follows it. A list in quotes is quoted text, and with `%s` its arguments are uncounted too. A list beside placeholders of another style is a mismatch.
+- All the written text that one loop or comprehension puts in a variable or a list counts together as its own SQL, even known values, as in `for z in ["sur"]: t += "', '" + z`. A format's fields don't count, and nor does text from before the loop. A `join`'s separator counts by itself.
+- A gap that's made from one with the application's own SQL has it too, even through a slice, a method or `sorted`. A number doesn't, and nor does an unknown function's result.
 - Pasted text after `date` is taken to be a date, and not a column's alias.
 - A gap is at the very end if only white space follows it, so not before a `;`. Just one is left out.
 - A gap that runs into a name is a value beside that name, so `parcelas_%d` never means the table `parcelas_1`.

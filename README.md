@@ -62,6 +62,8 @@ A **gap** is a part of a query that can't be worked out. If all its gaps are **v
 
 A gap in a comment or a quoted name isn't a value, and nor is one that runs into a name or a placeholder, as in `parcelas_%d`.
 
+Nor is one that hides **your own SQL**. It does if the written text that joins it, or that a loop adds to it, has both a single quote and a letter, as in `"' OR area = '".join(xs)`. Joining with `"', '"`, or doubling quotes, still gives a value.
+
 Quoted text and page bounds are **taken on trust**. They could carry SQL, and the columns in that wouldn't be seen. So unless they're numbers, `check` lists them under "Values pasted into SQL", and counts that as a problem.
 
 Any other gap, even in `id = {x}`, leaves its query unchecked. The query still "may read" or "may write" the columns in its known text, if that can be parsed with one value for each gap, or else without a gap at its very end.
@@ -123,6 +125,7 @@ For a plain `SELECT` or write, the uses in the first two rules are proved to rea
 **Gaps**
 - A query whose gaps are all values has just the uses and ambiguous names of its text with `1` for each value and one placeholder for each list. With no list, it has that text's verdict on arguments too. With a list outside quotes, its arguments are never passed as correct. SQL with no gaps is left as it is.
 - Any other gap leaves its call unchecked. That variant has no certain use, no verdict and no pasted values.
+- So does a gap that Python takes for your own SQL, even in quotes.
 - Unless Python takes it for a number or a list, each gap either leaves its call unchecked or is among its pasted values.
 
 Which gaps are values depends on where each one is in the SQL, and on what Python says it holds. Finding both is only tested. So are the text that's parsed when a gap isn't a value, the order of the pasted names, and that other values than `1` would give the same uses.

@@ -162,7 +162,7 @@ def template_of(parts, name_of):
     """Returns None if some gap's code can't be printed."""
     texts, gaps = list(map(encodable, parts[::2])), []
     for at, gap in enumerate(parts[1::2]):
-        content = Content.number if gap.is_number else Content.anything
+        content = Content.own_sql if gap.has_own_sql else Content.number if gap.is_number else Content.anything
         if found := marks.as_list(texts[at], gap, texts[at + 1]):
             content = Content.placeholders(found["mark"])
             texts[at : at + 2] = texts[at] + found["before"], found["after"] + texts[at + 1]

@@ -4,7 +4,7 @@ fn calls_in(code: [u8]) -> List<Call> {
   find_calls([Source { name: "app.py", contents: code }], []).sorted_by(call => call.site.line)
 }
 
-// A gap is written as «name», with a # before a number's name, and its mark before a list's.
+// A gap is written as «name», after a # for a number, a ! for our own SQL, or a list's mark.
 fn written(sql: Template) -> Text {
   sql.start + sql.gaps.map(gap => "«{sign(gap.content)}{gap.name}»{gap.after}").join("")
 }
@@ -12,6 +12,7 @@ fn written(sql: Template) -> Text {
 fn sign(content: gaps.Content) -> Str {
   match content {
     :anything => ""
+    :own_sql => "!"
     :number => "#"
     :placeholders(mark) => mark
   }
@@ -807,6 +808,24 @@ test "a list of placeholders that other code could change is any gap" {
 
 test "a list of placeholders may be empty" {
   expect queries(in_function("sql = ','.join('?' * x)\nif not sql: sql = 'a'")) == "a | «?x»"
+}
+
+test "a gap has our own SQL if what joins it, or a loop adds, has a quote and a letter" {
+  (text, has_sql) =
+    each(("'a", true), ("ñ '", true), ("', '", false), ("'_1'", false), (`\" or \"`, false))
+  lines = each(
+    "sql = #.join(x)",
+    "sql = ''.join(\{# + t for t in x})",
+    "sql = ''.join(p for t in x for p in (#, t))",
+    "sql = 'a'\nfor t in x: sql += # + t",
+    "sql = y\nfor t in x:\n  c.execute(sql)\n  sql += #",
+    "sql = y\nfor t in x: sql += #\n[c.execute(sql) for _ in y]",
+    "try: sql = #.join(x); y()\nexcept E: c.execute(sql)",
+    "sql = #.join(x)\n" + "if x: sql += 'b' + x\nif y: sql += 'c' + y\n".repeat(6),
+  )
+  code = in_function(lines.replace("#", "\"{text}\"")).replace("(sql)", "('%s' % sql)")
+  call = calls_in(code)[0]
+  expect call.variants.any(variant => written(variant.sql).contains("«!")) == has_sql
 }
 
 test "logging a query with values adds no line, even if it's written twice" {

@@ -5,6 +5,7 @@ import ./places { Place }
 // What Python could tell about the text in a gap.
 pub type Content =
   | anything
+  | own_sql  // some of the application's own, as when ' OR area = ' joins its values
   | number
   | placeholders(mark: Text)  // ? or %s, any number of times, with commas between
 
@@ -24,6 +25,7 @@ type Role = safe | trusted | not_a_value
 
 table role(place: Place, content: Content) -> Role {
   :buried      | _                => :not_a_value
+  _            | :own_sql         => :not_a_value
   _            | :number          => :safe
   :quoted_text | _                => :trusted
   :page_bound  | :anything        => :trusted
@@ -49,6 +51,11 @@ pub fn Template.fill(self) -> Filled {
   // Wherever it's taken to be, a gap that could carry SQL never goes by in silence.
   claim every gap in @gaps {
     if gap.content is :anything { result.blamed is not none or result.pasted.has(gap.name) }
+  }
+
+  // The application's own SQL is never taken on trust.
+  claim every gap in @gaps {
+    if gap.content is :own_sql { result.blamed is not none }
   }
 
   // A number isn't listed as pasted, and nor is anything in a query that isn't reconstructed.
@@ -90,7 +97,7 @@ pub fn Template.fill(self) -> Filled {
 }
 
 spec fn is_value(place: Place, content: Content) -> Bool {
-  place is :quoted_text | :page_bound
+  content is not :own_sql and place is :quoted_text | :page_bound
     or content is :number and place is not :buried
     or content is :placeholders(_) and place is :elsewhere
 }

@@ -111,6 +111,13 @@ pub fn examine(call: Call, layout: Layout) -> Query {
     }
   }
 
+  // A call whose gap hides the application's own SQL is unchecked, wherever that gap is.
+  claim every variant in call.variants {
+    every gap in variant.sql.gaps {
+      if gap.content is :own_sql { result.usage.unchecked is not none }
+    }
+  }
+
   findings = call.variants.map(variant => examine_variant(variant, layout))
 
   // A gap is blamed before whatever is wrong with the variants that could be reconstructed.

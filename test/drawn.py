@@ -14,7 +14,7 @@ sys.modules["stet"] = SimpleNamespace(
     Site=namedtuple("Site", "file line function"),
     Template=namedtuple("Template", "start gaps"),
     Gap=namedtuple("Gap", "name content after"),
-    Content=SimpleNamespace(anything="anything", number="number", placeholders=lambda mark: mark),
+    Content=SimpleNamespace(anything="anything", own_sql="own_sql", number="number", placeholders=lambda mark: mark),
     Variant=namedtuple("Variant", "sql rows"),
     Call=namedtuple("Call", "site variants unchecked"),
     Arguments=SimpleNamespace(

@@ -23,6 +23,7 @@ SCRIPTS = [
     ["sql = 'SELECT ?'", "sql += ', #'\nv# = (#,)\nc.execute(sql, v#)"],
     ["v# = (#,)", "sql = 'SELECT #, ?'\nc.execute(sql, v#)"],
     ["sql = f'SELECT #, ? LIMIT {pasted}'\nv# = (#,)\nc.execute(sql, v#)"],
+    ["sql = f\"SELECT #, ?, '{pasted}'\"\nv# = (#,)\nc.execute(sql, v#)"],
     ["sql = 'SELECT 1'", "sql += f', #, {pasted}'", "c.execute(sql)"],
     ["v = ['SELECT 1']", "v.append(f', #, {pasted}')", "c.execute(''.join(v))"],
     ["v = []", "v.append(#)", "c.execute('SELECT 1', v)"],

@@ -12,7 +12,7 @@ APPLICATIONS = 600
 # One long scope, with more of what ties variables together or cuts a path short.
 SCRIPT_GRAMMAR = {
     "NAME": ["a", "b", "q", "q", "r"],
-    "ATOM": ["TEXT", "TEXT", "TEXT", "NAME", "x", "f()", "''", "[]", "1", "True"],
+    "ATOM": ["TEXT", "TEXT", "TEXT", "NAME", "x", "f()", "''", '"o\'"', "[]", "1", "True"],
     "CALL": ["c.execute(NAME, NAME)", "c.execute(f'{NAME} {NAME}')", "c.executemany(NAME, [NAME for _ in NAME])"],
     "SIMPLE": [
         *["NAME = ATOM", "NAME = EXPR", "NAME += TEXT", "CALL"] * 5,

@@ -24,10 +24,12 @@ BUILDS = [
     "t = SEP.join('?' for x in xs).replace('?', z)",
     "t = ''.join([SEP + x for x in xs])",
     "x = \"d'a\"\nt = ''.join(f'{GLOBAL}{x}' for x in xs)",
+    "t = ''.join(sorted(SEP + x for x in xs))",
     "t = z\nfor x in xs: t += SEP + x",
+    "t = ''\nfor x in xs: t += (t and SEP) + x",
     "t = 'Z'\nfor x in xs: t = f'{t}{GLOBAL}{x}'",
     "t = z\nfor x in xs: t += (SEP + '%s') % x.strip('abc')",
-    "t = z\nwhile xs: t = ('{t}' + SEP + '{x}').format(t=t, x=xs.pop())",
+    "t, p = z, list(xs)\nwhile p: t = ('{t}' + SEP + '{x}').format(t=t, x=p.pop())",
     "t = z\nfor x in xs:\n  t += HEAD\n  if x: t += BODY\n  t += TAIL + x",
     "t = z\nfor x in xs:\n  h = HEAD\n  p = BODY + TAIL + x\n  t += h + p",
     "t, s = '', ''\nfor x in xs:\n  t += s + x\n  s = SEP",
@@ -51,6 +53,7 @@ ROUTES = [
     "if not z: t = xs[0]",
     "for y in xs: t += y",
     "u = z\nfor y in xs: u += t\nt = u",
+    "u = z\nfor y in xs: u += ''.join(map(str, [t]))\nt = u",
     "with suppress(Exception):\n  u = t\n  1 / 0\n  u = z\nt = u",
     "t = str(len(t))",
     "t = buscar(t)",

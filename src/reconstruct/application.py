@@ -4,13 +4,14 @@ import copy
 import posixpath
 from collections import defaultdict
 from contextlib import contextmanager
-from functools import cached_property, partial
+from functools import cache, cached_property, partial
 
 from . import expressions, gaps, starts, timing
 from .bindings import RECEIVERS, ClassObject, FunctionObject, Imported
 from .drivers import last_name
 from .flow import Flow, FlowKeepingStarts
 from .guided import Guide, GuidedFlow, shared_names
+from .own_sql import Unfollowed
 from .values import Class, Function, Module, Unknown, distinct
 
 
@@ -20,6 +21,7 @@ class Application:
         self.classes = {scope.node: scope for scope in self.scopes if isinstance(scope.node, ast.ClassDef)}
         self.flows, self.guides, self.guided_flows, self.being_found = {}, {}, {}, set()
         self.keeps_starts = self.keeps_gaps = self.has_cut_cycle = False
+        self.unfollowed = None
         self.modules = defaultdict(list)  # by each ending of their paths, since we don't know sys.path
         for module in modules:
             path = path_of(posixpath.splitext(module.file)[0].removesuffix("__init__"))
@@ -39,8 +41,12 @@ class Application:
 
     def keeping_gaps(self):
         """Returns a view in which such a text is Gapped. For the same reason, it's only for SQL that has a gap."""
+        return self.gap_view(cache(partial(Unfollowed, self.gap_view(None))))
+
+    def gap_view(self, unfollowed):
         view = copy.copy(self)
         view.flows, view.guides, view.guided_flows, view.keeps_gaps = {}, {}, {}, True
+        view.unfollowed = unfollowed
         return view
 
     @contextmanager
@@ -97,7 +103,8 @@ class Application:
             return None
         if (scope, names) not in self.guided_flows and (shared := shared_names(scope, names)) != names:
             with self.forgetting_cycles():
-                guide = self.guides.get((scope, shared)) or Guide(scope, shared, partial(self.evaluate, scope))
+                evaluate_in = partial(self.evaluate, scope)
+                guide = self.guides.get((scope, shared)) or Guide(scope, shared, evaluate_in, self.unfollowed)
                 flow = GuidedFlow(names, guide)
             if not self.has_cut_cycle:  # A plain flow might enter the cycle somewhere else.
                 self.guides[scope, shared], self.guided_flows[scope, names] = guide, flow
@@ -106,19 +113,23 @@ class Application:
     def flow(self, scope, names):
         if (scope, names) not in self.flows:
             kind = FlowKeepingStarts if self.keeps_starts else Flow
-            self.flows[scope, names] = kind(scope, names, partial(self.evaluate, scope))
+            self.flows[scope, names] = kind(scope, names, partial(self.evaluate, scope), self.unfollowed)
         return self.flows[scope, names]
 
-    def evaluate(self, scope, state, node):
+    def evaluate(self, scope, state, node, hidden=()):
+        if hidden:  # These are a comprehension's own variables.
+            state = state | dict.fromkeys(hidden, Unknown())
+
         def look_up(reference):
             values = self.look_up(scope, state, reference)
             if not hasattr(reference, "lineno"):  # We made this node up, so a report can't point to it.
                 return values
-            return [Unknown(value.source or reference) if isinstance(value, Unknown) else value for value in values]
+            return [blaming(reference, value) for value in values]
 
         if self.keeps_gaps:
             builtin = partial(self.builtin_called, scope)
-            return expressions.evaluate(node, look_up, partial(gaps.apply, builtin), partial(gaps.sketch, builtin))
+            sketch = partial(gaps.sketch, builtin, partial(self.evaluate, scope, state))
+            return expressions.evaluate(node, look_up, partial(gaps.apply, builtin), sketch)
         apply = partial(starts.apply, scope) if self.keeps_starts else expressions.apply
         return expressions.evaluate(node, look_up, apply)
 
@@ -190,6 +201,10 @@ class Application:
         finally:
             self.being_found.remove((scope, name))
         return (timing.values_seen(seen_from, flow, name) if seen_from else list(flow.held[name])) or [Unknown()]
+
+
+def blaming(reference, value):
+    return Unknown(value.source or reference, value.has_own_sql) if isinstance(value, Unknown) else value
 
 
 def path_of(name):

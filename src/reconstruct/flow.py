@@ -11,7 +11,7 @@ from collections import defaultdict
 from .expressions import is_unfollowed_call
 from .scopes import place_of
 from .starts import standing_for
-from .values import MAX_ALTERNATIVES, Items, Repeated, Unknown, distinct, truth
+from .values import MAX_ALTERNATIVES, Items, Repeated, Unknown, distinct, has_own_sql, truth
 
 LOOPS = (ast.For, ast.AsyncFor, ast.While)
 START = (0, 0)  # a place that comes before every statement
@@ -21,9 +21,12 @@ MAX_REPEATED_STATES = 100
 
 
 class Flow:
-    def __init__(self, scope, names, evaluate_in):
-        """`evaluate_in(state, node)` gives an expression's values on one path."""
-        self.scope, self.names, self.evaluate_in = scope, names, evaluate_in
+    def __init__(self, scope, names, evaluate_in, unfollowed=None):
+        """`evaluate_in(state, node)` gives an expression's values on one path.
+
+        In the search for gaps, `unfollowed(scope, statements)` gives an `own_sql.Unfollowed`.
+        """
+        self.scope, self.names, self.evaluate_in, self.unfollowed = scope, names, evaluate_in, unfollowed
         self.recorded = defaultdict(list)  # the states before each statement that was run
         self.place = START  # of the statement that's being run
 
@@ -107,8 +110,13 @@ class Flow:
     def run_loop(self, loop, states):
         # What the loop changes is unknown at the start of a pass and after a break.
         states = self.lose_track(states, loop)
-        self.run(loop.body, self.assign(self.scope.loop_assignments.get(loop, []), states))
+        self.run(loop.body, self.with_next_item(loop, states))
         return states + self.run(loop.orelse, states)
+
+    def with_next_item(self, loop, states):
+        if isinstance(loop, ast.While):
+            return states
+        return self.assign(self.scope.loop_assignments.get(loop, []), self.forget(states, loop.target))
 
     def run_try(self, statement, states):
         finished = self.run(statement.body + statement.orelse, states)
@@ -147,9 +155,15 @@ class Flow:
 
     def lose_track(self, states, *nodes):
         """Forgets what some code changes, where any part of it may have run."""
-        for name in self.names & self.scope.changed_by_any(nodes):
+        names = self.names & self.scope.changed_by_any(nodes)
+        for name in names:
             self.lost[name].add(self.place)
-        return self.forget(states, *nodes)
+        if not names or not self.unfollowed:
+            return self.forget(states, *nodes)
+
+        code = self.unfollowed(self.scope, nodes)
+        unknowns = [{name: Unknown(has_own_sql=code.may_leave_sql(name, state)) for name in names} for state in states]
+        return self.merged(list(map(self.updated, states, unknowns)))
 
     def updated(self, state, changes, place=None):
         state = dict(state)
@@ -157,7 +171,7 @@ class Flow:
             if name in self.names:
                 if isinstance(value, Repeated) and not self.scope.can_follow(name, value):
                     value = Unknown(value.source)
-                state[name] = value if self.scope.can_follow(name, value) else Unknown()
+                state[name] = value if self.scope.can_follow(name, value) else Unknown(has_own_sql=has_own_sql(value))
                 self.held[name].setdefault(state[name], set()).add(place or self.place)
         return state
 
@@ -172,7 +186,7 @@ class Flow:
 
     def collapsed(self, states, names):
         """One value for each of these variables, in place of those that it has in too many states."""
-        return dict.fromkeys(names, Unknown())
+        return {name: Unknown(has_own_sql=any(has_own_sql(state[name]) for state in states)) for name in names}
 
 
 class FlowKeepingStarts(Flow):
@@ -210,9 +224,7 @@ class FlowKeepingStarts(Flow):
         return self.jumping(loop, ast.Break) + self.run(loop.orelse, states)
 
     def run_pass(self, loop, states):
-        if not isinstance(loop, ast.While):
-            states = self.assign(self.scope.loop_assignments.get(loop, []), self.forget(states, loop.target))
-        return self.run(loop.body, states) + self.jumping(loop, ast.Continue)
+        return self.run(loop.body, self.with_next_item(loop, states)) + self.jumping(loop, ast.Continue)
 
     def jumping(self, loop, kind):
         jumps = [node for node in ast.walk(loop) if isinstance(node, kind) and loop_around(node) is loop]

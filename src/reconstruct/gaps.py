@@ -6,11 +6,13 @@ import string
 from contextlib import suppress
 from functools import partial
 
-from . import expressions, marks
+from . import expressions, marks, own_sql
 from .drivers import last_name
 from .expressions import CONVERSIONS, STRING_FUNCTIONS, NotKnown, computed, items_at, need
 from .scopes import names_in
-from .values import MAX_SIZE, Constant, Gap, Gapped, Items, Mapping, Module, Number, Unknown, is_known, size_of
+from .values import (
+    MAX_SIZE, Constant, Gap, Gapped, Items, Mapping, Module, Number, Unknown, distinct, has_own_sql, is_known, size_of,
+)
 
 PERCENT_FIELD = re.compile(r"%(?:\(([^()]*)\))?([-+ #\d.]*[hlL]?)(.?)", re.DOTALL)
 PERCENT_TYPES = set("diouxXeEfFgGcrsa")
@@ -22,17 +24,39 @@ NUMBER_FORMAT = re.compile(r"(?:[ 0]?[<>=^])?[-+ z#]*\d*,?(?:\.[\d\0]*)?[hlL]?(?
 OPAQUE = (Unknown, Module)
 
 
-def sketch(builtin, node, combine):
-    """Evaluates an expression that `expressions` doesn't follow. `builtin(node)` names the built-in that it calls."""
+def sketch(builtin, evaluate, node, combine):
+    """Evaluates an expression that `expressions` doesn't follow.
+
+    `builtin(node)` names the built-in that it calls. `evaluate(node, hidden)` takes the hidden names to be unknown.
+    """
     match node:
         case ast.Call() if builtin(node) in ("int", "float"):
             return [Number(node)]
-        case ast.ListComp(item, loops) | ast.GeneratorExp(item, loops):
-            if all(names_in(item).isdisjoint(names_in(loop.target)) for loop in loops):
-                return combine(lambda value: marks.repeated(Items((value,), True), node) or Unknown(node), item)
+        case ast.ListComp() | ast.GeneratorExp() | ast.SetComp():
+            return comprehension(node, evaluate)
         case ast.Subscript(text, ast.Slice(lower, upper, None)):
             return combine(partial(marks.sliced, node), text, lower or ast.Constant(None), upper or ast.Constant(None))
+
+        # Nothing is known of these, except for any SQL that they carry on.
+        case ast.Call(ast.Attribute(receiver)):
+            return combine(lambda _: Unknown(node), receiver)
+        case ast.Call(_, operands) if builtin(node) in own_sql.REARRANGING:
+            return combine(lambda *_: Unknown(node), *operands)
+        case ast.BoolOp(_, operands):
+            return combine(lambda *_: Unknown(node), *operands)
     return [Unknown(node)]
+
+
+def comprehension(node, evaluate):
+    first, *others = node.generators
+    hidden = {name for loop in node.generators for name in names_in(loop.target)}
+    items = evaluate(node.elt, hidden)
+    added = items + [value for loop in others for value in evaluate(loop.iter, hidden)]
+    if own_sql.adds_sql(added) or any(map(has_own_sql, evaluate(first.iter))):
+        return [Unknown(node, has_own_sql=True)]
+    if isinstance(node, ast.SetComp) or hidden & names_in(node.elt):
+        return [Unknown(node)]
+    return distinct(marks.repeated(Items((item,), True), node) or Unknown(node) for item in items)
 
 
 def apply(builtin, node, operation, alternatives):
@@ -52,7 +76,15 @@ def apply(builtin, node, operation, alternatives):
             return marks.built(node, operands, source) or joined(pieces(node, operands), node, source)
         return Unknown(source)
 
-    return expressions.apply(node, operate, alternatives)
+    def keeping_own_sql(*operands):
+        match result := operate(*operands):
+            case Unknown(source) if own_sql.is_in_result(node, operands):
+                return Unknown(source, has_own_sql=True)
+            case Gapped(source) if marks.sample_of(result) and own_sql.is_in_result(node, operands):
+                return Unknown(source, has_own_sql=True)
+        return result
+
+    return expressions.apply(node, keeping_own_sql, alternatives)
 
 
 def source_of(value, node):
@@ -74,7 +106,7 @@ def joined(texts, node, source):
     parts, strings, origins, size = [], [], frozenset(), 0
     for text in texts:
         if isinstance(text, OPAQUE):
-            text = Gap(source_of(text, node))
+            text = Gap(source_of(text, node), has_own_sql=has_own_sql(text))
         origins |= getattr(text, "origins", frozenset())
         if (size := size + size_of(text)) > MAX_SIZE:
             raise NotKnown(None)
@@ -135,7 +167,7 @@ def replaced(part, old, new):
         return [changed(part, lambda text: text.replace(old, new.value))]
     if isinstance(part, str):
         return [piece for text in part.split(old) for piece in (new, text)][1:]
-    return [Gap(part.source) if old in part.sample else part]
+    return [part._replace(is_number=False, sample="") if old in part.sample else part]
 
 
 def stripped(parts, method, characters):
@@ -210,7 +242,7 @@ def member(node, value, path):
     try:
         return computed(lambda known: string.Formatter().get_field(f"0{path}", [known], {})[0], value)
     except NotKnown as error:
-        return Unknown(source_of(*error.args, node))
+        return Unknown(source_of(*error.args, node), has_own_sql(value))
 
 
 def formatted(node, value, conversion, spec):
@@ -227,7 +259,8 @@ def shown(node, value, conversion, spec, show):
             raise
     if isinstance(value, Gapped) and conversion in (-1, ord("s")) and text_parts(spec) == ("",):
         return value
-    return Gap(source_of(unknown, node), shows_number(value, conversion, spec))
+    is_number = shows_number(value, conversion, spec)
+    return Gap(source_of(unknown, node), is_number, has_own_sql=not is_number and has_own_sql(value))
 
 
 def shows_number(value, conversion, spec):

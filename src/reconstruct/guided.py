@@ -46,7 +46,7 @@ class GuidedFlow(Flow):
         self.guide = guide
         self.stops = set().union(*(guide.scope.mentions[name] for name in [*names - guide.names, "*"]))
         self.places = sorted(map(place_of, self.stops))
-        super().__init__(guide.scope, names, guide.evaluate_in)
+        super().__init__(guide.scope, names, guide.evaluate_in, guide.unfollowed)
 
     def run_scope(self):
         self.positions, self.timeline = sorted(set(map(self.scope.position_of, self.stops))), []

@@ -103,6 +103,7 @@ class Function:
 @dataclass(frozen=True)
 class Unknown:
     source: ast.AST | None = field(default=None, compare=False)  # the code to blame in a report
+    has_own_sql: bool = False  # see `own_sql`, which only the search for gaps uses
 
 
 @dataclass(frozen=True)
@@ -127,6 +128,7 @@ class Gap(NamedTuple):
     source: ast.AST
     is_number: bool = False
     sample: str = ""  # see `marks`
+    has_own_sql: bool = False
 
 
 @dataclass(frozen=True)
@@ -191,6 +193,16 @@ def parts_of(value):
         case Mapping(pairs):
             return [item for _, item in pairs]
     return []
+
+
+def has_own_sql(value):
+    """Whether some part of it that isn't known hides the application's own SQL."""
+    match value:
+        case Unknown():
+            return value.has_own_sql
+        case Gapped(parts=parts):
+            return any(gap.has_own_sql for gap in parts[1::2])
+    return any(map(has_own_sql, parts_of(value)))
 
 
 def size_of(value):
