@@ -977,3 +977,11 @@ test "SQL that joins a gap, or that a loop adds to it, isn't quoted text" with s
     """
   expect_report("impact --change parcelas.area", one_table, code, 0, expected)
 }
+
+test "both of check's counts have commas" with scenarios {
+  with_registry(() => {
+    write_file("a.py", "c.execute(q)\n".repeat(1001))
+    expect run_command("check -l tablas.sql a.py").stdout.lines()[0]
+      == "Found 1,001 queries, 1,001 with problems."
+  })
+}

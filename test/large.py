@@ -42,4 +42,4 @@ def run(exit_code, *arguments):
 assert run(0, "map").count("\n  reads ") == 3001 * 100 + 3000
 impact = run(0, "impact", "-c", "t0.c99")
 assert impact.startswith("Changing t0.c99 affects 3,001 functions, with 3,004 queries unchecked.")
-assert run(1, "check").startswith("Found 9,005 queries, 3004 with problems.")
+assert run(1, "check").startswith("Found 9,005 queries, 3,004 with problems.")
