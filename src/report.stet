@@ -144,7 +144,7 @@ pub fn problem_list(queries: [Query]) -> Text {
 
   problems = queries.count(query => query.has_problem())
   paragraphs([
-    "Found {queries.size.with_noun("query", "queries")}, {problems} with problems.\n",
+    "Found {queries.size.with_noun("query", "queries")}, {problems.with_commas()} with problems.\n",
     mismatch_section(queries),
     uncounted_section(queries),
     pasted_section(queries),
