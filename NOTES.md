@@ -1,14 +1,15 @@
 # Notes
 
 ## Open questions
-- Should a helper that uses `executemany` have its callers' rows checked? Their reports were to stay as they are, and those take each row for one argument. So by rule 5 its own call is still reported, and `check` exits with 1.
+- Should a constant that's built in two steps have just its finished text if it's imported, or read as `self.SQL`? For now it has both texts there, since other answers were to stay as they are, so correct code can get a mismatch.
+- Is SQLite's `?1` a style of its own? It's a placeholder, but not one of the six forms that the owner named. For now it is.
 
 ## Rules that must always hold
-1. A function that reads or writes a column is on that column's impact list, and one that has nothing to do with it isn't listed as affected.
-2. A query that can't be reconstructed or parsed is on every impact list, as unchecked.
+1. A function that reads or writes a column is on that column's impact list, as affected or unchecked, and one that has nothing to do with it isn't listed as affected. This holds within the limits that README.md gives.
+2. A query that can't be reconstructed or parsed is on every impact list, as unchecked, within the limits that README.md gives.
 3. A query that selects every column counts as reading each one.
 4. An ambiguous column name is reported with all its candidates, and is never settled by a guess.
-5. A call that passes more or fewer arguments than its query has placeholders is never passed as correct. Nor is one with a positional argument that has no placeholder, or with a row that doesn't fit.
+5. A call that passes more or fewer arguments than its query has placeholders is never passed as correct. Nor is one with a positional argument that has no placeholder, or an `executemany` with a row that doesn't fit.
 6. The application is only read. None of it is run or changed.
 7. A function that hands SQL to an unknown call is listed for it, whatever other functions do with the same SQL. This holds within the limits that README.md gives.
 8. Looking for unknown calls never changes what's reported for a known call.
@@ -23,7 +24,7 @@
 ## Other rules
 ### Databases
 No one database or driver is assumed. These cases depend on one.
-- A read is missed in MySQL's `id--area`, in SQLite's `ON` that names a later table's column which an outer query has too, and in PostgreSQL's `to_json(p)` if `p` also names an item of the select list. So is a column that a layout defines inside `/*! … */`.
+- A read is missed in MySQL's `id--area`, in Firebird's `SELECT FIRST (5) area`, in SQLite's `ON` that names a later table's column which an outer query has too, and in PostgreSQL's `to_json(p)` if `p` also names an item of the select list. So is a column that a layout defines inside `/*! … */`.
 - MySQL's `VALUES(area)` counts as a read, its `DELETE FROM t USING t JOIN …` has ambiguous names, and an alias in `HAVING` also reads an outer column of that name.
 - `id = %s AND nombre LIKE 'a%'` passes `check`, though some drivers need `%%` there.
 - Only `executemany` is taken to have rows. For any other call, each tuple in `[(1, 2), (3,)]` is one argument, though SQLAlchemy takes it for a row.
@@ -36,7 +37,7 @@ No one database or driver is assumed. These cases depend on one.
 - A query that names something outside the layout is unchecked, since that may be a view over the column that changes.
 - Names are compared and printed in lower case, even quoted ones. A schema, as in `catastro.parcelas`, is ignored, so a layout with two tables of one name is refused.
 - An unquoted word that starts with digits is a name, as `2do_apellido` and `1AND` are, unless all of it is a number, such as `1e3`, `0x1F`, `0o17`, `0b101` or `1_000`.
-- A layout is refused if it gets columns from `LIKE`, `INHERITS`, `AS SELECT` or `ALTER TABLE`. Its other statements, including views, are passed over.
+- A layout is refused if it gets columns from `LIKE`, `INHERITS`, `AS SELECT`, `PARTITION OF` or `ALTER TABLE`. Its other statements, including views and `ALTER FOREIGN TABLE`, are passed over, within the limits that README.md gives.
 - A table that's dropped and then created as a view is a view, and isn't in the layout. One that's only dropped, or only shares a view's name, stays in it.
 - In a layout, `#` is an operator in `#>`, and inside the parentheses of a `CHECK`, a `DEFAULT` or a generated column's expression, as in `DEFAULT abs(1 # 2)`. Elsewhere it starts a comment.
 - A layout is refused if such a comment comes after `DEFAULT` in the same column's definition, or after `ALTER TABLE`'s `SET DEFAULT`, and there's a comma later on its line. So is one whose statement has a `)` too many after a `#` that's in an expression or follows `DEFAULT`.
@@ -60,12 +61,13 @@ No one database or driver is assumed. These cases depend on one.
 - Each row of an `executemany` is checked, whether it's a tuple, a list or a dict, and the first that doesn't fit gives the mismatch. The call is uncounted if it has no rows, if one can't be counted, or if they aren't all alike and their number or shapes depend on a condition, for one query.
 
 ### Python
-- A call counts as one query, which does all that any of its variants does. Both sides of a condition are taken to be possible, unless it just tests a variable that the query is built from.
-- A query has a gap where it depends on a parameter, on an unknown function's result, on a list that other code could change, or on a variable that a loop, a `try` or a `with` may have left half changed. So does one where it has over 1,024 variants. SQL nested over 500 deep is unchecked.
+- A call counts as one query, which does all that any of its variants does. Both sides of a condition are taken to be possible. One that just tests a variable that the query is built from only rules a side out if the `if`, or a statement around it, changes such a variable too.
+- A list, set or dict comprehension, or a class's body, sees the values that an outer variable has where it's written. A function, a lambda or a generator sees those and any later ones. An import or `self.NAME` sees every value that the variable ever has.
+- A query has a gap where it depends on a parameter, on an unknown function's result, on a list that other code could change (unless it gets that by `import *`), or on a variable that a loop, a `try` or a `with` may have left half changed. So does one where it has over 1,024 variants. SQL nested over 500 deep is unchecked.
 - A value isn't followed past 10 million characters, or about 100,000 items.
 - A query that goes through the application's own `text`, `dedent` or `str` keeps its uses, and is unchecked too. So does one that uses an annotated variable of a class with a base, since that may only be a field's default.
-- A function that passes `execute` on is only listed for that if it has no other unchecked query.
-- An import is followed if just one of the given files fits its name, counting those that can't be read or parsed. `self.NAME` is followed if its class has no subclass or decorator, and nothing assigns to `.NAME`.
+- A function that passes `execute` on is only listed for that if it's written after a dot, and the function has no other unchecked query.
+- An import is followed if just one file's path, as it was given, fits its name, counting those that can't be read or parsed. `self.NAME` and `cls.NAME` are looked up in the class that they're written in, if that has no subclass or decorator, and nothing assigns to `.NAME`.
 - In a folder, the `.py` and `.pyw` files are read, apart from names that start with a dot. A link to a folder, or one that can't be followed, is unchecked. A file that's reached twice is read once.
 - Code outside any function is listed as `<module>` or under its class, and a whole file as `<file>`.
 
@@ -93,8 +95,8 @@ README.md says when a helper's own call is left out.
 - The arguments are the parameter after the SQL, or else `*args` if it's spread again, or else a keyword-only parameter. So `correr(sql, commit=False)` drops what its callers give, and its `execute(sql)` is reported.
 - Empty arguments are `None`, `()`, `[]` or `{}`, written in the helper. It may tell that the caller gave none by their truth or their `len`, or by comparing them with `None`.
 - `tuple(valores)` and `list(valores)` change the arguments, since they'd turn a dict into its keys. So may any call that's given them first, except a known call, a logger's method, `dumps` or a built-in such as `len` or `print`.
-- An `executemany` in a helper is reported, since its callers' rows aren't checked one by one.
-- All of a helper's calls are reported if it's imported under a name that `--helper` doesn't give, if its bare name is passed on, as in `map(consultar, lista)`, if it's used as in `db.consultar.delay(sql)`, or if it has one of the application's own decorators. They are too if a caller's keyword, such as `params`, is taken for the SQL or the arguments but goes to another parameter.
+- An `executemany` in a helper is reported, and its callers' rows aren't checked.
+- All of a helper's calls are reported if it's imported under a name that `--helper` doesn't give, if its bare name is passed on, as in `map(consultar, lista)`, if it's used as in `db.consultar.delay(sql)`, or if it has a decorator that's named like one of the application's own functions or classes. They are too if a caller's keyword, such as `params`, is taken for the SQL or the arguments but goes to another parameter.
 - Once its own calls are left out, a helper is listed for untraced SQL, or for passing `execute` on, like any other function.
 
 ### Unknown calls

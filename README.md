@@ -42,7 +42,7 @@ A helper's **own call**, such as the `cur.execute(sql, valores)` inside it, is l
 
 - It has to hand on the SQL and the arguments that the helper was given. The SQL is the first parameter, whatever that's named, or a method's first after `self` or `cls`.
 - The helper may have several such calls, in a `with`, a `try` or an `if`. It may log the SQL, supply empty arguments where the caller gave none, or call another helper that `--helper` names.
-- A call is still reported if the helper may have changed the SQL, or changed or dropped the arguments, or if it's an `executemany`. So is one whose helper may have callers that aren't seen, as after `from db import consultar as q`. NOTES.md has the finer rules.
+- A call is still reported if the helper may have changed the SQL, or changed or dropped the arguments, or if it's an `executemany`. So is one whose helper may have callers that aren't seen, as after `from db import consultar as q`. "What can still go unseen" has the exceptions, and NOTES.md the finer rules.
 
 The exit code is 1 if `check` finds a problem, 2 if the options, the layout or a named path can't be used, and otherwise 0.
 
@@ -77,13 +77,21 @@ A string that looks like SQL, and isn't traced to any call, is listed where it's
 ## What can still go unseen
 
 - SQL that's carried in by pasted text or a page bound. Only `check` lists those queries, and `map` and `impact` take them as checked.
-- A helper's callers that use `getattr` or are in files that weren't given, and what another library's decorator does to a helper's SQL.
+- Your own SQL in such text, if no one separator or loop gives it both a single quote and a letter. So it's missed if it's added by `replace`, by `*`, before the loop, or by a `join` whose quotes are in its items. It is too if it comes through a parameter or a function's result, or if the loop adds it to an attribute or a dict, or by a method other than `append` and `extend`.
+- A helper's callers that use `getattr`, call an object whose `__call__` is the helper, or are in files that weren't given.
+- What a decorator does to a helper's SQL, if it's another library's, or is yours but was assigned or imported under a new name.
+- A known call that's imported by name and then passed on or renamed, as in `partial(read_sql, con=con)`, if its SQL isn't seen either.
+- A change to a list or a dict by a file that gets it from `import *`.
+- The right module, if the only given path that fits an import is another file's. That may be an old copy inside a package that's given as `.`, or a `tests/config.py` when the real one wasn't given.
+- The right class, if a parameter named `cls` is another class, or another class borrows a method. `cls` and `self` are taken for the class that they're written in.
+- A script in a given folder whose name doesn't end in `.py` or `.pyw`.
+- What a view reads, if a table in the layout has its name, even in another schema. A stand-in table is only left out if it's dropped and then created as a view, outside `/*! … */`.
 - What an ORM, a trigger or a stored function does, and a variable that's changed by reflection, such as `setattr`.
 - A column that's only reached through a generated column, a partition or a cascading foreign key.
-- What only one database takes for a column, as MySQL does in `id--area`. NOTES.md lists these.
+- What only one database takes for a column, as MySQL does in `id--area`, and Firebird in `SELECT FIRST (5) area`. NOTES.md lists these.
 - A layout's column that's hidden by a `#` that was meant the other way, as by apostrophes in two MySQL comments inside the parentheses of `CHECK`s, where `#` is an operator. NOTES.md says how `#` is read.
 - A subclass of a class that a function was given or returns, a change to a list by your own `join` or `format`, and what a file's relative imports mean in a second folder that links to it.
-- An unknown call whose SQL doesn't look like SQL. It has to start with `SELECT`, `UPDATE` or `TRUNCATE` in capitals, or in any case with `select … from`, `update … set`, `delete from`, `with … as (`, or `insert`, `replace` or `merge` and `into`. So `CALL medir()` is missed, and so are bytes.
+- An unknown call whose SQL doesn't look like SQL. It has to start with `SELECT`, `UPDATE` or `TRUNCATE` in capitals, or in any case with `select … from`, `update … set`, `delete from`, `with … as (`, or `insert`, `replace` or `merge` and `into`. So `CALL`, `COPY` and `CREATE VIEW` are missed, and so are bytes.
 - One where something unknown comes before that much is seen, as in `prefijo + MEDIR` or `f"select {campos} from parcelas"`, or whose first word is made by `replace`, by cutting a longer word, or from three or more pieces. The same goes if `strip` or `replace` takes away what's before that word, and the rest of the literal doesn't look like SQL by itself.
 - One whose SQL arrives by a way that isn't followed, such as a parameter, a function's result, a file, an object's attribute, `import *`, or a list or dict that other code could change.
 - One that's given its SQL inside a list or a dict, as in `enviar([MEDIR])`.
@@ -92,6 +100,30 @@ A string that looks like SQL, and isn't traced to any call, is listed where it's
 
 In those cases the string may be listed where it's written, but don't count on it. It isn't if it was traced to some other call, or if the function that it's written in has an unchecked known call.
 
+## Where `check` can be wrong
+
+It exits with 0 for these, though they may fail:
+
+- Wrong arguments that it only lists as uncounted. Those include a list variable or `valores=(z,)` that's given to a helper, `dict(z=z)`, a list whose length depends on a condition, and a tuple with over ten conditional items.
+- `id = %s AND zona LIKE 'a%'`, where some drivers need `%%`.
+- A row that doesn't fit, in any call but `executemany`, such as `exec_driver_sql` or a helper.
+- An `INSERT` whose columns and values differ in number.
+- A name in `ORDER BY` that only SQLite finds ambiguous, as `id` is after `SELECT p.id` in a join.
+
+It exits with 1 for these, though they're correct, and there's no way to accept a line:
+
+- Text that only looks like SQL, as in `print("Select a parcel from the list")`, and harmless SQL outside the subset, such as a `PRAGMA`.
+- A query that's guarded by a test of what it's built from, such as `if not sets: return`, or by an earlier test that's repeated.
+- SQL that's built in two steps, and is then imported, read as `self.SQL`, or used by a function that's defined above the last step. The unfinished text is checked too.
+- A list of rows for SQLAlchemy's `execute`, or a list that's one argument of asyncpg's.
+
+## Layouts that are misread or refused
+
+- A column that `ALTER FOREIGN TABLE` adds is missed.
+- `KEY por_zona (zona)` is taken for a column named `key` if it comes before `zona`.
+- MySQL's `DELIMITER $$` is taken for a quote, which can hide a table or get the layout refused.
+- SQLite's `.schema` is refused if it has an FTS5 table, and so is `CREATE TABLE … PARTITION OF`.
+
 ## Time and memory
 
 A function with a thousand queries, or a few thousand appends to one list, takes about a second.
@@ -99,6 +131,9 @@ A function with a thousand queries, or a few thousand appends to one list, takes
 - One huge operation on a text, such as a `replace` or a format with a vast width, can use much memory.
 - A partly known text that grows to megabytes, and is then given to an unknown call, can take about a minute.
 - A thousand queries that each have their own variable can still take from ten seconds to minutes, if each sets `sql` under its own `if`, or if they're all in one block, such as a `with`, and each also gives its SQL and that variable to an unknown call.
+- Two thousand queries take minutes if they're a module's constants that are all set under one `if`.
+- So do those in a module's dict that's filled one key at a time, below the functions that use it. They're unchecked too.
+- A pasted text that one loop hands through 600 variables takes about half a minute.
 
 ## What's proved
 
@@ -150,6 +185,8 @@ Reading the options, the layout and the files, finding placeholders and parsing 
 | percent.py | the same for `%s` and `%(name)s`, with what Python's `%` says |
 | rows.py | the row that `check` blames in an `executemany`, with the first that SQLite refuses |
 | pasted.py | the reports on queries with gaps, with those on the SQL that they really run |
+| own_sql.py | the joined and looped texts in quotes that are unchecked, with those that really hide a column |
+| nested.py | the texts that are found in comprehensions, functions and the like, with those that they really run |
 | helpers.py | the helpers' own calls that are left out, with those that really ran just what the caller gave |
 | keywords.py | the map, with SQLite, for a column that's named after each of the parser's words |
 | overrides.py | an impact list, with what a package really selects when other code replaces a piece of its query |

@@ -1,5 +1,7 @@
 # Reviews
 
+Bugs 3, 4 and 5 of the first review, and 1 and 5 of the second, have been fixed. So has the first's bug 7, if the functions come after the dict is filled. README.md gives the other bugs and gaps as limits.
+
 ## 2027-01-08, of commit 798bd97
 I read the Stet half and most of the Python half, and ran the built command on small applications: helpers, queries that are built under conditions, shared constants, subclasses, placeholders, and odd SQL and layouts. I also tried overlapping paths, two modules of one name, links, a Latin-1 file, files cut short and a piped layout, which were all handled. So were 30,000 queries (6 s), a script of 50,000 statements and the top of Python's own library. Nothing panicked. For bugs 1, 2, 3, 5 and 6, I ran the application on SQLite to see what it really does.
 
