@@ -48,10 +48,10 @@ The exit code is 1 if `check` finds a problem, 2 if the options, the layout or a
 
 ## What it understands
 
-- **Calls:** `execute`, `executemany`, `executescript`, `exec_driver_sql`, `read_sql` and `read_sql_query`.
+- **Calls:** `execute`, `executemany`, `executescript`, `exec_driver_sql`, `read_sql` and `read_sql_query`. `callproc`, `copy_expert`, `copy_from`, `copy_to`, `read_sql_table` and `to_sql` are known calls too, but are always unchecked.
 - **Python:** literals, `+`, `%`, f-strings, `format`, `join` and the like; variables, lists and dicts that are built up under conditions; and the constants of modules and classes, even imported ones.
 - **SQL:** `SELECT`, `INSERT`, `UPDATE`, `DELETE` and `TRUNCATE`, with aliases, joins, subqueries, `UNION`, `WITH`, upserts and `RETURNING`.
-- **Placeholders:** `?`, `%s`, `$1`, `:1`, `:name` and `%(name)s`. Each is a style, and a query can only have one.
+- **Placeholders:** `?`, `%s`, `$1`, `:1`, `?1`, `:name` and `%(name)s`. Each is a style, and a query can only have one.
 
 A **gap** is a part of a query that can't be worked out. If all its gaps are **values**, a query is checked like any other. There are four kinds:
 
@@ -87,8 +87,8 @@ A string that looks like SQL, and isn't traced to any call, is listed where it's
 - A script in a given folder whose name doesn't end in `.py` or `.pyw`.
 - What a view reads, if a table in the layout has its name, even in another schema. A stand-in table is only left out if it's dropped and then created as a view, outside `/*! … */`.
 - What an ORM, a trigger or a stored function does, and a variable that's changed by reflection, such as `setattr`.
-- A column that's only reached through a generated column, a partition or a cascading foreign key.
-- What only one database takes for a column, as MySQL does in `id--area`, and Firebird in `SELECT FIRST (5) area`. NOTES.md lists these.
+- A column that's only reached through a generated column, a partition or a cascading foreign key. A query that only reads a partition of `parcelas`, or a column that's generated from `area`, isn't on the list for `parcelas.area`.
+- What only one database takes for a column. A read is missed in MySQL's `id--area`, in Firebird's `SELECT FIRST (5) area`, in SQLite's `ON` that names a later table's column which an outer query has too, and in PostgreSQL's `to_json(p)` if `p` also names an item of the select list. So is a column that a layout defines inside `/*! … */`.
 - A layout's column that's hidden by a `#` that was meant the other way, as by apostrophes in two MySQL comments inside the parentheses of `CHECK`s, where `#` is an operator. NOTES.md says how `#` is read.
 - A subclass of a class that a function was given or returns, a change to a list by your own `join` or `format`, and what a file's relative imports mean in a second folder that links to it.
 - An unknown call whose SQL doesn't look like SQL. It has to start with `SELECT`, `UPDATE` or `TRUNCATE` in capitals, or in any case with `select … from`, `update … set`, `delete from`, `with … as (`, or `insert`, `replace` or `merge` and `into`. So `CALL`, `COPY` and `CREATE VIEW` are missed, and so are bytes.
@@ -106,7 +106,7 @@ It exits with 0 for these, though they may fail:
 
 - Wrong arguments that it only lists as uncounted. Those include a list variable or `valores=(z,)` that's given to a helper, `dict(z=z)`, a list whose length depends on a condition, and a tuple with over ten conditional items.
 - `id = %s AND zona LIKE 'a%'`, where some drivers need `%%`.
-- A row that doesn't fit, in any call but `executemany`, such as `exec_driver_sql` or a helper.
+- A row that doesn't fit, in any call but `executemany`, such as `exec_driver_sql` or a helper. There each tuple in `[(1, 2), (3,)]` is one argument.
 - An `INSERT` whose columns and values differ in number.
 - A name in `ORDER BY` that only SQLite finds ambiguous, as `id` is after `SELECT p.id` in a join.
 
@@ -114,7 +114,7 @@ It exits with 1 for these, though they're correct, and there's no way to accept 
 
 - Text that only looks like SQL, as in `print("Select a parcel from the list")`, and harmless SQL outside the subset, such as a `PRAGMA`.
 - A query that's guarded by a test of what it's built from, such as `if not sets: return`, or by an earlier test that's repeated.
-- SQL that's built in two steps, and is then imported, read as `self.SQL`, or used by a function that's defined above the last step. The unfinished text is checked too.
+- SQL that's built in two steps, and is then imported, read as `self.SQL`, or used by a function that's defined above the last step. The unfinished text is checked too, since those see every value that the variable ever has.
 - A list of rows for SQLAlchemy's `execute`, or a list that's one argument of asyncpg's.
 
 ## Layouts that are misread or refused
@@ -122,7 +122,8 @@ It exits with 1 for these, though they're correct, and there's no way to accept 
 - A column that `ALTER FOREIGN TABLE` adds is missed.
 - `KEY por_zona (zona)` is taken for a column named `key` if it comes before `zona`.
 - MySQL's `DELIMITER $$` is taken for a quote, which can hide a table or get the layout refused.
-- SQLite's `.schema` is refused if it has an FTS5 table, and so is `CREATE TABLE … PARTITION OF`.
+- SQLite's `.schema` is refused if it has an FTS5 table.
+- A layout is refused if it gets columns from `LIKE`, `INHERITS`, `AS SELECT`, `PARTITION OF` or `ALTER TABLE`.
 
 ## Time and memory
 
