@@ -170,12 +170,29 @@ test "input that can't be used is refused" with scenarios {
 
 const untraced = "looks like SQL, but wasn't traced to a database call"
 
-fn expect_impact_on_area(code: Str, expected: Str) {
-  with_registry(() => {
-    write_file("a.py", code)
-    expect run_command("impact -l tablas.sql -c parcelas.area a.py")
-      == CommandResult { stdout: "{expected}\n" }
+// Runs a command on a.py, which holds the code, and on any other files. The layout is in t.sql.
+fn run_on(
+  code: Str,
+  command: Str,
+  tables: Str = registry_sql,
+  others: [(Str, Str)] = [],
+) -> CommandResult {
+  var outcome: CommandResult? = none
+  scenarios.run(main, autostart: false, files: [("t.sql", tables), ("a.py", code)], () => {
+    var line = "{command} --layout t.sql a.py"
+    for (name, contents) in others {
+      write_file(name, contents)
+      line.add(" {name}")
+    }
+
+    outcome = run_command(line)
   })
+
+  outcome else panic("the scene was run")
+}
+
+fn printed(lines: Str, exit_code: u8 = 0) -> CommandResult {
+  CommandResult { exit_code, stdout: "{lines}\n" }
 }
 
 test "an unknown call is listed though another function runs the same SQL" with scenarios {
@@ -195,7 +212,7 @@ test "an unknown call is listed though another function runs the same SQL" with 
     Unchecked
       a.py:5 lote: {untraced}
     """
-  expect_impact_on_area(code, expected)
+  expect run_on(code, "impact -c parcelas.area") == printed(expected)
 }
 
 test "an unknown call is listed though its function has another unchecked query" with scenarios {
@@ -211,7 +228,7 @@ test "an unknown call is listed though its function has another unchecked query"
       a.py:2 cerrar: can't be reconstructed: it depends on `tabla`
       a.py:3 cerrar: {untraced}
     """
-  expect_impact_on_area(code, expected)
+  expect run_on(code, "impact -c parcelas.area") == printed(expected)
 }
 
 const informe_py = """
@@ -228,7 +245,7 @@ test "an unknown call is listed though no piece of its SQL looks like SQL" with 
     Unchecked
       a.py:4 informe: {untraced}
     """
-  expect_impact_on_area(informe_py, expected)
+  expect run_on(informe_py, "impact -c parcelas.area") == printed(expected)
 }
 
 test "a helper isn't an unknown call" with scenarios {
@@ -237,13 +254,8 @@ test "a helper isn't an unknown call" with scenarios {
 
     Affected
       a.py:4 informe: reads parcelas.area
-
     """
-  with_registry(() => {
-    write_file("a.py", informe_py)
-    expect run_command("impact -l tablas.sql -c parcelas.area --helper traer a.py")
-      == CommandResult { stdout: expected }
-  })
+  expect run_on(informe_py, "impact -c parcelas.area --helper traer") == printed(expected)
 }
 
 test "a query that's built, logged and run is listed once" with scenarios {
@@ -272,7 +284,7 @@ test "a query that's built, logged and run is listed once" with scenarios {
       a.py:11 exportar: can't be reconstructed: it depends on `tabla`
       a.py:13 pagina: can't be reconstructed: it depends on `paginar('SELECT id FROM parcelas')`
     """
-  expect_impact_on_area(code, expected)
+  expect run_on(code, "impact -c parcelas.area") == printed(expected)
 }
 
 test "every command lists an unknown call" with scenarios {
@@ -316,13 +328,7 @@ test "a candidate is only marked as one if the query doesn't use it for certain"
   })
 }
 
-fn expect_map_of_every_column(layout_sql: Str, expected: CommandResult) {
-  with_registry(() => {
-    write_file("t.sql", layout_sql)
-    write_file("a.py", "def todo(cur):\n    cur.execute('SELECT * FROM parcelas')")
-    expect run_command("map --layout t.sql a.py") == expected
-  })
-}
+const todo_py = "def todo(cur):\n    cur.execute('SELECT * FROM parcelas')"
 
 fn all_read(columns: [Str]) -> CommandResult {
   sections = columns.map(column => "parcelas.{column}\n  reads     a.py:2 todo\n")
@@ -340,7 +346,7 @@ test "# is an operator in the parentheses of a layout's expression" with scenari
         CONSTRAINT uno CHECK (((id # marcas) = 1))
     );
     """
-  expect_map_of_every_column(sql, all_read(["id", "marcas", "zona", "clave", "area"]))
+  expect run_on(todo_py, "map", sql) == all_read(["id", "marcas", "zona", "clave", "area"])
 }
 
 test "# starts a comment elsewhere in a layout" with scenarios {
@@ -352,7 +358,7 @@ test "# starts a comment elsewhere in a layout" with scenarios {
         , area numeric DEFAULT 0 # en metros
     );
     """
-  expect_map_of_every_column(sql, all_read(["id", "zona", "area"]))
+  expect run_on(todo_py, "map", sql) == all_read(["id", "zona", "area"])
 }
 
 test "a layout is refused if its # could be either" with scenarios {
@@ -365,15 +371,7 @@ test "a layout is refused if its # could be either" with scenarios {
     );
     """
   message = "# may be an operator or a comment here, so use parentheses or --"
-  expect_map_of_every_column(sql, refusal("t.sql:3: {message}"))
-}
-
-fn expect_check(code: Str, exit_code: u8, expected: Str) {
-  with_registry(() => {
-    write_file("a.py", code)
-    expect run_command("check -l tablas.sql a.py")
-      == CommandResult { exit_code, stdout: "{expected}\n" }
-  })
+  expect run_on(todo_py, "map", sql) == refusal("t.sql:3: {message}")
 }
 
 test "a skipped number is a mismatch" with scenarios {
@@ -395,7 +393,7 @@ test "a skipped number is a mismatch" with scenarios {
       a.py:4 buscar: no placeholder for argument 1
       a.py:6 corta: 3 placeholders, but 2 arguments
     """
-  expect_check(code, 1, expected)
+  expect run_on(code, "check") == printed(expected, exit_code: 1)
 }
 
 test "the first row that doesn't fit gives the mismatch" with scenarios {
@@ -412,7 +410,7 @@ test "the first row that doesn't fit gives the mismatch" with scenarios {
       a.py:2 lote: 2 placeholders, but 1 argument
       a.py:4 nombres: no argument for i
     """
-  expect_check(code, 1, expected)
+  expect run_on(code, "check") == printed(expected, exit_code: 1)
 }
 
 test "rows are correct if they all fit, and uncounted if one can't be counted" with scenarios {
@@ -431,22 +429,13 @@ test "rows are correct if they all fit, and uncounted if one can't be counted" w
       a.py:4 mezcla
       a.py:6 suelto
     """
-  expect_check(code, 0, expected)
+  expect run_on(code, "check") == printed(expected)
 }
 
 const one_table = "CREATE TABLE parcelas (id int, area numeric, zona text);"
 
 const two_tables =
   "{one_table} CREATE TABLE titulares (id int, dni text, nombre text, parcela_id int);"
-
-fn expect_report(command: Str, tables: Str, code: Str, exit_code: u8, expected: Str) {
-  with_registry(() => {
-    write_file("t.sql", tables)
-    write_file("a.py", code)
-    expect run_command("{command} --layout t.sql a.py")
-      == CommandResult { exit_code, stdout: "{expected}\n" }
-  })
-}
 
 test "a query with quoted text pasted in is checked" with scenarios {
   code = """
@@ -467,13 +456,8 @@ test "a query with quoted text pasted in is checked" with scenarios {
       a.py:4 buscar: reads titulares.nombre
       a.py:6 corregir: writes titulares.nombre
     """
-  expect_report(
-    "impact --change titulares.nombre --helper consultar",
-    two_tables,
-    code,
-    0,
-    expected,
-  )
+  expect run_on(code, "impact --change titulares.nombre --helper consultar", two_tables)
+    == printed(expected)
 }
 
 test "check lists the values that it took on trust" with scenarios {
@@ -505,7 +489,7 @@ test "check lists the values that it took on trust" with scenarios {
     Ambiguous names
       a.py:8 cruce: id may be parcelas.id or titulares.id
     """
-  expect_report("check", two_tables, code, 1, expected)
+  expect run_on(code, "check", two_tables) == printed(expected, exit_code: 1)
 }
 
 test "a query with another gap can be both affected and unchecked" with scenarios {
@@ -536,7 +520,7 @@ test "a query with another gap can be both affected and unchecked" with scenario
       a.py:8 contar: can't be reconstructed: it depends on `filtro`
       a.py:10 exportar: can't be reconstructed: it depends on `tabla`
     """
-  expect_report("impact --change parcelas.area", one_table, code, 0, expected)
+  expect run_on(code, "impact --change parcelas.area", one_table) == printed(expected)
 }
 
 test "a gap in a name, a comment or a placeholder isn't a value" with scenarios {
@@ -568,7 +552,7 @@ test "a gap in a name, a comment or a placeholder isn't a value" with scenarios 
       a.py:12 propia: can't be reconstructed: it depends on `int(i)`
       a.py:14 abierta: can't be reconstructed: it depends on `resto`
     """
-  expect_report("check", one_table, code, 1, expected)
+  expect run_on(code, "check", one_table) == printed(expected, exit_code: 1)
 }
 
 test "once a query is checked, its function's other SQL is listed" with scenarios {
@@ -591,7 +575,7 @@ test "once a query is checked, its function's other SQL is listed" with scenario
       a.py:7 aplazar: looks like SQL, but wasn't traced to a database call
       a.py:10 pasar: can't be reconstructed: execute is passed on
     """
-  expect_report("impact --change parcelas.area", two_tables, code, 0, expected)
+  expect run_on(code, "impact --change parcelas.area", two_tables) == printed(expected)
 }
 
 test "each variant's gaps are judged by themselves" with scenarios {
@@ -615,7 +599,7 @@ test "each variant's gaps are judged by themselves" with scenarios {
     Unchecked
       a.py:7 buscar: can't be reconstructed: it depends on `filtro`
     """
-  expect_report("map", one_table, code, 0, expected)
+  expect run_on(code, "map", one_table) == printed(expected)
 }
 
 const numbers_py = """
@@ -644,7 +628,7 @@ test "numbers and lists of placeholders aren't problems" with scenarios {
       a.py:12 zonas
       a.py:14 alta
     """
-  expect_report("check", one_table, numbers_py, 0, expected)
+  expect run_on(numbers_py, "check", one_table) == printed(expected)
 }
 
 test "a query with numbers or lists of placeholders is on the map" with scenarios {
@@ -666,7 +650,7 @@ test "a query with numbers or lists of placeholders is on the map" with scenario
       reads     a.py:12 zonas
       writes    a.py:14 alta
     """
-  expect_report("map", one_table, numbers_py, 0, expected)
+  expect run_on(numbers_py, "map", one_table) == printed(expected)
 }
 
 const consultar_py = """
@@ -684,18 +668,9 @@ const fichas_py = """
       return consultar("SELECT DISTINCT zona FROM parcelas")
   """
 
-fn expect_report_with_db(command: Str, db: Str, code: Str, exit_code: u8, expected: Str) {
-  with_registry(() => {
-    write_file("t.sql", one_table)
-    write_file("db.py", db)
-    write_file("a.py", code)
-    expect run_command("{command} --layout t.sql --helper consultar a.py db.py")
-      == CommandResult { exit_code, stdout: "{expected}\n" }
-  })
-}
-
 test "check doesn't count a helper's own call" with scenarios {
-  expect_report_with_db("check", consultar_py, fichas_py, 0, "Found 2 queries, 0 with problems.")
+  expect run_on(fichas_py, "check --helper consultar", one_table, [("db.py", consultar_py)])
+    == printed("Found 2 queries, 0 with problems.")
 }
 
 test "a helper's own call isn't on an impact list" with scenarios {
@@ -705,7 +680,9 @@ test "a helper's own call isn't on an impact list" with scenarios {
     Affected
       a.py:3 ficha: reads parcelas.area
     """
-  expect_report_with_db("impact --change parcelas.area", consultar_py, fichas_py, 0, expected)
+  expect run_on(fichas_py, "impact --change parcelas.area --helper consultar", one_table, [
+    ("db.py", consultar_py),
+  ]) == printed(expected)
 }
 
 test "one helper may hand its SQL to another" with scenarios {
@@ -719,7 +696,8 @@ test "one helper may hand its SQL to another" with scenarios {
     def ficha(i):
         return una("SELECT area FROM parcelas WHERE id = %s", (i,))
     """
-  expect_report_with_db("check --helper una", db, code, 0, "Found 1 query, 0 with problems.")
+  expect run_on(code, "check --helper una --helper consultar", one_table, [("db.py", db)])
+    == printed("Found 1 query, 0 with problems.")
 }
 
 test "a function that isn't named as a helper is still reported" with scenarios {
@@ -734,7 +712,8 @@ test "a function that isn't named as a helper is still reported" with scenarios 
     Unchecked
       db.py:6 ejecutar: can't be reconstructed: it depends on `orden`
     """
-  expect_report_with_db("check", db, fichas_py, 1, expected)
+  expect run_on(fichas_py, "check --helper consultar", one_table, [("db.py", db)])
+    == printed(expected, exit_code: 1)
 }
 
 test "a method may log its SQL, and run it in a try and a with" with scenarios {
@@ -760,7 +739,7 @@ test "a method may log its SQL, and run it in a try and a with" with scenarios {
     Placeholders that don't match
       a.py:12 medir: 2 placeholders, but 1 argument
     """
-  expect_report("check --helper correr", one_table, code, 1, expected)
+  expect run_on(code, "check --helper correr", one_table) == printed(expected, exit_code: 1)
 }
 
 test "a helper's calls with and without arguments aren't on the map" with scenarios {
@@ -786,7 +765,7 @@ test "a helper's calls with and without arguments aren't on the map" with scenar
     parcelas.zona
       no known use
     """
-  expect_report_with_db("map", db, code, 0, expected)
+  expect run_on(code, "map --helper consultar", one_table, [("db.py", db)]) == printed(expected)
 }
 
 test "a stand-in table that becomes a view isn't in the layout" with scenarios {
@@ -816,13 +795,10 @@ test "a stand-in table that becomes a view isn't in the layout" with scenarios {
       a.py:1 mayores: the layout has no table grandes
       a.py:2 menores: the layout has no table chicas
     """
-  expect_report("impact --change parcelas.area", tables, code, 0, expected)
+  expect run_on(code, "impact --change parcelas.area", tables) == printed(expected)
 
-  with_registry(() => {
-    write_file("t.sql", tables)
-    expect run_command("impact --layout t.sql --change grandes.area app")
-      == refusal("the layout has no table or column grandes.area")
-  })
+  expect run_on(code, "impact --change grandes.area", tables)
+    == refusal("the layout has no table or column grandes.area")
 }
 
 test "a select list that starts with TOP and a parenthesis is unchecked" with scenarios {
@@ -846,7 +822,7 @@ test "a select list that starts with TOP and a parenthesis is unchecked" with sc
       a.py:2 distintas: can't be parsed: TOP isn't supported
       a.py:3 dentro: can't be parsed: TOP isn't supported
     """
-  expect_report("impact --change parcelas.area", tables, code, 0, expected)
+  expect run_on(code, "impact --change parcelas.area", tables) == printed(expected)
 }
 
 test "a name may start with digits" with scenarios {
@@ -872,7 +848,7 @@ test "a name may start with digits" with scenarios {
     titulares.cuota
       reads     a.py:4 numeros
     """
-  expect_report("map", tables, code, 0, expected)
+  expect run_on(code, "map", tables) == printed(expected)
 }
 
 test "two forms of placeholder in one query are a mismatch" with scenarios {
@@ -893,7 +869,7 @@ test "two forms of placeholder in one query are a mismatch" with scenarios {
       a.py:3 numeros: the placeholders mix styles
       a.py:4 lista: the placeholders mix styles
     """
-  expect_report("check", one_table, code, 1, expected)
+  expect run_on(code, "check", one_table) == printed(expected, exit_code: 1)
 }
 
 test "a comprehension and a later function see just the finished SQL" with scenarios {
@@ -920,7 +896,7 @@ test "a comprehension and a later function see just the finished SQL" with scena
     Placeholders that don't match
       a.py:15 sobra: 1 placeholder, but 2 arguments
     """
-  expect_report("check", one_table, code, 1, expected)
+  expect run_on(code, "check", one_table) == printed(expected, exit_code: 1)
 }
 
 test "a call that may run with an earlier or a later text has the uses of each" with scenarios {
@@ -947,7 +923,7 @@ test "a call that may run with an earlier or a later text has the uses of each" 
     parcelas.zona
       reads     a.py:9 tarde
     """
-  expect_report("map", one_table, code, 0, expected)
+  expect run_on(code, "map", one_table) == printed(expected)
 }
 
 test "SQL that joins a gap, or that a loop adds to it, isn't quoted text" with scenarios {
@@ -975,7 +951,7 @@ test "SQL that joins a gap, or that a loop adds to it, isn't quoted text" with s
       a.py:2 unir: can't be reconstructed: it depends on `xs`
       a.py:7 sumar: can't be reconstructed: it depends on `t`
     """
-  expect_report("impact --change parcelas.area", one_table, code, 0, expected)
+  expect run_on(code, "impact --change parcelas.area", one_table) == printed(expected)
 }
 
 test "both of check's counts have commas" with scenarios {
