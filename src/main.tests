@@ -1,5 +1,7 @@
-// These tests run the real main on a simulated machine.
+// These tests run the real main on a simulated machine. They cover the commands and their reports,
+// and main_tests/ has a file for each other topic.
 import server/scenarios { CommandResult, run_command, write_file }
+import ./main_tests/support { one_table, printed, refusal, run_on }
 import ./samples { registry_sql }
 
 const parcelas_py = """
@@ -46,10 +48,6 @@ const unchecked = """
     app/viejo/informes.py:6 exportar: can't be parsed: expected a query, but found "copy"
 
   """
-
-fn refusal(message: Str) -> CommandResult {
-  CommandResult { exit_code: 2, stderr: "colmap: {message}\n" }
-}
 
 test "the map lists who reads and writes each column" with scenarios {
   columns = """
@@ -165,144 +163,6 @@ test "input that can't be used is refused" with scenarios {
       == refusal("the layout has no table or column parcelas.aria")
     expect run_command("impact -l tablas.sql app").exit_code == 2
     expect run_command("map -l tablas.sql").exit_code == 2
-  })
-}
-
-const untraced = "looks like SQL, but wasn't traced to a database call"
-
-// Runs a command on a.py, which holds the code, and on any other files. The layout is in t.sql.
-fn run_on(
-  code: Str,
-  command: Str,
-  tables: Str = registry_sql,
-  others: [(Str, Str)] = [],
-) -> CommandResult {
-  var outcome: CommandResult? = none
-  scenarios.run(main, autostart: false, files: [("t.sql", tables), ("a.py", code)], () => {
-    var line = "{command} --layout t.sql a.py"
-    for (name, contents) in others {
-      write_file(name, contents)
-      line.add(" {name}")
-    }
-
-    outcome = run_command(line)
-  })
-
-  outcome else panic("the scene was run")
-}
-
-fn printed(lines: Str, exit_code: u8 = 0) -> CommandResult {
-  CommandResult { exit_code, stdout: "{lines}\n" }
-}
-
-test "an unknown call is listed though another function runs the same SQL" with scenarios {
-  code = """
-    MEDIR = "UPDATE parcelas SET area = %s WHERE id = %s"
-    def una(cur, a, i):
-        cur.execute(MEDIR, (a, i))
-    def lote(cur, filas):
-        enviar(cur, MEDIR, filas)
-    """
-  expected = """
-    Changing parcelas.area affects 1 function, with 1 query unchecked.
-
-    Affected
-      a.py:3 una: writes parcelas.area
-
-    Unchecked
-      a.py:5 lote: {untraced}
-    """
-  expect run_on(code, "impact -c parcelas.area") == printed(expected)
-}
-
-test "an unknown call is listed though its function has another unchecked query" with scenarios {
-  code = """
-    def cerrar(cur, tabla, filas):
-        cur.execute("SELECT id FROM " + tabla)
-        enviar(cur, "UPDATE parcelas SET area = %s", filas)
-    """
-  expected = """
-    Changing parcelas.area affects 0 functions, with 2 queries unchecked.
-
-    Unchecked
-      a.py:2 cerrar: can't be reconstructed: it depends on `tabla`
-      a.py:3 cerrar: {untraced}
-    """
-  expect run_on(code, "impact -c parcelas.area") == printed(expected)
-}
-
-const informe_py = """
-  def informe(cx):
-      q = "select area "
-      q += "from parcelas"
-      return cx.traer(q)
-  """
-
-test "an unknown call is listed though no piece of its SQL looks like SQL" with scenarios {
-  expected = """
-    Changing parcelas.area affects 0 functions, with 1 query unchecked.
-
-    Unchecked
-      a.py:4 informe: {untraced}
-    """
-  expect run_on(informe_py, "impact -c parcelas.area") == printed(expected)
-}
-
-test "a helper isn't an unknown call" with scenarios {
-  expected = """
-    Changing parcelas.area affects 1 function, with 0 queries unchecked.
-
-    Affected
-      a.py:4 informe: reads parcelas.area
-    """
-  expect run_on(informe_py, "impact -c parcelas.area --helper traer") == printed(expected)
-}
-
-test "a query that's built, logged and run is listed once" with scenarios {
-  code = """
-    def medir(cur):
-        partes = []
-        partes.append("SELECT area FROM parcelas")
-        q = " ".join(partes)
-        log.debug(q)
-        print("select a parcel")
-        cur.execute(q)
-    def exportar(cur, tabla):
-        q = "SELECT * FROM " + tabla
-        log.debug(q)
-        cur.execute(q)
-    def pagina(cur):
-        cur.execute(paginar("SELECT id FROM parcelas"))
-    """
-  expected = """
-    Changing parcelas.area affects 1 function, with 2 queries unchecked.
-
-    Affected
-      a.py:7 medir: reads parcelas.area
-
-    Unchecked
-      a.py:11 exportar: can't be reconstructed: it depends on `tabla`
-      a.py:13 pagina: can't be reconstructed: it depends on `paginar('SELECT id FROM parcelas')`
-    """
-  expect run_on(code, "impact -c parcelas.area") == printed(expected)
-}
-
-test "every command lists an unknown call" with scenarios {
-  fichas = """
-    from consultas import BASE
-    def todas(cur):
-        cur.execute(BASE)
-    def algunas(cx, filtro):
-        return cx.traer(consulta=BASE + " WHERE " + filtro)
-    """
-  listed = "\nUnchecked\n  web/fichas.py:5 algunas: {untraced}\n"
-  with_registry(() => {
-    write_file("web/consultas.py", "BASE = 'SELECT area FROM parcelas'")
-    write_file("web/fichas.py", fichas)
-    expect run_command("check -l tablas.sql web")
-      == CommandResult { exit_code: 1, stdout: "Found 2 queries, 1 with problems.\n{listed}" }
-    expect run_command("map -l tablas.sql web").stdout.ends_with(listed)
-    expect run_command("impact -l tablas.sql -c zonas web").stdout.ends_with(listed)
   })
 }
 
@@ -430,227 +290,6 @@ test "rows are correct if they all fit, and uncounted if one can't be counted" w
       a.py:6 suelto
     """
   expect run_on(code, "check") == printed(expected)
-}
-
-const one_table = "CREATE TABLE parcelas (id int, area numeric, zona text);"
-
-const two_tables =
-  "{one_table} CREATE TABLE titulares (id int, dni text, nombre text, parcela_id int);"
-
-test "a query with quoted text pasted in is checked" with scenarios {
-  code = """
-    def viejo(cur, dni):
-        cur.execute("SELECT nombre FROM titulares WHERE dni = '%s'" % dni)
-    def buscar(cur, texto):
-        cur.execute(f"SELECT dni FROM titulares WHERE nombre LIKE '%\{texto}%'")
-    def corregir(nuevo, dni):
-        consultar("UPDATE titulares SET nombre = '" + nuevo + "' WHERE dni = '\{}'".format(dni))
-    def ajena(cur, nombre):
-        cur.execute(f"SELECT area FROM parcelas WHERE zona = 'D''\{nombre}'")
-    """
-  expected = """
-    Changing titulares.nombre affects 3 functions, with 0 queries unchecked.
-
-    Affected
-      a.py:2 viejo: reads titulares.nombre
-      a.py:4 buscar: reads titulares.nombre
-      a.py:6 corregir: writes titulares.nombre
-    """
-  expect run_on(code, "impact --change titulares.nombre --helper consultar", two_tables)
-    == printed(expected)
-}
-
-test "check lists the values that it took on trust" with scenarios {
-  code = """
-    def buscar(cur, texto, dni, i):
-        cur.execute(f"SELECT id FROM titulares WHERE nombre = '\{texto}' AND dni IN ('\{dni}', '\{texto}') AND id > ?", (i,))
-    def sobra(cur, zona, a):
-        cur.execute(f"UPDATE parcelas SET area = ? WHERE zona = '\{zona}'", (a, zona))
-    def pagina(cur, n, desde, valores):
-        cur.execute(f"SELECT area FROM parcelas WHERE zona = ? LIMIT \{int(n)} OFFSET \{desde}", valores)
-    def cruce(cur, dni):
-        cur.execute("SELECT id FROM parcelas JOIN titulares ON parcela_id = parcelas.id WHERE dni = '%s'" % dni)
-    """
-  expected = """
-    Found 4 queries, 4 with problems.
-
-    Placeholders that don't match
-      a.py:4 sobra: 1 placeholder, but 2 arguments
-
-    Arguments that can't be counted
-      a.py:6 pagina
-
-    Values pasted into SQL
-      a.py:2 buscar: `texto`, `dni`
-      a.py:4 sobra: `zona`
-      a.py:6 pagina: `desde`
-      a.py:8 cruce: `dni`
-
-    Ambiguous names
-      a.py:8 cruce: id may be parcelas.id or titulares.id
-    """
-  expect run_on(code, "check", two_tables) == printed(expected, exit_code: 1)
-}
-
-test "a query with another gap can be both affected and unchecked" with scenarios {
-  code = """
-    def ordenar(cur, zona, orden):
-        cur.execute(f"SELECT area FROM parcelas WHERE zona = '\{zona}' ORDER BY \{orden}")
-    def medir(cur, x):
-        cur.execute("UPDATE parcelas SET area = 0 WHERE id = %s" % x)
-    def filtrar(cur, resto):
-        cur.execute("SELECT * FROM parcelas WHERE 1 = 1 " + resto)
-    def contar(cur, filtro):
-        cur.execute(f"SELECT id FROM parcelas WHERE \{filtro}")
-    def exportar(cur, tabla):
-        cur.execute(f"SELECT area FROM \{tabla} WHERE id = 1")
-    """
-  expected = """
-    Changing parcelas.area affects 3 functions, with 5 queries unchecked.
-
-    Affected
-      a.py:2 ordenar: may read parcelas.area
-      a.py:4 medir: may write parcelas.area
-      a.py:6 filtrar: may read parcelas.area
-
-    Unchecked
-      a.py:2 ordenar: can't be reconstructed: it depends on `orden`
-      a.py:4 medir: can't be reconstructed: it depends on `x`
-      a.py:6 filtrar: can't be reconstructed: it depends on `resto`
-      a.py:8 contar: can't be reconstructed: it depends on `filtro`
-      a.py:10 exportar: can't be reconstructed: it depends on `tabla`
-    """
-  expect run_on(code, "impact --change parcelas.area", one_table) == printed(expected)
-}
-
-test "a gap in a name, a comment or a placeholder isn't a value" with scenarios {
-  code = """
-    def archivo(cur, anio):
-        cur.execute("SELECT area FROM parcelas_%d" % anio)
-    def columna(cur, campo):
-        cur.execute(f'SELECT "\{campo}" FROM parcelas')
-    def anotada(cur, nota):
-        cur.execute(f"SELECT area /* '\{nota}' */ FROM parcelas")
-    def entre(cur, filtro):
-        cur.execute(f"SELECT id FROM parcelas WHERE zona = 'a' AND \{filtro} AND zona <> 'b'")
-    def numerada(cur, n):
-        cur.execute("SELECT area FROM parcelas WHERE id = $%d" % n, (1, 2))
-    def propia(cur, i, int):
-        cur.execute(f"SELECT area FROM parcelas WHERE id = \{int(i)}")
-    def abierta(cur, resto):
-        cur.execute("SELECT area FROM parcelas WHERE zona = '" + resto)
-    """
-  expected = """
-    Found 7 queries, 7 with problems.
-
-    Unchecked
-      a.py:2 archivo: can't be reconstructed: it depends on `anio`
-      a.py:4 columna: can't be reconstructed: it depends on `campo`
-      a.py:6 anotada: can't be reconstructed: it depends on `nota`
-      a.py:8 entre: can't be reconstructed: it depends on `filtro`
-      a.py:10 numerada: can't be reconstructed: it depends on `n`
-      a.py:12 propia: can't be reconstructed: it depends on `int(i)`
-      a.py:14 abierta: can't be reconstructed: it depends on `resto`
-    """
-  expect run_on(code, "check", one_table) == printed(expected, exit_code: 1)
-}
-
-test "once a query is checked, its function's other SQL is listed" with scenarios {
-  code = """
-    def anotar(cur, dni):
-        q = "SELECT nombre FROM titulares WHERE dni = '%s'" % dni
-        log.debug(q)
-        cur.execute(q)
-    def aplazar(cur, dni, tarea):
-        cur.execute("SELECT id FROM titulares WHERE dni = '%s'" % dni)
-        tarea.sql = "UPDATE parcelas SET area = 0"
-    def pasar(cur, i, sql):
-        cur.execute("SELECT dni FROM titulares WHERE id = %d" % i)
-        return partial(cur.execute, sql)
-    """
-  expected = """
-    Changing parcelas.area affects 0 functions, with 2 queries unchecked.
-
-    Unchecked
-      a.py:7 aplazar: looks like SQL, but wasn't traced to a database call
-      a.py:10 pasar: can't be reconstructed: execute is passed on
-    """
-  expect run_on(code, "impact --change parcelas.area", two_tables) == printed(expected)
-}
-
-test "each variant's gaps are judged by themselves" with scenarios {
-  code = """
-    def buscar(cur, zona, filtro, avanzada):
-        q = "SELECT id FROM parcelas"
-        if avanzada:
-            q += " WHERE area > 0 AND " + filtro
-        else:
-            q += " WHERE zona = '" + zona + "'"
-        cur.execute(q)
-    """
-  expected = """
-    parcelas.id
-      reads     a.py:7 buscar
-    parcelas.area
-      may read  a.py:7 buscar
-    parcelas.zona
-      reads     a.py:7 buscar
-
-    Unchecked
-      a.py:7 buscar: can't be reconstructed: it depends on `filtro`
-    """
-  expect run_on(code, "map", one_table) == printed(expected)
-}
-
-const numbers_py = """
-  def una(cur, i):
-      cur.execute("SELECT area FROM parcelas WHERE id = %d" % i)
-  def medir(cur, a, i):
-      cur.execute(f"UPDATE parcelas SET area = \{a:.2f} WHERE id = ?", (i,))
-  def sector(cur, z):
-      n = int(z)
-      cur.execute("SELECT id FROM parcelas WHERE zona = '" + str(n) + "'")
-  def varias(cur, ids):
-      marcas = ", ".join(["%s"] * len(ids))
-      cur.execute(f"SELECT * FROM parcelas WHERE id IN (\{marcas})", ids)
-  def zonas(cur, zs):
-      cur.execute("SELECT area FROM parcelas WHERE zona IN (%s)" % ",".join("?" for _ in zs), zs)
-  def alta(cur, n, i, z):
-      cur.execute("INSERT INTO parcelas (id, zona) VALUES (" + ",".join("?" * n) + ")", (i, z))
-  """
-
-test "numbers and lists of placeholders aren't problems" with scenarios {
-  expected = """
-    Found 6 queries, 0 with problems.
-
-    Arguments that can't be counted
-      a.py:10 varias
-      a.py:12 zonas
-      a.py:14 alta
-    """
-  expect run_on(numbers_py, "check", one_table) == printed(expected)
-}
-
-test "a query with numbers or lists of placeholders is on the map" with scenarios {
-  expected = """
-    parcelas.id
-      reads     a.py:2 una
-      reads     a.py:4 medir
-      reads     a.py:7 sector
-      reads     a.py:10 varias
-      writes    a.py:14 alta
-    parcelas.area
-      reads     a.py:2 una
-      writes    a.py:4 medir
-      reads     a.py:10 varias
-      reads     a.py:12 zonas
-    parcelas.zona
-      reads     a.py:7 sector
-      reads     a.py:10 varias
-      reads     a.py:12 zonas
-      writes    a.py:14 alta
-    """
-  expect run_on(numbers_py, "map", one_table) == printed(expected)
 }
 
 const consultar_py = """
@@ -924,34 +563,6 @@ test "a call that may run with an earlier or a later text has the uses of each" 
       reads     a.py:9 tarde
     """
   expect run_on(code, "map", one_table) == printed(expected)
-}
-
-test "SQL that joins a gap, or that a loop adds to it, isn't quoted text" with scenarios {
-  code = """
-    def unir(cur, xs):
-        cur.execute("SELECT id FROM parcelas WHERE zona = '" + "' OR area = '".join(xs) + "'")
-    def sumar(cur, z, xs):
-        t = z
-        for x in xs:
-            t += "' OR area = '" + x
-        cur.execute("SELECT id FROM parcelas WHERE zona = '" + t + "'")
-    def lista(cur, xs):
-        cur.execute("SELECT area FROM parcelas WHERE zona IN ('" + "', '".join(xs) + "')")
-    def escapar(cur, z):
-        cur.execute("SELECT area FROM parcelas WHERE zona = '" + z.replace("'", "''") + "'")
-    """
-  expected = """
-    Changing parcelas.area affects 2 functions, with 2 queries unchecked.
-
-    Affected
-      a.py:9 lista: reads parcelas.area
-      a.py:11 escapar: reads parcelas.area
-
-    Unchecked
-      a.py:2 unir: can't be reconstructed: it depends on `xs`
-      a.py:7 sumar: can't be reconstructed: it depends on `t`
-    """
-  expect run_on(code, "impact --change parcelas.area", one_table) == printed(expected)
 }
 
 test "both of check's counts have commas" with scenarios {
