@@ -1,47 +1,10 @@
+// These tests call the real finder.py. They cover reading files and finding known calls, and
+// finder_tests/ has a file for each other topic.
+import ./finder_tests/support {
+  arguments, calls_in, in_function, queries, queries_in_files, sharing_sql, summary, templates,
+  untraced_lines, written,
+}
 import ./placeholders { Arguments }
-
-fn calls_in(code: [u8]) -> List<Call> {
-  find_calls([Source { name: "app.py", contents: code }], []).sorted_by(call => call.site.line)
-}
-
-// A gap is written as «name», after a # for a number, a ! for our own SQL, or a list's mark.
-fn written(sql: Template) -> Text {
-  sql.start + sql.gaps.map(gap => "«{sign(gap.content)}{gap.name}»{gap.after}").join("")
-}
-
-fn sign(content: gaps.Content) -> Str {
-  match content {
-    :anything => ""
-    :own_sql => "!"
-    :number => "#"
-    :placeholders(mark) => mark
-  }
-}
-
-// Each query that the calls may run, and a ? for each call that may also run others.
-fn summary(calls: [Call]) -> Text {
-  var parts = List<Text>()
-  for call in calls {
-    whole = call.variants.filter(variant => variant.sql.fill().blamed is none)
-    parts.append(whole.map(variant => written(variant.sql)).sorted())
-    if call.unchecked is not none or whole.size < call.variants.size { parts.push("?") }
-  }
-
-  parts.join(" | ")
-}
-
-fn queries(code: Str) -> Text { summary(calls_in(code)) }
-
-// Each variant, whether or not its gaps are values.
-fn templates(code: Str) -> Text {
-  calls_in(code).flat_map(call => call.variants.map(variant => written(variant.sql))).join(" | ")
-}
-
-fn arguments(code: Str) -> List<Arguments> {
-  calls_in(code)[0].variants
-    .sorted_by(variant => variant.sql.start[..])
-    .flat_map(variant => variant.rows)
-}
 
 test "a call belongs to the function that it's written in" {
   code = """
@@ -126,11 +89,6 @@ test "a string that Python couldn't build is unchecked" {
   expression =
     each(`'a' + 1`, `'%s %s' % 'a'`, `'{b}'.format()`, `'a'.join(['b'] * 99999999999999999999)`)
   expect queries("c.execute({expression})") == "?"
-}
-
-// Puts these lines in a function, which then runs `sql`.
-fn in_function(lines: Str) -> Text {
-  "def f(c, x, y):\n  {lines.replace("\n", "\n  ")}\n  c.execute(sql)"
 }
 
 test "a variable is followed along each path" {
@@ -285,42 +243,6 @@ test "a list that other code could change is unknown" {
   expect queries(in_function("parts = ['a']\n{change}\nsql = ''.join(parts)")) == "?"
 }
 
-fn queries_in_files(files: [(Str, Str)]) -> Text {
-  summary(find_calls(files.map(((name, code)) => Source { name, contents: code.bytes }), []))
-}
-
-test "a constant is followed into the module that it's imported from" {
-  code = each(
-    "from datos.consultas import Q as SQL\ndef f(): c.execute(SQL)",
-    "from ..datos import consultas\nc.execute(consultas.Q)",
-    "import datos.consultas\nc.execute(datos.consultas.Q)",
-    "import datos.consultas as q\nc.execute(q.Q)",
-    "from datos import Q\nc.execute(Q)",
-  )
-  expect queries_in_files([
-    ("app/datos/__init__.py", "from .consultas import Q"),
-    ("app/datos/consultas.py", "Q = 'a'"),
-    ("app/otros/consultas.py", "Q = 'b'"),
-    ("app/web/vistas.py", code),
-  ]) == "a"
-}
-
-test "an import that could mean something else is unchecked" {
-  other =
-    each(("viejo/consultas.py", "Q = 'b'"), ("parche.py", "import consultas\nconsultas.Q = 'b'"))
-  expect queries_in_files([
-    ("consultas.py", "Q = 'a'"),
-    ("f.py", "from consultas import Q\nc.execute(Q)"),
-    other,
-  ]) == "?"
-  expect queries_in_files([("a.py", "from b import Q\nc.execute(Q)"), ("b.py", "from a import Q")])
-    == "?"
-  expect queries_in_files([
-    ("a.py", "Q = ['a']\ndef f(): c.execute(Q[0])"),
-    ("b.py", "from a import Q\nQ[0] = 'b'"),
-  ]) == "?"
-}
-
 test "a class's constant is followed unless something may replace it" {
   dao = "class Dao:\n  T = 'a'\n  def f(self): c.execute(self.T)\n"
   expect queries("{dao}c.execute(Dao.T + 'b')") == "a | ab"
@@ -339,18 +261,6 @@ test "SQL that reaches no known call is unchecked" {
   expect queries("q = 'SELECT a'\nconsultar(q)\nq = 'SELECT %s'\nc.execute(q % 'b')")
     == "? | SELECT b"
   expect queries("def f():\n  'SELECT a FROM t'\n  print('Select a parcel')") == ""
-}
-
-// The lines that are listed as SQL that wasn't traced to a database call.
-fn untraced_lines(code: Str) -> List<Int> {
-  calls_in(code)
-    .filter(call => call.unchecked is some(reason) and reason.starts_with("looks like SQL"))
-    .map(call => call.site.line)
-}
-
-// Puts these lines in a function, from line 4 on. Q is SQL that other code runs.
-fn sharing_sql(lines: Str) -> Text {
-  "Q = 'SELECT a FROM t'\nc.execute(Q)\ndef f(c, x, y):\n  {lines.replace("\n", "\n  ")}"
 }
 
 test "an unknown call is listed once, whichever of its arguments have SQL" {
@@ -560,22 +470,6 @@ test "SQL that's added to another scope's list doesn't stop the search" {
   expect queries("Q = 'SELECT a'\n{adding}\nc.execute(Q, x.cola)") == "SELECT a"
 }
 
-test "SQL is followed to an unknown call through a package that imports its own module" {
-  expect queries_in_files([
-    ("datos/__init__.py", "from . import consultas"),
-    ("datos/consultas.py", "Q = 'SELECT a'\nc.execute(Q)"),
-    ("vistas.py", "from datos import consultas\ndef f(): enviar(consultas.Q)"),
-  ]) == "SELECT a | ?"
-}
-
-test "SQL is followed to an unknown call around a cycle of imports" {
-  sources = [
-    Source { name: "ajustes.py", contents: "Q = 'SELECT a'\nfrom local import Q\nenviar(Q)".bytes },
-    Source { name: "local.py", contents: "from ajustes import Q\nQ += ' b'".bytes },
-  ]
-  expect find_calls(sources, []).map(call => "{call.site}") == ["ajustes.py:3 <module>"]
-}
-
 test "an argument that Python can't print doesn't stop the search" {
   huge = "0x" + "f".repeat(5000)
   expression = each(
@@ -596,14 +490,6 @@ test "a query isn't taken as settled if other code replaces a piece of it" {
     "q = 'a'\nwith x as q, c.execute(q): pass",
   )
   expect queries(code).ends_with("?")
-}
-
-test "an import that a Python 2 file fits isn't followed to another file" {
-  expect queries_in_files([
-    ("nuevo/consultas.py", "Q = 'a'"),
-    ("viejo/consultas.py", "Q = 'b'\nprint Q"),
-    ("viejo/f.py", "from consultas import Q\nc.execute(Q)"),
-  ]) == "? | ?"
 }
 
 test "a function that passes execute on is unchecked" {
@@ -750,12 +636,6 @@ test "the application's own int, len or str makes no number" {
   expect queries(code.replace("RUN", run)).ends_with("?")
 }
 
-test "import * only hides a built-in if one of the files has that name" {
-  (other, expected) = each(("int = str", "?"), ("n = 1", "a «#int(x)»"))
-  code = "from b import *\nc.execute('a %s' % int(x))"
-  expect queries_in_files([("a.py", code), ("b.py", other)]) == expected
-}
-
 test "a number picks any item of a list" {
   expect templates("c.execute(('a', 'b')[int(x)] + y)") == "a«y» | b«y»"
 }
@@ -849,228 +729,4 @@ test "a function's other SQL is listed exactly when all its gaps are values" {
     ("('SELECT %d' if y else 'SELECT %s') % x", 2),
   )
   expect calls_in(sharing_sql("c.execute({sql})\n{other}")).size == count
-}
-
-// The lines that are reported if `h` and `k` are helpers.
-fn lines_with_helpers(code: Str) -> List<Int> {
-  find_calls([Source { name: "app.py", contents: code.bytes }], ["h", "k"])
-    .map(call => call.site.line)
-    .sorted()
-}
-
-// The body starts on line 2.
-fn lines_in_helper(body: Str) -> List<Int> {
-  lines_with_helpers("def h(q, v=None, x=0):\n " + body.replace("\n", "\n "))
-}
-
-test "a helper's call is left out wherever it hands on what it was given" {
-  body = each(
-    "c.execute(q, v)\nd.execute(q, v)",
-    "c.execute(query=q, vars=v)",
-    "return pd.read_sql(q, con, params=v)",
-    "a = q\nb = v\nc.execute(a, b)",
-    "for n in range(3):\n try: return c.execute(q, v)\n except E: k(q, v)",
-    "log.debug('%s %r' % (q, v), v, extra=\{'v': v})\nanotar(q)\nc.execute(q, v)",
-    "try: c.execute(q, v)\nexcept E: raise Fallo(q, v)",
-    "c.execute(q, v)\nq = q[:80]\nv.clear()",
-  )
-  expect lines_in_helper(body) == []
-}
-
-test "a helper's call is reported if its SQL may not be the caller's" {
-  change = each(
-    "q += ' AND area > 0'",
-    "q = q % v",
-    "q = q.replace('a', 'b')",
-    "q = q.format()",
-    "q = Q[q]",
-    "q = x",
-    "q = q or x",
-    "if x: q = 'a'",
-    "if not q: q = 'a'",
-    "if (q := x): pass",
-    "for q in q: pass",
-    "with x as q: pass",
-    "def g(): nonlocal q; q = x",
-  )
-  expect lines_in_helper("{change}\nc.execute(q, v)") == [3]
-  expect lines_in_helper("while x:\n c.execute(q, v)\n {change}") == [3]
-}
-
-test "a helper's call is reported if its arguments may not be the caller's" {
-  arguments = each("", "()", "x", "*v", "(v,)", "v + (1,)", "v[1:]", "tuple(v)", "v, x")
-  expect lines_in_helper("c.execute(q, {arguments})") == [2]
-}
-
-test "a helper's call is reported if the arguments may have been changed first" {
-  change = each(
-    "v = ()",
-    "if x: v.append(1)",
-    "v.insert(0, 1)",
-    "v['a'] = 1",
-    "del v[0]",
-    "completar(v)",
-    "completar(v or [])",
-    "w = v; w.pop()",
-    "x = v; x += [1]",
-    "x['v'] = v; completar(x)",
-    "[v.pop() for _ in x]",
-  )
-  expect lines_in_helper("{change}\nc.execute(q, v)") == [3]
-  expect lines_in_helper("while y:\n c.execute(q, v)\n {change}") == [3]
-}
-
-test "a helper's executemany is reported, unless its callers' rows are checked" {
-  expect lines_in_helper("c.executemany(q, v)") == [2]
-
-  code = "def executemany(q, v):\n c.executemany(q, v)\n c.execute(q, v)"
-  calls = find_calls([Source { name: "app.py", contents: code.bytes }], ["executemany"])
-  expect calls.map(call => call.site.line) == [3]
-}
-
-test "a helper takes its SQL first, and then its arguments" {
-  (start, count) = each(
-    ("async def h(q, /, v=[]):", 0),
-    ("class A:\n def h(self, q, v):", 0),
-    ("class A:\n @classmethod\n def h(cls, q, v):", 0),
-    ("class A:\n @staticmethod\n def h(q, v):", 0),
-    ("class A:\n def h(q, v):", 1),
-    ("def h(c, q, v):", 1),
-    ("def h(q, x, v):", 1),
-    ("def h(q, v=(1,)):", 1),
-    ("def h():", 1),
-    ("def h(q, v):\n def g():", 1),
-    ("def execute(q, v):", 1),
-  )
-  expect lines_with_helpers("{start} c.execute(q, v)").size == count
-  expect lines_with_helpers("def h(q): c.executescript(q)") == []
-}
-
-test "whatever else a helper does with SQL is reported" {
-  other = each(
-    "c.execute('SELECT a')",
-    "c.execute('EXPLAIN ' + q, v)",
-    "c.copy_expert(q, x)",
-    "enviar('SELECT a')",
-    "c.execute(q if enviar('SELECT a') else text(q), v)",
-    "x.sql = 'SELECT a'",
-    "partial(c.execute, x)",
-  )
-  expect lines_in_helper("c.execute(q, v)\n{other}") == [3]
-}
-
-test "a helper may supply empty arguments where its caller gave none" {
-  body = each(
-    "c.execute(q, v or \{})",
-    "c.execute(q, v or None)",
-    "c.execute(q, v if v is not None else tuple())",
-    "v = v or []\nc.execute(q, v)",
-    "if v == None: v = []\nc.execute(q, v)",
-    "if not v: return c.execute(q)\nc.execute(q, v)",
-    "if v and len(v) > 0: return c.execute(q, v)\nc.execute(q)",
-    "if v is None or len(v) == 0: c.execute(q)",
-    "try:\n v = v or ()\n c.execute(q, v)\nexcept E: c.execute(q, v)",
-  )
-  expect lines_in_helper(body) == []
-}
-
-test "a helper's call is reported if it may supply other arguments, or drop the caller's" {
-  body = each(
-    "\nc.execute(q, v or (1,))",
-    "\nc.execute(q, x or v)",
-    "\nc.execute(q, v and ())",
-    "\nc.execute(q, () if v else v)",
-    "\nc.execute(q, v if x else ())",
-    "if v is None: v = [1]\nc.execute(q, v)",
-    "if v is None or x: v = []\nc.execute(q, v)",
-    "if v is None: c.execute(q, v)\nelse: c.execute(q)",
-    "if v and x: c.execute(q, v)\nelse: c.execute(q)",
-    "if v: c.execute(q, v)\nc.execute(q)",
-    "if not v: v = []; completar(v)\nc.execute(q, v)",
-    "try: w = v; v = (); f(); v = w\nexcept E: c.execute(q, v)",
-  )
-  expect lines_in_helper(body) == [3]
-}
-
-test "a helper's calls may be the sides of a conditional expression" {
-  expect lines_in_helper("return (c.execute(q, v) if v else\nc.execute(q))") == []
-  expect lines_in_helper("return (c.execute(q, v) if x else\nc.execute(q))") == [3]
-  expect lines_in_helper("return (c.execute(q) if v else\nc.execute(q, v))") == [2]
-}
-
-const plain_helper = "def h(q, v=()): c.execute(q, v)\n"
-
-test "a helper's call is reported if the helper may be called by another name" {
-  use = each("from app import h as j", "j = h", "map(h, x)", "h.delay(x)", "app.h.delay(x)")
-  expect lines_with_helpers("{plain_helper}{use}") == [1]
-}
-
-test "a helper's call is left out if its other uses are reported, or only share its name" {
-  use = each("from app import h as k", "def f(h): g(h)", "def f():\n h = 1\n return h")
-  expect lines_with_helpers("{plain_helper}{use}") == []
-  expect lines_with_helpers("{plain_helper}partial(app.h, x)") == [2]
-  expect lines_with_helpers("{plain_helper}import h, h as j; h.h('a')") == [2]
-  expect lines_with_helpers("{plain_helper}def f(q, v): h(q, v)") == [2]
-}
-
-test "a helper's call is reported if a caller's keyword goes to another parameter" {
-  helper = "def h(q, params=(), args=(), query=0): c.execute(q, params)\n"
-  expect lines_with_helpers("{helper}h('a', params=(1,))") == [2]
-  expect lines_with_helpers("{helper}h('a', args=(1,))") == [1, 2]
-  expect lines_with_helpers("{helper}h(q=x, query='a')") == [1, 2]
-}
-
-test "the application's own decorator may change what a helper is given" {
-  decorator = each("@d", "@m.d(3)")
-  expect lines_with_helpers("{decorator}\n{plain_helper}") == []
-  expect lines_with_helpers("{decorator}\n{plain_helper}def d(f): pass") == [2]
-}
-
-test "one helper may call another by that one's own parameters" {
-  (call, count) = each(
-    ("k(q, w=v)", 0),
-    ("k(w=v, s=q)", 0),
-    ("k(q, v, True)", 0),
-    ("k(q, v, **x)", 0),
-    ("k(q, uno=v)", 1),
-    ("k(q, x, v)", 1),
-    ("k(w=q, s=v)", 1),
-    ("k(q, **v)", 1),
-  )
-  code = "def k(s, w=(), uno=False): c.execute(s, w)\ndef h(q, v, **x): {call}"
-  expect lines_with_helpers(code).size == count
-}
-
-test "a helper may take its arguments by * or by keyword" {
-  (code, count) = each(
-    ("def h(q, *v, **x): c.execute(q, *v, **x)", 0),
-    ("def h(q, *, x=0, v=None): c.execute(q, v or ())", 0),
-    ("def h(q, *, x=0): c.execute(q)", 0),
-    ("def h(q, *v): c.execute(q, v)", 1),
-    ("def h(q, *v): c.execute(q)", 1),
-    ("def h(q, *v): c.execute(q, *v, 1)", 1),
-    ("def h(q, *v): v[0].append(1); c.execute(q, *v)", 1),
-    ("def h(q, *v): completar(*v); c.execute(q, *v)", 1),
-    ("def h(q, *, v=(1,)): c.execute(q, v)", 1),
-  )
-  expect lines_with_helpers(code).size == count
-}
-
-test "a helper may trim or wrap its SQL, but not by the application's own function" {
-  sql = each("q.strip()", "text(q)", "sqlalchemy.text(dedent(q).lstrip())")
-  expect lines_in_helper("c.execute({sql}, v)") == []
-  expect lines_in_helper("c.execute({sql}.strip('a'), v)") == [2]
-  expect lines_with_helpers("def text(q): pass\ndef h(q): c.execute(text({sql}))") == [2]
-}
-
-test "a call in a helper's lambda or comprehension is its own" {
-  (body, count) = each(
-    ("v = v or ()\nreintentar(lambda: c.execute(q, v))", 0),
-    ("[c.execute(q, v) for c in x]", 0),
-    ("[c.execute(q, v) for q in x]", 1),
-    ("f(lambda v: c.execute(q, v))", 1),
-    ("g = lambda: c.execute(q, v)\nq += 'a'\ng()", 1),
-    ("g = lambda: c.execute(q, v)\nv.pop()\ng()", 1),
-  )
-  expect lines_in_helper(body).size == count
 }
