@@ -1,7 +1,7 @@
 // These tests run the real main on a simulated machine. They cover the commands and their reports,
 // and main_tests/ has a file for each other topic.
 import server/scenarios { CommandResult, run_command, write_file }
-import ./main_tests/support { refusal }
+import ./main_tests/support { printed, refusal, run_on }
 import ./samples { registry_sql }
 
 const parcelas_py = """
@@ -119,6 +119,35 @@ test "a change to a table affects queries that use none of its columns" with sce
     )
     expect run_command("impact -l tablas.sql -c zonas z.py") == CommandResult { stdout: expected }
   })
+}
+
+test "a change may name both a table and a column" with scenarios {
+  tables = """
+    CREATE TABLE parcelas (id int, area numeric, zona text);
+    CREATE TABLE titulares (id int, nombre text, parcela_id int);
+    """
+  code = """
+    def contar(cur): cur.execute("SELECT COUNT(*) FROM titulares")
+    def vaciar(cur): cur.execute("TRUNCATE titulares")
+    def listar(con): return pd.read_sql("SELECT id FROM parcelas p, titulares t WHERE p.zona = 'sur'", con)
+    def medir(cur): cur.execute("SELECT area FROM parcelas")
+    def cerrar(cur): cur.callproc("cerrar_anio")
+    """
+  expected = """
+    Changing titulares, parcelas.zona affects 3 functions, with 1 query unchecked.
+
+    Affected
+      a.py:1 contar: uses titulares
+      a.py:2 vaciar: writes titulares.id, writes titulares.nombre, writes titulares.parcela_id
+      a.py:3 listar: may read titulares.id, reads parcelas.zona
+
+    Ambiguous names
+      a.py:3 listar: id may be parcelas.id (as p) or titulares.id (as t)
+
+    Unchecked
+      a.py:5 cerrar: can't be reconstructed: callproc hides what it runs
+    """
+  expect run_on(code, "impact -c Titulares -c parcelas.zona", tables) == printed(expected)
 }
 
 test "check lists each kind of problem" with scenarios {

@@ -124,3 +124,28 @@ test "a function that isn't named as a helper is still reported" with scenarios 
   expect run_on(fichas_py, "check --helper consultar", one_table, [("db.py", db)])
     == printed(expected, exit_code: 1)
 }
+
+test "a helper is reported for whatever its callers don't show" with scenarios {
+  code = """
+    def vigentes(sql, valores=()):
+        cur.execute(sql + " AND area > 0", valores)
+    def sueltas(sql, valores=()):
+        cur.execute(sql)
+    def lote(sql, filas):
+        cur.executemany(sql, filas)
+    def consultar(sql, valores=()):
+        cur.execute(sql.strip(), valores or ())
+        anotar("UPDATE parcelas SET area = 0")
+    """
+  expected = """
+    Found 4 queries, 4 with problems.
+
+    Unchecked
+      a.py:2 vigentes: can't be reconstructed: it depends on `sql`
+      a.py:4 sueltas: can't be reconstructed: it depends on `sql`
+      a.py:6 lote: can't be reconstructed: it depends on `sql`
+      a.py:9 consultar: looks like SQL, but wasn't traced to a database call
+    """
+  command = "check --helper vigentes --helper sueltas --helper lote --helper consultar"
+  expect run_on(code, command, one_table) == printed(expected, exit_code: 1)
+}

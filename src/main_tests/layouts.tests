@@ -1,6 +1,6 @@
 // How a layout's text decides the columns in a report.
 import server/scenarios { CommandResult }
-import ./support { printed, refusal, run_on }
+import ./support { one_table, printed, refusal, run_on }
 
 const todo_py = "def todo(cur):\n    cur.execute('SELECT * FROM parcelas')"
 
@@ -79,4 +79,10 @@ test "a stand-in table that becomes a view isn't in the layout" with scenarios {
 
   expect run_on(code, "impact --change grandes.area", tables)
     == refusal("the layout has no table or column grandes.area")
+}
+
+test "a layout is refused if ALTER TABLE adds a column" with scenarios {
+  sql = "{one_table}\nALTER TABLE parcelas ADD COLUMN uso text;"
+  expect run_on(todo_py, "map", sql)
+    == refusal("t.sql:2: make this change in the CREATE TABLE statement")
 }

@@ -80,3 +80,34 @@ test "rows are correct if they all fit, and uncounted if one can't be counted" w
     """
   expect run_on(code, "check") == printed(expected)
 }
+
+test "each variant has its own arguments, and ?1 is a style of its own" with scenarios {
+  code = """
+    def buscar(cur, zona, area):
+        sql, valores = "SELECT id FROM parcelas WHERE 1 = 1", []
+        if zona:
+            sql += " AND zona = ?"
+            valores.append(zona)
+        if area:
+            sql += " AND area > ?"
+            valores.append(area)
+        cur.execute(sql, valores)
+    def olvido(cur, i, zona):
+        sql = "SELECT area FROM parcelas WHERE id > ?"
+        if zona:
+            sql += " AND zona = ?"
+        cur.execute(sql, [i])
+    def numeros(cur, i, z): cur.execute("SELECT area FROM parcelas WHERE zona = ?2 AND id = ?1", (i, z))
+    def mezcla(cur, i, z): cur.execute("SELECT area FROM parcelas WHERE id = ?1 AND zona = ?", (i, z))
+    def sin_nombre(cur, i): cur.execute("SELECT area FROM parcelas WHERE id = :i", (i,))
+    """
+  expected = """
+    Found 5 queries, 3 with problems.
+
+    Placeholders that don't match
+      a.py:14 olvido: 2 placeholders, but 1 argument
+      a.py:16 mezcla: the placeholders mix styles
+      a.py:17 sin_nombre: the placeholders have names, but the arguments don't
+    """
+  expect run_on(code, "check", one_table) == printed(expected, exit_code: 1)
+}

@@ -71,3 +71,40 @@ test "a select list that starts with TOP and a parenthesis is unchecked" with sc
     """
   expect run_on(code, "impact --change parcelas.area", tables) == printed(expected)
 }
+
+test "the map has the uses in joins, subqueries, unions and upserts" with scenarios {
+  tables = """
+    CREATE TABLE parcelas (id int, area numeric, zona text);
+    CREATE TABLE zonas (zona text, tasa numeric);
+    """
+  code = """
+    def tasar(cur): cur.execute("SELECT zona, area * tasa FROM parcelas JOIN zonas USING (zona)")
+    def grandes(cur): cur.execute("WITH g AS (SELECT id FROM parcelas WHERE area > 100) SELECT * FROM g")
+    def nombres(cur): cur.execute("SELECT zona FROM parcelas UNION SELECT z.zona FROM zonas z")
+    def fijar(cur, z, t): cur.execute("INSERT INTO zonas (zona, tasa) VALUES (?, ?) ON CONFLICT (zona) DO UPDATE SET tasa = excluded.tasa", (z, t))
+    def anular(cur): cur.execute("UPDATE parcelas SET area = 0 WHERE NOT EXISTS (SELECT 1 FROM zonas WHERE zona = parcelas.zona) RETURNING id")
+    """
+  expected = """
+    parcelas.id
+      reads     a.py:2 grandes
+      reads     a.py:5 anular
+    parcelas.area
+      reads     a.py:1 tasar
+      reads     a.py:2 grandes
+      writes    a.py:5 anular
+    parcelas.zona
+      reads     a.py:1 tasar
+      reads     a.py:3 nombres
+      reads     a.py:5 anular
+    zonas.zona
+      reads     a.py:1 tasar
+      reads     a.py:3 nombres
+      writes    a.py:4 fijar
+      reads     a.py:4 fijar
+      reads     a.py:5 anular
+    zonas.tasa
+      reads     a.py:1 tasar
+      writes    a.py:4 fijar
+    """
+  expect run_on(code, "map", tables) == printed(expected)
+}
