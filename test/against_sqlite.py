@@ -6,13 +6,12 @@ which columns were read and written.
 """
 import ast
 import itertools
-import os
 import random
 import sqlite3
-import subprocess
 from collections import defaultdict
-from pathlib import Path
 from textwrap import indent
+
+from program import AFFECTED, AMBIGUOUS, UNCHECKED, run_on_code
 
 TABLES = {
     "parcelas": ["id", "area", "zona_id"],
@@ -142,30 +141,6 @@ def changes_variable(block):
     return any(word in ast.unparse(block) for word in ["item =", "item +=", "items =", "items.append", "for item"])
 
 
-def read_map():
-    """Returns each function's uses, and the functions under each of the map's other headings."""
-    output = subprocess.check_output([os.environ["PROGRAM"], "map", "-l", "tablas.sql", "app.py"], text=True)
-    uses, listed = defaultdict(set), defaultdict(set)
-    for line in output.splitlines():
-        words = line.split()
-        if not line.startswith(" "):
-            heading = line
-        elif "." in heading:
-            uses[words[-1]].add((words[0], heading))
-        else:
-            listed[heading].add(words[1].rstrip(":"))
-    return uses, listed
-
-
-def read_impact(change):
-    """Returns the functions under each heading of an impact list."""
-    command = [os.environ["PROGRAM"], "impact", "-l", "tablas.sql", "-c", change, "app.py"]
-    listed = defaultdict(set)
-    for heading, *lines in map(str.splitlines, subprocess.check_output(command, text=True).split("\n\n")):
-        listed[heading] = {line.split()[1].rstrip(":") for line in lines}
-    return listed
-
-
 bodies = {}
 for number in range(FUNCTIONS):
     bodies[f"plain{number}"] = f"c.execute({rng.choice([select, select, update])()!r})\n"
@@ -175,20 +150,23 @@ for number in range(FUNCTIONS):
 
 code = "from contextlib import suppress\n"
 code += "".join(f"def {name}(c, x, y, z):\n{indent(body, '    ')}" for name, body in bodies.items())
-Path("app.py").write_text(code)
-Path("tablas.sql").write_text(LAYOUT)
 exec(code, functions := {})
 
-uses, listed = read_map()
+column_map, uses = run_on_code("map", LAYOUT, code), defaultdict(set)
+ambiguous, unchecked = column_map.functions_under(AMBIGUOUS), column_map.functions_under(UNCHECKED)
+for entry in column_map.entries:
+    if entry.heading not in (AMBIGUOUS, UNCHECKED):
+        uses[entry.function].add((entry.remark, entry.heading))
+
 for name, body in bodies.items():
     used, complaint = observe(functions[name])
     context = f"{name}:\n{body}SQLite: {complaint or sorted(used)}\nthe map: {sorted(uses[name])}"
     if complaint:
-        assert complaint.startswith("ambiguous") and name in listed["Ambiguous names"], context
+        assert complaint.startswith("ambiguous") and name in ambiguous, context
     elif name.startswith("plain"):
         assert uses[name] == used, context
-        assert name not in listed["Unchecked"] and name not in listed["Ambiguous names"], context
-    elif name in listed["Unchecked"]:
+        assert name not in unchecked and name not in ambiguous, context
+    elif name in unchecked:
         # Only a variable that changes in a loop, a try or a with is ever given up on.
         blocks = [node for node in ast.walk(ast.parse(body)) if isinstance(node, UNFOLLOWED)]
         assert any(map(changes_variable, blocks)), context
@@ -196,6 +174,6 @@ for name, body in bodies.items():
         assert used <= uses[name], context
 
 # An impact list has just the functions that the map has for its column, and every unchecked one.
-impact = read_impact("titulares.id")
-assert impact["Affected"] == {name for name in uses if any(used == "titulares.id" for _, used in uses[name])}
-assert impact["Unchecked"] == listed["Unchecked"]
+impact = run_on_code("impact -c titulares.id", LAYOUT, code)
+assert impact.functions_under(AFFECTED) == {name for name in uses for _, used in uses[name] if used == "titulares.id"}
+assert impact.functions_under(UNCHECKED) == unchecked

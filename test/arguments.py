@@ -4,14 +4,13 @@
 It makes up functions that collect placeholders and arguments under conditions, with a few slips.
 """
 import itertools
-import os
 import random
 import re
 import sqlite3
-import subprocess
 from collections import defaultdict
-from pathlib import Path
 from textwrap import indent
+
+from program import MISMATCHED, UNCHECKED, UNCOUNTED, run_on_code
 
 FUNCTIONS = 3000
 LAYOUT = "CREATE TABLE parcelas (id int, area int);"
@@ -71,29 +70,15 @@ class Cursor:
             self.complaints.setdefault(sql, "an argument isn't used")
 
 
-def read_check():
-    """Returns the functions under each heading."""
-    command = [os.environ["PROGRAM"], "check", "-l", "tablas.sql", "app.py"]
-    result, listed = subprocess.run(command, capture_output=True, text=True), defaultdict(set)
-    assert result.returncode == 1, result.stderr
-    for line in result.stdout.splitlines():
-        if line.startswith(" "):
-            listed[heading].add(line.split()[1].rstrip(":"))
-        else:
-            heading = line
-    return listed
-
-
 bodies = {f"f{number}": body() for number in range(FUNCTIONS)}
 code = "".join(f"def {name}(c, {', '.join(FLAGS)}):\n{indent(body, '    ')}" for name, body in bodies.items())
-Path("app.py").write_text(code)
-Path("tablas.sql").write_text(LAYOUT)
 exec(code, functions := {})
 database = sqlite3.connect(":memory:")
 database.execute(LAYOUT)
 
-listed = read_check()
-assert not listed["Unchecked"], listed["Unchecked"]
+report = run_on_code("check", LAYOUT, code)
+mismatched, uncounted, unchecked = map(report.functions_under, [MISMATCHED, UNCOUNTED, UNCHECKED])
+assert report.exit_code == 1 and not unchecked, unchecked
 for name, body in bodies.items():
     cursor = Cursor()
     for flags in itertools.product([0, 1], repeat=len(FLAGS)):
@@ -102,5 +87,5 @@ for name, body in bodies.items():
     # Arguments whose shape varies for one query aren't counted.
     varying = {sql for sql, shapes in cursor.shapes.items() if len(shapes) > 1}
     context = f"{name}:\n{body}SQLite: {cursor.complaints}"
-    assert (name in listed["Placeholders that don't match"]) == bool(cursor.complaints.keys() - varying), context
-    assert (name in listed["Arguments that can't be counted"]) == bool(varying), context
+    assert (name in mismatched) == bool(cursor.complaints.keys() - varying), context
+    assert (name in uncounted) == bool(varying), context

@@ -1,9 +1,9 @@
 #!/usr/bin/env python3
 """Nests and doubles code in each way that's followed. Every file has to be reported on, and soon."""
 import itertools
-import os
-import subprocess
 from pathlib import Path
+
+from program import run
 
 # Each # is what's inside.
 NESTINGS = ["lambda: #", "x if x else #", "-#", "#.strip()", "#.a", "#[0]", "# + x", "# % x", "#(q)"]
@@ -36,11 +36,10 @@ for nesting, depth in itertools.product(NESTINGS, [400, 1200, 5000]):
     before, after = nesting.split("#")
     bodies += [f"{before * depth}CALL(q){after * depth}", f"CALL(q, {before * depth}q{after * depth})"]
 
-Path("tablas.sql").write_text("CREATE TABLE parcelas (id int);")
 Path("app").mkdir()
 for number, (body, call) in enumerate(itertools.product(bodies, ["c.execute", "enviar"])):
     Path(f"app/{number}.py").write_text("q, p, n = 'SELECT id FROM parcelas', (), 2\n" + body.replace("CALL", call))
 
-output = subprocess.check_output([os.environ["PROGRAM"], "map", "-l", "tablas.sql", "app"], text=True, timeout=100)
-missing = [path for path in Path("app").iterdir() if f"{path}:" not in output]
+report = run("map", "CREATE TABLE parcelas (id int);", "app", timeout=100)
+missing = set(map(str, Path("app").iterdir())) - {entry.file for entry in report.entries}
 assert not missing, missing

@@ -2,16 +2,16 @@
 """Runs drawn helpers. A call that's left out must have been given just what the helper's caller gave."""
 import copy
 import itertools
-import os
 import random
 import re
-import subprocess
 import sys
 from collections import defaultdict
 from contextlib import suppress
 from pathlib import Path
 from textwrap import indent
 from types import SimpleNamespace
+
+from program import run
 
 FILES = 2000
 
@@ -79,13 +79,11 @@ def really_run(code):
     return repeats
 
 
-def report(*options):
-    command = [os.environ["PROGRAM"], "map", "-l", "t.sql", "--helper", "otra", *options, "app"]
-    found = re.findall(r"(app/\d+\.py):(\d+) (.*)", subprocess.check_output(command, text=True))
-    return {(file, int(line)): said for file, line, said in found}
+def reported(options=""):
+    entries = run(f"map --helper otra {options}", "CREATE TABLE parcelas (id);", "app").entries
+    return {(entry.file, entry.line): entry for entry in entries}
 
 
-Path("t.sql").write_text("CREATE TABLE parcelas (id);")
 Path("app").mkdir()
 Path("app/otra.py").write_text("def otra(sql, valores=None): c.execute(sql, valores)")
 files = []
@@ -96,7 +94,7 @@ for number in range(FILES):
     Path(f"app/{number}.py").write_text(code)
     files.append((f"app/{number}.py", code, is_faithful))
 
-unnamed, named = report(), report("--helper", "consultar")
+unnamed, named = reported(), reported("--helper consultar")
 assert named.items() <= unnamed.items(), named.items() - unnamed.items()
 
 totals = {True: 0, False: 0}

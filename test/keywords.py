@@ -3,12 +3,12 @@
 
 The words come from the source so that a keyword that's added later is tried too.
 """
-import os
 import re
 import sqlite3
-import subprocess
 from contextlib import suppress
 from pathlib import Path
+
+from program import UNCHECKED, run_on_code
 
 SOURCE = Path(__file__).resolve().parent.parent / "src"
 PARSER = "".join((SOURCE / f"{name}.stet").read_text() for name in ["tokens", "expressions", "parser", "writes"])
@@ -40,11 +40,9 @@ for word in WORDS:
         with suppress(sqlite3.OperationalError):  # SQLite reserves the word, or refuses the query.
             cases.append((sql, is_read(database, sql)))
 
-Path("tablas.sql").write_text("".join(layout))
-Path("app.py").write_text("".join(f"c.execute({sql!r})\n" for sql, _ in cases))
-output = subprocess.check_output([os.environ["PROGRAM"], "map", "-l", "tablas.sql", "app.py"], text=True)
-reading = set(map(int, re.findall(r"(?m)^  reads +app.py:(\d+)", output)))
-unchecked = set(map(int, re.findall(r"(?m)^  app.py:(\d+)", output)))
+report = run_on_code("map", "".join(layout), "".join(f"c.execute({sql!r})\n" for sql, _ in cases))
+reading = {entry.line for entry in report.entries if entry.remark == "reads"}
+unchecked = report.lines_under(UNCHECKED)
 
 wrong = [sql for line, (sql, reads) in enumerate(cases, 1) if line not in unchecked and reads != (line in reading)]
 assert not wrong, f"the map is wrong for {len(wrong)} of {len(cases)} queries: {wrong}"

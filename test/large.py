@@ -1,11 +1,11 @@
 #!/usr/bin/env python3
 """Runs each command on the shapes of code that could make the analysis slow."""
-import os
-import subprocess
 from pathlib import Path
 
+from program import run
+
 COLUMNS = ", ".join(f"c{number} int" for number in range(100))
-Path("tablas.sql").write_text("".join(f"CREATE TABLE t{number} ({COLUMNS});\n" for number in range(300)))
+LAYOUT = "".join(f"CREATE TABLE t{number} ({COLUMNS});\n" for number in range(300))
 
 
 def filtered(name, count, call="c.execute"):
@@ -31,15 +31,8 @@ Path("app").mkdir()
 for name, code in files.items():
     Path(f"app/{name}.py").write_text(code)
 
-
-def run(exit_code, *arguments):
-    command = [os.environ["PROGRAM"], *arguments, "-l", "tablas.sql", "app"]
-    result = subprocess.run(command, capture_output=True, text=True)
-    assert (result.returncode, result.stderr) == (exit_code, ""), result.stderr
-    return result.stdout
-
-
-assert run(0, "map").count("\n  reads ") == 3001 * 100 + 3000
-impact = run(0, "impact", "-c", "t0.c99")
-assert impact.startswith("Changing t0.c99 affects 3,001 functions, with 3,004 queries unchecked.")
-assert run(1, "check").startswith("Found 9,005 queries, 3,004 with problems.")
+assert sum(entry.remark == "reads" for entry in run("map", LAYOUT, "app").entries) == 3001 * 100 + 3000
+impact = run("impact -c t0.c99", LAYOUT, "app")
+assert impact.text.startswith("Changing t0.c99 affects 3,001 functions, with 3,004 queries unchecked.")
+problems = run("check", LAYOUT, "app")
+assert problems.exit_code == 1 and problems.text.startswith("Found 9,005 queries, 3,004 with problems.")

@@ -1,19 +1,18 @@
 #!/usr/bin/env python3
 """Times `check` on long functions. The limit grows with the time for a plain one, since machines differ."""
-import os
-import subprocess
 import time
-from pathlib import Path
 from textwrap import indent
 
-Path("tablas.sql").write_text("CREATE TABLE parcelas (id int, area numeric, zona text);")
+from program import run_on_code
+
+LAYOUT = "CREATE TABLE parcelas (id int, area numeric, zona text);"
 
 
-def seconds_to_check(body, expected, *options):
-    Path("a.py").write_text(f"def migrar(q, v, cur):\n{indent(body, '    ')}")
+def seconds_to_check(body, expected, options=""):
+    code = f"def migrar(q, v, cur):\n{indent(body, '    ')}"
     start = time.monotonic()
-    output = subprocess.check_output([os.environ["PROGRAM"], "check", "-l", "tablas.sql", *options, "a.py"], text=True)
-    assert output == f"Found {expected}, 0 with problems.\n", output
+    report = run_on_code(f"check {options}", LAYOUT, code)
+    assert (report.exit_code, report.text) == (0, f"Found {expected}, 0 with problems.\n"), report.text
     return time.monotonic() - start
 
 
@@ -30,7 +29,7 @@ def appends():
 
 def helper():
     steps = "".join(f"  v{number} = v or ()\n  cur.execute(q, v{number})\n" for number in range(300))
-    return f"with cur:\n{steps}", "0 queries", "--helper", "migrar"
+    return f"with cur:\n{steps}", "0 queries", "--helper migrar"
 
 
 limit = 2 + 5 * seconds_to_check(*queries("v"))

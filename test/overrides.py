@@ -7,10 +7,11 @@ has to be on neither list.
 import itertools
 import os
 import re
-import subprocess
 import sys
 from pathlib import Path
 from types import SimpleNamespace
+
+import program
 
 PRELUDE = "from contextlib import nullcontext\nfrom dataclasses import dataclass\nfrom typing import NamedTuple\n"
 
@@ -62,11 +63,10 @@ def selects_area(folder):
 
 
 def is_listed(folder):
-    command = [os.environ["PROGRAM"], "impact", "-l", "tablas.sql", "-c", "parcelas.area", folder]
-    return "main.py" in subprocess.check_output(command, text=True)
+    report = program.run("impact -c parcelas.area", "CREATE TABLE parcelas (id int, area int);", folder)
+    return any(entry.file == f"{folder}/main.py" for entry in report.entries)
 
 
-Path("tablas.sql").write_text("CREATE TABLE parcelas (id int, area int);")
 cases, wrong = list(itertools.product([*classes(), *wrappers(), *variables()], RUNS)), []
 for number, ((code, library), run) in enumerate(cases):
     folder = Path(f"app{number}")

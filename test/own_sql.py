@@ -4,13 +4,12 @@
 One is unchecked exactly when the SQL that it really runs has a column in that text.
 """
 import itertools
-import os
 import re
-import subprocess
 from contextlib import suppress
-from pathlib import Path
 from textwrap import indent
 from types import SimpleNamespace
+
+from program import run_on_code
 
 SEPARATORS = ["' OR area = '", "', '", " y "]
 
@@ -71,11 +70,9 @@ for (at, text), build, route in itertools.product(enumerate(SEPARATORS), BUILDS,
     bodies[name := f"f{len(bodies)}"] = body.replace("GLOBAL", f"S{at}").replace("RUN", RUN)
     code += f"def {name}(c, z, xs):\n{indent(bodies[name], '  ')}\n"
 
-Path("t.sql").write_text("CREATE TABLE parcelas (id, area, zona);")
-Path("a.py").write_text(code)
-command = [os.environ["PROGRAM"], "impact", "-l", "t.sql", "-c", "parcelas.area", "a.py"]
-output = subprocess.check_output(command, text=True)
-unchecked = set(re.findall(r"(\w+): can't be reconstructed: it depends on", output))
+report = run_on_code("impact -c parcelas.area", "CREATE TABLE parcelas (id, area, zona);", code)
+reason = "can't be reconstructed: it depends on"
+unchecked = {entry.function for entry in report.entries if entry.remark.startswith(reason)}
 
 exec(code, functions := {"suppress": suppress, "buscar": lambda _: "sur"})
 wrong = []

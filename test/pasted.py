@@ -1,15 +1,15 @@
 #!/usr/bin/env python3
 """Runs functions that paste values into SQL, and compares their reports with those for the SQL that they really ran."""
 import itertools
-import os
 import random
 import re
-import subprocess
 from collections import defaultdict
-from pathlib import Path
 from types import SimpleNamespace
 
+from program import MISMATCHED, PASTED, UNCHECKED, UNCOUNTED, run_on_code
+
 FUNCTIONS = 1500
+LAYOUT = "CREATE TABLE parcelas (id, area, zona); CREATE TABLE titulares (id, dni, nombre);"
 
 # The conditions that each kind of value goes in, at the #, and the expressions that make one.
 TEXT = ["dni = '#'", "nombre LIKE '%#%'", "zona = 'D''#' /* ' */", "area > date '#'"], ["t", "u", "str(t).strip()"]
@@ -53,21 +53,14 @@ def really_run(function):
     return calls
 
 
-def report(code, *command):
+def report(code, command):
     """Returns what's said of each function under each heading."""
-    Path("a.py").write_text(code)
-    result = subprocess.run([os.environ["PROGRAM"], *command, "-l", "t.sql", "a.py"], capture_output=True, text=True)
-    assert not result.stderr, result.stderr
     said = defaultdict(lambda: defaultdict(set))
-    for line in result.stdout.splitlines():
-        if entry := re.fullmatch(r"  (.*?) *a\.py:\d+ (\w+):? ?(.*)", line):
-            said[entry[2]][heading].add(entry[1] + entry[3])
-        else:
-            heading = line
+    for entry in run_on_code(command, LAYOUT, code).entries:
+        said[entry.function][entry.heading].add(entry.remark)
     return said
 
 
-Path("t.sql").write_text("CREATE TABLE parcelas (id, area, zona); CREATE TABLE titulares (id, dni, nombre);")
 bodies = {f"f{number}": drawn_function(f"f{number}") for number in range(FUNCTIONS)}
 code = "".join(bodies.values())
 exec(code, functions := {})
@@ -78,20 +71,20 @@ written_out = "".join(
 
 uses, expected_uses = report(code, "map"), report(written_out, "map")
 problems, expected_problems = report(code, "check"), report(written_out, "check")
-impact = report(code, "impact", "-c", "titulares.dni")
+impact = report(code, "impact -c titulares.dni")
 for name, body in bodies.items():
     context = f"{body}{dict(uses[name])}\n{dict(problems[name])}\nwritten out: {dict(expected_uses[name])}"
     if len(re.findall(r"\bo\b", body)) > 1:
-        assert impact[name]["Unchecked"] == {"can't be reconstructed: it depends on `o`"}, context
+        assert impact[name][UNCHECKED] == {"can't be reconstructed: it depends on `o`"}, context
         continue
-    assert uses[name] == expected_uses[name] and "Unchecked" not in uses[name], context
+    assert uses[name] == expected_uses[name] and UNCHECKED not in uses[name], context
 
     # The last run took every branch.
     names = dict.fromkeys("`t`" if value == "701" else "`u`" for value in re.findall("70[12]", ran[name][-1][0]))
-    listed = [each for line in problems[name]["Values pasted into SQL"] for each in line.split(", ")]
+    listed = [each for line in problems[name][PASTED] for each in line.split(", ")]
     assert sorted(listed) == sorted(names) and (listed == list(names) or " if " in body), context
 
     has_list = any(value in body for value in LIST[1])
-    mismatches = set() if has_list else expected_problems[name]["Placeholders that don't match"]
-    assert ("Arguments that can't be counted" in problems[name]) == has_list, context
-    assert problems[name]["Placeholders that don't match"] == mismatches or has_list and " if " in body, context
+    mismatches = set() if has_list else expected_problems[name][MISMATCHED]
+    assert (UNCOUNTED in problems[name]) == has_list, context
+    assert problems[name][MISMATCHED] == mismatches or has_list and " if " in body, context

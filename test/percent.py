@@ -1,10 +1,8 @@
 #!/usr/bin/env python3
 """Compares what `check` says of %s and %(name)s with Python's % operator, by which drivers fill them."""
 import itertools
-import os
-import re
-import subprocess
-from pathlib import Path
+
+from program import MISMATCHED, run_on_code
 
 PLACES = ["id = #", "id LIKE '#ur'", "id > 0 /* # */", "id > 0 -- #\n"]
 STYLES = [
@@ -27,11 +25,8 @@ for marks, shapes in STYLES:
     for first, second, values in itertools.product(conditions, conditions, shapes):
         cases.append((f"SELECT {marks[0]} FROM parcelas WHERE {first} AND {second}", values))
 
-Path("tablas.sql").write_text("CREATE TABLE parcelas (id int);")
-Path("app.py").write_text("".join(f"c.execute{case!r}\n" for case in cases))
-result = subprocess.run([os.environ["PROGRAM"], "check", "-l", "tablas.sql", "app.py"], capture_output=True, text=True)
-[section] = [each for each in result.stdout.split("\n\n") if each.startswith("Placeholders that don't match")]
-refused = set(map(int, re.findall(r"app.py:(\d+)", section)))
+code = "".join(f"c.execute{case!r}\n" for case in cases)
+refused = run_on_code("check", "CREATE TABLE parcelas (id int);", code).lines_under(MISMATCHED)
 
 wrong = [case for line, case in enumerate(cases, 1) if fits(*case) == (line in refused)]
 assert not wrong, f"the verdict is wrong for {len(wrong)} of {len(cases)} calls, such as {wrong[0]}"

@@ -1,11 +1,9 @@
 #!/usr/bin/env python3
 """Gives `executemany` every short list of rows. `check` has to blame the first one that SQLite refuses."""
 import itertools
-import os
-import re
 import sqlite3
-import subprocess
-from pathlib import Path
+
+from program import run_on_code
 
 LAYOUT = "CREATE TABLE parcelas (id int, area int);"
 UNCOUNTABLE = ["fila", "(1)"]
@@ -18,20 +16,17 @@ ROWS = {
 }
 CORRECT, UNCOUNTED = None, ""
 
-Path("tablas.sql").write_text(LAYOUT)
 database = sqlite3.connect(":memory:")
 database.execute(LAYOUT)
 
 
 def remarks(calls):
     """Returns what `check` says of each call."""
-    Path("app.py").write_text("\n".join(calls))
-    command = [os.environ["PROGRAM"], "check", "-l", "tablas.sql", "app.py"]
-    result = subprocess.run(command, capture_output=True, text=True)
-    by_line = dict(re.findall(r"app.py:(\d+) <module>(?:: )?(.*)", result.stdout))
-    assert result.returncode == any(by_line.values()), result.stderr
-    assert len(by_line) == result.stdout.count("app.py"), "a call is listed twice"
-    return [by_line.get(str(line)) for line, _ in enumerate(calls, 1)]
+    report = run_on_code("check", LAYOUT, "\n".join(calls))
+    by_line = {entry.line: entry.remark for entry in report.entries if entry.function == "<module>"}
+    assert report.exit_code == any(by_line.values()), report.text
+    assert len(by_line) == len(report.entries), "a call is listed twice"
+    return [by_line.get(line) for line, _ in enumerate(calls, 1)]
 
 
 def is_refused(sql, row):

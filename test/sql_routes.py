@@ -10,10 +10,11 @@ import itertools
 import os
 import random
 import re
-import subprocess
 import sys
 from pathlib import Path
 from textwrap import indent
+
+from program import UNTRACED, run
 
 CASES = 2000
 
@@ -168,13 +169,6 @@ class Case:
             self.code = f"{outside}def main():\n{indent(self.code, '    ')}"
 
 
-def listed_lines(folder):
-    command = [os.environ["PROGRAM"], "impact", "-l", "tablas.sql", "-c", "parcelas.area", folder]
-    output = subprocess.check_output(command, text=True)
-    return [(file, int(line)) for file, line in re.findall(rf"{folder}/(\S+):(\d+) \S+: looks like SQL", output)]
-
-
-Path("tablas.sql").write_text("CREATE TABLE parcelas (area int);")
 Path("driver.py").write_text(DRIVER)
 sys.path[:0] = [os.getcwd(), os.path.abspath("app")]
 sys.dont_write_bytecode = True
@@ -190,7 +184,9 @@ for _ in range(CASES):
     for file, code in case.files.items():
         Path("app", file).write_text(code)
 
-all_listed, handed = listed_lines("app"), importlib.import_module("driver").handed
+report = run("impact -c parcelas.area", "CREATE TABLE parcelas (area int);", "app")
+all_listed = [(entry.file, entry.line) for entry in report.entries if entry.remark == UNTRACED]
+handed = importlib.import_module("driver").handed
 for case, module, text in cases:
     importlib.import_module(f"{case.package}.{module}").main()
     path, line, argument = handed.pop()
@@ -199,5 +195,5 @@ for case, module, text in cases:
 
     # Prose in capitals looks like SQL, as "SELECT A PARCEL" does.
     is_sql = text in SQL or text.upper().startswith(("SELECT", "UPDATE")) and text.upper() in argument
-    count = all_listed.count((os.path.relpath(path, "app"), line))
+    count = all_listed.count((os.path.relpath(path), line))
     assert count == is_sql, f"{context}line {line} got {argument!r}, and is listed {count} times"

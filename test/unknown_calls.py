@@ -4,14 +4,13 @@
 It makes up functions that share some constants, build texts and hand them to known and unknown
 calls. Then it runs each along every path, where any call may fail, and notes what each call was given.
 """
-import os
 import random
 import re
-import subprocess
 import sys
 from contextlib import suppress
-from pathlib import Path
 from textwrap import indent
+
+from program import UNTRACED, run_on_code
 
 FUNCTIONS = 3000
 CONSTANTS = "LEER = 'select area from parcelas'\nMEDIR = 'UPDATE parcelas SET area = 1'\n"
@@ -101,23 +100,16 @@ def observe(application, name):
     return executed, handed
 
 
-def listed_lines():
-    command = [os.environ["PROGRAM"], "impact", "-l", "tablas.sql", "-c", "parcelas.area", "app.py"]
-    output = subprocess.check_output(command, text=True)
-    return [int(line) for line in re.findall(r"app\.py:(\d+) \w+: looks like SQL", output)]
-
-
 code, functions = CONSTANTS.splitlines(), {}
 for number in range(FUNCTIONS):
     body = indent(filled("q = TEXT", 0) + block(0) + block(0), "    ").splitlines()
     functions[f"f{number}"] = dict(enumerate(body, start=len(code) + 2))
     code += [f"def f{number}(t, n):", *body]
 
-Path("app.py").write_text("\n".join(code))
-Path("tablas.sql").write_text("CREATE TABLE parcelas (area int);")
 exec("\n".join(code), application := {"suppress": suppress})
 
-all_listed = listed_lines()
+report = run_on_code("impact -c parcelas.area", "CREATE TABLE parcelas (area int);", "\n".join(code))
+all_listed = [entry.line for entry in report.entries if entry.remark == UNTRACED]
 for name, lines in functions.items():
     executed, handed = observe(application, name)
     expected = sorted({line for line, sql in handed if sql not in executed})
