@@ -13,6 +13,7 @@ from itertools import count
 from textwrap import indent
 
 import drawn
+from paths import explore
 
 PROGRAMS = 3000
 
@@ -57,13 +58,7 @@ def block(compounds, size, depth):
 
 def really_run(code):
     """Returns the texts that each line ran, and whether every path was tried."""
-    texts, pending = defaultdict(set), [[]]
-
-    def choose(size):
-        if not planned:
-            pending.extend([*chosen, other] for other in range(1, size))
-        chosen.append(planned.pop(0) if planned else 0)
-        return chosen[-1]
+    program, texts, defined = compile(code, "a.py", "exec"), defaultdict(set), []
 
     def run(*new):
         defined.extend(new)
@@ -73,11 +68,12 @@ def really_run(code):
     def execute(text):
         texts[sys._getframe(1).f_lineno].add(text)
 
-    program = compile(code, "a.py", "exec")
-    for _, planned in zip(range(MAX_PATHS), pending):
-        chosen, defined = [], []
+    def run_program(choose):
+        defined.clear()
         exec(program, dict(choose=choose, run=run, execute=execute, count=count, suppress=suppress))
-    return texts, len(pending) <= MAX_PATHS
+
+    is_complete = explore(run_program, MAX_PATHS)
+    return texts, is_complete
 
 
 def last_words(texts):

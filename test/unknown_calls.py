@@ -10,6 +10,7 @@ import sys
 from contextlib import suppress
 from textwrap import indent
 
+from paths import explore
 from program import UNTRACED, run_on_code
 
 FUNCTIONS = 3000
@@ -67,36 +68,33 @@ def filled(code, depth):
 
 def observe(application, name):
     """Returns the texts that `execute` got over all paths, and each line and SQL of another call."""
-    executed, handed, pending = set(), set(), [[]]
+    executed, handed = set(), set()
 
-    def choose(count):
-        """Returns a number below `count`, or fails. Each outcome is tried in a run of its own."""
-        if not planned:
-            pending.extend([*chosen, other] for other in range(count))
-        chosen.append(planned.pop(0) if planned else count)
-        if chosen[-1] == count:
-            raise OSError
-        return chosen[-1]
+    def run_function(choose):
+        def choose_or_fail(count):
+            if (choice := choose(count + 1)) == count:
+                raise OSError
+            return choice
 
-    def execute(text):
-        executed.add(text)
-        choose(1)
+        def execute(text):
+            executed.add(text)
+            choose_or_fail(1)
 
-    def enviar(*positional, **named):
-        texts = [*positional, *named.values()]
-        line = sys._getframe(1).f_lineno
-        handed.update((line, text) for text in texts if text.upper().startswith(("SELECT", "UPDATE")))
-        choose(1)
+        def enviar(*positional, **named):
+            texts = [*positional, *named.values()]
+            line = sys._getframe(1).f_lineno
+            handed.update((line, text) for text in texts if text.upper().startswith(("SELECT", "UPDATE")))
+            choose_or_fail(1)
 
-    def caught():
-        """A handler or a context manager may let a failure pass."""
-        return OSError if choose(2) else ()
+        def caught():
+            """A handler or a context manager may let a failure pass."""
+            return OSError if choose_or_fail(2) else ()
 
-    application.update(choose=choose, execute=execute, enviar=enviar, anotar=enviar, caught=caught)
-    while pending:
-        planned, chosen = pending.pop(), []
+        application.update(choose=choose_or_fail, execute=execute, enviar=enviar, anotar=enviar, caught=caught)
         with suppress(OSError):
             application[name]("t", 1)
+
+    explore(run_function)
     return executed, handed
 
 
