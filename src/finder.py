@@ -13,7 +13,7 @@ from reconstruct.gaps import source_of, text_parts
 from reconstruct.helpers import Helpers
 from reconstruct.scopes import parse_module
 from reconstruct.unknown_calls import unknown_calls_with_sql
-from reconstruct.values import Constant, Gapped, Items, Mapping, Unknown, is_known
+from reconstruct.values import Constant, Gapped, Items, Mapping, Unknown, is_known_text
 from stet import Arguments, Call, Content, Gap, Site, Template, Variant
 
 TOO_LARGE = "can't be reconstructed: it's too large or too complex"
@@ -107,7 +107,7 @@ class Search:
             runs = self.runs_of(self.application, scope, call, name)
         except TOO_COMPLEX:
             return Call(site_of(scope, call), [], TOO_LARGE)
-        if not all(is_known(sql) for sql, _ in runs):
+        if not all(is_known_text(sql) for sql, _ in runs):
             with suppress(*TOO_COMPLEX):
                 runs = self.refined(runs, self.runs_of(self.with_gaps, scope, call, name))
             if all(self.is_reconstructed(sql) for sql, _ in runs):
@@ -115,7 +115,7 @@ class Search:
 
         batches_by_parts = {}
         for sql, batches in runs:
-            has_text = is_known(sql) or isinstance(sql, Gapped)
+            has_text = is_known_text(sql) or isinstance(sql, Gapped)
             parts = text_parts(sql if has_text else values.Gap(source_of(sql, drivers.sql_of(call))))
             batches_by_parts.setdefault(parts, []).extend(batches)
             if self.is_reconstructed(sql):
@@ -145,10 +145,10 @@ class Search:
             return runs
 
         # With their gaps there may have been too many variants, which mustn't lose those that have none.
-        return [run for run in plain_runs if is_known(run[0])] + runs
+        return [run for run in plain_runs if is_known_text(run[0])] + runs
 
     def is_reconstructed(self, sql):
-        return is_known(sql) or isinstance(sql, Gapped) and self.are_values(sql.parts)
+        return is_known_text(sql) or isinstance(sql, Gapped) and self.are_values(sql.parts)
 
     def unchecked_functions(self, calls):
         return self.unreconstructed | {(call.site.file, call.site.function) for call in calls if call.unchecked}

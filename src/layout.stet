@@ -30,7 +30,7 @@ pub fn Layout.columns(self) -> List<Column> {
 // Statements that don't define columns are passed over, so that a schema dump can be used as it is.
 // Those that define them in any other way are refused, or a `*` would stand for too few columns.
 pub fn parse(sql: Str) -> Layout {
-  var input = Reader(sql, has_hash_comments: true), layout = Layout { tables: Map() }
+  var input = Reader(sql, is_layout: true), layout = Layout { tables: Map() }
   var dropped = Set<Text>()
   refuse_escaped_quotes(input, sql)
   while not input.is_at_end() {

@@ -4,8 +4,8 @@ import ./tokens { Kind, Token }
 
 pub type Reader { sql: Str, tokens: List<Token>, pub readonly position: Size = 0 }
 
-pub fn Reader.new(sql: Str, has_hash_comments: Bool = false) -> Reader {
-  Reader { sql, tokens: tokens.split(sql, has_hash_comments) }
+pub fn Reader.new(sql: Str, is_layout: Bool = false) -> Reader {
+  Reader { sql, tokens: tokens.split(sql, is_layout) }
 }
 
 pub fn Reader.is_at_end(self) -> Bool { @position >= @tokens.size }

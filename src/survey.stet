@@ -2,7 +2,7 @@
 import ./finder { Call, Site, Variant }
 import ./gaps { Filled }
 import ./layout { Layout }
-import ./orders
+import ./pasted_names
 import ./parser
 import ./placeholders { Arguments, Verdict }
 import ./resolver
@@ -129,7 +129,7 @@ pub fn examine(call: Call, layout: Layout) -> Query {
     if finding.verdict is some(verdict) { verdicts.push_unique(verdict) }
   }
 
-  pasted = orders.merge(findings.map(finding => finding.filled.pasted))
+  pasted = pasted_names.merge(findings.map(finding => finding.filled.pasted))
   Query { site: call.site, usage, verdicts, pasted }
 }
 

@@ -35,18 +35,19 @@ fn scanner(sql: Str) -> scan.Scanner {
   scan.new(sql, scan.Comments { line: "--", open: "/*", close: "*/" })
 }
 
-pub fn split(sql: Str, has_hash_comments: Bool = false) -> List<Token> {
+// In a query, # is always a symbol. In a layout it may start a comment, as hashes.stet decides.
+pub fn split(sql: Str, is_layout: Bool = false) -> List<Token> {
   var input = scanner(sql)
   var tokens = List<Token>(), context = hashes.Context()
   while input.skip_to_token() is not none {
     offset = input.offset()
-    if has_hash_comments and input.rest.starts_with("#") and context.starts_comment(input) {
+    if is_layout and input.rest.starts_with("#") and context.starts_comment(input) {
       _ = input.eat_until('\n')
       continue
     }
 
     kind = read_token(edit input)
-    if has_hash_comments {
+    if is_layout {
       context.advance(if kind is :word(text) | :symbol(text) { text } else { "" }, input)
     }
 

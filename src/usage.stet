@@ -5,7 +5,8 @@ import ./syntax { Name }
 
 pub type Access = reads | writes
 
-// A use isn't certain if the column is one candidate for an ambiguous name.
+// A use isn't certain if the column is one candidate for an ambiguous name, or if it was found in
+// SQL with a gap that isn't a value.
 pub data Use { column: Column, access: Access, is_certain: Bool }
 
 pub data Ambiguity { name: Name, candidates: List<Field> }

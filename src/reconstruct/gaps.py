@@ -11,7 +11,8 @@ from .drivers import last_name
 from .expressions import CONVERSIONS, STRING_FUNCTIONS, NotKnown, computed, items_at, need
 from .scopes import names_in
 from .values import (
-    MAX_SIZE, Constant, Gap, Gapped, Items, Mapping, Module, Number, Unknown, distinct, has_own_sql, is_known, size_of,
+    MAX_SIZE, Constant, Gap, Gapped, Items, Mapping, Module, Number, Unknown, distinct, has_own_sql, is_known_text,
+    size_of,
 )
 
 PERCENT_FIELD = re.compile(r"%(?:\(([^()]*)\))?([-+ #\d.]*[hlL]?)(.?)", re.DOTALL)
@@ -163,7 +164,7 @@ def changed(part, change):
 def replaced(part, old, new):
     if isinstance(part, Gap) and part.is_number and re.fullmatch(r"[-.\d]+", old):
         return [Gap(part.source)]
-    if is_known(new):
+    if is_known_text(new):
         return [changed(part, lambda text: text.replace(old, new.value))]
     if isinstance(part, str):
         return [piece for text in part.split(old) for piece in (new, text)][1:]

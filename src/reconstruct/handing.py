@@ -11,7 +11,7 @@ from .drivers import last_name
 from .expressions import STRING_FUNCTIONS
 from .flow import LOOPS, Flow
 from .scopes import end_of, place_of
-from .values import Constant, Items, Unknown, is_known, truth
+from .values import Constant, Items, Unknown, is_known_text, truth
 
 # Only these values are followed. Any other, even a literal, is Unknown.
 SQL = object()  # the caller's SQL
@@ -90,7 +90,7 @@ class HandingFlow(Flow):
             return False
         trial = ast.Call(function, [ast.Constant("")], [])  # It may be the application's own function.
         with self.application.forgetting_cycles():
-            return all(map(is_known, self.application.evaluate(self.scope, {}, trial)))
+            return all(map(is_known_text, self.application.evaluate(self.scope, {}, trial)))
 
     def outcome(self, state, test):
         """Returns what `if` makes of the test, or None if that depends on more than whether there are arguments."""

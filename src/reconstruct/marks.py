@@ -5,7 +5,7 @@ Such a text is a gap with a sample, which is what it would be with two repetitio
 import ast
 import re
 
-from .values import ITEM_SIZE, Constant, Gap, Gapped, Items, Repeated, Unknown, is_known
+from .values import ITEM_SIZE, Constant, Gap, Gapped, Items, Repeated, Unknown, is_known_text
 
 MARKS = re.compile(r"(?:[\s,?]|%s)+")
 LIST = re.compile(r"(?P<before>\s*+,?\s*+)(?P<mark>\?|%s)(?:\s*+,\s*+(?P=mark))+(?P<after>\s*+,?\s*+)")
@@ -27,7 +27,7 @@ def repeated(unit, source):
     match unit:
         case Constant(str(text)) if MARKS.fullmatch(text):
             return text_like(text * 2, source)
-        case Items([_, *_] as items) if all(is_known(item) and MARKS.fullmatch(item.value) for item in items):
+        case Items([_, *_] as items) if all(is_known_text(item) and MARKS.fullmatch(item.value) for item in items):
             return Repeated(source, tuple(item.value for item in items) * 2)
     return None
 

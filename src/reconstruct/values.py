@@ -164,8 +164,8 @@ def are_identical(first, second):
     return all(map(are_identical, parts_of(first), parts_of(second)))
 
 
-def is_known(text):
-    return isinstance(text, Constant) and isinstance(text.value, str)
+def is_known_text(value):
+    return isinstance(value, Constant) and isinstance(value.value, str)
 
 
 def start_of(value):

@@ -1,4 +1,4 @@
-// Puts the names from a call's variants in one list.
+// Puts the names of the values that are pasted into a call's variants in one list.
 
 // The names of each list stay in their order, unless the lists disagree.
 pub fn merge(lists: [List<Text>]) -> List<Text> {
