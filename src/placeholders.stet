@@ -72,31 +72,19 @@ spec fn row_gets(sql: Str, row: Arguments, verdict: Verdict) -> Bool {
   find(sql, row) returns found and check(found, row) == verdict
 }
 
-pub spec fn is_written_in_two_styles(found: [Token]) -> Bool {
-  any first in found {
-    any second in found {
-      first.kind is :placeholder(a) and second.kind is :placeholder(b) and not are_alike(a, b)
-    }
-  }
-}
-
-// A driver that takes %s or %(zona)s doesn't know SQL, so it also fills the one in LIKE '%sur'.
+// The placeholders that a driver would fill.
 fn find(sql: Str, arguments: Arguments) -> List<Placeholder> {
   claim if tokens.split(sql) returns found and is_written_in_two_styles(found) {
     succeeds and not has_one_style(result)
   }
 
-  all_tokens = tokens.split(sql)
-  var written = List<Placeholder>()
-  for at, token in all_tokens {
-    invariant every earlier in all_tokens[..at] {
-      if earlier.kind is :placeholder(placeholder) { written.has(placeholder) }
-    }
+  written = placeholders_among(tokens.split(sql))
 
-    if token.kind is :placeholder(placeholder) { written.push(placeholder) }
-  }
+  // This comes first, since `percent_placeholders` could make two styles look like one. It doesn't
+  // see a ? or a :zona, and a '%(' in quotes can hide a %s from it.
+  if mixes_styles(written) { return written }
 
-  if written is [:positional('%') | :named('%', _), ..] and not mixes_styles(written) {
+  if written is [:positional('%') | :named('%', _), ..] {
     percent_placeholders(sql)
   } else if written.is_empty() and arguments is :mapping(_) {
     percent_placeholders(sql).filter(placeholder => placeholder is :named(_, _))
@@ -105,6 +93,20 @@ fn find(sql: Str, arguments: Arguments) -> List<Placeholder> {
   }
 }
 
+fn placeholders_among(found: [Token]) -> List<Placeholder> {
+  claim every token in found {
+    if token.kind is :placeholder(placeholder) { result.has(placeholder) }
+  }
+
+  var written = List<Placeholder>()
+  for token in found {
+    if token.kind is :placeholder(placeholder) { written.push(placeholder) }
+  }
+
+  written
+}
+
+// A driver that takes %s or %(zona)s doesn't know SQL, so it also fills the one in LIKE '%sur'.
 fn percent_placeholders(sql: Str) -> List<Placeholder> {
   var input = scan.new(sql), found = List<Placeholder>()
   while not input.is_at_end() {
@@ -127,21 +129,6 @@ spec fn has_every_number(placeholders: [Placeholder], count: Int) -> Bool {
 
 spec fn has_number(placeholders: [Placeholder], wanted: Int) -> Bool {
   any placeholder in placeholders { placeholder is :numbered(_, number) and number == wanted }
-}
-
-spec fn are_alike(first: Placeholder, second: Placeholder) -> Bool {
-  match (first, second) {
-    (:positional(a), :positional(b)) => a == b
-    (:numbered(a, _), :numbered(b, _)) => a == b
-    (:named(a, _), :named(b, _)) => a == b
-    else => false
-  }
-}
-
-spec fn has_one_style(placeholders: [Placeholder]) -> Bool {
-  every first in placeholders {
-    every second in placeholders { are_alike(first, second) }
-  }
 }
 
 fn check(placeholders: [Placeholder], arguments: Arguments) -> Verdict {
@@ -169,11 +156,6 @@ fn check(placeholders: [Placeholder], arguments: Arguments) -> Verdict {
   claim if result is :fits and arguments is :sequence(passed) {
     passed == placeholders.size and placeholders.all(each => each is :positional(_))
       or has_every_number(placeholders, passed)
-  }
-
-  // Nor does it mix ? with numbers. The claims above already keep names apart from both.
-  claim if result is :fits and placeholders.any(each => each is :positional(_)) {
-    placeholders.all(each => each is :positional(_))
   }
 
   // The right arguments aren't refused, whether the placeholders have numbers or names.
@@ -278,12 +260,37 @@ fn mixes_styles(placeholders: [Placeholder]) -> Bool {
   placeholders.any(placeholder => style(placeholder) != style(first))
 }
 
-type Key = position | number | name
+type PlaceholderKind = positional | numbered | named
 
-fn style(placeholder: Placeholder) -> (Char, Key) {
+// The mark alone isn't enough, since ? and ?1 are two styles, and so are :1 and :zona.
+fn style(placeholder: Placeholder) -> (Char, PlaceholderKind) {
   match placeholder {
-    :positional(mark) => (mark, :position)
-    :numbered(mark, _) => (mark, :number)
-    :named(mark, _) => (mark, :name)
+    :positional(mark) => (mark, :positional)
+    :numbered(mark, _) => (mark, :numbered)
+    :named(mark, _) => (mark, :named)
+  }
+}
+
+// The claims compare styles by this, and not by `style`, so that one slip can't change both.
+spec fn are_alike(first: Placeholder, second: Placeholder) -> Bool {
+  match (first, second) {
+    (:positional(a), :positional(b)) => a == b
+    (:numbered(a, _), :numbered(b, _)) => a == b
+    (:named(a, _), :named(b, _)) => a == b
+    else => false
+  }
+}
+
+spec fn has_one_style(placeholders: [Placeholder]) -> Bool {
+  every first in placeholders {
+    every second in placeholders { are_alike(first, second) }
+  }
+}
+
+pub spec fn is_written_in_two_styles(found: [Token]) -> Bool {
+  any first in found {
+    any second in found {
+      first.kind is :placeholder(a) and second.kind is :placeholder(b) and not are_alike(a, b)
+    }
   }
 }

@@ -28,10 +28,6 @@ test "each name needs a key, and spare keys do no harm" {
   expect verdict(sql, :sequence(2)) == "the placeholders have names, but the arguments don't"
 }
 
-test "styles can't be mixed" {
-  expect verdict(each("?, :a", "$1, ?", "$1, :a"), :sequence(2)) == "the placeholders mix styles"
-}
-
 test "each form of placeholder is a style of its own" {
   forms = ["?", "%s", "$#", ":#", "?#", ":a#", "%(a#)s"]
   first = each(forms)
