@@ -9,11 +9,10 @@ import bisect
 from collections import defaultdict
 
 from .expressions import is_unfollowed_call
-from .scopes import place_of
+from .scopes import LOOPS, place_of
 from .starts import standing_for
 from .values import MAX_ALTERNATIVES, Items, Repeated, Unknown, distinct, has_own_sql, truth
 
-LOOPS = (ast.For, ast.AsyncFor, ast.While)
 START = (0, 0)  # a place that comes before every statement
 
 # If a loop's first pass leaves more states than this, its second starts from one that stands for them all.
@@ -227,7 +226,7 @@ class FlowKeepingStarts(Flow):
         return self.run(loop.body, self.with_next_item(loop, states)) + self.jumping(loop, ast.Continue)
 
     def jumping(self, loop, kind):
-        jumps = [node for node in ast.walk(loop) if isinstance(node, kind) and loop_around(node) is loop]
+        jumps = [node for node in ast.walk(loop) if isinstance(node, kind) and self.scope.loop_of(node) is loop]
         return [state for node in jumps for state in self.recorded.get(node, [])]
 
     def collapsed(self, states, names):
@@ -238,11 +237,3 @@ def may_fail(node):
     if isinstance(node, ast.Attribute):
         return node is not getattr(node.parent, "func", None)
     return isinstance(node, ast.Subscript) or is_unfollowed_call(node)
-
-
-def loop_around(node):
-    while outer := getattr(node, "parent", None):
-        if isinstance(outer, LOOPS) and node not in outer.orelse:
-            return outer
-        node = outer
-    return None

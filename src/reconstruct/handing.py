@@ -9,7 +9,7 @@ from functools import cached_property
 from .bindings import only_reads
 from .drivers import last_name
 from .expressions import STRING_FUNCTIONS
-from .flow import LOOPS, Flow
+from .flow import Flow
 from .scopes import end_of, place_of
 from .values import Constant, Items, Unknown, is_known_text, truth
 
@@ -129,7 +129,7 @@ class HandingFlow(Flow):
             match node:
                 case ast.Subscript(ast.Name(name)) | ast.Starred(ast.Name(name)) if SPREAD in self.held.get(name, []):
                     uses += [] if self.is_harmless(node) else [node]
-        return [place_of(self.outermost_loop(node) or node) for node in uses]
+        return [place_of(self.scope.outermost_loop(node) or node) for node in uses]
 
     def is_harmless(self, use):
         match outer := use.parent:
@@ -144,12 +144,6 @@ class HandingFlow(Flow):
             case ast.Assign() | ast.AnnAssign() if outer in self.scope.assignments:
                 return all(name in self.names and value is use for name, value in self.scope.assignments[outer])
         return only_reads(use)
-
-    def outermost_loop(self, node):
-        loop = None
-        while (node := node.parent) is not self.scope.node:
-            loop = node if isinstance(node, LOOPS) else loop
-        return loop
 
 
 def agreed(first, *others):

@@ -9,8 +9,7 @@ from functools import cache
 
 from .drivers import last_name
 from .expressions import is_unfollowed_call
-from .flow import LOOPS
-from .scopes import COMPREHENSIONS
+from .scopes import COMPREHENSIONS, LOOPS
 from .values import Constant, Gapped, Items, has_own_sql
 
 LETTER = re.compile(r"[^\W\d_]")

@@ -10,6 +10,7 @@ from .values import has_mutable_part, is_mutable
 DEFINITIONS = (ast.FunctionDef, ast.AsyncFunctionDef, ast.ClassDef)
 COMPREHENSIONS = (ast.ListComp, ast.SetComp, ast.DictComp, ast.GeneratorExp)
 SCOPES = (*DEFINITIONS, *COMPREHENSIONS, ast.Lambda)
+LOOPS = (ast.For, ast.AsyncFor, ast.While)
 
 place_of = attrgetter("lineno", "col_offset")
 end_of = attrgetter("end_lineno", "end_col_offset")
@@ -53,6 +54,21 @@ class Scope:
         while not isinstance(node, ast.stmt):
             node = node.parent
         return node
+
+    def around(self, node, kinds):
+        """The node and those that it's inside in this scope, from the innermost out, if they're of these kinds."""
+        while node is not self.node:
+            if isinstance(node, kinds):
+                yield node
+            node = node.parent
+
+    def outermost_loop(self, node):
+        loops = list(self.around(node, LOOPS))
+        return loops[-1] if loops else None
+
+    def loop_of(self, jump):
+        """The loop that a `break` or a `continue` belongs to. One in a loop's `else` belongs to the next one out."""
+        return next((loop for loop in self.around(jump, LOOPS) if place_of(jump) < end_of(loop.body[-1])), None)
 
     def position_of(self, node):
         """The index in `body` of the statement that holds the node."""

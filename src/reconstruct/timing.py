@@ -1,8 +1,8 @@
 """Works out which of a variable's values a nested scope may see, from when its code can run."""
 import ast
 
-from .flow import LOOPS, START
-from .scopes import end_of, place_of
+from .flow import START
+from .scopes import LOOPS, end_of, place_of
 from .values import Unknown
 
 # These run where they're written. A function, a lambda or a generator may run at any time after that.
@@ -45,24 +45,16 @@ def stretch_before(scope, name, statement):
     """The code that may have given the variable its value, from the last assignment that's sure to have run."""
     here = place_of(statement)
     start = max((start for start, end in scope.assigned_stretches[name] if start < here < end), default=START)
-    loops = [loop for loop in around(scope, statement, LOOPS) if place_of(loop) > start]
+    loops = [loop for loop in scope.around(statement, LOOPS) if place_of(loop) > start]
     return start, end_of(loops[-1]) if loops else here
 
 
 def stretches_after(scope, statement):
     """The code that may run once the statement has begun."""
-    *_, first = statement, *around(scope, statement, LOOPS)
+    first = scope.outermost_loop(statement) or statement
     start = place_of(first)
-    for condition in around(scope, first.parent, ast.If):
+    for condition in scope.around(first.parent, ast.If):
         if place_of(first) < (end := end_of(condition.body[-1])):  # Its `else` can't follow.
             yield start, end
             start = end_of(condition)
     yield start, end_of(scope.body[-1])
-
-
-def around(scope, node, kinds):
-    """The node and those that it's inside, from the innermost out, if they're of these kinds."""
-    while node is not scope.node:
-        if isinstance(node, kinds):
-            yield node
-        node = node.parent

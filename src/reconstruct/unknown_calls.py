@@ -28,15 +28,14 @@ def unknown_calls_with_sql(application, known_names, filled_calls):
 def already_reported(application, known_names, filled_calls, function):
     """Returns the SQL that a function gives to known calls and to filled ones, and the code inside the others' SQL."""
     sql, filled_sql, nodes = set(), set(), set()
-    for scope in function.with_descendants():
-        for call in scope.nodes if scope.definition is function else []:
-            if isinstance(call, ast.Call) and last_name(call.func) in known_names and sql_of(call) is not call:
-                given = set(map(identity, sql_in(application, scope, call, sql_of(call))))
-                sql |= given
-                if call in filled_calls:
-                    filled_sql |= given
-                else:
-                    nodes.update(ast.walk(sql_of(call)))
+    for call, scope in function.scopes_by_node.items():
+        if isinstance(call, ast.Call) and last_name(call.func) in known_names and sql_of(call) is not call:
+            given = set(map(identity, sql_in(application, scope, call, sql_of(call))))
+            sql |= given
+            if call in filled_calls:
+                filled_sql |= given
+            else:
+                nodes.update(ast.walk(sql_of(call)))
     return sql, filled_sql, nodes
 
 
