@@ -13,9 +13,17 @@ from .values import (
 )
 
 # Only these are ever called, and only on constants. `text` is SQLAlchemy's wrapper for a string.
-STRING_METHODS = {"format", "join", "lower", "lstrip", "replace", "rstrip", "strip", "upper"}
+TRIMMING_METHODS = {"lstrip", "rstrip", "strip"}
+STRING_METHODS = {*TRIMMING_METHODS, "format", "join", "lower", "replace", "upper"}
 STRING_FUNCTIONS = {"dedent": textwrap.dedent, "str": str, "text": str}
 CONVERSIONS = {-1: lambda value: value, ord("s"): str, ord("r"): repr, ord("a"): ascii}
+
+# What these built-ins make of the items of a tuple or a list.
+SEQUENCE_FUNCTIONS = {
+    "len": lambda items: Constant(len(items)),
+    "list": lambda items: Items(items, is_list=True),
+    "tuple": lambda items: Items(items, is_list=False),
+}
 
 # What evaluating raises if an expression is too deep, or its value too large.
 TOO_COMPLEX = (RecursionError, MemoryError, OverflowError)
@@ -67,32 +75,46 @@ def evaluate(node, look_up, apply, sketch=None):
         case ast.FormattedValue(value, conversion, spec):
             convert = CONVERSIONS[conversion]
             return compute(lambda shown, how: format(convert(shown), how), value, spec or ast.Constant(""))
-        case ast.Call(ast.Attribute(text, method), args, keywords) if method in STRING_METHODS:
-            keys = [each.arg and ast.Constant(each.arg) for each in keywords]
-            names = ast.Dict(keys, [each.value for each in keywords])
-            function = getattr(str, method)
-            return compute(lambda first, rest, named: function(first, *rest, **named), text, ast.Tuple(args), names)
-        case ast.Call(ast.Name("tuple" | "list" as kind), [operand], []):
-            return combine(lambda value: Items(need(Items, value).items, kind == "list"), operand)
-        case ast.Call(ast.Name("len"), [operand], []):
-            return combine(lambda value: Constant(len(need(Items, value).items)), operand)
-        case ast.Call(function, [operand], []) if last_name(function) in STRING_FUNCTIONS:
-            # If the application has its own function of that name, it may do anything to the text.
-            is_own = last_name(getattr(function, "value", None)) in RECEIVERS or Function() in look_up(function)
-            return compute(STRING_FUNCTIONS[last_name(function)], operand) + ([Unknown(node)] if is_own else [])
+        case ast.Call(function, args, keywords) if name := builder_name(node):
+            if name in STRING_METHODS:
+                method, operands = getattr(str, name), (function.value, ast.Tuple(args), keywords_as_dict(keywords))
+                return compute(lambda text, rest, named: method(text, *rest, **named), *operands)
+            if name in STRING_FUNCTIONS:
+                # If the application has its own function of that name, it may do anything to the text.
+                is_own = last_name(getattr(function, "value", None)) in RECEIVERS or Function() in look_up(function)
+                return compute(STRING_FUNCTIONS[name], *args) + ([Unknown(node)] if is_own else [])
+            return combine(lambda value: SEQUENCE_FUNCTIONS[name](need(Items, value).items), *args)
     return sketch(node, combine) if sketch else [Unknown(node)]
 
 
+def keywords_as_dict(keywords):
+    return ast.Dict([each.arg and ast.Constant(each.arg) for each in keywords], [each.value for each in keywords])
+
+
+def builder_name(call):
+    """If this is one of the calls that build a query or its arguments, returns the name that it calls."""
+    name, is_dotted = last_name(call.func), isinstance(call.func, ast.Attribute)
+    if name in STRING_METHODS:
+        return name if is_dotted else None
+    is_function = name in STRING_FUNCTIONS or name in SEQUENCE_FUNCTIONS and not is_dotted
+    return name if is_function and len(call.args) == 1 and not call.keywords else None
+
+
 def is_unfollowed_call(node):
-    """Whether this is a call, other than those that build a query in `evaluate` or by adding to a list."""
+    """Whether this is a call, other than a builder or a statement that adds to a list."""
+    if not isinstance(node, ast.Call) or builder_name(node):
+        return False
+    return not (isinstance(node.parent, ast.Expr) and mutation(node.parent))
+
+
+def wrapped_text(node):
+    """If the node is a call that only trims or wraps a text, and so leaves its SQL alone, returns the text's node."""
     match node:
-        case ast.Call(ast.Attribute(_, method)) if method in STRING_METHODS:
-            return False
-        case ast.Call(ast.Name("tuple" | "list" | "len"), [_], []):
-            return False
-        case ast.Call(function, [_], []) if last_name(function) in STRING_FUNCTIONS:
-            return False
-    return isinstance(node, ast.Call) and not (isinstance(node.parent, ast.Expr) and mutation(node.parent))
+        case ast.Call(ast.Attribute(text, method), []) if method in TRIMMING_METHODS:
+            return text
+        case ast.Call(_, [text]) if builder_name(node) in STRING_FUNCTIONS:
+            return text
+    return None
 
 
 def apply(node, operation, alternatives):

@@ -1,4 +1,8 @@
-"""Works out a text around its gaps, where `expressions` can't work out all of it."""
+"""Works out a text around its gaps, where `expressions` can't work out all of it.
+
+The text is going to be checked as SQL, so this gives up on whatever it can't reproduce, and on whatever
+Python would refuse. `starts` says why it reads the same operations more loosely.
+"""
 import ast
 import itertools
 import re
@@ -8,13 +12,14 @@ from functools import partial
 
 from . import expressions, marks, own_sql
 from .drivers import last_name
-from .expressions import CONVERSIONS, STRING_FUNCTIONS, NotKnown, computed, items_at, need
+from .expressions import CONVERSIONS, STRING_FUNCTIONS, TRIMMING_METHODS, NotKnown, computed, items_at, need
 from .scopes import names_in
 from .values import (
     MAX_SIZE, Constant, Gap, Gapped, Items, Mapping, Module, Number, Unknown, distinct, has_own_sql, is_known_text,
-    size_of,
+    separated, size_of,
 )
 
+# A field's key, flags and type. Every % matches, even at the very end, so that a malformed field is noticed.
 PERCENT_FIELD = re.compile(r"%(?:\(([^()]*)\))?([-+ #\d.]*[hlL]?)(.?)", re.DOTALL)
 PERCENT_TYPES = set("diouxXeEfFgGcrsa")
 
@@ -74,7 +79,7 @@ def apply(builtin, node, operation, alternatives):
             case "str", [Number()]:
                 return joined([Gap(source, is_number=True)], node, source)
         with suppress(NotKnown, ValueError):  # A format may be malformed.
-            return marks.built(node, operands, source) or joined(pieces(node, operands), node, source)
+            return marks.built(node, operands, source) or joined(all_pieces(node, operands), node, source)
         return Unknown(source)
 
     def keeping_own_sql(*operands):
@@ -121,7 +126,7 @@ def joined(texts, node, source):
     return Gapped(source, (*parts, last), origins, size) if parts else Constant(last, origins)
 
 
-def pieces(node, operands):
+def all_pieces(node, operands):
     """Returns what the expression's text is made of, in order."""
     match node, operands:
         case ast.BinOp(op=ast.Add()), _ if not all(isinstance(each, OPAQUE) for each in operands):
@@ -131,7 +136,7 @@ def pieces(node, operands):
         case ast.FormattedValue(_, conversion), (value, spec):
             return [formatted(node, value, conversion, spec)]
         case ast.Call(ast.Attribute(_, "join")), (Constant() | Gapped() as separator, Items([Items(items)]), _):
-            return [piece for item in items for piece in (separator, item)][1:]
+            return separated(items, separator)
         case ast.Call(function), (Gapped(),) if last_name(function) in STRING_FUNCTIONS:
             return operands  # The spaces that `dedent` would take away mean nothing.
         case _, (Constant(str()) | Gapped() as text, *others):
@@ -150,9 +155,9 @@ def rewritten(node, parts, operands):
             return [piece for part in parts for piece in replaced(part, old, new)]
         case ast.Call(ast.Attribute(_, "lower" | "upper" as method)), [Items([]), Mapping([])]:
             return [changed(part, getattr(str, method)) for part in parts]
-        case ast.Call(ast.Attribute(_, "strip" | "lstrip" | "rstrip" as method)), [Items([]), Mapping([])]:
+        case ast.Call(ast.Attribute(_, method)), [Items([]), Mapping([])] if method in TRIMMING_METHODS:
             return stripped(list(parts), method, None)
-        case ast.Call(ast.Attribute(_, "strip" | "lstrip" | "rstrip" as method)), [Items([characters]), Mapping([])]:
+        case ast.Call(ast.Attribute(_, method)), [Items([characters]), Mapping([])] if method in TRIMMING_METHODS:
             return stripped(list(parts), method, need(str, need(Constant, characters).value))
     raise NotKnown(None)
 
@@ -167,7 +172,7 @@ def replaced(part, old, new):
     if is_known_text(new):
         return [changed(part, lambda text: text.replace(old, new.value))]
     if isinstance(part, str):
-        return [piece for text in part.split(old) for piece in (new, text)][1:]
+        return separated(part.split(old), new)
     return [part._replace(is_number=False, sample="") if old in part.sample else part]
 
 
@@ -207,7 +212,7 @@ def percent_field(node, value, flags, kind):
     if kind not in PERCENT_TYPES:
         raise NotKnown(None)
     conversion, spec = (ord(kind), flags) if ord(kind) in CONVERSIONS else (-1, flags + kind)
-    return shown(node, value, conversion, Constant(spec), lambda known, _: f"%{flags}{kind}" % (known,))
+    return field_text(node, value, conversion, Constant(spec), lambda known, _: f"%{flags}{kind}" % (known,))
 
 
 def brace_pieces(node, parts, positional, named, positions):
@@ -247,10 +252,10 @@ def member(node, value, path):
 
 
 def formatted(node, value, conversion, spec):
-    return shown(node, value, conversion, spec, lambda known, how: format(CONVERSIONS[conversion](known), how))
+    return field_text(node, value, conversion, spec, lambda known, how: format(CONVERSIONS[conversion](known), how))
 
 
-def shown(node, value, conversion, spec, show):
+def field_text(node, value, conversion, spec, show):
     """What a field makes of a value. `show` does the job if the value and the spec are known."""
     try:
         return computed(show, value, spec)

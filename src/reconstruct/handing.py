@@ -8,7 +8,7 @@ from functools import cached_property
 
 from .bindings import only_reads
 from .drivers import last_name
-from .expressions import STRING_FUNCTIONS
+from .expressions import TRIMMING_METHODS, wrapped_text
 from .flow import Flow
 from .scopes import end_of, place_of
 from .values import Constant, Items, Unknown, is_known_text, truth
@@ -70,9 +70,7 @@ class HandingFlow(Flow):
         match node:
             case ast.Name(name):
                 return state.get(name, Unknown())
-            case ast.Call(ast.Attribute(text, "strip" | "lstrip" | "rstrip"), [], []):
-                return agreed(SQL, self.value(state, text))
-            case ast.Call(function, [text], []) if self.leaves_text_alone(function):
+            case ast.Call() if (text := wrapped_text(node)) and not self.may_be_own(node):
                 return agreed(SQL, self.value(state, text))
             case ast.Starred(operand):
                 return {SPREAD: ARGUMENTS, EMPTY: EMPTY}.get(self.value(state, operand), Unknown())
@@ -85,12 +83,13 @@ class HandingFlow(Flow):
                 return Unknown() if truth(first) is None else first
         return literal(node)
 
-    def leaves_text_alone(self, function):
-        if last_name(function) not in STRING_FUNCTIONS:
-            return False
-        trial = ast.Call(function, [ast.Constant("")], [])  # It may be the application's own function.
+    def may_be_own(self, call):
+        """Whether a call that seems to trim or wrap the SQL may be the application's own, which could add to it."""
+        if last_name(call.func) in TRIMMING_METHODS:
+            return bool(call.keywords)  # A string's `strip` takes none.
+        trial = ast.Call(call.func, [ast.Constant("")], [])
         with self.application.forgetting_cycles():
-            return all(map(is_known_text, self.application.evaluate(self.scope, {}, trial)))
+            return not all(map(is_known_text, self.application.evaluate(self.scope, {}, trial)))
 
     def outcome(self, state, test):
         """Returns what `if` makes of the test, or None if that depends on more than whether there are arguments."""

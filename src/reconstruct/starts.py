@@ -1,4 +1,9 @@
-"""Works out how a text starts, where `expressions` can't work out all of it."""
+"""Works out how a text starts, where `expressions` can't work out all of it.
+
+`gaps` takes the same operations apart, but has to be exact, since its texts are checked as SQL. A start
+only has to show whether a text looks like SQL, and giving up would lose an unknown call. So this guesses
+where `gaps` refuses, and reads a template even if it breaks off where the known start does.
+"""
 import ast
 import itertools
 import math
@@ -6,11 +11,14 @@ import re
 from contextlib import suppress
 
 from .drivers import last_name, looks_like_sql
-from .expressions import STRING_FUNCTIONS, NotKnown, items_at, origins_of
-from .values import MAX_ALTERNATIVES, MAX_SIZE, Constant, Items, Partial, Unknown, distinct, parts_of, size_of, start_of
+from .expressions import TRIMMING_METHODS, NotKnown, items_at, origins_of, wrapped_text
+from .values import (
+    MAX_ALTERNATIVES, MAX_SIZE, Constant, Items, Partial, Unknown, distinct, parts_of, separated, size_of, start_of,
+)
 
-PERCENT_FIELD = re.compile(r"%(?P<escaped>%)|%(?:\((?P<name>.*?)\))?[^a-zA-Z]*.")
-BRACE_FIELD = re.compile(r"(?P<escaped>[{}])(?P=escaped)|\{(?P<name>[^!:{}]*+)[^{}]*\}")
+# These only find where a field is and what it names. They don't read its format, or refuse a wrong one.
+LOOSE_PERCENT_FIELD = re.compile(r"%(?P<escaped>%)|%(?:\((?P<name>.*?)\))?[^a-zA-Z]*.")
+LOOSE_BRACE_FIELD = re.compile(r"(?P<escaped>[{}])(?P=escaped)|\{(?P<name>[^!:{}]*+)[^{}]*\}")
 
 # Any call's argument may be a buffer such as `"x" * 1024 * 1024 * 1024`, of which the start is enough.
 LONG_REPETITION = 1000
@@ -64,7 +72,7 @@ def known_part(scope, node, operands):
         return Unknown(node)
 
     with suppress(ValueError):  # A number in a field may have more digits than Python converts.
-        for piece in pieces(node, operands):
+        for piece in leading_pieces(node, operands):
             start += start_of(piece)
             if not (isinstance(piece, Constant) and isinstance(piece.value, str)):
                 break
@@ -91,35 +99,35 @@ def chained(sequences):
 
 
 def leaves_sql_alone(node):
+    """Unlike `handing`, this needn't rule out the application's own functions, since what it keeps is only a guess."""
     match node:
-        case ast.Call(ast.Attribute(_, "strip" | "lstrip" | "rstrip"), []):
-            return True
-        case ast.Call(function):
-            return last_name(function) in STRING_FUNCTIONS
         case ast.JoinedStr([_]) | ast.FormattedValue(_, -1, None):
             return True
-    return False
+    return wrapped_text(node) is not None
 
 
-def pieces(node, operands):
+def leading_pieces(node, operands):
     """Returns the values that the expression's text starts with, in order."""
     first, text = operands[0], start_of(operands[0])
     match node, operands:
         case ast.BinOp(op=ast.Add()) | ast.JoinedStr(), _:
             return operands
         case ast.BinOp(op=ast.Mod()), (_, values):
-            return filled(text, PERCENT_FIELD, values if isinstance(values, Items) else Items((values,), False), values)
+            positional = values if isinstance(values, Items) else Items((values,), is_list=False)
+            return filled(text, LOOSE_PERCENT_FIELD, positional, values)
         case ast.FormattedValue(_, conversion), _ if conversion in (-1, ord("s")):
             return [first]
         case ast.Call(ast.Attribute(_, "format")), (_, positional, named):
-            return filled(text, BRACE_FIELD, positional, named)
+            return filled(text, LOOSE_BRACE_FIELD, positional, named)
         case ast.Call(ast.Attribute(_, "join")), (_, Items([Items(items)]), _):
-            return [piece for item in items for piece in (first, item)][1:]
+            return separated(items, first)
         case ast.Call(ast.Attribute(_, "replace")), (_, Items([Constant(str(old)), new]), _) if old:
-            return [piece for part in text.split(old) for piece in (new, Constant(part))][1:]
+            return separated(map(Constant, text.split(old)), new)
         case ast.Call(ast.Attribute(_, "lower" | "upper" as method)), _:
             return [Constant(getattr(text, method)())]
-        case ast.Call(ast.Attribute(_, "replace" | "strip" | "lstrip" | "rstrip")) | ast.BinOp(op=ast.Mult()), _:
+        case ast.Call(ast.Attribute(_, method)), _ if method in TRIMMING_METHODS:
+            return [first]
+        case ast.Call(ast.Attribute(_, "replace")) | ast.BinOp(op=ast.Mult()), _:
             return [first]
     return []
 
@@ -133,12 +141,13 @@ def filled(template, pattern, positional, named):
         if field["escaped"]:
             yield Constant(field["escaped"])
         elif name and not name.isdecimal():
-            yield shown(named, name)
+            yield unformatted(named, name)
         else:
-            yield shown(positional, int(name) if name else next(positions))
+            yield unformatted(positional, int(name) if name else next(positions))
     yield Constant(template[end:])
 
 
-def shown(values, key):
+def unformatted(values, key):
+    """A field's value. Its format is ignored, since padding doesn't decide whether a text looks like SQL."""
     [value] = items_at(values, Constant(key)) or [Unknown()]
     return Constant(str(value.value)) if isinstance(value, Constant) else value

@@ -150,6 +150,11 @@ def distinct(values):
     return list(dict.fromkeys(values))
 
 
+def separated(pieces, separator):
+    """What `join` or `replace` makes its text from: the pieces, with the separator between them."""
+    return [each for piece in pieces for each in (separator, piece)][1:]
+
+
 def are_identical(first, second):
     """Unlike ==, this tells 1 from True, and Unknowns apart by the code that they blame."""
     match first:
