@@ -8,9 +8,11 @@ from functools import cache, partial
 
 from reconstruct import drivers, marks, values
 from reconstruct.application import Application
+from reconstruct.evaluator import Evaluator
 from reconstruct.expressions import TOO_COMPLEX
 from reconstruct.gaps import source_of, text_parts
 from reconstruct.helpers import Helpers
+from reconstruct.keeping_gaps import OwnSqlEvaluator
 from reconstruct.scopes import parse_module
 from reconstruct.unknown_calls import unknown_calls_with_sql
 from reconstruct.values import Constant, Gapped, Items, Mapping, Unknown, is_known_text
@@ -45,12 +47,13 @@ def unparsed_file(name, error):
 
 class Search:
     def __init__(self, application, helpers, are_values):
-        self.application, self.with_gaps = application, application.keeping_gaps()
+        self.application = application
+        self.evaluator, self.with_gaps = Evaluator(application), OwnSqlEvaluator(application)
         self.template_of = cache(partial(template_of, name_of=cache(name_of)))
         self.are_values = cache(lambda parts: self.template_of(parts) and are_values(self.template_of(parts)))
         self.argument_positions = dict.fromkeys(helpers, 1) | drivers.ARGUMENT_POSITIONS
         self.known_names = {*self.argument_positions, *drivers.OPAQUE_CALLS}
-        self.repeating_calls = Helpers(application, helpers, self.argument_positions).repeating_calls()
+        self.repeating_calls = Helpers(self.evaluator, helpers, self.argument_positions).repeating_calls()
         self.traced = set()  # the literals that have turned up in some call's SQL
         self.unreconstructed = set()  # the functions that have a gap that isn't a value
         self.filled_calls = set()  # the calls that have gaps, all of them values
@@ -104,7 +107,7 @@ class Search:
 
     def reconstruct(self, scope, call, name):
         try:
-            runs = self.runs_of(self.application, scope, call, name)
+            runs = self.runs_of(self.evaluator, scope, call, name)
         except TOO_COMPLEX:
             return Call(site_of(scope, call), [], TOO_LARGE)
         if not all(is_known_text(sql) for sql, _ in runs):
@@ -131,11 +134,11 @@ class Search:
                 unchecked = TOO_LARGE
         return Call(site_of(scope, call), variants, unchecked)
 
-    def runs_of(self, view, scope, call, name):
+    def runs_of(self, evaluator, scope, call, name):
         """Returns each value that the SQL may have, with each batch of rows that may go with it."""
         nodes = [drivers.sql_of(call), drivers.arguments_of(call, self.argument_positions[name])]
         rows_of = many_rows if name == "executemany" else lambda value: [value]
-        paths = view.evaluate_together(scope, call, nodes)
+        paths = evaluator.evaluate_together(scope, call, nodes)
         return [(sql, list(map(rows_of, arguments))) for texts, arguments in paths for sql in texts]
 
     def refined(self, plain_runs, runs):

@@ -12,8 +12,8 @@ from reconstruct.expressions import is_unfollowed_call
 APPLICATIONS = 2000
 
 
-def every_call(application):
-    return {node: scope for scope in application.scopes for node in scope.nodes if is_unfollowed_call(node)}
+def every_call(evaluator):
+    return {node: scope for scope in evaluator.application.scopes for node in scope.nodes if is_unfollowed_call(node)}
 
 
 def untraced(files):

@@ -5,7 +5,7 @@ import random
 from unittest.mock import patch
 
 import drawn
-from reconstruct import application, flow
+from reconstruct import evaluator, flow
 
 APPLICATIONS = 600
 
@@ -35,9 +35,9 @@ def some_names(scope, names):
 
 
 def compare(files):
-    with patch.object(application, "shared_names", lambda scope, names: names):
+    with patch.object(evaluator, "shared_names", lambda scope, names: names):
         expected = drawn.find_calls(files)
-    with patch.object(application, "shared_names", some_names):
+    with patch.object(evaluator, "shared_names", some_names):
         calls = drawn.find_calls(files)
     assert calls == expected, f"{drawn.listing(files)}{[pair for pair in zip(calls, expected) if pair[0] != pair[1]]}"
 

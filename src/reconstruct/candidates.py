@@ -34,10 +34,10 @@ def is_first_piece(text):
     return FIRST_PIECE.search(text) or any(len(rest) > MAX_TESTED_TEXT or looks_like_sql(rest) for rest in rests)
 
 
-def calls_near_sql(application):
+def calls_near_sql(evaluator):
     """Follows each such literal through assignments, by name alone. Returns the calls it gets to, and their scopes."""
     pending, shared_uses = [], defaultdict(list)
-    for scope in application.scopes:
+    for scope in evaluator.application.scopes:
         for node in scope.nodes:
             if isinstance(node, ast.Attribute):
                 shared_uses[node.attr].append((scope, node))
@@ -56,17 +56,17 @@ def calls_near_sql(application):
         # A name's uses are taken out as they're followed, so each is followed once.
         for name, _ in assigned_pairs(node) or loop_pairs(node) or []:
             pending += own_uses(scope).pop(name, [])
-            if name in shared_uses and shares(application, scope, name):
+            if name in shared_uses and shares(evaluator, scope, name):
                 pending += shared_uses.pop(name)
     return calls
 
 
-def shares_first_piece(application, scope, name):
+def shares_first_piece(evaluator, scope, name):
     """Many things have the same name, so one is only followed to other scopes if it really holds a piece."""
     try:
         is_shared = isinstance(scope.node, (ast.Module, ast.ClassDef)) and name in scope.variables
-        with application.forgetting_cycles():
-            return is_shared and any(map(has_first_piece, application.values_held(scope, name)))
+        with evaluator.forgetting_cycles():
+            return is_shared and any(map(has_first_piece, evaluator.values_held(scope, name)))
     except TOO_COMPLEX:
         return True
 

@@ -25,9 +25,9 @@ TESTING_CALLS = {"bool", "isinstance", "type"}
 
 
 class HandingFlow(Flow):
-    def __init__(self, application, scope, names, parameters, known_names):
+    def __init__(self, evaluator, scope, names, parameters, known_names):
         """`parameters` has the values that the helper is called with."""
-        self.application, self.parameters = application, parameters
+        self.evaluator, self.parameters = evaluator, parameters
         self.reading_calls = {*known_names, *LOGGING_CALLS, *TESTING_CALLS}
         super().__init__(scope, names, self.rows)
 
@@ -88,8 +88,8 @@ class HandingFlow(Flow):
         if last_name(call.func) in TRIMMING_METHODS:
             return bool(call.keywords)  # A string's `strip` takes none.
         trial = ast.Call(call.func, [ast.Constant("")], [])
-        with self.application.forgetting_cycles():
-            return not all(map(is_known_text, self.application.evaluate(self.scope, {}, trial)))
+        with self.evaluator.forgetting_cycles():
+            return not all(map(is_known_text, self.evaluator.evaluate(self.scope, {}, trial)))
 
     def outcome(self, state, test):
         """Returns what `if` makes of the test, or None if that depends on more than whether there are arguments."""

@@ -21,9 +21,10 @@ class Signature(NamedTuple):
 
 
 class Helpers:
-    def __init__(self, application, names, argument_positions):
-        self.application, self.names, self.argument_positions = application, set(names), argument_positions
-        functions = [scope for scope in application.scopes if isinstance(scope.node, FUNCTIONS)]
+    def __init__(self, evaluator, names, argument_positions):
+        self.evaluator, self.application = evaluator, evaluator.application
+        self.names, self.argument_positions = set(names), argument_positions
+        functions = [scope for scope in self.application.scopes if isinstance(scope.node, FUNCTIONS)]
         self.signatures = {scope: self.signature_of(scope) for scope in functions if scope.node.name in names}
         self.signatures_by_name = defaultdict(set)
         for helper, signature in self.signatures.items():
@@ -90,7 +91,7 @@ class Helpers:
         reached, different = set(), set()
         for given, expected in ways_to_call(helper.node.args, signature.arguments):
             parameters = {signature.sql: SQL, signature.arguments: given}
-            flow = HandingFlow(self.application, helper, names, parameters, self.argument_positions)
+            flow = HandingFlow(self.evaluator, helper, names, parameters, self.argument_positions)
             for call, pair in operands.items():
                 if values := flow.values_at(call, pair):
                     reached.add(call)

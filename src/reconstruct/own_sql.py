@@ -47,9 +47,9 @@ def is_join(node):
 class Unfollowed:
     """Some statements, such as a loop, in which a flow loses track of its variables."""
 
-    def __init__(self, view, scope, statements):
-        """In `view`, a loop starts each pass with plain Unknowns, so the text around them is what it has added."""
-        self.view, self.scope = view, scope
+    def __init__(self, evaluator, scope, statements):
+        """For `evaluator`, each pass of a loop starts with plain Unknowns, so any text around them was added."""
+        self.evaluator, self.scope = evaluator, scope
         self.sources, self.is_given_sql = cache(self.sources), cache(self.is_given_sql)
         self.assignments = defaultdict(list)
         pending = [(statement, False) for statement in statements]
@@ -84,7 +84,7 @@ class Unfollowed:
         return adds_sql(added) or any(map(has_own_sql, joined))
 
     def values_at(self, statement, nodes):
-        paths = self.view.evaluate_together(self.scope, statement, nodes)
+        paths = self.evaluator.evaluate_together(self.scope, statement, nodes)
         return [value for path in paths for values in path for value in values]
 
 
