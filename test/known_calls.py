@@ -6,7 +6,7 @@ from unittest.mock import patch
 
 import drawn
 import finder
-from reconstruct import flow, starts
+from reconstruct import keeping_starts, starts
 
 APPLICATIONS = 2000
 
@@ -22,7 +22,7 @@ def without_search(files):
     with (
         patch.object(finder, "unknown_calls_with_sql", return_value=[]) as search,
         patch.object(starts, "apply", None),
-        patch.object(flow.FlowKeepingStarts, "__init__", None),
+        patch.object(keeping_starts.StartFlow, "__init__", None),
     ):
         calls = known_calls(files)
     search.assert_called_once()

@@ -2,13 +2,12 @@
 import ast
 import posixpath
 from contextlib import contextmanager
-from functools import partial
 
 from . import expressions, timing
 from .application import path_of
 from .bindings import RECEIVERS, ClassObject, FunctionObject, Imported
 from .flow import Flow
-from .guided import Guide, GuidedFlow, shared_names
+from .guided import guided_kinds, shared_names
 from .values import Class, Function, Module, Unknown, distinct
 
 
@@ -19,7 +18,6 @@ class Evaluator:
     """
 
     flow_kind = Flow
-    unfollowed = None
 
     def __init__(self, application):
         self.application = application
@@ -39,17 +37,17 @@ class Evaluator:
         if not names or (scope, names) in self.flows:
             return None
         if (scope, names) not in self.guided_flows and (shared := shared_names(scope, names)) != names:
+            guide_kind, guided_kind = guided_kinds(self.flow_kind)
             with self.forgetting_cycles():
-                evaluate_in = partial(self.evaluate, scope)
-                guide = self.guides.get((scope, shared)) or Guide(scope, shared, evaluate_in, self.unfollowed)
-                flow = GuidedFlow(names, guide)
+                guide = self.guides.get((scope, shared)) or guide_kind(self, scope, shared)
+                flow = guided_kind(names, guide)
             if not self.has_cut_cycle:  # A plain flow might enter the cycle somewhere else.
                 self.guides[scope, shared], self.guided_flows[scope, names] = guide, flow
         return self.guided_flows.get((scope, names))
 
     def flow(self, scope, names):
         if (scope, names) not in self.flows:
-            self.flows[scope, names] = self.flow_kind(scope, names, partial(self.evaluate, scope), self.unfollowed)
+            self.flows[scope, names] = self.flow_kind(self, scope, names)
         return self.flows[scope, names]
 
     @contextmanager

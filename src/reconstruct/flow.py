@@ -8,24 +8,17 @@ import ast
 import bisect
 from collections import defaultdict
 
-from .expressions import is_unfollowed_call
-from .scopes import LOOPS, place_of
-from .starts import standing_for
-from .values import MAX_ALTERNATIVES, Items, Repeated, Unknown, distinct, has_own_sql, truth
+from .scopes import place_of
+from .values import MAX_ALTERNATIVES, Items, Unknown, truth
 
 START = (0, 0)  # a place that comes before every statement
 
-# If a loop's first pass leaves more states than this, its second starts from one that stands for them all.
-MAX_REPEATED_STATES = 100
-
 
 class Flow:
-    def __init__(self, scope, names, evaluate_in, unfollowed=None):
-        """`evaluate_in(state, node)` gives an expression's values on one path.
+    """Keeps nothing of a value that it gives up on. The subclasses in `keeping_gaps` and `keeping_starts` keep more."""
 
-        In the search for gaps, `unfollowed(scope, statements)` gives an `own_sql.Unfollowed`.
-        """
-        self.scope, self.names, self.evaluate_in, self.unfollowed = scope, names, evaluate_in, unfollowed
+    def __init__(self, evaluator, scope, names):
+        self.evaluator, self.scope, self.names = evaluator, scope, names
         self.recorded = defaultdict(list)  # the states before each statement that was run
         self.place = START  # of the statement that's being run
 
@@ -143,7 +136,7 @@ class Flow:
         followed = {name: node for name, node in pairs if name in self.names}
         results = []
         for state in states:
-            for row in self.evaluate_in(state, ast.Tuple(list(followed.values()))):
+            for row in self.evaluator.evaluate(self.scope, state, ast.Tuple(list(followed.values()))):
                 values = row.items if isinstance(row, Items) else [Unknown()] * len(followed)
                 results.append(self.updated(state, dict(zip(followed, values))))
         return results
@@ -154,86 +147,33 @@ class Flow:
 
     def lose_track(self, states, *nodes):
         """Forgets what some code changes, where any part of it may have run."""
-        names = self.names & self.scope.changed_by_any(nodes)
+        self.mark_lost(self.names & self.scope.changed_by_any(nodes))
+        return self.forget(states, *nodes)
+
+    def mark_lost(self, names):
         for name in names:
             self.lost[name].add(self.place)
-        if not names or not self.unfollowed:
-            return self.forget(states, *nodes)
-
-        code = self.unfollowed(self.scope, nodes)
-        unknowns = [{name: Unknown(has_own_sql=code.may_leave_sql(name, state)) for name in names} for state in states]
-        return self.merged(list(map(self.updated, states, unknowns)))
 
     def updated(self, state, changes, place=None):
         state = dict(state)
         for name, value in changes.items():
             if name in self.names:
-                if isinstance(value, Repeated) and not self.scope.can_follow(name, value):
-                    value = Unknown(value.source)
-                state[name] = value if self.scope.can_follow(name, value) else Unknown(has_own_sql=has_own_sql(value))
+                state[name] = value if self.scope.can_follow(name, value) else self.given_up(name, value)
                 self.held[name].setdefault(state[name], set()).add(place or self.place)
         return state
+
+    def given_up(self, name, value):
+        """What a variable has in place of a value that may change without our seeing it."""
+        return Unknown()
 
     def merged(self, states, limit=MAX_ALTERNATIVES):
         states = list({tuple(state.values()): state for state in states}.values())
         if len(states) <= limit:
             return states
         varying = [name for name in self.names if any(state[name] != states[0][name] for state in states)]
-        for name in varying:
-            self.lost[name].add(self.place)
+        self.mark_lost(varying)
         return [self.updated(states[0], self.collapsed(states, varying))]
 
     def collapsed(self, states, names):
         """One value for each of these variables, in place of those that it has in too many states."""
-        return {name: Unknown(has_own_sql=any(has_own_sql(state[name]) for state in states)) for name in names}
-
-
-class FlowKeepingStarts(Flow):
-    """Where Flow gives up on a variable, this also keeps values that it's seen to have there."""
-
-    is_repeating = False  # whether some loop is on its second pass
-
-    def begun(self, states, statement):
-        return states  # `run_loop` records the later ones.
-
-    def interrupted(self, states, statements):
-        nodes = [node for statement in statements for node in ast.walk(statement) if node in self.recorded]
-        seen = [state for node in nodes if self.may_stop(node) for state in self.recorded[node]]
-        return seen + super().interrupted(states, statements)
-
-    def may_stop(self, statement):
-        """Building a query isn't taken to fail, or a handler that logs it would be listed for each half of it."""
-        if statement in self.scope.assignments or isinstance(statement, ast.If):
-            return any(map(may_fail, ast.walk(statement.test if isinstance(statement, ast.If) else statement)))
-        return not isinstance(statement, (ast.Try, ast.TryStar))
-
-    def run_loop(self, loop, states):
-        states = states + self.lose_track(states, loop)
-        states = self.merged(states + self.run_pass(loop, states))
-
-        # A second pass shows the body what the first has left.
-        # During one, only the innermost loops repeat, or each level of nesting would double the work.
-        if not self.is_repeating or not any(isinstance(node, LOOPS) for node in ast.walk(loop) if node is not loop):
-            was_repeating, self.is_repeating = self.is_repeating, True
-            states = self.merged(states + self.run_pass(loop, self.merged(states, MAX_REPEATED_STATES)))
-            self.is_repeating = was_repeating
-
-        if isinstance(loop, ast.While):
-            self.recorded[loop] += states  # Its condition is tested after each pass.
-        return self.jumping(loop, ast.Break) + self.run(loop.orelse, states)
-
-    def run_pass(self, loop, states):
-        return self.run(loop.body, self.with_next_item(loop, states)) + self.jumping(loop, ast.Continue)
-
-    def jumping(self, loop, kind):
-        jumps = [node for node in ast.walk(loop) if isinstance(node, kind) and self.scope.loop_of(node) is loop]
-        return [state for node in jumps for state in self.recorded.get(node, [])]
-
-    def collapsed(self, states, names):
-        return {name: standing_for(distinct(state[name] for state in states)) for name in names}
-
-
-def may_fail(node):
-    if isinstance(node, ast.Attribute):
-        return node is not getattr(node.parent, "func", None)
-    return isinstance(node, ast.Subscript) or is_unfollowed_call(node)
+        return dict.fromkeys(names, Unknown())

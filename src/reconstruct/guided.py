@@ -6,6 +6,7 @@ does so only while its states are exactly the guide's, so it gives the same answ
 """
 import ast
 from bisect import bisect_left, bisect_right
+from functools import cache
 
 from .flow import Flow
 from .scopes import place_of
@@ -21,6 +22,12 @@ def shared_names(scope, names):
     if length <= SHORT_SCOPE:
         return names
     return scope.dependencies(ast.Name(name) for name in names if len(scope.mentions[name]) ** 2 > length)
+
+
+@cache
+def guided_kinds(flow_kind):
+    """A Guide and a GuidedFlow for a subclass of Flow. They choose the statements to run, and it runs each one."""
+    return [type(role.__name__, (role, flow_kind), {}) for role in (Guide, GuidedFlow)]
 
 
 class Guide(Flow):
@@ -46,7 +53,7 @@ class GuidedFlow(Flow):
         self.guide = guide
         self.stops = set().union(*(guide.scope.mentions[name] for name in [*names - guide.names, "*"]))
         self.places = sorted(map(place_of, self.stops))
-        super().__init__(guide.scope, names, guide.evaluate_in, guide.unfollowed)
+        super().__init__(guide.evaluator, guide.scope, names)
 
     def run_scope(self):
         self.positions, self.timeline = sorted(set(map(self.scope.position_of, self.stops))), []

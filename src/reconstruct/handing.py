@@ -27,15 +27,19 @@ TESTING_CALLS = {"bool", "isinstance", "type"}
 class HandingFlow(Flow):
     def __init__(self, evaluator, scope, names, parameters, known_names):
         """`parameters` has the values that the helper is called with."""
-        self.evaluator, self.parameters = evaluator, parameters
+        self.parameters = parameters
         self.reading_calls = {*known_names, *LOGGING_CALLS, *TESTING_CALLS}
-        super().__init__(scope, names, self.rows)
+        super().__init__(evaluator, scope, names)
 
     def run_scope(self):
         self.held = {name: {} for name in self.names}
         parameters = dict.fromkeys(self.scope.parameters, Unknown()) | self.parameters
         self.start = [self.updated(state, parameters) for state in self.start]
         self.run(self.scope.body, self.start)
+
+    def assign(self, pairs, states):
+        followed = [(name, node) for name, node in pairs if name in self.names]
+        return [self.updated(state, {name: self.value(state, node) for name, node in followed}) for state in states]
 
     def where(self, test, outcome, states):
         return [state for state in states if self.outcome(state, test) in (outcome, None)]
@@ -62,9 +66,6 @@ class HandingFlow(Flow):
                 states = self.where(outer.test, node is outer.body, states)
             node = outer
         return states
-
-    def rows(self, state, row):
-        return [Items(tuple(self.value(state, each) for each in row.elts), is_list=False)]
 
     def value(self, state, node):
         match node:

@@ -20,7 +20,7 @@ class Constant:
 
 @dataclass(frozen=True)
 class Partial:
-    """A text whose start is known. Only the search for unknown calls uses these."""
+    """A text whose start is known. Only a StartEvaluator makes these."""
     start: str
     origins: frozenset
     made_by: object  # its scope and expression, or else the set of what it stands for
@@ -103,12 +103,12 @@ class Function:
 @dataclass(frozen=True)
 class Unknown:
     source: ast.AST | None = field(default=None, compare=False)  # the code to blame in a report
-    has_own_sql: bool = False  # see `own_sql`, which only the search for gaps uses
+    has_own_sql: bool = False  # see `own_sql`, which only a GapEvaluator uses
 
 
 @dataclass(frozen=True)
 class Sketch:
-    """What the search for gaps has in place of an Unknown, if it knows a little more."""
+    """What a GapEvaluator has in place of an Unknown, if it knows a little more."""
     source: ast.AST  # the code that the Unknown would blame
 
 
