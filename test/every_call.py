@@ -5,9 +5,9 @@ from collections import Counter
 from unittest.mock import patch
 
 import drawn
-from finder import UNTRACED
 from reconstruct import unknown_calls
 from reconstruct.expressions import is_unfollowed_call
+from reconstruct.findings import UNTRACED
 
 APPLICATIONS = 2000
 

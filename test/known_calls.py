@@ -5,14 +5,16 @@ from collections import Counter
 from unittest.mock import patch
 
 import drawn
-import finder
-from reconstruct import keeping_starts, starts
+from reconstruct import keeping_starts, search, starts
+from reconstruct.drivers import OPAQUE_CALLS
+from reconstruct.findings import UNTRACED
+from reconstruct.known_calls import KnownCalls
 
 APPLICATIONS = 2000
 
 
 def known_calls(files):
-    calls = [call for call in drawn.find_calls(files) if call.unchecked != finder.UNTRACED]
+    calls = [call for call in drawn.find_calls(files) if call.unchecked != UNTRACED]
     assert all(call.variants or call.unchecked for call in calls), f"a call has no SQL:\n{drawn.listing(files)}"
     return Counter(map(repr, calls))
 
@@ -20,24 +22,24 @@ def known_calls(files):
 def without_search(files):
     """The search's way of evaluating is taken away too, so known calls can't come to depend on it."""
     with (
-        patch.object(finder, "unknown_calls_with_sql", return_value=[]) as search,
+        patch.object(search, "unknown_calls_with_sql", return_value=([], set())) as stand_in,
         patch.object(starts, "apply", None),
         patch.object(keeping_starts.StartFlow, "__init__", None),
     ):
         calls = known_calls(files)
-    search.assert_called_once()
+    stand_in.assert_called_once()
     return calls
 
 
 def after_search(files):
     """The search normally comes last, which would hide anything that it leaves in a cache."""
-    run = finder.Search.run
+    all_except = KnownCalls.all_except
 
-    def search_and_run(search):
-        list(search.unknown_calls())
-        return run(search)
+    def search_first(calls, left_out):
+        search.unknown_calls_with_sql(calls.evaluator.application, {*calls.argument_positions, *OPAQUE_CALLS}, left_out)
+        return all_except(calls, left_out)
 
-    with patch.object(finder.Search, "run", search_and_run):
+    with patch.object(KnownCalls, "all_except", search_first):
         return known_calls(files)
 
 

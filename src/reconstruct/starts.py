@@ -10,7 +10,7 @@ import math
 import re
 from contextlib import suppress
 
-from .drivers import last_name, looks_like_sql
+from .drivers import looks_like_sql
 from .expressions import TRIMMING_METHODS, NotKnown, items_at, origins_of, wrapped_text
 from .values import (
     MAX_ALTERNATIVES, MAX_SIZE, Constant, Items, Partial, Unknown, distinct, parts_of, separated, size_of, start_of,

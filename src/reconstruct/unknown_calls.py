@@ -1,43 +1,54 @@
 """Finds the calls that we don't know, and that are given something that looks like SQL."""
 import ast
 from functools import cache, partial
+from typing import NamedTuple
 
 from .candidates import calls_near_sql
 from .drivers import last_name, looks_like_sql, sql_of
 from .expressions import TOO_COMPLEX, is_unfollowed_call, origins_of
+from .findings import UNTRACED, Finding
 from .keeping_starts import StartEvaluator
 from .values import Constant, Partial, parts_of, start_of
 
 
-def unknown_calls_with_sql(application, known_names, filled_calls):
-    """Yields each such call's scope and node, and the literals that its SQL was made from.
+class Reported(NamedTuple):
+    """What a function's known calls account for."""
+    sql: set  # the identity of each text that they're given
+    excused_sql: set  # the same, for just the excused calls
+    nodes: set  # the code inside the SQL of the others
 
-    `filled_calls` are the known calls that have gaps, all of them values. If a call is only given
-    SQL that one of those runs, it isn't listed, and its literals are yielded with None for the node.
+
+def unknown_calls_with_sql(application, known_names, excused_calls):
+    """Returns a Finding for each call that has to be listed, and the literals that were traced to unknown calls.
+
+    `excused_calls` are the known calls that aren't listed as unchecked for their gaps: those whose gaps are
+    all values, and the helpers' own calls that are left out. So an unknown call inside their SQL is listed.
     """
     evaluator = StartEvaluator(application)
-    reported_in = cache(partial(already_reported, evaluator, known_names, filled_calls))
+    reported_in = cache(partial(already_reported, evaluator, known_names, excused_calls))
+    findings, traced = [], set()
     for call, scope in calls_near_sql(evaluator).items():
         if last_name(call.func) not in known_names and (sql := sql_given(evaluator, scope, call)):
-            reported_sql, filled_sql, reported_nodes = reported_in(scope.definition)
-            if call not in reported_nodes and any(identity(value) not in reported_sql for value in sql):
-                yield scope, call, origins_of(sql)
-            elif filled_sql:
-                yield scope, None, origins_of([value for value in sql if identity(value) in filled_sql])
+            reported = reported_in(scope.definition)
+            if call not in reported.nodes and any(identity(value) not in reported.sql for value in sql):
+                findings.append(Finding(scope, call, UNTRACED))
+                traced |= origins_of(sql)
+            elif reported.excused_sql:  # An excused call's SQL may be written out again, to be logged.
+                traced |= origins_of([value for value in sql if identity(value) in reported.excused_sql])
+    return findings, traced
 
 
-def already_reported(evaluator, known_names, filled_calls, function):
-    """Returns the SQL that a function gives to known calls and to filled ones, and the code inside the others' SQL."""
-    sql, filled_sql, nodes = set(), set(), set()
+def already_reported(evaluator, known_names, excused_calls, function):
+    reported = Reported(set(), set(), set())
     for call, scope in function.scopes_by_node.items():
         if isinstance(call, ast.Call) and last_name(call.func) in known_names and sql_of(call) is not call:
             given = set(map(identity, sql_in(evaluator, scope, call, sql_of(call))))
-            sql |= given
-            if call in filled_calls:
-                filled_sql |= given
+            reported.sql.update(given)
+            if call in excused_calls:
+                reported.excused_sql.update(given)
             else:
-                nodes.update(ast.walk(sql_of(call)))
-    return sql, filled_sql, nodes
+                reported.nodes.update(ast.walk(sql_of(call)))
+    return reported
 
 
 def sql_given(evaluator, scope, call):
