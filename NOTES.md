@@ -39,7 +39,6 @@ README.md defines the terms, and gives the main rules and the limits.
 - `COUNT(*)` reads no column, but a change to its whole table affects it.
 - `DELETE`, `TRUNCATE`, `REPLACE` and an `INSERT` with no list of columns write every column. Any other `INSERT` writes those that it lists.
 - `USING` and `NATURAL JOIN` read the shared column on both sides, and its name isn't ambiguous afterward.
-- A query "may read" or "may write" each candidate of an ambiguous name, and is on the impact list of each.
 - A query that's partly understood keeps the uses that were found, and is unchecked too. Only its first reason is printed.
 - A `--change` that isn't in the layout is refused, and so are paths with no Python files, since an empty list would look safe.
 
@@ -59,7 +58,7 @@ README.md defines the terms, and gives the main rules and the limits.
 - A query that goes through the application's own `text`, `dedent` or `str` keeps its uses, and is unchecked too. So does one that uses an annotated variable of a class with a base, since that may only be a field's default.
 - A function that passes `execute` on is only listed for that if it's written after a dot, and the function has no other unchecked query.
 - An import is followed if just one file's path, as it was given, fits its name, counting those that can't be read or parsed. `self.NAME` and `cls.NAME` are looked up in the class that they're written in, if that has no subclass or decorator, and nothing assigns to `.NAME`.
-- In a folder, the `.py` and `.pyw` files are read, apart from names that start with a dot. A link to a folder, or one that can't be followed, is unchecked. A file that's reached twice is read once.
+- In a folder, names that start with a dot are passed over. A link to a folder, or one that can't be followed, is unchecked. A file that's reached twice is read once.
 - Code outside any function is listed as `<module>` or under its class, and a whole file as `<file>`.
 
 ### Gaps

@@ -1,18 +1,14 @@
 # colmap
 
-Finds the SQL in a Python application, and shows which functions a change to a column would affect. Python's `ast` module reconstructs the queries. The rest, from parsing the SQL to the reports, is written in Stet.
+colmap shows which functions of a Python application would be affected by a change to a database column. It finds the SQL in the application's code, without running any of it, and works out the columns that each query reads and writes. It also checks each query's placeholders against its arguments.
 
-## Running it
+It was written for a land registry that wants to restructure its parcel tables, and whose queries are scattered through years of code.
 
-`stet build` writes `tmp/main`, which needs the folder `tmp/main.foreign` beside it. Building takes Python 3.11 or later and a C compiler.
+## Getting an impact list
 
-Each command takes a layout, which is a UTF-8 file of `CREATE TABLE` statements such as a schema dump, and the application's files or folders.
+Run `stet build` in this folder, which takes Python 3.11 or later and a C compiler. That writes the command as `tmp/main`, which needs the folder `tmp/main.foreign` beside it.
 
-| Command | Prints |
-|-|-|
-| `map` | who reads and writes each column |
-| `impact --change NAME` | the functions that use a `TABLE.COLUMN` or a whole `TABLE`, and every unchecked query. Repeat `--change` for more |
-| `check` | placeholders that don't match their arguments, values pasted into SQL, ambiguous names and unchecked queries |
+Give the command a layout, the column that's going to change, and the application's files or folders. A **layout** is a UTF-8 file of `CREATE TABLE` statements, such as a schema dump.
 
     $ tmp/main impact --layout example/tablas.sql --change parcelas.area example/app
     Changing parcelas.area affects 2 functions, with 1 query unchecked.
@@ -23,6 +19,33 @@ Each command takes a layout, which is a UTF-8 file of `CREATE TABLE` statements 
 
     Unchecked
       example/app/registro.py:21 exportar: can't be reconstructed: it depends on `tabla`
+
+An **affected** query was found to use the column. Here `buscar` runs `SELECT *`, which counts as reading every column.
+
+An **unchecked** query is one that colmap couldn't fully work out, so it may use any column, and a person has to look at it. It's on every impact list. Here `exportar` takes its table's name as a parameter.
+
+A column's name is **ambiguous** if several of a query's tables have it. It's reported with all its candidates, and the query "may read" or "may write" each of them.
+
+`--change` takes a `TABLE.COLUMN` or a whole `TABLE`, and can be repeated. Before you rely on a list, read [What can still go unseen](#what-can-still-go-unseen).
+
+If the application has a function of its own that's called like `execute`, such as `consultar(sql, valores)`, add `--helper consultar`. Each query is then checked where that **helper** is called. This option can be repeated too.
+
+## The other commands
+
+`map` prints who reads and writes each column, and then the ambiguous names and the unchecked queries.
+
+    $ tmp/main map --layout example/tablas.sql example/app | head -9
+    parcelas.id
+      reads     example/app/registro.py:9 buscar
+      reads     example/app/registro.py:13 medir
+      reads     example/app/registro.py:17 listar
+    parcelas.partida
+      reads     example/app/registro.py:9 buscar
+    parcelas.area
+      reads     example/app/registro.py:9 buscar
+      writes    example/app/registro.py:13 medir
+
+`check` prints the problems: placeholders that don't match their arguments, values that are pasted into SQL, ambiguous names and unchecked queries.
 
     $ tmp/main check --layout example/tablas.sql example/app
     Found 4 queries, 3 with problems.
@@ -36,29 +59,30 @@ Each command takes a layout, which is a UTF-8 file of `CREATE TABLE` statements 
     Unchecked
       example/app/registro.py:21 exportar: can't be reconstructed: it depends on `tabla`
 
-If the application has a function of its own that's called like `execute`, such as `consultar(sql, valores)`, add `--helper consultar`. Each query is then checked where the helper is called. Repeat `--helper` for more.
-
-A helper's **own call**, such as the `cur.execute(sql, valores)` inside it, is left out if it only repeats what's reported at its callers. It then has no line, isn't counted, and has no effect on the exit code.
-
-- It has to hand on the SQL and the arguments that the helper was given. The SQL is the first parameter, whatever that's named, or a method's first after `self` or `cls`.
-- The helper may have several such calls, in a `with`, a `try` or an `if`. It may log the SQL, supply empty arguments where the caller gave none, or call another helper that `--helper` names.
-- A call is still reported if the helper may have changed the SQL, or changed or dropped the arguments, or if it's an `executemany`. So is one whose helper may have callers that aren't seen, as after `from db import consultar as q`. "What can still go unseen" has the exceptions, and NOTES.md the finer rules.
-
 The exit code is 1 if `check` finds a problem, 2 if the options, the layout or a named path can't be used, and otherwise 0.
 
 ## What it understands
 
-- **Calls:** `execute`, `executemany`, `executescript`, `exec_driver_sql`, `read_sql` and `read_sql_query`. `callproc`, `copy_expert`, `copy_from`, `copy_to`, `read_sql_table` and `to_sql` are known calls too, but are always unchecked.
-- **Python:** literals, `+`, `%`, f-strings, `format`, `join` and the like; variables, lists and dicts that are built up under conditions; and the constants of modules and classes, even imported ones.
-- **SQL:** `SELECT`, `INSERT`, `UPDATE`, `DELETE` and `TRUNCATE`, with aliases, joins, subqueries, `UNION`, `WITH`, upserts and `RETURNING`.
-- **Placeholders:** `?`, `%s`, `$1`, `:1`, `?1`, `:name` and `%(name)s`. Each is a style, and a query can only have one.
+These are the main rules, and NOTES.md has the finer ones.
 
-A **gap** is a part of a query that can't be worked out. If all its gaps are **values**, a query is checked like any other. There are four kinds:
+### Known calls
 
-- **Quoted text,** between two known single quotes, as in `LIKE '%{nombre}%'`.
-- **A page bound,** which is the whole operand of `LIMIT` or `OFFSET`.
-- **A number,** made by `%d`, `%f`, a format such as `{x:.2f}`, or the built-in `int`, `float` or `len`.
-- **A list of placeholders,** such as `", ".join(["%s"] * len(ids))`. Its query's arguments can't be counted.
+A **known call** is a call that colmap knows to reach the database, by its name. It reads the SQL of `execute`, `executemany`, `executescript`, `exec_driver_sql`, `read_sql`, `read_sql_query` and any helper. The other known calls are always unchecked: `callproc`, `copy_expert`, `copy_from`, `copy_to`, `read_sql_table` and `to_sql`.
+
+- In Python, it follows literals, `+`, `%`, f-strings, `format`, `join` and the like. It also follows variables, lists and dicts that are built up under conditions, and the constants of modules and classes, even imported ones.
+- In SQL, it parses `SELECT`, `INSERT`, `UPDATE`, `DELETE` and `TRUNCATE`, with aliases, joins, subqueries, `UNION`, `WITH`, upserts and `RETURNING`.
+- It knows seven **styles** of placeholder: `?`, `%s`, `$1`, `:1`, `?1`, `:name` and `%(name)s`. A query can only have one style.
+
+A query that can't be reconstructed or parsed is unchecked. So is a file that can't be read or isn't Python 3, and a function that passes a known call on, as in `partial(cur.execute, sql)`.
+
+### Gaps
+
+A **gap** is a part of a query that can't be worked out. If all its gaps are **values**, a query is checked like any other. There are four kinds of value.
+
+- **Quoted text** is a gap between two known single quotes, as in `LIKE '%{nombre}%'`.
+- A **page bound** is the whole operand of `LIMIT` or `OFFSET`.
+- A **number** is made by `%d`, `%f`, a format such as `{x:.2f}`, or the built-in `int`, `float` or `len`.
+- A **list of placeholders** is made by code such as `", ".join(["%s"] * len(ids))`. Its query's arguments can't be counted.
 
 A gap in a comment or a quoted name isn't a value, and nor is one that runs into a name or a placeholder, as in `parcelas_%d`.
 
@@ -68,75 +92,114 @@ Quoted text and page bounds are **taken on trust**. They could carry SQL, and th
 
 Any other gap, even in `id = {x}`, leaves its query unchecked. The query still "may read" or "may write" the columns in its known text, if that can be parsed with one value for each gap, or else without a gap at its very end.
 
-Any other query is listed as **unchecked**, for a person to look at. So is a file that can't be read or isn't Python 3, and a function that passes one of those calls on, as in `partial(cur.execute, sql)`.
+### Unknown calls
 
-An **unknown call**, such as `enviar(cur, MEDIR, filas)`, is one unchecked query if any argument looks like SQL once it's put together, or starts with such text and goes on with something unknown. It isn't listed if the same function gives the same SQL to a known call, or if it's inside a known call's SQL argument, unless that has gaps and they're all values, or is a helper's own call that's left out. Calls that build a query, such as `join`, `format` and `append`, aren't unknown calls, and nor is a `--helper`.
+An **unknown call** is any other call, such as `enviar(cur, MEDIR, filas)`, apart from those that build a query, such as `join`, `format` and `append`. It's listed as one unchecked query if any argument looks like SQL once it's put together, or starts with such text and goes on with something unknown.
 
-A string that looks like SQL, and isn't traced to any call, is listed where it's written. NOTES.md has the finer rules.
+A text **looks like SQL** if it starts with `SELECT`, `UPDATE` or `TRUNCATE` in capitals. It also does if it starts, in capitals or not, with `select … from`, `update … set`, `delete from`, `with … as (`, or `insert`, `replace` or `merge` and then `into`.
+
+An unknown call isn't listed if the same function gives the same SQL to a known call, as when it logs a query. Nor is it listed if it's inside a known call's SQL argument, unless that SQL has gaps and they're all values, or the known call is a helper's own and is left out.
+
+A string that looks like SQL, and isn't traced to any call, is listed where it's written.
+
+### A helper's own call
+
+A helper's **own call** is a known call inside it, such as `cur.execute(sql, valores)`. It's left out if it only repeats what's reported at the helper's callers. It then has no line, isn't counted, and has no effect on the exit code.
+
+- The call has to hand on the SQL and the arguments that the helper was given. The SQL is the first parameter, whatever that's named, or a method's first after `self` or `cls`.
+- The helper may have several such calls, in a `with`, a `try` or an `if`. It may log the SQL, supply empty arguments where the caller gave none, or call another helper that `--helper` names.
+- A call is still reported if the helper may have changed the SQL, or changed or dropped the arguments, or if it's an `executemany`. It's also reported if the helper may have callers that aren't seen, as after `from db import consultar as q`, though [some of those go unnoticed](#helpers).
 
 ## What can still go unseen
 
-- SQL that's carried in by pasted text or a page bound. Only `check` lists those queries, and `map` and `impact` take them as checked.
-- Your own SQL in such text, if no one separator or loop gives it both a single quote and a letter. So it's missed if it's added by `replace`, by `*`, before the loop, or by a `join` whose quotes are in its items. It is too if it comes through a parameter or a function's result, or if the loop adds it to an attribute or a dict, or by a method other than `append` and `extend`.
-- A helper's callers that use `getattr`, call an object whose `__call__` is the helper, or are in files that weren't given.
-- What a decorator does to a helper's SQL, if it's another library's, or is yours but was assigned or imported under a new name.
-- A known call that's imported by name and then passed on or renamed, as in `partial(read_sql, con=con)`, if its SQL isn't seen either.
-- A change to a list or a dict by a file that gets it from `import *`.
-- The right module, if the only given path that fits an import is another file's. That may be an old copy inside a package that's given as `.`, or a `tests/config.py` when the real one wasn't given.
-- The right class, if a parameter named `cls` is another class, or another class borrows a method. `cls` and `self` are taken for the class that they're written in.
-- A script in a given folder whose name doesn't end in `.py` or `.pyw`.
-- What a view reads, if a table in the layout has its name, even in another schema. A stand-in table is only left out if it's dropped and then created as a view, outside `/*! … */`.
-- What an ORM, a trigger or a stored function does, and a variable that's changed by reflection, such as `setattr`.
-- A column that's only reached through a generated column, a partition or a cascading foreign key. A query that only reads a partition of `parcelas`, or a column that's generated from `area`, isn't on the list for `parcelas.area`.
-- What only one database takes for a column. A read is missed in MySQL's `id--area`, in Firebird's `SELECT FIRST (5) area`, in SQLite's `ON` that names a later table's column which an outer query has too, and in PostgreSQL's `to_json(p)` if `p` also names an item of the select list. So is a column that a layout defines inside `/*! … */`.
-- A layout's column that's hidden by a `#` that was meant the other way, as by apostrophes in two MySQL comments inside the parentheses of `CHECK`s, where `#` is an operator. NOTES.md says how `#` is read.
-- A subclass of a class that a function was given or returns, a change to a list by your own `join` or `format`, and what a file's relative imports mean in a second folder that links to it.
-- An unknown call whose SQL doesn't look like SQL. It has to start with `SELECT`, `UPDATE` or `TRUNCATE` in capitals, or in any case with `select … from`, `update … set`, `delete from`, `with … as (`, or `insert`, `replace` or `merge` and `into`. So `CALL`, `COPY` and `CREATE VIEW` are missed, and so are bytes.
-- One where something unknown comes before that much is seen, as in `prefijo + MEDIR` or `f"select {campos} from parcelas"`, or whose first word is made by `replace`, by cutting a longer word, or from three or more pieces. The same goes if `strip` or `replace` takes away what's before that word, and the rest of the literal doesn't look like SQL by itself.
-- One whose SQL arrives by a way that isn't followed, such as a parameter, a function's result, a file, an object's attribute, `import *`, or a list or dict that other code could change.
-- One that's given its SQL inside a list or a dict, as in `enviar([MEDIR])`.
-- One that SQL first reaches on a loop's third pass, or later.
-- A method of yours that looks like a call that builds a query, as `db.replace(MEDIR, filas)` and `cola.append(MEDIR)` do.
+In these cases a function may use a column and yet be missing from its impact list. The likeliest groups come first, and so do the likeliest cases in each. A [misread layout](#layouts-that-are-refused-or-misread) can hide a use too.
 
-In those cases the string may be listed where it's written, but don't count on it. It isn't if it was traced to some other call, or if the function that it's written in has an unchecked known call.
+### Work that's done outside your SQL
 
-## Where `check` can be wrong
+- colmap doesn't see what an ORM, a trigger or a stored function does.
+- It misses a column that's only reached through a cascading foreign key, a generated column or a partition. So a query that only reads a partition of `parcelas`, or a column that's generated from `area`, isn't on the list for `parcelas.area`.
 
-It exits with 0 for these, though they may fail:
+### SQL inside a pasted value
 
-- Wrong arguments that it only lists as uncounted. Those include a list variable or `valores=(z,)` that's given to a helper, `dict(z=z)`, a list whose length depends on a condition, and a tuple with over ten conditional items.
-- `id = %s AND zona LIKE 'a%'`, where some drivers need `%%`.
-- A row that doesn't fit, in any call but `executemany`, such as `exec_driver_sql` or a helper. There each tuple in `[(1, 2), (3,)]` is one argument.
-- An `INSERT` whose columns and values differ in number.
-- A name in `ORDER BY` that only SQLite finds ambiguous, as `id` is after `SELECT p.id` in a join.
+- SQL that's carried in by quoted text or a page bound isn't seen. Only `check` lists those queries, and `map` and `impact` take them as checked.
+- Your own SQL in such text is missed if no one separator or loop gives it both a single quote and a letter. That happens if it's added by `replace`, by `*`, before the loop, or by a `join` whose quotes are in its items. It's also missed if it comes through a parameter or a function's result, or if the loop adds it to an attribute or a dict, or by a method other than `append` and `extend`.
 
-It exits with 1 for these, though they're correct, and there's no way to accept a line:
+### Calls that aren't recognized
 
-- Text that only looks like SQL, as in `print("Select a parcel from the list")`, and harmless SQL outside the subset, such as a `PRAGMA`.
-- A query that's guarded by a test of what it's built from, such as `if not sets: return`, or by an earlier test that's repeated.
-- SQL that's built in two steps, and is then imported, read as `self.SQL`, or used by a function that's defined above the last step. The unfinished text is checked too, since those see every value that the variable ever has.
-- A list of rows for SQLAlchemy's `execute`, or a list that's one argument of asyncpg's.
+- An unknown call is missed if its SQL arrives by a way that isn't followed, such as a parameter, a function's result, a file, an object's attribute, `import *`, or a list or dict that other code could change.
+- An unknown call is missed if its SQL doesn't look like SQL, as with `CALL`, `COPY`, `CREATE VIEW` and bytes.
+- A text doesn't look like SQL if something unknown comes before the words that would show it, as in `prefijo + MEDIR` or `f"select {campos} from parcelas"`.
+- SQL isn't seen inside a list or a dict that's given to an unknown call, as in `enviar([MEDIR])`.
+- A method of yours is passed over if it looks like a call that builds a query, as `db.replace(MEDIR, filas)` and `cola.append(MEDIR)` do.
+- A known call that's imported by name and then passed on or renamed, as in `partial(read_sql, con=con)`, is missed unless its SQL is seen.
+- An unknown call is missed if its SQL's first word is made by `replace`, by cutting a longer word, or from three or more pieces. The same goes if `strip` or `replace` takes away what's before that word, and the rest of the literal doesn't look like SQL by itself.
+- An unknown call is missed if SQL first reaches it on a loop's third pass, or later.
 
-## Layouts that are misread or refused
+In these cases the string may be listed where it's written, but don't count on it. It isn't if it was traced to some other call, or if the function that it's written in has an unchecked known call.
 
-- A column that `ALTER FOREIGN TABLE` adds is missed.
-- `KEY por_zona (zona)` is taken for a column named `key` if it comes before `zona`.
+### Files, imports and classes
+
+- A script in a given folder isn't read unless its name ends in `.py` or `.pyw`.
+- An import is followed into the wrong module if the only given path that fits it is another file's. That may be a `tests/config.py` when the real one wasn't given, or an old copy inside a package that's given as `.`.
+- A change to a list or a dict is missed if it's made by a file that gets it from `import *`.
+- A change to a variable is missed if it's made by reflection, such as `setattr`. So is a change to a list by your own `join` or `format`.
+- `cls` and `self` are taken for the class that they're written in. That's wrong if a parameter named `cls` is another class, or if another class borrows the method.
+- A subclass isn't noticed if its base is a class that a function was given or returns.
+- If a second folder links to a file, what the file's relative imports mean in that folder isn't seen.
+
+### Helpers
+
+- A helper's callers are missed if they're in files that weren't given, use `getattr`, or call an object whose `__call__` is the helper.
+- What a decorator does to a helper's SQL is missed if the decorator is another library's, or is yours but was assigned or imported under a new name.
+
+### SQL that databases read differently
+
+- A read is missed in MySQL's `id--area`, and in Firebird's `SELECT FIRST (5) area`.
+- A read is missed in SQLite's `ON` if it names a later table's column which an outer query has too.
+- A read is missed in PostgreSQL's `to_json(p)` if `p` also names an item of the select list.
+
+## Other limits
+
+### Layouts that are refused or misread
+
+- A layout is refused if it gets columns from `ALTER TABLE`, `LIKE`, `INHERITS`, `AS SELECT` or `PARTITION OF`. SQLite's `.schema` is refused if it has an FTS5 table.
 - MySQL's `DELIMITER $$` is taken for a quote, which can hide a table or get the layout refused.
-- SQLite's `.schema` is refused if it has an FTS5 table.
-- A layout is refused if it gets columns from `LIKE`, `INHERITS`, `AS SELECT`, `PARTITION OF` or `ALTER TABLE`.
+- What a view reads goes unseen if a table in the layout has its name, even in another schema. A stand-in table is only left out if it's dropped and then created as a view, outside `/*! … */`.
+- A column is missed if `ALTER FOREIGN TABLE` adds it, or if it's defined inside `/*! … */`.
+- `KEY por_zona (zona)` is taken for a column named `key` if it comes before `zona`.
+- A column can be hidden by a `#` that's taken for an operator when it starts a comment, or the other way round. That happens with apostrophes in two MySQL comments inside the parentheses of `CHECK`s, where `#` is an operator. NOTES.md says how `#` is read.
 
-## Time and memory
+### Calls that `check` passes, though they may fail
 
-A function with a thousand queries, or a few thousand appends to one list, takes about a second.
+- Arguments that can't be counted are listed, but `check` exits with 0 even if they're wrong. Those include a list variable or `valores=(z,)` that's given to a helper, `dict(z=z)`, a list whose length depends on a condition, and a tuple with over ten conditional items.
+- `id = %s AND zona LIKE 'a%'` passes, though some drivers need `%%` there.
+- Only the rows of an `executemany` are checked. In any other call, such as `exec_driver_sql` or a helper, each tuple in `[(1, 2), (3,)]` is taken for one argument.
+- An `INSERT` passes even if its columns and values differ in number.
+- A name in `ORDER BY` passes if only SQLite finds it ambiguous, as it does `id` after `SELECT p.id` in a join.
 
-- One huge operation on a text, such as a `replace` or a format with a vast width, can use much memory.
-- A partly known text that grows to megabytes, and is then given to an unknown call, can take about a minute.
-- A thousand queries that each have their own variable can still take from ten seconds to minutes, if each sets `sql` under its own `if`, or if they're all in one block, such as a `with`, and each also gives its SQL and that variable to an unknown call.
+### Correct code that `check` reports
+
+`check` exits with 1 for these, and there's no way to accept a line.
+
+- Harmless SQL outside the subset, such as a `PRAGMA`, is unchecked. So is text that only looks like SQL, as in `print("Select a parcel from the list")`.
+- A query may be checked on a path that can't happen, if it's guarded by a test of what it's built from, such as `if not sets: return`, or by an earlier test that's repeated.
+- SQL that's built in two steps keeps both its texts if it's imported, read as `self.SQL`, or used by a function that's defined above the last step. An import or `self.SQL` sees every value that the variable ever has, so the unfinished text is checked too.
+- A list is miscounted if it holds the rows for SQLAlchemy's `execute`, or is one argument of asyncpg's.
+
+### Time and memory
+
+A function with a thousand queries, or a few thousand appends to one list, takes about a second. These shapes of code cost more.
+
 - Two thousand queries take minutes if they're a module's constants that are all set under one `if`.
-- So do those in a module's dict that's filled one key at a time, below the functions that use it. They're unchecked too.
+- Two thousand queries also take minutes if they're in a module's dict that's filled one key at a time, below the functions that use it. Those are unchecked too.
+- A thousand queries that each have their own variable can take from ten seconds to minutes, if each sets `sql` under its own `if`, or if they're all in one block, such as a `with`, and each also gives its SQL and that variable to an unknown call.
+- A huge operation on a text, such as a `replace` or a format with a vast width, can use much memory.
+- A partly known text that grows to megabytes, and is then given to an unknown call, can take about a minute.
 - A pasted text that one loop hands through 600 variables takes about half a minute.
 
 ## What's proved
+
+colmap has two halves. Python's `ast` module reconstructs the queries, and the rest, from parsing the SQL to the reports, is written in Stet, whose compiler proves the rules below.
 
 The proofs start from the calls that Python found and the statements that the parser made of them, and end at standard output and the exit code. A call's **variants** are the different texts that its SQL may have. A **verdict** says whether a variant's arguments fit, don't fit or can't be counted.
 
@@ -146,11 +209,11 @@ The proofs start from the calls that Python found and the statements that the pa
 - `*` stands for just the columns of the query's own tables, and `alias.*` for just those of the innermost table with that alias. `alias.name` never means a column under another alias.
 - When a name is looked up, its candidates are all the matching columns of the innermost query that has any. If there are several, each is recorded as a possible use, and the ambiguity is recorded with them all.
 
-For a plain `SELECT` or write, the uses in the first two rules are proved to reach the reports. These are only tested:
-- that the uses in every subquery, and in each part of a `UNION` or a `WITH`, reach them too
-- that names in `ON`, `USING` and `ORDER BY`, and names from an outer query, are looked up
-- that every ambiguous name in a query is found, and kept for the reports
-- that no other column is recorded
+For a plain `SELECT` or write, the uses in the first two rules are proved to reach the reports. These four rules are only tested.
+- The uses in every subquery, and in each part of a `UNION` or a `WITH`, reach the reports too.
+- Names in `ON`, `USING` and `ORDER BY`, and names from an outer query, are looked up.
+- Every ambiguous name in a query is found, and kept for the reports.
+- No other column is recorded.
 
 **Arguments**
 - For a query in one style: with `?` or `%s`, a tuple or a list is passed as correct exactly when it has one argument for each placeholder that was found. With numbers, it's exactly when they're all those from 1 to its length, and an argument that's reported as unused is the lowest that is. With names, a dict is passed as correct exactly when it has them all.
@@ -200,3 +263,12 @@ Reading the options, the layout and the files, finding placeholders and parsing 
 | growth.py | the work for a long scope, with the work for one of half its length |
 
 The application is only parsed. The compiler checks that the Stet half writes no file and runs no program. At run time it may read just the paths that it's given, and the Python half runs in a sandbox. That the Python half runs none of the application is only tested.
+
+## Where things are
+
+- src/main.stet is the command. It reads the layout by layout.stet, gets the calls from finder.stet, has survey.stet examine each one, and prints what report.stet makes of them.
+- src/finder.py answers finder.stet, and src/reconstruct/ does its work. Start there with search.py, which has the steps in order, and evaluator.py, which works out an expression's values.
+- A module's tests are in the .tests file beside it. main and finder have more, by topic, in src/main_tests/ and src/finder_tests/.
+- The scripts in test/ share program.py to run the built command, drawn.py to call the Python half directly, and paths.py to run code along every path.
+
+`stet prove --thorough` proves the claims, and `stet test --thorough --scripts` runs all the tests. NOTES.md has the rules that a change has to keep.
